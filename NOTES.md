@@ -1,0 +1,14 @@
+# Notes
+
+## Open questions
+- **How long is "overlong"?** A terminal reports its own limit, but not the simulator's. So only the terminal's applies unless the machinist gives `--max-line`.
+- **What becomes of the simulator afterward?** The spec doesn't say. It's shut down when the job ends or halts, so that nobody can press Enter on half a line. The keyboard is never handed over to it.
+
+## Rules that must always hold
+1. What arrives means what my file says. A line is changed only if it's too long, and then loses only comments and blanks.
+2. If a line won't fit, or has a character that the terminal would act on, I'm told its number and nothing at all is typed.
+3. A line is entered only after all of it has been echoed correctly.
+4. No move is ever typed twice, skipped or typed out of order.
+5. When the echo goes wrong or stops, typing stops, and the line that I'm told was the last confirmed really was.
+6. A status message never passes for the echo, and never makes the tool lose its place.
+7. A pause falls between lines, and nothing is typed until I go on.
