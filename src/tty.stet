@@ -1,0 +1,80 @@
+// What a terminal's settings mean for someone who types into it.
+import exec { ControlCharacter, TerminalModes }
+
+// Linux keeps 4,095 bytes of an unfinished line, and echoes any more without keeping them. Its echo
+// buffer is no bigger, and has to hold the line and a few bytes more when the line is read back.
+pub const longest_buffered_line = 4088
+
+// Two flags of termios(3) that TerminalModes has no names for.
+const iuclc: u32 = 0x200
+const xtabs: u32 = 0x1800
+
+// Why a byte wouldn't reach the simulator as it's written.
+pub table Hazard | description: Str {
+  erases         | "would erase what was typed before it"
+  interrupts     | "would interrupt the simulator"
+  ends_input     | "would end the simulator's input"
+  ends_line      | "would end the line early"
+  controls_flow  | "would stop or start the terminal's output"
+  is_command     | "would be taken as a command to the terminal"
+  is_altered     | "would be changed by the terminal"
+  is_stray       | "is a stray control character"
+}
+
+table hazard_of_key(key: ControlCharacter) -> Hazard? {
+  :erase or :kill or :werase             => :erases
+  :intr or :quit or :susp                => :interrupts
+  :eof                                   => :ends_input
+  :eol or :eol2                          => :ends_line
+  :start or :stop                        => :controls_flow
+  :rprnt or :lnext or :discard or :swtch => :is_command
+  :min or :time                          => none  // These two are numbers, and not keys.
+}
+
+// Returns what would go wrong if this byte were typed as part of a line.
+//
+// A special key counts even while its flag is off, because a simulator that edits its own lines
+// usually takes its keys from these settings.
+pub fn hazard(modes: TerminalModes, byte: u8) -> Hazard? {
+  for key in ControlCharacter.all {
+    // A key that's set to 0 is turned off.
+    if byte != 0 and modes.character(key) == byte and hazard_of_key(key) is some(found) {
+      return found
+    }
+  }
+
+  if is_control(byte) { return :is_stray }
+  if byte >= 0x80 and modes.has(:istrip) { return :is_altered }
+  if byte is 'A'..='Z' and (modes.input & iuclc) != 0 { return :is_altered }
+  none
+}
+
+// 0xff is a tape's rub-out, which the terminal also uses to mark errors.
+fn is_control(byte: u8) -> Bool {
+  (byte < ' ' and byte != '\t') or byte == 0x7f or byte == 0xff
+}
+
+// Returns the byte to type for Enter, or none if the settings leave no way to end a line.
+pub fn enter_key(modes: TerminalModes) -> u8? {
+  return_works = not modes.has(:igncr) and (modes.has(:icrnl) or not modes.has(:icanon))
+  if return_works and hazard(modes, '\r') == :is_stray { return '\r' }
+  line_feed_works = not (modes.has(:inlcr) and modes.has(:icanon))
+  if line_feed_works and hazard(modes, '\n') == :is_stray { return '\n' }
+  none
+}
+
+// Whether a line can be echoed before it's entered. It can't if the terminal holds it back from the
+// simulator and doesn't echo it either.
+pub fn can_echo(modes: TerminalModes) -> Bool { modes.has(:echo) or not modes.has(:icanon) }
+
+// Whether a tab arrives and is echoed as a tab. A simulator that reads key by key may take it for a
+// command, such as to complete a word.
+pub fn keeps_tabs(modes: TerminalModes) -> Bool {
+  modes.has(:icanon) and (modes.output & xtabs) != xtabs
+}
+
+// Returns a byte as stty would write it, such as ^C or #.
+pub fn key_name(byte: u8) -> Text {
+  if byte >= 0x80 { return "byte 0x{byte.hex(2)}" }
+  if is_control(byte) or byte == '\t' { "^{Char(byte ^ 0x40)}" } else { "{Char(byte)}" }
+}
