@@ -12,3 +12,6 @@
 5. When the echo goes wrong or stops, typing stops, and the line that I'm told was the last confirmed really was.
 6. A status message never passes for the echo, and never makes the tool lose its place.
 7. A pause falls between lines, and nothing is typed until I go on.
+
+## Other rules
+- A special key is refused even while the terminal's flag for it is off, since a simulator that edits its own lines may still obey it.

@@ -1,0 +1,107 @@
+// Takes the comments out of a line, unless that might change what the line means.
+
+// What marks a comment.
+pub table Style | has_parentheses: Bool | has_semicolon: Bool {
+  both          | true                  | true
+  parentheses   | true                  | false
+  semicolon     | false                 | true
+  neither       | false                 | false
+}
+
+type Place = in_code | in_parentheses | after_semicolon
+
+// A comment that begins with one of these tells the control to do something.
+const instructions: List<Text> = [
+  "msg,", "debug,", "print,", "abort,", "axis,", "preview,", "py,", "log,", "logopen,",
+  "logappend,", "logclose", "probeopen", "probeclose",
+]
+
+// Returns the line without its comments and trailing blanks, or none if something in it that looks
+// like a comment may not be one.
+pub fn remove(line: [u8], style: Style) -> List<u8>? {
+  if is_doubtful(line, style) { return none }
+  var code = List<u8>(), place = Place.in_code
+  for byte in line {
+    next = place.after(byte, style)
+    if place == :in_code and next == :in_code { code.push(byte) }
+    place = next
+  }
+
+  while code.last() is some(' ' | '\t') { _ = code.pop() }
+  code
+}
+
+fn Place.after(self, byte: u8, style: Style) -> Place {
+  match self {
+    :in_code if byte == '(' and style.has_parentheses => :in_parentheses
+    :in_code if byte == ';' and style.has_semicolon => :after_semicolon
+    :in_parentheses if byte == ')' => :in_code
+    else => self
+  }
+}
+
+fn is_doubtful(line: [u8], style: Style) -> Bool {
+  // On a Fanuc control, these variables show the line's comment as an alarm or a message.
+  if line.contains("#3000") or line.contains("#3006") { return true }
+
+  var place = Place.in_code, code = List<u8>()
+  for at, byte in line {
+    next = place.after(byte, style)
+    rest = line[at + 1..]
+    is_in_doubt = match (place, next) {
+      // A quoted string may hold a parenthesis or a semicolon.
+      (:in_code, :in_code) => byte == '"' or (byte == ')' and style.has_parentheses)
+      (:in_code, :in_parentheses) => is_instruction(rest) or not ends_with_whole_word(code)
+      (:in_code, :after_semicolon) => is_instruction(rest) or (style == :both and is_block(rest))
+      (:in_parentheses, :in_parentheses) => byte == '('
+      (:in_parentheses, :in_code) => not starts_new_word(rest)
+      else => false
+    }
+
+    if is_in_doubt { return true }
+    if place == :in_code and next == :in_code and not byte.is_space() { code.push(byte) }
+    place = next
+  }
+
+  place == :in_parentheses
+}
+
+fn is_instruction(comment: [u8]) -> Bool {
+  (first, rest) = comment.trim_start().first_items(32).cut(',')
+  start = concat([first.trim_end().lower_ascii(), if rest is none { "" } else { "," }])
+  instructions.any(word => start.starts_with(word))
+}
+
+// Whether a parenthesis can't be continuing this code, which has no blanks. In some dialects it
+// holds a value, as in X=(R1+2), or arguments, as in SIN(30) and CYCLE81(10,0,2).
+fn ends_with_whole_word(code: [u8]) -> Bool {
+  last = code.last() else return true
+  if last is ']' | '%' | '.' { return true }
+  before_number = code[..(code.find_last_where(byte => not byte.is_digit()) else -1) + 1]
+  last.is_digit() and not has_name(before_number.last_items(2))
+}
+
+// Whether this can follow a comment. In X1(finish)0, removing it would make 10 out of 1 and 0.
+fn starts_new_word(rest: [u8]) -> Bool {
+  first = rest.trim_start().first() else return true
+  first.is_letter() or first is '(' | ';'
+}
+
+// Whether this reads as G-code. On some controls a semicolon ends a block, and another may follow.
+fn is_block(text: [u8]) -> Bool {
+  (first_block, _) = text.cut(';')
+  (words, _) = first_block.trim_start().cut('(')
+  words.first() is some(first)
+    and first.is_letter()
+    and words.any(byte => byte.is_digit())
+    and not has_name(words)
+}
+
+// G-code's own words have one letter each, so two in a row are a name, or English.
+fn has_name(text: [u8]) -> Bool {
+  for at in 1..text.size {
+    if text[at - 1].is_letter() and text[at].is_letter() { return true }
+  }
+
+  text.has('_')
+}

@@ -1,0 +1,54 @@
+fn without(line: Str, style: Style = :both) -> Text? { remove(line, style)?.utf8_lossy() }
+
+test "comments go, wherever they are" {
+  expect without("G1 X10 (to the edge)") == "G1 X10"
+  expect without("G1 X10.(edge) ; slowly (really") == "G1 X10."
+  expect without("(first) G1(feed)X10 (a; b) Y2") == " G1X10  Y2"
+  expect without(`T1 M6 (1/4" drill)`) == "T1 M6"
+  expect without("#1=[2*3] (depth)(twice)") == "#1=[2*3]"
+  expect without("; only a comment") == ""
+  expect without("G1 X10 \t ") == "G1 X10"
+}
+
+test "what may not be a comment stays" {
+  line = each(
+    "G1 X1(finish)0",
+    "G1 X1 (never closed",
+    "G1 X1 (one (inside) another) Y2",
+    "G1 X1) (stray)",
+    "G1 X=SIN(30)",
+    "G1 X(R1+2) Y3",
+    "CYCLE81 (10,0,2)",
+    "POCKET_2(1,2)",
+    `M117 "a;b"`,
+    "M0 (MSG, change the tool)",
+    "M0 ( debug , #1)",
+    "(PROBEOPEN points.txt)",
+    "#3006=1 (CHECK THE CLAMPS)",
+    "G1 X1; G1 X2",
+    "G1 X1; G1 X2 (second); G1 X3",
+  )
+
+  expect without(line) is none
+}
+
+test "a style says which marks are comments" {
+  expect without("X=SIN(30) (a) ; b", :semicolon) == "X=SIN(30) (a)"
+  expect without("G1 X1; G1 X2", :semicolon) == "G1 X1"
+  expect without("G1 X1 (a); G1 X2", :parentheses) == "G1 X1 ; G1 X2"
+  expect without("G1 X1 (a) ; b", :neither) == "G1 X1 (a) ; b"
+}
+
+table Piece | text: Str   | is_comment: Bool {
+  move      | "G1"        | false
+  position  | "X-1.5"     | false
+  feed      | "F200."     | false
+  note      | "(a; note)" | true
+  old_move  | "(G0 Z5)"   | true
+}
+
+test "every word stays, and every comment goes" (pieces: List<Piece>, has_remark: Bool) {
+  line = pieces.map(piece => piece.text).join("") + if has_remark { " ; so (far" } else { "" }
+  expect without(line)
+    == pieces.filter(piece => not piece.is_comment).map(piece => piece.text).join("")
+}
