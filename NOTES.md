@@ -15,3 +15,6 @@
 
 ## Other rules
 - A special key is refused even while the terminal's flag for it is off, since a simulator that edits its own lines may still obey it.
+- A comment is checked for unsafe characters even if it's about to be dropped.
+- Lines end with LF or CR LF, and a byte-order mark is ignored. A blank line, or one that was all comment and lost it, is still entered.
+- An overlong line loses its trailing blanks along with its comments.

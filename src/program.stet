@@ -1,0 +1,81 @@
+// Works out what to type for each line of a machining program, or why it can't be typed.
+import exec { TerminalModes }
+import ./comments
+import ./tty
+
+pub type LineLength = Int where it >= 1, "has to be at least 1"
+
+// What the machinist has said about the simulator.
+pub data Dialect { max_line: LineLength? = none, comments: comments.Style = :both }
+
+pub type Problem =
+  | unsafe_byte(index: Int, byte: u8, hazard: tty.Hazard)
+  | too_long(size: Int, limit: Int)
+  | too_long_without_comments(size: Int, limit: Int)
+  | too_long_with_doubtful_comment(size: Int, limit: Int)
+
+pub data BadLine { number: Int, problem: Problem }
+
+// Splits a file at LF or CR LF. A CR by itself stays in its line, where it will be refused.
+pub fn split_lines(file: [u8]) -> List<List<u8>> {
+  var lines = List<List<u8>>(), rest = file.strip_prefix("\u{feff}") else file
+  while not rest.is_empty() {
+    (line, after) = rest.cut('\n')
+    lines.push(line.strip_suffix("\r") else line)
+    rest = after else break
+  }
+
+  lines
+}
+
+// Returns every line that can't be typed.
+pub fn find_bad_lines(lines: [List<u8>], modes: TerminalModes, dialect: Dialect) -> List<BadLine> {
+  var bad_lines = List<BadLine>()
+  for index, line in lines {
+    _ = prepare(line, modes, dialect) catch problem {
+      bad_lines.push(BadLine { number: index + 1, problem })
+    }
+  }
+
+  bad_lines
+}
+
+// Returns what to type for this line, not counting Enter.
+pub fn prepare(line: [u8], modes: TerminalModes, dialect: Dialect) -> List<u8> {
+  text = if tty.keeps_tabs(modes) { copy line } else { with_spaces_for_tabs(line) }
+
+  // Comments are checked too, since a stray CR in one may hide the moves that follow it.
+  for index, byte in text {
+    if tty.hazard(modes, byte) is some(hazard) { fail Problem.unsafe_byte(index, byte, hazard) }
+  }
+
+  limit = line_limit(modes, dialect) else return text
+  if text.size <= limit { return text }
+  code = comments.remove(text, dialect.comments)
+    else fail Problem.too_long_with_doubtful_comment(text.size, limit)
+  if code.size <= limit { return code }
+  if code.size == text.size { fail Problem.too_long(text.size, limit) }
+  fail Problem.too_long_without_comments(code.size, limit)
+}
+
+fn with_spaces_for_tabs(line: [u8]) -> List<u8> {
+  line.map(byte => if byte == '\t' { ' ' } else { byte })
+}
+
+// A terminal has a limit of its own only if it collects whole lines.
+fn line_limit(modes: TerminalModes, dialect: Dialect) -> Int? {
+  if not modes.has(:icanon) { return dialect.max_line }
+  min(dialect.max_line else tty.longest_buffered_line, tty.longest_buffered_line)
+}
+
+pub fn Problem.describe(self) -> Text {
+  match self {
+    :unsafe_byte(index, byte, hazard) =>
+      "{tty.key_name(byte)} in column {index + 1} {hazard.description}"
+    :too_long(size, limit) => "it's {size} bytes long, and the limit is {limit}"
+    :too_long_without_comments(size, limit) =>
+      "it's {size} bytes long even without its comment, and the limit is {limit}"
+    :too_long_with_doubtful_comment(size, limit) =>
+      "it's {size} bytes long, the limit is {limit}, and cutting it might change its meaning"
+  }
+}

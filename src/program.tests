@@ -1,0 +1,56 @@
+fn lines_of(file: Str) -> List<Text> { split_lines(file).map(line => line.utf8_lossy()) }
+
+fn key_by_key() -> TerminalModes {
+  var modes = TerminalModes {}
+  modes.set([:icanon, :echo], false)
+  modes
+}
+
+fn typed(line: Str, max_line: LineLength? = none, modes: TerminalModes = TerminalModes {}) -> Text {
+  prepare(line, modes, Dialect { max_line }).utf8_lossy()
+}
+
+test "lines are numbered as an editor shows them" {
+  expect lines_of("").is_empty()
+  expect lines_of("G0\n\nG1\n") == ["G0", "", "G1"]
+  expect lines_of("\u{feff}G0\r\nG1") == ["G0", "G1"]
+  expect lines_of("G0\rG1\n") == ["G0\rG1"]
+}
+
+test "a line that fits is typed as it is" {
+  expect typed("G1\tX10 (edge) ", 14) == "G1\tX10 (edge) "
+}
+
+test "an overlong line loses its comment" {
+  expect typed("G1 X10 (edge)", each(6, 12)) == "G1 X10"
+  expect typed("(only a comment)", 1) == ""
+}
+
+test "a line that still won't fit is refused" {
+  expect typed("G1 X10 (edge)", 5) fails :too_long_without_comments(6, 5)
+  expect typed("G1 X10", 5) fails :too_long(6, 5)
+  expect typed("M0 (MSG, stop)", 5) fails :too_long_with_doubtful_comment(14, 5)
+}
+
+test "the terminal has its own limit, if it collects lines" {
+  expect typed("X".repeat(4088)).size == 4088
+  expect typed("X".repeat(4089), each(none, 9000)) fails :too_long(4089, 4088)
+  expect typed("X".repeat(4089), modes: key_by_key()).size == 4089
+}
+
+test "a control character is refused, even in a comment that would go" {
+  expect typed("G1 X1 ; a\rG1 X2", 5) fails :unsafe_byte(9, '\r', :is_stray)
+}
+
+test "a simulator that reads key by key gets spaces for tabs" {
+  expect typed("G1\tX10", modes: key_by_key()) == "G1 X10"
+}
+
+test "every bad line is found, with its number" {
+  lines = split_lines("G0 X0\nG1 X1\u{3}\nG1 X2 (fine)\nG1 X3 Y3 Z3\n")
+  found = find_bad_lines(lines, TerminalModes {}, Dialect { max_line: 8 })
+  expect found.map(bad => "{bad.number}: {bad.problem.describe()}") == [
+    "2: ^C in column 6 would interrupt the simulator",
+    "4: it's 11 bytes long, and the limit is 8",
+  ]
+}
