@@ -1,0 +1,30 @@
+fn cleaned(output: Str) -> Text {
+  var cleaner = Cleaner.new()
+  cleaner.clean(output).utf8_lossy()
+}
+
+test "each way to end a row gives one LF" {
+  end = each("\n", "\r", "\r\n", "\r\r\n", "\n\r")
+  expect cleaned("a{end}b{end}") == "a\nb\n"
+}
+
+test "a blank row is kept" { expect cleaned("a\r\n\r\nb") == "a\n\nb" }
+
+test "colors, titles and bells are removed" {
+  expect cleaned("\u{1b}[1;33mX1\u{1b}[0m\u{7}0\u{1b}]0;title\u{7}.\u{1b}(B5") == "X10.5"
+  expect cleaned("\u{1b}]never finished\r\nok") == "\nok"
+}
+
+test "it doesn't matter where the output is split" (output: List<u8>, cut: u8) {
+  at = Int(cut) % (output.size + 1)
+  var whole = Cleaner.new(), split = Cleaner.new()
+  first = split.clean(output[..at])
+  expect first + split.clean(output[at..]) == whole.clean(output)
+}
+
+test "controls aren't shown, and a split character is" {
+  var printer = Printer.new()
+  expect printer.printable("a\u{8}\u{9b}\tb\n") == "a\u{fffd}\u{fffd}\tb\n"
+  expect printer.printable([0xc3]) == ""
+  expect printer.printable([0x98]) == "Ø"
+}
