@@ -1,0 +1,90 @@
+// Recognizes what a simulator says by itself: status messages, prompts and replies.
+
+// How the simulator shows that it's ready for another line.
+pub type Cue = prompt(List<u8>) | reply(List<u8>) | nothing
+
+pub data Signs { status_openers: List<Text> = [], cue: Cue = :nothing }
+
+// Whether this is how a status message begins.
+pub fn Signs.is_status(self, text: [u8]) -> Bool {
+  text.first() is some('[' | '<')
+    or text.first_items(6).equals_no_case_ascii("status")
+    or @status_openers.any(opener => text.starts_with(opener))
+}
+
+// Returns what follows the prompt, if the row begins with it. Numbers in a prompt may change, as a
+// line count or a position does.
+pub fn Signs.after_prompt(self, row: [u8]) -> [u8]? {
+  :prompt(prompt) = @cue else return none
+  var in_prompt = 0, in_row = 0
+  while in_prompt < prompt.size {
+    byte = try row.get(in_row)
+    if number.has(byte) and number.has(prompt[in_prompt]) {
+      in_prompt = prompt.skip(in_prompt, number)
+      in_row = row.skip(in_row, number)
+    } else if byte == prompt[in_prompt] {
+      in_prompt += 1
+      in_row += 1
+    } else {
+      return none
+    }
+  }
+
+  row[in_row..]
+}
+
+const number = ascii_set("0123456789.-")
+
+// Whether this row shows the cue. A prompt with a line after it doesn't count, since that's how a
+// simulator redraws a line that hasn't been entered.
+pub fn Signs.shows_cue(self, row: [u8], is_finished: Bool) -> Bool {
+  match @cue {
+    :prompt(_) if @after_prompt(row) is some(rest) =>
+      rest.trim().is_empty() or @is_status(rest.trim_start())
+    :prompt(prompt) => not is_finished and not @is_status(row) and row.ends_with(prompt)
+    :reply(reply) => row.starts_with(reply)
+    :nothing => false
+  }
+}
+
+// Guesses the prompt from all that a simulator wrote as it started. That's its last row if it left
+// the row unfinished, or else the start of one that a status message has finished for it.
+pub fn Signs.guess_cue(self, greeting: [u8]) -> Cue {
+  rows = greeting.split('\n').list()
+  for index, row in reverse rows {
+    if row.trim().is_empty() { continue }
+    if index == rows.size - 1 { return :prompt(row) }
+    head = row[..@find_status(row)]
+    if head.trim().ends_with(">") { return :prompt(head) }
+    if not head.is_empty() { break }
+  }
+
+  :nothing
+}
+
+fn Signs.find_status(self, row: [u8]) -> Int {
+  for at in 0..row.size {
+    if @is_status(row[at..]) { return at }
+  }
+
+  row.size
+}
+
+// Looks for the cue in cleaned output, as that arrives.
+pub type CueWatch { row: List<u8> = [], pub readonly has_seen_cue: Bool = false }
+
+pub fn CueWatch.new() -> CueWatch { CueWatch {} }
+
+pub fn CueWatch.hear(edit self, text: [u8], signs: Signs) {
+  for byte in text {
+    if byte != '\n' {
+      @row.push(byte)
+      continue
+    }
+
+    if signs.shows_cue(@row, is_finished: true) { @has_seen_cue = true }
+    @row.clear()
+  }
+
+  if signs.shows_cue(@row, is_finished: false) { @has_seen_cue = true }
+}

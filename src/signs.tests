@@ -1,0 +1,38 @@
+fn prompt(text: Str) -> Cue { :prompt(text.bytes) }
+
+fn sees(cue: Cue, text: Str) -> Bool {
+  var watch = CueWatch.new()
+  watch.hear(text, Signs { cue })
+  watch.has_seen_cue
+}
+
+test "a status message is known by how it begins" {
+  signs = Signs { status_openers: ["POS:"] }
+  expect signs.is_status(each("[MSG:hot]", "<Idle>", "STATUS: on", "Status 3", "POS: 1 2"))
+  expect not signs.is_status(each("", "ok", "10% done", "pos: 1 2"))
+}
+
+test "the prompt is guessed from the greeting" {
+  signs = Signs {}
+  expect signs.guess_cue("Mill 1.0\nmill> ") == prompt("mill> ")
+  expect signs.guess_cue("Mill 1.0\n[mill]$ ") == prompt("[mill]$ ")
+  expect signs.guess_cue("mill> [warming up]\n<Idle>\n") == prompt("mill> ")
+  expect signs.guess_cue("mill> \n[warming up]\n") == prompt("mill> ")
+  expect signs.guess_cue(each("", "Mill [v1.0]\n", "Commands:\n<Idle>\n")) == :nothing
+}
+
+test "a prompt is seen, even if its numbers change or a message follows it" {
+  expect sees(prompt("N1 X0.0> "), "\nok\nN12 X-3.25> ")
+  expect sees(prompt("mill> "), "\nmill> [hot]\n")
+  expect sees(prompt("> "), "\nlathe> ")
+}
+
+test "a message or a redrawn line isn't a prompt" {
+  expect not sees(prompt(">"), each("\n<Idle>", "\n<Idle>\n", "\nok\n"))
+  expect not sees(prompt("mill> "), "\n[hot]\nmill> G1 X10")
+}
+
+test "a reply begins its row" {
+  expect sees(:reply("ok".bytes), "\nok T:20\n")
+  expect not sees(:reply("ok".bytes), "\n[coolant ok]\n")
+}
