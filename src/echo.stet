@@ -1,0 +1,97 @@
+// Follows the echo of one line through a simulator's cleaned output.
+//
+// A status message runs to the end of its row. So each row is some of the echo, a message, or some
+// of the echo and then a message. Nothing inside a message is ever counted, however much it looks
+// like the echo, or the 0 in "<X:10>" could stand in for one that was dropped.
+import ./signs { Signs }
+
+// What has been seen of Enter. It's echoed as a line break, but a message may begin with one too.
+type Break =
+  | unseen
+  | seen_last      // Nothing has followed the break yet.
+  | before_status  // A message followed it, and may be what it belongs to.
+  | is_enter
+
+pub type Echo {
+  counted: Size = 0,  // how much of the line was in the finished rows
+  row: List<u8> = [],
+  line_break: Break? = none,  // none until Enter is pressed
+  // Whether this simulator has been seen to start a message without a line break.
+  has_joined_status: Bool = false,
+}
+
+pub fn Echo.new() -> Echo { Echo {} }
+
+pub fn Echo.start_line(edit self) { self = Echo { has_joined_status: @has_joined_status } }
+
+pub fn Echo.expect_enter(edit self) { @line_break = :unseen }
+
+// `typed` is as much of the line as has been typed so far.
+pub fn Echo.hear(edit self, text: [u8], typed: [u8], signs: Signs) {
+  for byte in text {
+    if byte == '\n' { @finish_row(typed, signs) } else { @row.push(byte) }
+  }
+}
+
+// Whether all of `typed` has been echoed, with nothing unexplained after it.
+pub fn Echo.has_echoed(self, typed: [u8], signs: Signs) -> Bool {
+  @row == typed[@counted..] or signs.after_prompt(@row) == typed
+}
+
+// Whether the line's echo is over, and was still right when its row ended.
+pub fn Echo.has_ended(self, line: [u8]) -> Bool { @counted == line.size }
+
+// Whether Enter has been echoed. `is_quiet` says that the simulator has stopped writing for now.
+pub fn Echo.has_echoed_enter(self, is_quiet: Bool) -> Bool {
+  match @line_break else :unseen {
+    :unseen => false
+    :seen_last => is_quiet or @has_joined_status
+    :before_status => @has_joined_status
+    :is_enter => true
+  }
+}
+
+fn Echo.finish_row(edit self, typed: [u8], signs: Signs) {
+  row = replace(edit @row, [])
+  size = echo_size(row, typed[@counted..], signs)
+  if size > 0 and size < row.size { @has_joined_status = true }
+
+  // A simulator may redraw its prompt and the line after a message. Once the line has been entered,
+  // the prompt is for the next one.
+  is_over = @line_break is not none and @has_ended(typed)
+  if size == 0 and not is_over and signs.after_prompt(row) is some(redrawn) {
+    @counted = echo_size(redrawn, typed, signs)
+  } else {
+    @counted += size
+  }
+
+  if @line_break is some(before) and @has_ended(typed) {
+    @line_break = before.after_row(row[size..], signs)
+  }
+}
+
+// `rest` is what the row had besides the echo.
+fn Break.after_row(self, rest: [u8], signs: Signs) -> Break {
+  match self {
+    :unseen => if rest.is_empty() { :seen_last } else { :unseen }
+    :seen_last | :before_status if signs.is_status(rest) => :before_status
+    :before_status if rest.is_empty() => :seen_last
+    else => :is_enter
+  }
+}
+
+// Returns how many bytes at the start of a finished row are the start of `awaited`. They have to be
+// the whole row, or be followed by a status message. Any other row is a message in itself.
+fn echo_size(row: [u8], awaited: [u8], signs: Signs) -> Size {
+  var matched: Size = 0
+  while matched < min(row.size, awaited.size) and row[matched] == awaited[matched] { matched += 1 }
+  if matched == row.size { return matched }
+
+  // The message may begin like what's awaited, so it can start before the first difference.
+  for size in reverse 1..=matched {
+    is_inside_message = row[size - 1] is '[' | '<' and row[size].is_letter()
+    if signs.is_status(row[size..]) and not is_inside_message { return size }
+  }
+
+  0
+}

@@ -1,0 +1,105 @@
+const plain = Signs {}
+
+fn is_echoed(typed: Str, output: Str, signs: Signs = Signs {}) -> Bool {
+  var echo = Echo.new()
+  echo.hear(output, typed, signs)
+  echo.has_echoed(typed, signs)
+}
+
+// Whether Enter counts as echoed, given the output from before and after it was pressed.
+fn is_entered(before: Str, after: Str, is_quiet: Bool = true) -> Bool {
+  var echo = Echo.new()
+  echo.hear(before, "G1 X10", plain)
+  echo.expect_enter()
+  echo.hear(after, "G1 X10", plain)
+  echo.has_echoed_enter(is_quiet)
+}
+
+test "an echo has to be exact" {
+  expect is_echoed("G1 X10", "G1 X10")
+  expect not is_echoed("G1 X10", each("", "G1 X1", "G1 X0", "G1 X19", "G1 X100", "G1 X110"))
+}
+
+test "messages may come anywhere in it" {
+  output = each(
+    "ok\nG1 X10",
+    "G1 X1[MSG:hot]\n0",
+    "G1 XSTATUS: X=10\n10",
+    "G1 \nX10 is the goal\nsecond row\nX10",
+    "G\n<Run>\n1\n<Run>\n X10<Idle>\n",
+  )
+
+  expect is_echoed("G1 X10", output)
+}
+
+test "a message can't stand in for what was dropped" {
+  expect not is_echoed("G1 X10", each("G1 X1<X:10>\n", "G1 X1\n0 errors\n", "G1 X10 errors\n"))
+  expect not is_echoed("M3 S", "M3 STATUS: on\n")
+  expect not is_echoed("#1=[", each("#1=[MSG]\n", "#1=[status]\n"))
+}
+
+test "a message can't hide a wrong or an extra character" {
+  expect not is_echoed("G1 X10", each("G1 X19[MSG]\n", "G1 X100[MSG]\n", "G1 X19[MSG]\n0"))
+}
+
+test "a line may look like a message" {
+  expect is_echoed("#<a>=[1+2]", "#<Idle>\n<a>=[[MSG]\n1+2][MSG]\n")
+  expect is_echoed("(status) S1", "(status) SSTATUS\n1")
+}
+
+test "a line may be redrawn after its prompt" {
+  signs = Signs { cue: :prompt("mill> ".bytes) }
+  expect is_echoed("G1 X10", "G1 X\nhot\nmill> G1 X1[MSG]\nmill> G1 X10", signs)
+  expect not is_echoed("G1 X10", "G1 X10\nhot\nmill> G1 X0", signs)
+}
+
+test "Enter is echoed as a line break" {
+  expect is_entered("G1 X10", each("\nok\n", "\n\n[MSG]\n", "\n[MSG]\nok\n"), is_quiet: false)
+  expect is_entered("G1 X10", each("\n", "[MSG]\n\n", "\n[MSG]\n\n"))
+  expect not is_entered("G1 X10", "\n", is_quiet: false)
+}
+
+test "a message's line break isn't Enter" {
+  expect not is_entered("G1 X10", each("", "[MSG]\n", "\n[MSG]\n", "\n[MSG]\n\n[MSG]\n"))
+
+  // This simulator's messages don't begin with a line break, so that one can only be Enter.
+  expect is_entered("G1 [MSG]\nX10", "\n[MSG]\n")
+}
+
+test "a character that's added at the last moment is noticed" {
+  expect not is_entered("G1 X10", "0\nok\n\n")
+}
+
+table Message | text: Str {
+  nothing     | ""
+  bracketed   | "[X10 S1]\n"
+  angled      | "<0|1|X>\n"
+  worded      | "STATUS 10\n"
+  own_row     | "\n10 X1 left\n"
+}
+
+table Key | text: Str {
+  one     | "1"
+  zero    | "0"
+  x       | "X"
+  s       | "S"
+  bracket | "["
+  space   | " "
+}
+
+test "whatever messages are mixed in, only the whole line counts" (
+  keys: List<(Key, Message)>,
+  dropped: u8,
+) {
+  var typed = "", whole = "", damaged = ""
+  for at, (key, message) in keys {
+    typed += key.text
+    whole += "{key.text}{message.text}"
+    damaged += "{if at == Int(dropped) % keys.size { "" } else { key.text }}{message.text}"
+  }
+
+  expect not is_echoed(typed, damaged) or keys.is_empty()
+
+  // A bracket and then a worded message reads just like a bracketed message, and isn't guessed at.
+  expect is_echoed(typed, whole) == not keys.has((:bracket, :worded))
+}
