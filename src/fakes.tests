@@ -1,0 +1,95 @@
+// A simulator for tests, which reads key by key and does its own echoing.
+import exec { TerminalModes }
+import sim { Sim }
+import ./simulator { Simulator }
+
+// What goes wrong at one keystroke.
+pub type Slip = drops | garbles | doubles | freezes | exits
+
+pub fn key_by_key() -> TerminalModes {
+  var modes = TerminalModes {}
+  modes.set([:icanon, :echo], false)
+  modes
+}
+
+pub shared type FakeSimulator {
+  pub settings: TerminalModes = key_by_key(),
+  pub answer: Text = "ok\r\n",  // what follows the echo of Enter
+  pub status: Text = "",        // written after every `status_every` keys, and when idle
+  pub status_every: Int = 3,
+  pub slip: (Int, Slip)? = none,  // at this keystroke, counting from 0
+  pub most_per_read: Size = 100,
+  pub unheard: List<u8> = [],
+  pub keystrokes: List<u8> = [],
+  pub line: List<u8> = [],
+  pub entered: List<Text> = [],
+  pub is_frozen: Bool = false,
+  pub has_ended: Bool = false,
+  pub idle_time: Duration = 0s,
+}
+
+pub FakeSimulator is Simulator {
+  fn modes(self) -> TerminalModes? { @settings }
+
+  fn type_text(edit self, text: [u8]) -> Bool {
+    for key in text { @receive(key) }
+    true
+  }
+
+  fn press_enter(edit self, key: u8) -> Bool {
+    @receive(key)
+    true
+  }
+
+  fn has_unread_input(self) -> Bool { @is_frozen or @has_ended and @slip is not none }
+
+  fn listen(edit self, wait: Duration) -> Simulator.listen {
+    bytes = @next_output()
+    if not bytes.is_empty() { return :output(bytes) }
+    if @has_ended { return :ended }
+    Sim.delay(wait.ms())
+    @idle(wait)
+    :quiet
+  }
+}
+
+fn FakeSimulator.next_output(edit self) -> List<u8> {
+  rest = @unheard.split_off(min(@most_per_read, @unheard.size))
+  replace(edit @unheard, rest)
+}
+
+fn FakeSimulator.idle(edit self, time: Duration) {
+  @idle_time += time
+  if @idle_time < 100ms { return }
+  @idle_time = 0s
+  @unheard.extend(@status)
+}
+
+fn FakeSimulator.receive(edit self, key: u8) {
+  slip: Slip? = if @slip is some((at, kind)) and at == @keystrokes.size { kind } else { none }
+  @keystrokes.push(key)
+  if @is_frozen or @has_ended { return }
+  match slip {
+    none => @accept(key)
+    some(:drops) => {}
+    some(:garbles) => @accept('7')
+    some(:doubles) => for _ in 0..2 { @accept(key) }
+    some(:freezes) => @is_frozen = true
+    some(:exits) => @has_ended = true
+  }
+
+  if @keystrokes.size % @status_every == 0 { @unheard.extend(@status) }
+}
+
+fn FakeSimulator.accept(edit self, key: u8) {
+  if key != '\r' {
+    @line.push(key)
+    @unheard.push(key)
+    return
+  }
+
+  line = replace(edit @line, []).utf8_lossy()
+  @has_ended = line == "M30"
+  @unheard.extend(if @has_ended { "\r\n" } else { "\r\n{@answer}" })
+  @entered.push(line)
+}

@@ -1,0 +1,107 @@
+// Types one line into the simulator, and enters it only if its echo is right.
+import exec { TerminalModes }
+import ./echo { Echo }
+import ./signs { CueWatch, Signs }
+import ./simulator { Simulator }
+import ./tty
+import ./watcher { Trouble, Watcher }
+
+pub type PieceSize = Int where 1 <= it <= 256, "has to be from 1 to 256"
+
+pub data Pace { piece_size: PieceSize, timeout: Duration }
+
+pub type Fault =
+  | no_way_to_enter
+  | echo_is_off
+  | settings_changed
+  | bad_echo
+  | not_read
+  | no_cue
+  | no_enter_echo
+
+// Why a line wasn't confirmed. If Enter was pressed, the simulator may have carried the line out.
+pub data Halt { cause: Cause, was_entered: Bool }
+pub type Cause = fault(Fault) | trouble(Trouble)
+
+pub type Typist { pace: Pace, signs: Signs, echo: Echo }
+
+pub fn Typist.new(pace: Pace, take signs: Signs) -> Typist {
+  Typist { pace, signs, echo: Echo.new() }
+}
+
+// Returns once the line has been echoed, entered and read. `modes` are those that it was checked
+// against.
+pub fn Typist.send(edit self, line: [u8], modes: TerminalModes, edit watcher: Watcher) {
+  enter = @type_line(line, modes, edit watcher) catch e {
+    fail Halt {
+      cause: match e {
+        Fault(fault) => :fault(fault)
+        Trouble(trouble) => :trouble(trouble)
+      },
+      was_entered: false,
+    }
+  }
+
+  @enter_line(line, enter, modes, edit watcher) catch e {
+    fail Halt {
+      cause: match e {
+        Fault(fault) => :fault(fault)
+        Trouble(trouble) => :trouble(trouble)
+      },
+      was_entered: true,
+    }
+  }
+}
+
+// Returns the key that will enter the line.
+fn Typist.type_line(edit self, line: [u8], modes: TerminalModes, edit watcher: Watcher) -> u8 {
+  enter = tty.enter_key(modes) else fail Fault.no_way_to_enter
+  if not tty.can_echo(modes) { fail Fault.echo_is_off }
+  @echo.start_line()
+  var typed: Size = 0
+  while typed < line.size {
+    end = min(typed + @pace.piece_size, line.size)
+    if not Simulator.type_text(line[typed..end]) { fail Trouble.terminal_failed }
+    typed = end
+    if not @await_echo(line[..typed], edit watcher) { fail Fault.bad_echo }
+  }
+
+  if Simulator.modes() != modes { fail Fault.settings_changed }
+  enter
+}
+
+fn Typist.await_echo(edit self, typed: [u8], edit watcher: Watcher) -> Bool {
+  watcher.wait_until(@pace.timeout, (text, _) => {
+    @echo.hear(text, typed, @signs)
+    @echo.has_echoed(typed, @signs)
+  })
+}
+
+fn Typist.enter_line(edit self, line: [u8], key: u8, modes: TerminalModes, edit watcher: Watcher) {
+  if not Simulator.press_enter(key) { fail Trouble.terminal_failed }
+  @echo.expect_enter()
+  var watch = CueWatch.new()
+  has_cue = @signs.cue is not :nothing
+  is_confirmed = watcher.wait_until(@pace.timeout, (text, is_quiet) => {
+    @echo.hear(text, line, @signs)
+    watch.hear(text, @signs)
+    is_taken = if has_cue { watch.has_seen_cue } else { @echo.has_echoed_enter(is_quiet) }
+    is_taken and @echo.has_ended(line) and not Simulator.has_unread_input()
+  }) catch :simulator_ended {
+    // A simulator may leave at the end of the program, without another prompt.
+    if @echo.has_echoed_enter(is_quiet: true) and not Simulator.has_unread_input() { return }
+    fail Trouble.simulator_ended
+  }
+
+  if not is_confirmed {
+    if Simulator.has_unread_input() { fail Fault.not_read }
+    fail if has_cue and @echo.has_ended(line) { Fault.no_cue } else { Fault.no_enter_echo }
+  }
+
+  // A simulator that's slow to start may throw its input away as it sets up the terminal, which
+  // looks just as if it had read it.
+  if not has_cue and modes.has(:icanon) {
+    now = Simulator.modes() else fail Trouble.terminal_failed
+    if not now.has(:icanon) { fail Fault.settings_changed }
+  }
+}

@@ -1,0 +1,62 @@
+import system { FakeStdout }
+import ./fakes { FakeSimulator, Slip, key_by_key }
+import ./signs { Cue }
+
+with Stdout = FakeStdout.new()
+
+fn send(line: Str, cue: Cue = :nothing) {
+  var typist = Typist.new(Pace { piece_size: 4, timeout: 1s }, Signs { cue })
+  var watcher = Watcher.new()
+  typist.send(line, Simulator.modes() else panic("the fake has modes"), edit watcher)
+}
+
+test "a line is typed in pieces, and the replies are shown" with Simulator = FakeSimulator {} {
+  send("G1 X10.5 Y2")
+  expect Simulator.type_text.calls.map(call => call.args.text.utf8_lossy())
+    == ["G1 X", "10.5", " Y2"]
+  expect Simulator.entered == ["G1 X10.5 Y2"]
+  expect Stdout.out.utf8_lossy() == "G1 X10.5 Y2\nok\n"
+}
+
+test "typing stops at a bad echo, however much else the simulator says"
+    with Simulator = FakeSimulator {
+      status: "<X:10.5>\r\n",
+      slip: (5, each(Slip.drops, :garbles, :doubles, :freezes)),
+    } {
+  expect send("G1 X10.5 Y2") fails Halt { cause: :fault(:bad_echo), was_entered: false }
+  expect Simulator.keystrokes == "G1 X10.5".bytes
+}
+
+test "a dropped Enter isn't pressed again"
+    with Simulator = FakeSimulator { status: "\r\n[hot]\r\n", slip: (2, :drops) } {
+  expect send("M5") fails Halt { cause: :fault(:no_enter_echo), was_entered: true }
+  expect Simulator.keystrokes == "M5\r".bytes
+}
+
+test "a line isn't confirmed until the prompt is back" with Simulator = FakeSimulator {} {
+  expect send("M5", :prompt("> ".bytes)) fails Halt { cause: :fault(:no_cue), was_entered: true }
+  Simulator.answer = "ok\r\n> "
+  expect send("M5", :prompt("> ".bytes)) succeeds
+}
+
+test "a line isn't confirmed until it has been read"
+    with Simulator = FakeSimulator { slip: (2, :freezes) } {
+  expect send("M5") fails Halt { cause: :fault(:not_read), was_entered: true }
+}
+
+test "the simulator may leave after a line, without a prompt" with Simulator = FakeSimulator {} {
+  expect send("M30", :prompt("> ".bytes)) succeeds
+  expect send("%") fails Halt { cause: :trouble(:simulator_ended), was_entered: false }
+}
+
+test "a line isn't entered if the settings change under it" with Simulator = FakeSimulator {} {
+  Simulator.modes.answer_next(key_by_key())
+  Simulator.settings.set_character(:erase, '5')
+  expect send("M5") fails Halt { cause: :fault(:settings_changed), was_entered: false }
+}
+
+test "nothing is typed where there can be no echo" with Simulator = FakeSimulator {} {
+  Simulator.settings.set([:icanon], true)
+  expect send("M5") fails Halt { cause: :fault(:echo_is_off), was_entered: false }
+  expect Simulator.keystrokes.is_empty()
+}
