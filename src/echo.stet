@@ -15,6 +15,7 @@ type Break =
 pub type Echo {
   counted: Size = 0,  // how much of the line was in the finished rows
   row: List<u8> = [],
+  has_stray_key: Bool = false,
   line_break: Break? = none,  // none until Enter is pressed
   // Whether this simulator has been seen to start a message without a line break.
   has_joined_status: Bool = false,
@@ -35,11 +36,11 @@ pub fn Echo.hear(edit self, text: [u8], typed: [u8], signs: Signs) {
 
 // Whether all of `typed` has been echoed, with nothing unexplained after it.
 pub fn Echo.has_echoed(self, typed: [u8], signs: Signs) -> Bool {
-  @row == typed[@counted..] or signs.after_prompt(@row) == typed
+  not @has_stray_key and (@row == typed[@counted..] or signs.after_prompt(@row) == typed)
 }
 
 // Whether the line's echo is over, and was still right when its row ended.
-pub fn Echo.has_ended(self, line: [u8]) -> Bool { @counted == line.size }
+pub fn Echo.has_ended(self, line: [u8]) -> Bool { not @has_stray_key and @counted == line.size }
 
 // Whether Enter has been echoed. `is_quiet` says that the simulator has stopped writing for now.
 pub fn Echo.has_echoed_enter(self, is_quiet: Bool) -> Bool {
@@ -55,6 +56,9 @@ fn Echo.finish_row(edit self, typed: [u8], signs: Signs) {
   row = replace(edit @row, [])
   size = echo_size(row, typed[@counted..], signs)
   if size > 0 and size < row.size { @has_joined_status = true }
+
+  is_in_line = @counted > 0 and @line_break is none | some(:unseen)
+  if is_in_line and size == 0 and is_stray_key(row, signs) { @has_stray_key = true }
 
   // A simulator may redraw its prompt and the line after a message. Once the line has been entered,
   // the prompt is for the next one.
@@ -76,9 +80,13 @@ fn Break.after_row(self, rest: [u8], signs: Signs) -> Break {
     :unseen => if rest.is_empty() { :seen_last } else { :unseen }
     :seen_last | :before_status if signs.is_status(rest) => :before_status
     :before_status if rest.is_empty() => :seen_last
+    :before_status if is_stray_key(rest, signs) => :unseen
     else => :is_enter
   }
 }
+
+// One character between two messages is the echo of a key that wasn't typed.
+fn is_stray_key(row: [u8], signs: Signs) -> Bool { signs.find_status(row) == 1 }
 
 // Returns how many bytes at the start of a finished row are the start of `awaited`. They have to be
 // the whole row, or be followed by a status message. Any other row is a message in itself.
@@ -89,8 +97,8 @@ fn echo_size(row: [u8], awaited: [u8], signs: Signs) -> Size {
 
   // The message may begin like what's awaited, so it can start before the first difference.
   for size in reverse 1..=matched {
-    is_inside_message = row[size - 1] is '[' | '<' and row[size].is_letter()
-    if signs.is_status(row[size..]) and not is_inside_message { return size }
+    // In "[status]", the message begins at the bracket, and not at the word.
+    if signs.is_status(row[size..]) and not signs.is_status(row[size - 1..]) { return size }
   }
 
   0

@@ -40,6 +40,8 @@ test "a message can't stand in for what was dropped" {
 
 test "a message can't hide a wrong or an extra character" {
   expect not is_echoed("G1 X10", each("G1 X19[MSG]\n", "G1 X100[MSG]\n", "G1 X19[MSG]\n0"))
+  expect not is_echoed("Y00", each("Y00[MSG]\n0[MSG]\n", "Y0\n[MSG]\n7\n[MSG]\n0"))
+  expect not is_echoed("#1=[", each("#1=[[\n<Run>\n", "#1=[[[MSG]\n", "#1=[[STATUS\n"))
 }
 
 test "a line may look like a message" {
@@ -61,6 +63,7 @@ test "Enter is echoed as a line break" {
 
 test "a message's line break isn't Enter" {
   expect not is_entered("G1 X10", each("", "[MSG]\n", "\n[MSG]\n", "\n[MSG]\n\n[MSG]\n"))
+  expect not is_entered("G1 X10", "\n[MSG]\n7\n[MSG]\n")
 
   // This simulator's messages don't begin with a line break, so that one can only be Enter.
   expect is_entered("G1 [MSG]\nX10", "\n[MSG]\n")
@@ -98,8 +101,6 @@ test "whatever messages are mixed in, only the whole line counts" (
     damaged += "{if at == Int(dropped) % keys.size { "" } else { key.text }}{message.text}"
   }
 
+  expect is_echoed(typed, whole)
   expect not is_echoed(typed, damaged) or keys.is_empty()
-
-  // A bracket and then a worded message reads just like a bracketed message, and isn't guessed at.
-  expect is_echoed(typed, whole) == not keys.has((:bracket, :worded))
 }

@@ -41,6 +41,11 @@ pub FakeSimulator is Simulator {
     true
   }
 
+  fn press_end_of_input(edit self, _key: u8) -> Bool {
+    @has_ended = true
+    true
+  }
+
   fn has_unread_input(self) -> Bool { @is_frozen or @has_ended and @slip is not none }
 
   fn listen(edit self, wait: Duration) -> Simulator.listen {

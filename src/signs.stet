@@ -5,11 +5,21 @@ pub type Cue = prompt(List<u8>) | reply(List<u8>) | nothing
 
 pub data Signs { status_openers: List<Text> = [], cue: Cue = :nothing }
 
-// Whether this is how a status message begins.
+// Whether this text, which runs to the end of its row, is a status message.
 pub fn Signs.is_status(self, text: [u8]) -> Bool {
-  text.first() is some('[' | '<')
+  is_bracketed(text)
     or text.first_items(6).equals_no_case_ascii("status")
     or @status_openers.any(opener => text.starts_with(opener))
+}
+
+// Lines have brackets too, so one that's doubled or never closed doesn't begin a message.
+fn is_bracketed(text: [u8]) -> Bool {
+  match text {
+    [_, '[' | '<', ..] => false
+    ['[', ..] => text.has(']')
+    ['<', ..] => text.has('>')
+    else => false
+  }
 }
 
 // Returns what follows the prompt, if the row begins with it. Numbers in a prompt may change, as a
@@ -62,7 +72,8 @@ pub fn Signs.guess_cue(self, greeting: [u8]) -> Cue {
   :nothing
 }
 
-fn Signs.find_status(self, row: [u8]) -> Int {
+// Returns where a status message begins in this row, or the row's size if it has none.
+pub fn Signs.find_status(self, row: [u8]) -> Int {
   for at in 0..row.size {
     if @is_status(row[at..]) { return at }
   }

@@ -8,6 +8,7 @@ pub port Simulator {
   // These return false if the terminal didn't take all of it. Some may have been taken.
   type_text(text: [u8]) -> Bool
   press_enter(key: u8) -> Bool
+  press_end_of_input(key: u8) -> Bool
 
   // Whether the terminal holds input that the simulator could read and hasn't.
   has_unread_input() -> Bool

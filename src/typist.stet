@@ -66,6 +66,9 @@ fn Typist.type_line(edit self, line: [u8], modes: TerminalModes, edit watcher: W
     if not @await_echo(line[..typed], edit watcher) { fail Fault.bad_echo }
   }
 
+  // Listen once more, since the last digit may yet be echoed twice.
+  if typed > 0 and not @await_echo(line, edit watcher) { fail Fault.bad_echo }
+
   if Simulator.modes() != modes { fail Fault.settings_changed }
   enter
 }

@@ -1,0 +1,82 @@
+// Types a whole program, line by line.
+import ./program { BadLine, Dialect }
+import ./signs { CueWatch, Signs }
+import ./simulator { Simulator }
+import ./typist { Halt, Pace, Typist }
+import ./watcher { Trouble, Watcher }
+
+pub data Plan { dialect: Dialect, signs: Signs, pace: Pace, startup: Duration }
+
+pub type Ending =
+  | done
+  | refused(List<BadLine>)  // Nothing was typed.
+  | unfit(BadLine)          // The settings changed, and the next line doesn't suit the new ones.
+  | halted(Halt)
+
+// Lines 1 to `confirmed` were echoed, entered and read.
+pub data Outcome { confirmed: Size, ending: Ending }
+
+pub fn run(lines: [List<u8>], plan: Plan, edit watcher: Watcher) -> Outcome {
+  // The simulator sets its terminal up as it starts, so the settings mean nothing until then.
+  signs = await_start(plan, edit watcher) catch halt { return halted(0, halt) }
+  modes = Simulator.modes() else return halted(0, before_enter(:terminal_failed))
+  bad_lines = program.find_bad_lines(lines, modes, plan.dialect)
+  if not bad_lines.is_empty() { return Outcome { confirmed: 0, ending: :refused(bad_lines) } }
+  type_lines(lines, plan, signs, edit watcher)
+}
+
+fn type_lines(lines: [List<u8>], plan: Plan, signs: Signs, edit watcher: Watcher) -> Outcome {
+  var typist = Typist.new(plan.pace, signs)
+  for index, line in lines {
+    // The simulator may have changed its settings since the program was checked.
+    modes = Simulator.modes() else return halted(index, before_enter(:terminal_failed))
+    text = program.prepare(line, modes, plan.dialect) catch problem {
+      return Outcome { confirmed: index, ending: :unfit(BadLine { number: index + 1, problem }) }
+    }
+
+    typist.send(text, modes, edit watcher) catch halt { return halted(index, halt) }
+  }
+
+  Outcome { confirmed: lines.size, ending: :done }
+}
+
+// Returns the plan's signs, with the prompt if there is one and the plan doesn't give it.
+fn await_start(plan: Plan, edit watcher: Watcher) -> Signs {
+  if plan.signs.cue is :prompt(_) {
+    var watch = CueWatch.new()
+    has_prompt = watcher.wait_until(max(plan.startup, plan.pace.timeout), (text, _) => {
+      watch.hear(text, plan.signs)
+      watch.has_seen_cue
+    }) catch trouble {
+      fail before_enter(trouble)
+    }
+
+    if not has_prompt { fail Halt { cause: :fault(:no_cue), was_entered: false } }
+    return plan.signs
+  }
+
+  var greeting = List<u8>()
+  _ = watcher.wait_until(plan.startup, (text, _) => {
+    greeting.extend(text)
+    false
+  }) catch trouble {
+    fail before_enter(trouble)
+  }
+
+  if plan.signs.cue is :reply(_) { return plan.signs }
+  Signs { ..plan.signs, cue: plan.signs.guess_cue(greeting) }
+}
+
+// Ends the simulator's input, and shows what it says until it exits or the time runs out. Call this
+// only between lines, since the end of input would deliver half a line.
+pub fn see_off(timeout: Duration, edit watcher: Watcher) {
+  key = Simulator.modes()?.character(:eof) else fail Trouble.terminal_failed
+  if key != 0 and not Simulator.press_end_of_input(key) { fail Trouble.terminal_failed }
+  _ = watcher.wait_until(timeout, (_, _) => false) catch :simulator_ended { true }
+}
+
+fn halted(confirmed: Size, take halt: Halt) -> Outcome {
+  Outcome { confirmed, ending: :halted(halt) }
+}
+
+fn before_enter(trouble: Trouble) -> Halt { Halt { cause: :trouble(trouble), was_entered: false } }

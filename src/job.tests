@@ -1,0 +1,106 @@
+import system { FakeStdout }
+import ./fakes { FakeSimulator, Slip, key_by_key }
+import ./signs { Cue }
+
+with Stdout = FakeStdout.new()
+
+fn run_file(file: Str, cue: Cue = :nothing, piece_size: typist.PieceSize = 4) -> Outcome {
+  plan = Plan {
+    dialect: Dialect { max_line: 12 },
+    signs: Signs { cue },
+    pace: Pace { piece_size, timeout: 1s },
+    startup: 250ms,
+  }
+
+  var watcher = Watcher.new()
+  run(program.split_lines(file), plan, edit watcher)
+}
+
+test "every line is typed, and an overlong one loses its comment"
+    with Simulator = FakeSimulator {} {
+  expect run_file("G0 X0 (home)\n\nG1 X1 (first cut)\n") == Outcome { confirmed: 3, ending: :done }
+  expect Simulator.entered == ["G0 X0 (home)", "", "G1 X1"]
+}
+
+test "nothing is typed if even the last line is bad" with Simulator = FakeSimulator {} {
+  outcome = run_file("G0 X0\nG1 X1\n{each("G1 X1.5 Y2.25", "G1\u{4}")}")
+  expect outcome.ending is :refused([BadLine { number: 3, .. }])
+  expect Simulator.keystrokes.is_empty()
+}
+
+test "a line is checked again if the settings change" with Simulator = FakeSimulator {} {
+  for _ in 0..3 { Simulator.modes.answer_next(key_by_key()) }
+  Simulator.settings.set_character(:erase, '#')
+  outcome = run_file("G0 X0\nG1 X#1\n")
+  expect outcome.confirmed == 1 and outcome.ending is :unfit(BadLine { number: 2, .. })
+  expect Simulator.keystrokes == "G0 X0\r".bytes
+}
+
+test "a prompt that's given has to be there first" with Simulator = FakeSimulator {} {
+  expect run_file("G0\n", :prompt("> ".bytes))
+    == halted(0, Halt { cause: :fault(:no_cue), was_entered: false })
+  expect Simulator.keystrokes.is_empty()
+}
+
+table Line | text: Str {
+  rapid    | "G0 X100"
+  repeated | "X11 Y00"
+  spindle  | "S1200"
+  formula  | "#<a>=[1]"
+  blank    | ""
+}
+
+table Chatter | text: Str {
+  silent      | ""
+  bracketed   | "[X100 S1]\r\n"
+  own_row     | "\r\n<Run|X11>\r\n"
+  worded      | "STATUS: 1200\r\n"
+}
+
+type Small = Int where 1 <= it <= 5
+type Lines = List<Line> where it.size <= 6
+data Bench { chatter: Chatter, every: Small, most_per_read: Small, has_prompt: Bool }
+
+fn fake_for(bench: Bench, slip: (Int, Slip)?) -> FakeSimulator {
+  prompt = if bench.has_prompt { "mill> " } else { "" }
+  FakeSimulator {
+    unheard: concat(["Mill\r\n", prompt]),
+    answer: "ok\r\n{prompt}",
+    status: bench.chatter.text,
+    status_every: bench.every,
+    // A message is written all at once. Only the echo dribbles in.
+    most_per_read: if bench.chatter == :silent { bench.most_per_read } else { 100 },
+    slip,
+  }
+}
+
+fn file_of(lines: Lines) -> Text { lines.map(line => "{line.text}\n").join("") }
+
+test "messages never make it lose its place" (lines: Lines, bench: Bench, piece_size: Small) {
+  with Simulator = fake_for(bench, none) {
+    expect run_file(file_of(lines), piece_size: piece_size)
+      == Outcome { confirmed: lines.size, ending: :done }
+    expect Simulator.entered == lines.map(line => copy line.text)
+  }
+}
+
+test "whatever slips, only right lines are entered, once each, and the report is true" (
+  lines: Lines,
+  bench: Bench,
+  piece_size: Small,
+  at: u8,
+  slip: Slip,
+) {
+  file = file_of(lines)
+  if file.is_empty() { return }
+  slipped = Int(at) % file.size
+
+  // A doubled Enter only adds a blank line, and looks like a blank reply.
+  if slip == :doubles and file[slipped] == '\n' { return }
+  with Simulator = fake_for(bench, (slipped, slip)) {
+    outcome = run_file(file, piece_size: piece_size)
+    expect outcome.ending is :halted(_) and outcome.confirmed <= file[..slipped].count("\n")
+    expect Simulator.entered == lines[..outcome.confirmed].map(line => copy line.text)
+    expect file.replace("\n", "\r").bytes.starts_with(Simulator.keystrokes)
+  }
+}
