@@ -13,34 +13,37 @@ type Break =
   | is_enter
 
 pub type Echo {
-  counted: Size = 0,  // how much of the line was in the finished rows
+  typed: List<u8> = [],
+  counted: Size = 0,  // how much of that has been echoed in the finished rows
   row: List<u8> = [],
   has_stray_key: Bool = false,
   line_break: Break? = none,  // none until Enter is pressed
   // Whether this simulator has been seen to start a message without a line break.
   has_joined_status: Bool = false,
 }
+  claim @counted <= @typed.size
 
 pub fn Echo.new() -> Echo { Echo {} }
 
 pub fn Echo.start_line(edit self) { self = Echo { has_joined_status: @has_joined_status } }
 
+pub fn Echo.expect_text(edit self, text: [u8]) { @typed.extend(text) }
+
 pub fn Echo.expect_enter(edit self) { @line_break = :unseen }
 
-// `typed` is as much of the line as has been typed so far.
-pub fn Echo.hear(edit self, text: [u8], typed: [u8], signs: Signs) {
+pub fn Echo.hear(edit self, text: [u8], signs: Signs) {
   for byte in text {
-    if byte == '\n' { @finish_row(typed, signs) } else { @row.push(byte) }
+    if byte == '\n' { @finish_row(signs) } else { @row.push(byte) }
   }
 }
 
-// Whether all of `typed` has been echoed, with nothing unexplained after it.
-pub fn Echo.has_echoed(self, typed: [u8], signs: Signs) -> Bool {
-  not @has_stray_key and (@row == typed[@counted..] or signs.after_prompt(@row) == typed)
+// Whether all that was typed has been echoed, with nothing unexplained after it.
+pub fn Echo.has_echoed(self, signs: Signs) -> Bool {
+  not @has_stray_key and (@row == @typed[@counted..] or signs.after_prompt(@row) == @typed)
 }
 
 // Whether the line's echo is over, and was still right when its row ended.
-pub fn Echo.has_ended(self, line: [u8]) -> Bool { not @has_stray_key and @counted == line.size }
+pub fn Echo.has_ended(self) -> Bool { not @has_stray_key and @counted == @typed.size }
 
 // Whether Enter has been echoed. `is_quiet` says that the simulator has stopped writing for now.
 pub fn Echo.has_echoed_enter(self, is_quiet: Bool) -> Bool {
@@ -52,9 +55,9 @@ pub fn Echo.has_echoed_enter(self, is_quiet: Bool) -> Bool {
   }
 }
 
-fn Echo.finish_row(edit self, typed: [u8], signs: Signs) {
+fn Echo.finish_row(edit self, signs: Signs) {
   row = replace(edit @row, [])
-  size = echo_size(row, typed[@counted..], signs)
+  size = echo_size(row, @typed[@counted..], signs)
   if size > 0 and size < row.size { @has_joined_status = true }
 
   is_in_line = @counted > 0 and @line_break is none | some(:unseen)
@@ -62,14 +65,14 @@ fn Echo.finish_row(edit self, typed: [u8], signs: Signs) {
 
   // A simulator may redraw its prompt and the line after a message. Once the line has been entered,
   // the prompt is for the next one.
-  is_over = @line_break is not none and @has_ended(typed)
+  is_over = @line_break is not none and @has_ended()
   if size == 0 and not is_over and signs.after_prompt(row) is some(redrawn) {
-    @counted = echo_size(redrawn, typed, signs)
+    @counted = echo_size(redrawn, @typed, signs)
   } else {
     @counted += size
   }
 
-  if @line_break is some(before) and @has_ended(typed) {
+  if @line_break is some(before) and @has_ended() {
     @line_break = before.after_row(row[size..], signs)
   }
 }

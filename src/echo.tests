@@ -2,16 +2,18 @@ const plain = Signs {}
 
 fn is_echoed(typed: Str, output: Str, signs: Signs = Signs {}) -> Bool {
   var echo = Echo.new()
-  echo.hear(output, typed, signs)
-  echo.has_echoed(typed, signs)
+  echo.expect_text(typed)
+  echo.hear(output, signs)
+  echo.has_echoed(signs)
 }
 
 // Whether Enter counts as echoed, given the output from before and after it was pressed.
 fn is_entered(before: Str, after: Str, is_quiet: Bool = true) -> Bool {
   var echo = Echo.new()
-  echo.hear(before, "G1 X10", plain)
+  echo.expect_text("G1 X10")
+  echo.hear(before, plain)
   echo.expect_enter()
-  echo.hear(after, "G1 X10", plain)
+  echo.hear(after, plain)
   echo.has_echoed_enter(is_quiet)
 }
 

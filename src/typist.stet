@@ -42,7 +42,7 @@ pub fn Typist.send(edit self, line: [u8], modes: TerminalModes, edit watcher: Wa
     }
   }
 
-  @enter_line(line, enter, modes, edit watcher) catch e {
+  @enter_line(enter, modes, edit watcher) catch e {
     fail Halt {
       cause: match e {
         Fault(fault) => :fault(fault)
@@ -62,34 +62,35 @@ fn Typist.type_line(edit self, line: [u8], modes: TerminalModes, edit watcher: W
   while typed < line.size {
     end = min(typed + @pace.piece_size, line.size)
     if not Simulator.type_text(line[typed..end]) { fail Trouble.terminal_failed }
+    @echo.expect_text(line[typed..end])
     typed = end
-    if not @await_echo(line[..typed], edit watcher) { fail Fault.bad_echo }
+    if not @await_echo(edit watcher) { fail Fault.bad_echo }
   }
 
   // Listen once more, since the last digit may yet be echoed twice.
-  if typed > 0 and not @await_echo(line, edit watcher) { fail Fault.bad_echo }
+  if typed > 0 and not @await_echo(edit watcher) { fail Fault.bad_echo }
 
   if Simulator.modes() != modes { fail Fault.settings_changed }
   enter
 }
 
-fn Typist.await_echo(edit self, typed: [u8], edit watcher: Watcher) -> Bool {
+fn Typist.await_echo(edit self, edit watcher: Watcher) -> Bool {
   watcher.wait_until(@pace.timeout, (text, _) => {
-    @echo.hear(text, typed, @signs)
-    @echo.has_echoed(typed, @signs)
+    @echo.hear(text, @signs)
+    @echo.has_echoed(@signs)
   })
 }
 
-fn Typist.enter_line(edit self, line: [u8], key: u8, modes: TerminalModes, edit watcher: Watcher) {
+fn Typist.enter_line(edit self, key: u8, modes: TerminalModes, edit watcher: Watcher) {
   if not Simulator.press_enter(key) { fail Trouble.terminal_failed }
   @echo.expect_enter()
   var watch = CueWatch.new()
   has_cue = @signs.cue is not :nothing
   is_confirmed = watcher.wait_until(@pace.timeout, (text, is_quiet) => {
-    @echo.hear(text, line, @signs)
+    @echo.hear(text, @signs)
     watch.hear(text, @signs)
     is_taken = if has_cue { watch.has_seen_cue } else { @echo.has_echoed_enter(is_quiet) }
-    is_taken and @echo.has_ended(line) and not Simulator.has_unread_input()
+    is_taken and @echo.has_ended() and not Simulator.has_unread_input()
   }) catch :simulator_ended {
     // A simulator may leave at the end of the program, without another prompt.
     if @echo.has_echoed_enter(is_quiet: true) and not Simulator.has_unread_input() { return }
@@ -98,7 +99,7 @@ fn Typist.enter_line(edit self, line: [u8], key: u8, modes: TerminalModes, edit 
 
   if not is_confirmed {
     if Simulator.has_unread_input() { fail Fault.not_read }
-    fail if has_cue and @echo.has_ended(line) { Fault.no_cue } else { Fault.no_enter_echo }
+    fail if has_cue and @echo.has_ended() { Fault.no_cue } else { Fault.no_enter_echo }
   }
 
   // A simulator that's slow to start may throw its input away as it sets up the terminal, which
