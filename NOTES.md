@@ -18,3 +18,6 @@
 - A comment is checked for unsafe characters even if it's about to be dropped.
 - Lines end with LF or CR LF, and a byte-order mark is ignored. A blank line, or one that was all comment and lost it, is still entered.
 - An overlong line loses its trailing blanks along with its comments.
+- The simulator gets `TERM=dumb`, and a terminal that's 80 columns wider than the longest line, so that it has no reason to redraw or wrap.
+- Each line is checked again just before it's typed. If the simulator has changed its settings so that the line is now unsafe, the job halts there.
+- A simulator that has its terminal collect lines, but turns the echo off, isn't typed into.

@@ -1,0 +1,86 @@
+// Tells the machinist how the job ended.
+import exec
+import ./job { Outcome }
+import ./program { BadLine }
+import ./typist { Cause, Fault, Halt }
+import ./watcher { Trouble }
+
+pub table Exit     | code: u8 {
+  done             | 0
+  refused          | 1
+  cannot_start     | 2
+  halted           | 3
+  simulator_failed | 4
+}
+
+pub data Report { exit: Exit, lines: List<Text> }
+
+// `simulator_end` is how the simulator exited, if it did so by itself.
+pub fn describe(outcome: Outcome, simulator_end: exec.StopResult?) -> Report {
+  failure = describe_failure(simulator_end)
+  var report = match outcome.ending {
+    :done => Report {
+      exit: if failure is none { :done } else { :simulator_failed },
+      lines: ["done: {outcome.confirmed.with_noun("line", "lines")} confirmed"],
+    }
+    :refused(bad_lines) => Report {
+      exit: :refused,
+      lines: bad_lines.map(describe_bad_line) + ["refused: nothing was typed"],
+    }
+    :unfit(bad_line) => Report {
+      exit: :halted,
+      lines: [
+        "halted: the terminal's settings have changed",
+        describe_bad_line(bad_line),
+        last_confirmed(outcome.confirmed),
+      ],
+    }
+    :halted(halt) => Report { exit: :halted, lines: describe_halt(halt, outcome.confirmed) }
+  }
+
+  if failure is some(line) { report.lines.insert(0, line) }
+  report
+}
+
+fn describe_bad_line(bad_line: BadLine) -> Text {
+  "line {bad_line.number}: {bad_line.problem.describe()}"
+}
+
+fn describe_halt(halt: Halt, confirmed: Size) -> List<Text> {
+  cause = match halt.cause {
+    :fault(fault) => fault_text(fault)
+    :trouble(trouble) => trouble_text(trouble)
+  }
+
+  fate = if halt.was_entered { "was entered, and may have run" } else { "was not entered" }
+  ["halted: {cause}", "line {confirmed + 1} {fate}", last_confirmed(confirmed)]
+}
+
+fn last_confirmed(confirmed: Size) -> Text {
+  if confirmed == 0 { "no line was confirmed" } else { "last confirmed line: {confirmed}" }
+}
+
+table fault_text(fault: Fault) -> Str {
+  :no_way_to_enter  => "the terminal's settings leave no key that ends a line"
+  :echo_is_off      => "the simulator has turned the echo off, so nothing can be checked"
+  :settings_changed => "the terminal's settings changed during the line (see --startup)"
+  :bad_echo         => "the echo went wrong or stopped"
+  :not_read         => "the simulator didn't read the line in time (see --timeout)"
+  :no_cue           => "the simulator's prompt or reply didn't come (see --timeout and --prompt)"
+  :no_enter_echo    => "the echo went wrong or stopped at the end of the line"
+}
+
+table trouble_text(trouble: Trouble) -> Str {
+  :simulator_ended => "the simulator has exited"
+  :interrupted     => "interrupted"
+  :terminal_failed => "the simulator's terminal stopped working"
+  :screen_failed   => "the simulator's replies can't be shown"
+}
+
+fn describe_failure(end: exec.StopResult?) -> Text? {
+  match try end {
+    :exited(0) | :gone | :timed_out => none
+    :exited(code) => "the simulator exited with code {code}"
+    :killed(signal) => "the simulator was killed by signal {signal}"
+  }
+}

@@ -1,0 +1,64 @@
+"""Helpers for the scripts that run the built program on real terminals."""
+import os
+import subprocess
+import sys
+
+PROGRAM = os.environ["PROGRAM"]
+
+MOVES = [f"N{n} G1 X{n * 11}.00 Y-{n}.5 F100" for n in range(1, 41)]
+
+# Each simulator logs the lines that it carries out to ./ran.
+PRELUDE = """
+import os, select, signal, sys, termios, threading, time, tty
+log = open("ran", "a", buffering=1)
+def say(text): os.write(1, text.encode())
+def run(line): print(line.rstrip("\\n"), file=log)
+def chatter(text, interval):
+    def loop():
+        while True:
+            time.sleep(interval)
+            say(text)
+    threading.Thread(target=loop, daemon=True).start()
+"""
+
+
+def python(source):
+    return [sys.executable, "-c", PRELUDE + source]
+
+
+def command(lines, simulator, *options):
+    with open("part.nc", "w") as file:
+        file.writelines(line + "\n" for line in lines)
+    open("ran", "w").close()
+    return [PROGRAM, *options, "part.nc", "--", *simulator]
+
+
+def paste(lines, simulator, *options):
+    return subprocess.run(
+        command(lines, simulator, *options),
+        stdin=subprocess.DEVNULL, capture_output=True, text=True, timeout=100,
+    )
+
+
+def ran():
+    with open("ran") as file:
+        return file.read().splitlines()
+
+
+def expect(result, code, *messages):
+    """Checks the exit code, and all that the tool said for itself."""
+    wanted = "".join(f"patient-paste: {message}\n" for message in messages)
+    assert (result.returncode, result.stderr) == (code, wanted), (
+        result.returncode, result.stderr, result.stdout[-500:])
+
+
+def expect_done(result, lines):
+    expect(result, 0, f"done: {len(lines)} lines confirmed")
+    assert ran() == lines, ran()[:5]
+
+
+def run_all(names):
+    for name, test in list(names.items()):
+        if name.startswith("test_"):
+            print(name, flush=True)
+            test()

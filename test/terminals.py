@@ -1,0 +1,141 @@
+#!/usr/bin/env python3
+"""Pastes into simulators that use their terminals in different ways."""
+import signal
+import subprocess
+import time
+
+from harness import *
+
+READY = ("--prompt", "> ")
+
+PROMPTS = """
+say("> ")
+for line in sys.stdin:
+    run(line)
+    say("ok\\n> ")
+"""
+
+
+def test_replies_are_shown():
+    result = paste(["G0 X0", "M30"], python(PROMPTS), *READY)
+    expect_done(result, ["G0 X0", "M30"])
+    assert result.stdout == "> G0 X0\nok\n> M30\nok\n> \n", result.stdout
+
+
+def test_silent_simulator():
+    expect_done(paste(MOVES, ["sh", "-c", "cat > ran"]), MOVES)
+
+
+def test_readline():
+    simulator = python("""
+import readline
+try:
+    while True: run(input("mill> "))
+except EOFError: pass
+""")
+    long_line = "G1" + " X1" * 200
+    result = paste(["G0\tX0", long_line] + MOVES, simulator, "--prompt", "mill> ")
+    expect_done(result, ["G0 X0", long_line] + MOVES)
+
+
+def test_prompt_is_found_and_awaited():
+    # It throws away whatever is typed while it's busy.
+    simulator = python("""
+for count in range(1, 99):
+    termios.tcflush(0, termios.TCIFLUSH)
+    say(f"{count}> ")
+    line = sys.stdin.readline()
+    if not line: break
+    run(line)
+    time.sleep(0.01)
+""")
+    expect_done(paste(MOVES, simulator, "--startup", "3s"), MOVES)
+
+
+def test_the_simulators_own_keys_are_refused():
+    simulator = python('os.system("stty erase \\\\# kill @ eof %")' + PROMPTS)
+    expect(
+        paste(["%", "G0 X0", "G1 X#1", "G1 \x03"], simulator, *READY), 1,
+        "line 1: % in column 1 would end the simulator's input",
+        "line 3: # in column 5 would erase what was typed before it",
+        "line 4: ^C in column 4 would interrupt the simulator",
+        "refused: nothing was typed",
+    )
+    assert ran() == []
+
+
+def test_longest_line_that_the_terminal_holds():
+    line = "X1" * 2044
+    expect_done(paste([line, line + " (note)"], python(PROMPTS), *READY), [line, line])
+    expect(
+        paste(["G0", line + "1"], python(PROMPTS), *READY), 1,
+        "line 2: it's 4089 bytes long, and the limit is 4088", "refused: nothing was typed",
+    )
+
+
+def test_an_echo_from_the_terminal_alone_confirms_nothing():
+    simulator = python('say("hello\\n"); run(input()); run(input()); time.sleep(60)')
+    expect(
+        paste(MOVES, simulator, "--timeout", "3s"), 3,
+        "halted: the simulator didn't read the line in time (see --timeout)",
+        "line 3 was entered, and may have run", "last confirmed line: 2",
+    )
+
+
+def test_input_thrown_away_by_a_slow_start():
+    simulator = python("select.select([0], [], []); tty.setraw(0); time.sleep(60)")
+    expect(
+        paste(MOVES, simulator), 3,
+        "halted: the terminal's settings changed during the line (see --startup)",
+        "line 1 was entered, and may have run", "no line was confirmed",
+    )
+
+
+def test_half_a_line_never_runs():
+    # It stops echoing in the second line, and would run what it has if its input ended.
+    simulator = python("""
+tty.setraw(0)
+signal.signal(signal.SIGHUP, signal.SIG_IGN)
+signal.signal(signal.SIGTERM, signal.SIG_IGN)
+say("> ")
+line = ""
+try:
+    while key := os.read(0, 1).decode():
+        if key == "\\r":
+            run(line); line = ""; say("\\r\\n> ")
+        else:
+            line += key
+            if line.startswith("N2 G1"): open("stuck", "w").close()
+            else: say(key)
+finally:
+    run(line)
+""")
+    tool = subprocess.Popen(
+        command(MOVES, simulator, *READY, "--timeout", "60s"),
+        stdin=subprocess.DEVNULL, stdout=subprocess.DEVNULL, stderr=subprocess.PIPE, text=True,
+    )
+    while not os.path.exists("stuck"):
+        assert tool.poll() is None
+        time.sleep(0.01)
+    tool.send_signal(signal.SIGINT)
+    errors = tool.communicate(timeout=20)[1]
+    expect(
+        subprocess.CompletedProcess([], tool.returncode, "", errors), -signal.SIGINT,
+        "halted: interrupted", "line 2 was not entered", "last confirmed line: 1",
+    )
+    assert ran() == MOVES[:1]
+
+
+def test_simulator_that_fails():
+    expect(paste(MOVES, ["./missing"]), 2, "can't start ./missing: no such file or folder")
+    expect(
+        paste(MOVES, ["false"], *READY), 3, "the simulator exited with code 1",
+        "halted: the simulator has exited", "line 1 was not entered", "no line was confirmed",
+    )
+    expect(
+        paste(MOVES, python(PROMPTS + "sys.exit(7)"), *READY), 4,
+        "the simulator exited with code 7", "done: 40 lines confirmed",
+    )
+
+
+run_all(globals())
