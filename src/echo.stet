@@ -3,6 +3,9 @@
 // A status message runs to the end of its row. So each row is some of the echo, a message, or some
 // of the echo and then a message. Nothing inside a message is ever counted, however much it looks
 // like the echo, or the 0 in "<X:10>" could stand in for one that was dropped.
+//
+// None of that is needed if the line will be read back from the terminal before it's entered. The
+// echo then only sets the pace, and messages may have any form.
 import ./signs { Signs }
 
 // What has been seen of Enter. It's echoed as a line break, but a message may begin with one too.
@@ -13,8 +16,9 @@ type Break =
   | is_enter
 
 pub type Echo {
+  is_only_for_pace: Bool = false,
   typed: List<u8> = [],
-  counted: Size = 0,  // how much of that has been echoed in the finished rows
+  counted: Size = 0,  // how much of that has been echoed, before the current row
   row: List<u8> = [],
   has_stray_key: Bool = false,
   line_break: Break? = none,  // none until Enter is pressed
@@ -25,7 +29,9 @@ pub type Echo {
 
 pub fn Echo.new() -> Echo { Echo {} }
 
-pub fn Echo.start_line(edit self) { self = Echo { has_joined_status: @has_joined_status } }
+pub fn Echo.start_line(edit self, will_be_read_back: Bool) {
+  self = Echo { is_only_for_pace: will_be_read_back, has_joined_status: @has_joined_status }
+}
 
 pub fn Echo.expect_text(edit self, text: [u8]) { @typed.extend(text) }
 
@@ -33,8 +39,19 @@ pub fn Echo.expect_enter(edit self) { @line_break = :unseen }
 
 pub fn Echo.hear(edit self, text: [u8], signs: Signs) {
   for byte in text {
-    if byte == '\n' { @finish_row(signs) } else { @row.push(byte) }
+    if @is_only_for_pace {
+      @pick_out(byte)
+    } else if byte == '\n' {
+      @finish_row(signs)
+    } else {
+      @row.push(byte)
+    }
   }
+}
+
+fn Echo.pick_out(edit self, byte: u8) {
+  if @typed.get(@counted) == byte { @counted += 1 }
+  if byte == '\n' and @line_break is not none { @line_break = :is_enter }
 }
 
 // Whether all that was typed has been echoed, with nothing unexplained after it.

@@ -1,10 +1,11 @@
-// A simulator for tests, which reads key by key and does its own echoing.
+// A simulator for tests, along with its terminal. By default it reads key by key and does its own
+// echoing.
 import exec { TerminalModes }
 import sim { Sim }
 import ./simulator { Simulator }
 
 // What goes wrong at one keystroke.
-pub type Slip = drops | garbles | doubles | freezes | exits
+pub type Slip = drops | garbles | doubles | freezes | exits | flushes
 
 pub fn key_by_key() -> TerminalModes {
   var modes = TerminalModes {}
@@ -33,6 +34,11 @@ pub FakeSimulator is Simulator {
 
   fn type_text(edit self, text: [u8]) -> Bool {
     for key in text { @receive(key) }
+    true
+  }
+
+  fn press_reprint(edit self, _key: u8) -> Bool {
+    @unheard.extend(concat(["^R\r\n", @line, @status]))
     true
   }
 
@@ -79,6 +85,10 @@ fn FakeSimulator.receive(edit self, key: u8) {
     some(:drops) => {}
     some(:garbles) => @accept('7')
     some(:doubles) => for _ in 0..2 { @accept(key) }
+    some(:flushes) => {
+      @accept(key)
+      @line.clear()
+    }
     some(:freezes) => @is_frozen = true
     some(:exits) => @has_ended = true
   }

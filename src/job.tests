@@ -1,3 +1,4 @@
+import exec { TerminalModes }
 import system { FakeStdout }
 import ./fakes { FakeSimulator, Slip, key_by_key }
 import ./signs { Cue }
@@ -59,11 +60,19 @@ table Chatter | text: Str {
 
 type Small = Int where 1 <= it <= 5
 type Lines = List<Line> where it.size <= 6
-data Bench { chatter: Chatter, every: Small, most_per_read: Small, has_prompt: Bool }
+
+data Bench {
+  chatter: Chatter,
+  every: Small,
+  most_per_read: Small,
+  has_prompt: Bool,
+  collects_lines: Bool,
+}
 
 fn fake_for(bench: Bench, slip: (Int, Slip)?) -> FakeSimulator {
   prompt = if bench.has_prompt { "mill> " } else { "" }
   FakeSimulator {
+    settings: if bench.collects_lines { TerminalModes {} } else { key_by_key() },
     unheard: concat(["Mill\r\n", prompt]),
     answer: "ok\r\n{prompt}",
     status: bench.chatter.text,
@@ -97,6 +106,13 @@ test "whatever slips, only right lines are entered, once each, and the report is
 
   // A doubled Enter only adds a blank line, and looks like a blank reply.
   if slip == :doubles and file[slipped] == '\n' { return }
+
+  // Where Linux collects the line, it never loses an Enter or adds a key of its own.
+  is_lost_enter = file[slipped] == '\n' and slip is not :freezes | :exits
+  if bench.collects_lines and (is_lost_enter or slip == :doubles) { return }
+
+  // Only a read-back can show that echoed text is gone.
+  if slip == :flushes and (not bench.collects_lines) { return }
   with Simulator = fake_for(bench, (slipped, slip)) {
     outcome = run_file(file, piece_size: piece_size)
     expect outcome.ending is :halted(_) and outcome.confirmed <= file[..slipped].count("\n")

@@ -72,6 +72,7 @@ pub Pty is Simulator {
   }
 
   fn type_text(self, text: [u8]) -> Bool { @write(text) }
+  fn press_reprint(self, key: u8) -> Bool { @write([key]) }
   fn press_enter(self, key: u8) -> Bool { @write([key]) }
   fn press_end_of_input(self, key: u8) -> Bool { @write([key]) }
 

@@ -7,6 +7,7 @@ pub port Simulator {
 
   // These return false if the terminal didn't take all of it. Some may have been taken.
   type_text(text: [u8]) -> Bool
+  press_reprint(key: u8) -> Bool
   press_enter(key: u8) -> Bool
   press_end_of_input(key: u8) -> Bool
 

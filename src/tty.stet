@@ -67,6 +67,18 @@ pub fn enter_key(modes: TerminalModes) -> u8? {
 // simulator and doesn't echo it either.
 pub fn can_echo(modes: TerminalModes) -> Bool { modes.has(:echo) or not modes.has(:icanon) }
 
+// A key that has the terminal print the line that it's holding, and what it prints before the line.
+pub data ReadBack { key: u8, heading: Text }
+
+// Returns none unless the terminal itself collects and echoes lines, and has a key to reprint them.
+pub fn read_back(modes: TerminalModes) -> ReadBack? {
+  key = modes.character(:rprnt)
+  is_on = modes.has(:icanon) and modes.has(:echo) and modes.has(:iexten)
+  is_shared = hazard(modes, key) != :is_command or key == modes.character(:lnext)
+  if not is_on or is_shared or key >= ' ' { return none }
+  ReadBack { key, heading: if modes.has(:echoctl) { "{key_name(key)}\n" } else { "{Char(key)}\n" } }
+}
+
 // Whether a tab arrives and is echoed as a tab. A simulator that reads key by key may take it for a
 // command, such as to complete a word.
 pub fn keeps_tabs(modes: TerminalModes) -> Bool {

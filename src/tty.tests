@@ -49,6 +49,16 @@ test "only a line that's held back without an echo can't be checked" {
   expect not can_echo(with_flags([:echo], false))
 }
 
+test "a line can be read back only from a terminal that collects and echoes it" {
+  expect read_back(TerminalModes {}) == ReadBack { key: 0x12, heading: "^R\n" }
+  expect read_back(with_flags([:echoctl], false))?.heading == "\u{12}\n"
+  expect read_back(with_flags([each(:icanon, :echo, :iexten)], false)) is none
+
+  var modes = TerminalModes {}
+  modes.set_character(:rprnt, each(0, modes.character(:kill), modes.character(:lnext)))
+  expect read_back(modes) is none
+}
+
 test "tabs are kept only where they come back as tabs" {
   expect keeps_tabs(TerminalModes {})
   expect not keeps_tabs(with_flags([:icanon], false))

@@ -57,7 +57,8 @@ pub fn Typist.send(edit self, line: [u8], modes: TerminalModes, edit watcher: Wa
 fn Typist.type_line(edit self, line: [u8], modes: TerminalModes, edit watcher: Watcher) -> u8 {
   enter = tty.enter_key(modes) else fail Fault.no_way_to_enter
   if not tty.can_echo(modes) { fail Fault.echo_is_off }
-  @echo.start_line()
+  read_back = tty.read_back(modes)
+  @echo.start_line(will_be_read_back: read_back is not none)
   var typed: Size = 0
   while typed < line.size {
     end = min(typed + @pace.piece_size, line.size)
@@ -67,11 +68,23 @@ fn Typist.type_line(edit self, line: [u8], modes: TerminalModes, edit watcher: W
     if not @await_echo(edit watcher) { fail Fault.bad_echo }
   }
 
-  // Listen once more, since the last digit may yet be echoed twice.
-  if typed > 0 and not @await_echo(edit watcher) { fail Fault.bad_echo }
-
+  if typed > 0 and not @check_whole_line(line, read_back, edit watcher) { fail Fault.bad_echo }
   if Simulator.modes() != modes { fail Fault.settings_changed }
   enter
+}
+
+fn Typist.check_whole_line(
+  edit self,
+  line: [u8],
+  read_back: tty.ReadBack?,
+  edit watcher: Watcher,
+) -> Bool {
+  // With only the echo to go by, listen once more, since the last digit may yet be echoed twice.
+  some(reprint) = read_back else return @await_echo(edit watcher)
+
+  // This also shows whether the simulator has thrown away input that the terminal had echoed.
+  if not Simulator.press_reprint(reprint.key) { fail Trouble.terminal_failed }
+  watcher.wait_for_hidden(@pace.timeout, concat([reprint.heading, line]))
 }
 
 fn Typist.await_echo(edit self, edit watcher: Watcher) -> Bool {

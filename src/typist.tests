@@ -60,3 +60,20 @@ test "nothing is typed where there can be no echo" with Simulator = FakeSimulato
   expect send("M5") fails Halt { cause: :fault(:echo_is_off), was_entered: false }
   expect Simulator.keystrokes.is_empty()
 }
+
+test "a terminal that collects lines is asked to read them back, out of sight"
+    with Simulator = FakeSimulator { settings: TerminalModes {}, most_per_read: each(1, 100) } {
+  Simulator.answer = "> "
+  send("G1 X10", :prompt("> ".bytes))
+  expect Simulator.press_reprint.calls.size == 1 and Simulator.entered == ["G1 X10"]
+  expect Stdout.out.utf8_lossy() == "G1 X10\n> "
+}
+
+test "a read-back catches what a message has covered up"
+    with Simulator = FakeSimulator {
+      settings: TerminalModes {},
+      status: "10 ",
+      slip: (4, each(Slip.drops, :doubles, :flushes)),
+    } {
+  expect send("G1 X10") fails Halt { cause: :fault(:bad_echo), was_entered: false }
+}

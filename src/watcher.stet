@@ -12,16 +12,56 @@ const longest_wait = 32ms
 // How long the simulator has to be silent before it's taken to have finished writing.
 const settling_time = 5ms
 
-pub type Watcher { cleaner: output.Cleaner, printer: output.Printer, is_in_row: Bool = false }
+pub type Watcher { cleaner: output.Cleaner, screen: Screen }
+type Screen { printer: output.Printer, is_in_row: Bool = false }
 
 pub fn Watcher.new() -> Watcher {
-  Watcher { cleaner: output.Cleaner.new(), printer: output.Printer.new() }
+  Watcher { cleaner: output.Cleaner.new(), screen: Screen { printer: output.Printer.new() } }
 }
 
 // Passes the simulator's cleaned output to `is_done` until that returns true, and returns false if
 // the time runs out first. Output doesn't extend the time, since status messages may never stop.
 // The second argument of `is_done` says whether the simulator has gone quiet.
 pub fn Watcher.wait_until(edit self, timeout: Duration, is_done: fn([u8], Bool) -> Bool) -> Bool {
+  listen_until(edit @cleaner, timeout, (text, is_quiet) => {
+    @screen.show(text)
+    is_done(text, is_quiet)
+  })
+}
+
+// Waits for exactly this text, and shows everything but that. Returns false if it doesn't come.
+pub fn Watcher.wait_for_hidden(edit self, timeout: Duration, awaited: [u8]) -> Bool {
+  var held = List<u8>()
+  has_come = listen_until(edit @cleaner, timeout, (text, _) => {
+    held.extend(text)
+    if held.find_bytes(awaited) is some(at) {
+      held.remove_range(at, at + awaited.size)
+      return true
+    }
+
+    ruled_out = max(held.size - awaited.size, 0)
+    @screen.show(held[..ruled_out])
+    held.remove_range(0, ruled_out)
+    false
+  }) catch trouble {
+    @screen.show(held)
+    fail trouble
+  }
+
+  @screen.show(held)
+  has_come
+}
+
+// Moves to a new row, so that a message of the tool's own can follow.
+pub fn Watcher.end_row(edit self) {
+  if @screen.is_in_row { @screen.show("\n") }
+}
+
+fn listen_until(
+  edit cleaner: output.Cleaner,
+  timeout: Duration,
+  is_done: fn([u8], Bool) -> Bool fails Trouble,
+) -> Bool {
   deadline = Clock.monotonic() + timeout
   var silence = 0s
   loop {
@@ -31,9 +71,7 @@ pub fn Watcher.wait_until(edit self, timeout: Duration, is_done: fn([u8], Bool) 
     match Simulator.listen(wait) {
       :output(bytes) => {
         silence = 0s
-        text = @cleaner.clean(bytes)
-        @show(text)
-        if is_done(text, false) { return true }
+        if is_done(cleaner.clean(bytes), false) { return true }
       }
       :quiet => {
         silence += wait
@@ -48,15 +86,10 @@ pub fn Watcher.wait_until(edit self, timeout: Duration, is_done: fn([u8], Bool) 
   }
 }
 
-fn Watcher.show(edit self, text: [u8]) {
+fn Screen.show(edit self, text: [u8]) {
   last = text.last() else return
   @is_in_row = last != '\n'
   io.write_stdout(@printer.printable(text)) catch e {
     fail if e.reason is :canceled { Trouble.interrupted } else { Trouble.screen_failed }
   }
-}
-
-// Moves to a new row, so that a message of the tool's own can follow.
-pub fn Watcher.end_row(edit self) {
-  if @is_in_row { @show("\n") }
 }

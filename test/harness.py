@@ -53,7 +53,7 @@ def expect(result, code, *messages):
 
 
 def expect_done(result, lines):
-    expect(result, 0, f"done: {len(lines)} lines confirmed")
+    expect(result, 0, f"done: {len(lines):,} lines confirmed")
     assert ran() == lines, ran()[:5]
 
 

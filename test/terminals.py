@@ -52,6 +52,31 @@ for count in range(1, 99):
     expect_done(paste(MOVES, simulator, "--startup", "3s"), MOVES)
 
 
+def test_messages_of_any_form_amid_the_terminals_echo():
+    simulator = python("""
+chatter("10 X1.00 F100 ", 0.0005)
+chatter("N1 G1\\n", 0.0007)
+say("started\\n")
+for line in sys.stdin: run(line); say("\\nok\\n")
+""")
+    expect_done(paste(MOVES * 25, simulator, "--reply", "ok", "--piece", "1"), MOVES * 25)
+
+
+def test_input_thrown_away_after_its_echo():
+    # After the first line, it keeps emptying the terminal, which goes on echoing.
+    simulator = python("""
+say("> "); run(input())
+if os.fork() == 0:
+    while True: termios.tcflush(0, termios.TCIFLUSH)
+time.sleep(0.5); say("> "); run(input())
+""")
+    expect(
+        paste(["G0 X0", "X1" * 2000], simulator, *READY, "--piece", "1", "--timeout", "3s"), 3,
+        "halted: the echo went wrong or stopped", "line 2 was not entered", "last confirmed line: 1",
+    )
+    assert ran() == ["G0 X0"]
+
+
 def test_the_simulators_own_keys_are_refused():
     simulator = python('os.system("stty erase \\\\# kill @ eof %")' + PROMPTS)
     expect(
