@@ -43,7 +43,7 @@ fn type_lines(lines: [List<u8>], plan: Plan, signs: Signs, edit watcher: Watcher
 // Returns the plan's signs, with the prompt if there is one and the plan doesn't give it.
 fn await_start(plan: Plan, edit watcher: Watcher) -> Signs {
   if plan.signs.cue is :prompt(_) {
-    var watch = CueWatch.new()
+    var watch = CueWatch.new([])
     has_prompt = watcher.wait_until(max(plan.startup, plan.pace.timeout), (text, _) => {
       watch.hear(text, plan.signs)
       watch.has_seen_cue

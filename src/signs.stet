@@ -45,12 +45,14 @@ pub fn Signs.after_prompt(self, row: [u8]) -> [u8]? {
 
 const number = ascii_set("0123456789.-")
 
-// Whether this row shows the cue. A prompt with a line after it doesn't count, since that's how a
-// simulator redraws a line that hasn't been entered.
-pub fn Signs.shows_cue(self, row: [u8], is_finished: Bool) -> Bool {
+// Whether this row shows the cue that follows `line`. A prompt with that line after it doesn't
+// count, since that's how a simulator redraws a line that hasn't been entered.
+fn Signs.shows_cue(self, row: [u8], line: [u8], is_finished: Bool) -> Bool {
   match @cue {
-    :prompt(_) if @after_prompt(row) is some(rest) =>
-      rest.trim().is_empty() or @is_status(rest.trim_start())
+    :prompt(_) if @after_prompt(row) is some(rest) => {
+      overlap = min(rest.size, line.size)
+      overlap == 0 or rest[..overlap] != line[..overlap]
+    }
     :prompt(prompt) => not is_finished and not @is_status(row) and row.ends_with(prompt)
     :reply(reply) => row.starts_with(reply)
     :nothing => false
@@ -82,9 +84,10 @@ pub fn Signs.find_status(self, row: [u8]) -> Int {
 }
 
 // Looks for the cue in cleaned output, as that arrives.
-pub type CueWatch { row: List<u8> = [], pub readonly has_seen_cue: Bool = false }
+pub type CueWatch { line: List<u8>, row: List<u8> = [], pub readonly has_seen_cue: Bool = false }
 
-pub fn CueWatch.new() -> CueWatch { CueWatch {} }
+// `line` is the one that has just been entered, if any.
+pub fn CueWatch.new(line: [u8]) -> CueWatch { CueWatch { line } }
 
 pub fn CueWatch.hear(edit self, text: [u8], signs: Signs) {
   for byte in text {
@@ -93,9 +96,9 @@ pub fn CueWatch.hear(edit self, text: [u8], signs: Signs) {
       continue
     }
 
-    if signs.shows_cue(@row, is_finished: true) { @has_seen_cue = true }
+    if signs.shows_cue(@row, @line, is_finished: true) { @has_seen_cue = true }
     @row.clear()
   }
 
-  if signs.shows_cue(@row, is_finished: false) { @has_seen_cue = true }
+  if signs.shows_cue(@row, @line, is_finished: false) { @has_seen_cue = true }
 }

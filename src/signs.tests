@@ -1,7 +1,7 @@
 fn prompt(text: Str) -> Cue { :prompt(text.bytes) }
 
 fn sees(cue: Cue, text: Str) -> Bool {
-  var watch = CueWatch.new()
+  var watch = CueWatch.new("G1 X10")
   watch.hear(text, Signs { cue })
   watch.has_seen_cue
 }
@@ -23,13 +23,13 @@ test "the prompt is guessed from the greeting" {
 
 test "a prompt is seen, even if its numbers change or a message follows it" {
   expect sees(prompt("N1 X0.0> "), "\nok\nN12 X-3.25> ")
-  expect sees(prompt("mill> "), "\nmill> [hot]\n")
+  expect sees(prompt("mill> "), each("\nmill> [hot]\n", "\nmill> 10% done\n"))
   expect sees(prompt("> "), "\nlathe> ")
 }
 
 test "a message or a redrawn line isn't a prompt" {
   expect not sees(prompt(">"), each("\n<Idle>", "\n<Idle>\n", "\nok\n"))
-  expect not sees(prompt("mill> "), "\n[hot]\nmill> G1 X10")
+  expect not sees(prompt("mill> "), "\n[hot]\nmill> {each("G1", "G1 X10", "G1 X10[hot]\n")}")
 }
 
 test "a reply begins its row" {

@@ -42,7 +42,7 @@ pub fn Typist.send(edit self, line: [u8], modes: TerminalModes, edit watcher: Wa
     }
   }
 
-  @enter_line(enter, modes, edit watcher) catch e {
+  @enter_line(line, enter, modes, edit watcher) catch e {
     fail Halt {
       cause: match e {
         Fault(fault) => :fault(fault)
@@ -94,10 +94,10 @@ fn Typist.await_echo(edit self, edit watcher: Watcher) -> Bool {
   })
 }
 
-fn Typist.enter_line(edit self, key: u8, modes: TerminalModes, edit watcher: Watcher) {
+fn Typist.enter_line(edit self, line: [u8], key: u8, modes: TerminalModes, edit watcher: Watcher) {
   if not Simulator.press_enter(key) { fail Trouble.terminal_failed }
   @echo.expect_enter()
-  var watch = CueWatch.new()
+  var watch = CueWatch.new(line)
   has_cue = @signs.cue is not :nothing
   is_confirmed = watcher.wait_until(@pace.timeout, (text, is_quiet) => {
     @echo.hear(text, @signs)
