@@ -5,5 +5,5 @@ limits src/main.stet
   may read $1, /proc
   may edit /dev/pts
   may run $2 *
-  only src/pty may use programs
+  only src/pty, src/keyboard may use programs
   only src/pty may use exec.any_program

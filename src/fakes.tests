@@ -2,6 +2,7 @@
 // echoing.
 import exec { TerminalModes }
 import sim { Sim }
+import ./controls { Machinist }
 import ./simulator { Simulator }
 
 // What goes wrong at one keystroke.
@@ -107,4 +108,21 @@ fn FakeSimulator.accept(edit self, key: u8) {
   @has_ended = line == "M30"
   @unheard.extend(if @has_ended { "\r\n" } else { "\r\n{@answer}" })
   @entered.push(line)
+}
+
+// Each look at the keyboard takes one character of `keys`, where a dot means that there's no key.
+pub shared type FakeMachinist {
+  pub keys: Text = "",
+  pub looks: Size = 0,
+  pub messages: List<Text> = [],
+}
+
+pub FakeMachinist is Machinist {
+  fn next_key(edit self) -> u8? {
+    key = try @keys.get(@looks)
+    @looks += 1
+    if key == '.' { none } else { key }
+  }
+
+  fn tell(edit self, message: Str) { @messages.push(message) }
 }

@@ -1,14 +1,22 @@
 // Types a whole program, line by line.
+import ./controls { Controls }
 import ./program { BadLine, Dialect }
 import ./signs { CueWatch, Signs }
 import ./simulator { Simulator }
 import ./typist { Halt, Pace, Typist }
 import ./watcher { Trouble, Watcher }
 
-pub data Plan { dialect: Dialect, signs: Signs, pace: Pace, startup: Duration }
+pub data Plan {
+  dialect: Dialect,
+  signs: Signs,
+  pace: Pace,
+  startup: Duration,
+  starts_paused: Bool = false,
+}
 
 pub type Ending =
   | done
+  | quit
   | refused(List<BadLine>)  // Nothing was typed.
   | unfit(BadLine)          // The settings changed, and the next line doesn't suit the new ones.
   | halted(Halt)
@@ -26,8 +34,14 @@ pub fn run(lines: [List<u8>], plan: Plan, edit watcher: Watcher) -> Outcome {
 }
 
 fn type_lines(lines: [List<u8>], plan: Plan, signs: Signs, edit watcher: Watcher) -> Outcome {
-  var typist = Typist.new(plan.pace, signs)
+  var typist = Typist.new(plan.pace, signs), controls = Controls.new(plan.starts_paused)
   for index, line in lines {
+    is_allowed = controls.allow_line(index + 1, edit watcher) catch trouble {
+      return halted(index, before_enter(trouble))
+    }
+
+    if not is_allowed { return Outcome { confirmed: index, ending: :quit } }
+
     // The simulator may have changed its settings since the program was checked.
     modes = Simulator.modes() else return halted(index, before_enter(:terminal_failed))
     text = program.prepare(line, modes, plan.dialect) catch problem {

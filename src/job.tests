@@ -1,9 +1,10 @@
 import exec { TerminalModes }
 import system { FakeStdout }
-import ./fakes { FakeSimulator, Slip, key_by_key }
+import ./controls { Machinist }
+import ./fakes { FakeMachinist, FakeSimulator, Slip, key_by_key }
 import ./signs { Cue }
 
-with Stdout = FakeStdout.new()
+with Stdout = FakeStdout.new(), Machinist = FakeMachinist {}
 
 fn run_file(file: Str, cue: Cue = :nothing, piece_size: typist.PieceSize = 4) -> Outcome {
   plan = Plan {
@@ -41,6 +42,28 @@ test "a prompt that's given has to be there first" with Simulator = FakeSimulato
   expect run_file("G0\n", :prompt("> ".bytes))
     == halted(0, Halt { cause: :fault(:no_cue), was_entered: false })
   expect Simulator.keystrokes.is_empty()
+}
+
+test "a pause lasts as long as it likes, and the replies are still shown"
+    with Simulator = FakeSimulator { status: "[hot]\r\n", status_every: 99 } {
+  Machinist.keys = ". {".".repeat(200)}q"
+  expect run_file("G0\nG1\nG2\n") == Outcome { confirmed: 1, ending: :quit }
+  expect Simulator.keystrokes == "G0\r".bytes
+  expect Machinist.messages.size == 1 and Machinist.messages[0].starts_with("paused before line 2:")
+  expect Stdout.out.utf8_lossy().count("[hot]") > 20  // That took twice the timeout.
+}
+
+test "each N types one line, and Space goes on" with Simulator = FakeSimulator {} {
+  Machinist.keys = " .nN..x. ."
+  expect run_file("G0\nG1\nG2\nG3\n") == Outcome { confirmed: 4, ending: :done }
+  expect Machinist.messages.map(message => message.cut(':').0)
+    == ["paused before line 1", "paused before line 3"]
+  expect Simulator.entered == ["G0", "G1", "G2", "G3"]
+}
+
+test "a pause ends if the simulator does" with Simulator = FakeSimulator {} {
+  Machinist.keys = ". "
+  expect run_file("M30\n%\n") == halted(1, before_enter(:simulator_ended))
 }
 
 table Line | text: Str {

@@ -2,7 +2,9 @@ import cli
 import io
 import sockets
 import ./comments
+import ./controls { Machinist }
 import ./job
+import ./keyboard { Keyboard }
 import ./program
 import ./pty { Pty }
 import ./report { Exit, Report }
@@ -24,6 +26,7 @@ data Options {
   piece: typist.PieceSize = 4,  // how many bytes to type before waiting for their echo
   timeout: Timeout = 10s,  // how long to wait for an echo, or for a line to be taken
   startup: Timeout = 1s,  // how long the simulator takes to start
+  paused: Bool,  // pause before the first line
   file: cli.File,
   simulator: cli.Setting,
   arguments: List<Text>,  // for the simulator. Put -- before it if any begins with a dash
@@ -45,19 +48,28 @@ fn Options.plan(self) -> job.Plan {
     signs: Signs { status_openers: @status.map(opener => copy opener[..]), cue },
     pace: typist.Pace { piece_size: @piece, timeout: @timeout },
     startup: @startup,
+    starts_paused: @paused,
   }
 }
 
-fn paste(options: Options) -> Report {
+fn paste(options: Options, keyboard: Keyboard) -> Report {
+  if options.paused and not keyboard.has_keys() {
+    return Report { exit: :cannot_start, lines: ["--paused needs a terminal to read keys from"] }
+  }
+
   lines = program.split_lines(io.read(options.file.path()))
   longest_line = lines.map(line => line.size).max() else 0
   terminal = Pty.start(options.simulator.setting(), options.arguments, longest_line)
   var watcher = Watcher.new()
-  with Simulator = terminal {
+  with Simulator = terminal, Machinist = keyboard {
+    if keyboard.has_keys() {
+      Machinist.tell("Space pauses, Q quits after the line, Ctrl-C halts at once")
+    }
+
     outcome = job.run(lines, options.plan(), edit watcher)
 
     // The outcome is settled, and has to be reported even if the last replies can't be shown.
-    if outcome.ending is :done {
+    if outcome.ending is :done | :quit {
       job.see_off(options.timeout, edit watcher) catch _ {}
     }
 
@@ -70,7 +82,10 @@ fn paste(options: Options) -> Report {
 fn main() -> u8 {
   options = cli.read<Options>("patient-paste") catch e { return cli.report(e) }
   (result, signal) = sockets.until_signal([:int, :term, :hup, :quit], 10s, () => {
-    paste(options) catch e { Report { exit: Exit.cannot_start, lines: ["{e}"] } }
+    keyboard = Keyboard.open()
+    ending = paste(options, keyboard) catch e { Report { exit: Exit.cannot_start, lines: ["{e}"] } }
+    keyboard.restore()
+    ending
   })
 
   for line in result.lines { io.print_error("patient-paste: {line}") }

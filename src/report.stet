@@ -23,6 +23,7 @@ pub fn describe(outcome: Outcome, simulator_end: exec.StopResult?) -> Report {
       exit: if failure is none { :done } else { :simulator_failed },
       lines: ["done: {outcome.confirmed.with_noun("line", "lines")} confirmed"],
     }
+    :quit => Report { exit: :halted, lines: ["quit", last_confirmed(outcome.confirmed)] }
     :refused(bad_lines) => Report {
       exit: :refused,
       lines: bad_lines.map(describe_bad_line) + ["refused: nothing was typed"],

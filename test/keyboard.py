@@ -1,0 +1,92 @@
+#!/usr/bin/env python3
+"""Works the keys of the machinist's own terminal."""
+import fcntl
+import select
+import signal
+import termios
+import time
+
+from harness import *
+
+# It takes each line only once the file ./go exists.
+SIMULATOR = python("""
+say("> ")
+for line in sys.stdin:
+    run(line)
+    say("cutting\\n")
+    while not os.path.exists("go"): time.sleep(0.01)
+    say("> ")
+""")
+
+
+class Session:
+    def __init__(self, *options):
+        self.master, self.slave = os.openpty()
+        self.modes = termios.tcgetattr(self.slave)
+        self.unread = ""
+        self.tool = subprocess.Popen(
+            command(MOVES, SIMULATOR, "--prompt", "> ", *options),
+            stdin=self.slave, stdout=self.slave, stderr=self.slave, start_new_session=True,
+            preexec_fn=lambda: fcntl.ioctl(0, termios.TIOCSCTTY, 0),
+        )
+
+    def __enter__(self):
+        return self
+
+    def __exit__(self, *_):
+        self.tool.kill()
+
+    def press(self, keys):
+        os.write(self.master, keys.encode())
+
+    def see(self, text):
+        while text not in self.unread:
+            assert select.select([self.master], [], [], 30)[0], (text, self.unread)
+            self.unread += os.read(self.master, 4096).decode()
+        self.unread = self.unread.split(text, 1)[1]
+
+    def expect_exit(self, code):
+        assert self.tool.wait(30) == code
+        assert termios.tcgetattr(self.slave) == self.modes
+
+
+def test_pause_step_and_go_on():
+    with Session() as session:
+        session.see("cutting")
+        session.press(" ")
+        open("go", "w").close()
+        session.see("paused before line 2")
+        time.sleep(0.5)
+        assert ran() == MOVES[:1]
+        session.press("n")
+        session.see("paused before line 3")
+        assert ran() == MOVES[:2]
+        session.press(" ")
+        session.see("done: 40 lines confirmed")
+        session.expect_exit(0)
+        assert ran() == MOVES
+
+
+def test_quit():
+    with Session("--paused") as session:
+        session.see("paused before line 1")
+        session.press("nnq")
+        session.see("last confirmed line: 2")
+        session.expect_exit(3)
+        assert ran() == MOVES[:2]
+
+
+def test_control_c():
+    with Session("--paused") as session:
+        session.see("paused before line 1")
+        session.press("\x03")
+        session.see("halted: interrupted")
+        session.expect_exit(-signal.SIGINT)
+        assert ran() == []
+
+
+def test_no_keyboard():
+    expect(paste(MOVES, SIMULATOR, "--paused"), 2, "--paused needs a terminal to read keys from")
+
+
+run_all(globals())
