@@ -7,3 +7,7 @@ limits src/main.stet
   may run $2 *
   only src/pty, src/keyboard may use programs
   only src/pty may use exec.any_program
+
+limits src/fussy/main.stet
+  may edit $--log
+  only src/fussy/main may use programs

@@ -1,0 +1,56 @@
+#!/usr/bin/env python3
+"""Pastes into the stand-in simulator."""
+from harness import *
+
+FUSSY = [os.path.join(os.environ["BIN"], "fussy"), "--log", "ran"]
+READY = ("--prompt", "mill> ")
+
+# Counting keys from 1, this is the last digit of the X in line 3.
+DIGIT = str(len(f"{MOVES[0]}\r{MOVES[1]}\rN3 G1 X33"))
+
+
+def test_status_messages_after_every_few_keys():
+    for every in ["1", "2", "7"]:
+        expect_done(paste(MOVES, FUSSY + ["--status-every", every], *READY), MOVES)
+
+
+def test_prompt_is_found():
+    expect_done(paste(MOVES, FUSSY, "--startup", "3s"), MOVES)
+
+
+def test_overlong_lines():
+    note = " (" + "slowly " * 12 + ")"
+    options = (*READY, "--max-line", "80")
+    expect_done(paste(["G0 X0", "G1 X1" + note], FUSSY, *options), ["G0 X0", "G1 X1"])
+    expect(
+        paste(["G0 X0", "X1 " * 30 + note], FUSSY, *options), 1,
+        "line 2: it's 89 bytes long even without its comment, and the limit is 80",
+        "refused: nothing was typed",
+    )
+    assert ran() == []
+
+
+def expect_halt(result, confirmed):
+    expect(
+        result, 3, "halted: the echo went wrong or stopped",
+        f"line {confirmed + 1} was not entered", f"last confirmed line: {confirmed}",
+    )
+    assert ran() == MOVES[:confirmed]
+
+
+def test_faults():
+    for fault in ["--drop-key", "--garble-key", "--freeze-at-key"]:
+        simulator = FUSSY + [fault, DIGIT, "--status-every", "3"]
+        expect_halt(paste(MOVES, simulator, *READY, "--timeout", "3s"), 2)
+
+
+def test_a_limit_that_it_was_not_told_of():
+    expect_halt(paste(MOVES[:1] + ["X1 " * 30], FUSSY, *READY, "--timeout", "3s"), 1)
+
+
+def test_a_long_program():
+    lines = [f"N{n} G1 X{n % 997}.125 Y-{n % 89}.5 (pass {n // 100})" for n in range(3000)]
+    expect_done(paste(lines, FUSSY, *READY), lines)
+
+
+run_all(globals())
