@@ -39,6 +39,11 @@ pub fn describe(outcome: Outcome, simulator_end: exec.StopResult?) -> Report {
     :halted(halt) => Report { exit: :halted, lines: describe_halt(halt, outcome.confirmed) }
   }
 
+  // It may have been in the middle of a long last move.
+  if simulator_end is none and outcome.ending is :done | :quit {
+    report.lines.insert(0, "the simulator didn't exit, so it was stopped (see --timeout)")
+  }
+
   if failure is some(line) { report.lines.insert(0, line) }
   report
 }

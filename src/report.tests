@@ -27,3 +27,8 @@ test "a simulator that crashes after the last line isn't a success" {
   expect describe(done, each(none, :exited(0))).exit == :done
   expect describe(done, each(:exited(1), :killed(11))).exit == :simulator_failed
 }
+
+test "the machinist is told if the simulator had to be stopped" {
+  expect describe(Outcome { confirmed: 1, ending: :done }, none).lines
+    == ["the simulator didn't exit, so it was stopped (see --timeout)", "done: 1 line confirmed"]
+}
