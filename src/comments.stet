@@ -16,18 +16,56 @@ const instructions: List<Text> = [
   "logappend,", "logclose", "probeopen", "probeclose",
 ]
 
+// What a line tells the machine: its bytes in order, less comments and blanks.
+pub spec fn code_of(line: [u8], style: Style) -> [u8] {
+  last = line.last() else return []
+  before = line[..line.size - 1]
+  is_comment = open_comment(before, style) is not none or open_comment(line, style) is not none
+  if is_comment or last is ' ' | '\t' {
+    code_of(before, style)
+  } else {
+    code_of(before, style) + [last]
+  }
+}
+
+// The mark that began the comment which is still open at the end of this text.
+pub spec fn open_comment(text: [u8], style: Style) -> u8? {
+  last = text.last() else return none
+  if open_comment(text[..text.size - 1], style) is some(mark) {
+    return if mark == '(' and last == ')' { none } else { mark }
+  }
+
+  if last == '(' and style is :both | :parentheses { return last }
+  if last == ';' and style is :both | :semicolon { last } else { none }
+}
+
 // Returns the line without its comments and trailing blanks, or none if something in it that looks
 // like a comment may not be one.
 pub fn remove(line: [u8], style: Style) -> List<u8>? {
+  claim if result is some(kept) { code_of(kept, style) == code_of(line, style) }
+  claim if result is some(kept) {
+    every byte in kept { line.has(byte) }
+  }
+
   if is_doubtful(line, style) { return none }
   var code = List<u8>(), place = Place.in_code
-  for byte in line {
+  for at, byte in line {
+    invariant (place == :in_code) == (open_comment(line[..at], style) is none)
+    invariant (place == :in_parentheses) == (open_comment(line[..at], style) == '(')
+    invariant open_comment(code, style) is none
+    invariant code_of(code, style) == code_of(line[..at], style)
+
     next = place.after(byte, style)
     if place == :in_code and next == :in_code { code.push(byte) }
     place = next
   }
 
-  while code.last() is some(' ' | '\t') { _ = code.pop() }
+  while code.last() is some(' ' | '\t') {
+    invariant code_of(code, style) == code_of(line, style)
+
+    _ = code.pop()
+  }
+
   code
 }
 

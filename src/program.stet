@@ -30,6 +30,9 @@ pub fn split_lines(file: [u8]) -> List<List<u8>> {
 
 // Returns every line that can't be typed.
 pub fn find_bad_lines(lines: [List<u8>], modes: TerminalModes, dialect: Dialect) -> List<BadLine> {
+  claim if result.is_empty() { prepare never failed and prepare.calls.size == lines.size }
+  claim before prepare(checked, _, _) { checked == lines[prepare.calls.size] }
+
   var bad_lines = List<BadLine>()
   for index, line in lines {
     _ = prepare(line, modes, dialect) catch problem {
@@ -40,9 +43,51 @@ pub fn find_bad_lines(lines: [List<u8>], modes: TerminalModes, dialect: Dialect)
   bad_lines
 }
 
+// Linux drops what follows the first 4,095 bytes of a line, and reading one back needs a few more.
+spec fn fits(size: Int, modes: TerminalModes, dialect: Dialect) -> Bool {
+  size <= (dialect.max_line else size) and (size <= 4088 or not modes.has(:icanon))
+}
+
+spec fn is_same_but_for_tabs(typed: [u8], line: [u8]) -> Bool {
+  typed.size == line.size and every at in 0..line.size {
+    typed[at] == line[at] or (typed[at] == ' ' and line[at] == '\t')
+  }
+}
+
+proof fn tabs_mean_nothing(typed: [u8], line: [u8], style: comments.Style) {
+  require is_same_but_for_tabs(typed, line)
+  claim comments.open_comment(typed, style) == comments.open_comment(line, style)
+  claim comments.code_of(typed, style) == comments.code_of(line, style)
+
+  if line.size > 0 {
+    tabs_mean_nothing(typed[..line.size - 1], line[..line.size - 1], style)
+  }
+}
+
 // Returns what to type for this line, not counting Enter.
 pub fn prepare(line: [u8], modes: TerminalModes, dialect: Dialect) -> List<u8> {
+  claim if succeeds {
+    comments.code_of(result, dialect.comments) == comments.code_of(line, dialect.comments)
+  }
+
+  claim if succeeds { fits(result.size, modes, dialect) }
+  claim if succeeds {
+    every byte in result { tty.is_harmless(modes, byte) }
+  }
+
+  // A line that fits isn't changed, except that a tab may become a space.
+  claim if succeeds and fits(line.size, modes, dialect) { is_same_but_for_tabs(result, line) }
+
+  // Nor is it refused, if it's harmless.
+  claim if fits(line.size, modes, dialect)
+      and tty.is_harmless(modes, ' ')
+      and line.all(byte => tty.is_harmless(modes, byte)) {
+    succeeds
+  }
+
   text = if tty.keeps_tabs(modes) { copy line } else { with_spaces_for_tabs(line) }
+
+  proof tabs_mean_nothing(text, line, dialect.comments)
 
   // Comments are checked too, since a stray CR in one may hide the moves that follow it.
   for index, byte in text {

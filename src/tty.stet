@@ -31,11 +31,20 @@ table hazard_of_key(key: ControlCharacter) -> Hazard? {
   :min or :time                          => none  // These two are numbers, and not keys.
 }
 
+// Printable or a tab, none of the terminal's special keys, and not changed on its way in.
+pub spec fn is_harmless(modes: TerminalModes, byte: u8) -> Bool {
+  (byte is '\t' | ' '..='~' or (0x80 <= byte < 0xff and not modes.has(:istrip)))
+    and not (byte is 'A'..='Z' and (modes.input & 0x200) != 0)
+    and every key in ControlCharacter.all { key is :min | :time or modes.character(key) != byte }
+}
+
 // Returns what would go wrong if this byte were typed as part of a line.
 //
 // A special key counts even while its flag is off, because a simulator that edits its own lines
 // usually takes its keys from these settings.
 pub fn hazard(modes: TerminalModes, byte: u8) -> Hazard? {
+  claim (result is none) == is_harmless(modes, byte)
+
   for key in ControlCharacter.all {
     // A key that's set to 0 is turned off.
     if byte != 0 and modes.character(key) == byte and hazard_of_key(key) is some(found) {
