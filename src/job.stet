@@ -1,4 +1,5 @@
 // Types a whole program, line by line.
+import ./comments
 import ./controls { Controls }
 import ./program { BadLine, Dialect }
 import ./signs { CueWatch, Signs }
@@ -25,6 +26,34 @@ pub type Ending =
 pub data Outcome { confirmed: Size, ending: Ending }
 
 pub fn run(lines: [List<u8>], plan: Plan, edit watcher: Watcher) -> Outcome {
+  // Nothing is typed until the whole program has passed its check.
+  claim before Typist.send(_, _, _, _) {
+    last program.find_bad_lines(checked, _, _) returned bad and checked == lines and bad.is_empty()
+  }
+
+  // Lines go in order and once each, with their meaning, and none follows a halt.
+  claim before Typist.send(_, text, _, _) {
+    Typist.send.calls.size < lines.size
+      and comments.code_of(text, plan.dialect.comments)
+        == comments.code_of(lines[Typist.send.calls.size], plan.dialect.comments)
+      and not Typist.send failed _
+  }
+
+  claim before Typist.send(_, text, modes, _) {
+    last program.prepare(_, checked, _) returned prepared and prepared == text and checked == modes
+  }
+
+  // The machinist is asked before every line.
+  claim before Typist.send(_, _, _, _) {
+    Controls.allow_line.calls.size == Typist.send.calls.size + 1
+      and last Controls.allow_line returned true
+  }
+
+  // The count is of the lines that were confirmed, and "done" means all of them.
+  claim result.confirmed == Typist.send.calls.size - if Typist.send failed _ { 1 } else { 0 }
+  claim if result.ending is :done { result.confirmed == lines.size }
+  claim if result.ending is :refused(_) { Typist.send never called }
+
   // The simulator sets its terminal up as it starts, so the settings mean nothing until then.
   signs = await_start(plan, edit watcher) catch halt { return halted(0, halt) }
   modes = Simulator.modes() else return halted(0, before_enter(:terminal_failed))

@@ -13,6 +13,10 @@ import ./simulator { Simulator }
 import ./typist
 import ./watcher { Watcher }
 
+// All typing goes through the function whose claims say what may be typed.
+claim never uses Simulator.type_text except [typist.Typist.send]
+claim never uses Simulator.press_enter except [typist.Typist.send]
+
 type Timeout = Duration where it > 0s, "has to be more than 0"
 type Marker = Text where not it.is_empty(), "can't be empty"
 

@@ -32,6 +32,33 @@ pub fn Typist.new(pace: Pace, take signs: Signs) -> Typist {
 // Returns once the line has been echoed, entered and read. `modes` are those that it was checked
 // against.
 pub fn Typist.send(edit self, line: [u8], modes: TerminalModes, edit watcher: Watcher) {
+  // Each piece is the next one in the line, so nothing is repeated or skipped.
+  claim before Simulator.type_text(piece) {
+    line.starts_with(Simulator.type_text.calls.flat_map(call => call.args.text) + piece)
+  }
+
+  // Nothing more is typed after a bad echo, or after Enter.
+  claim before Simulator.type_text(_) {
+    Typist.await_echo.calls.size == Simulator.type_text.calls.size
+      and not Typist.await_echo returned false
+      and not Simulator.press_enter called
+  }
+
+  // Enter comes once, after the whole line has been typed and checked.
+  claim before Simulator.press_enter(_) {
+    Simulator.type_text.calls.flat_map(call => call.args.text) == line
+      and (line.is_empty() or last Typist.check_whole_line returned true)
+      and not Typist.await_echo returned false
+      and not Simulator.press_enter called
+  }
+
+  claim if succeeds {
+    Simulator.press_enter returned true and last Simulator.has_unread_input returned false
+  }
+
+  // "Not entered" can be trusted.
+  claim if fails Halt { was_entered: false, .. } { Simulator.press_enter never called }
+
   enter = @type_line(line, modes, edit watcher) catch e {
     fail Halt {
       cause: match e {
@@ -61,6 +88,8 @@ fn Typist.type_line(edit self, line: [u8], modes: TerminalModes, edit watcher: W
   @echo.start_line(will_be_read_back: read_back is not none)
   var typed: Size = 0
   while typed < line.size {
+    invariant Simulator.type_text.calls.flat_map(call => call.args.text) == line[..typed]
+
     end = min(typed + @pace.piece_size, line.size)
     if not Simulator.type_text(line[typed..end]) { fail Trouble.terminal_failed }
     @echo.expect_text(line[typed..end])
