@@ -60,11 +60,7 @@ pub fn remove(line: [u8], style: Style) -> List<u8>? {
     place = next
   }
 
-  while code.last() is some(' ' | '\t') {
-    invariant code_of(code, style) == code_of(line, style)
-
-    _ = code.pop()
-  }
+  while code.last() is some(' ' | '\t') { _ = code.pop() }
 
   code
 }
