@@ -77,6 +77,22 @@ time.sleep(0.5); say("> "); run(input())
     assert ran() == ["G0 X0"]
 
 
+def test_a_simulators_own_conventions():
+    # It has no prompt, does its own echoing, and its messages begin like a move.
+    simulator = python("""
+tty.setraw(0)
+line = ""
+while (key := os.read(0, 1).decode()) != "\\x04":
+    if key == "\\r":
+        run(line); line = ""; say("\\r\\nok\\r\\n")
+    else:
+        line += key; say(key + "X-AXIS 10\\r\\n")
+""")
+    options = ("--startup", "3s", "--status", "X-AXIS", "--comments", "semicolon", "--max-line", "32")
+    result = paste(MOVES + ["X=SIN(30) ; half of the way across"], simulator, *options)
+    expect_done(result, MOVES + ["X=SIN(30)"])
+
+
 def test_the_simulators_own_keys_are_refused():
     simulator = python('os.system("stty erase \\\\# kill @ eof %")' + PROMPTS)
     expect(
