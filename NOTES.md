@@ -21,3 +21,8 @@
 - The simulator gets `TERM=dumb`, and a terminal that's 80 columns wider than the longest line, so that it has no reason to redraw or wrap.
 - Each line is checked again just before it's typed. If the simulator has changed its settings so that the line is now unsafe, the job halts there.
 - A simulator that has its terminal collect lines, but turns the echo off, isn't typed into.
+- Keys are read only if standard input is a terminal, and Ctrl-Z is off while the job runs.
+- Escape sequences are removed from the simulator's replies before they're shown, and other control characters are shown as U+FFFD.
+- If the replies can't be shown, as after `| head`, the job halts.
+- A simulator that exits after reading a line confirms it without another prompt.
+- A status message doesn't extend a timeout. A pause has none.
