@@ -46,7 +46,8 @@ pub fn Pty.start(program: Setting, arguments: [Text], longest_line: Size) -> Pty
 // The name of a process's terminal is only to be had from its device number, in proc_pid_stat(5).
 fn open_slave(pid: Int) -> net.Conn? {
   stat = io.read("/proc/{pid}/stat") catch e {
-    if e.reason is :missing { return none }
+    // A process that goes in the middle of the read gives another error than :missing.
+    if not io.exists("/proc/{pid}/stat") { return none }
     fail error.other("can't find the simulator's terminal: {e}")
   }
 
@@ -85,7 +86,10 @@ pub Pty is Simulator {
     var bytes = List<u8>()
     match tasks.limit_waits(wait, () => Net.read(@master, edit bytes, most_per_read)) {
       :ok(_) => :output(bytes)
-      :closed => :ended
+      :closed if had_ended => :ended
+
+      // It left before the slave was opened, and its exit code isn't in yet.
+      :closed => if tasks.sleep(wait) is :woke { :quiet } else { :canceled }
       :timed_out | :canceled if tasks.is_canceled() => :canceled
       :timed_out | :canceled => if had_ended and Net.peek(@master) is not :has_input {
         :ended

@@ -169,10 +169,11 @@ finally:
 
 def test_simulator_that_fails():
     expect(paste(MOVES, ["./missing"]), 2, "can't start ./missing: no such file or folder")
-    expect(
-        paste(MOVES, ["false"], *READY), 3, "the simulator exited with code 1",
-        "halted: the simulator has exited", "line 1 was not entered", "no line was confirmed",
-    )
+    for _ in range(50):  # It may or may not have gone by the time that its terminal is opened.
+        expect(
+            paste(MOVES, ["false"], *READY), 3, "the simulator exited with code 1",
+            "halted: the simulator has exited", "line 1 was not entered", "no line was confirmed",
+        )
     expect(
         paste(MOVES, python(PROMPTS + "sys.exit(7)"), *READY), 4,
         "the simulator exited with code 7", "done: 40 lines confirmed",
