@@ -44,6 +44,24 @@ def test_faults():
         expect_halt(paste(MOVES, simulator, *READY, "--timeout", "3s"), 2)
 
 
+WITH_BLANK = ["G21", "", "G1 X10"]
+
+
+def test_a_blank_line_amid_messages():
+    for every in ["5", "1"]:
+        expect_done(paste(WITH_BLANK, FUSSY + ["--status-every", every], *READY), WITH_BLANK)
+
+
+def test_a_garbled_enter_on_a_blank_line():
+    simulator = FUSSY + ["--garble-key", "5", "--status-every", "5"]
+    expect(
+        paste(WITH_BLANK, simulator, *READY, "--timeout", "3s"), 3,
+        "halted: the echo went wrong or stopped at the end of the line",
+        "line 2 was entered, and may have run", "last confirmed line: 1",
+    )
+    assert ran() == ["G21"]
+
+
 def test_a_limit_that_it_was_not_told_of():
     expect_halt(paste(MOVES[:1] + ["X1 " * 30], FUSSY, *READY, "--timeout", "3s"), 1)
 
