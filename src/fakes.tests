@@ -110,6 +110,43 @@ fn FakeSimulator.accept(edit self, key: u8) {
   @entered.push(line)
 }
 
+// A simulator that writes its greeting, and then one of `responses` for each key that it's sent.
+pub shared type ScriptedSimulator {
+  pub settings: TerminalModes = key_by_key(),
+  pub unheard: List<u8> = [],
+  pub responses: List<Text> = [],
+  pub keystrokes: List<u8> = [],
+}
+
+pub ScriptedSimulator is Simulator {
+  fn modes(self) -> TerminalModes? { @settings }
+
+  fn type_text(edit self, text: [u8]) -> Bool {
+    for key in text { @respond(key) }
+    true
+  }
+
+  fn press_enter(edit self, key: u8) -> Bool {
+    @respond(key)
+    true
+  }
+
+  fn press_reprint(edit self, _key: u8) -> Bool { false }
+  fn press_end_of_input(edit self, _key: u8) -> Bool { false }
+  fn has_unread_input(self) -> Bool { false }
+
+  fn listen(edit self, wait: Duration) -> Simulator.listen {
+    if not @unheard.is_empty() { return :output(replace(edit @unheard, [])) }
+    Sim.delay(wait.ms())
+    :quiet
+  }
+}
+
+fn ScriptedSimulator.respond(edit self, key: u8) {
+  if @responses.get(@keystrokes.size) is some(response) { @unheard.extend(response) }
+  @keystrokes.push(key)
+}
+
 // Each look at the keyboard takes one character of `keys`, where a dot means that there's no key.
 pub shared type FakeMachinist {
   pub keys: Text = "",

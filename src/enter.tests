@@ -1,0 +1,139 @@
+// Whole jobs in which status messages surround Enter, which may be lost.
+import system { FakeStdout }
+import ./controls { Machinist }
+import ./fakes { FakeMachinist, ScriptedSimulator }
+import ./job { Outcome, Plan }
+import ./program { Dialect }
+import ./signs { Signs }
+import ./simulator { Simulator }
+import ./typist { Halt, Pace }
+import ./watcher { Watcher }
+
+with Stdout = FakeStdout.new(), Machinist = FakeMachinist {}
+
+const prompt = "mill> "
+
+fn paste(lines: [Text], signs: Signs = Signs {}) -> Outcome {
+  plan = Plan {
+    dialect: Dialect {},
+    signs,
+    pace: Pace { piece_size: 4, timeout: 1s },
+    startup: 100ms,
+  }
+
+  var watcher = Watcher.new()
+  job.run(lines.map(line => copy line.bytes), plan, edit watcher)
+}
+
+fn keys_of(lines: [Text]) -> List<u8> { concat([lines.join("\r"), "\r"]) }
+
+fn is_done(outcome: Outcome, lines: [Text]) -> Bool {
+  outcome == Outcome { confirmed: lines.size, ending: :done }
+}
+
+// Whether the job halted with the line after `confirmed` reported as entered.
+fn is_halted_at_enter(outcome: Outcome, confirmed: Size) -> Bool {
+  outcome.confirmed == confirmed and outcome.ending is :halted(Halt { was_entered: true, .. })
+}
+
+table Line | text: Str {
+  blank    | ""
+  feed     | "G1 X10"
+  spindle  | "S1200"
+  formula  | "#<a>=[1]"
+}
+
+table Marker | text: Str {
+  angled     | "<Idle>"
+  bracketed  | "[G1 X10]"
+  worded     | "STATUS: 1200"
+}
+
+// How an Enter that's lost is echoed.
+table Stray | text: Str {
+  dropped   | ""
+  digit     | "7"
+  form_feed | "\u{c}"
+  caret     | "^L"
+  accented  | "é"
+  space     | " "
+  angle     | "<"
+  letter    | "G"
+}
+
+data Message { marker: Marker, has_own_break: Bool, redraws: Bool }
+
+// `held` is what the simulator has of the line so far.
+fn Message.text(self, held: Str) -> Text {
+  start = if @has_own_break { "\r\n" } else { "" }
+  redraw = if @redraws { "{prompt}{held}" } else { "" }
+  "{start}{@marker.text}\r\n{redraw}"
+}
+
+fn text_of(message: Message?, held: Str) -> Text { message?.text(held) else "" }
+
+// One line of a job, and the messages that come while it's sent.
+data Turn {
+  line: Line,
+  after_first_key: Message?,
+  before_enter: Message?,  // as Enter is on its way
+  after_enter: Message?,
+  is_answered: Bool,  // with "ok"
+  after_answer: Message?,
+}
+
+type Turns = List<Turn> where it.size <= 3
+
+// Returns what the simulator writes for each of the line's own keys.
+fn Turn.echoes(self) -> List<Text> {
+  var echoes = @line.text.char_list().map(key => "{key}")
+  if edit echoes.get(0) is some(first) { first += text_of(@after_first_key, @line.text[..1]) }
+
+  echoes
+}
+
+fn Turn.taken_with_prompt(self) -> List<Text> {
+  // The simulator is busy, so it has no prompt to redraw.
+  busy = @after_enter.map(message => Message { ..message, redraws: false })
+  answer = if @is_answered { "ok\r\n" } else { "" }
+  @echoes() + [
+    text_of(@before_enter, @line.text)
+      + "\r\n{text_of(busy, "")}{answer}{prompt}"
+      + text_of(@after_answer, ""),
+  ]
+}
+
+fn Turn.lost(self, stray: Stray) -> List<Text> {
+  held = @line.text + stray.text
+  @echoes() + [
+    text_of(@before_enter, @line.text)
+      + stray.text
+      + text_of(@after_enter, held)
+      + text_of(@after_answer, held),
+  ]
+}
+
+fn lines_of(turns: [Turn]) -> List<Text> { turns.map(turn => copy turn.line.text) }
+
+test "with a prompt, messages never stop a job in which every key arrived" (turns: Turns) {
+  responses = turns.flat_map(turn => turn.taken_with_prompt())
+  with Simulator = ScriptedSimulator { unheard: prompt.bytes, responses } {
+    expect is_done(paste(lines_of(turns)), lines_of(turns))
+  }
+}
+
+test "with a prompt, a line whose Enter was lost is never confirmed" (
+  turns: Turns,
+  unlucky: Turn,
+  stray: Stray,
+) {
+  // This is a limit that README.md gives.
+  if unlucky.line == :blank and stray == :dropped { return }
+
+  sent = lines_of(turns + [unlucky])
+  responses = turns.flat_map(turn => turn.taken_with_prompt()) + unlucky.lost(stray)
+  with Simulator = ScriptedSimulator { unheard: prompt.bytes, responses } {
+    expect is_halted_at_enter(paste(sent + ["Y20"]), turns.size)
+    expect Simulator.keystrokes == keys_of(sent)
+  }
+}
