@@ -24,5 +24,6 @@
 - Keys are read only if standard input is a terminal, and Ctrl-Z is off while the job runs.
 - Escape sequences are removed from the simulator's replies before they're shown, and other control characters are shown as U+FFFD.
 - If the replies can't be shown, as after `| head`, the job halts.
+- Where the simulator does the echoing, a prompt that's redrawn with a stray character after it confirms nothing. Nor does any prompt, once a character has been echoed in place of a blank line's Enter.
 - A simulator that exits after reading a line confirms it without another prompt.
 - A status message doesn't extend a timeout. A pause has none.

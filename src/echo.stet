@@ -15,11 +15,15 @@ type Break =
   | before_status  // A message followed it, and may be what it belongs to.
   | is_enter
 
+// What does the echoing.
+pub type Source = simulator | terminal | terminal_with_read_back
+
 pub type Echo {
-  is_only_for_pace: Bool = false,
+  source: Source = :simulator,
   typed: List<u8> = [],
   counted: Size = 0,  // how much of that has been echoed, before the current row
   row: List<u8> = [],
+  lead: List<u8> = [],  // what the current row had before this line was started
   has_stray_key: Bool = false,
   line_break: Break? = none,  // none until Enter is pressed
   // Whether this simulator has been seen to start a message without a line break.
@@ -29,8 +33,8 @@ pub type Echo {
 
 pub fn Echo.new() -> Echo { Echo {} }
 
-pub fn Echo.start_line(edit self, will_be_read_back: Bool) {
-  self = Echo { is_only_for_pace: will_be_read_back, has_joined_status: @has_joined_status }
+pub fn Echo.start_line(edit self, source: Source) {
+  self = Echo { source, lead: @lead + @row, has_joined_status: @has_joined_status }
 }
 
 pub fn Echo.expect_text(edit self, text: [u8]) { @typed.extend(text) }
@@ -39,7 +43,7 @@ pub fn Echo.expect_enter(edit self) { @line_break = :unseen }
 
 pub fn Echo.hear(edit self, text: [u8], signs: Signs) {
   for byte in text {
-    if @is_only_for_pace {
+    if @source == :terminal_with_read_back {
       @pick_out(byte)
     } else if byte == '\n' {
       @finish_row(signs)
@@ -74,11 +78,13 @@ pub fn Echo.has_echoed_enter(self, is_quiet: Bool) -> Bool {
 
 fn Echo.finish_row(edit self, signs: Signs) {
   row = replace(edit @row, [])
+  lead = replace(edit @lead, [])
   size = echo_size(row, @typed[@counted..], signs)
   if size > 0 and size < row.size { @has_joined_status = true }
 
   is_in_line = @counted > 0 and @line_break is none | some(:unseen)
   if is_in_line and size == 0 and is_stray_key(row, signs) { @has_stray_key = true }
+  if @is_garbled_blank(lead, row, signs) { @has_stray_key = true }
 
   // A simulator may redraw its prompt and the line after a message. Once the line has been entered,
   // the prompt is for the next one.
@@ -92,6 +98,14 @@ fn Echo.finish_row(edit self, signs: Signs) {
   if @line_break is some(before) and @has_ended() {
     @line_break = before.after_row(row[size..], signs)
   }
+}
+
+// Whether a key was echoed where a blank line's Enter should have been. The end of a late reply or
+// message could look the same, so it takes a prompt to tell.
+fn Echo.is_garbled_blank(self, lead: [u8], row: [u8], signs: Signs) -> Bool {
+  is_at_prompt = signs.cue is :prompt(_) and (lead.is_empty() or signs.is_bare_prompt(lead))
+  is_awaiting_enter = @source == :simulator and @typed.is_empty() and @line_break == :unseen
+  is_at_prompt and is_awaiting_enter and signs.is_lone_key(row)
 }
 
 // `rest` is what the row had besides the echo.

@@ -36,6 +36,21 @@ fn is_halted_at_enter(outcome: Outcome, confirmed: Size) -> Bool {
   outcome.confirmed == confirmed and outcome.ending is :halted(Halt { was_entered: true, .. })
 }
 
+test "a stray key is noticed whether it's echoed, redrawn or both" {
+  response = each("7\r\n<Idle>\r\nmill> ", "\r\n<Idle>\r\nmill> 7", "7\r\nhot\r\nmill> 7")
+  with Simulator = ScriptedSimulator { unheard: prompt.bytes, responses: [response] } {
+    expect is_halted_at_enter(paste(["", "Y20"]), 0)
+  }
+}
+
+test "a short reply, or the end of a prompt that was given in part, isn't a stray key" {
+  response = each("\r\n<Idle>\r\nmill>", "\r\n?\r\n<Idle>\r\nmill>", "<Idle>\r\n\r\n0\r\nmill>")
+  given = each("mill>", "mill", ">")
+  with Simulator = ScriptedSimulator { unheard: "mill>".bytes, responses: [response, response] } {
+    expect is_done(paste(["", ""], Signs { cue: :prompt(given.bytes) }), ["", ""])
+  }
+}
+
 table Line | text: Str {
   blank    | ""
   feed     | "G1 X10"

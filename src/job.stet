@@ -85,9 +85,11 @@ fn type_lines(lines: [List<u8>], plan: Plan, signs: Signs, edit watcher: Watcher
 
 // Returns the plan's signs, with the prompt if there is one and the plan doesn't give it.
 fn await_start(plan: Plan, edit watcher: Watcher) -> Signs {
+  var greeting = List<u8>()
   if plan.signs.cue is :prompt(_) {
     var watch = CueWatch.new([])
     has_prompt = watcher.wait_until(max(plan.startup, plan.pace.timeout), (text, _) => {
+      greeting.extend(text)
       watch.hear(text, plan.signs)
       watch.has_seen_cue
     }) catch trouble {
@@ -95,10 +97,9 @@ fn await_start(plan: Plan, edit watcher: Watcher) -> Signs {
     }
 
     if not has_prompt { fail Halt { cause: :fault(:no_cue), was_entered: false } }
-    return plan.signs
+    return Signs { ..plan.signs, prompt_tail: plan.signs.find_prompt_tail(greeting) }
   }
 
-  var greeting = List<u8>()
   _ = watcher.wait_until(plan.startup, (text, _) => {
     greeting.extend(text)
     false

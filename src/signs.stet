@@ -3,7 +3,11 @@
 // How the simulator shows that it's ready for another line.
 pub type Cue = prompt(List<u8>) | reply(List<u8>) | nothing
 
-pub data Signs { status_openers: List<Text> = [], cue: Cue = :nothing }
+pub data Signs {
+  status_openers: List<Text> = [],
+  cue: Cue = :nothing,
+  prompt_tail: List<u8> = [],  // what --prompt left off the prompt's end, such as its blank
+}
 
 // Whether this text, which runs to the end of its row, is a status message.
 pub fn Signs.is_status(self, text: [u8]) -> Bool {
@@ -45,6 +49,40 @@ pub fn Signs.after_prompt(self, row: [u8]) -> [u8]? {
 
 const number = ascii_set("0123456789.-")
 
+// The same, but without the prompt's tail.
+fn Signs.after_whole_prompt(self, row: [u8]) -> [u8]? {
+  rest = try @after_prompt(row)
+  rest.strip_prefix(@prompt_tail) else rest
+}
+
+pub fn Signs.find_prompt_tail(self, greeting: [u8]) -> List<u8> {
+  rows = greeting.split('\n').list()
+  for row in reverse rows {
+    if @after_prompt(row) is some(rest) { return copy rest[..@find_status(rest)] }
+  }
+
+  []
+}
+
+// Whether an unfinished row has a prompt, and nothing after it.
+pub fn Signs.is_bare_prompt(self, row: [u8]) -> Bool {
+  :prompt(prompt) = @cue else return false
+  if @after_whole_prompt(row) is some(rest) { return rest.is_empty() }
+  not @is_status(row) and row.ends_with(prompt)
+}
+
+// Whether this is the echo of one key, alone or before a status message. A control key may be
+// echoed as two characters, such as ^L.
+pub fn Signs.is_lone_key(self, text: [u8]) -> Bool {
+  size = match text {
+    [] => return false
+    ['^', '?'..='_', ..] => 2
+    else => text.decode_char(0).map(((_, bytes)) => bytes) else 1
+  }
+
+  not @is_status(text) and (size == text.size or @is_status(text[size..]))
+}
+
 // Whether this row shows the cue that follows `line`. A prompt with that line after it doesn't
 // count, since that's how a simulator redraws a line that hasn't been entered.
 fn Signs.shows_cue(self, row: [u8], line: [u8], is_finished: Bool) -> Bool {
@@ -84,10 +122,19 @@ pub fn Signs.find_status(self, row: [u8]) -> Int {
 }
 
 // Looks for the cue in cleaned output, as that arrives.
-pub type CueWatch { line: List<u8>, row: List<u8> = [], pub readonly has_seen_cue: Bool = false }
+pub type CueWatch {
+  line: List<u8>,
+  may_be_redrawn: Bool,
+  row: List<u8> = [],
+  has_heard_status: Bool = false,
+  pub readonly has_seen_cue: Bool = false,
+}
 
-// `line` is the one that has just been entered, if any.
-pub fn CueWatch.new(line: [u8]) -> CueWatch { CueWatch { line } }
+// `line` is the one that has just been entered, if any. A simulator that does its own echoing may
+// redraw that line.
+pub fn CueWatch.new(line: [u8], may_be_redrawn: Bool = false) -> CueWatch {
+  CueWatch { line, may_be_redrawn }
+}
 
 pub fn CueWatch.hear(edit self, text: [u8], signs: Signs) {
   for byte in text {
@@ -96,9 +143,25 @@ pub fn CueWatch.hear(edit self, text: [u8], signs: Signs) {
       continue
     }
 
-    if signs.shows_cue(@row, @line, is_finished: true) { @has_seen_cue = true }
+    @read_row(signs, is_finished: true)
+    if signs.has_status(@row) { @has_heard_status = true }
     @row.clear()
   }
 
-  if signs.shows_cue(@row, @line, is_finished: false) { @has_seen_cue = true }
+  @read_row(signs, is_finished: false)
+}
+
+fn CueWatch.read_row(edit self, signs: Signs, is_finished: Bool) {
+  has_stray_key = @may_be_redrawn
+    and @has_heard_status
+    and signs.after_whole_prompt(@row) is some(rest)
+    and signs.is_lone_key(rest)
+  if signs.shows_cue(@row, @line, is_finished) and not has_stray_key { @has_seen_cue = true }
+}
+
+// Whether a finished row is a status message, or a prompt that one has cut off. A reply such as
+// "ok [12]" is neither.
+fn Signs.has_status(self, row: [u8]) -> Bool {
+  rest = @after_prompt(row) else return @is_status(row)
+  @find_status(rest) < rest.size
 }

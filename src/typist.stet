@@ -1,6 +1,6 @@
 // Types one line into the simulator, and enters it only if its echo is right.
 import exec { TerminalModes }
-import ./echo { Echo }
+import ./echo { Echo, Source }
 import ./signs { CueWatch, Signs }
 import ./simulator { Simulator }
 import ./tty
@@ -85,7 +85,7 @@ fn Typist.type_line(edit self, line: [u8], modes: TerminalModes, edit watcher: W
   enter = tty.enter_key(modes) else fail Fault.no_way_to_enter
   if not tty.can_echo(modes) { fail Fault.echo_is_off }
   read_back = tty.read_back(modes)
-  @echo.start_line(will_be_read_back: read_back is not none)
+  @echo.start_line(echo_source(modes))
   var typed: Size = 0
   while typed < line.size {
     invariant Simulator.type_text.calls.flat_map(call => call.args.text) == line[..typed]
@@ -100,6 +100,11 @@ fn Typist.type_line(edit self, line: [u8], modes: TerminalModes, edit watcher: W
   if typed > 0 and not @check_whole_line(line, read_back, edit watcher) { fail Fault.bad_echo }
   if Simulator.modes() != modes { fail Fault.settings_changed }
   enter
+}
+
+fn echo_source(modes: TerminalModes) -> Source {
+  if not modes.has(:echo) { return :simulator }
+  if tty.read_back(modes) is none { :terminal } else { :terminal_with_read_back }
 }
 
 fn Typist.check_whole_line(
@@ -126,7 +131,7 @@ fn Typist.await_echo(edit self, edit watcher: Watcher) -> Bool {
 fn Typist.enter_line(edit self, line: [u8], key: u8, modes: TerminalModes, edit watcher: Watcher) {
   if not Simulator.press_enter(key) { fail Trouble.terminal_failed }
   @echo.expect_enter()
-  var watch = CueWatch.new(line)
+  var watch = CueWatch.new(line, may_be_redrawn: echo_source(modes) == :simulator)
   has_cue = @signs.cue is not :nothing
   is_confirmed = watcher.wait_until(@pace.timeout, (text, is_quiet) => {
     @echo.hear(text, @signs)
