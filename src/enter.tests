@@ -1,7 +1,7 @@
 // Whole jobs in which status messages surround Enter, which may be lost.
 import system { FakeStdout }
 import ./controls { Machinist }
-import ./fakes { FakeMachinist, ScriptedSimulator }
+import ./fakes { FakeMachinist, ScriptedSimulator, gap }
 import ./job { Outcome, Plan }
 import ./program { Dialect }
 import ./signs { Signs }
@@ -48,6 +48,26 @@ test "a short reply, or the end of a prompt that was given in part, isn't a stra
   given = each("mill>", "mill", ">")
   with Simulator = ScriptedSimulator { unheard: "mill>".bytes, responses: [response, response] } {
     expect is_done(paste(["", ""], Signs { cue: :prompt(given.bytes) }), ["", ""])
+  }
+}
+
+// The responses to a line that's echoed plainly, and then to its Enter.
+fn echo_then(line: Str, on_enter: Str) -> List<Text> {
+  line.char_list().map(key => "{key}") + [copy on_enter]
+}
+
+test "a redraw that comes in parts confirms nothing" {
+  responses = echo_then("G1 X10", "\r\n<Idle>\r\nmill> {gap(each(0, 20, 50))}G1 X10")
+  with Simulator = ScriptedSimulator { unheard: prompt.bytes, responses } {
+    expect is_halted_at_enter(paste(["G1 X10", "Y20"]), 0)
+    expect Simulator.keystrokes == "G1 X10\r".bytes
+  }
+}
+
+test "a prompt that follows a message confirms a line, even if the next is the same" {
+  once = echo_then("G1 X10", "\r\n<Idle>\r\nmill> ")
+  with Simulator = ScriptedSimulator { unheard: prompt.bytes, responses: once + once } {
+    expect is_done(paste(["G1 X10", "G1 X10"]), ["G1 X10", "G1 X10"])
   }
 }
 

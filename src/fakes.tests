@@ -110,6 +110,11 @@ fn FakeSimulator.accept(edit self, key: u8) {
   @entered.push(line)
 }
 
+const tick = '\u{1}'
+
+// In a ScriptedSimulator's response, this is a time in which it writes nothing.
+pub fn gap(ms: Size) -> Text { "{tick}".repeat(ms) }
+
 // A simulator that writes its greeting, and then one of `responses` for each key that it's sent.
 pub shared type ScriptedSimulator {
   pub settings: TerminalModes = key_by_key(),
@@ -136,8 +141,12 @@ pub ScriptedSimulator is Simulator {
   fn has_unread_input(self) -> Bool { false }
 
   fn listen(edit self, wait: Duration) -> Simulator.listen {
-    if not @unheard.is_empty() { return :output(replace(edit @unheard, [])) }
-    Sim.delay(wait.ms())
+    for _ in 0..wait.ms() {
+      if @next_output() is some(bytes) { return :output(bytes) }
+      Sim.delay(1)
+      @pass_tick()
+    }
+
     :quiet
   }
 }
@@ -145,6 +154,17 @@ pub ScriptedSimulator is Simulator {
 fn ScriptedSimulator.respond(edit self, key: u8) {
   if @responses.get(@keystrokes.size) is some(response) { @unheard.extend(response) }
   @keystrokes.push(key)
+}
+
+fn ScriptedSimulator.next_output(edit self) -> List<u8>? {
+  size = @unheard.find_or_end(u8(Int(tick)))
+  if size == 0 { return none }
+  rest = @unheard.split_off(size)
+  replace(edit @unheard, rest)
+}
+
+fn ScriptedSimulator.pass_tick(edit self) {
+  if @unheard.starts_with(gap(1)) { @unheard.remove(0) }
 }
 
 // Each look at the keyboard takes one character of `keys`, where a dot means that there's no key.
