@@ -96,12 +96,20 @@ table Stray | text: Str {
   letter    | "G"
 }
 
-data Message { marker: Marker, has_own_break: Bool, redraws: Bool }
+table Delay | ms: Size {
+  instant   | 0
+  brief     | 2
+  middling  | 20
+  longest   | 50
+}
+
+data Message { marker: Marker, has_own_break: Bool, redraws: Bool, delay: Delay, delayed_at: u8 }
 
 // `held` is what the simulator has of the line so far.
 fn Message.text(self, held: Str) -> Text {
   start = if @has_own_break { "\r\n" } else { "" }
-  redraw = if @redraws { "{prompt}{held}" } else { "" }
+  first = held.first_bytes(Int(@delayed_at) % (held.size + 1))
+  redraw = if @redraws { "{prompt}{first}{gap(@delay.ms)}{held[first.size..]}" } else { "" }
   "{start}{@marker.text}\r\n{redraw}"
 }
 
