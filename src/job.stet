@@ -1,8 +1,9 @@
 // Types a whole program, line by line.
 import ./comments
 import ./controls { Controls }
+import ./cue { CueWatch }
 import ./program { BadLine, Dialect }
-import ./signs { CueWatch, Signs }
+import ./signs { Signs }
 import ./simulator { Simulator }
 import ./typist { Halt, Pace, Typist }
 import ./watcher { Trouble, Watcher }

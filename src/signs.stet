@@ -50,7 +50,7 @@ pub fn Signs.after_prompt(self, row: [u8]) -> [u8]? {
 const number = ascii_set("0123456789.-")
 
 // The same, but without the prompt's tail.
-fn Signs.after_whole_prompt(self, row: [u8]) -> [u8]? {
+pub fn Signs.after_whole_prompt(self, row: [u8]) -> [u8]? {
   rest = try @after_prompt(row)
   rest.strip_prefix(@prompt_tail) else rest
 }
@@ -83,20 +83,6 @@ pub fn Signs.is_lone_key(self, text: [u8]) -> Bool {
   not @is_status(text) and (size == text.size or @is_status(text[size..]))
 }
 
-// Whether this row shows the cue that follows `line`. A prompt with that line after it doesn't
-// count, since that's how a simulator redraws a line that hasn't been entered.
-fn Signs.shows_cue(self, row: [u8], line: [u8], is_finished: Bool) -> Bool {
-  match @cue {
-    :prompt(_) if @after_prompt(row) is some(rest) => {
-      overlap = min(rest.size, line.size)
-      overlap == 0 or rest[..overlap] != line[..overlap]
-    }
-    :prompt(prompt) => not is_finished and not @is_status(row) and row.ends_with(prompt)
-    :reply(reply) => row.starts_with(reply)
-    :nothing => false
-  }
-}
-
 // Guesses the prompt from all that a simulator wrote as it started. That's its last row if it left
 // the row unfinished, or else the start of one that a status message has finished for it.
 pub fn Signs.guess_cue(self, greeting: [u8]) -> Cue {
@@ -119,49 +105,4 @@ pub fn Signs.find_status(self, row: [u8]) -> Int {
   }
 
   row.size
-}
-
-// Looks for the cue in cleaned output, as that arrives.
-pub type CueWatch {
-  line: List<u8>,
-  may_be_redrawn: Bool,
-  row: List<u8> = [],
-  has_heard_status: Bool = false,
-  pub readonly has_seen_cue: Bool = false,
-}
-
-// `line` is the one that has just been entered, if any. A simulator that does its own echoing may
-// redraw that line.
-pub fn CueWatch.new(line: [u8], may_be_redrawn: Bool = false) -> CueWatch {
-  CueWatch { line, may_be_redrawn }
-}
-
-pub fn CueWatch.hear(edit self, text: [u8], signs: Signs) {
-  for byte in text {
-    if byte != '\n' {
-      @row.push(byte)
-      continue
-    }
-
-    @read_row(signs, is_finished: true)
-    if signs.has_status(@row) { @has_heard_status = true }
-    @row.clear()
-  }
-
-  @read_row(signs, is_finished: false)
-}
-
-fn CueWatch.read_row(edit self, signs: Signs, is_finished: Bool) {
-  has_stray_key = @may_be_redrawn
-    and @has_heard_status
-    and signs.after_whole_prompt(@row) is some(rest)
-    and signs.is_lone_key(rest)
-  if signs.shows_cue(@row, @line, is_finished) and not has_stray_key { @has_seen_cue = true }
-}
-
-// Whether a finished row is a status message, or a prompt that one has cut off. A reply such as
-// "ok [12]" is neither.
-fn Signs.has_status(self, row: [u8]) -> Bool {
-  rest = @after_prompt(row) else return @is_status(row)
-  @find_status(rest) < rest.size
 }

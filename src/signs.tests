@@ -1,3 +1,5 @@
+import ./cue { CueWatch }
+
 fn prompt(text: Str) -> Cue { :prompt(text.bytes) }
 
 fn sees(cue: Cue, text: Str) -> Bool {

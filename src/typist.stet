@@ -1,7 +1,8 @@
 // Types one line into the simulator, and enters it only if its echo is right.
 import exec { TerminalModes }
+import ./cue { CueWatch }
 import ./echo { Echo, Source }
-import ./signs { CueWatch, Signs }
+import ./signs { Signs }
 import ./simulator { Simulator }
 import ./tty
 import ./watcher { Trouble, Watcher }
