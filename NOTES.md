@@ -25,5 +25,6 @@
 - Escape sequences are removed from the simulator's replies before they're shown, and other control characters are shown as U+FFFD.
 - If the replies can't be shown, as after `| head`, the job halts.
 - Where the simulator does the echoing, a prompt that's redrawn with a stray character after it confirms nothing. Nor does any prompt, once a character has been echoed in place of a blank line's Enter.
+- Where the simulator does the echoing, a prompt is believed only after 50 ms if a marked status message came between it and Enter, or if no line break did. A redraw in that time takes it back. Further messages don't extend the 50 ms, and `--timeout` doesn't cut it short. No other line waits.
 - A simulator that exits after reading a line confirms it without another prompt.
 - A status message doesn't extend a timeout. A pause has none.

@@ -1,41 +1,84 @@
 // Looks for the cue in cleaned output, as that arrives.
+//
+// A simulator that does its own echoing may follow a status message by redrawing its prompt and a
+// line that it still holds. So a prompt there is in doubt, until the rest has had time to come.
+import ./echo
 import ./signs { Signs }
+
+pub const redraw_time = 50ms
+
+type Sighting = unseen | in_doubt | certain
 
 pub type CueWatch {
   line: List<u8>,
   may_be_redrawn: Bool,
   row: List<u8> = [],
+  is_first_row: Bool = true,
+  prompt_end: Size? = none,  // in the current row
   has_heard_status: Bool = false,
-  pub readonly has_seen_cue: Bool = false,
+  sighting: Sighting = :unseen,
+  // Whether the current row looks like a redraw so far. It may yet turn out to be a message.
+  is_redrawing: Bool = false,
+  pub readonly redraw_count: Int = 0,
 }
 
-// `line` is the one that has just been entered, if any. A simulator that does its own echoing may
-// redraw that line.
+// `line` is the one that has just been entered, if any.
 pub fn CueWatch.new(line: [u8], may_be_redrawn: Bool = false) -> CueWatch {
   CueWatch { line, may_be_redrawn }
 }
 
+pub fn CueWatch.has_seen_cue(self) -> Bool { @sighting != :unseen and not @is_redrawing }
+
+pub fn CueWatch.is_in_doubt(self) -> Bool { @sighting == :in_doubt }
+
 pub fn CueWatch.hear(edit self, text: [u8], signs: Signs) {
   for byte in text {
-    if byte != '\n' {
-      @row.push(byte)
-      continue
-    }
-
-    @read_row(signs, is_finished: true)
-    if has_status(signs, @row) { @has_heard_status = true }
-    @row.clear()
+    if byte == '\n' { @finish_row(signs) } else { @row.push(byte) }
   }
 
   @read_row(signs, is_finished: false)
 }
 
+fn CueWatch.finish_row(edit self, signs: Signs) {
+  @read_row(signs, is_finished: true)
+  if @is_redrawing {
+    @sighting = :unseen
+    @redraw_count += 1
+  }
+
+  if has_status(signs, @row) { @has_heard_status = true }
+  @row.clear()
+  @is_first_row = false
+  @prompt_end = none
+  @is_redrawing = false
+}
+
 fn CueWatch.read_row(edit self, signs: Signs, is_finished: Bool) {
-  has_stray_key = @may_be_redrawn
-    and @has_heard_status
-    and signs.after_whole_prompt(@row) is some(rest)
-    and signs.is_lone_key(rest)
-  if shows_cue(signs, @row, @line, is_finished) and not has_stray_key { @has_seen_cue = true }
+  if @sighting == :certain { return }
+
+  // A prompt with no line break before it follows a message that came just before Enter.
+  follows_status = @has_heard_status or @is_first_row or @is_in_doubt()
+  if @may_be_redrawn and signs.cue is :prompt(_) and follows_status {
+    @read_doubtful_row(signs, is_finished)
+  } else if shows_cue(signs, @row, @line, is_finished) {
+    @sighting = :certain
+  }
+}
+
+fn CueWatch.read_doubtful_row(edit self, signs: Signs, is_finished: Bool) {
+  if signs.after_whole_prompt(@row) is some(rest) {
+    @prompt_end = @row.size - rest.size
+  } else if @prompt_end is none and not is_finished and signs.is_bare_prompt(@row) {
+    @prompt_end = @row.size
+  }
+
+  // Another message may have pushed the rest of the redraw onto a row of its own.
+  rest = @row[(@prompt_end else 0)..]
+  has_prompt = @prompt_end is not none
+  @is_redrawing = echo.echo_size(rest, @line, signs) > 0
+    or signs.is_lone_key(rest)
+    or (has_prompt and not @line.is_empty() and rest.starts_with(@line))
+  if has_prompt { @sighting = :in_doubt }
 }
 
 // Whether a finished row is a status message, or a prompt that one has cut off. A reply such as

@@ -124,7 +124,7 @@ fn is_stray_key(row: [u8], signs: Signs) -> Bool { signs.find_status(row) == 1 }
 
 // Returns how many bytes at the start of a finished row are the start of `awaited`. They have to be
 // the whole row, or be followed by a status message. Any other row is a message in itself.
-fn echo_size(row: [u8], awaited: [u8], signs: Signs) -> Size {
+pub fn echo_size(row: [u8], awaited: [u8], signs: Signs) -> Size {
   claim result <= min(row.size, awaited.size) and row[..result] == awaited[..result]
   claim result == 0 or result == row.size or signs.is_status(row[result..])
 

@@ -1,7 +1,9 @@
 // Whole jobs in which status messages surround Enter, which may be lost.
+import exec { TerminalModes }
+import sim
 import system { FakeStdout }
 import ./controls { Machinist }
-import ./fakes { FakeMachinist, ScriptedSimulator, gap }
+import ./fakes { FakeMachinist, ScriptedSimulator, gap, key_by_key }
 import ./job { Outcome, Plan }
 import ./program { Dialect }
 import ./signs { Signs }
@@ -23,6 +25,13 @@ fn paste(lines: [Text], signs: Signs = Signs {}) -> Outcome {
 
   var watcher = Watcher.new()
   job.run(lines.map(line => copy line.bytes), plan, edit watcher)
+}
+
+// The terminal echoes each key, and can't read a line back.
+fn echoed_by_terminal() -> TerminalModes {
+  var modes = key_by_key()
+  modes.set([:echo], true)
+  modes
 }
 
 fn keys_of(lines: [Text]) -> List<u8> { concat([lines.join("\r"), "\r"]) }
@@ -69,6 +78,69 @@ test "a prompt that follows a message confirms a line, even if the next is the s
   with Simulator = ScriptedSimulator { unheard: prompt.bytes, responses: once + once } {
     expect is_done(paste(["G1 X10", "G1 X10"]), ["G1 X10", "G1 X10"])
   }
+}
+
+test "a redraw confirms nothing, wherever messages cut into it" {
+  response = each(
+    "\r\n<Idle>\r\nmill> G1<Idle>\r\n X10",
+    "\r\n<Idle>\r\nmill> <Idle>\r\n{gap(20)}G1 X10",
+    "\r\n<Idle>\r\nmill> \r\n<Idle>\r\nmill> {gap(20)}G1 X10",
+    "\r\n<Idle>\r\nmill> {gap(30)}G1 X10".repeat(100),
+  )
+
+  responses = echo_then("G1 X10", response)
+  with Simulator = ScriptedSimulator { unheard: prompt.bytes, responses } {
+    signs = Signs { cue: :prompt(each("mill> ", "mill>").bytes) }
+    expect is_halted_at_enter(paste(["G1 X10", "Y20"], signs), 0)
+  }
+}
+
+test "a redraw confirms nothing if its message came just before Enter" {
+  responses: List<Text> = ["M", "5\r\n<Idle>\r\n", "mill> {gap(20)}M5"]
+  with Simulator = ScriptedSimulator { unheard: prompt.bytes, responses } {
+    expect is_halted_at_enter(paste(["M5", "Y20"]), 0)
+  }
+}
+
+test "a redraw after the end of a prompt that was given in part confirms nothing" {
+  responses = echo_then("M5", "\r\n<Idle>\r\nmill> {gap(20)}M5")
+  with Simulator = ScriptedSimulator { unheard: prompt.bytes, responses } {
+    expect is_halted_at_enter(paste(["M5", "Y20"], Signs { cue: :prompt("> ".bytes) }), 0)
+  }
+}
+
+// Returns how long a job of one line takes, once the simulator has started.
+fn time_to_confirm(on_enter: Str, settings: TerminalModes = key_by_key()) -> Duration {
+  sim.set_max_delay(0ms)
+  responses = echo_then("M5", on_enter)
+  with Simulator = ScriptedSimulator { settings, unheard: prompt.bytes, responses } {
+    start = Clock.monotonic()
+    expect is_done(paste(["M5"], Signs { cue: :prompt(prompt.bytes) }), ["M5"])
+    Clock.monotonic() - start
+  }
+}
+
+test "only a message between Enter and the prompt slows a line" {
+  expect time_to_confirm(
+    each("\r\nok\r\nmill> ", "\r\nok [12]\r\nmill> ", "\r\nmill> \r\n<Idle>\r\nmill> ")
+  ) < 5ms
+  expect time_to_confirm("\r\n<Idle>\r\nmill> ", echoed_by_terminal()) < 5ms
+}
+
+test "that takes 50 ms, whatever else the simulator says" {
+  rest = each(
+    "",
+    "{gap(5)}\r\n<Idle>\r\nmill> ".repeat(300),
+    "{gap(5)}<{gap(3)}Idle>\r\nmill> ".repeat(300),
+    "{gap(5)}10% done\r\n",
+    "\r\nM5 is done\r\n",
+  )
+
+  expect 50ms <= time_to_confirm("\r\n<Idle>\r\nmill> {rest}") < 60ms
+}
+
+test "a prompt that comes just in time isn't lost to that wait" {
+  expect time_to_confirm("\r\n<Idle>\r\n{gap(990)}mill> ") > 1s
 }
 
 table Line | text: Str {

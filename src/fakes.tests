@@ -110,16 +110,18 @@ fn FakeSimulator.accept(edit self, key: u8) {
   @entered.push(line)
 }
 
-const tick = '\u{1}'
+const tick: u8 = 1
 
 // In a ScriptedSimulator's response, this is a time in which it writes nothing.
-pub fn gap(ms: Size) -> Text { "{tick}".repeat(ms) }
+pub fn gap(ms: Size) -> Text { "{Char(tick)}".repeat(ms) }
 
 // A simulator that writes its greeting, and then one of `responses` for each key that it's sent.
 pub shared type ScriptedSimulator {
   pub settings: TerminalModes = key_by_key(),
   pub unheard: List<u8> = [],
   pub responses: List<Text> = [],
+  pub unwritten: List<(MonotonicTime, Text)> = [],
+  pub busy_until: MonotonicTime = MonotonicTime.distant_past(),
   pub keystrokes: List<u8> = [],
 }
 
@@ -144,27 +146,30 @@ pub ScriptedSimulator is Simulator {
     for _ in 0..wait.ms() {
       if @next_output() is some(bytes) { return :output(bytes) }
       Sim.delay(1)
-      @pass_tick()
     }
 
-    :quiet
+    if @next_output() is some(bytes) { :output(bytes) } else { :quiet }
   }
 }
 
 fn ScriptedSimulator.respond(edit self, key: u8) {
-  if @responses.get(@keystrokes.size) is some(response) { @unheard.extend(response) }
+  var due = max(Clock.monotonic(), @busy_until)
+  for part in (@responses.get(@keystrokes.size) else "").split(tick) {
+    if not part.is_empty() { @unwritten.push((due, copy part)) }
+    @busy_until = due
+    due += 1ms
+  }
+
   @keystrokes.push(key)
 }
 
 fn ScriptedSimulator.next_output(edit self) -> List<u8>? {
-  size = @unheard.find_or_end(u8(Int(tick)))
-  if size == 0 { return none }
-  rest = @unheard.split_off(size)
-  replace(edit @unheard, rest)
-}
+  while @unwritten.first() is some((due, part)) and due <= Clock.monotonic() {
+    @unheard.extend(part)
+    @unwritten.remove(0)
+  }
 
-fn ScriptedSimulator.pass_tick(edit self) {
-  if @unheard.starts_with(gap(1)) { @unheard.remove(0) }
+  if @unheard.is_empty() { none } else { replace(edit @unheard, []) }
 }
 
 // Each look at the keyboard takes one character of `keys`, where a dot means that there's no key.

@@ -92,7 +92,7 @@ fn await_start(plan: Plan, edit watcher: Watcher) -> Signs {
     has_prompt = watcher.wait_until(max(plan.startup, plan.pace.timeout), (text, _) => {
       greeting.extend(text)
       watch.hear(text, plan.signs)
-      watch.has_seen_cue
+      watch.has_seen_cue()
     }) catch trouble {
       fail before_enter(trouble)
     }

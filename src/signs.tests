@@ -5,7 +5,7 @@ fn prompt(text: Str) -> Cue { :prompt(text.bytes) }
 fn sees(cue: Cue, text: Str) -> Bool {
   var watch = CueWatch.new("G1 X10")
   watch.hear(text, Signs { cue })
-  watch.has_seen_cue
+  watch.has_seen_cue()
 }
 
 test "a status message is known by how it begins" {

@@ -134,12 +134,9 @@ fn Typist.enter_line(edit self, line: [u8], key: u8, modes: TerminalModes, edit 
   @echo.expect_enter()
   var watch = CueWatch.new(line, may_be_redrawn: echo_source(modes) == :simulator)
   has_cue = @signs.cue is not :nothing
-  is_confirmed = watcher.wait_until(@pace.timeout, (text, is_quiet) => {
-    @echo.hear(text, @signs)
-    watch.hear(text, @signs)
-    is_taken = if has_cue { watch.has_seen_cue } else { @echo.has_echoed_enter(is_quiet) }
-    is_taken and @echo.has_ended() and not Simulator.has_unread_input()
-  }) catch :simulator_ended {
+  is_confirmed = @await_taken(edit watch, edit watcher) catch :simulator_ended {
+    if watch.is_in_doubt() and @is_taken(watch, is_quiet: true) { return }
+
     // A simulator may leave at the end of the program, without another prompt.
     if @echo.has_echoed_enter(is_quiet: true) and not Simulator.has_unread_input() { return }
     fail Trouble.simulator_ended
@@ -156,4 +153,35 @@ fn Typist.enter_line(edit self, line: [u8], key: u8, modes: TerminalModes, edit 
     now = Simulator.modes() else fail Trouble.terminal_failed
     if not now.has(:icanon) { fail Fault.settings_changed }
   }
+}
+
+// Waits for the simulator to take the line that has just been entered.
+fn Typist.await_taken(edit self, edit watch: CueWatch, edit watcher: Watcher) -> Bool {
+  deadline = Clock.monotonic() + @pace.timeout
+  loop {
+    is_taken = watcher.wait_until(deadline - Clock.monotonic(), (text, is_quiet) => {
+      @echo.hear(text, @signs)
+      watch.hear(text, @signs)
+      @is_taken(watch, is_quiet)
+    })
+
+    if not is_taken or not watch.is_in_doubt() { return is_taken }
+
+    // Further prompts don't extend this wait, since status messages may never stop.
+    earlier_redraws = watch.redraw_count
+    was_redrawn = watcher.wait_until(cue.redraw_time, (text, _) => {
+      @echo.hear(text, @signs)
+      watch.hear(text, @signs)
+      watch.redraw_count > earlier_redraws
+    })
+
+    if not was_redrawn and @is_taken(watch, is_quiet: false) { return true }
+    if Clock.monotonic() >= deadline { return false }
+  }
+}
+
+fn Typist.is_taken(self, watch: CueWatch, is_quiet: Bool) -> Bool {
+  has_cue = @signs.cue is not :nothing
+  has_shown_it = if has_cue { watch.has_seen_cue() } else { @echo.has_echoed_enter(is_quiet) }
+  has_shown_it and @echo.has_ended() and not Simulator.has_unread_input()
 }

@@ -66,8 +66,8 @@ fn listen_until(
   var silence = 0s
   loop {
     // Listen once more after the deadline, in case it was a slow screen that used up the time.
-    is_late = Clock.monotonic() >= deadline
-    wait = min(shortest_wait + silence, longest_wait)
+    time_left = deadline - Clock.monotonic()
+    wait = min(min(shortest_wait + silence, longest_wait), max(time_left, shortest_wait))
     match Simulator.listen(wait) {
       :output(bytes) => {
         silence = 0s
@@ -82,7 +82,7 @@ fn listen_until(
       :malformed => fail Trouble.terminal_failed
     }
 
-    if is_late { return false }
+    if time_left <= 0s { return false }
   }
 }
 
