@@ -143,6 +143,33 @@ test "a prompt that comes just in time isn't lost to that wait" {
   expect time_to_confirm("\r\n<Idle>\r\n{gap(990)}mill> ") > 1s
 }
 
+// Line 1 is echoed with a message of each form.
+const both_forms: List<Text> = ["G<Idle>\r\n", "1", " \r\n<Idle>\r\n", "X", "1", "0"]
+
+test "with no prompt, a message's own line break isn't taken for a lost Enter" {
+  responses = both_forms + ["\r\n<Idle>\r\n"] + echo_then("Y20", "\r\n")
+  with Simulator = ScriptedSimulator { responses } {
+    expect is_halted_at_enter(paste(["G1 X10", "Y20"]), 0)
+    expect Simulator.keystrokes == "G1 X10\r".bytes
+  }
+}
+
+test "a line break alone is still Enter" {
+  responses = both_forms + ["\r\n"] + echo_then("Y20", "\r\n")
+  with Simulator = ScriptedSimulator { responses } {
+    expect is_done(paste(["G1 X10", "Y20"]), ["G1 X10", "Y20"])
+  }
+}
+
+test "so is one before a message, if no message has begun with one" {
+  answer = "\r\n<Idle>\r\n"
+  var responses = echo_then("G1 X10", answer) + echo_then("Y20", answer)
+  responses[0] += "<Idle>\r\n"
+  with Simulator = ScriptedSimulator { responses } {
+    expect is_done(paste(["G1 X10", "Y20"]), ["G1 X10", "Y20"])
+  }
+}
+
 table Line | text: Str {
   blank    | ""
   feed     | "G1 X10"
