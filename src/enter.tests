@@ -214,6 +214,8 @@ fn Message.text(self, held: Str) -> Text {
 
 fn text_of(message: Message?, held: Str) -> Text { message?.text(held) else "" }
 
+fn without_redraw(message: Message?) -> Message? { Message { ..try message, redraws: false } }
+
 // One line of a job, and the messages that come while it's sent.
 data Turn {
   line: Line,
@@ -234,13 +236,13 @@ fn Turn.echoes(self) -> List<Text> {
   echoes
 }
 
-fn Turn.taken_with_prompt(self) -> List<Text> {
+fn Turn.taken(self, next_prompt: Str) -> List<Text> {
   // The simulator is busy, so it has no prompt to redraw.
-  busy = @after_enter.map(message => Message { ..message, redraws: false })
+  busy = without_redraw(@after_enter)
   answer = if @is_answered { "ok\r\n" } else { "" }
   @echoes() + [
     text_of(@before_enter, @line.text)
-      + "\r\n{text_of(busy, "")}{answer}{prompt}"
+      + "\r\n{text_of(busy, "")}{answer}{next_prompt}"
       + text_of(@after_answer, ""),
   ]
 }
@@ -258,7 +260,7 @@ fn Turn.lost(self, stray: Stray) -> List<Text> {
 fn lines_of(turns: [Turn]) -> List<Text> { turns.map(turn => copy turn.line.text) }
 
 test "with a prompt, messages never stop a job in which every key arrived" (turns: Turns) {
-  responses = turns.flat_map(turn => turn.taken_with_prompt())
+  responses = turns.flat_map(turn => turn.taken(prompt))
   with Simulator = ScriptedSimulator { unheard: prompt.bytes, responses } {
     expect is_done(paste(lines_of(turns)), lines_of(turns))
   }
@@ -273,9 +275,93 @@ test "with a prompt, a line whose Enter was lost is never confirmed" (
   if unlucky.line == :blank and stray == :dropped { return }
 
   sent = lines_of(turns + [unlucky])
-  responses = turns.flat_map(turn => turn.taken_with_prompt()) + unlucky.lost(stray)
+  responses = turns.flat_map(turn => turn.taken(prompt)) + unlucky.lost(stray)
   with Simulator = ScriptedSimulator { unheard: prompt.bytes, responses } {
     expect is_halted_at_enter(paste(sent + ["Y20"]), turns.size)
+    expect Simulator.keystrokes == keys_of(sent)
+  }
+}
+
+// With no prompt there's nothing to redraw.
+fn Turn.without_redraws(self) -> Turn {
+  Turn {
+    ..self,
+    after_first_key: without_redraw(@after_first_key),
+    before_enter: without_redraw(@before_enter),
+    after_enter: without_redraw(@after_enter),
+    after_answer: without_redraw(@after_answer),
+  }
+}
+
+fn Turn.taken_without_prompt(self) -> List<Text> { @without_redraws().taken("") }
+
+fn has_own_break(message: Message?) -> Bool { message?.has_own_break else false }
+
+// These two say which forms of message have been written by the time that Enter is pressed.
+fn Turn.shows_own_break(self) -> Bool { @line != :blank and has_own_break(@after_first_key) }
+
+fn Turn.shows_joined(self) -> Bool {
+  @line != :blank and @after_first_key is some(message) and not message.has_own_break
+}
+
+fn Turn.has_own_break(self) -> Bool {
+  @shows_own_break()
+    or has_own_break(@before_enter)
+    or has_own_break(@after_enter)
+    or has_own_break(@after_answer)
+}
+
+// Whether Enter's line break is followed directly by a message, and by no answer.
+fn Turn.looks_lost(self) -> Bool {
+  not @is_answered and (@after_enter else @after_answer) is some(next) and not next.has_own_break
+}
+
+// How many of these turns are sure to be confirmed, when every key arrives.
+fn count_clear(greeting: Message?, turns: [Turn]) -> Int {
+  for at, turn in turns {
+    so_far = turns[..at + 1]
+    are_all_joined = so_far.any(each_turn => each_turn.shows_joined())
+      and not has_own_break(greeting)
+      and not so_far.any(each_turn => each_turn.has_own_break())
+    if turn.looks_lost() and not are_all_joined { return at }
+  }
+
+  turns.size
+}
+
+fn greet(message: Message?) -> List<u8> {
+  concat(["Mill\r\n", text_of(without_redraw(message), "")])
+}
+
+test "with no prompt, messages stop a job only where its Enter looks lost" (
+  greeting: Message?,
+  turns: Turns,
+) {
+  clear = turns[..count_clear(greeting, turns)]
+  responses = clear.flat_map(turn => turn.taken_without_prompt())
+  with Simulator = ScriptedSimulator { unheard: greet(greeting), responses } {
+    expect is_done(paste(lines_of(clear)), lines_of(clear))
+  }
+}
+
+test "with no prompt, a line whose Enter was lost is never confirmed" (
+  greeting: Message?,
+  turns: Turns,
+  unlucky: Turn,
+  stray: Stray,
+) {
+  clear = turns[..count_clear(greeting, turns)]
+  was_seen =
+    has_own_break(greeting) or clear.any(turn => turn.has_own_break()) or unlucky.shows_own_break()
+
+  // A form that's first seen just as an Enter is lost is a limit that README.md gives.
+  if unlucky.has_own_break() and not was_seen { return }
+
+  sent = lines_of(clear + [unlucky])
+  responses =
+    clear.flat_map(turn => turn.taken_without_prompt()) + unlucky.without_redraws().lost(stray)
+  with Simulator = ScriptedSimulator { unheard: greet(greeting), responses } {
+    expect is_halted_at_enter(paste(sent + ["Y20"]), clear.size)
     expect Simulator.keystrokes == keys_of(sent)
   }
 }
