@@ -13,13 +13,15 @@ pub fn Controls.new(is_paused: Bool) -> Controls { Controls { is_paused } }
 
 type Decision = go | quit
 
-// Returns whether to type this line, waiting for as long as the job is paused.
-pub fn Controls.allow_line(edit self, number: Int, edit watcher: Watcher) -> Bool {
+// Returns whether to type this line, waiting for as long as the job is paused. `hear` is
+// given what the simulator writes in that time.
+pub fn Controls.allow_line(edit self, number: Int, edit watcher: Watcher, hear: fn([u8])) -> Bool {
   var decision = @decide()
   if decision is none {
     watcher.end_row()
     Machinist.tell("paused before line {number}: Space goes on, N types one line, Q quits")
-    _ = watcher.wait_until(forever, (_, _) => {
+    _ = watcher.wait_until(forever, (text, _) => {
+      hear(text)
       decision = @decide()
       decision is not none
     })

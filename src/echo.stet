@@ -6,6 +6,7 @@
 //
 // None of that is needed if the line will be read back from the terminal before it's entered. The
 // echo then only sets the pace, and messages may have any form.
+import ./forms { Forms, Row }
 import ./signs { Signs }
 
 // What has been seen of Enter. It's echoed as a line break, but a message may begin with one too.
@@ -26,15 +27,14 @@ pub type Echo {
   lead: List<u8> = [],  // what the current row had before this line was started
   has_stray_key: Bool = false,
   line_break: Break? = none,  // none until Enter is pressed
-  // Whether this simulator has been seen to start a message without a line break.
-  has_joined_status: Bool = false,
+  forms: Forms = Forms.new(),
 }
   claim @counted <= @typed.size
 
 pub fn Echo.new() -> Echo { Echo {} }
 
 pub fn Echo.start_line(edit self, source: Source) {
-  self = Echo { source, lead: @lead + @row, has_joined_status: @has_joined_status }
+  self = Echo { source, lead: @lead + @row, forms: @forms }
 }
 
 pub fn Echo.expect_text(edit self, text: [u8]) { @typed.extend(text) }
@@ -67,11 +67,13 @@ pub fn Echo.has_echoed(self, signs: Signs) -> Bool {
 pub fn Echo.has_ended(self) -> Bool { not @has_stray_key and @counted == @typed.size }
 
 // Whether Enter has been echoed. `is_quiet` says that the simulator has stopped writing for now.
-pub fn Echo.has_echoed_enter(self, is_quiet: Bool) -> Bool {
+pub fn Echo.has_echoed_enter(self, signs: Signs, is_quiet: Bool) -> Bool {
+  may_be_a_messages = @source == :simulator and signs.cue is :nothing and @forms.has_own_break
   match @line_break else :unseen {
     :unseen => false
-    :seen_last => is_quiet or @has_joined_status
-    :before_status => @has_joined_status
+    :seen_last if may_be_a_messages => is_quiet and not signs.may_begin_status(@row)
+    :seen_last => is_quiet or @forms.has_joined
+    :before_status => @forms.has_joined and not may_be_a_messages
     :is_enter => true
   }
 }
@@ -80,10 +82,8 @@ fn Echo.finish_row(edit self, signs: Signs) {
   row = replace(edit @row, [])
   lead = replace(edit @lead, [])
   size = echo_size(row, @typed[@counted..], signs)
-  if size > 0 and size < row.size { @has_joined_status = true }
-
-  is_in_line = @counted > 0 and @line_break is none | some(:unseen)
-  if is_in_line and size == 0 and is_stray_key(row, signs) { @has_stray_key = true }
+  @forms.note(@classify(lead, row, size, signs))
+  if @is_in_line() and size == 0 and is_stray_key(row, signs) { @has_stray_key = true }
   if @is_garbled_blank(lead, row, signs) { @has_stray_key = true }
 
   // A simulator may redraw its prompt and the line after a message. Once the line has been entered,
@@ -96,8 +96,27 @@ fn Echo.finish_row(edit self, signs: Signs) {
   }
 
   if @line_break is some(before) and @has_ended() {
-    @line_break = before.after_row(row[size..], signs)
+    rest = row[size..]
+    is_stray = if @source == :simulator {
+      signs.is_lone_key(rest)
+    } else {
+      is_stray_key(rest, signs)
+    }
+
+    @line_break = before.after_row(rest, is_stray, signs)
   }
+}
+
+fn Echo.is_in_line(self) -> Bool { @counted > 0 and @line_break is none | some(:unseen) }
+
+// `size` is how much of the row is the echo.
+fn Echo.classify(self, lead: [u8], row: [u8], size: Size, signs: Signs) -> Row {
+  if 0 < size < row.size { return :joined_message }
+  if size == row.size and @line_break == :unseen { return :before_enter }
+  if size > 0 or (row.is_empty() and lead.is_empty()) { return :bare }
+
+  // No reply comes in the middle of a line, so a message there needn't be marked.
+  if @is_in_line() or signs.is_status(concat([lead, row])) { :message } else { :other }
 }
 
 // Whether a key was echoed where a blank line's Enter should have been. The end of a late reply or
@@ -109,12 +128,12 @@ fn Echo.is_garbled_blank(self, lead: [u8], row: [u8], signs: Signs) -> Bool {
 }
 
 // `rest` is what the row had besides the echo.
-fn Break.after_row(self, rest: [u8], signs: Signs) -> Break {
+fn Break.after_row(self, rest: [u8], is_stray: Bool, signs: Signs) -> Break {
   match self {
     :unseen => if rest.is_empty() { :seen_last } else { :unseen }
     :seen_last | :before_status if signs.is_status(rest) => :before_status
     :before_status if rest.is_empty() => :seen_last
-    :before_status if is_stray_key(rest, signs) => :unseen
+    :before_status if is_stray => :unseen
     else => :is_enter
   }
 }

@@ -14,7 +14,7 @@ fn is_entered(before: Str, after: Str, is_quiet: Bool = true) -> Bool {
   echo.hear(before, plain)
   echo.expect_enter()
   echo.hear(after, plain)
-  echo.has_echoed_enter(is_quiet)
+  echo.has_echoed_enter(plain, is_quiet)
 }
 
 test "an echo has to be exact" {

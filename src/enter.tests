@@ -170,6 +170,35 @@ test "so is one before a message, if no message has begun with one" {
   }
 }
 
+test "a message's own line break is noticed in a pause, or if the message is unmarked" {
+  (first_key, in_pause) = each(("M\r\n10% done\r\n", ""), ("M", "\r\n<Idle>\r\n"))
+  responses: List<Text> = [
+    first_key,
+    "5<Idle>\r\n",
+    "\r\n{gap(20)}{in_pause}",
+    "G",
+    "\r\n<Idle>\r\n",
+  ]
+  Machinist.keys = ". {".".repeat(50)} "
+  with Simulator = ScriptedSimulator { responses } {
+    expect is_halted_at_enter(paste(["M5", "G", "Y20"]), 1)
+  }
+}
+
+test "a message that has begun is waited for" {
+  message = each("<Id{gap(20)}le>", "STA{gap(20)}TUS", "PO{gap(20)}S: 1", "<Idle>{gap(20)}")
+  with Simulator = ScriptedSimulator { responses: both_forms + ["\r\n{message}\r\n"] } {
+    expect is_halted_at_enter(paste(["G1 X10", "Y20"], Signs { status_openers: ["POS:"] }), 0)
+  }
+}
+
+test "a message's own line break changes nothing where the terminal does the echoing" {
+  responses = both_forms + ["\r\n<Idle>\r\n"]
+  with Simulator = ScriptedSimulator { settings: echoed_by_terminal(), responses } {
+    expect is_done(paste(["G1 X10"]), ["G1 X10"])
+  }
+}
+
 table Line | text: Str {
   blank    | ""
   feed     | "G1 X10"

@@ -56,17 +56,24 @@ pub fn run(lines: [List<u8>], plan: Plan, edit watcher: Watcher) -> Outcome {
   claim if result.ending is :refused(_) { Typist.send never called }
 
   // The simulator sets its terminal up as it starts, so the settings mean nothing until then.
-  signs = await_start(plan, edit watcher) catch halt { return halted(0, halt) }
+  typist = await_start(plan, edit watcher) catch halt { return halted(0, halt) }
   modes = Simulator.modes() else return halted(0, before_enter(:terminal_failed))
   bad_lines = program.find_bad_lines(lines, modes, plan.dialect)
   if not bad_lines.is_empty() { return Outcome { confirmed: 0, ending: :refused(bad_lines) } }
-  type_lines(lines, plan, signs, edit watcher)
+  type_lines(lines, plan, typist, edit watcher)
 }
 
-fn type_lines(lines: [List<u8>], plan: Plan, signs: Signs, edit watcher: Watcher) -> Outcome {
-  var typist = Typist.new(plan.pace, signs), controls = Controls.new(plan.starts_paused)
+fn type_lines(
+  lines: [List<u8>],
+  plan: Plan,
+  take typist: Typist,
+  edit watcher: Watcher,
+) -> Outcome {
+  var controls = Controls.new(plan.starts_paused)
   for index, line in lines {
-    is_allowed = controls.allow_line(index + 1, edit watcher) catch trouble {
+    is_allowed = controls.allow_line(index + 1, edit watcher, text => {
+      typist.overhear(text)
+    }) catch trouble {
       return halted(index, before_enter(trouble))
     }
 
@@ -84,8 +91,21 @@ fn type_lines(lines: [List<u8>], plan: Plan, signs: Signs, edit watcher: Watcher
   Outcome { confirmed: lines.size, ending: :done }
 }
 
-// Returns the plan's signs, with the prompt if there is one and the plan doesn't give it.
-fn await_start(plan: Plan, edit watcher: Watcher) -> Signs {
+// Returns a typist who has heard the simulator's greeting.
+fn await_start(plan: Plan, edit watcher: Watcher) -> Typist {
+  greeting = await_greeting(plan, edit watcher)
+  signs = match plan.signs.cue {
+    :prompt(_) => Signs { ..plan.signs, prompt_tail: plan.signs.find_prompt_tail(greeting) }
+    :reply(_) => plan.signs
+    :nothing => Signs { ..plan.signs, cue: plan.signs.guess_cue(greeting) }
+  }
+
+  var typist = Typist.new(plan.pace, signs)
+  typist.overhear(greeting)
+  typist
+}
+
+fn await_greeting(plan: Plan, edit watcher: Watcher) -> List<u8> {
   var greeting = List<u8>()
   if plan.signs.cue is :prompt(_) {
     var watch = CueWatch.new([])
@@ -98,7 +118,7 @@ fn await_start(plan: Plan, edit watcher: Watcher) -> Signs {
     }
 
     if not has_prompt { fail Halt { cause: :fault(:no_cue), was_entered: false } }
-    return Signs { ..plan.signs, prompt_tail: plan.signs.find_prompt_tail(greeting) }
+    return greeting
   }
 
   _ = watcher.wait_until(plan.startup, (text, _) => {
@@ -108,8 +128,7 @@ fn await_start(plan: Plan, edit watcher: Watcher) -> Signs {
     fail before_enter(trouble)
   }
 
-  if plan.signs.cue is :reply(_) { return plan.signs }
-  Signs { ..plan.signs, cue: plan.signs.guess_cue(greeting) }
+  greeting
 }
 
 // Ends the simulator's input, and shows what it says until it exits or the time runs out. Call this

@@ -16,6 +16,15 @@ pub fn Signs.is_status(self, text: [u8]) -> Bool {
     or @status_openers.any(opener => text.starts_with(opener))
 }
 
+// Whether an unfinished row could turn out to be a status message.
+pub fn Signs.may_begin_status(self, row: [u8]) -> Bool {
+  first = row.first() else return false
+  first is '[' | '<'
+    or @is_status(row)
+    or "status".bytes.starts_with(row.lower_ascii())
+    or @status_openers.any(opener => opener.bytes.starts_with(row))
+}
+
 // Lines have brackets too, so one that's doubled or never closed doesn't begin a message.
 fn is_bracketed(text: [u8]) -> Bool {
   match text {

@@ -30,6 +30,9 @@ pub fn Typist.new(pace: Pace, take signs: Signs) -> Typist {
   Typist { pace, signs, echo: Echo.new() }
 }
 
+// Takes in what the simulator writes while no line is being sent.
+pub fn Typist.overhear(edit self, text: [u8]) { @echo.hear(text, @signs) }
+
 // Returns once the line has been echoed, entered and read. `modes` are those that it was checked
 // against.
 pub fn Typist.send(edit self, line: [u8], modes: TerminalModes, edit watcher: Watcher) {
@@ -138,7 +141,10 @@ fn Typist.enter_line(edit self, line: [u8], key: u8, modes: TerminalModes, edit 
     if watch.is_in_doubt() and @is_taken(watch, is_quiet: true) { return }
 
     // A simulator may leave at the end of the program, without another prompt.
-    if @echo.has_echoed_enter(is_quiet: true) and not Simulator.has_unread_input() { return }
+    if @echo.has_echoed_enter(@signs, is_quiet: true) and not Simulator.has_unread_input() {
+      return
+    }
+
     fail Trouble.simulator_ended
   }
 
@@ -182,6 +188,11 @@ fn Typist.await_taken(edit self, edit watch: CueWatch, edit watcher: Watcher) ->
 
 fn Typist.is_taken(self, watch: CueWatch, is_quiet: Bool) -> Bool {
   has_cue = @signs.cue is not :nothing
-  has_shown_it = if has_cue { watch.has_seen_cue() } else { @echo.has_echoed_enter(is_quiet) }
+  has_shown_it = if has_cue {
+    watch.has_seen_cue()
+  } else {
+    @echo.has_echoed_enter(@signs, is_quiet)
+  }
+
   has_shown_it and @echo.has_ended() and not Simulator.has_unread_input()
 }
