@@ -199,6 +199,14 @@ test "a message's own line break changes nothing where the terminal does the ech
   }
 }
 
+test "a redraw may be under way as the next line is started" {
+  responses =
+    echo_then("M5", "\r\nmill> \r\n<Idle>\r\nmi{gap(20)}ll> ") + echo_then("Y20", "\r\nmill> ")
+  with Simulator = ScriptedSimulator { unheard: prompt.bytes, responses } {
+    expect is_done(paste(["M5", "Y20"]), ["M5", "Y20"])
+  }
+}
+
 table Line | text: Str {
   blank    | ""
   feed     | "G1 X10"
