@@ -244,9 +244,12 @@ data Message { marker: Marker, has_own_break: Bool, redraws: Bool, delay: Delay,
 // `held` is what the simulator has of the line so far.
 fn Message.text(self, held: Str) -> Text {
   start = if @has_own_break { "\r\n" } else { "" }
-  first = held.first_bytes(Int(@delayed_at) % (held.size + 1))
-  redraw = if @redraws { "{prompt}{first}{gap(@delay.ms)}{held[first.size..]}" } else { "" }
-  "{start}{@marker.text}\r\n{redraw}"
+  redraw = if @redraws { "{prompt}{held}" } else { "" }
+  body = "{@marker.text}\r\n{redraw}"
+
+  // The delay may come anywhere after the message has begun.
+  first = body.first_bytes(1 + Int(@delayed_at) % body.size)
+  "{start}{first}{gap(@delay.ms)}{body[first.size..]}"
 }
 
 fn text_of(message: Message?, held: Str) -> Text { message?.text(held) else "" }
@@ -367,7 +370,8 @@ fn count_clear(greeting: Message?, turns: [Turn]) -> Int {
 }
 
 fn greet(message: Message?) -> List<u8> {
-  concat(["Mill\r\n", text_of(without_redraw(message), "")])
+  whole = message.map(first => Message { ..first, redraws: false, delay: :instant })
+  concat(["Mill\r\n", text_of(whole, "")])
 }
 
 test "with no prompt, messages stop a job only where its Enter looks lost" (
