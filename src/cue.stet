@@ -12,7 +12,7 @@ type Sighting = unseen | in_doubt | certain
 pub type CueWatch {
   line: List<u8>,
   may_be_redrawn: Bool,
-  row: List<u8> = [],
+  row: List<u8>,
   is_first_row: Bool = true,
   prompt_end: Size? = none,  // in the current row
   has_heard_status: Bool = false,
@@ -22,9 +22,9 @@ pub type CueWatch {
   pub readonly redraw_count: Int = 0,
 }
 
-// `line` is the one that has just been entered, if any.
-pub fn CueWatch.new(line: [u8], may_be_redrawn: Bool = false) -> CueWatch {
-  CueWatch { line, may_be_redrawn }
+// `line` is the one that has just been entered, if any, and `row` is what that cut off.
+pub fn CueWatch.new(line: [u8], may_be_redrawn: Bool = false, row: [u8] = []) -> CueWatch {
+  CueWatch { line, may_be_redrawn, row }
 }
 
 pub fn CueWatch.has_seen_cue(self) -> Bool { @sighting != :unseen and not @is_redrawing }
@@ -76,7 +76,7 @@ fn CueWatch.read_doubtful_row(edit self, signs: Signs, is_finished: Bool) {
   rest = @row[(@prompt_end else 0)..]
   has_prompt = @prompt_end is not none
   @is_redrawing = echo.echo_size(rest, @line, signs) > 0
-    or signs.is_lone_key(rest)
+    or signs.is_lone_key(rest, is_finished)
     or (has_prompt and not @line.is_empty() and rest.starts_with(@line))
   if has_prompt { @sighting = :in_doubt }
 }

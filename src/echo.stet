@@ -60,7 +60,21 @@ fn Echo.pick_out(edit self, byte: u8) {
 
 // Whether all that was typed has been echoed, with nothing unexplained after it.
 pub fn Echo.has_echoed(self, signs: Signs) -> Bool {
-  not @has_stray_key and (@row == @typed[@counted..] or signs.after_prompt(@row) == @typed)
+  not @has_stray_key and (@row == @typed[@counted..] or after_prompt(@lead, @row, signs) == @typed)
+}
+
+// A blank line is entered at once, perhaps in the middle of a message or a redrawn prompt. Returns
+// what had come of that, so that its end can't pass for Enter or hide a stray key.
+pub fn Echo.cut_off(self, signs: Signs) -> [u8] {
+  if @source != :simulator or not @typed.is_empty() { return [] }
+  match signs.cue {
+    :prompt(_) if signs.after_whole_prompt(@lead) is some(rest) => {
+      if signs.may_begin_status(rest) { rest } else { [] }
+    }
+    :prompt(_) if not signs.is_bare_prompt(@lead) => @lead
+    :nothing if signs.may_begin_status(@lead) => @lead
+    else => []
+  }
 }
 
 // Whether the line's echo is over, and was still right when its row ended.
@@ -79,8 +93,10 @@ pub fn Echo.has_echoed_enter(self, signs: Signs, is_quiet: Bool) -> Bool {
 }
 
 fn Echo.finish_row(edit self, signs: Signs) {
-  row = replace(edit @row, [])
-  lead = replace(edit @lead, [])
+  cut_off = copy @cut_off(signs)
+  row = cut_off + replace(edit @row, [])
+  var lead = replace(edit @lead, [])
+  if not cut_off.is_empty() { lead.clear() }
   size = echo_size(row, @typed[@counted..], signs)
   @forms.note(@classify(lead, row, size, signs))
   if @is_in_line() and size == 0 and is_stray_key(row, signs) { @has_stray_key = true }
@@ -89,7 +105,7 @@ fn Echo.finish_row(edit self, signs: Signs) {
   // A simulator may redraw its prompt and the line after a message. Once the line has been entered,
   // the prompt is for the next one.
   is_over = @line_break is not none and @has_ended()
-  if size == 0 and not is_over and signs.after_prompt(row) is some(redrawn) {
+  if size == 0 and not is_over and after_prompt(lead, row, signs) is some(redrawn) {
     @counted = echo_size(redrawn, @typed, signs)
   } else {
     @counted += size
@@ -112,7 +128,10 @@ fn Echo.is_in_line(self) -> Bool { @counted > 0 and @line_break is none | some(:
 // `size` is how much of the row is the echo.
 fn Echo.classify(self, lead: [u8], row: [u8], size: Size, signs: Signs) -> Row {
   if 0 < size < row.size { return :joined_message }
-  if size == row.size and @line_break == :unseen { return :before_enter }
+  if size == row.size and @line_break == :unseen {
+    return if size == 0 { :blank_enter } else { :before_enter }
+  }
+
   if size > 0 or (row.is_empty() and lead.is_empty()) { return :bare }
 
   // No reply comes in the middle of a line, so a message there needn't be marked.
@@ -124,7 +143,7 @@ fn Echo.classify(self, lead: [u8], row: [u8], size: Size, signs: Signs) -> Row {
 fn Echo.is_garbled_blank(self, lead: [u8], row: [u8], signs: Signs) -> Bool {
   is_at_prompt = signs.cue is :prompt(_) and (lead.is_empty() or signs.is_bare_prompt(lead))
   is_awaiting_enter = @source == :simulator and @typed.is_empty() and @line_break == :unseen
-  is_at_prompt and is_awaiting_enter and signs.is_lone_key(row)
+  is_at_prompt and is_awaiting_enter and signs.is_lone_key(signs.after_whole_prompt(row) else row)
 }
 
 // `rest` is what the row had besides the echo.
@@ -136,6 +155,14 @@ fn Break.after_row(self, rest: [u8], is_stray: Bool, signs: Signs) -> Break {
     :before_status if is_stray => :unseen
     else => :is_enter
   }
+}
+
+// Returns what follows the prompt in this row. The prompt may have begun in the row's lead, but
+// nothing in the lead counts as the echo.
+fn after_prompt(lead: [u8], row: [u8], signs: Signs) -> [u8]? {
+  if signs.after_prompt(row) is some(rest) { return rest }
+  size = (try signs.after_prompt(concat([lead, row]))).size
+  if size <= row.size { row[row.size - size..] } else { none }
 }
 
 // One character between two messages is the echo of a key that wasn't typed.

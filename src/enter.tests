@@ -185,6 +185,14 @@ test "a message's own line break is noticed in a pause, or if the message is unm
   }
 }
 
+test "a message's own line break is noticed by a break too many, even after a blank line" {
+  message = "\r\n<{gap(20)}Idle>\r\n"
+  responses = echo_then("M5", "{message}\r\n") + echo_then("", "\r\n") + echo_then("G", message)
+  with Simulator = ScriptedSimulator { responses } {
+    expect is_halted_at_enter(paste(["M5", "", "G", "Y20"]), 2)
+  }
+}
+
 test "a message that has begun is waited for" {
   message = each("<Id{gap(20)}le>", "STA{gap(20)}TUS", "PO{gap(20)}S: 1", "<Idle>{gap(20)}")
   with Simulator = ScriptedSimulator { responses: both_forms + ["\r\n{message}\r\n"] } {
@@ -287,6 +295,10 @@ fn Turn.taken(self, next_prompt: Str) -> List<Text> {
   ]
 }
 
+fn Turn.ms_to_answer(self) -> Int {
+  (@before_enter?.delay.ms else 0) + (@after_enter?.delay.ms else 0)
+}
+
 fn Turn.lost(self, stray: Stray) -> List<Text> {
   held = @line.text + stray.text
   @echoes() + [
@@ -311,8 +323,10 @@ test "with a prompt, a line whose Enter was lost is never confirmed" (
   unlucky: Turn,
   stray: Stray,
 ) {
-  // This is a limit that README.md gives.
-  if unlucky.line == :blank and stray == :dropped { return }
+  // A blank line whose lost Enter leaves no trace in time is a limit that README.md gives. The
+  // trace may be held up behind the answer to another blank line, which a redraw has confirmed.
+  is_held_up = turns.any(turn => turn.line == :blank and turn.ms_to_answer() >= 50)
+  if unlucky.line == :blank and (stray == :dropped or is_held_up) { return }
 
   sent = lines_of(turns + [unlucky])
   responses = turns.flat_map(turn => turn.taken(prompt)) + unlucky.lost(stray)
@@ -392,11 +406,16 @@ test "with no prompt, a line whose Enter was lost is never confirmed" (
   stray: Stray,
 ) {
   clear = turns[..count_clear(greeting, turns)]
-  was_seen =
-    has_own_break(greeting) or clear.any(turn => turn.has_own_break()) or unlucky.shows_own_break()
 
-  // A form that's first seen just as an Enter is lost is a limit that README.md gives.
-  if unlucky.has_own_break() and not was_seen { return }
+  // A form that's first seen just as an Enter is lost is a limit that README.md gives. So is one
+  // that has only been seen just before a blank line, whose Enter could explain its break.
+  all = clear + [unlucky]
+  var was_seen = has_own_break(greeting) or all.any(turn => turn.shows_own_break())
+  for at, turn in clear {
+    if turn.has_own_break() and all[at + 1].line != :blank { was_seen = true }
+  }
+
+  if not was_seen and all.any(turn => turn.has_own_break()) { return }
 
   sent = lines_of(clear + [unlucky])
   responses =

@@ -3,6 +3,7 @@
 // What a row had when a line break ended it.
 pub type Row =
   | before_enter    // Nothing but the echo, and the break may be Enter's.
+  | blank_enter     // The same, on an empty row.
   | bare            // Nothing but the echo, and no Enter was awaited.
   | joined_message  // Some of the echo, and then a message.
   | message
@@ -29,7 +30,9 @@ pub fn Forms.note(edit self, row: Row) {
   }
 
   @recent = match row {
-    :before_enter => :enter_break
+    // That may be the break of the Enter before, which a blank line doesn't wait for.
+    :blank_enter if @recent == :enter_break_and_message => @recent
+    :before_enter | :blank_enter => :enter_break
     :bare => :spare_break
     :message if @recent is :enter_break | :enter_break_and_message => :enter_break_and_message
     :message | :joined_message | :other => :nothing

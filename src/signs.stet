@@ -82,14 +82,16 @@ pub fn Signs.is_bare_prompt(self, row: [u8]) -> Bool {
 
 // Whether this is the echo of one key, alone or before a status message. A control key may be
 // echoed as two characters, such as ^L.
-pub fn Signs.is_lone_key(self, text: [u8]) -> Bool {
+pub fn Signs.is_lone_key(self, text: [u8], is_finished: Bool = true) -> Bool {
   size = match text {
     [] => return false
     ['^', '?'..='_', ..] => 2
     else => text.decode_char(0).map(((_, bytes)) => bytes) else 1
   }
 
-  not @is_status(text) and (size == text.size or @is_status(text[size..]))
+  rest = text[size..]
+  is_before_status = if is_finished { @is_status(rest) } else { @may_begin_status(rest) }
+  not @is_status(text) and (rest.is_empty() or is_before_status)
 }
 
 // Guesses the prompt from all that a simulator wrote as it started. That's its last row if it left

@@ -135,7 +135,8 @@ fn Typist.await_echo(edit self, edit watcher: Watcher) -> Bool {
 fn Typist.enter_line(edit self, line: [u8], key: u8, modes: TerminalModes, edit watcher: Watcher) {
   if not Simulator.press_enter(key) { fail Trouble.terminal_failed }
   @echo.expect_enter()
-  var watch = CueWatch.new(line, may_be_redrawn: echo_source(modes) == :simulator)
+  may_be_redrawn = echo_source(modes) == :simulator
+  var watch = CueWatch.new(line, may_be_redrawn, @echo.cut_off(@signs))
   has_cue = @signs.cue is not :nothing
   is_confirmed = @await_taken(edit watch, edit watcher) catch :simulator_ended {
     if watch.is_in_doubt() and @is_taken(watch, is_quiet: true) { return }
