@@ -215,6 +215,22 @@ test "a redraw may be under way as the next line is started" {
   }
 }
 
+test "a simulator that exits confirms a line, unless it has just redrawn it" {
+  (ending, was_taken) = each(
+    ("", true),
+    ("M5\r\n", true),
+    ("M5<Idle>\r\n\r\n", true),
+    ("M5", false),
+    ("M5<Idle>\r\n<Idle>\r\n", false),
+  )
+
+  responses: List<Text> = ["M<Idle>\r\n", "5", "\r\n<Idle>\r\nmill> {ending}"]
+  with Simulator = ScriptedSimulator { unheard: prompt.bytes, responses, exits: true } {
+    outcome = paste(["M5"])
+    expect if was_taken { is_done(outcome, ["M5"]) } else { is_halted_at_enter(outcome, 0) }
+  }
+}
+
 table Line | text: Str {
   blank    | ""
   feed     | "G1 X10"

@@ -120,6 +120,7 @@ pub shared type ScriptedSimulator {
   pub settings: TerminalModes = key_by_key(),
   pub unheard: List<u8> = [],
   pub responses: List<Text> = [],
+  pub exits: Bool = false,  // after the last response
   pub unwritten: List<(MonotonicTime, Text)> = [],
   pub busy_until: MonotonicTime = MonotonicTime.distant_past(),
   pub keystrokes: List<u8> = [],
@@ -148,7 +149,9 @@ pub ScriptedSimulator is Simulator {
       Sim.delay(1)
     }
 
-    if @next_output() is some(bytes) { :output(bytes) } else { :quiet }
+    if @next_output() is some(bytes) { return :output(bytes) }
+    is_finished = @keystrokes.size >= @responses.size and @unwritten.is_empty()
+    if @exits and is_finished { :ended } else { :quiet }
   }
 }
 
