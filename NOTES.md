@@ -27,5 +27,5 @@
 - Where the simulator does the echoing, a prompt that's redrawn with a stray character after it confirms nothing. Nor does any prompt, once a character has been echoed in place of a blank line's Enter.
 - Where the simulator does the echoing, a prompt is believed only after 50 ms if a marked status message came between it and Enter, or if no line break did. A redraw in that time takes it back. Further messages don't extend the 50 ms, and `--timeout` doesn't cut it short. No other line waits.
 - With no prompt and no reply, once a simulator that does its own echoing has begun a message with a line break of its own, a single line break that's followed directly by a message isn't taken for Enter. That may halt a job whose Enter did arrive. Messages in the greeting or a pause count too.
-- A simulator that exits after reading a line confirms it without another prompt.
+- A simulator that exits after reading a line confirms it without another prompt, unless the last that it showed was a redraw of that line.
 - A status message doesn't extend a timeout. A pause has none.

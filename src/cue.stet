@@ -19,6 +19,8 @@ pub type CueWatch {
   sighting: Sighting = :unseen,
   // Whether the current row looks like a redraw so far. It may yet turn out to be a message.
   is_redrawing: Bool = false,
+  // Whether a message cut off the last redraw, and only messages have followed.
+  was_left_redrawn: Bool = false,
   pub readonly redraw_count: Int = 0,
 }
 
@@ -30,6 +32,9 @@ pub fn CueWatch.new(line: [u8], may_be_redrawn: Bool = false, row: [u8] = []) ->
 pub fn CueWatch.has_seen_cue(self) -> Bool { @sighting != :unseen and not @is_redrawing }
 
 pub fn CueWatch.is_in_doubt(self) -> Bool { @sighting == :in_doubt }
+
+// Whether the simulator is showing a line that it still holds.
+pub fn CueWatch.shows_redraw(self) -> Bool { @is_redrawing or @was_left_redrawn }
 
 pub fn CueWatch.hear(edit self, text: [u8], signs: Signs) {
   for byte in text {
@@ -46,7 +51,9 @@ fn CueWatch.finish_row(edit self, signs: Signs) {
     @redraw_count += 1
   }
 
-  if has_status(signs, @row) { @has_heard_status = true }
+  is_message = has_status(signs, @row)
+  if is_message { @has_heard_status = true }
+  @was_left_redrawn = is_message and @shows_redraw()
   @row.clear()
   @is_first_row = false
   @prompt_end = none

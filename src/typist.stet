@@ -140,6 +140,7 @@ fn Typist.enter_line(edit self, line: [u8], key: u8, modes: TerminalModes, edit 
   has_cue = @signs.cue is not :nothing
   is_confirmed = @await_taken(edit watch, edit watcher) catch :simulator_ended {
     if watch.is_in_doubt() and @is_taken(watch, is_quiet: true) { return }
+    if watch.shows_redraw() { fail Trouble.simulator_ended }
 
     // A simulator may leave at the end of the program, without another prompt.
     if @echo.has_echoed_enter(@signs, is_quiet: true) and not Simulator.has_unread_input() {
