@@ -82,12 +82,12 @@ pub fn Echo.has_ended(self) -> Bool { not @has_stray_key and @counted == @typed.
 
 // Whether Enter has been echoed. `is_quiet` says that the simulator has stopped writing for now.
 pub fn Echo.has_echoed_enter(self, signs: Signs, is_quiet: Bool) -> Bool {
-  may_be_a_messages = @source == :simulator and signs.cue is :nothing and @forms.has_own_break
+  may_be_own_break = @source == :simulator and signs.cue is :nothing and @forms.has_own_break
   match @line_break else :unseen {
     :unseen => false
-    :seen_last if may_be_a_messages => is_quiet and not signs.may_begin_status(@row)
+    :seen_last if may_be_own_break => is_quiet and not signs.may_begin_status(@row)
     :seen_last => is_quiet or @forms.has_joined
-    :before_status => @forms.has_joined and not may_be_a_messages
+    :before_status => @forms.has_joined and not may_be_own_break
     :is_enter => true
   }
 }
