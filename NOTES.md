@@ -1,19 +1,20 @@
 # Notes
 
 ## Open questions
-- **How long is "overlong"?** A terminal reports its own limit, but not the simulator's. So only the terminal's applies unless the machinist gives `--max-line`.
-- **What becomes of the simulator afterward?** The spec doesn't say. It's shut down when the job ends or halts, so that nobody can press Enter on half a line. The keyboard is never handed over to it.
+- **Should the first message that follows an Enter halt the job?** With no prompt and no reply, a line break and then a message may be Enter, or a lost Enter and the message's own break. Until a message has been seen in the middle of a line with no break before it, nothing tells them apart. Rules 5 and 8 clash there, and the job halts.
 
 ## Rules that must always hold
 1. What arrives means what my file says. A line is changed only if it's too long, and then loses only comments and blanks.
 2. If a line won't fit, or has a character that the terminal would act on, I'm told its number and nothing at all is typed.
 3. A line is entered only after all of it has been echoed correctly.
 4. No move is ever typed twice, skipped or typed out of order.
-5. When the echo goes wrong or stops, typing stops, and the line that I'm told was the last confirmed really was.
+5. When the echo goes wrong or stops, typing stops, and the line that I'm told was the last confirmed really was. Within the limits that README.md gives, it reached the simulator as a line of its own.
 6. A status message never passes for the echo, and never makes the tool lose its place.
 7. A pause falls between lines, and nothing is typed until I go on.
+8. Status messages never stop a job in which every key arrived, apart from the halts that README.md gives.
 
 ## Other rules
+- The keyboard is never handed over to the simulator, so that nobody can press Enter on half a line.
 - A special key is refused even while the terminal's flag for it is off, since a simulator that edits its own lines may still obey it.
 - A comment is checked for unsafe characters even if it's about to be dropped.
 - Lines end with LF or CR LF, and a byte-order mark is ignored. A blank line, or one that was all comment and lost it, is still entered.
@@ -24,8 +25,10 @@
 - Keys are read only if standard input is a terminal, and Ctrl-Z is off while the job runs.
 - Escape sequences are removed from the simulator's replies before they're shown, and other control characters are shown as U+FFFD.
 - If the replies can't be shown, as after `| head`, the job halts.
-- Where the simulator does the echoing, a prompt that's redrawn with a stray character after it confirms nothing. Nor does any prompt, once a character has been echoed in place of a blank line's Enter.
-- Where the simulator does the echoing, a prompt is believed only after 50 ms if a marked status message came between it and Enter, or if no line break did. A redraw in that time takes it back. Further messages don't extend the 50 ms, and `--timeout` doesn't cut it short. No other line waits.
-- With no prompt and no reply, once a simulator that does its own echoing has begun a message with a line break of its own, a single line break that's followed directly by a message isn't taken for Enter. That may halt a job whose Enter did arrive. Messages in the greeting or a pause count too.
+- Where the simulator does the echoing:
+  - No prompt confirms a blank line once a character has been echoed in place of its Enter.
+  - A prompt that comes with no line break since Enter also waits 50 ms for a redraw. Further messages don't extend the 50 ms, and `--timeout` doesn't cut it short.
+  - A message's own line break counts as seen wherever it comes in the job, even in the greeting or a pause.
+  - With no prompt and no reply, a row of one character after Enter and a message is taken for a stray key.
 - A simulator that exits after reading a line confirms it without another prompt, unless the last that it showed was a redraw of that line.
 - A status message doesn't extend a timeout. A pause has none.
