@@ -7,15 +7,37 @@ pub port Machinist {
   tell(message: Str)
 }
 
-pub type Controls { is_paused: Bool }
+pub type Controls { pub readonly is_paused: Bool }
 
 pub fn Controls.new(is_paused: Bool) -> Controls { Controls { is_paused } }
 
 type Decision = go | quit
 
+// Whether the keys that have been read leave the job paused. Each Space turns the pause on or off.
+pub spec fn is_left_paused(was_paused: Bool) -> Bool {
+  spaces = Machinist.next_key.calls.count(call => call.result is some(some(' ')))
+  was_paused == (spaces % 2 == 0)
+}
+
+// Whether a line may start: no key is waiting, or in a pause, the last one was an N.
+pub spec fn may_go(was_paused: Bool) -> Bool {
+  if is_left_paused(was_paused) {
+    last Machinist.next_key returned some('n' | 'N')
+  } else {
+    last Machinist.next_key returned none
+  }
+}
+
+pub spec fn has_quit() -> Bool { Machinist.next_key returned some('q' | 'Q') }
+
 // Returns whether to type this line, waiting for as long as the job is paused. `hear` is
 // given what the simulator writes in that time.
 pub fn Controls.allow_line(edit self, number: Int, edit watcher: Watcher, hear: fn([u8])) -> Bool {
+  claim @is_paused == is_left_paused(old @is_paused)
+
+  // Only this call's keys count, so one N can't allow two lines.
+  claim if succeeds { result == (may_go(old @is_paused) and not has_quit()) }
+
   var decision = @decide()
   if decision is none {
     watcher.end_row()
@@ -32,7 +54,14 @@ pub fn Controls.allow_line(edit self, number: Int, edit watcher: Watcher, hear: 
 
 // Returns none while the job is paused. Keys after an N are left for the next line.
 fn Controls.decide(edit self) -> Decision? {
+  claim @is_paused == is_left_paused(old @is_paused)
+  claim (result == :quit) == has_quit()
+  claim (result == :go) == (may_go(old @is_paused) and not has_quit())
+  claim if result is none { @is_paused and last Machinist.next_key returned none }
+
   while Machinist.next_key() is some(key) {
+    invariant @is_paused == is_left_paused(old @is_paused) and not has_quit()
+
     match key.lower_ascii() {
       ' ' => @is_paused = not @is_paused
       'n' if @is_paused => return :go

@@ -50,6 +50,11 @@ pub fn run(lines: [List<u8>], plan: Plan, edit watcher: Watcher) -> Outcome {
       and last Controls.allow_line returned true
   }
 
+  // No line starts in a pause, unless an N asks for it, and none follows a Q.
+  claim before Typist.send(_, _, _, _) {
+    controls.may_go(plan.starts_paused) and not controls.has_quit()
+  }
+
   // The count is of the lines that were confirmed, and "done" means all of them.
   claim result.confirmed == Typist.send.calls.size - if Typist.send failed _ { 1 } else { 0 }
   claim if result.ending is :done { result.confirmed == lines.size }
@@ -69,9 +74,12 @@ fn type_lines(
   take typist: Typist,
   edit watcher: Watcher,
 ) -> Outcome {
-  var controls = Controls.new(plan.starts_paused)
+  var pause_control = Controls.new(plan.starts_paused)
   for index, line in lines {
-    is_allowed = controls.allow_line(index + 1, edit watcher, text => {
+    invariant pause_control.is_paused == controls.is_left_paused(plan.starts_paused)
+    invariant not controls.has_quit()
+
+    is_allowed = pause_control.allow_line(index + 1, edit watcher, text => {
       typist.overhear(text)
     }) catch trouble {
       return halted(index, before_enter(trouble))

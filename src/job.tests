@@ -6,12 +6,18 @@ import ./signs { Cue }
 
 with Stdout = FakeStdout.new(), Machinist = FakeMachinist {}
 
-fn run_file(file: Str, cue: Cue = :nothing, piece_size: typist.PieceSize = 4) -> Outcome {
+fn run_file(
+  file: Str,
+  cue: Cue = :nothing,
+  piece_size: typist.PieceSize = 4,
+  starts_paused: Bool = false,
+) -> Outcome {
   plan = Plan {
     dialect: Dialect { max_line: 12 },
     signs: Signs { cue },
     pace: Pace { piece_size, timeout: 1s },
     startup: 250ms,
+    starts_paused,
   }
 
   var watcher = Watcher.new()
@@ -64,6 +70,32 @@ test "each N types one line, and Space goes on" with Simulator = FakeSimulator {
 test "a pause ends if the simulator does" with Simulator = FakeSimulator {} {
   Machinist.keys = ". "
   expect run_file("M30\n%\n") == halted(1, before_enter(:simulator_ended))
+}
+
+table Press | text: Str {
+  nothing   | "."
+  space     | " "
+  step      | "n"
+  big_step  | "N"
+  other     | "x"
+}
+
+type Presses = List<Press> where it.size <= 20
+
+test "whatever keys come before a Q, just the lines that they allow are typed" (
+  presses: Presses,
+  starts_paused: Bool,
+) with Simulator = FakeSimulator {} {
+  var is_paused = starts_paused, allowed: Size = 0
+  for press in presses {
+    if press == :space { is_paused = not is_paused }
+    if (is_paused, press) is (false, :nothing) | (true, :step | :big_step) { allowed += 1 }
+  }
+
+  Machinist.keys = presses.map(press => press.text).join("") + "Q"
+  expect run_file("G0\n".repeat(21), starts_paused: starts_paused)
+    == Outcome { confirmed: allowed, ending: :quit }
+  expect Simulator.keystrokes == "G0\r".repeat(allowed).bytes
 }
 
 table Line | text: Str {
