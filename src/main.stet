@@ -57,6 +57,17 @@ fn Options.plan(self) -> job.Plan {
 }
 
 fn paste(options: Options, keyboard: Keyboard) -> Report {
+  // The job is the lines of the file that was read, with the options that were given.
+  claim before program.split_lines(file) { last io.read returned contents and contents == file }
+  claim before job.run(lines, plan, _) {
+    last program.split_lines returned split
+      and split == lines
+      and plan.dialect.max_line == options.max_line
+      and plan.dialect.comments == options.comments
+      and plan.starts_paused == options.paused
+      and not job.run called
+  }
+
   if options.paused and not keyboard.has_keys() {
     return Report { exit: :cannot_start, lines: ["--paused needs a terminal to read keys from"] }
   }

@@ -16,13 +16,44 @@ pub type Problem =
 
 pub data BadLine { number: Int, problem: Problem }
 
+// Whether this text is just these lines, in order, each followed by LF or CR LF.
+spec fn is_ended_lines(text: [u8], lines: [List<u8>]) -> Bool {
+  line = lines.last() else return text.is_empty()
+  ending = if text.size >= 2 and text[text.size - 2] == '\r' { 2 } else { 1 }
+  start = text.size - ending - line.size
+  start >= 0
+    and text.last() == '\n'
+    and text[start..text.size - ending] == line
+    and is_ended_lines(text[..start], lines[..lines.size - 1])
+}
+
+// The same, but the last line needs no ending unless it's blank.
+spec fn is_lines(text: [u8], lines: [List<u8>]) -> Bool {
+  if text.last() is none | some('\n') { return is_ended_lines(text, lines) }
+  line = lines.last() else return false
+  text.ends_with(line) and is_ended_lines(text[..text.size - line.size], lines[..lines.size - 1])
+}
+
 // Splits a file at LF or CR LF. A CR by itself stays in its line, where it will be refused.
 pub fn split_lines(file: [u8]) -> List<List<u8>> {
-  var lines = List<List<u8>>(), rest = file.strip_prefix("\u{feff}") else file
+  claim is_lines(file.strip_prefix("\u{feff}") else file, result)
+  claim every line in result { not line.has('\n') }
+
+  text = file.strip_prefix("\u{feff}") else file
+  var lines = List<List<u8>>(), rest = text
   while not rest.is_empty() {
-    (line, after) = rest.cut('\n')
+    invariant rest.size <= text.size and rest == text[text.size - rest.size..]
+    invariant rest.size == text.size or text[text.size - rest.size - 1] == '\n'
+    invariant is_ended_lines(text[..text.size - rest.size], lines)
+    invariant every line in lines { not line.has('\n') }
+
+    (line, some(after)) = rest.cut('\n') else {
+      lines.push(rest)
+      break
+    }
+
     lines.push(line.strip_suffix("\r") else line)
-    rest = after else break
+    rest = after
   }
 
   lines

@@ -17,6 +17,11 @@ test "lines are numbered as an editor shows them" {
   expect lines_of("G0\rG1\n") == ["G0\rG1"]
 }
 
+test "a CR with no LF after it stays in its line, even at the end of the file" {
+  expect lines_of("G0\r\r\nG1\r") == ["G0\r", "G1\r"]
+  expect lines_of("\r") == ["\r"]
+}
+
 test "a line that fits is typed as it is" {
   expect typed("G1\tX10 (edge) ", 14) == "G1\tX10 (edge) "
 }
