@@ -60,6 +60,17 @@ pub fn run(lines: [List<u8>], plan: Plan, edit watcher: Watcher) -> Outcome {
   claim if result.ending is :done { result.confirmed == lines.size }
   claim if result.ending is :refused(_) { Typist.send never called }
 
+  // A refusal passes on all that the check found, and a line that's found unfit later is the next.
+  claim if result.ending is :refused(reported) {
+    last program.find_bad_lines(checked, _, dialect) returned found
+      and checked == lines
+      and dialect == plan.dialect
+      and found == reported
+      and not found.is_empty()
+  }
+
+  claim if result.ending is :unfit(bad) { bad.number == result.confirmed + 1 }
+
   // The simulator sets its terminal up as it starts, so the settings mean nothing until then.
   typist = await_start(plan, edit watcher) catch halt { return halted(0, halt) }
   modes = Simulator.modes() else return halted(0, before_enter(:terminal_failed))

@@ -59,10 +59,25 @@ pub fn split_lines(file: [u8]) -> List<List<u8>> {
   lines
 }
 
+spec fn problem_with(line: [u8], modes: TerminalModes, dialect: Dialect) -> Problem? {
+  _ = prepare(line, modes, dialect) catch problem { return problem }
+  none
+}
+
 // Returns every line that can't be typed.
 pub fn find_bad_lines(lines: [List<u8>], modes: TerminalModes, dialect: Dialect) -> List<BadLine> {
   claim if result.is_empty() { prepare never failed and prepare.calls.size == lines.size }
   claim before prepare(checked, _, _) { checked == lines[prepare.calls.size] }
+
+  // Each number is that of a line with that problem, counting from 1, and none is left out.
+  claim every bad in result {
+    1 <= bad.number <= lines.size
+      and problem_with(lines[bad.number - 1], modes, dialect) == bad.problem
+  }
+
+  claim every index, line in lines {
+    problem_with(line, modes, dialect) is none or any bad in result { bad.number == index + 1 }
+  }
 
   var bad_lines = List<BadLine>()
   for index, line in lines {
@@ -114,6 +129,13 @@ pub fn prepare(line: [u8], modes: TerminalModes, dialect: Dialect) -> List<u8> {
       and tty.is_harmless(modes, ' ')
       and line.all(byte => tty.is_harmless(modes, byte)) {
     succeeds
+  }
+
+  // A character that's named in a refusal is at that place in the line, and is unsafe.
+  claim if fails :unsafe_byte(index, byte, _) {
+    0 <= index < line.size
+      and is_same_but_for_tabs([byte], [line[index]])
+      and not tty.is_harmless(modes, byte)
   }
 
   text = if tty.keeps_tabs(modes) { copy line } else { with_spaces_for_tabs(line) }

@@ -52,10 +52,12 @@ test "a simulator that reads key by key gets spaces for tabs" {
 }
 
 test "every bad line is found, with its number" {
-  lines = split_lines("G0 X0\nG1 X1\u{3}\nG1 X2 (fine)\nG1 X3 Y3 Z3\n")
+  lines = split_lines("G0 X0\nG1 X1\u{3}\nG1 X2 (fine)\nG1 X3 Y3 Z3\nG1 X4 Y4 Z4 (a)\nX=SIN(30)\n")
   found = find_bad_lines(lines, TerminalModes {}, Dialect { max_line: 8 })
   expect found.map(bad => "{bad.number}: {bad.problem.describe()}") == [
     "2: ^C in column 6 would interrupt the simulator",
     "4: it's 11 bytes long, and the limit is 8",
+    "5: it's 11 bytes long even without its comment, and the limit is 8",
+    "6: it's 9 bytes long, the limit is 8, and cutting it might change its meaning",
   ]
 }

@@ -17,6 +17,29 @@ pub data Report { exit: Exit, lines: List<Text> }
 
 // `simulator_end` is how the simulator exited, if it did so by itself.
 pub fn describe(outcome: Outcome, simulator_end: exec.StopResult?) -> Report {
+  claim (result.exit is :done | :simulator_failed) == (outcome.ending is :done)
+  claim (result.exit == :refused) == (outcome.ending is :refused(_))
+
+  // The numbers that the machinist reads are the job's own.
+  claim if outcome.ending is :refused(bad_lines) {
+    every bad in bad_lines {
+      result.lines.any(line => line.starts_with("line {bad.number}: "))
+    }
+  }
+
+  claim if outcome.ending is :quit | :unfit(_) | :halted(_) {
+    result.lines.last()
+      == if outcome.confirmed == 0 {
+        "no line was confirmed"
+      } else {
+        "last confirmed line: {outcome.confirmed}"
+      }
+  }
+
+  claim if outcome.ending is :halted(halt) and halt.was_entered {
+    result.lines.has("line {outcome.confirmed + 1} was entered, and may have run")
+  }
+
   failure = describe_failure(simulator_end)
   var report = match outcome.ending {
     :done => Report {
