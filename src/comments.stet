@@ -28,6 +28,27 @@ pub spec fn code_of(line: [u8], style: Style) -> [u8] {
   }
 }
 
+// The line's bytes that are outside comments, blanks and all.
+pub spec fn uncommented(line: [u8], style: Style) -> [u8] {
+  last = line.last() else return []
+  before = line[..line.size - 1]
+  is_comment = open_comment(before, style) is not none or open_comment(line, style) is not none
+  if is_comment { uncommented(before, style) } else { uncommented(before, style) + [last] }
+}
+
+pub spec fn without_trailing_blanks(text: [u8]) -> [u8] {
+  if text.last() is some(' ' | '\t') {
+    without_trailing_blanks(text[..text.size - 1])
+  } else {
+    text
+  }
+}
+
+// What an overlong line is cut down to.
+pub spec fn shortened(line: [u8], style: Style) -> [u8] {
+  without_trailing_blanks(uncommented(line, style))
+}
+
 // The mark that began the comment which is still open at the end of this text.
 pub spec fn open_comment(text: [u8], style: Style) -> u8? {
   last = text.last() else return none
@@ -43,6 +64,7 @@ pub spec fn open_comment(text: [u8], style: Style) -> u8? {
 // like a comment may not be one.
 pub fn remove(line: [u8], style: Style) -> List<u8>? {
   claim if result is some(kept) { code_of(kept, style) == code_of(line, style) }
+  claim if result is some(kept) { kept == shortened(line, style) }
   claim if result is some(kept) {
     every byte in kept { line.has(byte) }
   }
@@ -54,13 +76,18 @@ pub fn remove(line: [u8], style: Style) -> List<u8>? {
     invariant (place == :in_parentheses) == (open_comment(line[..at], style) == '(')
     invariant open_comment(code, style) is none
     invariant code_of(code, style) == code_of(line[..at], style)
+    invariant code == uncommented(line[..at], style)
 
     next = place.after(byte, style)
     if place == :in_code and next == :in_code { code.push(byte) }
     place = next
   }
 
-  while code.last() is some(' ' | '\t') { _ = code.pop() }
+  while code.last() is some(' ' | '\t') {
+    invariant without_trailing_blanks(code) == shortened(line, style)
+
+    _ = code.pop()
+  }
 
   code
 }

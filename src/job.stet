@@ -44,6 +44,15 @@ pub fn run(lines: [List<u8>], plan: Plan, edit watcher: Watcher) -> Outcome {
     last program.prepare(_, checked, _) returned prepared and prepared == text and checked == modes
   }
 
+  // What's prepared is that line, for the machinist's dialect and the settings as they are now.
+  claim before Typist.send(_, _, modes, _) {
+    last program.prepare(line, _, dialect) returned _
+      and lines.get(Typist.send.calls.size) == line
+      and dialect == plan.dialect
+      and last Simulator.modes returned some(now)
+      and now == modes
+  }
+
   // The machinist is asked before every line.
   claim before Typist.send(_, _, _, _) {
     Controls.allow_line.calls.size == Typist.send.calls.size + 1

@@ -104,9 +104,22 @@ proof fn tabs_mean_nothing(typed: [u8], line: [u8], style: comments.Style) {
   require is_same_but_for_tabs(typed, line)
   claim comments.open_comment(typed, style) == comments.open_comment(line, style)
   claim comments.code_of(typed, style) == comments.code_of(line, style)
+  claim is_same_but_for_tabs(comments.uncommented(typed, style), comments.uncommented(line, style))
 
   if line.size > 0 {
     tabs_mean_nothing(typed[..line.size - 1], line[..line.size - 1], style)
+  }
+}
+
+proof fn tabs_are_trimmed_alike(typed: [u8], line: [u8]) {
+  require is_same_but_for_tabs(typed, line)
+  claim is_same_but_for_tabs(
+    comments.without_trailing_blanks(typed),
+    comments.without_trailing_blanks(line),
+  )
+
+  if line.size > 0 {
+    tabs_are_trimmed_alike(typed[..line.size - 1], line[..line.size - 1])
   }
 }
 
@@ -131,6 +144,18 @@ pub fn prepare(line: [u8], modes: TerminalModes, dialect: Dialect) -> List<u8> {
     succeeds
   }
 
+  // One that doesn't fit loses just its comments and trailing blanks, and keeps every other blank.
+  claim if succeeds and not fits(line.size, modes, dialect) {
+    is_same_but_for_tabs(result, comments.shortened(line, dialect.comments))
+  }
+
+  // If that's enough, only a doubt about a comment can have it refused.
+  claim if fits(comments.shortened(line, dialect.comments).size, modes, dialect)
+      and tty.is_harmless(modes, ' ')
+      and line.all(byte => tty.is_harmless(modes, byte)) {
+    succeeds or fails :too_long_with_doubtful_comment(_, _)
+  }
+
   // A character that's named in a refusal is at that place in the line, and is unsafe.
   claim if fails :unsafe_byte(index, byte, _) {
     0 <= index < line.size
@@ -141,6 +166,10 @@ pub fn prepare(line: [u8], modes: TerminalModes, dialect: Dialect) -> List<u8> {
   text = if tty.keeps_tabs(modes) { copy line } else { with_spaces_for_tabs(line) }
 
   proof tabs_mean_nothing(text, line, dialect.comments)
+  proof tabs_are_trimmed_alike(
+    comments.uncommented(text, dialect.comments),
+    comments.uncommented(line, dialect.comments),
+  )
 
   // Comments are checked too, since a stray CR in one may hide the moves that follow it.
   for index, byte in text {

@@ -61,3 +61,35 @@ test "every bad line is found, with its number" {
     "6: it's 9 bytes long, the limit is 8, and cutting it might change its meaning",
   ]
 }
+
+table Word | text: Str {
+  move     | "G1"
+  position | "X-1.5"
+  feed     | "F200."
+  formula  | "Z[#1 + 2]"
+}
+
+table Blank | text: Str {
+  nothing   | ""
+  space     | " "
+  spaces    | "  "
+  tab       | "\t"
+}
+
+table Remark | text: Str {
+  nothing    | ""
+  english    | "(to the edge)"
+  listed     | "(rough, then finish; slowly)"
+  old        | "(G0 Z5)"
+  inches     | `(1/4" drill)`
+}
+
+test "an ordinary line is accepted at just the limit that its code needs" (
+  words: List<(Blank, Word, Remark)>,
+) {
+  if words.is_empty() { return }
+  code = words.map(((blank, word, _)) => "{blank.text}{word.text}").join("")
+  line = words.map(((blank, word, remark)) => "{blank.text}{word.text}{remark.text}").join("")
+  expect typed("{line} ; all done", code.size) == code
+  expect typed("{line} ; all done", code.size - 1) fails :too_long_without_comments(_, _)
+}
