@@ -60,6 +60,19 @@ pub spec fn open_comment(text: [u8], style: Style) -> u8? {
   if last == ';' and style is :both | :semicolon { last } else { none }
 }
 
+// Whether the byte at `at` is a sign that cutting the line's comments could change a move.
+spec fn is_warning(line: [u8], at: Int, style: Style) -> Bool {
+  if at < 0 or at >= line.size { return false }
+  next = line.get(at + 1)
+  match (open_comment(line[..at], style), line[at]) {
+    (none, '"') => true
+    (none, 'A'..='Z' | 'a'..='z' | '=') => style.has_parentheses and next == '('  // as in SIN(30)
+    (some('('), '(') => true
+    (some('('), ')') => next is some('0'..='9' | '.')  // as in X1(note)0
+    else => false
+  }
+}
+
 // Returns the line without its comments and trailing blanks, or none if something in it that looks
 // like a comment may not be one.
 pub fn remove(line: [u8], style: Style) -> List<u8>? {
@@ -67,6 +80,12 @@ pub fn remove(line: [u8], style: Style) -> List<u8>? {
   claim if result is some(kept) { kept == shortened(line, style) }
   claim if result is some(kept) {
     every byte in kept { line.has(byte) }
+  }
+
+  // Nothing is cut where that could join two numbers, or take a value or a string for a comment.
+  claim if result is not none {
+    open_comment(line, style) != '('
+      and every at in 0..line.size { not is_warning(line, at, style) }
   }
 
   if is_doubtful(line, style) { return none }
@@ -102,11 +121,24 @@ fn Place.after(self, byte: u8, style: Style) -> Place {
 }
 
 fn is_doubtful(line: [u8], style: Style) -> Bool {
+  claim result or every at in 0..line.size { not is_warning(line, at, style) }
+  claim result or open_comment(line, style) != '('
+
   // On a Fanuc control, these variables show the line's comment as an alarm or a message.
   if line.contains("#3000") or line.contains("#3006") { return true }
 
   var place = Place.in_code, code = List<u8>()
   for at, byte in line {
+    invariant (place == :in_code) == (open_comment(line[..at], style) is none)
+    invariant (place == :in_parentheses) == (open_comment(line[..at], style) == '(')
+    invariant every earlier in 0..at - 1 { not is_warning(line, earlier, style) }
+    invariant if is_warning(line, at - 1, style) {
+      place == :in_code
+        and style.has_parentheses
+        and line.get(at) == '('
+        and code.last() is some('A'..='Z' | 'a'..='z' | '=')
+    }
+
     next = place.after(byte, style)
     rest = line[at + 1..]
     is_in_doubt = match (place, next) {
