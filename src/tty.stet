@@ -31,10 +31,13 @@ table hazard_of_key(key: ControlCharacter) -> Hazard? {
   :min or :time                          => none  // These two are numbers, and not keys.
 }
 
+// Linux takes its capitals from Latin-1, where they include the first byte of many in UTF-8.
+spec fn is_capital(byte: u8) -> Bool { byte is 'A'..='Z' | 0xc0..=0xd6 | 0xd8..=0xde }
+
 // Printable or a tab, none of the terminal's special keys, and not changed on its way in.
 pub spec fn is_harmless(modes: TerminalModes, byte: u8) -> Bool {
   (byte is '\t' | ' '..='~' or (0x80 <= byte < 0xff and not modes.has(:istrip)))
-    and not (byte is 'A'..='Z' and (modes.input & 0x200) != 0)
+    and not (is_capital(byte) and (modes.input & 0x200) != 0)
     and every key in ControlCharacter.all { key is :min | :time or modes.character(key) != byte }
 }
 
@@ -53,9 +56,12 @@ pub fn hazard(modes: TerminalModes, byte: u8) -> Hazard? {
   }
 
   if is_control(byte) { return :is_stray }
-  if byte >= 0x80 and modes.has(:istrip) { return :is_altered }
-  if byte is 'A'..='Z' and (modes.input & iuclc) != 0 { return :is_altered }
-  none
+  if is_altered(modes, byte) { :is_altered } else { none }
+}
+
+fn is_altered(modes: TerminalModes, byte: u8) -> Bool {
+  (byte >= 0x80 and modes.has(:istrip))
+    or (byte is 'A'..='Z' | 0xc0..=0xde and byte != 0xd7 and (modes.input & iuclc) != 0)
 }
 
 // 0xff is a tape's rub-out, which the terminal also uses to mark errors.

@@ -33,7 +33,8 @@ test "a printable key is a hazard once the settings name it" {
 
 test "a terminal may alter what's typed" {
   expect hazard(with_flags([:istrip], true), 0xc3) == :is_altered
-  expect hazard(TerminalModes { input: iuclc }, 'G') == :is_altered
+  expect hazard(TerminalModes { input: iuclc }, each('G', 0xc3)) == :is_altered
+  expect hazard(TerminalModes { input: iuclc }, each('g', 0xd7, 0xa9)) is none
 }
 
 test "Enter is whichever key ends a line" {
