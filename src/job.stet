@@ -5,6 +5,7 @@ import ./cue { CueWatch }
 import ./program { BadLine, Dialect }
 import ./signs { Signs }
 import ./simulator { Simulator }
+import ./tty
 import ./typist { Halt, Pace, Typist }
 import ./watcher { Trouble, Watcher }
 
@@ -162,8 +163,17 @@ fn await_greeting(plan: Plan, edit watcher: Watcher) -> List<u8> {
 // Ends the simulator's input, and shows what it says until it exits or the time runs out. Call this
 // only between lines, since the end of input would deliver half a line.
 pub fn see_off(timeout: Duration, edit watcher: Watcher) {
-  key = Simulator.modes()?.character(:eof) else fail Trouble.terminal_failed
-  if key != 0 and not Simulator.press_end_of_input(key) { fail Trouble.terminal_failed }
+  claim before Simulator.press_end_of_input(key) {
+    last Simulator.modes returned some(modes)
+      and tty.means_only(modes, key, :eof)
+      and not Simulator.press_end_of_input called
+  }
+
+  modes = Simulator.modes() else fail Trouble.terminal_failed
+  if tty.key_for(modes, :eof) is some(key) and not Simulator.press_end_of_input(key) {
+    fail Trouble.terminal_failed
+  }
+
   _ = watcher.wait_until(timeout, (_, _) => false) catch :simulator_ended { true }
 }
 

@@ -175,3 +175,12 @@ test "whatever slips, only right lines are entered, once each, and the report is
     expect file.replace("\n", "\r").bytes.starts_with(Simulator.keystrokes)
   }
 }
+
+test "the end of input is sent once, unless its key is off" with Simulator = FakeSimulator {} {
+  key: u8 = each(0, 0x04, '%')
+  Simulator.settings.set_character(:eof, key)
+  var watcher = Watcher.new()
+  see_off(1s, edit watcher)
+  expect Simulator.press_end_of_input.calls.map(call => call.args.key)
+    == [key].filter(sent => sent != 0)
+}

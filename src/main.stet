@@ -16,6 +16,14 @@ import ./watcher { Watcher }
 // All typing goes through the function whose claims say what may be typed.
 claim never uses Simulator.type_text except [typist.Typist.send]
 claim never uses Simulator.press_enter except [typist.Typist.send]
+claim never uses Simulator.press_reprint except [typist.Typist.send]
+claim never uses typist.Typist.send except [job.run]
+claim never uses Simulator.press_end_of_input except [job.see_off]
+
+// The end of input would deliver half a line, so it never follows a halt.
+claim before job.see_off(_, _) {
+  last job.run returned outcome and outcome.ending is :done | :quit
+}
 
 type Timeout = Duration where it > 0s, "has to be more than 0"
 type Marker = Text where not it.is_empty(), "can't be empty"

@@ -69,13 +69,74 @@ fn is_control(byte: u8) -> Bool {
   (byte < ' ' and byte != '\t') or byte == 0x7f or byte == 0xff
 }
 
+// What the terminal turns a typed key into, or none if it drops it.
+spec fn arrives_as(modes: TerminalModes, key: u8) -> u8? {
+  if key >= 0x80 and modes.has(:istrip) { return key - 0x80 }
+  if is_capital(key) and (modes.input & 0x200) != 0 { return key + 0x20 }
+  match key {
+    '\r' if modes.has(:igncr) => none
+    '\r' if modes.has(:icrnl) => '\n'
+    '\n' if modes.has(:inlcr) => '\r'
+    else => key
+  }
+}
+
+// Whether typing this key ends a line, and does nothing else to it.
+pub spec fn is_enter(modes: TerminalModes, key: u8) -> Bool {
+  arrived = arrives_as(modes, key) else return false
+  key is '\r' | '\n'
+    and (arrived == '\n' or not modes.has(:icanon))
+    and every special in ControlCharacter.all {
+      (special is :min | :time or modes.character(special) != key)
+        and (special is not :erase | :kill | :werase | :lnext | :rprnt
+          or modes.character(special) != arrived)
+    }
+}
+
+// Whether typing this key has that one meaning, so that it can't enter or erase a line as well.
+pub spec fn means_only(modes: TerminalModes, key: u8, meaning: ControlCharacter) -> Bool {
+  key is not 0 | '\r' | '\n'
+    and arrives_as(modes, key) == key
+    and every special in ControlCharacter.all {
+      special is :min | :time or (modes.character(special) == key) == (special == meaning)
+    }
+}
+
 // Returns the byte to type for Enter, or none if the settings leave no way to end a line.
 pub fn enter_key(modes: TerminalModes) -> u8? {
-  return_works = not modes.has(:igncr) and (modes.has(:icrnl) or not modes.has(:icanon))
-  if return_works and hazard(modes, '\r') == :is_stray { return '\r' }
-  line_feed_works = not (modes.has(:inlcr) and modes.has(:icanon))
-  if line_feed_works and hazard(modes, '\n') == :is_stray { return '\n' }
-  none
+  claim if result is some(key) { is_enter(modes, key) }
+  claim if result is none { not is_enter(modes, '\r') and not is_enter(modes, '\n') }
+
+  if ends_line(modes, '\r') { '\r' } else if ends_line(modes, '\n') { '\n' } else { none }
+}
+
+const editing_keys: List<ControlCharacter> = [:erase, :kill, :werase, :lnext, :rprnt]
+
+// `key` is CR or LF. The terminal may swap those, and only then looks for its editing keys.
+fn ends_line(modes: TerminalModes, key: u8) -> Bool {
+  is_return = key == '\r'
+  if (is_return and modes.has(:igncr)) or hazard(modes, key) != :is_stray { return false }
+  becomes_return = if is_return { not modes.has(:icrnl) } else { modes.has(:inlcr) }
+  if becomes_return and modes.has(:icanon) { return false }
+  arrived: u8 = if becomes_return { '\r' } else { '\n' }
+  editing_keys.all(editing => modes.character(editing) != arrived)
+}
+
+// Returns the key for this special character, or none if it's off or might do something else too.
+pub fn key_for(modes: TerminalModes, meaning: ControlCharacter) -> u8? {
+  require meaning is not :min | :time
+  claim if result is some(key) { means_only(modes, key, meaning) }
+  claim if result is none { not means_only(modes, modes.character(meaning), meaning) }
+
+  key = modes.character(meaning)
+  if key is 0 | '\r' | '\n' or is_altered(modes, key) { return none }
+  for other in ControlCharacter.all {
+    if other != meaning and other is not :min | :time and modes.character(other) == key {
+      return none
+    }
+  }
+
+  key
 }
 
 // Whether a line can be echoed before it's entered. It can't if the terminal holds it back from the
@@ -87,10 +148,16 @@ pub data ReadBack { key: u8, heading: Text }
 
 // Returns none unless the terminal itself collects and echoes lines, and has a key to reprint them.
 pub fn read_back(modes: TerminalModes) -> ReadBack? {
-  key = modes.character(:rprnt)
+  claim if result is some(reprint) {
+    means_only(modes, reprint.key, :rprnt)
+      and modes.has(:icanon)
+      and modes.has(:iexten)
+      and modes.has(:echo)
+  }
+
+  key = try key_for(modes, :rprnt)
   is_on = modes.has(:icanon) and modes.has(:echo) and modes.has(:iexten)
-  is_shared = hazard(modes, key) != :is_command or key == modes.character(:lnext)
-  if not is_on or is_shared or key >= ' ' { return none }
+  if not is_on or key >= ' ' { return none }
   ReadBack { key, heading: if modes.has(:echoctl) { "{key_name(key)}\n" } else { "{Char(key)}\n" } }
 }
 

@@ -45,6 +45,23 @@ test "Enter is whichever key ends a line" {
   expect enter_key(with_flags([:igncr, :inlcr], true)) is none
 }
 
+test "Enter isn't a key that turns into an editing key" {
+  var modes = TerminalModes {}
+  modes.set_character(each(:erase, :kill, :werase, :lnext, :rprnt), '\n')
+  expect enter_key(modes) is none
+
+  var harmless = TerminalModes {}
+  harmless.set_character(each(:eol, :eof, :intr), '\n')
+  expect enter_key(harmless) == '\r'
+}
+
+test "a special key isn't used if it could also enter a line, or mean something else" {
+  var modes = TerminalModes {}
+  expect key_for(modes, :eof) == 0x04
+  modes.set_character(:eof, each(0, '\r', '\n', modes.character(:intr)))
+  expect key_for(modes, :eof) is none
+}
+
 test "only a line that's held back without an echo can't be checked" {
   expect can_echo(TerminalModes {}) and can_echo(with_flags([:echo, :icanon], false))
   expect not can_echo(with_flags([:echo], false))
@@ -57,6 +74,8 @@ test "a line can be read back only from a terminal that collects and echoes it" 
 
   var modes = TerminalModes {}
   modes.set_character(:rprnt, each(0, modes.character(:kill), modes.character(:lnext)))
+  expect read_back(modes) is none
+  modes.set_character(:rprnt, each('\r', '\n', modes.character(:werase)))
   expect read_back(modes) is none
 }
 

@@ -56,6 +56,22 @@ pub fn Typist.send(edit self, line: [u8], modes: TerminalModes, edit watcher: Wa
       and not Simulator.press_enter called
   }
 
+  // The key for Enter ends a line, under settings that have just been found unchanged.
+  claim before Simulator.press_enter(key) {
+    tty.is_enter(modes, key) and last Simulator.modes returned some(now) and now == modes
+  }
+
+  // A line is read back at most once, just before Enter, and by a key that does nothing else.
+  claim before Simulator.press_reprint(key) {
+    tty.means_only(modes, key, :rprnt)
+      and modes.has(:icanon)
+      and modes.has(:iexten)
+      and modes.has(:echo)
+      and Simulator.type_text.calls.flat_map(call => call.args.text) == line
+      and not Simulator.press_reprint called
+      and not Simulator.press_enter called
+  }
+
   claim if succeeds {
     Simulator.press_enter returned true and last Simulator.has_unread_input returned false
   }

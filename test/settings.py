@@ -6,9 +6,15 @@ import termios
 
 from harness import *
 
+READY = ("--prompt", "> ")
+
 
 def under(settings):
-    return ["sh", "-c", f"stty {settings}; printf 'ready\\n'; cat > ran"]
+    return python(f"""
+os.system({"stty " + settings!r})
+say("> ")
+for line in sys.stdin: run(line); say("> ")
+""")
 
 
 def arrives(settings, byte):
@@ -30,12 +36,35 @@ def test_just_the_printable_bytes_that_would_not_arrive_are_refused():
         file.write(b"".join(bytes([byte, ord("\n")]) for byte in printable))
     for settings in ["iuclc", "istrip", "erase '#' kill @ eof % eol '!' werase '~' lnext '&'"]:
         result = subprocess.run(
-            [PROGRAM, "--startup", "3s", "bytes.nc", "--", *under(settings)],
+            [PROGRAM, *READY, "bytes.nc", "--", *under(settings)],
             stdin=subprocess.DEVNULL, capture_output=True, text=True, timeout=100,
         )
         refused = [printable[int(n) - 1] for n in re.findall(r"line (\d+):", result.stderr)]
         assert result.returncode == 1, result.stderr
         assert refused == [byte for byte in printable if not arrives(settings, byte)], settings
+
+
+def test_an_enter_that_would_erase_or_reprint_the_line():
+    for settings in ["kill ^J -echoke", "rprnt ^J"]:
+        expect(
+            paste(MOVES, under(settings), *READY), 3,
+            "halted: the terminal's settings leave no key that ends a line",
+            "line 1 was not entered", "no line was confirmed",
+        )
+        assert ran() == []
+
+
+def test_a_reprint_key_that_would_enter_or_erase_the_line():
+    for settings in ["rprnt ^M", "rprnt ^W"]:
+        expect_done(paste(MOVES, under(settings), *READY), MOVES)
+
+
+def test_an_end_of_input_that_would_enter_a_blank_line():
+    expect(
+        paste(MOVES, under("eof ^M"), *READY, "--timeout", "3s"), 0,
+        "the simulator didn't exit, so it was stopped (see --timeout)", "done: 40 lines confirmed",
+    )
+    assert ran() == MOVES
 
 
 run_all(globals())
