@@ -153,6 +153,7 @@ pub fn read_back(modes: TerminalModes) -> ReadBack? {
       and modes.has(:icanon)
       and modes.has(:iexten)
       and modes.has(:echo)
+      and reprint.heading.bytes.last() == '\n'
   }
 
   key = try key_for(modes, :rprnt)

@@ -5,7 +5,7 @@ import ./echo { Echo, Source }
 import ./signs { Signs }
 import ./simulator { Simulator }
 import ./tty
-import ./watcher { Trouble, Watcher }
+import ./watcher { Trouble, Watcher, heard }
 
 pub type PieceSize = Int where 1 <= it <= 256, "has to be from 1 to 256"
 
@@ -54,6 +54,14 @@ pub fn Typist.send(edit self, line: [u8], modes: TerminalModes, edit watcher: Wa
       and (line.is_empty() or last Typist.check_whole_line returned true)
       and not Typist.await_echo returned false
       and not Simulator.press_enter called
+  }
+
+  // Where the terminal can read the line back, it has.
+  claim before Simulator.press_enter(_) {
+    line.is_empty()
+      or (last Typist.check_whole_line(_, checked, read_back, _) returned true
+        and checked == line
+        and read_back == tty.read_back(modes))
   }
 
   // The key for Enter ends a line, under settings that have just been found unchanged.
@@ -133,6 +141,12 @@ fn Typist.check_whole_line(
   read_back: tty.ReadBack?,
   edit watcher: Watcher,
 ) -> Bool {
+  // A read-back shows the whole line at the start of a row, in what came after it was asked for.
+  claim before Simulator.listen(_) { read_back is none or Simulator.press_reprint returned true }
+  claim if succeeds and result and read_back is some(reprint) {
+    heard().contains(reprint.heading.bytes + line)
+  }
+
   // With only the echo to go by, listen once more, since the last digit may yet be echoed twice.
   some(reprint) = read_back else return @await_echo(edit watcher)
 

@@ -19,6 +19,11 @@ pub fn Watcher.new() -> Watcher {
   Watcher { cleaner: output.Cleaner.new(), screen: Screen { printer: output.Printer.new() } }
 }
 
+// All that the simulator has written so far in this call, once it's cleaned.
+pub spec fn heard() -> [u8] {
+  output.Cleaner.clean.calls.flat_map(call => call.result else [])
+}
+
 // Passes the simulator's cleaned output to `is_done` until that returns true, and returns false if
 // the time runs out first. Output doesn't extend the time, since status messages may never stop.
 // The second argument of `is_done` says whether the simulator has gone quiet.
@@ -31,10 +36,17 @@ pub fn Watcher.wait_until(edit self, timeout: Duration, is_done: fn([u8], Bool) 
 
 // Waits for exactly this text, and shows everything but that. Returns false if it doesn't come.
 pub fn Watcher.wait_for_hidden(edit self, timeout: Duration, awaited: [u8]) -> Bool {
+  claim if succeeds and result { heard().contains(awaited) }
+
   var held = List<u8>()
+  spec var so_far: [u8] = []
   has_come = listen_until(edit @cleaner, timeout, (text, _) => {
+    invariant so_far.ends_with(held)
+
+    spec so_far += text
     held.extend(text)
     if held.find_bytes(awaited) is some(at) {
+      prove appears_at(so_far, awaited, so_far.size - held.size + at)
       held.remove_range(at, at + awaited.size)
       return true
     }
@@ -48,6 +60,7 @@ pub fn Watcher.wait_for_hidden(edit self, timeout: Duration, awaited: [u8]) -> B
     fail trouble
   }
 
+  prove so_far == heard()
   @screen.show(held)
   has_come
 }
@@ -62,6 +75,14 @@ fn listen_until(
   timeout: Duration,
   is_done: fn([u8], Bool) -> Bool fails Trouble,
 ) -> Bool {
+  // Nothing counts as heard unless the simulator wrote it, and none of that is missed.
+  claim before output.Cleaner.clean(_, bytes) {
+    last Simulator.listen returned :output(written) and written == bytes
+  }
+
+  claim output.Cleaner.clean.calls.size
+    == Simulator.listen.calls.count(call => call.result is some(:output(_)))
+
   deadline = Clock.monotonic() + timeout
   var silence = 0s
   loop {
