@@ -9,8 +9,28 @@ pub data Signs {
   prompt_tail: List<u8> = [],  // what --prompt left off the prompt's end, such as its blank
 }
 
+// What README.md calls a marked message: […], <…>, "status" in any case, or a --status text.
+pub spec fn Signs.is_marked(self, text: [u8]) -> Bool {
+  is_doubled = text.get(1) is some('[' | '<')
+  (text.first() == '[' and text.has(']') and not is_doubled)
+    or (text.first() == '<' and text.has('>') and not is_doubled)
+    or (text.size >= 6 and text[..6].equals_no_case_ascii("status"))
+    or any opener in @status_openers { text.starts_with(opener) }
+}
+
+// Whether this text is the prompt, apart from any numbers.
+pub spec fn Signs.is_prompt(self, text: [u8]) -> Bool {
+  @cue is :prompt(prompt) and without_numbers(text) == without_numbers(prompt)
+}
+
+spec fn without_numbers(text: [u8]) -> [u8] {
+  text.filter(byte => byte is not '0'..='9' | '.' | '-')
+}
+
 // Whether this text, which runs to the end of its row, is a status message.
 pub fn Signs.is_status(self, text: [u8]) -> Bool {
+  claim result == @is_marked(text)
+
   is_bracketed(text)
     or text.first_items(6).equals_no_case_ascii("status")
     or @status_openers.any(opener => text.starts_with(opener))
@@ -38,11 +58,20 @@ fn is_bracketed(text: [u8]) -> Bool {
 // Returns what follows the prompt, if the row begins with it. Numbers in a prompt may change, as a
 // line count or a position does.
 pub fn Signs.after_prompt(self, row: [u8]) -> [u8]? {
+  claim if result is some(rest) {
+    row.ends_with(rest) and @is_prompt(row[..row.size - rest.size])
+  }
+
   :prompt(prompt) = @cue else return none
   var in_prompt = 0, in_row = 0
   while in_prompt < prompt.size {
+    invariant 0 <= in_prompt <= prompt.size and 0 <= in_row <= row.size
+    invariant without_numbers(row[..in_row]) == without_numbers(prompt[..in_prompt])
+
     byte = try row.get(in_row)
     if number.has(byte) and number.has(prompt[in_prompt]) {
+      proof skips_a_number(prompt, in_prompt, prompt.skip(in_prompt, number))
+      proof skips_a_number(row, in_row, row.skip(in_row, number))
       in_prompt = prompt.skip(in_prompt, number)
       in_row = row.skip(in_row, number)
     } else if byte == prompt[in_prompt] {
@@ -57,6 +86,15 @@ pub fn Signs.after_prompt(self, row: [u8]) -> [u8]? {
 }
 
 const number = ascii_set("0123456789.-")
+
+proof fn skips_a_number(text: [u8], start: Int, end: Int) {
+  require 0 <= start <= end <= text.size
+  require every at in start..end { text[at] is '0'..='9' | '.' | '-' }
+  claim without_numbers(text[..end]) == without_numbers(text[..start])
+  decreases end - start
+
+  if start < end { skips_a_number(text, start, end - 1) }
+}
 
 // The same, but without the prompt's tail.
 pub fn Signs.after_whole_prompt(self, row: [u8]) -> [u8]? {
@@ -111,6 +149,9 @@ pub fn Signs.guess_cue(self, greeting: [u8]) -> Cue {
 
 // Returns where a status message begins in this row, or the row's size if it has none.
 pub fn Signs.find_status(self, row: [u8]) -> Int {
+  claim 0 <= result <= row.size and (result == row.size or @is_marked(row[result..]))
+  claim every at in 0..result { not @is_marked(row[at..]) }
+
   for at in 0..row.size {
     if @is_status(row[at..]) { return at }
   }
