@@ -8,6 +8,7 @@
 // echo then only sets the pace, and messages may have any form.
 import ./forms { Forms, Row }
 import ./signs { Signs }
+import ./transcript { finished_rows, has_only, is_prompt_after, is_right_echo, last_row, rows_echo }
 
 // What has been seen of Enter. It's echoed as a line break, but a message may begin with one too.
 type Break =
@@ -20,21 +21,40 @@ type Break =
 pub type Source = simulator | terminal | terminal_with_read_back
 
 pub type Echo {
-  source: Source = :simulator,
-  typed: List<u8> = [],
+  pub readonly source: Source = :simulator,
+  pub readonly typed: List<u8> = [],
   counted: Size = 0,  // how much of that has been echoed, before the current row
   row: List<u8> = [],
   lead: List<u8> = [],  // what the current row had before this line was started
   has_stray_key: Bool = false,
   line_break: Break? = none,  // none until Enter is pressed
   forms: Forms = Forms.new(),
+  // For proofs: all that has been heard since the line was started, and its lead at that time.
+  pub readonly heard: ProofOnly<List<u8>> = proof_only([]),
+  pub readonly first_lead: ProofOnly<List<u8>> = proof_only([]),
 }
   claim @counted <= @typed.size
+
+pub spec fn Echo.unfinished_row(self) -> [u8] { @lead + @row }
+
+// Whether the line is still being typed, and this output bears out what has been counted.
+pub spec fn Echo.accounts_for(self, output: [u8], signs: Signs) -> Bool {
+  rows = finished_rows(output)
+  @source != :terminal_with_read_back
+    and @line_break is none
+    and @row == last_row(output)
+    and @lead == (if rows.is_empty() { @first_lead } else { [] })
+    and (@has_stray_key or rows_echo(rows, @typed[..@counted], @first_lead, signs))
+}
+
+pub spec fn Echo.is_following(self, signs: Signs) -> Bool {
+  not @typed.is_empty() and @accounts_for(@heard, signs)
+}
 
 pub fn Echo.new() -> Echo { Echo {} }
 
 pub fn Echo.start_line(edit self, source: Source) {
-  self = Echo { source, lead: @lead + @row, forms: @forms }
+  self = Echo { source, lead: @lead + @row, forms: @forms, first_lead: proof_only(@lead + @row) }
 }
 
 pub fn Echo.expect_text(edit self, text: [u8]) { @typed.extend(text) }
@@ -42,7 +62,13 @@ pub fn Echo.expect_text(edit self, text: [u8]) { @typed.extend(text) }
 pub fn Echo.expect_enter(edit self) { @line_break = :unseen }
 
 pub fn Echo.hear(edit self, text: [u8], signs: Signs) {
-  for byte in text {
+  claim @heard == old @heard + text
+  claim if (old self).is_following(signs) { @is_following(signs) }
+
+  for at, byte in text {
+    invariant @heard == old @heard + text[..at]
+    invariant if (old self).is_following(signs) { @is_following(signs) }
+
     if @source == :terminal_with_read_back {
       @pick_out(byte)
     } else if byte == '\n' {
@@ -50,6 +76,8 @@ pub fn Echo.hear(edit self, text: [u8], signs: Signs) {
     } else {
       @row.push(byte)
     }
+
+    @heard = proof_only(@heard + [byte])
   }
 }
 
@@ -60,6 +88,10 @@ fn Echo.pick_out(edit self, byte: u8) {
 
 // Whether all that was typed has been echoed, with nothing unexplained after it.
 pub fn Echo.has_echoed(self, signs: Signs) -> Bool {
+  claim if result and @accounts_for(@heard, signs) {
+    is_right_echo(@heard, @typed, @first_lead, signs)
+  }
+
   not @has_stray_key and (@row == @typed[@counted..] or after_prompt(@lead, @row, signs) == @typed)
 }
 
@@ -93,11 +125,20 @@ pub fn Echo.has_echoed_enter(self, signs: Signs, is_quiet: Bool) -> Bool {
 }
 
 fn Echo.finish_row(edit self, signs: Signs) {
+  claim if (old self).is_following(signs) { @accounts_for(@heard + ['\n'], signs) }
+
+  spec was_following = @is_following(signs)
+  spec rows = finished_rows(@heard)
   cut_off = copy @cut_off(signs)
   row = cut_off + replace(edit @row, [])
   var lead = replace(edit @lead, [])
   if not cut_off.is_empty() { lead.clear() }
   size = echo_size(row, @typed[@counted..], signs)
+  prove if was_following {
+    row == last_row(@heard) and finished_rows(@heard + ['\n']) == rows + [row]
+  }
+
+  prove size == 0 or has_only(row, @typed[..@counted + size][@counted..], signs)
   @forms.note(@classify(lead, row, size, signs))
   if @is_in_line() and size == 0 and is_stray_key(row, signs) { @has_stray_key = true }
   if @is_garbled_blank(lead, row, signs) { @has_stray_key = true }
@@ -107,7 +148,16 @@ fn Echo.finish_row(edit self, signs: Signs) {
   is_over = @line_break is not none and @has_ended()
   if size == 0 and not is_over and after_prompt(lead, row, signs) is some(redrawn) {
     @counted = echo_size(redrawn, @typed, signs)
+    proof transcript.adds_redraw(
+      rows,
+      row,
+      row.size - redrawn.size,
+      @typed[..@counted],
+      @first_lead,
+      signs,
+    )
   } else {
+    proof transcript.adds_part(rows, row, @counted, @typed[..@counted + size], @first_lead, signs)
     @counted += size
   }
 
@@ -160,13 +210,23 @@ fn Break.after_row(self, rest: [u8], is_stray: Bool, signs: Signs) -> Break {
 // Returns what follows the prompt in this row. The prompt may have begun in the row's lead, but
 // nothing in the lead counts as the echo.
 fn after_prompt(lead: [u8], row: [u8], signs: Signs) -> [u8]? {
+  claim if result is some(rest) {
+    row.ends_with(rest)
+      and (signs.is_prompt(row[..row.size - rest.size])
+        or signs.is_prompt(lead + row[..row.size - rest.size]))
+  }
+
   if signs.after_prompt(row) is some(rest) { return rest }
   size = (try signs.after_prompt(concat([lead, row]))).size
   if size <= row.size { row[row.size - size..] } else { none }
 }
 
 // One character between two messages is the echo of a key that wasn't typed.
-fn is_stray_key(row: [u8], signs: Signs) -> Bool { signs.find_status(row) == 1 }
+fn is_stray_key(row: [u8], signs: Signs) -> Bool {
+  claim result == transcript.is_lone_key(row, signs)
+
+  signs.find_status(row) == 1
+}
 
 // Returns how many bytes at the start of a finished row are the start of `awaited`. They have to be
 // the whole row, or be followed by a status message. Any other row is a message in itself.

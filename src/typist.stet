@@ -4,6 +4,7 @@ import ./cue { CueWatch }
 import ./echo { Echo, Source }
 import ./signs { Signs }
 import ./simulator { Simulator }
+import ./transcript { is_right_echo }
 import ./tty
 import ./watcher { Trouble, Watcher, heard }
 
@@ -32,6 +33,13 @@ pub fn Typist.new(pace: Pace, take signs: Signs) -> Typist {
 
 // Takes in what the simulator writes while no line is being sent.
 pub fn Typist.overhear(edit self, text: [u8]) { @echo.hear(text, @signs) }
+
+// Whether all that has been heard is a right echo of all that has been typed. It needn't be if the
+// line will be read back.
+spec fn Typist.has_right_echo(self, modes: TerminalModes) -> Bool {
+  typed = Simulator.type_text.calls.flat_map(call => call.args.text)
+  tty.read_back(modes) is not none or is_right_echo(heard(), typed, @echo.unfinished_row(), @signs)
+}
 
 // Returns once the line has been echoed, entered and read. `modes` are those that it was checked
 // against.
@@ -63,6 +71,10 @@ pub fn Typist.send(edit self, line: [u8], modes: TerminalModes, edit watcher: Wa
         and checked == line
         and read_back == tty.read_back(modes))
   }
+
+  // Where it can't, each piece and then Enter follow a right echo of all that has been typed.
+  claim before Simulator.type_text(_) { (old self).has_right_echo(modes) }
+  claim before Simulator.press_enter(_) { (old self).has_right_echo(modes) }
 
   // The key for Enter ends a line, under settings that have just been found unchanged.
   claim before Simulator.press_enter(key) {
@@ -117,6 +129,11 @@ fn Typist.type_line(edit self, line: [u8], modes: TerminalModes, edit watcher: W
   var typed: Size = 0
   while typed < line.size {
     invariant Simulator.type_text.calls.flat_map(call => call.args.text) == line[..typed]
+    invariant @echo.typed == line[..typed] and @echo.heard == heard()
+    invariant @echo.first_lead == (old @echo).unfinished_row()
+    invariant read_back is not none or @echo.accounts_for(@echo.heard, @signs)
+    invariant read_back is not none
+      or is_right_echo(@echo.heard, @echo.typed, @echo.first_lead, @signs)
 
     end = min(typed + @pace.piece_size, line.size)
     if not Simulator.type_text(line[typed..end]) { fail Trouble.terminal_failed }
@@ -156,10 +173,23 @@ fn Typist.check_whole_line(
 }
 
 fn Typist.await_echo(edit self, edit watcher: Watcher) -> Bool {
-  watcher.wait_until(@pace.timeout, (text, _) => {
+  claim if succeeds { @echo.heard == old @echo.heard + heard() }
+  claim if succeeds and (old @echo).is_following(@signs) { @echo.is_following(@signs) }
+  claim if succeeds and result and (old @echo).is_following(@signs) {
+    is_right_echo(@echo.heard, @echo.typed, @echo.first_lead, @signs)
+  }
+
+  spec start = @echo.heard
+  spec var so_far: [u8] = []
+  is_right = watcher.wait_until(@pace.timeout, (text, _) => {
+    spec so_far += text
     @echo.hear(text, @signs)
     @echo.has_echoed(@signs)
   })
+
+  prove so_far == heard()
+  prove @echo.heard == start + so_far
+  is_right
 }
 
 fn Typist.enter_line(edit self, line: [u8], key: u8, modes: TerminalModes, edit watcher: Watcher) {

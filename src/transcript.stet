@@ -1,0 +1,84 @@
+// Says what a simulator's cleaned output has to show. Only claims use this, and it's kept apart
+// from the code that follows the output so that one slip can't change both.
+import ./signs { Signs }
+
+// What follows the last line break.
+pub spec fn last_row(output: [u8]) -> [u8] {
+  last = output.last() else return []
+  if last == '\n' { [] } else { last_row(output[..output.size - 1]) + [last] }
+}
+
+// The rows that a line break has ended, without it.
+pub spec fn finished_rows(output: [u8]) -> [[u8]] {
+  last = output.last() else return []
+  before = output[..output.size - 1]
+  if last == '\n' { finished_rows(before) + [last_row(before)] } else { finished_rows(before) }
+}
+
+// Whether the output is a right echo of this text: all of it, in order, with nothing after it on
+// the last row. `lead` is what the first row had before the text was typed.
+pub spec fn is_right_echo(output: [u8], text: [u8], lead: [u8], signs: Signs) -> Bool {
+  rows = finished_rows(output)
+  row = last_row(output)
+  (text.ends_with(row) and rows_echo(rows, text[..text.size - row.size], lead, signs))
+    or (row.ends_with(text) and is_prompt_after(rows, row[..row.size - text.size], lead, signs))
+}
+
+// Whether these rows echo the text. Each is a message, or has the next part of the text, or redraws
+// the prompt and all the text so far. A lone key in the middle of the text isn't a message.
+pub spec fn rows_echo(rows: [[u8]], text: [u8], lead: [u8], signs: Signs) -> Bool {
+  if text.is_empty() { return true }
+  row = rows.last() else return false
+  earlier = rows[..rows.size - 1]
+  is_message = not is_lone_key(row, signs) and rows_echo(earlier, text, lead, signs)
+  has_next_part = any at in 0..text.size {
+    has_only(row, text[at..], signs) and rows_echo(earlier, text[..at], lead, signs)
+  }
+
+  is_redraw = any at in 0..=row.size {
+    is_prompt_after(earlier, row[..at], lead, signs) and has_only(row[at..], text, signs)
+  }
+
+  is_message or has_next_part or is_redraw
+}
+
+// Whether the row has just this text, perhaps with a marked message after it.
+pub spec fn has_only(row: [u8], text: [u8], signs: Signs) -> Bool {
+  row.starts_with(text) and (row.size == text.size or signs.is_marked(row[text.size..]))
+}
+
+pub spec fn is_lone_key(row: [u8], signs: Signs) -> Bool {
+  not row.is_empty() and not signs.is_marked(row) and has_only(row, row[..1], signs)
+}
+
+// Whether the row after these begins with the prompt. On the first, that may begin in the lead.
+pub spec fn is_prompt_after(rows: [[u8]], start: [u8], lead: [u8], signs: Signs) -> Bool {
+  signs.is_prompt(start) or (rows.is_empty() and signs.is_prompt(lead + start))
+}
+
+pub proof fn adds_part(rows: [[u8]], row: [u8], at: Int, text: [u8], lead: [u8], signs: Signs) {
+  require 0 <= at <= text.size
+  claim if rows_echo(rows, text[..at], lead, signs)
+      and (if at < text.size {
+        has_only(row, text[at..], signs)
+      } else {
+        not is_lone_key(row, signs)
+      }) {
+    rows_echo(rows + [row], text, lead, signs)
+  }
+}
+
+pub proof fn adds_redraw(rows: [[u8]], row: [u8], at: Int, text: [u8], lead: [u8], signs: Signs) {
+  require 0 <= at <= row.size
+  claim if is_prompt_after(rows, row[..at], lead, signs) and has_only(row[at..], text, signs) {
+    rows_echo(rows + [row], text, lead, signs)
+  }
+}
+
+// Worked examples, which show that the definition refuses what it should.
+pub proof fn a_wrong_echo_is_not_right() {
+  claim is_right_echo("X1<0>\n0", "X10", "", Signs {})
+  claim not is_right_echo("X1<0>\n", "X10", "", Signs {})
+  claim not is_right_echo("X100", "X10", "", Signs {})
+  claim not is_right_echo("X1<>\n7\n0", "X10", "", Signs {})
+}
