@@ -61,14 +61,15 @@ fn CueWatch.finish_row(edit self, signs: Signs) {
 }
 
 fn CueWatch.read_row(edit self, signs: Signs, is_finished: Bool) {
-  if @sighting == :certain { return }
-
   // A prompt with no line break before it follows a message that came just before Enter.
   follows_status = @has_heard_status or @is_first_row or @is_in_doubt()
-  if @may_be_redrawn and signs.cue is :prompt(_) and follows_status {
+  if @may_be_redrawn and signs.cue is :prompt(_) and follows_status and @sighting != :certain {
     @read_doubtful_row(signs, is_finished)
-  } else if shows_cue(signs, @row, @line, is_finished) {
-    @sighting = :certain
+  } else if is_redraw(signs, @row, @line) {
+    @is_redrawing = @may_be_redrawn
+  } else {
+    @is_redrawing = false
+    if shows_cue(signs, @row, is_finished) { @sighting = :certain }
   }
 }
 
@@ -95,14 +96,17 @@ fn has_status(signs: Signs, row: [u8]) -> Bool {
   signs.find_status(rest) < rest.size
 }
 
-// Whether this row shows the cue that follows `line`. A prompt with that line after it doesn't
-// count, since that's how a simulator redraws a line that hasn't been entered.
-fn shows_cue(signs: Signs, row: [u8], line: [u8], is_finished: Bool) -> Bool {
+// Whether this row has a prompt and then the line, or the start of it. That's how
+// a simulator redraws a line that hasn't been entered.
+fn is_redraw(signs: Signs, row: [u8], line: [u8]) -> Bool {
+  rest = signs.after_whole_prompt(row) else return false
+  overlap = min(rest.size, line.size)
+  overlap > 0 and rest[..overlap] == line[..overlap]
+}
+
+fn shows_cue(signs: Signs, row: [u8], is_finished: Bool) -> Bool {
   match signs.cue {
-    :prompt(_) if signs.after_prompt(row) is some(rest) => {
-      overlap = min(rest.size, line.size)
-      overlap == 0 or rest[..overlap] != line[..overlap]
-    }
+    :prompt(_) if signs.after_prompt(row) is not none => true
     :prompt(prompt) => not is_finished and not signs.is_status(row) and row.ends_with(prompt)
     :reply(reply) => row.starts_with(reply)
     :nothing => false

@@ -231,6 +231,16 @@ test "a simulator that exits confirms a line, unless it has just redrawn it" {
   }
 }
 
+test "a redraw that comes all at once confirms nothing, even after an unmarked message" {
+  response = each("\r\nhot\r\nmill> M5", "\r\nhot\r\nmill> \r\nhot\r\nmill> M5")
+  responses = echo_then("M5", response)
+  exits = each(false, true)
+  with Simulator = ScriptedSimulator { unheard: prompt.bytes, responses, exits } {
+    signs = Signs { cue: :prompt(each("mill> ", "mill>").bytes) }
+    expect is_halted_at_enter(paste(["M5"], signs), 0)
+  }
+}
+
 table Line | text: Str {
   blank    | ""
   feed     | "G1 X10"
