@@ -29,7 +29,7 @@ pub type Echo {
   has_stray_key: Bool = false,
   line_break: Break? = none,  // none until Enter is pressed
   forms: Forms = Forms.new(),
-  // For proofs: all that has been heard since the line was started, and its lead at that time.
+  // For proofs: all that has been heard since the line was started or entered, and its first lead.
   pub readonly heard: ProofOnly<List<u8>> = proof_only([]),
   pub readonly first_lead: ProofOnly<List<u8>> = proof_only([]),
 }
@@ -39,6 +39,7 @@ pub spec fn Echo.unfinished_row(self) -> [u8] { @lead + @row }
 
 // Whether the line is still being typed, and this output bears out what has been counted.
 pub spec fn Echo.accounts_for(self, output: [u8], signs: Signs) -> Bool {
+  opaque
   rows = finished_rows(output)
   @source != :terminal_with_read_back
     and @line_break is none
@@ -51,6 +52,38 @@ pub spec fn Echo.is_following(self, signs: Signs) -> Bool {
   not @typed.is_empty() and @accounts_for(@heard, signs)
 }
 
+// Whether Enter has been pressed, and this output, which followed it, bears out what's been seen.
+pub spec fn Echo.accounts_for_enter(self, output: [u8], signs: Signs) -> Bool {
+  opaque
+  rows = finished_rows(output)
+  line_break = @line_break else return false
+  if @source == :terminal_with_read_back {
+    return line_break == :unseen or (line_break == :is_enter and not rows.is_empty())
+  }
+
+  has_its_row = if rows.is_empty() {
+    @row.ends_with(last_row(output))
+  } else {
+    @row == last_row(output) and @lead.is_empty()
+  }
+
+  is_over = not @has_stray_key and @counted == @typed.size
+  has_its_row and match line_break {
+    :unseen => true
+    :seen_last => is_over and rows.last() is some(row) and @typed.ends_with(row)
+    :before_status => is_over and transcript.has_bare_break(rows, @typed)
+    :is_enter => is_over and transcript.has_answered_break(rows, @typed, signs)
+  }
+}
+
+// Whether what has been heard since Enter shows that it arrived. A terminal that reads lines back
+// never loses it, so there any line break will do.
+pub spec fn Echo.shows_enter(self, signs: Signs) -> Bool {
+  if @source == :terminal_with_read_back { return not finished_rows(@heard).is_empty() }
+  may_be_own_break = @source == :simulator and signs.cue is :nothing and @forms.has_own_break
+  transcript.shows_enter(@heard, @typed, signs, @forms.has_joined and not may_be_own_break)
+}
+
 pub fn Echo.new() -> Echo { Echo {} }
 
 pub fn Echo.start_line(edit self, source: Source) {
@@ -59,15 +92,22 @@ pub fn Echo.start_line(edit self, source: Source) {
 
 pub fn Echo.expect_text(edit self, text: [u8]) { @typed.extend(text) }
 
-pub fn Echo.expect_enter(edit self) { @line_break = :unseen }
+pub fn Echo.expect_enter(edit self) {
+  @line_break = :unseen
+  @heard = proof_only([])
+}
 
 pub fn Echo.hear(edit self, text: [u8], signs: Signs) {
   claim @heard == old @heard + text
   claim if (old self).is_following(signs) { @is_following(signs) }
+  claim if (old self).accounts_for_enter(old @heard, signs) { @accounts_for_enter(@heard, signs) }
 
   for at, byte in text {
     invariant @heard == old @heard + text[..at]
     invariant if (old self).is_following(signs) { @is_following(signs) }
+    invariant if (old self).accounts_for_enter(old @heard, signs) {
+      @accounts_for_enter(@heard, signs)
+    }
 
     if @source == :terminal_with_read_back {
       @pick_out(byte)
@@ -114,6 +154,8 @@ pub fn Echo.has_ended(self) -> Bool { not @has_stray_key and @counted == @typed.
 
 // Whether Enter has been echoed. `is_quiet` says that the simulator has stopped writing for now.
 pub fn Echo.has_echoed_enter(self, signs: Signs, is_quiet: Bool) -> Bool {
+  claim if result and @accounts_for_enter(@heard, signs) { @shows_enter(signs) }
+
   may_be_own_break = @source == :simulator and signs.cue is :nothing and @forms.has_own_break
   match @line_break else :unseen {
     :unseen => false
@@ -126,6 +168,9 @@ pub fn Echo.has_echoed_enter(self, signs: Signs, is_quiet: Bool) -> Bool {
 
 fn Echo.finish_row(edit self, signs: Signs) {
   claim if (old self).is_following(signs) { @accounts_for(@heard + ['\n'], signs) }
+  claim if (old self).accounts_for_enter(@heard, signs) and @source != :terminal_with_read_back {
+    @accounts_for_enter(@heard + ['\n'], signs)
+  }
 
   spec was_following = @is_following(signs)
   spec rows = finished_rows(@heard)

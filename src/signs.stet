@@ -121,6 +121,8 @@ pub fn Signs.is_bare_prompt(self, row: [u8]) -> Bool {
 // Whether this is the echo of one key, alone or before a status message. A control key may be
 // echoed as two characters, such as ^L.
 pub fn Signs.is_lone_key(self, text: [u8], is_finished: Bool = true) -> Bool {
+  claim if text.size == 1 and not @is_marked(text) { result }
+
   size = match text {
     [] => return false
     ['^', '?'..='_', ..] => 2

@@ -56,6 +56,31 @@ pub spec fn is_prompt_after(rows: [[u8]], start: [u8], lead: [u8], signs: Signs)
   signs.is_prompt(start) or (rows.is_empty() and signs.is_prompt(lead + start))
 }
 
+// Whether the output that followed Enter has a line break which can only be Enter's. It has to end
+// the line's echo or an empty row, and be answered or else be the last. One that only messages
+// follow counts if `has_joined_messages` says that they never begin with a break of their own.
+pub spec fn shows_enter(output: [u8], line: [u8], signs: Signs, has_joined_messages: Bool) -> Bool {
+  rows = finished_rows(output)
+  has_answered_break(rows, line, signs)
+    or (rows.last() is some(row) and line.ends_with(row))
+    or (has_joined_messages and has_bare_break(rows, line))
+}
+
+pub spec fn has_bare_break(rows: [[u8]], line: [u8]) -> Bool {
+  row = rows.last() else return false
+  line.ends_with(row) or has_bare_break(rows[..rows.size - 1], line)
+}
+
+// An answer is a row that isn't a marked message. If messages came first, it has to be more than
+// one byte, since it might be the next one's own break, or a stray key.
+pub spec fn has_answered_break(rows: [[u8]], line: [u8], signs: Signs) -> Bool {
+  row = rows.last() else return false
+  earlier = rows[..rows.size - 1]
+  is_next = earlier.last() is some(before) and line.ends_with(before)
+  is_later = row.size > 1 and has_bare_break(earlier, line)
+  ((is_next or is_later) and not signs.is_marked(row)) or has_answered_break(earlier, line, signs)
+}
+
 pub proof fn adds_part(rows: [[u8]], row: [u8], at: Int, text: [u8], lead: [u8], signs: Signs) {
   require 0 <= at <= text.size
   claim if rows_echo(rows, text[..at], lead, signs)

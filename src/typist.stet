@@ -96,6 +96,10 @@ pub fn Typist.send(edit self, line: [u8], modes: TerminalModes, edit watcher: Wa
     Simulator.press_enter returned true and last Simulator.has_unread_input returned false
   }
 
+  // `enter_line` says what has been seen by then, and that's judged by the same signs throughout.
+  claim if succeeds { last Typist.enter_line returned _ }
+  claim @signs == old @signs
+
   // "Not entered" can be trusted.
   claim if fails Halt { was_entered: false, .. } { Simulator.press_enter never called }
 
@@ -193,6 +197,16 @@ fn Typist.await_echo(edit self, edit watcher: Watcher) -> Bool {
 }
 
 fn Typist.enter_line(edit self, line: [u8], key: u8, modes: TerminalModes, edit watcher: Watcher) {
+  proved require @echo.typed == line and @echo.source == echo_source(modes)
+
+  // Only what the simulator writes after Enter can confirm the line.
+  claim before Simulator.listen(_) { Simulator.press_enter returned true }
+  claim if succeeds {
+    @echo.heard == heard() and @echo.typed == line and @echo.source == echo_source(modes)
+  }
+
+  claim if succeeds and @signs.cue is :nothing { @echo.shows_enter(@signs) }
+
   if not Simulator.press_enter(key) { fail Trouble.terminal_failed }
   @echo.expect_enter()
   may_be_redrawn = echo_source(modes) == :simulator
@@ -225,27 +239,55 @@ fn Typist.enter_line(edit self, line: [u8], key: u8, modes: TerminalModes, edit 
 
 // Waits for the simulator to take the line that has just been entered.
 fn Typist.await_taken(edit self, edit watch: CueWatch, edit watcher: Watcher) -> Bool {
+  proved require @echo.accounts_for_enter(@echo.heard, @signs)
+  claim @echo.accounts_for_enter(@echo.heard, @signs)
+  claim if succeeds or fails :simulator_ended { @echo.heard == old @echo.heard + heard() }
+  claim if succeeds and result and @signs.cue is :nothing { @echo.shows_enter(@signs) }
+
   deadline = Clock.monotonic() + @pace.timeout
   loop {
-    is_taken = watcher.wait_until(deadline - Clock.monotonic(), (text, is_quiet) => {
-      @echo.hear(text, @signs)
-      watch.hear(text, @signs)
-      @is_taken(watch, is_quiet)
-    })
+    invariant @echo.accounts_for_enter(@echo.heard, @signs)
+    invariant @echo.heard == old @echo.heard + heard()
 
+    is_taken = @await_sign(deadline - Clock.monotonic(), edit watch, edit watcher)
     if not is_taken or not watch.is_in_doubt() { return is_taken }
-
-    // Further prompts don't extend this wait, since status messages may never stop.
-    earlier_redraws = watch.redraw_count
-    was_redrawn = watcher.wait_until(cue.redraw_time, (text, _) => {
-      @echo.hear(text, @signs)
-      watch.hear(text, @signs)
-      watch.redraw_count > earlier_redraws
-    })
-
+    was_redrawn = @await_redraw(edit watch, edit watcher)
     if not was_redrawn and @is_taken(watch, is_quiet: false) { return true }
     if Clock.monotonic() >= deadline { return false }
   }
+}
+
+// Waits until the line looks as if it has been taken.
+fn Typist.await_sign(
+  edit self,
+  timeout: Duration,
+  edit watch: CueWatch,
+  edit watcher: Watcher,
+) -> Bool {
+  proved require @echo.accounts_for_enter(@echo.heard, @signs)
+  claim @echo.accounts_for_enter(@echo.heard, @signs)
+  claim if succeeds or fails :simulator_ended { @echo.heard == old @echo.heard + heard() }
+  claim if succeeds and result and @signs.cue is :nothing { @echo.shows_enter(@signs) }
+
+  watcher.wait_until(timeout, (text, is_quiet) => {
+    @echo.hear(text, @signs)
+    watch.hear(text, @signs)
+    @is_taken(watch, is_quiet)
+  })
+}
+
+// Further prompts don't extend this wait, since status messages may never stop.
+fn Typist.await_redraw(edit self, edit watch: CueWatch, edit watcher: Watcher) -> Bool {
+  proved require @echo.accounts_for_enter(@echo.heard, @signs)
+  claim @echo.accounts_for_enter(@echo.heard, @signs)
+  claim if succeeds or fails :simulator_ended { @echo.heard == old @echo.heard + heard() }
+
+  earlier_redraws = watch.redraw_count
+  watcher.wait_until(cue.redraw_time, (text, _) => {
+    @echo.hear(text, @signs)
+    watch.hear(text, @signs)
+    watch.redraw_count > earlier_redraws
+  })
 }
 
 fn Typist.is_taken(self, watch: CueWatch, is_quiet: Bool) -> Bool {
