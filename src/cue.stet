@@ -4,6 +4,7 @@
 // line that it still holds. So a prompt there is in doubt, until the rest has had time to come.
 import ./echo
 import ./signs { Signs }
+import ./transcript
 
 pub const redraw_time = 50ms
 
@@ -22,11 +23,22 @@ pub type CueWatch {
   // Whether a message cut off the last redraw, and only messages have followed.
   was_left_redrawn: Bool = false,
   pub readonly redraw_count: Int = 0,
+  // For proofs: the row that this began with, and all that has been heard since.
+  pub readonly start: ProofOnly<List<u8>>,
+  pub readonly heard: ProofOnly<List<u8>> = proof_only([]),
+}
+
+// Whether this output bears out what has been seen.
+pub spec fn CueWatch.accounts_for(self, output: [u8], signs: Signs) -> Bool {
+  opaque
+  @row == transcript.last_row_after(@start, output)
+    and ((@sighting == :unseen and @prompt_end is none)
+      or transcript.shows_cue(@start, output, signs))
 }
 
 // `line` is the one that has just been entered, if any, and `row` is what that cut off.
 pub fn CueWatch.new(line: [u8], may_be_redrawn: Bool = false, row: [u8] = []) -> CueWatch {
-  CueWatch { line, may_be_redrawn, row }
+  CueWatch { line, may_be_redrawn, row, start: proof_only(row) }
 }
 
 pub fn CueWatch.has_seen_cue(self) -> Bool { @sighting != :unseen and not @is_redrawing }
@@ -37,14 +49,23 @@ pub fn CueWatch.is_in_doubt(self) -> Bool { @sighting == :in_doubt }
 pub fn CueWatch.shows_redraw(self) -> Bool { @is_redrawing or @was_left_redrawn }
 
 pub fn CueWatch.hear(edit self, text: [u8], signs: Signs) {
-  for byte in text {
+  claim @heard == old @heard + text
+  claim if (old self).accounts_for(old @heard, signs) { @accounts_for(@heard, signs) }
+
+  for at, byte in text {
+    invariant @heard == old @heard + text[..at]
+    invariant if (old self).accounts_for(old @heard, signs) { @accounts_for(@heard, signs) }
+
     if byte == '\n' { @finish_row(signs) } else { @row.push(byte) }
+    @heard = proof_only(@heard + [byte])
   }
 
   @read_row(signs, is_finished: false)
 }
 
 fn CueWatch.finish_row(edit self, signs: Signs) {
+  claim if (old self).accounts_for(@heard, signs) { @accounts_for(@heard + ['\n'], signs) }
+
   @read_row(signs, is_finished: true)
   if @is_redrawing {
     @sighting = :unseen
@@ -61,6 +82,8 @@ fn CueWatch.finish_row(edit self, signs: Signs) {
 }
 
 fn CueWatch.read_row(edit self, signs: Signs, is_finished: Bool) {
+  claim if (old self).accounts_for(@heard, signs) { @accounts_for(@heard, signs) }
+
   // A prompt with no line break before it follows a message that came just before Enter.
   follows_status = @has_heard_status or @is_first_row or @is_in_doubt()
   if @may_be_redrawn and signs.cue is :prompt(_) and follows_status and @sighting != :certain {

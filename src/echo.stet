@@ -138,6 +138,8 @@ pub fn Echo.has_echoed(self, signs: Signs) -> Bool {
 // A blank line is entered at once, perhaps in the middle of a message or a redrawn prompt. Returns
 // what had come of that, so that its end can't pass for Enter or hide a stray key.
 pub fn Echo.cut_off(self, signs: Signs) -> [u8] {
+  claim @lead.ends_with(result) and (result.is_empty() or @typed.is_empty())
+
   if @source != :simulator or not @typed.is_empty() { return [] }
   match signs.cue {
     :prompt(_) if signs.after_whole_prompt(@lead) is some(rest) => {

@@ -81,6 +81,30 @@ pub spec fn has_answered_break(rows: [[u8]], line: [u8], signs: Signs) -> Bool {
   ((is_next or is_later) and not signs.is_marked(row)) or has_answered_break(earlier, line, signs)
 }
 
+// The last row, if the first had `start` before this output came.
+pub spec fn last_row_after(start: [u8], output: [u8]) -> [u8] {
+  if finished_rows(output).is_empty() { start + last_row(output) } else { last_row(output) }
+}
+
+pub spec fn begins_with_prompt(row: [u8], signs: Signs) -> Bool {
+  any at in 0..=row.size { signs.is_prompt(row[..at]) }
+}
+
+pub spec fn is_cue(row: [u8], signs: Signs) -> Bool {
+  match signs.cue {
+    :prompt(prompt) =>
+      begins_with_prompt(row, signs) or (row.ends_with(prompt) and not signs.is_marked(row))
+    :reply(reply) => row.starts_with(reply)
+    :nothing => false
+  }
+}
+
+// Whether the prompt or reply was showing at some point in this output.
+pub spec fn shows_cue(start: [u8], output: [u8], signs: Signs) -> Bool {
+  is_cue(last_row_after(start, output), signs)
+    or (not output.is_empty() and shows_cue(start, output[..output.size - 1], signs))
+}
+
 pub proof fn adds_part(rows: [[u8]], row: [u8], at: Int, text: [u8], lead: [u8], signs: Signs) {
   require 0 <= at <= text.size
   claim if rows_echo(rows, text[..at], lead, signs)

@@ -4,7 +4,7 @@ import ./cue { CueWatch }
 import ./echo { Echo, Source }
 import ./signs { Signs }
 import ./simulator { Simulator }
-import ./transcript { is_right_echo }
+import ./transcript { is_right_echo, shows_cue }
 import ./tty
 import ./watcher { Trouble, Watcher, heard }
 
@@ -207,6 +207,12 @@ fn Typist.enter_line(edit self, line: [u8], key: u8, modes: TerminalModes, edit 
 
   claim if succeeds and @signs.cue is :nothing { @echo.shows_enter(@signs) }
 
+  // If there's a prompt or reply, it came, or else the simulator echoed Enter and then exited.
+  claim if succeeds and @signs.cue is not :nothing {
+    shows_cue((old @echo).cut_off(@signs), heard(), @signs)
+      or (Simulator.listen returned :ended and @echo.shows_enter(@signs))
+  }
+
   if not Simulator.press_enter(key) { fail Trouble.terminal_failed }
   @echo.expect_enter()
   may_be_redrawn = echo_source(modes) == :simulator
@@ -237,16 +243,32 @@ fn Typist.enter_line(edit self, line: [u8], key: u8, modes: TerminalModes, edit 
   }
 }
 
+// Whether the echo and the watch have both followed all that has been heard since Enter.
+spec fn Typist.is_in_step(self, watch: CueWatch) -> Bool {
+  watch.heard == @echo.heard
+    and @echo.accounts_for_enter(@echo.heard, @signs)
+    and watch.accounts_for(watch.heard, @signs)
+}
+
+spec fn Typist.shows_taken(self, watch: CueWatch) -> Bool {
+  if @signs.cue is :nothing {
+    @echo.shows_enter(@signs)
+  } else {
+    shows_cue(watch.start, watch.heard, @signs)
+  }
+}
+
 // Waits for the simulator to take the line that has just been entered.
 fn Typist.await_taken(edit self, edit watch: CueWatch, edit watcher: Watcher) -> Bool {
-  proved require @echo.accounts_for_enter(@echo.heard, @signs)
-  claim @echo.accounts_for_enter(@echo.heard, @signs)
+  proved require @is_in_step(watch)
+  claim @is_in_step(watch)
+  claim if fails :simulator_ended { Simulator.listen returned :ended }
   claim if succeeds or fails :simulator_ended { @echo.heard == old @echo.heard + heard() }
-  claim if succeeds and result and @signs.cue is :nothing { @echo.shows_enter(@signs) }
+  claim if succeeds and result { @shows_taken(watch) }
 
   deadline = Clock.monotonic() + @pace.timeout
   loop {
-    invariant @echo.accounts_for_enter(@echo.heard, @signs)
+    invariant @is_in_step(watch)
     invariant @echo.heard == old @echo.heard + heard()
 
     is_taken = @await_sign(deadline - Clock.monotonic(), edit watch, edit watcher)
@@ -264,10 +286,11 @@ fn Typist.await_sign(
   edit watch: CueWatch,
   edit watcher: Watcher,
 ) -> Bool {
-  proved require @echo.accounts_for_enter(@echo.heard, @signs)
-  claim @echo.accounts_for_enter(@echo.heard, @signs)
+  proved require @is_in_step(watch)
+  claim @is_in_step(watch)
+  claim if fails :simulator_ended { Simulator.listen returned :ended }
   claim if succeeds or fails :simulator_ended { @echo.heard == old @echo.heard + heard() }
-  claim if succeeds and result and @signs.cue is :nothing { @echo.shows_enter(@signs) }
+  claim if succeeds and result { @shows_taken(watch) }
 
   watcher.wait_until(timeout, (text, is_quiet) => {
     @echo.hear(text, @signs)
@@ -278,8 +301,9 @@ fn Typist.await_sign(
 
 // Further prompts don't extend this wait, since status messages may never stop.
 fn Typist.await_redraw(edit self, edit watch: CueWatch, edit watcher: Watcher) -> Bool {
-  proved require @echo.accounts_for_enter(@echo.heard, @signs)
-  claim @echo.accounts_for_enter(@echo.heard, @signs)
+  proved require @is_in_step(watch)
+  claim @is_in_step(watch)
+  claim if fails :simulator_ended { Simulator.listen returned :ended }
   claim if succeeds or fails :simulator_ended { @echo.heard == old @echo.heard + heard() }
 
   earlier_redraws = watch.redraw_count
@@ -291,6 +315,8 @@ fn Typist.await_redraw(edit self, edit watch: CueWatch, edit watcher: Watcher) -
 }
 
 fn Typist.is_taken(self, watch: CueWatch, is_quiet: Bool) -> Bool {
+  claim if result and @is_in_step(watch) { @shows_taken(watch) }
+
   has_cue = @signs.cue is not :nothing
   has_shown_it = if has_cue {
     watch.has_seen_cue()
