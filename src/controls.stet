@@ -42,14 +42,26 @@ pub fn Controls.allow_line(edit self, number: Int, edit watcher: Watcher, hear: 
   if decision is none {
     watcher.end_row()
     Machinist.tell("paused before line {number}: Space goes on, N types one line, Q quits")
-    _ = watcher.wait_until(forever, (text, _) => {
-      hear(text)
-      decision = @decide()
-      decision is not none
-    })
+    decision = @await_decision(edit watcher, hear)
   }
 
   decision == :go
+}
+
+fn Controls.await_decision(edit self, edit watcher: Watcher, hear: fn([u8])) -> Decision? {
+  proved require @is_paused
+  claim @is_paused == is_left_paused(true)
+  claim if succeeds { (result == :quit) == has_quit() }
+  claim if succeeds { (result == :go) == (may_go(true) and not has_quit()) }
+
+  var decision: Decision? = none
+  _ = watcher.wait_until(forever, (text, _) => {
+    hear(text)
+    decision = @decide()
+    decision is not none
+  })
+
+  decision
 }
 
 // Returns none while the job is paused. Keys after an N are left for the next line.

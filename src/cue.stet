@@ -11,8 +11,8 @@ pub const redraw_time = 50ms
 type Sighting = unseen | in_doubt | certain
 
 pub type CueWatch {
-  line: List<u8>,
-  may_be_redrawn: Bool,
+  pub readonly line: List<u8>,
+  pub readonly may_be_redrawn: Bool,
   row: List<u8>,
   is_first_row: Bool = true,
   prompt_end: Size? = none,  // in the current row
@@ -36,6 +36,23 @@ pub spec fn CueWatch.accounts_for(self, output: [u8], signs: Signs) -> Bool {
       or transcript.shows_cue(@start, output, signs))
 }
 
+// Whether a redraw on the current row has been noticed.
+pub spec fn CueWatch.is_alert(self, signs: Signs) -> Bool {
+  opaque
+  @is_redrawing or not @may_be_redrawn or not transcript.is_redraw_of(@row, @line, signs)
+}
+
+// Whether a prompt is certain only if no message came before it.
+pub spec fn CueWatch.is_wary(self, output: [u8], signs: Signs) -> Bool {
+  opaque
+  rows = transcript.finished_rows(output)
+  if not @may_be_redrawn or signs.cue is not :prompt(_) or not @start.is_empty() { return true }
+  @row == transcript.last_row(output)
+    and @is_first_row == rows.is_empty()
+    and (@has_heard_status or transcript.has_no_message(rows, signs))
+    and (@sighting != :certain or transcript.shows_prompt_first(output, signs))
+}
+
 // `line` is the one that has just been entered, if any, and `row` is what that cut off.
 pub fn CueWatch.new(line: [u8], may_be_redrawn: Bool = false, row: [u8] = []) -> CueWatch {
   CueWatch { line, may_be_redrawn, row, start: proof_only(row) }
@@ -51,10 +68,13 @@ pub fn CueWatch.shows_redraw(self) -> Bool { @is_redrawing or @was_left_redrawn 
 pub fn CueWatch.hear(edit self, text: [u8], signs: Signs) {
   claim @heard == old @heard + text
   claim if (old self).accounts_for(old @heard, signs) { @accounts_for(@heard, signs) }
+  claim if (old self).is_wary(old @heard, signs) { @is_wary(@heard, signs) }
+  claim @is_alert(signs)
 
   for at, byte in text {
     invariant @heard == old @heard + text[..at]
     invariant if (old self).accounts_for(old @heard, signs) { @accounts_for(@heard, signs) }
+    invariant if (old self).is_wary(old @heard, signs) { @is_wary(@heard, signs) }
 
     if byte == '\n' { @finish_row(signs) } else { @row.push(byte) }
     @heard = proof_only(@heard + [byte])
@@ -65,6 +85,7 @@ pub fn CueWatch.hear(edit self, text: [u8], signs: Signs) {
 
 fn CueWatch.finish_row(edit self, signs: Signs) {
   claim if (old self).accounts_for(@heard, signs) { @accounts_for(@heard + ['\n'], signs) }
+  claim if (old self).is_wary(@heard, signs) { @is_wary(@heard + ['\n'], signs) }
 
   @read_row(signs, is_finished: true)
   if @is_redrawing {
@@ -83,6 +104,8 @@ fn CueWatch.finish_row(edit self, signs: Signs) {
 
 fn CueWatch.read_row(edit self, signs: Signs, is_finished: Bool) {
   claim if (old self).accounts_for(@heard, signs) { @accounts_for(@heard, signs) }
+  claim if (old self).is_wary(@heard, signs) { @is_wary(@heard, signs) }
+  claim @is_alert(signs)
 
   // A prompt with no line break before it follows a message that came just before Enter.
   follows_status = @has_heard_status or @is_first_row or @is_in_doubt()

@@ -23,6 +23,13 @@ pub spec fn Signs.is_prompt(self, text: [u8]) -> Bool {
   @cue is :prompt(prompt) and without_numbers(text) == without_numbers(prompt)
 }
 
+// Whether the row begins with the very prompt, and that doesn't end in a number.
+pub spec fn Signs.has_exact_prompt(self, row: [u8]) -> Bool {
+  @cue is :prompt(prompt)
+    and row.starts_with(prompt)
+    and prompt.last() is not some('0'..='9' | '.' | '-')
+}
+
 spec fn without_numbers(text: [u8]) -> [u8] {
   text.filter(byte => byte is not '0'..='9' | '.' | '-')
 }
@@ -62,11 +69,14 @@ pub fn Signs.after_prompt(self, row: [u8]) -> [u8]? {
     row.ends_with(rest) and @is_prompt(row[..row.size - rest.size])
   }
 
+  claim if @has_exact_prompt(row) and @cue is :prompt(prompt) { result == row[prompt.size..] }
+
   :prompt(prompt) = @cue else return none
   var in_prompt = 0, in_row = 0
   while in_prompt < prompt.size {
     invariant 0 <= in_prompt <= prompt.size and 0 <= in_row <= row.size
     invariant without_numbers(row[..in_row]) == without_numbers(prompt[..in_prompt])
+    invariant in_prompt == in_row or not @has_exact_prompt(row)
 
     byte = try row.get(in_row)
     if number.has(byte) and number.has(prompt[in_prompt]) {

@@ -105,6 +105,28 @@ pub spec fn shows_cue(start: [u8], output: [u8], signs: Signs) -> Bool {
     or (not output.is_empty() and shows_cue(start, output[..output.size - 1], signs))
 }
 
+// The same, but on a new row, and before any row that's a marked message.
+pub spec fn shows_prompt_first(output: [u8], signs: Signs) -> Bool {
+  rows = finished_rows(output)
+  (not rows.is_empty() and has_no_message(rows, signs) and is_cue(last_row(output), signs))
+    or (not output.is_empty() and shows_prompt_first(output[..output.size - 1], signs))
+}
+
+pub spec fn has_no_message(rows: [[u8]], signs: Signs) -> Bool {
+  row = rows.last() else return true
+  (not signs.is_marked(row) or begins_with_prompt(row, signs))
+    and has_no_message(rows[..rows.size - 1], signs)
+}
+
+// Whether this row has the whole prompt and then the line. That leaves out a prompt that ends in a
+// number, which could run on into the line.
+pub spec fn is_redraw_of(row: [u8], line: [u8], signs: Signs) -> Bool {
+  :prompt(prompt) = signs.cue else return false
+  not line.is_empty()
+    and signs.has_exact_prompt(row)
+    and row[prompt.size..].starts_with(signs.prompt_tail + line)
+}
+
 pub proof fn adds_part(rows: [[u8]], row: [u8], at: Int, text: [u8], lead: [u8], signs: Signs) {
   require 0 <= at <= text.size
   claim if rows_echo(rows, text[..at], lead, signs)

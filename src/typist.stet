@@ -4,7 +4,7 @@ import ./cue { CueWatch }
 import ./echo { Echo, Source }
 import ./signs { Signs }
 import ./simulator { Simulator }
-import ./transcript { is_right_echo, shows_cue }
+import ./transcript { is_redraw_of, is_right_echo, last_row, shows_cue, shows_prompt_first }
 import ./tty
 import ./watcher { Trouble, Watcher, heard }
 
@@ -213,6 +213,14 @@ fn Typist.enter_line(edit self, line: [u8], key: u8, modes: TerminalModes, edit 
       or (Simulator.listen returned :ended and @echo.shows_enter(@signs))
   }
 
+  // A simulator that does its own echoing isn't left showing the line as one that it still holds.
+  claim if succeeds and not modes.has(:echo) { not is_redraw_of(last_row(heard()), line, @signs) }
+
+  // If a message came before its prompt, a redraw was given 50 ms and didn't come.
+  claim if succeeds and not modes.has(:echo) and @signs.cue is :prompt(_) and not line.is_empty() {
+    shows_prompt_first(heard(), @signs) or Simulator.listen returned :ended or has_awaited_redraw()
+  }
+
   if not Simulator.press_enter(key) { fail Trouble.terminal_failed }
   @echo.expect_enter()
   may_be_redrawn = echo_source(modes) == :simulator
@@ -248,6 +256,8 @@ spec fn Typist.is_in_step(self, watch: CueWatch) -> Bool {
   watch.heard == @echo.heard
     and @echo.accounts_for_enter(@echo.heard, @signs)
     and watch.accounts_for(watch.heard, @signs)
+    and watch.is_wary(watch.heard, @signs)
+    and watch.is_alert(@signs)
 }
 
 spec fn Typist.shows_taken(self, watch: CueWatch) -> Bool {
@@ -258,6 +268,10 @@ spec fn Typist.shows_taken(self, watch: CueWatch) -> Bool {
   }
 }
 
+spec fn has_awaited_redraw() -> Bool {
+  last Watcher.wait_until(_, timeout, _) returned false and timeout >= 50ms
+}
+
 // Waits for the simulator to take the line that has just been entered.
 fn Typist.await_taken(edit self, edit watch: CueWatch, edit watcher: Watcher) -> Bool {
   proved require @is_in_step(watch)
@@ -265,6 +279,9 @@ fn Typist.await_taken(edit self, edit watch: CueWatch, edit watcher: Watcher) ->
   claim if fails :simulator_ended { Simulator.listen returned :ended }
   claim if succeeds or fails :simulator_ended { @echo.heard == old @echo.heard + heard() }
   claim if succeeds and result { @shows_taken(watch) }
+  claim if succeeds and result and @signs.cue is not :nothing {
+    watch.has_seen_cue() and (not watch.is_in_doubt() or has_awaited_redraw())
+  }
 
   deadline = Clock.monotonic() + @pace.timeout
   loop {
@@ -291,6 +308,7 @@ fn Typist.await_sign(
   claim if fails :simulator_ended { Simulator.listen returned :ended }
   claim if succeeds or fails :simulator_ended { @echo.heard == old @echo.heard + heard() }
   claim if succeeds and result { @shows_taken(watch) }
+  claim if succeeds and result and @signs.cue is not :nothing { watch.has_seen_cue() }
 
   watcher.wait_until(timeout, (text, is_quiet) => {
     @echo.hear(text, @signs)
@@ -305,6 +323,7 @@ fn Typist.await_redraw(edit self, edit watch: CueWatch, edit watcher: Watcher) -
   claim @is_in_step(watch)
   claim if fails :simulator_ended { Simulator.listen returned :ended }
   claim if succeeds or fails :simulator_ended { @echo.heard == old @echo.heard + heard() }
+  claim if succeeds and not result { has_awaited_redraw() }
 
   earlier_redraws = watch.redraw_count
   watcher.wait_until(cue.redraw_time, (text, _) => {
