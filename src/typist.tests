@@ -1,5 +1,5 @@
 import system { FakeStdout }
-import ./fakes { FakeSimulator, Slip, key_by_key }
+import ./fakes { FakeSimulator, ScriptedSimulator, Slip, gap, key_by_key }
 import ./signs { Cue }
 
 with Stdout = FakeStdout.new()
@@ -76,4 +76,63 @@ test "a read-back catches what a message has covered up"
       slip: (4, each(Slip.drops, :doubles, :flushes)),
     } {
   expect send("G1 X10") fails Halt { cause: :fault(:bad_echo), was_entered: false }
+}
+
+test "a last digit that's doubled just after its echo keeps the line from being entered"
+    with Simulator = FakeSimulator { slip: (5, :doubles), most_per_read: 1 } {
+  expect send("G1 X10") fails Halt { cause: :fault(:bad_echo), was_entered: false }
+}
+
+// README.md gives this limit. Until the rest of the message comes, the output is a right echo.
+test "a message that stops just where it looks like a dropped key doesn't confirm the line" {
+  (line, last_key) = each(("M3 S", "S{gap(20)}TATUS\r\n"), ("X1 0", "\r\n0{gap(20)}% done\r\n"))
+  responses: List<Text> = [line[..1], line[1..2], " ", last_key, "\r\nok\r\n"]
+  with Simulator = ScriptedSimulator { responses } {
+    expect send(line, each(:nothing, :reply("ok".bytes))) fails Halt {
+      cause: :fault(:no_enter_echo),
+      was_entered: true,
+    }
+  }
+}
+
+test "nothing is typed where no key would end the line" with Simulator = FakeSimulator {} {
+  Simulator.settings.set_character(:kill, '\n')
+  Simulator.settings.set([:icrnl], true)
+  expect send("M5") fails Halt { cause: :fault(:no_way_to_enter), was_entered: false }
+  expect Simulator.keystrokes.is_empty()
+}
+
+const terminal_failed: Cause = :trouble(:terminal_failed)
+
+test "a write that fails isn't tried again, since part of it may have gone"
+    with Simulator = FakeSimulator {} {
+  Simulator.type_text.answer_next(false)
+  expect send("G1 X10") fails Halt { cause: terminal_failed, was_entered: false }
+  expect Simulator.type_text.calls.size == 1 and Simulator.press_enter never called
+}
+
+test "a line isn't entered if it can't be read back"
+    with Simulator = FakeSimulator { settings: TerminalModes {} } {
+  Simulator.press_reprint.answer_next(false)
+  expect send("M5") fails Halt { cause: terminal_failed, was_entered: false }
+}
+
+test "an Enter that couldn't be written may still have gone" with Simulator = FakeSimulator {} {
+  Simulator.press_enter.answer_next(false)
+  expect send("M5") fails Halt { cause: terminal_failed, was_entered: true }
+}
+
+test "an interruption or a broken terminal halts the line, before or after Enter"
+    with Simulator = FakeSimulator {} {
+  was_entered = each(false, true)
+  if was_entered {
+    Simulator.listen.answer_next(:output("M5".bytes))
+    Simulator.listen.answer_next(:quiet)
+  }
+
+  is_interrupted = each(false, true)
+  Simulator.listen.answer_next(if is_interrupted { :canceled } else { :malformed })
+  cause: Cause = if is_interrupted { :trouble(:interrupted) } else { terminal_failed }
+  expect send("M5") fails Halt { cause, was_entered }
+  expect Simulator.entered.size == if was_entered { 1 } else { 0 }
 }

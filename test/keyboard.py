@@ -76,6 +76,17 @@ def test_quit():
         assert ran() == MOVES[:2]
 
 
+def test_other_keys_reach_nobody_and_control_z_is_off():
+    open("go", "w").close()
+    with Session("--paused") as session:
+        session.see("paused before line 1")
+        assert termios.tcgetattr(session.slave)[6][termios.VSUSP] == b"\0"
+        session.press("G0X9\r\x1anq")
+        session.see("last confirmed line: 1")
+        session.expect_exit(3)
+        assert ran() == MOVES[:1]
+
+
 def test_control_c():
     with Session("--paused") as session:
         session.see("paused before line 1")

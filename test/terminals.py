@@ -167,6 +167,28 @@ finally:
     assert ran() == MOVES[:1]
 
 
+def test_the_terminal_is_dumb_and_wider_than_the_longest_line():
+    simulator = python('run(f"{os.environ[\'TERM\']} {os.get_terminal_size(0).columns}")' + PROMPTS)
+    assert paste(["G0", "X1" * 100], simulator, *READY).returncode == 0
+    assert ran()[0] == "dumb 280"
+
+
+def test_replies_that_cannot_be_shown():
+    reader, writer = os.pipe()
+    os.close(reader)
+    result = subprocess.run(
+        command(MOVES, python(PROMPTS), *READY),
+        stdin=subprocess.DEVNULL, stdout=writer, stderr=subprocess.PIPE, text=True, timeout=100,
+    )
+    os.close(writer)
+    result.stdout = ""
+    expect(
+        result, 3, "halted: the simulator's replies can't be shown",
+        "line 1 was not entered", "no line was confirmed",
+    )
+    assert ran() == []
+
+
 def test_simulator_that_fails():
     expect(paste(MOVES, ["./missing"]), 2, "can't start ./missing: no such file or folder")
     for _ in range(50):  # It may or may not have gone by the time that its terminal is opened.
