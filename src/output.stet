@@ -15,7 +15,26 @@ pub type Cleaner { state: State = :row_start, sequence: Sequence = :outside }
 
 pub fn Cleaner.new() -> Cleaner { Cleaner {} }
 
+// The text without its line breaks, bells and padding.
+spec fn visible(text: [u8]) -> [u8] { text.filter(byte => byte is not '\r' | '\n' | 0x07 | 0) }
+
+spec fn break_count(text: [u8]) -> Int { text.count(byte => byte is '\r' | '\n') }
+
 pub fn Cleaner.clean(edit self, output: [u8]) -> List<u8> {
+  // Nothing is made up that could stand in for a dropped key, or a lost Enter.
+  claim every key: u8 {
+    key == '\n' or result.count(byte => byte == key) <= output.count(byte => byte == key)
+  }
+
+  claim break_count(result) <= break_count(output)
+
+  // Only an escape sequence can hide a character, and it ends with its row.
+  claim if old @sequence == :outside and not output.has(0x1b) {
+    visible(result) == visible(output) and @sequence == :outside
+  }
+
+  claim if output.last() is some('\r' | '\n') { @sequence == :outside }
+
   var text = List<u8>()
   for byte in output {
     if @skips(byte) { continue }

@@ -15,6 +15,27 @@ test "colors, titles and bells are removed" {
   expect cleaned("\u{1b}]never finished\r\nok") == "\nok"
 }
 
+table Part        | written: Str           | seen: Str {
+  digit           | "0"                    | "0"
+  word            | "m3"                   | "m3"
+  brackets        | "[1;2]"                | "[1;2]"
+  backspace       | "\u{8}"                | "\u{8}"
+  row_end         | "\r\n"                 | "\n"
+  color           | "\u{1b}[38;5;10m"      | ""
+  mode            | "\u{1b}[?2004h"        | ""
+  cursor_shape    | "\u{1b}[2 q"           | ""
+  saved_cursor    | "\u{1b}7"              | ""
+  charset         | "\u{1b}(0"             | ""
+  title_to_bell   | "\u{1b}]0;X10\u{7}"    | ""
+  title_to_escape | "\u{1b}]0;X10\u{1b}\\" | ""
+  bell            | "\u{7}"                | ""
+  padding         | "\u{0}"                | ""
+}
+
+test "no digit of a sequence is seen, and none beside one is lost" (parts: List<Part>) {
+  expect cleaned(parts.map(part => part.written).join("")) == parts.map(part => part.seen).join("")
+}
+
 test "it doesn't matter where the output is split" (output: List<u8>, cut: u8) {
   at = Int(cut) % (output.size + 1)
   var whole = Cleaner.new(), split = Cleaner.new()
