@@ -73,6 +73,43 @@ spec fn is_warning(line: [u8], at: Int, style: Style) -> Bool {
   }
 }
 
+// Whether the line is ordinary G-code, such as "G1 X-1.5 (rough cut)": letters that each have a
+// number, and then at most one comment.
+pub spec fn is_ordinary(line: [u8], style: Style) -> Bool {
+  open_comment(line, style) != '('
+    and not line.has('#')
+    and not line.has('\t')
+    and every at in 0..line.size { is_ordinary_at(line, at, style) }
+}
+
+spec fn is_ordinary_at(line: [u8], at: Int, style: Style) -> Bool {
+  if at < 0 or at >= line.size { return true }
+  rest = line[at + 1..]
+  match (open_comment(line[..at], style), line[at]) {
+    (none, ' ' | '0'..='9' | '.') => true
+    (none, 'A'..='Z' | 'a'..='z' | '-') => rest.first() is some('0'..='9' | '.' | '-')
+    (none, '(') => style.has_parentheses and is_remark(rest)
+    (none, ';') => style.has_semicolon and is_remark(rest)
+    (none, _) | (some('('), '(') => false
+    (some('('), ')') => rest.is_empty()
+    else => true
+  }
+}
+
+// Whether a comment begins with a word, and can't be an instruction to the control.
+spec fn is_remark(comment: [u8]) -> Bool {
+  text = comment.strip_prefix(" ") else comment
+  text is ['A'..='Z' | 'a'..='z', 'A'..='Z' | 'a'..='z', ..]
+    and text is not ['L' | 'l', 'O' | 'o', 'G' | 'g', ..]
+    and text is not ['P' | 'p', 'R' | 'r', 'O' | 'o', 'B' | 'b', 'E' | 'e', ..]
+    and not text.has(',')
+}
+
+pub proof fn everyday_lines_are_ordinary() {
+  claim is_ordinary("X-1.5 (cut)", :both)
+  claim is_ordinary("G0 Z5 ; up", :both)
+}
+
 // Returns the line without its comments and trailing blanks, or none if something in it that looks
 // like a comment may not be one.
 pub fn remove(line: [u8], style: Style) -> List<u8>? {
@@ -87,6 +124,8 @@ pub fn remove(line: [u8], style: Style) -> List<u8>? {
     open_comment(line, style) != '('
       and every at in 0..line.size { not is_warning(line, at, style) }
   }
+
+  claim if is_ordinary(line, style) { result is not none }
 
   if is_doubtful(line, style) { return none }
   var code = List<u8>(), place = Place.in_code
@@ -123,6 +162,7 @@ fn Place.after(self, byte: u8, style: Style) -> Place {
 fn is_doubtful(line: [u8], style: Style) -> Bool {
   claim result or every at in 0..line.size { not is_warning(line, at, style) }
   claim result or open_comment(line, style) != '('
+  claim if is_ordinary(line, style) { not result }
 
   // On a Fanuc control, these variables show the line's comment as an alarm or a message.
   if line.contains("#3000") or line.contains("#3006") { return true }
@@ -137,6 +177,11 @@ fn is_doubtful(line: [u8], style: Style) -> Bool {
         and style.has_parentheses
         and line.get(at) == '('
         and code.last() is some('A'..='Z' | 'a'..='z' | '=')
+    }
+
+    invariant if is_ordinary(line, style) { has_single_letters(code) }
+    invariant if is_ordinary(line, style) and code.last() is not none | some('0'..='9' | '.') {
+      place == :in_code and line.get(at) is some('0'..='9' | '.' | '-')
     }
 
     next = place.after(byte, style)
@@ -159,7 +204,14 @@ fn is_doubtful(line: [u8], style: Style) -> Bool {
   place == :in_parentheses
 }
 
+spec fn has_single_letters(code: [u8]) -> Bool {
+  not code.has('_')
+    and every at in 1..code.size { not (code[at - 1].is_letter() and code[at].is_letter()) }
+}
+
 fn is_instruction(comment: [u8]) -> Bool {
+  claim if is_remark(comment) { not result }
+
   (first, rest) = comment.trim_start().first_items(32).cut(',')
   start = concat([first.trim_end().lower_ascii(), if rest is none { "" } else { "," }])
   instructions.any(word => start.starts_with(word))
@@ -168,6 +220,8 @@ fn is_instruction(comment: [u8]) -> Bool {
 // Whether a parenthesis can't be continuing this code, which has no blanks. In some dialects it
 // holds a value, as in X=(R1+2), or arguments, as in SIN(30) and CYCLE81(10,0,2).
 fn ends_with_whole_word(code: [u8]) -> Bool {
+  claim if has_single_letters(code) and code.last() is none | some('0'..='9' | '.') { result }
+
   last = code.last() else return true
   if last is ']' | '%' | '.' { return true }
   before_number = code[..(code.find_last_where(byte => not byte.is_digit()) else -1) + 1]
@@ -182,6 +236,8 @@ fn starts_new_word(rest: [u8]) -> Bool {
 
 // Whether this reads as G-code. On some controls a semicolon ends a block, and another may follow.
 fn is_block(text: [u8]) -> Bool {
+  claim if is_remark(text) { not result }
+
   (first_block, _) = text.cut(';')
   (words, _) = first_block.trim_start().cut('(')
   words.first() is some(first)

@@ -149,11 +149,13 @@ pub fn prepare(line: [u8], modes: TerminalModes, dialect: Dialect) -> List<u8> {
     is_same_but_for_tabs(result, comments.shortened(line, dialect.comments))
   }
 
-  // If that's enough, only a doubt about a comment can have it refused.
+  // If that's enough, only a doubt about a comment can have it refused. An ordinary line has none.
   claim if fits(comments.shortened(line, dialect.comments).size, modes, dialect)
       and tty.is_harmless(modes, ' ')
       and line.all(byte => tty.is_harmless(modes, byte)) {
-    succeeds or fails :too_long_with_doubtful_comment(_, _)
+    succeeds
+      or (fails :too_long_with_doubtful_comment(_, _)
+        and not comments.is_ordinary(line, dialect.comments))
   }
 
   // A character that's named in a refusal is at that place in the line, and is unsafe.
