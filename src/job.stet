@@ -33,6 +33,16 @@ pub fn run(lines: [List<u8>], plan: Plan, edit watcher: Watcher) -> Outcome {
     last program.find_bad_lines(checked, _, _) returned bad and checked == lines and bad.is_empty()
   }
 
+  claim before program.find_bad_lines(_, modes, dialect) {
+    last Simulator.modes returned some(now) and now == modes and dialect == plan.dialect
+  }
+
+  // The echo is judged by the prompt, reply and status texts that the machinist gave.
+  claim before Typist.send(sender, _, _, _) {
+    sender.signs.status_openers == plan.signs.status_openers
+      and (plan.signs.cue is :nothing or sender.signs.cue == plan.signs.cue)
+  }
+
   // Lines go in order and once each, with their meaning, and none follows a halt.
   claim before Typist.send(_, text, _, _) {
     Typist.send.calls.size < lines.size
@@ -69,6 +79,11 @@ pub fn run(lines: [List<u8>], plan: Plan, edit watcher: Watcher) -> Outcome {
   claim result.confirmed == Typist.send.calls.size - if Typist.send failed _ { 1 } else { 0 }
   claim if result.ending is :done { result.confirmed == lines.size }
   claim if result.ending is :refused(_) { Typist.send never called }
+
+  // A halt is passed on as it is, so it still says whether Enter was pressed.
+  claim every Typist.send(_, _, _, _) failed halt {
+    result.ending is :halted(reported) and reported == halt
+  }
 
   // A refusal passes on all that the check found, and a line that's found unfit later is the next.
   claim if result.ending is :refused(reported) {

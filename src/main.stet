@@ -76,6 +76,18 @@ fn paste(options: Options, keyboard: Keyboard) -> Report {
       and not job.run called
   }
 
+  claim before job.run(_, plan, _) {
+    (if options.prompt is some(given) { plan.signs.cue is :prompt(used) and used == given.bytes })
+      and (if options.reply is some(given) {
+        plan.signs.cue is :reply(used) and used == given.bytes
+      })
+  }
+
+  // Once the job has run, nothing keeps its outcome from being reported.
+  claim after job.run(_, _, _) returned _ { report.describe called }
+  claim before report.describe(outcome, _) { last job.run returned actual and actual == outcome }
+  claim if last report.describe returned description { succeeds and result == description }
+
   if options.paused and not keyboard.has_keys() {
     return Report { exit: :cannot_start, lines: ["--paused needs a terminal to read keys from"] }
   }

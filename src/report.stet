@@ -40,6 +40,10 @@ pub fn describe(outcome: Outcome, simulator_end: exec.StopResult?) -> Report {
     result.lines.has("line {outcome.confirmed + 1} was entered, and may have run")
   }
 
+  claim if outcome.ending is :halted(halt) and not halt.was_entered {
+    result.lines.has("line {outcome.confirmed + 1} was not entered")
+  }
+
   failure = describe_failure(simulator_end)
   var report = match outcome.ending {
     :done => Report {

@@ -156,6 +156,11 @@ pub fn read_back(modes: TerminalModes) -> ReadBack? {
       and reprint.heading.bytes.last() == '\n'
   }
 
+  // The weaker check of the echo alone isn't used where a control key can reprint the line.
+  claim if modes.has(:icanon) and modes.has(:iexten) and modes.has(:echo) and result is none {
+    modes.character(:rprnt) >= ' ' or not means_only(modes, modes.character(:rprnt), :rprnt)
+  }
+
   key = try key_for(modes, :rprnt)
   is_on = modes.has(:icanon) and modes.has(:echo) and modes.has(:iexten)
   if not is_on or key >= ' ' { return none }

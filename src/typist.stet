@@ -25,7 +25,7 @@ pub type Fault =
 pub data Halt { cause: Cause, was_entered: Bool }
 pub type Cause = fault(Fault) | trouble(Trouble)
 
-pub type Typist { pace: Pace, signs: Signs, echo: Echo }
+pub type Typist { pace: Pace, pub readonly signs: Signs, echo: Echo }
 
 pub fn Typist.new(pace: Pace, take signs: Signs) -> Typist {
   Typist { pace, signs, echo: Echo.new() }
