@@ -2,6 +2,8 @@
 
 ## Open questions
 - **Should the first message that follows an Enter halt the job?** With no prompt and no reply, a line break and then a message may be Enter, or a lost Enter and the message's own break. Until a message has been seen in the middle of a line with no break before it, nothing tells them apart. Rules 5 and 8 clash there, and the job halts.
+- **Should Enter wait for the simulator to go quiet?** Where the terminal can't reprint, half of a message can look like a dropped last key, so the line is entered, against rules 3 and 6. The job then halts and says that it may have run. A wait would slow every line, and no length would be sure, so it listens only once more.
+- **Should an unmarked row in the middle of a line's echo halt the job?** It's taken for a message, by rule 8, unless it's one character. But it could be characters that the simulator added to the line.
 
 ## Rules that must always hold
 1. What arrives means what my file says. A line is changed only if it's too long, and then loses only comments and blanks.
@@ -16,8 +18,11 @@
 ## Other rules
 - The keyboard is never handed over to the simulator, so that nobody can press Enter on half a line.
 - A special key is refused even while the terminal's flag for it is off, since a simulator that edits its own lines may still obey it.
+- A byte that the terminal would change is refused: any above 0x7f under `istrip`, and under `iuclc` any capital of Latin-1, which begins many a character of UTF-8.
+- Enter is CR, or else LF. If neither would just end the line, the job halts before the line is typed.
+- The reprint and end-of-input keys aren't pressed if they're CR or LF, would be changed, or are another special key too.
 - A comment is checked for unsafe characters even if it's about to be dropped.
-- Lines end with LF or CR LF, and a byte-order mark is ignored. A blank line, or one that was all comment and lost it, is still entered.
+- Lines end with LF or CR LF, and a byte-order mark is ignored. Any other CR is refused, even at the end of the file. A blank line, or one that was all comment and lost it, is still entered.
 - An overlong line loses its trailing blanks along with its comments.
 - The simulator gets `TERM=dumb`, and a terminal that's 80 columns wider than the longest line, so that it has no reason to redraw or wrap.
 - Each line is checked again just before it's typed. If the simulator has changed its settings so that the line is now unsafe, the job halts there.
