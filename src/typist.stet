@@ -227,6 +227,10 @@ fn Typist.enter_line(edit self, line: [u8], key: u8, modes: TerminalModes, edit 
   var watch = CueWatch.new(line, may_be_redrawn, @echo.cut_off(@signs))
   has_cue = @signs.cue is not :nothing
   is_confirmed = @await_taken(edit watch, edit watcher) catch :simulator_ended {
+    // The watch has noticed any redraw that the simulator left as it exited.
+    prove watch.shows_redraw()
+      or modes.has(:echo)
+      or not is_redraw_of(last_row(heard()), line, @signs)
     if watch.is_in_doubt() and @is_taken(watch, is_quiet: true) { return }
     if watch.shows_redraw() { fail Trouble.simulator_ended }
 
@@ -238,6 +242,10 @@ fn Typist.enter_line(edit self, line: [u8], key: u8, modes: TerminalModes, edit 
     fail Trouble.simulator_ended
   }
 
+  // The watch has noticed any redraw that's showing now.
+  prove watch.shows_redraw()
+    or modes.has(:echo)
+    or not is_redraw_of(last_row(heard()), line, @signs)
   if not is_confirmed {
     if Simulator.has_unread_input() { fail Fault.not_read }
     fail if has_cue and @echo.has_ended() { Fault.no_cue } else { Fault.no_enter_echo }
@@ -279,9 +287,8 @@ fn Typist.await_taken(edit self, edit watch: CueWatch, edit watcher: Watcher) ->
   claim if fails :simulator_ended { Simulator.listen returned :ended }
   claim if succeeds or fails :simulator_ended { @echo.heard == old @echo.heard + heard() }
   claim if succeeds and result { @shows_taken(watch) }
-  claim if succeeds and result and @signs.cue is not :nothing {
-    watch.has_seen_cue() and (not watch.is_in_doubt() or has_awaited_redraw())
-  }
+  claim if succeeds and result and @signs.cue is not :nothing { watch.has_seen_cue() }
+  claim if succeeds and result and watch.is_in_doubt() { has_awaited_redraw() }
 
   deadline = Clock.monotonic() + @pace.timeout
   loop {
@@ -335,6 +342,7 @@ fn Typist.await_redraw(edit self, edit watch: CueWatch, edit watcher: Watcher) -
 
 fn Typist.is_taken(self, watch: CueWatch, is_quiet: Bool) -> Bool {
   claim if result and @is_in_step(watch) { @shows_taken(watch) }
+  claim if result and @signs.cue is not :nothing { watch.has_seen_cue() }
 
   has_cue = @signs.cue is not :nothing
   has_shown_it = if has_cue {
