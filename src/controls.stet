@@ -72,8 +72,6 @@ fn Controls.decide(edit self) -> Decision? {
   claim if result is none { @is_paused and last Machinist.next_key returned none }
 
   while Machinist.next_key() is some(key) {
-    invariant @is_paused == is_left_paused(old @is_paused) and not has_quit()
-
     match key.lower_ascii() {
       ' ' => @is_paused = not @is_paused
       'n' if @is_paused => return :go

@@ -71,10 +71,8 @@ pub fn CueWatch.hear(edit self, text: [u8], signs: Signs) {
   claim if (old self).is_wary(old @heard, signs) { @is_wary(@heard, signs) }
   claim @is_alert(signs)
 
-  for at, byte in text {
-    invariant @heard == old @heard + text[..at]
+  for byte in text {
     invariant if (old self).accounts_for(old @heard, signs) { @accounts_for(@heard, signs) }
-    invariant if (old self).is_wary(old @heard, signs) { @is_wary(@heard, signs) }
 
     if byte == '\n' { @finish_row(signs) } else { @row.push(byte) }
     @heard = proof_only(@heard + [byte])

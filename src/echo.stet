@@ -102,13 +102,7 @@ pub fn Echo.hear(edit self, text: [u8], signs: Signs) {
   claim if (old self).is_following(signs) { @is_following(signs) }
   claim if (old self).accounts_for_enter(old @heard, signs) { @accounts_for_enter(@heard, signs) }
 
-  for at, byte in text {
-    invariant @heard == old @heard + text[..at]
-    invariant if (old self).is_following(signs) { @is_following(signs) }
-    invariant if (old self).accounts_for_enter(old @heard, signs) {
-      @accounts_for_enter(@heard, signs)
-    }
-
+  for byte in text {
     if @source == :terminal_with_read_back {
       @pick_out(byte)
     } else if byte == '\n' {
@@ -204,6 +198,7 @@ fn Echo.finish_row(edit self, signs: Signs) {
       signs,
     )
   } else {
+    // The row is the next part of the echo, or else a message.
     proof transcript.adds_part(rows, row, @counted, @typed[..@counted + size], @first_lead, signs)
     @counted += size
   }

@@ -44,8 +44,9 @@ pub fn split_lines(file: [u8]) -> List<List<u8>> {
   while not rest.is_empty() {
     invariant rest.size <= text.size and rest == text[text.size - rest.size..]
     invariant rest.size == text.size or text[text.size - rest.size - 1] == '\n'
+
+    // The lines so far are all of the text that has been passed.
     invariant is_ended_lines(text[..text.size - rest.size], lines)
-    invariant every line in lines { not line.has('\n') }
 
     (line, some(after)) = rest.cut('\n') else {
       lines.push(rest)

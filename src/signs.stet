@@ -74,7 +74,6 @@ pub fn Signs.after_prompt(self, row: [u8]) -> [u8]? {
   :prompt(prompt) = @cue else return none
   var in_prompt = 0, in_row = 0
   while in_prompt < prompt.size {
-    invariant 0 <= in_prompt <= prompt.size and 0 <= in_row <= row.size
     invariant without_numbers(row[..in_row]) == without_numbers(prompt[..in_prompt])
     invariant in_prompt == in_row or not @has_exact_prompt(row)
 
