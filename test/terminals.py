@@ -123,6 +123,23 @@ def test_an_echo_from_the_terminal_alone_confirms_nothing():
     )
 
 
+def test_a_slow_reader_behind_the_terminals_echo():
+    # It reads key by key but leaves the echo to the terminal, and has room for only 16 keys.
+    simulator = python("""
+os.system("stty -icanon")
+say("> ")
+line = ""
+while (keys := os.read(0, 999).decode()[-16:]) != "\\x04":
+    for key in keys:
+        if key == "\\n":
+            run(line); line = ""; say("> ")
+        else:
+            line += key
+    time.sleep(0.02)
+""")
+    expect_done(paste(MOVES[:5], simulator, *READY), MOVES[:5])
+
+
 def test_input_thrown_away_by_a_slow_start():
     simulator = python("select.select([0], [], []); tty.setraw(0); time.sleep(60)")
     expect(
