@@ -41,6 +41,13 @@ spec fn Typist.has_right_echo(self, modes: TerminalModes) -> Bool {
   tty.read_back(modes) is not none or is_right_echo(heard(), typed, @echo.unfinished_row(), @signs)
 }
 
+// Whether the simulator has read each piece, where it could have and the echo doesn't show that.
+spec fn has_kept_up(modes: TerminalModes) -> Bool {
+  modes.has(:icanon)
+    or not modes.has(:echo)
+    or after Simulator.type_text(_) returned _ { Simulator.has_unread_input returned false }
+}
+
 // Returns once the line has been echoed, entered and read. `modes` are those that it was checked
 // against.
 pub fn Typist.send(edit self, line: [u8], modes: TerminalModes, edit watcher: Watcher) {
@@ -75,6 +82,10 @@ pub fn Typist.send(edit self, line: [u8], modes: TerminalModes, edit watcher: Wa
   // Where it can't, each piece and then Enter follow a right echo of all that has been typed.
   claim before Simulator.type_text(_) { (old self).has_right_echo(modes) }
   claim before Simulator.press_enter(_) { (old self).has_right_echo(modes) }
+
+  // The terminal's own echo never lets the typing run ahead of a simulator that reads key by key.
+  claim before Simulator.type_text(_) { has_kept_up(modes) }
+  claim before Simulator.press_enter(_) { has_kept_up(modes) }
 
   // The key for Enter ends a line, under settings that have just been found unchanged.
   claim before Simulator.press_enter(key) {
