@@ -154,7 +154,9 @@ fn Typist.type_line(edit self, line: [u8], modes: TerminalModes, edit watcher: W
     if not Simulator.type_text(line[typed..end]) { fail Trouble.terminal_failed }
     @echo.expect_text(line[typed..end])
     typed = end
-    if not @await_echo(edit watcher) { fail Fault.bad_echo }
+    if not @await_echo(edit watcher) {
+      fail if @is_ahead_of_simulator() { Fault.not_read } else { Fault.bad_echo }
+    }
   }
 
   if typed > 0 and not @check_whole_line(line, read_back, edit watcher) { fail Fault.bad_echo }
@@ -194,17 +196,26 @@ fn Typist.await_echo(edit self, edit watcher: Watcher) -> Bool {
     is_right_echo(@echo.heard, @echo.typed, @echo.first_lead, @signs)
   }
 
+  claim if succeeds and result and @echo.source == :terminal {
+    Simulator.has_unread_input returned false
+  }
+
   spec start = @echo.heard
   spec var so_far: [u8] = []
   is_right = watcher.wait_until(@pace.timeout, (text, _) => {
     spec so_far += text
     @echo.hear(text, @signs)
-    @echo.has_echoed(@signs)
+    @echo.has_echoed(@signs) and not @is_ahead_of_simulator()
   })
 
   prove so_far == heard()
   prove @echo.heard == start + so_far
   is_right
+}
+
+// A terminal echoes a key at once, whether or not the simulator is ready for it.
+fn Typist.is_ahead_of_simulator(self) -> Bool {
+  @echo.source == :terminal and Simulator.has_unread_input()
 }
 
 fn Typist.enter_line(edit self, line: [u8], key: u8, modes: TerminalModes, edit watcher: Watcher) {

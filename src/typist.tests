@@ -44,6 +44,14 @@ test "a line isn't confirmed until it has been read"
   expect send("M5") fails Halt { cause: :fault(:not_read), was_entered: true }
 }
 
+test "a piece that the terminal has echoed still has to be read" with Simulator = FakeSimulator {} {
+  Simulator.settings.set([:echo], true)
+  Simulator.is_frozen = true
+  Simulator.unheard = "G1 X".bytes
+  expect send("G1 X10") fails Halt { cause: :fault(:not_read), was_entered: false }
+  expect Simulator.keystrokes == "G1 X".bytes
+}
+
 test "the simulator may leave after a line, without a prompt" with Simulator = FakeSimulator {} {
   expect send("M30", :prompt("> ".bytes)) succeeds
   expect send("%") fails Halt { cause: :trouble(:simulator_ended), was_entered: false }
