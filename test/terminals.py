@@ -52,6 +52,20 @@ for count in range(1, 99):
     expect_done(paste(MOVES, simulator, "--startup", "3s"), MOVES)
 
 
+def test_a_number_is_not_a_prompt_of_dots_or_dashes():
+    for prompt in [".", "- "]:
+        simulator = python(f"""
+say({prompt!r})
+while line := sys.stdin.readline():
+    run(line)
+    say("10 mm to go\\n")
+    time.sleep(0.1)
+    termios.tcflush(0, termios.TCIFLUSH)
+    say({prompt!r})
+""")
+        expect_done(paste(MOVES[:4], simulator, f"--prompt={prompt}"), MOVES[:4])
+
+
 def test_messages_of_any_form_amid_the_terminals_echo():
     simulator = python("""
 chatter("10 X1.00 F100 ", 0.0005)
