@@ -20,7 +20,15 @@ pub spec fn Signs.is_marked(self, text: [u8]) -> Bool {
 
 // Whether this text is the prompt, apart from any numbers.
 pub spec fn Signs.is_prompt(self, text: [u8]) -> Bool {
-  @cue is :prompt(prompt) and without_numbers(text) == without_numbers(prompt)
+  @cue is :prompt(prompt) and is_like(text, prompt)
+}
+
+// Dots and dashes aren't a number by themselves, so only a text with digits may differ.
+spec fn is_like(text: [u8], prompt: [u8]) -> Bool {
+  text == prompt
+    or (without_numbers(text) == without_numbers(prompt)
+      and text.any(byte => byte.is_digit())
+      and prompt.any(byte => byte.is_digit()))
 }
 
 // Whether the row begins with the very prompt, and that doesn't end in a number.
