@@ -83,10 +83,11 @@ pub fn Signs.after_prompt(self, row: [u8]) -> [u8]? {
   var in_prompt = 0, in_row = 0
   while in_prompt < prompt.size {
     invariant without_numbers(row[..in_row]) == without_numbers(prompt[..in_prompt])
+    invariant is_like(row[..in_row], prompt[..in_prompt])
     invariant in_prompt == in_row or not @has_exact_prompt(row)
 
     byte = try row.get(in_row)
-    if number.has(byte) and number.has(prompt[in_prompt]) {
+    if has_number_at(row, in_row) and has_number_at(prompt, in_prompt) {
       proof skips_a_number(prompt, in_prompt, prompt.skip(in_prompt, number))
       proof skips_a_number(row, in_row, row.skip(in_row, number))
       in_prompt = prompt.skip(in_prompt, number)
@@ -103,6 +104,10 @@ pub fn Signs.after_prompt(self, row: [u8]) -> [u8]? {
 }
 
 const number = ascii_set("0123456789.-")
+
+fn has_number_at(text: [u8], at: Int) -> Bool {
+  text[at..text.skip(at, number)].any(byte => byte.is_digit())
+}
 
 proof fn skips_a_number(text: [u8], start: Int, end: Int) {
   require 0 <= start <= end <= text.size

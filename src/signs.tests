@@ -29,6 +29,12 @@ test "a prompt is seen, even if its numbers change or a message follows it" {
   expect sees(prompt("> "), "\nlathe> ")
 }
 
+test "dots and dashes aren't a number by themselves" {
+  expect not sees(prompt(each(".", "- ", "... ")), "\n10 mm to go\n")
+  expect not sees(prompt("1 "), "\n- moving\n")
+  expect sees(prompt("X.5-> "), "\nX-10.25-> ")
+}
+
 test "a message or a redrawn line isn't a prompt" {
   expect not sees(prompt(">"), each("\n<Idle>", "\n<Idle>\n", "\nok\n"))
   expect not sees(prompt("mill> "), "\n[hot]\nmill> {each("G1", "G1 X10", "G1 X10[hot]\n")}")
