@@ -103,6 +103,14 @@ test "a message that stops just where it looks like a dropped key doesn't confir
   }
 }
 
+test "a reply in the middle of a line halts it, since the simulator has taken the first part" {
+  responses: List<Text> = ["G", "1", " ", "Z\r\nok\r\n", "-", "5", "\r\nok\r\n"]
+  with Simulator = ScriptedSimulator { responses } {
+    expect send("G1 Z-5", :reply("ok".bytes)) fails Halt { was_entered: false, .. }
+    expect Simulator.keystrokes == "G1 Z".bytes
+  }
+}
+
 test "nothing is typed where no key would end the line" with Simulator = FakeSimulator {} {
   Simulator.settings.set_character(:kill, '\n')
   Simulator.settings.set([:icrnl], true)
