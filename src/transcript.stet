@@ -25,12 +25,12 @@ pub spec fn is_right_echo(output: [u8], text: [u8], lead: [u8], signs: Signs) ->
 }
 
 // Whether these rows echo the text. Each is a message, or has the next part of the text, or redraws
-// the prompt and all the text so far. A lone key in the middle of the text isn't a message.
+// the prompt and all the text so far.
 pub spec fn rows_echo(rows: [[u8]], text: [u8], lead: [u8], signs: Signs) -> Bool {
   if text.is_empty() { return true }
   row = rows.last() else return false
   earlier = rows[..rows.size - 1]
-  is_message = not is_lone_key(row, signs) and rows_echo(earlier, text, lead, signs)
+  is_message = may_be_message(row, signs) and rows_echo(earlier, text, lead, signs)
   has_next_part = any at in 0..text.size {
     has_only(row, text[at..], signs) and rows_echo(earlier, text[..at], lead, signs)
   }
@@ -45,6 +45,11 @@ pub spec fn rows_echo(rows: [[u8]], text: [u8], lead: [u8], signs: Signs) -> Boo
 // Whether the row has just this text, perhaps with a marked message after it.
 pub spec fn has_only(row: [u8], text: [u8], signs: Signs) -> Bool {
   row.starts_with(text) and (row.size == text.size or signs.is_marked(row[text.size..]))
+}
+
+// In the middle of a line, a lone key has been added to it, and a reply means that it was split.
+pub spec fn may_be_message(row: [u8], signs: Signs) -> Bool {
+  not is_lone_key(row, signs) and not (signs.cue is :reply(reply) and row.starts_with(reply))
 }
 
 pub spec fn is_lone_key(row: [u8], signs: Signs) -> Bool {
@@ -133,7 +138,7 @@ pub proof fn adds_part(rows: [[u8]], row: [u8], at: Int, text: [u8], lead: [u8],
       and (if at < text.size {
         has_only(row, text[at..], signs)
       } else {
-        not is_lone_key(row, signs)
+        may_be_message(row, signs)
       }) {
     rows_echo(rows + [row], text, lead, signs)
   }
@@ -152,4 +157,5 @@ pub proof fn a_wrong_echo_is_not_right() {
   claim not is_right_echo("X1<0>\n", "X10", "", Signs {})
   claim not is_right_echo("X100", "X10", "", Signs {})
   claim not is_right_echo("X1<>\n7\n0", "X10", "", Signs {})
+  claim not is_right_echo("X1\nok\n0", "X10", "", Signs { cue: :reply("ok".bytes) })
 }
