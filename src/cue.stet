@@ -152,7 +152,7 @@ fn shows_cue(signs: Signs, row: [u8], is_finished: Bool) -> Bool {
   match signs.cue {
     :prompt(_) if signs.after_prompt(row) is not none => true
     :prompt(prompt) => not is_finished and not signs.is_status(row) and row.ends_with(prompt)
-    :reply(reply) => row.starts_with(reply)
+    :reply(_) => signs.is_reply(row)
     :nothing => false
   }
 }

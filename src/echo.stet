@@ -25,8 +25,9 @@ pub type Echo {
   pub readonly typed: List<u8> = [],
   counted: Size = 0,  // how much of that has been echoed, before the current row
   row: List<u8> = [],
-  lead: List<u8> = [],  // what the current row had before this line was started
-  has_stray_key: Bool = false,
+  lead: List<u8> = [],       // what the current row had before this line was started
+  is_spoiled: Bool = false,  // by a row that's neither the echo nor a message
+  pub readonly was_answered_early: Bool = false,
   line_break: Break? = none,  // none until Enter is pressed
   forms: Forms = Forms.new(),
   // For proofs: all that has been heard since the line was started or entered, and its first lead.
@@ -45,7 +46,7 @@ pub spec fn Echo.accounts_for(self, output: [u8], signs: Signs) -> Bool {
     and @line_break is none
     and @row == last_row(output)
     and @lead == (if rows.is_empty() { @first_lead } else { [] })
-    and (@has_stray_key or rows_echo(rows, @typed[..@counted], @first_lead, signs))
+    and (@is_spoiled or rows_echo(rows, @typed[..@counted], @first_lead, signs))
 }
 
 pub spec fn Echo.is_following(self, signs: Signs) -> Bool {
@@ -67,7 +68,7 @@ pub spec fn Echo.accounts_for_enter(self, output: [u8], signs: Signs) -> Bool {
     @row == last_row(output) and @lead.is_empty()
   }
 
-  is_over = not @has_stray_key and @counted == @typed.size
+  is_over = not @is_spoiled and @counted == @typed.size
   has_its_row and match line_break {
     :unseen => true
     :seen_last => is_over and rows.last() is some(row) and @typed.ends_with(row)
@@ -126,7 +127,7 @@ pub fn Echo.has_echoed(self, signs: Signs) -> Bool {
     is_right_echo(@heard, @typed, @first_lead, signs)
   }
 
-  not @has_stray_key and (@row == @typed[@counted..] or after_prompt(@lead, @row, signs) == @typed)
+  not @is_spoiled and (@row == @typed[@counted..] or after_prompt(@lead, @row, signs) == @typed)
 }
 
 // A blank line is entered at once, perhaps in the middle of a message or a redrawn prompt. Returns
@@ -146,7 +147,7 @@ pub fn Echo.cut_off(self, signs: Signs) -> [u8] {
 }
 
 // Whether the line's echo is over, and was still right when its row ended.
-pub fn Echo.has_ended(self) -> Bool { not @has_stray_key and @counted == @typed.size }
+pub fn Echo.has_ended(self) -> Bool { not @is_spoiled and @counted == @typed.size }
 
 // Whether Enter has been echoed. `is_quiet` says that the simulator has stopped writing for now.
 pub fn Echo.has_echoed_enter(self, signs: Signs, is_quiet: Bool) -> Bool {
@@ -181,8 +182,13 @@ fn Echo.finish_row(edit self, signs: Signs) {
 
   prove size == 0 or has_only(row, @typed[..@counted + size][@counted..], signs)
   @forms.note(@classify(lead, row, size, signs))
-  if @is_in_line() and size == 0 and is_stray_key(row, signs) { @has_stray_key = true }
-  if @is_garbled_blank(lead, row, signs) { @has_stray_key = true }
+  if @is_in_line() and size == 0 and is_stray_key(row, signs) { @is_spoiled = true }
+  if @is_in_line() and size == 0 and @line_break is none and signs.is_reply(row) {
+    @is_spoiled = true
+    @was_answered_early = true
+  }
+
+  if @is_garbled_blank(lead, row, signs) { @is_spoiled = true }
 
   // A simulator may redraw its prompt and the line after a message. Once the line has been entered,
   // the prompt is for the next one.
@@ -226,7 +232,7 @@ fn Echo.classify(self, lead: [u8], row: [u8], size: Size, signs: Signs) -> Row {
 
   if size > 0 or (row.is_empty() and lead.is_empty()) { return :bare }
 
-  // No reply comes in the middle of a line, so a message there needn't be marked.
+  // No reply is due in the middle of a line, so a message there needn't be marked.
   if @is_in_line() or signs.is_status(concat([lead, row])) { :message } else { :other }
 }
 

@@ -98,6 +98,7 @@ table fault_text(fault: Fault) -> Str {
   :echo_is_off      => "the simulator has turned the echo off, so nothing can be checked"
   :settings_changed => "the terminal's settings changed during the line (see --startup)"
   :bad_echo         => "the echo went wrong or stopped"
+  :answered_early   => "the simulator replied early, so part of the line may have run"
   :not_read         => "the simulator didn't read the line in time (see --timeout)"
   :no_cue           => "the simulator's prompt or reply didn't come (see --timeout and --prompt)"
   :no_enter_echo    => "the echo went wrong or stopped at the end of the line"

@@ -133,6 +133,8 @@ pub fn Signs.find_prompt_tail(self, greeting: [u8]) -> List<u8> {
   []
 }
 
+pub fn Signs.is_reply(self, row: [u8]) -> Bool { @cue is :reply(reply) and row.starts_with(reply) }
+
 // Whether an unfinished row has a prompt, and nothing after it.
 pub fn Signs.is_bare_prompt(self, row: [u8]) -> Bool {
   :prompt(prompt) = @cue else return false

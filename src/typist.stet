@@ -17,6 +17,7 @@ pub type Fault =
   | echo_is_off
   | settings_changed
   | bad_echo
+  | answered_early
   | not_read
   | no_cue
   | no_enter_echo
@@ -154,14 +155,18 @@ fn Typist.type_line(edit self, line: [u8], modes: TerminalModes, edit watcher: W
     if not Simulator.type_text(line[typed..end]) { fail Trouble.terminal_failed }
     @echo.expect_text(line[typed..end])
     typed = end
-    if not @await_echo(edit watcher) {
-      fail if @is_ahead_of_simulator() { Fault.not_read } else { Fault.bad_echo }
-    }
+    if not @await_echo(edit watcher) { fail @echo_fault() }
   }
 
-  if typed > 0 and not @check_whole_line(line, read_back, edit watcher) { fail Fault.bad_echo }
+  if typed > 0 and not @check_whole_line(line, read_back, edit watcher) { fail @echo_fault() }
   if Simulator.modes() != modes { fail Fault.settings_changed }
   enter
+}
+
+// Why a wait for the echo has failed.
+fn Typist.echo_fault(self) -> Fault {
+  if @echo.was_answered_early { return :answered_early }
+  if @is_ahead_of_simulator() { :not_read } else { :bad_echo }
 }
 
 fn echo_source(modes: TerminalModes) -> Source {

@@ -106,7 +106,11 @@ test "a message that stops just where it looks like a dropped key doesn't confir
 test "a reply in the middle of a line halts it, since the simulator has taken the first part" {
   responses: List<Text> = ["G", "1", " ", "Z\r\nok\r\n", "-", "5", "\r\nok\r\n"]
   with Simulator = ScriptedSimulator { responses } {
-    expect send("G1 Z-5", :reply("ok".bytes)) fails Halt { was_entered: false, .. }
+    expect send("G1 Z-5", :reply("ok".bytes)) fails Halt {
+      cause: :fault(:answered_early),
+      was_entered: false,
+    }
+
     expect Simulator.keystrokes == "G1 Z".bytes
   }
 }
