@@ -32,6 +32,19 @@ test "what may not be a comment stays" {
   expect without(line) is none
 }
 
+test "a block after a semicolon, a string or an alarm stays, however it's written" {
+  line = each(
+    "G1 X1;#100=5.0",
+    "G1 X1;/G1 X2",
+    "G1 X1;(up)G0 Z5",
+    "G1 X1; GOTO 100",
+    "M117 'a;b'",
+    "# 3006=1 (CHECK THE CLAMPS)",
+  )
+
+  expect without(line) is none
+}
+
 test "a style says which marks are comments" {
   expect without("X=SIN(30) (a) ; b", :semicolon) == "X=SIN(30) (a)"
   expect without("G1 X1; G1 X2", :semicolon) == "G1 X1"
