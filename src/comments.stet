@@ -65,7 +65,7 @@ spec fn is_warning(line: [u8], at: Int, style: Style) -> Bool {
   if at < 0 or at >= line.size { return false }
   next = line.get(at + 1)
   match (open_comment(line[..at], style), line[at]) {
-    (none, '"') => true
+    (none, '"' | '\'') => true
     (none, 'A'..='Z' | 'a'..='z' | '=') => style.has_parentheses and next == '('  // as in SIN(30)
     (some('('), '(') => true
     (some('('), ')') => next is some('0'..='9' | '.')  // as in X1(note)0

@@ -65,3 +65,47 @@ test "every word stays, and every comment goes" (pieces: List<Piece>, has_remark
   expect without(line)
     == pieces.filter(piece => not piece.is_comment).map(piece => piece.text).join("")
 }
+
+table Gap      | text: Str {
+  blank        | " "
+  empty_block  | ";"
+  block_delete | "/"
+  second_level | "/2"
+  note         | "(go up; fast)"
+}
+
+table Block  | text: Str {
+  move       | "G0 Z5"
+  formula    | "X[#1*SIN[30]]"
+  assignment | "#100=5.0"
+  named      | "#<depth> = 2"
+  jump       | "GOTO 100"
+  computed   | "GOTO#4"
+  condition  | "IF [#1 GT 5] GOTO 9"
+  repeat     | "WHILE[#1LT5]DO1"
+  loop_start | "DO1"
+  loop_end   | "END1"
+}
+
+test "no block after a semicolon is cut, whatever comes before or after it" (
+  gaps: List<Gap>,
+  is_numbered: Bool,
+  block: Block,
+  later: List<Piece>,
+) {
+  start = gaps.map(gap => gap.text).join("") + if is_numbered { "N20 " } else { "" }
+  line = "G1 X1;{start}{block.text}" + later.map(piece => ";{piece.text}").join("")
+  expect without(line) is none
+  expect without(line, :semicolon) == "G1 X1"
+}
+
+test "an alarm keeps its text, however its number is written" {
+  variable = "#{each("", " ", "0", "[")}{each("3000", "3006", "30 06")}"
+  expect without("{variable}=1 (CHECK THE CLAMPS)") is none
+}
+
+test "a remark after a semicolon isn't taken for a block" {
+  remark =
+    each(" #1 drill", " DOWN 2 MM", " END OF PASS 1", "(rough)", "/// pass 2", " T1 is a tap")
+  expect without("G1 X1;{remark}") == "G1 X1"
+}
