@@ -89,7 +89,7 @@ spec fn is_ordinary_at(line: [u8], at: Int, style: Style) -> Bool {
     (none, ' ' | '0'..='9' | '.') => true
     (none, 'A'..='Z' | 'a'..='z' | '-') => rest.first() is some('0'..='9' | '.' | '-')
     (none, '(') => style.has_parentheses and is_remark(rest)
-    (none, ';') => style.has_semicolon and is_remark(rest)
+    (none, ';') => style.has_semicolon and is_remark(rest) and not begins_like_keyword(rest)
     (none, _) | (some('('), '(') => false
     (some('('), ')') => rest.is_empty()
     else => true
@@ -103,6 +103,15 @@ spec fn is_remark(comment: [u8]) -> Bool {
     and text is not ['L' | 'l', 'O' | 'o', 'G' | 'g', ..]
     and text is not ['P' | 'p', 'R' | 'r', 'O' | 'o', 'B' | 'b', 'E' | 'e', ..]
     and not text.has(',')
+}
+
+// Whether a comment begins like GOTO, IF, WHILE, DO or END.
+spec fn begins_like_keyword(comment: [u8]) -> Bool {
+  (comment.strip_prefix(" ") else comment) is ['G', 'O', ..]
+    | ['I', 'F', ..]
+    | ['W', 'H', ..]
+    | ['D', 'O', ..]
+    | ['E', 'N', ..]
 }
 
 pub proof fn everyday_lines_are_ordinary() {
@@ -164,8 +173,7 @@ fn is_doubtful(line: [u8], style: Style) -> Bool {
   claim result or open_comment(line, style) != '('
   claim if is_ordinary(line, style) { not result }
 
-  // On a Fanuc control, these variables show the line's comment as an alarm or a message.
-  if line.contains("#3000") or line.contains("#3006") { return true }
+  if line.has('#') and has_alarm_variable(line) { return true }
 
   var place = Place.in_code, code = List<u8>()
   for at, byte in line {
@@ -188,7 +196,7 @@ fn is_doubtful(line: [u8], style: Style) -> Bool {
     rest = line[at + 1..]
     is_in_doubt = match (place, next) {
       // A quoted string may hold a parenthesis or a semicolon.
-      (:in_code, :in_code) => byte == '"' or (byte == ')' and style.has_parentheses)
+      (:in_code, :in_code) => byte is '"' | '\'' or (byte == ')' and style.has_parentheses)
       (:in_code, :in_parentheses) => is_instruction(rest) or not ends_with_whole_word(code)
       (:in_code, :after_semicolon) => is_instruction(rest) or (style == :both and is_block(rest))
       (:in_parentheses, :in_parentheses) => byte == '('
@@ -207,6 +215,14 @@ fn is_doubtful(line: [u8], style: Style) -> Bool {
 spec fn has_single_letters(code: [u8]) -> Bool {
   not code.has('_')
     and every at in 1..code.size { not (code[at - 1].is_letter() and code[at].is_letter()) }
+}
+
+// On a Fanuc control, #3000 and #3006 show the line's comment as an alarm or a message.
+fn has_alarm_variable(line: [u8]) -> Bool {
+  packed = line.filter(byte => not byte.is_space() and byte != '[')
+  packed.split('#').list()[1..].any(variable => {
+    variable[variable.skip(0, "0")..] is ['3', '0', '0', '0' | '6', ..]
+  })
 }
 
 fn is_instruction(comment: [u8]) -> Bool {
@@ -236,14 +252,52 @@ fn starts_new_word(rest: [u8]) -> Bool {
 
 // Whether this reads as G-code. On some controls a semicolon ends a block, and another may follow.
 fn is_block(text: [u8]) -> Bool {
-  claim if is_remark(text) { not result }
+  claim if is_remark(text) and not begins_like_keyword(text) { not result }
 
-  (first_block, _) = text.cut(';')
-  (words, _) = first_block.trim_start().cut('(')
-  words.first() is some(first)
+  (first_block, _) = from_first_word(text).cut(';')
+  (words, _) = first_block.cut('(')
+  is_words(words) or is_statement(without_line_number(words))
+}
+
+// Passes over blanks, empty blocks, marks for block delete, and comments.
+fn from_first_word(text: [u8]) -> [u8] {
+  claim if is_remark(text) { result == (text.strip_prefix(" ") else text) }
+
+  var rest = text
+  loop {
+    rest = match rest {
+      ['/', '1'..='9', ..] => rest[2..]
+      [' ' | '\t' | ';' | '/', ..] => rest[1..]
+      ['(', ..] => rest.cut(')').1 else []
+      else => return rest
+    }
+  }
+}
+
+// Whether this is letters with values. A value in brackets may have names in it, such as SIN.
+fn is_words(text: [u8]) -> Bool {
+  claim if text.size >= 2 and text[0].is_letter() and text[1].is_letter() { not result }
+
+  text.first() is some(first)
     and first.is_letter()
-    and words.any(byte => byte.is_digit())
-    and not has_name(words)
+    and text.any(byte => byte.is_digit())
+    and not has_name(text.cut('[').0)
+}
+
+fn without_line_number(block: [u8]) -> [u8] {
+  if block is ['N', '0'..='9', ..] { block[block.skip(1, digits_and_blanks)..] } else { block }
+}
+
+const digits_and_blanks = ascii_set("0123456789 \t")
+const keywords: List<Text> = ["GOTO", "IF", "WHILE", "DO", "END"]
+
+// Whether this is a macro's assignment, jump or loop.
+fn is_statement(text: [u8]) -> Bool {
+  claim if result { text.first() == '#' or begins_like_keyword(text) }
+
+  (text.first() == '#' and text.has('=')) or keywords.any(keyword => {
+    text.strip_prefix(keyword)?.trim_start() is some(['0'..='9' | '#' | '[', ..])
+  })
 }
 
 // G-code's own words have one letter each, so two in a row are a name, or English.
