@@ -47,6 +47,11 @@ test "a control character is refused, even in a comment that would go" {
   expect typed("G1 X1 ; a\rG1 X2", 5) fails :unsafe_byte(9, '\r', :is_stray)
 }
 
+test "a control character beyond ASCII is refused too" {
+  lines = split_lines("G1 X1 ; a\u{85}G0 Z-50\n(Ø6 at 45°)\n(\u{9b}2J)\n")
+  expect find_bad_lines(lines, TerminalModes {}, Dialect {}).map(bad => bad.number) == [1, 3]
+}
+
 test "a simulator that reads key by key gets spaces for tabs" {
   expect typed("G1\tX10", modes: key_by_key()) == "G1 X10"
 }
