@@ -95,6 +95,11 @@ spec fn fits(size: Int, modes: TerminalModes, dialect: Dialect) -> Bool {
   size <= (dialect.max_line else size) and (size <= 4088 or not modes.has(:icanon))
 }
 
+// Whether the line has one of U+0080 to U+009F, in UTF-8.
+spec fn has_wide_control(line: [u8]) -> Bool {
+  any at in 1..line.size { line[at - 1] == 0xc2 and 0x80 <= line[at] <= 0x9f }
+}
+
 spec fn is_same_but_for_tabs(typed: [u8], line: [u8]) -> Bool {
   typed.size == line.size and every at in 0..line.size {
     typed[at] == line[at] or (typed[at] == ' ' and line[at] == '\t')
@@ -134,6 +139,8 @@ pub fn prepare(line: [u8], modes: TerminalModes, dialect: Dialect) -> List<u8> {
   claim if succeeds {
     every byte in result { tty.is_harmless(modes, byte) }
   }
+
+  claim if succeeds { not has_wide_control(line) }
 
   // A line that fits isn't changed, except that a tab may become a space.
   claim if succeeds and fits(line.size, modes, dialect) { is_same_but_for_tabs(result, line) }
