@@ -10,6 +10,7 @@ pub data Dialect { max_line: LineLength? = none, comments: comments.Style = :bot
 
 pub type Problem =
   | unsafe_byte(index: Int, byte: u8, hazard: tty.Hazard)
+  | wide_control(index: Int, code: u8)
   | too_long(size: Int, limit: Int)
   | too_long_without_comments(size: Int, limit: Int)
   | too_long_with_doubtful_comment(size: Int, limit: Int)
@@ -148,7 +149,8 @@ pub fn prepare(line: [u8], modes: TerminalModes, dialect: Dialect) -> List<u8> {
   // Nor is it refused, if it's harmless.
   claim if fits(line.size, modes, dialect)
       and tty.is_harmless(modes, ' ')
-      and line.all(byte => tty.is_harmless(modes, byte)) {
+      and line.all(byte => tty.is_harmless(modes, byte))
+      and not has_wide_control(line) {
     succeeds
   }
 
@@ -160,7 +162,8 @@ pub fn prepare(line: [u8], modes: TerminalModes, dialect: Dialect) -> List<u8> {
   // If that's enough, only a doubt about a comment can have it refused. An ordinary line has none.
   claim if fits(comments.shortened(line, dialect.comments).size, modes, dialect)
       and tty.is_harmless(modes, ' ')
-      and line.all(byte => tty.is_harmless(modes, byte)) {
+      and line.all(byte => tty.is_harmless(modes, byte))
+      and not has_wide_control(line) {
     succeeds
       or (fails :too_long_with_doubtful_comment(_, _)
         and not comments.is_ordinary(line, dialect.comments))
@@ -186,6 +189,8 @@ pub fn prepare(line: [u8], modes: TerminalModes, dialect: Dialect) -> List<u8> {
     if tty.hazard(modes, byte) is some(hazard) { fail Problem.unsafe_byte(index, byte, hazard) }
   }
 
+  if find_wide_control(line) is some(at) { fail Problem.wide_control(at, line[at + 1]) }
+
   limit = line_limit(modes, dialect) else return text
   if text.size <= limit { return text }
   code = comments.remove(text, dialect.comments)
@@ -193,6 +198,16 @@ pub fn prepare(line: [u8], modes: TerminalModes, dialect: Dialect) -> List<u8> {
   if code.size <= limit { return code }
   if code.size == text.size { fail Problem.too_long(text.size, limit) }
   fail Problem.too_long_without_comments(code.size, limit)
+}
+
+fn find_wide_control(line: [u8]) -> Size? {
+  claim (result is not none) == has_wide_control(line)
+
+  for at in 1..line.size {
+    if line[at - 1] == 0xc2 and line[at] is 0x80..=0x9f { return at - 1 }
+  }
+
+  none
 }
 
 fn with_spaces_for_tabs(line: [u8]) -> List<u8> {
@@ -209,6 +224,8 @@ pub fn Problem.describe(self) -> Text {
   match self {
     :unsafe_byte(index, byte, hazard) =>
       "{tty.key_name(byte)} in column {index + 1} {hazard.description}"
+    :wide_control(index, code) =>
+      "U+{code.hex(4).upper_ascii()} in column {index + 1} {tty.Hazard.is_stray.description}"
     :too_long(size, limit) => "it's {size} bytes long, and the limit is {limit}"
     :too_long_without_comments(size, limit) =>
       "it's {size} bytes long even without its comment, and the limit is {limit}"

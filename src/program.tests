@@ -49,7 +49,11 @@ test "a control character is refused, even in a comment that would go" {
 
 test "a control character beyond ASCII is refused too" {
   lines = split_lines("G1 X1 ; a\u{85}G0 Z-50\n(Ø6 at 45°)\n(\u{9b}2J)\n")
-  expect find_bad_lines(lines, TerminalModes {}, Dialect {}).map(bad => bad.number) == [1, 3]
+  found = find_bad_lines(lines, TerminalModes {}, Dialect {})
+  expect found.map(bad => "{bad.number}: {bad.problem.describe()}") == [
+    "1: U+0085 in column 10 is a stray control character",
+    "3: U+009B in column 2 is a stray control character",
+  ]
 }
 
 test "a simulator that reads key by key gets spaces for tabs" {
