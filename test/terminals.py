@@ -26,16 +26,24 @@ def test_silent_simulator():
     expect_done(paste(MOVES, ["sh", "-c", "cat > ran"]), MOVES)
 
 
-def test_readline():
-    simulator = python("""
+READLINE = python("""
 import readline
 try:
     while True: run(input("mill> "))
 except EOFError: pass
 """)
+
+
+def test_readline():
     long_line = "G1" + " X1" * 200
-    result = paste(["G0\tX0", long_line] + MOVES, simulator, "--prompt", "mill> ")
+    result = paste(["G0\tX0", long_line] + MOVES, READLINE, "--prompt", "mill> ")
     expect_done(result, ["G0 X0", long_line] + MOVES)
+
+
+def test_readline_echoes_only_whole_characters():
+    simulator = ["env", "LC_ALL=C.UTF-8", *READLINE]
+    lines = ["T1(Ø6 mill)", "G1 X5 (45°)"]
+    expect_done(paste(lines, simulator, "--prompt", "mill> ", "--timeout", "3s"), lines)
 
 
 def test_prompt_is_found_and_awaited():
