@@ -4,8 +4,8 @@ import ./signs { Cue }
 
 with Stdout = FakeStdout.new()
 
-fn send(line: Str, cue: Cue = :nothing) {
-  var typist = Typist.new(Pace { piece_size: 4, timeout: 1s }, Signs { cue })
+fn send(line: [u8], cue: Cue = :nothing, piece_size: PieceSize = 4) {
+  var typist = Typist.new(Pace { piece_size, timeout: 1s }, Signs { cue })
   var watcher = Watcher.new()
   typist.send(line, Simulator.modes() else panic("the fake has modes"), edit watcher)
 }
@@ -16,6 +16,28 @@ test "a line is typed in pieces, and the replies are shown" with Simulator = Fak
     == ["G1 X", "10.5", " Y2"]
   expect Simulator.entered == ["G1 X10.5 Y2"]
   expect Stdout.out.utf8_lossy() == "G1 X10.5 Y2\nok\n"
+}
+
+table Letter  | text: Str {
+  one_byte    | "X"
+  two_bytes   | "Ø"
+  three_bytes | "⌀"
+  four_bytes  | "𠮷"
+}
+
+test "a piece has whole characters, and is too big only if it has just one" (letters: List<Letter>)
+    with Simulator = FakeSimulator {} {
+  piece_size = each(1, 2, 3, 4, 5)
+  send(letters.map(letter => letter.text).join(""), piece_size: piece_size)
+  for call in Simulator.type_text.calls {
+    expect call.args.text.utf8() is some(piece)
+      and (piece.size <= piece_size or piece.char_count() == 1)
+  }
+}
+
+test "text that isn't UTF-8 is typed by the byte" with Simulator = FakeSimulator {} {
+  send([0xd8, '6', '4', '5', 0xb0, 0xb0, 0xc3], piece_size: 1)
+  expect Simulator.type_text.calls.size == 7
 }
 
 test "typing stops at a bad echo, however much else the simulator says"
