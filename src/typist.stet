@@ -57,6 +57,9 @@ pub fn Typist.send(edit self, line: [u8], modes: TerminalModes, edit watcher: Wa
     line.starts_with(Simulator.type_text.calls.flat_map(call => call.args.text) + piece)
   }
 
+  // It's no bigger than was asked for, or than the widest character.
+  claim before Simulator.type_text(piece) { piece.size <= max(old @pace.piece_size, 4) }
+
   // Nothing more is typed after a bad echo, or after Enter.
   claim before Simulator.type_text(_) {
     Typist.await_echo.calls.size == Simulator.type_text.calls.size
@@ -151,7 +154,7 @@ fn Typist.type_line(edit self, line: [u8], modes: TerminalModes, edit watcher: W
     invariant read_back is not none
       or is_right_echo(@echo.heard, @echo.typed, @echo.first_lead, @signs)
 
-    end = min(typed + @pace.piece_size, line.size)
+    end = piece_end(line, typed, @pace.piece_size)
     if not Simulator.type_text(line[typed..end]) { fail Trouble.terminal_failed }
     @echo.expect_text(line[typed..end])
     typed = end
@@ -161,6 +164,21 @@ fn Typist.type_line(edit self, line: [u8], modes: TerminalModes, edit watcher: W
   if typed > 0 and not @check_whole_line(line, read_back, edit watcher) { fail @echo_fault() }
   if Simulator.modes() != modes { fail Fault.settings_changed }
   enter
+}
+
+// A piece has whole characters, since a line editor doesn't echo part of one.
+fn piece_end(line: [u8], start: Size, piece_size: PieceSize) -> Size {
+  require start < line.size
+  claim start < result <= line.size and result - start <= max(piece_size, 4)
+
+  var end = start
+  while end < line.size {
+    next = end + (line.decode_char(end).map(((_, size)) => size) else 1)
+    if end > start and next - start > piece_size { break }
+    end = next
+  }
+
+  end
 }
 
 // Why a wait for the echo has failed.
