@@ -18,6 +18,11 @@ def test_prompt_is_found():
     expect_done(paste(MOVES, FUSSY, "--startup", "3s"), MOVES)
 
 
+def test_a_prompt_that_is_given_in_part():
+    for part in ["mill>", "mill", "> "]:
+        expect_done(paste(MOVES, FUSSY, "--prompt", part, "--timeout", "3s"), MOVES)
+
+
 def test_overlong_lines():
     note = " (" + "slowly " * 12 + ")"
     options = (*READY, "--max-line", "80")
