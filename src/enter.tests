@@ -337,10 +337,26 @@ fn Turn.lost(self, stray: Stray) -> List<Text> {
 
 fn lines_of(turns: [Turn]) -> List<Text> { turns.map(turn => copy turn.line.text) }
 
-test "with a prompt, messages never stop a job in which every key arrived" (turns: Turns) {
+// What the machinist gave for --prompt.
+table Given | text: Str {
+  nothing   | ""
+  whole     | "mill> "
+  no_blank  | "mill>"
+  start     | "mill"
+  end       | "> "
+}
+
+fn Given.signs(self) -> Signs {
+  Signs { cue: if self == :nothing { :nothing } else { :prompt(@text.bytes) } }
+}
+
+test "with a prompt, messages never stop a job in which every key arrived" (
+  turns: Turns,
+  given: Given,
+) {
   responses = turns.flat_map(turn => turn.taken(prompt))
   with Simulator = ScriptedSimulator { unheard: prompt.bytes, responses } {
-    expect is_done(paste(lines_of(turns)), lines_of(turns))
+    expect is_done(paste(lines_of(turns), given.signs()), lines_of(turns))
   }
 }
 
@@ -348,6 +364,7 @@ test "with a prompt, a line whose Enter was lost is never confirmed" (
   turns: Turns,
   unlucky: Turn,
   stray: Stray,
+  given: Given,
 ) {
   // A blank line whose lost Enter leaves no trace in time is a limit that README.md gives. The
   // trace may be held up behind the answer to another blank line, which a redraw has confirmed.
@@ -357,7 +374,7 @@ test "with a prompt, a line whose Enter was lost is never confirmed" (
   sent = lines_of(turns + [unlucky])
   responses = turns.flat_map(turn => turn.taken(prompt)) + unlucky.lost(stray)
   with Simulator = ScriptedSimulator { unheard: prompt.bytes, responses } {
-    expect is_halted_at_enter(paste(sent + ["Y20"]), turns.size)
+    expect is_halted_at_enter(paste(sent + ["Y20"], given.signs()), turns.size)
     expect Simulator.keystrokes == keys_of(sent)
   }
 }
