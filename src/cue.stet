@@ -92,7 +92,9 @@ fn CueWatch.finish_row(edit self, signs: Signs) {
   }
 
   is_message = has_status(signs, @row)
-  if is_message { @has_heard_status = true }
+
+  // No reply comes before Enter's line break, so any text there may be a message.
+  if is_message or (@is_first_row and not @row.is_empty()) { @has_heard_status = true }
   @was_left_redrawn = is_message and @shows_redraw()
   @row.clear()
   @is_first_row = false
@@ -118,7 +120,7 @@ fn CueWatch.read_row(edit self, signs: Signs, is_finished: Bool) {
 }
 
 fn CueWatch.read_doubtful_row(edit self, signs: Signs, is_finished: Bool) {
-  if signs.after_whole_prompt(@row) is some(rest) {
+  if signs.after_prompt(@row) is some(rest) {
     @prompt_end = @row.size - rest.size
   } else if @prompt_end is none and not is_finished and signs.is_bare_prompt(@row) {
     @prompt_end = @row.size
@@ -143,7 +145,7 @@ fn has_status(signs: Signs, row: [u8]) -> Bool {
 // Whether this row has a prompt and then the line, or the start of it. That's how
 // a simulator redraws a line that hasn't been entered.
 fn is_redraw(signs: Signs, row: [u8], line: [u8]) -> Bool {
-  rest = signs.after_whole_prompt(row) else return false
+  rest = signs.after_prompt(row) else return false
   overlap = min(rest.size, line.size)
   overlap > 0 and rest[..overlap] == line[..overlap]
 }

@@ -137,7 +137,7 @@ pub fn Echo.cut_off(self, signs: Signs) -> [u8] {
 
   if @source != :simulator or not @typed.is_empty() { return [] }
   match signs.cue {
-    :prompt(_) if signs.after_whole_prompt(@lead) is some(rest) => {
+    :prompt(_) if signs.after_prompt(@lead) is some(rest) => {
       if signs.may_begin_status(rest) { rest } else { [] }
     }
     :prompt(_) if not signs.is_bare_prompt(@lead) => @lead
@@ -239,9 +239,10 @@ fn Echo.classify(self, lead: [u8], row: [u8], size: Size, signs: Signs) -> Row {
 // Whether a key was echoed where a blank line's Enter should have been. The end of a late reply or
 // message could look the same, so it takes a prompt to tell.
 fn Echo.is_garbled_blank(self, lead: [u8], row: [u8], signs: Signs) -> Bool {
-  is_at_prompt = signs.cue is :prompt(_) and (lead.is_empty() or signs.is_bare_prompt(lead))
   is_awaiting_enter = @source == :simulator and @typed.is_empty() and @line_break == :unseen
-  is_at_prompt and is_awaiting_enter and signs.is_lone_key(signs.after_whole_prompt(row) else row)
+  if not is_awaiting_enter or signs.cue is not :prompt(_) { return false }
+  if after_prompt(lead, row, signs) is some(rest) { return signs.is_lone_key(rest) }
+  (lead.is_empty() or signs.is_bare_prompt(lead)) and signs.is_lone_key(row)
 }
 
 // `rest` is what the row had besides the echo.

@@ -215,6 +215,22 @@ test "a redraw may be under way as the next line is started" {
   }
 }
 
+test "the end of a redrawn prompt that was given in part isn't a blank line's stray key" {
+  responses = echo_then("M5", "\r\nmill> <Idle>\r\nmill>{gap(2)} ") + echo_then("", "\r\nmill> ")
+  with Simulator = ScriptedSimulator { unheard: prompt.bytes, responses } {
+    expect is_done(paste(["M5", ""], Signs { cue: :prompt("mill>".bytes) }), ["M5", ""])
+  }
+}
+
+test "nor does it hide a message, and so the stray key that's redrawn after that" {
+  (given, rest) = each(("mill>", " "), ("mill", "> "))
+  responses = echo_then("M5", "\r\nmill> <Idle>\r\n{given}{gap(20)}{rest}")
+    + echo_then("", "[hot]\r\nmill> <")
+  with Simulator = ScriptedSimulator { unheard: prompt.bytes, responses } {
+    expect is_halted_at_enter(paste(["M5", "", "Y20"], Signs { cue: :prompt(given.bytes) }), 1)
+  }
+}
+
 test "a simulator that exits confirms a line, unless it has just redrawn it" {
   (ending, was_taken) = each(
     ("", true),

@@ -139,7 +139,7 @@ fn type_lines(
 fn await_start(plan: Plan, edit watcher: Watcher) -> Typist {
   greeting = await_greeting(plan, edit watcher)
   signs = match plan.signs.cue {
-    :prompt(_) => Signs { ..plan.signs, prompt_tail: plan.signs.find_prompt_tail(greeting) }
+    :prompt(_) => Signs { ..plan.signs, whole_prompt: plan.signs.find_whole_prompt(greeting) }
     :reply(_) => plan.signs
     :nothing => Signs { ..plan.signs, cue: plan.signs.guess_cue(greeting) }
   }

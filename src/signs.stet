@@ -6,7 +6,7 @@ pub type Cue = prompt(List<u8>) | reply(List<u8>) | nothing
 pub data Signs {
   status_openers: List<Text> = [],
   cue: Cue = :nothing,
-  prompt_tail: List<u8> = [],  // what --prompt left off the prompt's end, such as its blank
+  whole_prompt: List<u8>? = none,  // as it was first shown, since --prompt may give just a part
 }
 
 // What README.md calls a marked message: […], <…>, "status" in any case, or a --status text.
@@ -20,7 +20,7 @@ pub spec fn Signs.is_marked(self, text: [u8]) -> Bool {
 
 // Whether this text is the prompt, apart from any numbers.
 pub spec fn Signs.is_prompt(self, text: [u8]) -> Bool {
-  @cue is :prompt(prompt) and is_like(text, prompt)
+  @cue is :prompt(prompt) and (is_like(text, prompt) or is_like(text, @whole_prompt else prompt))
 }
 
 // Dots and dashes aren't a number by themselves, so only a text with digits may differ.
@@ -31,11 +31,9 @@ spec fn is_like(text: [u8], prompt: [u8]) -> Bool {
       and prompt.any(byte => byte.is_digit()))
 }
 
-// Whether the row begins with the very prompt, and that doesn't end in a number.
-pub spec fn Signs.has_exact_prompt(self, row: [u8]) -> Bool {
-  @cue is :prompt(prompt)
-    and row.starts_with(prompt)
-    and prompt.last() is not some('0'..='9' | '.' | '-')
+// Whether the row begins with this very prompt, and that doesn't end in a number.
+pub spec fn has_exact_prompt(row: [u8], prompt: [u8]) -> Bool {
+  row.starts_with(prompt) and prompt.last() is not some('0'..='9' | '.' | '-')
 }
 
 spec fn without_numbers(text: [u8]) -> [u8] {
@@ -70,21 +68,34 @@ fn is_bracketed(text: [u8]) -> Bool {
   }
 }
 
-// Returns what follows the prompt, if the row begins with it. Numbers in a prompt may change, as a
-// line count or a position does.
+// Returns what follows the prompt, if the row begins with it.
 pub fn Signs.after_prompt(self, row: [u8]) -> [u8]? {
   claim if result is some(rest) {
     row.ends_with(rest) and @is_prompt(row[..row.size - rest.size])
   }
 
-  claim if @has_exact_prompt(row) and @cue is :prompt(prompt) { result == row[prompt.size..] }
+  claim if @cue is :prompt(given) and has_exact_prompt(row, @whole_prompt else given) {
+    result == row[(@whole_prompt else given).size..]
+  }
 
-  :prompt(prompt) = @cue else return none
+  :prompt(given) = @cue else return none
+  if @whole_prompt is some(whole) and strip_prompt(row, whole) is some(rest) { return rest }
+  strip_prompt(row, given)
+}
+
+// Numbers in a prompt may change, as a line count or a position does.
+fn strip_prompt(row: [u8], prompt: [u8]) -> [u8]? {
+  claim if result is some(rest) {
+    row.ends_with(rest) and is_like(row[..row.size - rest.size], prompt)
+  }
+
+  claim if has_exact_prompt(row, prompt) { result == row[prompt.size..] }
+
   var in_prompt = 0, in_row = 0
   while in_prompt < prompt.size {
     invariant without_numbers(row[..in_row]) == without_numbers(prompt[..in_prompt])
     invariant is_like(row[..in_row], prompt[..in_prompt])
-    invariant in_prompt == in_row or not @has_exact_prompt(row)
+    invariant in_prompt == in_row or not has_exact_prompt(row, prompt)
 
     byte = try row.get(in_row)
     if has_number_at(row, in_row) and has_number_at(prompt, in_prompt) {
@@ -118,19 +129,18 @@ proof fn skips_a_number(text: [u8], start: Int, end: Int) {
   if start < end { skips_a_number(text, start, end - 1) }
 }
 
-// The same, but without the prompt's tail.
-pub fn Signs.after_whole_prompt(self, row: [u8]) -> [u8]? {
-  rest = try @after_prompt(row)
-  rest.strip_prefix(@prompt_tail) else rest
-}
-
-pub fn Signs.find_prompt_tail(self, greeting: [u8]) -> List<u8> {
+// Returns the last row of the greeting that begins or ends with the prompt, less any message.
+pub fn Signs.find_whole_prompt(self, greeting: [u8]) -> List<u8>? {
   rows = greeting.split('\n').list()
   for row in reverse rows {
-    if @after_prompt(row) is some(rest) { return copy rest[..@find_status(rest)] }
+    if @after_prompt(row) is some(rest) {
+      return copy row[..row.size - rest.size + @find_status(rest)]
+    }
+
+    if @is_bare_prompt(row) { return copy row }
   }
 
-  []
+  none
 }
 
 pub fn Signs.is_reply(self, row: [u8]) -> Bool { @cue is :reply(reply) and row.starts_with(reply) }
@@ -138,7 +148,7 @@ pub fn Signs.is_reply(self, row: [u8]) -> Bool { @cue is :reply(reply) and row.s
 // Whether an unfinished row has a prompt, and nothing after it.
 pub fn Signs.is_bare_prompt(self, row: [u8]) -> Bool {
   :prompt(prompt) = @cue else return false
-  if @after_whole_prompt(row) is some(rest) { return rest.is_empty() }
+  if @after_prompt(row) is some(rest) { return rest.is_empty() }
   not @is_status(row) and row.ends_with(prompt)
 }
 

@@ -23,6 +23,12 @@ test "the prompt is guessed from the greeting" {
   expect signs.guess_cue(each("", "Mill [v1.0]\n", "Commands:\n<Idle>\n")) == :nothing
 }
 
+test "the rest of a prompt that's given in part is found in the greeting" {
+  signs = Signs { cue: prompt(each("mill> ", "mill", "> ")) }
+  expect signs.find_whole_prompt("Mill 1.0\nmill> ") == "mill> ".bytes
+  expect Signs { cue: prompt("mill>") }.find_whole_prompt("mill> <Idle>\n") == "mill> ".bytes
+}
+
 test "a prompt is seen, even if its numbers change or a message follows it" {
   expect sees(prompt("N1 X0.0> "), "\nok\nN12 X-3.25> ")
   expect sees(prompt("mill> "), each("\nmill> [hot]\n", "\nmill> 10% done\n"))

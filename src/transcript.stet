@@ -1,6 +1,6 @@
 // Says what a simulator's cleaned output has to show. Only claims use this, and it's kept apart
 // from the code that follows the output so that one slip can't change both.
-import ./signs { Signs }
+import ./signs { Signs, has_exact_prompt }
 
 // What follows the last line break.
 pub spec fn last_row(output: [u8]) -> [u8] {
@@ -126,10 +126,9 @@ pub spec fn has_no_message(rows: [[u8]], signs: Signs) -> Bool {
 // Whether this row has the whole prompt and then the line. That leaves out a prompt that ends in a
 // number, which could run on into the line.
 pub spec fn is_redraw_of(row: [u8], line: [u8], signs: Signs) -> Bool {
-  :prompt(prompt) = signs.cue else return false
-  not line.is_empty()
-    and signs.has_exact_prompt(row)
-    and row[prompt.size..].starts_with(signs.prompt_tail + line)
+  :prompt(given) = signs.cue else return false
+  prompt = signs.whole_prompt else given
+  not line.is_empty() and has_exact_prompt(row, prompt) and row[prompt.size..].starts_with(line)
 }
 
 pub proof fn adds_part(rows: [[u8]], row: [u8], at: Int, text: [u8], lead: [u8], signs: Signs) {
