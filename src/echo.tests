@@ -46,6 +46,12 @@ test "a message can't hide a wrong or an extra character" {
   expect not is_echoed("#1=[", each("#1=[[\n<Run>\n", "#1=[[[MSG]\n", "#1=[[STATUS\n"))
 }
 
+const at_prompt = Signs { cue: :prompt("> ".bytes) }
+
+test "nor a key that's added at the prompt" {
+  expect not is_echoed("G1 X10", "/[MSG]\nG1 X10", at_prompt)
+}
+
 test "a line may look like a message" {
   expect is_echoed("#<a>=[1+2]", "#<Idle>\n<a>=[[MSG]\n1+2][MSG]\n")
   expect is_echoed("(status) S1", "(status) SSTATUS\n1")
