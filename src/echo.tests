@@ -112,3 +112,18 @@ test "whatever messages are mixed in, only the whole line counts" (
   expect is_echoed(typed, whole)
   expect not is_echoed(typed, damaged) or keys.is_empty()
 }
+
+test "with a prompt, a key that's added anywhere is noticed, whatever messages are mixed in" (
+  keys: List<(Key, Message)>,
+  place: u8,
+  after_added: Message,
+) {
+  var typed = "", output = ""
+  for at, (key, message) in keys {
+    if at == Int(place) % keys.size { output += "7{after_added.text}" }
+    typed += key.text
+    output += "{key.text}{message.text}"
+  }
+
+  expect not is_echoed(typed, output, at_prompt) or keys.is_empty()
+}
