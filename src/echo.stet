@@ -188,7 +188,7 @@ fn Echo.finish_row(edit self, signs: Signs) {
     @was_answered_early = true
   }
 
-  if @is_garbled_blank(lead, row, signs) { @is_spoiled = true }
+  if size == 0 and @is_stray_at_prompt(lead, row, signs) { @is_spoiled = true }
 
   // A simulator may redraw its prompt and the line after a message. Once the line has been entered,
   // the prompt is for the next one.
@@ -236,13 +236,15 @@ fn Echo.classify(self, lead: [u8], row: [u8], size: Size, signs: Signs) -> Row {
   if @is_in_line() or signs.is_status(concat([lead, row])) { :message } else { :other }
 }
 
-// Whether a key was echoed where a blank line's Enter should have been. The end of a late reply or
-// message could look the same, so it takes a prompt to tell.
-fn Echo.is_garbled_blank(self, lead: [u8], row: [u8], signs: Signs) -> Bool {
-  is_awaiting_enter = @source == :simulator and @typed.is_empty() and @line_break == :unseen
-  if not is_awaiting_enter or signs.cue is not :prompt(_) { return false }
-  if after_prompt(lead, row, signs) is some(rest) { return signs.is_lone_key(rest) }
-  (lead.is_empty() or signs.is_bare_prompt(lead)) and signs.is_lone_key(row)
+// Whether a stray key was echoed ahead of the line, or where a blank line's Enter should have been.
+// The end of a late reply or message could look the same, so it takes a prompt to tell.
+fn Echo.is_stray_at_prompt(self, lead: [u8], row: [u8], signs: Signs) -> Bool {
+  is_at_start = @counted == 0 and @line_break == if @typed.is_empty() { :unseen } else { none }
+  if not is_at_start or @source != :simulator or signs.cue is not :prompt(_) { return false }
+  rest = after_prompt(lead, row, signs)
+    else return (lead.is_empty() or signs.is_bare_prompt(lead)) and signs.is_lone_key(row)
+
+  signs.is_lone_key(rest) and echo_size(rest, @typed, signs) == 0
 }
 
 // `rest` is what the row had besides the echo.
