@@ -63,6 +63,11 @@ test "a line may be redrawn after its prompt" {
   expect not is_echoed("G1 X10", "G1 X10\nhot\nmill> G1 X0", signs)
 }
 
+test "a prompt of one character isn't a stray key" {
+  signs = Signs { cue: :prompt(">".bytes) }
+  expect is_echoed("status 1", "stat\n[hot]\n>stat\n[hot]\n>status \n[hot]\n>status 1", signs)
+}
+
 test "Enter is echoed as a line break" {
   expect is_entered("G1 X10", each("\nok\n", "\n\n[MSG]\n", "\n[MSG]\nok\n"), is_quiet: false)
   expect is_entered("G1 X10", each("\n", "[MSG]\n\n", "\n[MSG]\n\n"))
