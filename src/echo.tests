@@ -132,3 +132,16 @@ test "with a prompt, a key that's added anywhere is noticed, whatever messages a
 
   expect not is_echoed(typed, output, at_prompt) or keys.is_empty()
 }
+
+test "a line is followed through any redraws, whatever the prompt" (keys: List<(Key, Bool)>) {
+  prompt = each(">", "*", "> ", "[mill] ", "N1> ")
+  start = each("", "[1]", "<a>", "status")
+  var typed = copy start, output = copy start
+  for (key, is_redrawn) in keys {
+    typed += key.text
+    output += key.text
+    if is_redrawn { output += "\n<Run>\n{prompt}{typed}" }
+  }
+
+  expect is_echoed(typed, output, Signs { cue: :prompt(prompt.bytes) })
+}
