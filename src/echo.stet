@@ -182,12 +182,6 @@ fn Echo.finish_row(edit self, signs: Signs) {
 
   prove size == 0 or has_only(row, @typed[..@counted + size][@counted..], signs)
   @forms.note(@classify(lead, row, size, signs))
-  if @is_in_line() and size == 0 and is_stray_key(row, signs) { @is_spoiled = true }
-  if @is_in_line() and size == 0 and @line_break is none and signs.is_reply(row) {
-    @is_spoiled = true
-    @was_answered_early = true
-  }
-
   if size == 0 and @is_stray_at_prompt(lead, row, signs) { @is_spoiled = true }
 
   // A simulator may redraw its prompt and the line after a message. Once the line has been entered,
@@ -204,7 +198,12 @@ fn Echo.finish_row(edit self, signs: Signs) {
       signs,
     )
   } else {
-    // The row is the next part of the echo, or else a message.
+    if size == 0 and @is_in_line() {
+      if @line_break is none and signs.is_reply(row) { @was_answered_early = true }
+      if @was_answered_early or is_stray_key(row, signs) { @is_spoiled = true }
+    }
+
+    // Otherwise the row is the next part of the echo, or a message.
     proof transcript.adds_part(rows, row, @counted, @typed[..@counted + size], @first_lead, signs)
     @counted += size
   }
