@@ -228,6 +228,20 @@ def test_replies_that_cannot_be_shown():
     assert ran() == []
 
 
+def test_a_screen_that_is_stopped_for_longer_than_the_timeout():
+    simulator = python("""
+say("> ")
+for line in sys.stdin: run(line); say("<Run|X1.000 Y2.000>\\n" * 5000 + "> ")
+""")
+    tool = subprocess.Popen(
+        command(MOVES[:3], simulator, *READY, "--timeout", "3s"),
+        stdin=subprocess.DEVNULL, stdout=subprocess.PIPE, stderr=subprocess.PIPE, text=True,
+    )
+    time.sleep(5)  # Nobody reads the replies, as after Ctrl-S or in a pager.
+    replies, errors = tool.communicate(timeout=60)
+    expect_done(subprocess.CompletedProcess([], tool.returncode, replies, errors), MOVES[:3])
+
+
 def test_simulator_that_fails():
     expect(paste(MOVES, ["./missing"]), 2, "can't start ./missing: no such file or folder")
     for _ in range(50):  # It may or may not have gone by the time that its terminal is opened.
