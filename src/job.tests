@@ -1,7 +1,7 @@
 import exec { TerminalModes }
 import system { FakeStdout }
 import ./controls { Machinist }
-import ./fakes { FakeMachinist, FakeSimulator, Slip, key_by_key }
+import ./fakes { FakeMachinist, FakeSimulator, Slip, StoppedScreen, key_by_key }
 import ./signs { Cue }
 
 with Stdout = FakeStdout.new(), Machinist = FakeMachinist {}
@@ -145,6 +145,12 @@ test "messages never make it lose its place" (lines: Lines, bench: Bench, piece_
     expect run_file(file_of(lines), piece_size: piece_size)
       == Outcome { confirmed: lines.size, ending: :done }
     expect Simulator.entered == lines.map(line => copy line.text)
+  }
+}
+
+test "nor does a screen that's stopped, whenever that is" (lines: Lines, bench: Bench, at: u8) {
+  with Simulator = fake_for(bench, none), Stdout = StoppedScreen { writes_left: Int(at) % 30 } {
+    expect run_file(file_of(lines)) == Outcome { confirmed: lines.size, ending: :done }
   }
 }
 
