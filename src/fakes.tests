@@ -192,16 +192,15 @@ pub FakeMachinist is Machinist {
   fn tell(edit self, message: Str) { @messages.push(message) }
 }
 
-// A screen that's stopped for a minute, after so many writes.
-pub shared type StoppedScreen { pub writes_left: Int }
+// A screen whose writes take these times, in milliseconds. Any more take none.
+pub shared type SlowScreen { pub delays: List<Int> }
 
-pub StoppedScreen is Stdout {
+pub SlowScreen is Stdout {
   fn write(edit self, _data: [u8]) {}
   fn flush(edit self) -> Stdout.flush { :done }
 
   fn write_unbuffered(edit self, _data: [u8], _more_ms: Int) -> Stdout.write_unbuffered {
-    if @writes_left == 0 { Sim.delay(60_000) }
-    @writes_left -= 1
+    if not @delays.is_empty() { Sim.delay(@delays.remove(0)) }
     :done
   }
 }

@@ -1,7 +1,7 @@
 import exec { TerminalModes }
 import system { FakeStdout }
 import ./controls { Machinist }
-import ./fakes { FakeMachinist, FakeSimulator, Slip, StoppedScreen, key_by_key }
+import ./fakes { FakeMachinist, FakeSimulator, Slip, SlowScreen, key_by_key }
 import ./signs { Cue }
 
 with Stdout = FakeStdout.new(), Machinist = FakeMachinist {}
@@ -149,7 +149,8 @@ test "messages never make it lose its place" (lines: Lines, bench: Bench, piece_
 }
 
 test "nor does a screen that's stopped, whenever that is" (lines: Lines, bench: Bench, at: u8) {
-  with Simulator = fake_for(bench, none), Stdout = StoppedScreen { writes_left: Int(at) % 30 } {
+  delays = List.filled(Int(at) % 30, 0) + [60_000]
+  with Simulator = fake_for(bench, none), Stdout = SlowScreen { delays } {
     expect run_file(file_of(lines)) == Outcome { confirmed: lines.size, ending: :done }
   }
 }

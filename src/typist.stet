@@ -335,16 +335,16 @@ fn Typist.await_taken(edit self, edit watch: CueWatch, edit watcher: Watcher) ->
   claim if succeeds and result and @signs.cue is not :nothing { watch.has_seen_cue() }
   claim if succeeds and result and watch.is_in_doubt() { has_awaited_redraw() }
 
-  deadline = Clock.monotonic() + @pace.timeout
+  deadline = watcher.now() + @pace.timeout
   loop {
     invariant @is_in_step(watch)
     invariant @echo.heard == old @echo.heard + heard()
 
-    is_taken = @await_sign(deadline - Clock.monotonic(), edit watch, edit watcher)
+    is_taken = @await_sign(deadline - watcher.now(), edit watch, edit watcher)
     if not is_taken or not watch.is_in_doubt() { return is_taken }
     was_redrawn = @await_redraw(edit watch, edit watcher)
     if not was_redrawn and @is_taken(watch, is_quiet: false) { return true }
-    if Clock.monotonic() >= deadline { return false }
+    if watcher.now() >= deadline { return false }
   }
 }
 

@@ -1,5 +1,5 @@
 import system { FakeStdout }
-import ./fakes { FakeSimulator, ScriptedSimulator, Slip, gap, key_by_key }
+import ./fakes { FakeSimulator, ScriptedSimulator, Slip, SlowScreen, gap, key_by_key }
 import ./signs { Cue }
 
 with Stdout = FakeStdout.new()
@@ -47,6 +47,17 @@ test "typing stops at a bad echo, however much else the simulator says"
     } {
   expect send("G1 X10.5 Y2") fails Halt { cause: :fault(:bad_echo), was_entered: false }
   expect Simulator.keystrokes == "G1 X10.5".bytes
+}
+
+test "endless messages on a slow screen don't put off a halt"
+    with Simulator = FakeSimulator {
+      unheard: "[hot]\r\n".repeat(1000).into_bytes(),
+      most_per_read: 7,
+      is_frozen: true,
+    },
+      Stdout = SlowScreen { delays: List.filled(1000, 500) } {
+  expect send("M5") fails Halt { cause: :fault(:bad_echo), was_entered: false }
+  expect Simulator.listen.calls.size < 10
 }
 
 test "a dropped Enter isn't pressed again"

@@ -12,12 +12,19 @@ const longest_wait = 32ms
 // How long the simulator has to be silent before it's taken to have finished writing.
 const settling_time = 5ms
 
-pub type Watcher { cleaner: output.Cleaner, screen: Screen }
+// A screen that takes this long over one write has been stopped, as by Ctrl-S or a pager. One
+// that's only slow mustn't stop the clock, or endless status messages would put off every timeout.
+const shortest_stop = 1s
+
+pub type Watcher { cleaner: output.Cleaner, screen: Screen, time_stopped: Duration = 0s }
 type Screen { printer: output.Printer, is_in_row: Bool = false }
 
 pub fn Watcher.new() -> Watcher {
   Watcher { cleaner: output.Cleaner.new(), screen: Screen { printer: output.Printer.new() } }
 }
+
+// The clock for timeouts. It stands still while the screen is stopped, since nobody is listening.
+pub fn Watcher.now(self) -> MonotonicTime { Clock.monotonic() - @time_stopped }
 
 // All that the simulator has written so far in this call, once it's cleaned.
 pub spec fn heard() -> [u8] {
@@ -28,7 +35,7 @@ pub spec fn heard() -> [u8] {
 // the time runs out first. Output doesn't extend the time, since status messages may never stop.
 // The second argument of `is_done` says whether the simulator has gone quiet.
 pub fn Watcher.wait_until(edit self, timeout: Duration, is_done: fn([u8], Bool) -> Bool) -> Bool {
-  listen_until(edit @cleaner, timeout, (text, is_quiet) => {
+  listen_until(edit @cleaner, edit @time_stopped, timeout, (text, is_quiet) => {
     @screen.show(text)
     is_done(text, is_quiet)
   })
@@ -40,7 +47,7 @@ pub fn Watcher.wait_for_hidden(edit self, timeout: Duration, awaited: [u8]) -> B
 
   var held = List<u8>()
   spec var so_far: [u8] = []
-  has_come = listen_until(edit @cleaner, timeout, (text, _) => {
+  has_come = listen_until(edit @cleaner, edit @time_stopped, timeout, (text, _) => {
     invariant so_far.ends_with(held)
 
     spec so_far += text
@@ -72,6 +79,7 @@ pub fn Watcher.end_row(edit self) {
 
 fn listen_until(
   edit cleaner: output.Cleaner,
+  edit time_stopped: Duration,
   timeout: Duration,
   is_done: fn([u8], Bool) -> Bool fails Trouble,
 ) -> Bool {
@@ -83,8 +91,7 @@ fn listen_until(
   claim output.Cleaner.clean.calls.size
     == Simulator.listen.calls.count(call => call.result is some(:output(_)))
 
-  deadline = Clock.monotonic() + timeout
-  var silence = 0s
+  var deadline = Clock.monotonic() + timeout, silence = 0s
   loop {
     // Listen once more after the deadline, in case it was a slow screen that used up the time.
     time_left = deadline - Clock.monotonic()
@@ -92,7 +99,15 @@ fn listen_until(
     match Simulator.listen(wait) {
       :output(bytes) => {
         silence = 0s
-        if is_done(cleaner.clean(bytes), false) { return true }
+        start = Clock.monotonic()
+        is_over = is_done(cleaner.clean(bytes), false)
+        time_taken = Clock.monotonic() - start
+        if time_taken >= shortest_stop {
+          time_stopped += time_taken
+          deadline += time_taken
+        }
+
+        if is_over { return true }
       }
       :quiet => {
         silence += wait
