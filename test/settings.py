@@ -67,4 +67,21 @@ def test_an_end_of_input_that_would_enter_a_blank_line():
     assert ran() == MOVES
 
 
+def key_by_key(settings):
+    return python(f"""
+os.system({"stty -icanon " + settings!r})
+say("> ")
+line = ""
+while (key := os.read(0, 1).decode()) != "\\x04":
+    if key in "\\r\\n":
+        run(line); line = ""; say("ok\\r\\n> ")
+    else:
+        line += key
+""")
+
+
+def test_an_enter_that_is_echoed_as_a_caret_and_a_letter():
+    expect_done(paste(MOVES, key_by_key("raw"), *READY, "--timeout", "3s"), MOVES)
+
+
 run_all(globals())
