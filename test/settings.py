@@ -1,5 +1,6 @@
 #!/usr/bin/env python3
 """Checks what the tool believes about a terminal's settings against Linux itself."""
+import itertools
 import re
 import select
 import termios
@@ -82,6 +83,14 @@ while (key := os.read(0, 1).decode()) != "\\x04":
 
 def test_an_enter_that_is_echoed_as_a_caret_and_a_letter():
     expect_done(paste(MOVES, key_by_key("raw"), *READY, "--timeout", "3s"), MOVES)
+
+
+def test_every_way_that_a_terminal_passes_and_echoes_enter():
+    lines = ["G21", "", "G1 X10 (^M)"]
+    flags = ["icrnl", "inlcr", "igncr", "echoctl", "opost"]
+    for settings in itertools.product(*([flag, f"-{flag}"] for flag in flags)):
+        print(*settings, flush=True)
+        expect_done(paste(lines, key_by_key(" ".join(settings)), *READY), lines)
 
 
 run_all(globals())
