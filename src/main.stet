@@ -94,24 +94,26 @@ fn paste(options: Options, keyboard: Keyboard) -> Report {
 
   lines = program.split_lines(io.read(options.file.path()))
   longest_line = lines.map(line => line.size).max() else 0
-  terminal = Pty.start(options.simulator.setting(), options.arguments, longest_line)
+  var terminal = Pty.start(options.simulator.setting(), options.arguments, longest_line)
   var watcher = Watcher.new()
-  with Simulator = terminal, Machinist = keyboard {
+  outcome = with Simulator = edit terminal, Machinist = keyboard {
     if keyboard.has_keys() {
       Machinist.tell("Space pauses, Q quits after the line, Ctrl-C halts at once")
     }
 
-    outcome = job.run(lines, options.plan(), edit watcher)
+    settled = job.run(lines, options.plan(), edit watcher)
 
-    // The outcome is settled, and has to be reported even if the last replies can't be shown.
-    if outcome.ending is :done | :quit {
+    // The outcome has to be reported even if the last replies can't be shown.
+    if settled.ending is :done | :quit {
       job.see_off(options.timeout, edit watcher) catch _ {}
     }
 
-    simulator_end = terminal.shut_down()
-    watcher.end_row() catch _ {}
-    report.describe(outcome, simulator_end)
+    settled
   }
+
+  simulator_end = terminal.shut_down()
+  watcher.end_row() catch _ {}
+  report.describe(outcome, simulator_end)
 }
 
 fn main() -> u8 {

@@ -71,6 +71,23 @@ fn Cleaner.skips(edit self, byte: u8) -> Bool {
   byte is not '\r' | '\n' and (was != :outside or byte == escape or byte == bell or byte == 0)
 }
 
+// Turns a terminal's echo of Enter into a line break, where it's spelled out as ^M or ^J.
+pub type EnterEcho { awaited: Text?, held: List<u8> = [] }
+
+pub fn EnterEcho.new(take awaited: Text?) -> EnterEcho { EnterEcho { awaited } }
+
+pub fn EnterEcho.translate(edit self, output: [u8]) -> List<u8> {
+  var bytes = replace(edit @held, []) + output
+  awaited = @awaited else return bytes
+  if bytes.cut_bytes(awaited) is (before, some(after)) {
+    @awaited = none
+    return concat([before, "\r\n", after])
+  }
+
+  if bytes.last() == '^' { @held = bytes.split_off(bytes.size - 1) }
+  bytes
+}
+
 // Makes cleaned output safe to show, so that it can't control the machinist's own terminal.
 pub type Printer { partial_char: List<u8> = [] }
 

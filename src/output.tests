@@ -43,6 +43,14 @@ test "it doesn't matter where the output is split" (output: List<u8>, cut: u8) {
   expect first + split.clean(output[at..]) == whole.clean(output)
 }
 
+test "only the first Enter that's spelled out is a line break, wherever the output is split" {
+  output = "X^2^Mok ^M"
+  at = each(0..output.size)
+  var echo = EnterEcho.new("^M")
+  first = echo.translate(output[..at])
+  expect first + echo.translate(output[at..]) == "X^2\r\nok ^M".bytes
+}
+
 test "controls aren't shown, and a split character is" {
   var printer = Printer.new()
   expect printer.printable("a\u{8}\u{9b}\tb\n") == "a\u{fffd}\u{fffd}\tb\n"

@@ -5,7 +5,9 @@ import io
 import net
 import system
 import tasks
+import ./output { EnterEcho }
 import ./simulator { Simulator }
+import ./tty
 
 const most_per_read = 65_536
 
@@ -18,6 +20,7 @@ pub type Pty {
   // The simulator's own side, which is only polled and never read. It's none if the simulator had
   // left before it could be opened.
   slave: net.Conn?,
+  enter_echo: EnterEcho = EnterEcho.new(none),
 }
 
 // `longest_line` sets the terminal's width, so that a line editor has no reason to wrap or scroll.
@@ -74,18 +77,23 @@ pub Pty is Simulator {
 
   fn type_text(self, text: [u8]) -> Bool { @write(text) }
   fn press_reprint(self, key: u8) -> Bool { @write([key]) }
-  fn press_enter(self, key: u8) -> Bool { @write([key]) }
   fn press_end_of_input(self, key: u8) -> Bool { @write([key]) }
+
+  fn press_enter(edit self, key: u8) -> Bool {
+    :ok(modes) = Exec.modes(@master) else return false
+    @enter_echo = EnterEcho.new(tty.spelled_enter(modes, key))
+    @write([key])
+  }
 
   // If that can't be told, the input isn't known to have been read.
   fn has_unread_input(self) -> Bool { not (@slave is some(slave) and Net.peek(slave) is :quiet) }
 
-  fn listen(self, wait: Duration) -> Simulator.listen {
+  fn listen(edit self, wait: Duration) -> Simulator.listen {
     // The slave is held open here, so a read doesn't show that the simulator has gone.
     had_ended = Exec.has_ended(@child)
     var bytes = List<u8>()
     match tasks.limit_waits(wait, () => Net.read(@master, edit bytes, most_per_read)) {
-      :ok(_) => :output(bytes)
+      :ok(_) => :output(@enter_echo.translate(bytes))
       :closed if had_ended => :ended
 
       // It left before the slave was opened, and its exit code isn't in yet.

@@ -14,6 +14,7 @@ pub port Simulator {
   // Whether the terminal holds input that the simulator could read and hasn't.
   has_unread_input() -> Bool
 
-  // :ended comes only after all that the simulator wrote.
+  // :ended comes only after all that the simulator wrote. The terminal's echo of Enter is a line
+  // break here, even if it was spelled out.
   listen(wait: Duration) within forever -> output(List<u8>) | quiet | ended
 }

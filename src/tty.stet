@@ -110,6 +110,13 @@ pub fn enter_key(modes: TerminalModes) -> u8? {
   if ends_line(modes, '\r') { '\r' } else if ends_line(modes, '\n') { '\n' } else { none }
 }
 
+// Returns how the terminal echoes this key for Enter, if it spells it out and doesn't end the row.
+pub fn spelled_enter(modes: TerminalModes, key: u8) -> Text? {
+  is_spelled = modes.has(:echo) and modes.has(:echoctl) and not modes.has(:icanon)
+  if not is_spelled or (key == '\r' and modes.has(:icrnl)) { return none }
+  key_name(if modes.has(:inlcr) { '\r' } else { key })
+}
+
 const editing_keys: List<ControlCharacter> = [:erase, :kill, :werase, :lnext, :rprnt]
 
 // `key` is CR or LF. The terminal may swap those, and only then looks for its editing keys.
