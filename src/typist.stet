@@ -150,6 +150,7 @@ fn Typist.type_line(edit self, line: [u8], modes: TerminalModes, edit watcher: W
     invariant Simulator.type_text.calls.flat_map(call => call.args.text) == line[..typed]
     invariant @echo.typed == line[..typed] and @echo.heard == heard()
     invariant @echo.first_lead == (old @echo).unfinished_row()
+    invariant has_kept_up(modes)
     invariant read_back is not none or @echo.accounts_for(@echo.heard, @signs)
     invariant read_back is not none
       or is_right_echo(@echo.heard, @echo.typed, @echo.first_lead, @signs)
