@@ -231,6 +231,13 @@ test "nor does it hide a message, and so the stray key that's redrawn after that
   }
 }
 
+test "a redraw that Enter ends isn't a stray key, even after a prompt of one character" {
+  responses: List<Text> = ["[", "1", "]\r\n<Idle>\r\n>[1]", "\r\nok\r\n>"]
+  with Simulator = ScriptedSimulator { unheard: ">".bytes, responses } {
+    expect is_done(paste(["[1]"]), ["[1]"])
+  }
+}
+
 test "a simulator that exits confirms a line, unless it has just redrawn it" {
   (ending, was_taken) = each(
     ("", true),
