@@ -200,7 +200,8 @@ fn Echo.finish_row(edit self, signs: Signs) {
   } else {
     if size == 0 and @is_in_line() {
       if @line_break is none and signs.is_reply(row) { @was_answered_early = true }
-      if @was_answered_early or is_stray_key(row, signs) { @is_spoiled = true }
+      is_stray = is_stray_key(row, signs) and after_prompt(lead, row, signs) != @typed
+      if is_stray or @was_answered_early { @is_spoiled = true }
     }
 
     // Otherwise the row is the next part of the echo, or a message.
