@@ -2,11 +2,14 @@
 
 ## Open questions
 - **Should the first message that follows an Enter halt the job?** With no prompt and no reply, a line break and then a message may be Enter, or a lost Enter and the message's own break. Until a message has been seen in the middle of a line with no break before it, nothing tells them apart. Rules 5 and 8 clash there, and the job halts.
-- **Should Enter wait for the simulator to go quiet?** Where the terminal can't reprint, half of a message can look like a dropped last key, so the line is entered, against rules 3 and 6. The job then halts and says that it may have run. A wait would slow every line, and no length would be sure, so it listens only once more.
-- **Should an unmarked row in the middle of a line's echo halt the job?** It's taken for a message, by rule 8, unless it's one character. But it could be characters that the simulator added to the line.
+- **Should Enter wait for the simulator to go quiet?** Where the terminal can't reprint, half of a message can look like a dropped last key, so the line is entered, against rules 3 and 6. So is one whose last key is doubled a moment later. The job then halts and says that it may have run. A wait would slow every line, and no length would be sure, so it listens only once more.
+- **Should an unmarked row in the middle of a line's echo halt the job?** It's taken for a message, by rule 8, unless it's one character or the reply. But it could be characters that the simulator added, or its word that it has split the line or thrown part of it away. A wrong line is then confirmed. Halting would stop good jobs whose messages have no `--status` text.
+- **Should a simulator that does its own echoing need a prompt or `--reply`?** Without one, a lost Enter can pass unseen, so that two lines run as one, and a busy simulator can throw whole lines away. The job is then reported done. Asking for one would close most of the gaps that README.md gives, and shut out silent simulators. It wouldn't help where a message redraws only the prompt.
+- **Should a line that was all comment be skipped, once it has lost the comment?** It's entered as a blank line, which keeps the simulator's line numbers in step. But some simulators repeat their last command on a blank line, and there a move runs twice, against rule 4.
+- **Should a message that doesn't end its row be followed?** `G1 [hot]X10` halts the job, as does an unmarked message straight after the echo. The spec asks that messages never make it lose its place, but these can't be told from a garbled echo without knowing their form.
 
 ## Rules that must always hold
-1. What arrives means what my file says. A line is changed only if it's too long, and then loses only comments and blanks.
+1. What arrives means what my file says. Apart from tabs, a line is changed only if it's too long, and then loses only comments and blanks.
 2. If a line won't fit, or has a character that the terminal would act on, I'm told its number and nothing at all is typed.
 3. A line is entered only after all of it has been echoed correctly.
 4. No move is ever typed twice, skipped or typed out of order.
@@ -19,6 +22,8 @@
 - The keyboard is never handed over to the simulator, so that nobody can press Enter on half a line.
 - A special key is refused even while the terminal's flag for it is off, since a simulator that edits its own lines may still obey it.
 - A byte that the terminal would change is refused: any above 0x7f under `istrip`, and under `iuclc` any capital of Latin-1, which begins many a character of UTF-8.
+- U+0080 to U+009F are refused only in UTF-8. A byte from 0x80 to 0x9f by itself is typed, since it's punctuation in Windows' encodings.
+- Unless `--comments semicolon` is given, what follows a `;` is in doubt if its first block is G-code words, an assignment to a `#` variable, or GOTO, IF, WHILE, DO or END with a value.
 - Enter is CR, or else LF. If neither would just end the line, the job halts before the line is typed.
 - The reprint and end-of-input keys aren't pressed if they're CR or LF, would be changed, or are another special key too.
 - A comment is checked for unsafe characters even if it's about to be dropped.
@@ -31,9 +36,9 @@
 - Escape sequences are removed from the simulator's replies before they're shown, and other control characters are shown as U+FFFD.
 - If the replies can't be shown, as after `| head`, the job halts.
 - Where the simulator does the echoing:
-  - No prompt confirms a blank line once a character has been echoed in place of its Enter.
-  - A prompt that comes with no line break since Enter also waits 50 ms for a redraw. Further messages don't extend the 50 ms, and `--timeout` doesn't cut it short.
+  - With a prompt, a row of one character ahead of a line's echo, or in place of a blank line's Enter, is a stray key and halts the job.
+  - A prompt that comes with no line break since Enter, or after text ahead of that break, also waits 50 ms for a redraw. Further messages don't extend the 50 ms, and `--timeout` doesn't cut it short.
   - A message's own line break counts as seen wherever it comes in the job, even in the greeting or a pause.
   - With no prompt and no reply, a row of one character after Enter and a message is taken for a stray key.
 - A simulator that exits after reading a line confirms it without another prompt, unless the last that it showed was a redraw of that line.
-- A status message doesn't extend a timeout. A pause has none.
+- A status message doesn't extend a timeout. A pause has none. If the screen is stopped for a second or more, as by Ctrl-S, that time isn't counted.
