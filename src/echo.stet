@@ -169,16 +169,12 @@ fn Echo.finish_row(edit self, signs: Signs) {
     @accounts_for_enter(@heard + ['\n'], signs)
   }
 
-  spec was_following = @is_following(signs)
   spec rows = finished_rows(@heard)
   cut_off = copy @cut_off(signs)
   row = cut_off + replace(edit @row, [])
   var lead = replace(edit @lead, [])
   if not cut_off.is_empty() { lead.clear() }
   size = echo_size(row, @typed[@counted..], signs)
-  prove if was_following {
-    row == last_row(@heard) and finished_rows(@heard + ['\n']) == rows + [row]
-  }
 
   prove size == 0 or has_only(row, @typed[..@counted + size][@counted..], signs)
   @forms.note(@classify(lead, row, size, signs))

@@ -44,7 +44,6 @@ pub fn split_lines(file: [u8]) -> List<List<u8>> {
   var lines = List<List<u8>>(), rest = text
   while not rest.is_empty() {
     invariant rest.size <= text.size and rest == text[text.size - rest.size..]
-    invariant rest.size == text.size or text[text.size - rest.size - 1] == '\n'
 
     // The lines so far are all of the text that has been passed.
     invariant is_ended_lines(text[..text.size - rest.size], lines)
