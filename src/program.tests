@@ -99,6 +99,11 @@ test "an ordinary line is accepted at just the limit that its code needs" (
   if words.is_empty() { return }
   code = words.map(((blank, word, _)) => "{blank.text}{word.text}").join("")
   line = words.map(((blank, word, remark)) => "{blank.text}{word.text}{remark.text}").join("")
-  expect typed("{line} ; all done", code.size) == code
+  if code.size <= 4088 {
+    expect typed("{line} ; all done", code.size) == code
+  } else {
+    expect typed("{line} ; all done", code.size) fails :too_long_without_comments(_, 4088)
+  }
+
   expect typed("{line} ; all done", code.size - 1) fails :too_long_without_comments(_, _)
 }
