@@ -15,16 +15,21 @@ with Stdout = FakeStdout.new(), Machinist = FakeMachinist {}
 
 const prompt = "mill> "
 
-fn paste(lines: [Text], signs: Signs = Signs {}) -> Outcome {
+fn paste(lines: [Text], signs: Signs = Signs {}, goes_without_cue: Bool = false) -> Outcome {
   plan = Plan {
     dialect: Dialect {},
     signs,
     pace: Pace { piece_size: 4, timeout: 1s },
     startup: 100ms,
+    goes_without_cue,
   }
 
   var watcher = Watcher.new()
   job.run(lines.map(line => copy line.bytes), plan, edit watcher)
+}
+
+fn paste_without_cue(lines: [Text], signs: Signs = Signs {}) -> Outcome {
+  paste(lines, signs, goes_without_cue: true)
 }
 
 // The terminal echoes each key, and can't read a line back.
@@ -149,7 +154,7 @@ const both_forms: List<Text> = ["G<Idle>\r\n", "1", " \r\n<Idle>\r\n", "X", "1",
 test "with no prompt, a message's own line break isn't taken for a lost Enter" {
   responses = both_forms + ["\r\n<Idle>\r\n"] + echo_then("Y20", "\r\n")
   with Simulator = ScriptedSimulator { responses } {
-    expect is_halted_at_enter(paste(["G1 X10", "Y20"]), 0)
+    expect is_halted_at_enter(paste_without_cue(["G1 X10", "Y20"]), 0)
     expect Simulator.keystrokes == "G1 X10\r".bytes
   }
 }
@@ -157,7 +162,7 @@ test "with no prompt, a message's own line break isn't taken for a lost Enter" {
 test "a line break alone is still Enter" {
   responses = both_forms + ["\r\n"] + echo_then("Y20", "\r\n")
   with Simulator = ScriptedSimulator { responses } {
-    expect is_done(paste(["G1 X10", "Y20"]), ["G1 X10", "Y20"])
+    expect is_done(paste_without_cue(["G1 X10", "Y20"]), ["G1 X10", "Y20"])
   }
 }
 
@@ -166,7 +171,7 @@ test "so is one before a message, if no message has begun with one" {
   var responses = echo_then("G1 X10", answer) + echo_then("Y20", answer)
   responses[0] += "<Idle>\r\n"
   with Simulator = ScriptedSimulator { responses } {
-    expect is_done(paste(["G1 X10", "Y20"]), ["G1 X10", "Y20"])
+    expect is_done(paste_without_cue(["G1 X10", "Y20"]), ["G1 X10", "Y20"])
   }
 }
 
@@ -181,7 +186,7 @@ test "a message's own line break is noticed in a pause, or if the message is unm
   ]
   Machinist.keys = ". {".".repeat(50)} "
   with Simulator = ScriptedSimulator { responses } {
-    expect is_halted_at_enter(paste(["M5", "G", "Y20"]), 1)
+    expect is_halted_at_enter(paste_without_cue(["M5", "G", "Y20"]), 1)
   }
 }
 
@@ -189,21 +194,24 @@ test "a message's own line break is noticed by a break too many, even after a bl
   message = "\r\n<{gap(20)}Idle>\r\n"
   responses = echo_then("M5", "{message}\r\n") + echo_then("", "\r\n") + echo_then("G", message)
   with Simulator = ScriptedSimulator { responses } {
-    expect is_halted_at_enter(paste(["M5", "", "G", "Y20"]), 2)
+    expect is_halted_at_enter(paste_without_cue(["M5", "", "G", "Y20"]), 2)
   }
 }
 
 test "a message that has begun is waited for" {
   message = each("<Id{gap(20)}le>", "STA{gap(20)}TUS", "PO{gap(20)}S: 1", "<Idle>{gap(20)}")
   with Simulator = ScriptedSimulator { responses: both_forms + ["\r\n{message}\r\n"] } {
-    expect is_halted_at_enter(paste(["G1 X10", "Y20"], Signs { status_openers: ["POS:"] }), 0)
+    expect is_halted_at_enter(
+      paste_without_cue(["G1 X10", "Y20"], Signs { status_openers: ["POS:"] }),
+      0,
+    )
   }
 }
 
 test "a message's own line break changes nothing where the terminal does the echoing" {
   responses = both_forms + ["\r\n<Idle>\r\n"]
   with Simulator = ScriptedSimulator { settings: echoed_by_terminal(), responses } {
-    expect is_done(paste(["G1 X10"]), ["G1 X10"])
+    expect is_done(paste_without_cue(["G1 X10"]), ["G1 X10"])
   }
 }
 
@@ -461,7 +469,7 @@ test "with no prompt, messages stop a job only where its Enter looks lost" (
   clear = turns[..count_clear(greeting, turns)]
   responses = clear.flat_map(turn => turn.taken_without_prompt())
   with Simulator = ScriptedSimulator { unheard: greet(greeting), responses } {
-    expect is_done(paste(lines_of(clear)), lines_of(clear))
+    expect is_done(paste_without_cue(lines_of(clear)), lines_of(clear))
   }
 }
 
@@ -487,7 +495,7 @@ test "with no prompt, a line whose Enter was lost is never confirmed" (
   responses =
     clear.flat_map(turn => turn.taken_without_prompt()) + unlucky.without_redraws().lost(stray)
   with Simulator = ScriptedSimulator { unheard: greet(greeting), responses } {
-    expect is_halted_at_enter(paste(sent + ["Y20"]), clear.size)
+    expect is_halted_at_enter(paste_without_cue(sent + ["Y20"]), clear.size)
     expect Simulator.keystrokes == keys_of(sent)
   }
 }

@@ -15,6 +15,7 @@ pub data Plan {
   pace: Pace,
   startup: Duration,
   starts_paused: Bool = false,
+  goes_without_cue: Bool = false,  // The machinist accepts that a lost line may go unseen.
 }
 
 pub type Ending =
@@ -41,6 +42,11 @@ pub fn run(lines: [List<u8>], plan: Plan, edit watcher: Watcher) -> Outcome {
   claim before Typist.send(sender, _, _, _) {
     sender.signs.status_openers == plan.signs.status_openers
       and (plan.signs.cue is :nothing or sender.signs.cue == plan.signs.cue)
+  }
+
+  // No prompt is guessed for a simulator that's said to have none.
+  claim before Typist.send(sender, _, _, _) {
+    not plan.goes_without_cue or sender.signs.cue == plan.signs.cue
   }
 
   // Lines go in order and once each, with their meaning, and none follows a halt.
@@ -141,6 +147,7 @@ fn await_start(plan: Plan, edit watcher: Watcher) -> Typist {
   signs = match plan.signs.cue {
     :prompt(_) => Signs { ..plan.signs, whole_prompt: plan.signs.find_whole_prompt(greeting) }
     :reply(_) => plan.signs
+    :nothing if plan.goes_without_cue => plan.signs
     :nothing => Signs { ..plan.signs, cue: plan.signs.guess_cue(greeting) }
   }
 

@@ -11,6 +11,7 @@ fn run_file(
   cue: Cue = :nothing,
   piece_size: typist.PieceSize = 4,
   starts_paused: Bool = false,
+  needs_cue: Bool = false,
 ) -> Outcome {
   plan = Plan {
     dialect: Dialect { max_line: 12 },
@@ -18,6 +19,7 @@ fn run_file(
     pace: Pace { piece_size, timeout: 1s },
     startup: 250ms,
     starts_paused,
+    goes_without_cue: cue is :nothing and not needs_cue,
   }
 
   var watcher = Watcher.new()
@@ -142,7 +144,7 @@ fn file_of(lines: Lines) -> Text { lines.map(line => "{line.text}\n").join("") }
 
 test "messages never make it lose its place" (lines: Lines, bench: Bench, piece_size: Small) {
   with Simulator = fake_for(bench, none) {
-    expect run_file(file_of(lines), piece_size: piece_size)
+    expect run_file(file_of(lines), piece_size: piece_size, needs_cue: bench.has_prompt)
       == Outcome { confirmed: lines.size, ending: :done }
     expect Simulator.entered == lines.map(line => copy line.text)
   }
@@ -151,7 +153,8 @@ test "messages never make it lose its place" (lines: Lines, bench: Bench, piece_
 test "nor does a screen that's stopped, whenever that is" (lines: Lines, bench: Bench, at: u8) {
   delays = List.filled(Int(at) % 30, 0) + [60_000]
   with Simulator = fake_for(bench, none), Stdout = SlowScreen { delays } {
-    expect run_file(file_of(lines)) == Outcome { confirmed: lines.size, ending: :done }
+    expect run_file(file_of(lines), needs_cue: bench.has_prompt)
+      == Outcome { confirmed: lines.size, ending: :done }
   }
 }
 
@@ -176,7 +179,7 @@ test "whatever slips, only right lines are entered, once each, and the report is
   // Only a read-back can show that echoed text is gone.
   if slip == :flushes and (not bench.collects_lines) { return }
   with Simulator = fake_for(bench, (slipped, slip)) {
-    outcome = run_file(file, piece_size: piece_size)
+    outcome = run_file(file, piece_size: piece_size, needs_cue: bench.has_prompt)
     expect outcome.ending is :halted(_) and outcome.confirmed <= file[..slipped].count("\n")
     expect Simulator.entered == lines[..outcome.confirmed].map(line => copy line.text)
     expect file.replace("\n", "\r").bytes.starts_with(Simulator.keystrokes)

@@ -34,6 +34,7 @@ data Options {
   comments: comments.Style = :both,  // what marks a comment
   prompt: Marker?,  // wait for this before each line, in place of the one that's found
   reply: Marker?,  // wait for a row that begins with this after each line
+  no_prompt: Bool,  // type with no prompt or reply, though a lost line may go unseen
   status: List<Marker>,  // a status message may begin with this
   piece: typist.PieceSize = 4,  // how many bytes to type before waiting for their echo
   timeout: Timeout = 10s,  // how long to wait for an echo, or for a line to be taken
@@ -42,7 +43,10 @@ data Options {
   file: cli.File,
   simulator: cli.Setting,
   arguments: List<Text>,  // for the simulator. Put -- before it if any begins with a dash
-} where prompt is none or reply is none, "give --prompt or --reply, and not both"
+}
+  where prompt is none or reply is none, "give --prompt or --reply, and not both",
+    not no_prompt or (prompt is none and reply is none),
+    "--no-prompt can't go with --prompt or --reply"
 
 Options is cli.Cli {
   comments as "--comments", file as "FILE", simulator as "SIMULATOR", arguments as "ARGUMENT"
@@ -61,6 +65,7 @@ fn Options.plan(self) -> job.Plan {
     pace: typist.Pace { piece_size: @piece, timeout: @timeout },
     startup: @startup,
     starts_paused: @paused,
+    goes_without_cue: @no_prompt,
   }
 }
 
@@ -73,6 +78,7 @@ fn paste(options: Options, keyboard: Keyboard) -> Report {
       and plan.dialect.max_line == options.max_line
       and plan.dialect.comments == options.comments
       and plan.starts_paused == options.paused
+      and plan.goes_without_cue == options.no_prompt
       and not job.run called
   }
 
@@ -85,7 +91,10 @@ fn paste(options: Options, keyboard: Keyboard) -> Report {
 
   // Once the job has run, nothing keeps its outcome from being reported.
   claim after job.run(_, _, _) returned _ { report.describe called }
-  claim before report.describe(outcome, _) { last job.run returned actual and actual == outcome }
+  claim before report.describe(outcome, _, had_no_cue) {
+    last job.run returned actual and actual == outcome and had_no_cue == options.no_prompt
+  }
+
   claim if last report.describe returned description { succeeds and result == description }
 
   if options.paused and not keyboard.has_keys() {
@@ -113,7 +122,7 @@ fn paste(options: Options, keyboard: Keyboard) -> Report {
 
   simulator_end = terminal.shut_down()
   watcher.end_row() catch _ {}
-  report.describe(outcome, simulator_end)
+  report.describe(outcome, simulator_end, had_no_cue: options.no_prompt)
 }
 
 fn main() -> u8 {

@@ -7,7 +7,15 @@ fn with_tool(scene: fn()) {
 }
 
 test "options that make no sense are refused" with scenarios {
-  options = each("--piece 0", "--max-line 0", "--timeout 0s", "--prompt a --reply b", "--status=")
+  options = each(
+    "--piece 0",
+    "--max-line 0",
+    "--timeout 0s",
+    "--prompt a --reply b",
+    "--status=",
+    "--no-prompt --prompt a",
+    "--no-prompt --reply ok",
+  )
   with_tool(() => {
     expect run_command("{options} part.nc mill").exit_code == 2
     expect Exec.calls.is_empty()

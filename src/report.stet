@@ -15,8 +15,14 @@ pub table Exit     | code: u8 {
 
 pub data Report { exit: Exit, lines: List<Text> }
 
+const no_cue_warning = "warning: with no prompt or reply, a lost line may have gone unseen"
+
 // `simulator_end` is how the simulator exited, if it did so by itself.
-pub fn describe(outcome: Outcome, simulator_end: exec.StopResult?) -> Report {
+pub fn describe(
+  outcome: Outcome,
+  simulator_end: exec.StopResult?,
+  had_no_cue: Bool = false,
+) -> Report {
   claim (result.exit is :done | :simulator_failed) == (outcome.ending is :done)
   claim (result.exit == :refused) == (outcome.ending is :refused(_))
 
@@ -43,6 +49,8 @@ pub fn describe(outcome: Outcome, simulator_end: exec.StopResult?) -> Report {
   claim if outcome.ending is :halted(halt) and not halt.was_entered {
     result.lines.has("line {outcome.confirmed + 1} was not entered")
   }
+
+  claim if had_no_cue and outcome.confirmed > 0 { result.lines.has(no_cue_warning) }
 
   failure = describe_failure(simulator_end)
   var report = match outcome.ending {
@@ -72,6 +80,7 @@ pub fn describe(outcome: Outcome, simulator_end: exec.StopResult?) -> Report {
   }
 
   if failure is some(line) { report.lines.insert(0, line) }
+  if had_no_cue and outcome.confirmed > 0 { report.lines.insert(0, no_cue_warning) }
   report
 }
 

@@ -32,3 +32,22 @@ test "the machinist is told if the simulator had to be stopped" {
   expect describe(Outcome { confirmed: 1, ending: :done }, none).lines
     == ["the simulator didn't exit, so it was stopped (see --timeout)", "done: 1 line confirmed"]
 }
+
+test "with no prompt or reply, any confirmed line adds a warning, and changes nothing else" {
+  ending: job.Ending = each(
+    :done,
+    :quit,
+    :unfit(BadLine { number: 2, problem: :too_long(9, 8) }),
+    :halted(Halt { cause: :fault(:bad_echo), was_entered: true }),
+  )
+
+  outcome = Outcome { confirmed: each(0, 1), ending }
+  simulator_end: exec.StopResult? = each(none, :exited(0), :exited(1))
+  var expected = describe(outcome, simulator_end)
+  expect not expected.lines.any(line => line.starts_with("warning"))
+  if outcome.confirmed > 0 {
+    expected.lines.insert(0, "warning: with no prompt or reply, a lost line may have gone unseen")
+  }
+
+  expect describe(outcome, simulator_end, had_no_cue: true) == expected
+}

@@ -7,6 +7,8 @@ PROGRAM = os.environ["PROGRAM"]
 
 MOVES = [f"N{n} G1 X{n * 11}.00 Y-{n}.5 F100" for n in range(1, 41)]
 
+WARNING = "warning: with no prompt or reply, a lost line may have gone unseen"
+
 # Each simulator logs the lines that it carries out to ./ran.
 PRELUDE = """
 import os, select, signal, sys, termios, threading, time, tty
@@ -52,8 +54,8 @@ def expect(result, code, *messages):
         result.returncode, result.stderr, result.stdout[-500:])
 
 
-def expect_done(result, lines):
-    expect(result, 0, f"done: {len(lines):,} lines confirmed")
+def expect_done(result, lines, *warnings):
+    expect(result, 0, *warnings, f"done: {len(lines):,} lines confirmed")
     assert ran() == lines, ran()[:5]
 
 

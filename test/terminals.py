@@ -23,7 +23,25 @@ def test_replies_are_shown():
 
 
 def test_silent_simulator():
-    expect_done(paste(MOVES, ["sh", "-c", "cat > ran"]), MOVES)
+    expect_done(paste(MOVES, ["sh", "-c", "cat > ran"], "--no-prompt"), MOVES, WARNING)
+
+
+def test_half_a_message_at_the_end_of_startup():
+    simulator = python("""
+tty.setraw(0)
+say("<Idle|")
+select.select([0], [], [])
+time.sleep(0.2)
+say("X0>\\r\\n")
+line = ""
+while (key := os.read(0, 1).decode()) != "\\x04":
+    if key == "\\r":
+        run(line); line = ""; say("\\r\\n")
+    else:
+        line += key; say(key)
+""")
+    lines = ["G1 X10", "Y20"]
+    expect_done(paste(lines, simulator, "--startup", "3s", "--no-prompt"), lines, WARNING)
 
 
 READLINE = python("""
@@ -111,8 +129,9 @@ while (key := os.read(0, 1).decode()) != "\\x04":
         line += key; say(key + "X-AXIS 10\\r\\n")
 """)
     options = ("--startup", "3s", "--status", "X-AXIS", "--comments", "semicolon", "--max-line", "32")
-    result = paste(MOVES + ["X=SIN(30) ; half of the way across"], simulator, *options)
-    expect_done(result, MOVES + ["X=SIN(30)"])
+    lines = MOVES + ["X=SIN(30) ; half of the way across"]
+    result = paste(lines, simulator, "--no-prompt", *options)
+    expect_done(result, MOVES + ["X=SIN(30)"], WARNING)
 
 
 def test_the_simulators_own_keys_are_refused():
@@ -139,7 +158,7 @@ def test_longest_line_that_the_terminal_holds():
 def test_an_echo_from_the_terminal_alone_confirms_nothing():
     simulator = python('say("hello\\n"); run(input()); run(input()); time.sleep(60)')
     expect(
-        paste(MOVES, simulator, "--timeout", "3s"), 3,
+        paste(MOVES, simulator, "--no-prompt", "--timeout", "3s"), 3, WARNING,
         "halted: the simulator didn't read the line in time (see --timeout)",
         "line 3 was entered, and may have run", "last confirmed line: 2",
     )
@@ -165,7 +184,7 @@ while (keys := os.read(0, 999).decode()[-16:]) != "\\x04":
 def test_input_thrown_away_by_a_slow_start():
     simulator = python("select.select([0], [], []); tty.setraw(0); time.sleep(60)")
     expect(
-        paste(MOVES, simulator), 3,
+        paste(MOVES, simulator, "--no-prompt"), 3,
         "halted: the terminal's settings changed during the line (see --startup)",
         "line 1 was entered, and may have run", "no line was confirmed",
     )
