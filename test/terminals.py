@@ -26,6 +26,39 @@ def test_silent_simulator():
     expect_done(paste(MOVES, ["sh", "-c", "cat > ran"], "--no-prompt"), MOVES, WARNING)
 
 
+NO_PROMPT_FOUND = (
+    "no prompt was found, so nothing was typed",
+    "give --prompt or --reply, or a longer --startup if the simulator is slow to start",
+    "if it's silent, --no-prompt accepts the risk that a lost line goes unseen",
+)
+
+FOUR_MOVES = ["G1 X1", "G1 X2", "G1 X3", "G1 X4"]
+
+
+def test_a_busy_simulator_with_no_prompt_needs_its_reply():
+    simulator = python("""
+while line := sys.stdin.readline():
+    run(line)
+    time.sleep(0.1)
+    termios.tcflush(0, termios.TCIFLUSH)
+    say("ok\\n")
+""")
+    result = paste(FOUR_MOVES, simulator)
+    expect(result, 2, *NO_PROMPT_FOUND)
+    assert ran() == [] and result.stdout == ""  # The terminal would have echoed any key.
+    expect_done(paste(FOUR_MOVES, simulator, "--reply", "ok"), FOUR_MOVES)
+
+
+def test_a_silent_simulator_needs_consent_but_bad_lines_are_refused_first():
+    expect(paste(FOUR_MOVES, ["cat"]), 2, *NO_PROMPT_FOUND)
+    expect(paste(FOUR_MOVES, ["cat"], "--no-prompt"), 0, WARNING, "done: 4 lines confirmed")
+    assert paste(FOUR_MOVES, ["cat"], "--no-prompt", "--reply", "ok").returncode == 2
+    expect(
+        paste(["G1 X1", "G1 X2\x03", "G1 X3", "G1 X4"], ["cat"]), 1,
+        "line 2: ^C in column 6 would interrupt the simulator", "refused: nothing was typed",
+    )
+
+
 def test_half_a_message_at_the_end_of_startup():
     simulator = python("""
 tty.setraw(0)
