@@ -44,6 +44,11 @@ pub fn run(lines: [List<u8>], plan: Plan, edit watcher: Watcher) -> Outcome {
       and (plan.signs.cue is :nothing or sender.signs.cue == plan.signs.cue)
   }
 
+  // Only a prompt or reply shows that a line was taken, so going without is the machinist's choice.
+  claim before Typist.send(sender, _, _, _) {
+    sender.signs.cue is not :nothing or plan.goes_without_cue
+  }
+
   // No prompt is guessed for a simulator that's said to have none.
   claim before Typist.send(sender, _, _, _) {
     not plan.goes_without_cue or sender.signs.cue == plan.signs.cue

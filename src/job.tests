@@ -158,6 +158,14 @@ test "nor does a screen that's stopped, whenever that is" (lines: Lines, bench: 
   }
 }
 
+test "nothing is typed unasked where there's no prompt, whatever does the echoing" (
+  lines: Lines,
+  bench: Bench,
+) with Simulator = fake_for(Bench { ..bench, has_prompt: false }, none) {
+  expect run_file(file_of(lines), needs_cue: true).confirmed == 0
+  expect Simulator.keystrokes.is_empty()
+}
+
 test "whatever slips, only right lines are entered, once each, and the report is true" (
   lines: Lines,
   bench: Bench,
