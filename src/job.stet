@@ -22,6 +22,7 @@ pub type Ending =
   | done
   | quit
   | refused(List<BadLine>)  // Nothing was typed.
+  | no_prompt_found         // Nor was anything here, though every line had passed its check.
   | unfit(BadLine)          // The settings changed, and the next line doesn't suit the new ones.
   | halted(Halt)
 
@@ -89,7 +90,7 @@ pub fn run(lines: [List<u8>], plan: Plan, edit watcher: Watcher) -> Outcome {
   // The count is of the lines that were confirmed, and "done" means all of them.
   claim result.confirmed == Typist.send.calls.size - if Typist.send failed _ { 1 } else { 0 }
   claim if result.ending is :done { result.confirmed == lines.size }
-  claim if result.ending is :refused(_) { Typist.send never called }
+  claim if result.ending is :refused(_) | :no_prompt_found { Typist.send never called }
 
   // A halt is passed on as it is, so it still says whether Enter was pressed.
   claim every Typist.send(_, _, _, _) failed halt {
@@ -107,11 +108,23 @@ pub fn run(lines: [List<u8>], plan: Plan, edit watcher: Watcher) -> Outcome {
 
   claim if result.ending is :unfit(bad) { bad.number == result.confirmed + 1 }
 
+  // A prompt is missed only if one had to be guessed, and bad lines are refused first.
+  claim if result.ending is :no_prompt_found {
+    plan.signs.cue is :nothing
+      and not plan.goes_without_cue
+      and last program.find_bad_lines returned found
+      and found.is_empty()
+  }
+
   // The simulator sets its terminal up as it starts, so the settings mean nothing until then.
   typist = await_start(plan, edit watcher) catch halt { return halted(0, halt) }
   modes = Simulator.modes() else return halted(0, before_enter(:terminal_failed))
   bad_lines = program.find_bad_lines(lines, modes, plan.dialect)
   if not bad_lines.is_empty() { return Outcome { confirmed: 0, ending: :refused(bad_lines) } }
+  if typist.signs.cue is :nothing and not plan.goes_without_cue {
+    return Outcome { confirmed: 0, ending: :no_prompt_found }
+  }
+
   type_lines(lines, plan, typist, edit watcher)
 }
 

@@ -162,7 +162,8 @@ test "nothing is typed unasked where there's no prompt, whatever does the echoin
   lines: Lines,
   bench: Bench,
 ) with Simulator = fake_for(Bench { ..bench, has_prompt: false }, none) {
-  expect run_file(file_of(lines), needs_cue: true).confirmed == 0
+  expect run_file(file_of(lines), needs_cue: true)
+    == Outcome { confirmed: 0, ending: :no_prompt_found }
   expect Simulator.keystrokes.is_empty()
 }
 

@@ -25,6 +25,7 @@ pub fn describe(
 ) -> Report {
   claim (result.exit is :done | :simulator_failed) == (outcome.ending is :done)
   claim (result.exit == :refused) == (outcome.ending is :refused(_))
+  claim (result.exit == :cannot_start) == (outcome.ending is :no_prompt_found)
 
   // The numbers that the machinist reads are the job's own.
   claim if outcome.ending is :refused(bad_lines) {
@@ -62,6 +63,14 @@ pub fn describe(
     :refused(bad_lines) => Report {
       exit: :refused,
       lines: bad_lines.map(describe_bad_line) + ["refused: nothing was typed"],
+    }
+    :no_prompt_found => Report {
+      exit: :cannot_start,
+      lines: [
+        "no prompt was found, so nothing was typed",
+        "give --prompt or --reply, or a longer --startup if the simulator is slow to start",
+        "if it's silent, --no-prompt accepts the risk that a lost line goes unseen",
+      ],
     }
     :unfit(bad_line) => Report {
       exit: :halted,
