@@ -52,6 +52,11 @@ test "a prompt that's given has to be there first" with Simulator = FakeSimulato
   expect Simulator.keystrokes.is_empty()
 }
 
+test "half a message isn't a prompt" with Simulator = FakeSimulator { unheard: "<Idle|".bytes } {
+  expect run_file("G1 X10\nY20\n", needs_cue: true).ending == :no_prompt_found
+  expect Simulator.keystrokes.is_empty()
+}
+
 test "a pause lasts as long as it likes, and the replies are still shown"
     with Simulator = FakeSimulator { status: "[hot]\r\n", status_every: 99 } {
   Machinist.keys = ". {".".repeat(200)}q"
