@@ -23,6 +23,20 @@ test "the prompt is guessed from the greeting" {
   expect signs.guess_cue(each("", "Mill [v1.0]\n", "Commands:\n<Idle>\n")) == :nothing
 }
 
+test "a message that's cut off at any point changes nothing about the guess" {
+  signs = Signs { status_openers: ["POS:"] }
+  greeting = each("", "Mill 1.0\n", "<Idle>\n", "mill> \n", "mill> [hot]\n")
+  message = each("<Idle|X[0]>", "[MSG: a>b]", "Status: on", "POS: 1 2")
+  for size in 0..message.size {
+    expect signs.guess_cue("{greeting}{message[..size]}") == signs.guess_cue(greeting)
+  }
+}
+
+test "a prompt may still begin like a message" {
+  shown = each("<mill> ", "[mill]", "<<< ", "status> ")
+  expect Signs {}.guess_cue(shown) == prompt(shown)
+}
+
 test "the rest of a prompt that's given in part is found in the greeting" {
   signs = Signs { cue: prompt(each("mill> ", "mill", "> ")) }
   expect signs.find_whole_prompt("Mill 1.0\nmill> ") == "mill> ".bytes
