@@ -174,13 +174,27 @@ pub fn Signs.guess_cue(self, greeting: [u8]) -> Cue {
   rows = greeting.split('\n').list()
   for index, row in reverse rows {
     if row.trim().is_empty() { continue }
-    if index == rows.size - 1 { return :prompt(row) }
+    if index == rows.size - 1 {
+      if @is_half_a_message(row) { continue }
+      return :prompt(row)
+    }
+
     head = row[..@find_status(row)]
     if head.trim().ends_with(">") { return :prompt(head) }
     if not head.is_empty() { break }
   }
 
   :nothing
+}
+
+// Whether an unfinished row begins like a status message, and isn't closed as a prompt would be.
+fn Signs.is_half_a_message(self, row: [u8]) -> Bool {
+  match row {
+    ['[' | '<', '[' | '<', ..] => @is_status(row)
+    ['[', ..] => not row.has(']')
+    ['<', ..] => not row.has('>')
+    else => @may_begin_status(row) and not row.trim().ends_with(">")
+  }
 }
 
 // Returns where a status message begins in this row, or the row's size if it has none.
