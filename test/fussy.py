@@ -35,6 +35,27 @@ def test_overlong_lines():
     assert ran() == []
 
 
+def test_a_line_that_is_all_comment_never_arrives_blank():
+    lines = [
+        "G91 G1 X10", "(keep clear of the clamp on the left)", "  ; keep clear of the clamp (left)",
+        "(keep clear) ; of the clamp", "(short)", "Y20 (keep clear of the clamp)",
+    ]
+    result = paste(lines, FUSSY, *READY, "--max-line", "20")
+    expect_done(result, ["G91 G1 X10", "()", ";", "()", "(short)", "Y20"])
+
+
+def test_an_empty_comment_has_to_fit_too():
+    options = (*READY, "--max-line", "1")
+    expect(
+        paste(["(note)"], FUSSY, *options), 1,
+        "line 1: it's 2 bytes long even without its comment, and the limit is 1",
+        "refused: nothing was typed",
+    )
+    assert ran() == []
+    expect(paste(["; note"], FUSSY, *options), 0, "done: 1 line confirmed")
+    assert ran() == [";"]
+
+
 def expect_halt(result, confirmed):
     expect(
         result, 3, "halted: the echo went wrong or stopped",
