@@ -44,6 +44,10 @@ pub spec fn without_trailing_blanks(text: [u8]) -> [u8] {
   }
 }
 
+pub spec fn is_blank(line: [u8]) -> Bool {
+  every byte in line { byte is ' ' | '\t' }
+}
+
 // What an overlong line is cut down to.
 pub spec fn shortened(line: [u8], style: Style) -> [u8] {
   without_trailing_blanks(uncommented(line, style))

@@ -63,6 +63,12 @@ pub fn run(lines: [List<u8>], plan: Plan, edit watcher: Watcher) -> Outcome {
       and not Typist.send failed _
   }
 
+  // A line that isn't blank in the file is never sent blank.
+  claim before Typist.send(_, text, _, _) {
+    lines.get(Typist.send.calls.size) is some(line)
+      and comments.is_blank(text) == comments.is_blank(line)
+  }
+
   claim before Typist.send(_, text, modes, _) {
     last program.prepare(_, checked, _) returned prepared and prepared == text and checked == modes
   }

@@ -135,6 +135,9 @@ pub fn prepare(line: [u8], modes: TerminalModes, dialect: Dialect) -> List<u8> {
     comments.code_of(result, dialect.comments) == comments.code_of(line, dialect.comments)
   }
 
+  // A blank line means something too, since some simulators repeat their last command on one.
+  claim if succeeds { comments.is_blank(result) == comments.is_blank(line) }
+
   claim if succeeds { fits(result.size, modes, dialect) }
   claim if succeeds {
     every byte in result { tty.is_harmless(modes, byte) }
