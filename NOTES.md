@@ -4,7 +4,6 @@
 - **Should the first message that follows an Enter halt the job?** With no prompt and no reply, a line break and then a message may be Enter, or a lost Enter and the message's own break. Until a message has been seen in the middle of a line with no break before it, nothing tells them apart. Rules 5 and 8 clash there, and the job halts.
 - **Should Enter wait for the simulator to go quiet?** Where the terminal can't reprint, half of a message can look like a dropped last key, so the line is entered, against rules 3 and 6. So is one whose last key is doubled a moment later. The job then halts and says that it may have run. A wait would slow every line, and no length would be sure, so it listens only once more.
 - **Should an unmarked row in the middle of a line's echo halt the job?** It's taken for a message, by rule 8, unless it's one character or the reply. But it could be characters that the simulator added, or its word that it has split the line or thrown part of it away. A wrong line is then confirmed. Halting would stop good jobs whose messages have no `--status` text.
-- **Should a line that was all comment be skipped, once it has lost the comment?** It's entered as a blank line, which keeps the simulator's line numbers in step. But some simulators repeat their last command on a blank line, and there a move runs twice, against rule 4.
 - **Should a message that doesn't end its row be followed?** `G1 [hot]X10` halts the job, as does an unmarked message straight after the echo. The spec asks that messages never make it lose its place, but these can't be told from a garbled echo without knowing their form.
 
 ## Rules that must always hold
@@ -17,6 +16,7 @@
 7. A pause falls between lines, and nothing is typed until I go on.
 8. Status messages never stop a job in which every key arrived, apart from the halts that README.md gives.
 9. Nothing is typed into a simulator that has no prompt or reply, unless I've said `--no-prompt`.
+10. A line that isn't blank in my file never arrives blank.
 
 ## Other rules
 - The keyboard is never handed over to the simulator, so that nobody can press Enter on half a line.
@@ -27,8 +27,8 @@
 - Enter is CR, or else LF. If neither would just end the line, the job halts before the line is typed.
 - The reprint and end-of-input keys aren't pressed if they're CR or LF, would be changed, or are another special key too.
 - A comment is checked for unsafe characters even if it's about to be dropped.
-- Lines end with LF or CR LF, and a byte-order mark is ignored. Any other CR is refused, even at the end of the file. A blank line, or one that was all comment and lost it, is still entered.
-- An overlong line loses its trailing blanks along with its comments.
+- Lines end with LF or CR LF, and a byte-order mark is ignored. Any other CR is refused, even at the end of the file.
+- An overlong line loses its trailing blanks along with its comments, so one of only blanks is entered empty.
 - The simulator gets `TERM=dumb`, and a terminal that's 80 columns wider than the longest line, so that it has no reason to redraw or wrap.
 - Each line is checked again just before it's typed. If the simulator has changed its settings so that the line is now unsafe, the job halts there.
 - A simulator that has its terminal collect lines, but turns the echo off, isn't typed into.

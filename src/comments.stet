@@ -50,7 +50,18 @@ pub spec fn is_blank(line: [u8]) -> Bool {
 
 // What an overlong line is cut down to.
 pub spec fn shortened(line: [u8], style: Style) -> [u8] {
-  without_trailing_blanks(uncommented(line, style))
+  code = without_trailing_blanks(uncommented(line, style))
+  match first_mark(line, style) {
+    some('(') if code.is_empty() => ['(', ')']
+    some(';') if code.is_empty() => [';']
+    else => code
+  }
+}
+
+// The mark that begins the first comment in this text.
+pub spec fn first_mark(text: [u8], style: Style) -> u8? {
+  if text.is_empty() { return none }
+  first_mark(text[..text.size - 1], style) else open_comment(text, style)
 }
 
 // The mark that began the comment which is still open at the end of this text.
@@ -124,10 +135,12 @@ pub proof fn everyday_lines_are_ordinary() {
 }
 
 // Returns the line without its comments and trailing blanks, or none if something in it that looks
-// like a comment may not be one.
+// like a comment may not be one. A line with no code keeps an empty comment, so that it isn't
+// blank.
 pub fn remove(line: [u8], style: Style) -> List<u8>? {
   claim if result is some(kept) { code_of(kept, style) == code_of(line, style) }
   claim if result is some(kept) { kept == shortened(line, style) }
+  claim if result is some(kept) { is_blank(kept) == is_blank(line) }
   claim if result is some(kept) {
     every byte in kept { line.has(byte) }
   }
@@ -141,26 +154,39 @@ pub fn remove(line: [u8], style: Style) -> List<u8>? {
   claim if is_ordinary(line, style) { result is not none }
 
   if is_doubtful(line, style) { return none }
-  var code = List<u8>(), place = Place.in_code
+  var code = List<u8>(), place = Place.in_code, first_comment: u8? = none
   for at, byte in line {
     invariant (place == :in_code) == (open_comment(line[..at], style) is none)
     invariant (place == :in_parentheses) == (open_comment(line[..at], style) == '(')
     invariant open_comment(code, style) is none
     invariant code_of(code, style) == code_of(line[..at], style)
     invariant code == uncommented(line[..at], style)
+    invariant first_comment == first_mark(line[..at], style)
+    invariant if first_comment is none { code == line[..at] and place == :in_code }
+    invariant if first_comment is some(mark) {
+      mark is '(' | ';' and line.has(mark) and open_comment([mark], style) == mark
+    }
+
+    invariant if first_comment == '(' { place == :in_parentheses or line.has(')') }
 
     next = place.after(byte, style)
     if place == :in_code and next == :in_code { code.push(byte) }
+    if first_comment is none and next != :in_code { first_comment = byte }
     place = next
   }
 
   while code.last() is some(' ' | '\t') {
-    invariant without_trailing_blanks(code) == shortened(line, style)
+    invariant without_trailing_blanks(code) == without_trailing_blanks(uncommented(line, style))
+    invariant if first_comment is none { is_blank(code) == is_blank(line) }
 
     _ = code.pop()
   }
 
-  code
+  match first_comment {
+    some('(') if code.is_empty() => ['(', ')']
+    some(';') if code.is_empty() => [';']
+    else => code
+  }
 }
 
 fn Place.after(self, byte: u8, style: Style) -> Place {

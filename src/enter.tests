@@ -277,6 +277,7 @@ table Line | text: Str {
   feed     | "G1 X10"
   spindle  | "S1200"
   formula  | "#<a>=[1]"
+  emptied  | ";"
 }
 
 table Marker | text: Str {

@@ -111,6 +111,7 @@ table Line | text: Str {
   spindle  | "S1200"
   formula  | "#<a>=[1]"
   blank    | ""
+  emptied  | ";"
 }
 
 table Chatter | text: Str {

@@ -109,6 +109,8 @@ spec fn is_same_but_for_tabs(typed: [u8], line: [u8]) -> Bool {
 proof fn tabs_mean_nothing(typed: [u8], line: [u8], style: comments.Style) {
   require is_same_but_for_tabs(typed, line)
   claim comments.open_comment(typed, style) == comments.open_comment(line, style)
+  claim comments.first_mark(typed, style) == comments.first_mark(line, style)
+  claim comments.is_blank(typed) == comments.is_blank(line)
   claim comments.code_of(typed, style) == comments.code_of(line, style)
   claim is_same_but_for_tabs(comments.uncommented(typed, style), comments.uncommented(line, style))
 
@@ -157,6 +159,7 @@ pub fn prepare(line: [u8], modes: TerminalModes, dialect: Dialect) -> List<u8> {
   }
 
   // One that doesn't fit loses just its comments and trailing blanks, and keeps every other blank.
+  // If that's all it had, it keeps an empty comment.
   claim if succeeds and not fits(line.size, modes, dialect) {
     is_same_but_for_tabs(result, comments.shortened(line, dialect.comments))
   }

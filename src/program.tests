@@ -26,9 +26,14 @@ test "a line that fits is typed as it is" {
   expect typed("G1\tX10 (edge) ", 14) == "G1\tX10 (edge) "
 }
 
-test "an overlong line loses its comment" {
-  expect typed("G1 X10 (edge)", each(6, 12)) == "G1 X10"
-  expect typed("(only a comment)", 1) == ""
+test "an overlong line loses its comment" { expect typed("G1 X10 (edge)", each(6, 12)) == "G1 X10" }
+
+test "one with no code keeps an empty comment of the kind that it began with" {
+  expect typed(each("(note)", " \t(a) (b) ", "(a) ; b", "() "), 2) == "()"
+  expect typed(each("; note", "\t ; (a)", "; "), 1) == ";"
+  expect typed(each("(note)", "(a) ; b"), 1) fails :too_long_without_comments(2, 1)
+  expect typed(each("(MSG, stop)", "; G1 X2"), 5) fails :too_long_with_doubtful_comment(_, 5)
+  expect typed(" \t  ", 2) == ""
 }
 
 test "a line that still won't fit is refused" {
