@@ -1,3 +1,4 @@
+import sim
 import system { FakeStdout }
 import ./fakes { FakeSimulator, ScriptedSimulator, Slip, SlowScreen, gap, key_by_key }
 import ./signs { Cue }
@@ -122,6 +123,15 @@ test "a read-back catches what a message has covered up"
 test "a last digit that's doubled just after its echo keeps the line from being entered"
     with Simulator = FakeSimulator { slip: (5, :doubles), most_per_read: 1 } {
   expect send("G1 X10") fails Halt { cause: :fault(:bad_echo), was_entered: false }
+}
+
+test "so does one whose second echo is 3 ms late" {
+  sim.set_max_delay(0ms)  // Waking late would hide an Enter that's too soon.
+  responses: List<Text> = ["G", "1", " ", "X", "1", "0{gap(3)}0", "\r\nok\r\n"]
+  with Simulator = ScriptedSimulator { responses } {
+    expect send("G1 X10") fails Halt { cause: :fault(:bad_echo), was_entered: false }
+    expect Simulator.keystrokes == "G1 X10".bytes
+  }
 }
 
 // README.md gives this limit. Until the rest of the message comes, the output is a right echo.
