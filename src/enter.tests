@@ -500,3 +500,35 @@ test "with no prompt, a line whose Enter was lost is never confirmed" (
     expect Simulator.keystrokes == keys_of(sent)
   }
 }
+
+// How an echo that looked whole turns out to be wrong.
+type Spoiler = added_key | key_before_message | key_after_message | key_in_redraw | was_a_message
+
+fn Spoiler.text(self, line: Str) -> Text {
+  match self {
+    :added_key => "0"
+    :key_before_message => "0<Idle>\r\n"
+    :key_after_message => "\r\n<Idle>\r\n0\r\n<Idle>\r\n"
+    :key_in_redraw => "\r\n<Idle>\r\n{prompt}{line}0"
+    :was_a_message => " errors\r\n"
+  }
+}
+
+test "a line whose echo goes wrong within the settling time is never entered" (
+  turns: Turns,
+  line: Line,
+  spoiler: Spoiler,
+  lateness: u8,
+  given: Given,
+) {
+  if line == :blank { return }
+  sim.set_max_delay(0ms)
+  earlier = turns.flat_map(turn => turn.taken(prompt))
+  var echoes = line.text.char_list().map(key => "{key}")
+  echoes[line.text.size - 1] += gap(Int(lateness) % 6) + spoiler.text(line.text)
+  with Simulator = ScriptedSimulator { unheard: prompt.bytes, responses: earlier + echoes } {
+    outcome = paste(lines_of(turns) + [copy line.text], given.signs())
+    expect outcome.confirmed == turns.size and Simulator.press_enter.calls.size == turns.size
+    expect outcome.ending == :halted(Halt { cause: :fault(:bad_echo), was_entered: false })
+  }
+}
