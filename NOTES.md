@@ -2,7 +2,6 @@
 
 ## Open questions
 - **Should the first message that follows an Enter halt the job?** With no prompt and no reply, a line break and then a message may be Enter, or a lost Enter and the message's own break. Until a message has been seen in the middle of a line with no break before it, nothing tells them apart. Rules 5 and 8 clash there, and the job halts.
-- **Should Enter wait for the simulator to go quiet?** Where the terminal can't reprint, half of a message can look like a dropped last key, so the line is entered, against rules 3 and 6. So is one whose last key is doubled a moment later. The job then halts and says that it may have run. A wait would slow every line, and no length would be sure, so it listens only once more.
 - **Should an unmarked row in the middle of a line's echo halt the job?** It's taken for a message, by rule 8, unless it's one character or the reply. But it could be characters that the simulator added, or its word that it has split the line or thrown part of it away. A wrong line is then confirmed. Halting would stop good jobs whose messages have no `--status` text.
 - **Should a message that doesn't end its row be followed?** `G1 [hot]X10` halts the job, as does an unmarked message straight after the echo. The spec asks that messages never make it lose its place, but these can't be told from a garbled echo without knowing their form.
 
@@ -17,6 +16,7 @@
 8. Status messages never stop a job in which every key arrived, apart from the halts that README.md gives.
 9. Nothing is typed into a simulator that has no prompt or reply, unless I've said `--no-prompt`.
 10. A line that isn't blank in my file never arrives blank.
+11. Where the terminal can't reprint, a line whose echo goes wrong within the settling time is never entered.
 
 ## Other rules
 - The keyboard is never handed over to the simulator, so that nobody can press Enter on half a line.

@@ -15,11 +15,16 @@ with Stdout = FakeStdout.new(), Machinist = FakeMachinist {}
 
 const prompt = "mill> "
 
-fn paste(lines: [Text], signs: Signs = Signs {}, goes_without_cue: Bool = false) -> Outcome {
+fn paste(
+  lines: [Text],
+  signs: Signs = Signs {},
+  goes_without_cue: Bool = false,
+  settle: Duration = 5ms,
+) -> Outcome {
   plan = Plan {
     dialect: Dialect {},
     signs,
-    pace: Pace { piece_size: 4, timeout: 1s },
+    pace: Pace { piece_size: 4, timeout: 1s, settle },
     startup: 100ms,
     goes_without_cue,
   }
@@ -114,13 +119,13 @@ test "a redraw after the end of a prompt that was given in part confirms nothing
   }
 }
 
-// Returns how long a job of one line takes, once the simulator has started.
+// Returns how long a job of one line takes, once the simulator has started, with no settling time.
 fn time_to_confirm(on_enter: Str, settings: TerminalModes = key_by_key()) -> Duration {
   sim.set_max_delay(0ms)
   responses = echo_then("M5", on_enter)
   with Simulator = ScriptedSimulator { settings, unheard: prompt.bytes, responses } {
     start = Clock.monotonic()
-    expect is_done(paste(["M5"], Signs { cue: :prompt(prompt.bytes) }), ["M5"])
+    expect is_done(paste(["M5"], Signs { cue: :prompt(prompt.bytes) }, settle: 0s), ["M5"])
     Clock.monotonic() - start
   }
 }
@@ -326,6 +331,7 @@ fn without_redraw(message: Message?) -> Message? { Message { ..try message, redr
 data Turn {
   line: Line,
   after_first_key: Message?,
+  while_settling: Message?,
   before_enter: Message?,  // as Enter is on its way
   after_enter: Message?,
   is_answered: Bool,  // with "ok"
@@ -334,10 +340,18 @@ data Turn {
 
 type Turns = List<Turn> where it.size <= 3
 
+// In a line of one key, it would be held up behind the first message, perhaps until after Enter.
+fn Turn.after_last_key(self) -> Message? {
+  if @line.text.size > 1 { @while_settling } else { none }
+}
+
 // Returns what the simulator writes for each of the line's own keys.
 fn Turn.echoes(self) -> List<Text> {
   var echoes = @line.text.char_list().map(key => "{key}")
   if edit echoes.get(0) is some(first) { first += text_of(@after_first_key, @line.text[..1]) }
+  if @after_last_key() is some(message) {
+    echoes[@line.text.size - 1] += gap(2) + message.text(@line.text)
+  }
 
   echoes
 }
@@ -416,6 +430,7 @@ fn Turn.without_redraws(self) -> Turn {
   Turn {
     ..self,
     after_first_key: without_redraw(@after_first_key),
+    while_settling: without_redraw(@while_settling),
     before_enter: without_redraw(@before_enter),
     after_enter: without_redraw(@after_enter),
     after_answer: without_redraw(@after_answer),
@@ -427,10 +442,13 @@ fn Turn.taken_without_prompt(self) -> List<Text> { @without_redraws().taken("") 
 fn has_own_break(message: Message?) -> Bool { message?.has_own_break else false }
 
 // These two say which forms of message have been written by the time that Enter is pressed.
-fn Turn.shows_own_break(self) -> Bool { @line != :blank and has_own_break(@after_first_key) }
+fn Turn.shows_own_break(self) -> Bool {
+  @line != :blank and [@after_first_key, @after_last_key()].any(has_own_break)
+}
 
 fn Turn.shows_joined(self) -> Bool {
-  @line != :blank and @after_first_key is some(message) and not message.has_own_break
+  @line != :blank
+    and [@after_first_key, @after_last_key()].any(message => message?.has_own_break == false)
 }
 
 fn Turn.has_own_break(self) -> Bool {
@@ -518,6 +536,7 @@ test "a line whose echo goes wrong within the settling time is never entered" (
   turns: Turns,
   line: Line,
   spoiler: Spoiler,
+  settle_ms: u8,
   lateness: u8,
   given: Given,
 ) {
@@ -525,9 +544,10 @@ test "a line whose echo goes wrong within the settling time is never entered" (
   sim.set_max_delay(0ms)
   earlier = turns.flat_map(turn => turn.taken(prompt))
   var echoes = line.text.char_list().map(key => "{key}")
-  echoes[line.text.size - 1] += gap(Int(lateness) % 6) + spoiler.text(line.text)
+  echoes[line.text.size - 1] += gap(Int(lateness) % (Int(settle_ms) + 1)) + spoiler.text(line.text)
   with Simulator = ScriptedSimulator { unheard: prompt.bytes, responses: earlier + echoes } {
-    outcome = paste(lines_of(turns) + [copy line.text], given.signs())
+    settle = Duration.from_ms(settle_ms)
+    outcome = paste(lines_of(turns) + [copy line.text], given.signs(), settle: settle)
     expect outcome.confirmed == turns.size and Simulator.press_enter.calls.size == turns.size
     expect outcome.ending == :halted(Halt { cause: :fault(:bad_echo), was_entered: false })
   }

@@ -45,6 +45,8 @@ pub fn run(lines: [List<u8>], plan: Plan, edit watcher: Watcher) -> Outcome {
       and (plan.signs.cue is :nothing or sender.signs.cue == plan.signs.cue)
   }
 
+  claim before Typist.send(sender, _, _, _) { sender.pace == plan.pace }
+
   // Only a prompt or reply shows that a line was taken, so going without is the machinist's choice.
   claim before Typist.send(sender, _, _, _) {
     sender.signs.cue is not :nothing or plan.goes_without_cue

@@ -16,7 +16,7 @@ fn run_file(
   plan = Plan {
     dialect: Dialect { max_line: 12 },
     signs: Signs { cue },
-    pace: Pace { piece_size, timeout: 1s },
+    pace: Pace { piece_size, timeout: 1s, settle: 5ms },
     startup: 250ms,
     starts_paused,
     goes_without_cue: cue is :nothing and not needs_cue,

@@ -38,8 +38,10 @@ data Options {
   status: List<Marker>,  // a status message may begin with this
   piece: typist.PieceSize = 4,  // how many bytes to type before waiting for their echo
   timeout: Timeout = 10s,  // how long to wait for an echo, or for a line to be taken
+  // how long to listen before Enter, if the terminal can't reprint the line
+  settle: Duration = 5ms,
   startup: Timeout = 1s,  // how long the simulator takes to start
-  paused: Bool,  // pause before the first line
+  paused: Bool,           // pause before the first line
   file: cli.File,
   simulator: cli.Setting,
   arguments: List<Text>,  // for the simulator. Put -- before it if any begins with a dash
@@ -62,7 +64,7 @@ fn Options.plan(self) -> job.Plan {
   job.Plan {
     dialect: program.Dialect { max_line: @max_line, comments: @comments },
     signs: Signs { status_openers: @status.map(opener => copy opener[..]), cue },
-    pace: typist.Pace { piece_size: @piece, timeout: @timeout },
+    pace: typist.Pace { piece_size: @piece, timeout: @timeout, settle: @settle },
     startup: @startup,
     starts_paused: @paused,
     goes_without_cue: @no_prompt,
@@ -79,6 +81,7 @@ fn paste(options: Options, keyboard: Keyboard) -> Report {
       and plan.dialect.comments == options.comments
       and plan.starts_paused == options.paused
       and plan.goes_without_cue == options.no_prompt
+      and plan.pace.settle == options.settle
       and not job.run called
   }
 

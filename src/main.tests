@@ -11,6 +11,7 @@ test "options that make no sense are refused" with scenarios {
     "--piece 0",
     "--max-line 0",
     "--timeout 0s",
+    "--settle=-1ms",
     "--prompt a --reply b",
     "--status=",
     "--no-prompt --prompt a",

@@ -10,7 +10,7 @@ import ./watcher { Trouble, Watcher, heard }
 
 pub type PieceSize = Int where 1 <= it <= 256, "has to be from 1 to 256"
 
-pub data Pace { piece_size: PieceSize, timeout: Duration }
+pub data Pace { piece_size: PieceSize, timeout: Duration, settle: Duration }
 
 pub type Fault =
   | no_way_to_enter
@@ -26,7 +26,7 @@ pub type Fault =
 pub data Halt { cause: Cause, was_entered: Bool }
 pub type Cause = fault(Fault) | trouble(Trouble)
 
-pub type Typist { pace: Pace, pub readonly signs: Signs, echo: Echo }
+pub type Typist { pub readonly pace: Pace, pub readonly signs: Signs, echo: Echo }
 
 pub fn Typist.new(pace: Pace, take signs: Signs) -> Typist {
   Typist { pace, signs, echo: Echo.new() }
@@ -86,6 +86,19 @@ pub fn Typist.send(edit self, line: [u8], modes: TerminalModes, edit watcher: Wa
   // Where it can't, each piece and then Enter follow a right echo of all that has been typed.
   claim before Simulator.type_text(_) { (old self).has_right_echo(modes) }
   claim before Simulator.press_enter(_) { (old self).has_right_echo(modes) }
+
+  // There, and only there, a line is left to settle once all of it has been echoed.
+  claim before Simulator.press_enter(_) {
+    line.is_empty() or tty.read_back(modes) is not none or last Typist.await_settled returned true
+  }
+
+  claim before Typist.await_settled(waiter, _) {
+    not line.is_empty()
+      and tty.read_back(modes) is none
+      and Simulator.type_text.calls.flat_map(call => call.args.text) == line
+      and (old self).has_right_echo(modes)
+      and waiter.pace == old @pace
+  }
 
   // The terminal's own echo never lets the typing run ahead of a simulator that reads key by key.
   claim before Simulator.type_text(_) { has_kept_up(modes) }
@@ -205,12 +218,33 @@ fn Typist.check_whole_line(
     heard().contains(reprint.heading.bytes + line)
   }
 
-  // With only the echo to go by, listen once more, since the last digit may yet be echoed twice.
-  some(reprint) = read_back else return @await_echo(edit watcher)
+  some(reprint) = read_back else return @await_settled(edit watcher)
 
   // This also shows whether the simulator has thrown away input that the terminal had echoed.
   if not Simulator.press_reprint(reprint.key) { fail Trouble.terminal_failed }
   watcher.wait_for_hidden(@pace.timeout, concat([reprint.heading, line]))
+}
+
+// An echo that looks whole may yet get a doubled key, or turn out to end in half a message.
+fn Typist.await_settled(edit self, edit watcher: Watcher) -> Bool {
+  claim if succeeds { @echo.heard == old @echo.heard + heard() }
+  claim if succeeds and (old @echo).is_following(@signs) { @echo.is_following(@signs) }
+  claim if succeeds and result and (old @echo).is_following(@signs) {
+    is_right_echo(@echo.heard, @echo.typed, @echo.first_lead, @signs)
+  }
+
+  // The wait runs out, whatever is heard in it.
+  claim if succeeds {
+    any Watcher.wait_until(_, time, _) returned false { time == @pace.settle }
+  }
+
+  _ = watcher.wait_until(@pace.settle, (text, _) => {
+    @echo.hear(text, @signs)
+    false
+  })
+
+  // A message may still have to end its row.
+  @echo.has_echoed(@signs) or @await_echo(edit watcher)
 }
 
 fn Typist.await_echo(edit self, edit watcher: Watcher) -> Bool {

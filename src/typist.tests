@@ -5,8 +5,8 @@ import ./signs { Cue }
 
 with Stdout = FakeStdout.new()
 
-fn send(line: [u8], cue: Cue = :nothing, piece_size: PieceSize = 4) {
-  var typist = Typist.new(Pace { piece_size, timeout: 1s }, Signs { cue })
+fn send(line: [u8], cue: Cue = :nothing, piece_size: PieceSize = 4, settle: Duration = 5ms) {
+  var typist = Typist.new(Pace { piece_size, timeout: 1s, settle }, Signs { cue })
   var watcher = Watcher.new()
   typist.send(line, Simulator.modes() else panic("the fake has modes"), edit watcher)
 }
@@ -134,8 +134,52 @@ test "so does one whose second echo is 3 ms late" {
   }
 }
 
-// README.md gives this limit. Until the rest of the message comes, the output is a right echo.
+// Returns how long a line takes to send, if this follows the echo of its last key.
+fn time_to_send(after_echo: Str, settle: Duration) -> Duration {
+  sim.set_max_delay(0ms)
+  with Simulator = ScriptedSimulator { responses: ["M", "5{after_echo}", "\r\nok\r\n"] } {
+    start = Clock.monotonic()
+    send("M5", :reply("ok".bytes), settle: settle)
+    Clock.monotonic() - start
+  }
+}
+
+test "a line takes its settling time and one more look, even if the timeout is shorter" {
+  settle = each(0s, 5ms, 3s)
+  expect time_to_send("", settle) == settle + 1ms
+}
+
+test "messages don't extend that time" {
+  expect 510ms <= time_to_send("{gap(20)}<Idle>\r\n".repeat(25), 510ms) <= 511ms
+}
+
+test "one that's unfinished when it ends has the timeout to end its row" {
+  expect time_to_send("{gap(400)}<Id{gap(1050)}le>\r\n", 500ms) >= 1450ms
+  expect time_to_send("{gap(400)}<Id{gap(1150)}le>\r\n", 500ms) fails Halt {
+    cause: :fault(:bad_echo),
+    was_entered: false,
+  }
+}
+
+test "a blank line doesn't wait, and nor does one that can be read back"
+    with Simulator = FakeSimulator {} {
+  start = Clock.monotonic()
+  send("", settle: 1m)
+  Simulator.settings = TerminalModes {}
+  send("M5", settle: 1m)
+  expect Clock.monotonic() - start < 1m
+}
+
+test "an interruption doesn't wait for the line to settle" with Simulator = FakeSimulator {} {
+  Simulator.listen.answer_next(:output("M5".bytes))
+  Simulator.listen.answer_next(:canceled)
+  expect send("M5", settle: 1m) fails Halt { cause: :trouble(:interrupted), was_entered: false }
+  expect Simulator.listen.calls.size == 2
+}
+
+// README.md gives this limit. The rest of the message comes after the settling time.
 test "a message that stops just where it looks like a dropped key doesn't confirm the line" {
+  sim.set_max_delay(0ms)
   (line, last_key) = each(("M3 S", "S{gap(20)}TATUS\r\n"), ("X1 0", "\r\n0{gap(20)}% done\r\n"))
   responses: List<Text> = [line[..1], line[1..2], " ", last_key, "\r\nok\r\n"]
   with Simulator = ScriptedSimulator { responses } {
@@ -196,6 +240,6 @@ test "an interruption or a broken terminal halts the line, before or after Enter
   is_interrupted = each(false, true)
   Simulator.listen.answer_next(if is_interrupted { :canceled } else { :malformed })
   cause: Cause = if is_interrupted { :trouble(:interrupted) } else { terminal_failed }
-  expect send("M5") fails Halt { cause, was_entered }
+  expect send("M5", settle: 0s) fails Halt { cause, was_entered }
   expect Simulator.entered.size == if was_entered { 1 } else { 0 }
 }
