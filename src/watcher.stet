@@ -10,7 +10,7 @@ const shortest_wait = 1ms
 const longest_wait = 32ms
 
 // How long the simulator has to be silent before it's taken to have finished writing.
-const settling_time = 5ms
+const quiet_time = 5ms
 
 // A screen that takes this long over one write has been stopped, as by Ctrl-S or a pager. One
 // that's only slow mustn't stop the clock, or endless status messages would put off every timeout.
@@ -111,7 +111,7 @@ fn listen_until(
       }
       :quiet => {
         silence += wait
-        if is_done([], silence >= settling_time) { return true }
+        if is_done([], silence >= quiet_time) { return true }
       }
       :ended => fail Trouble.simulator_ended
       :canceled | :timed_out => fail Trouble.interrupted
