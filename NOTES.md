@@ -1,22 +1,17 @@
 # Notes
 
-## Open questions
-- **Should the first message that follows an Enter halt the job?** With no prompt and no reply, a line break and then a message may be Enter, or a lost Enter and the message's own break. Until a message has been seen in the middle of a line with no break before it, nothing tells them apart. Rules 5 and 8 clash there, and the job halts.
-- **Should an unmarked row in the middle of a line's echo halt the job?** It's taken for a message, by rule 8, unless it's one character or the reply. But it could be characters that the simulator added, or its word that it has split the line or thrown part of it away. A wrong line is then confirmed. Halting would stop good jobs whose messages have no `--status` text.
-- **Should a message that doesn't end its row be followed?** `G1 [hot]X10` halts the job, as does an unmarked message straight after the echo. The spec asks that messages never make it lose its place, but these can't be told from a garbled echo without knowing their form.
-
 ## Rules that must always hold
 1. What arrives means what my file says. Apart from tabs, a line is changed only if it's too long, and then loses only comments and blanks.
 2. If a line won't fit, or has a character that the terminal would act on, I'm told its number and nothing at all is typed.
-3. A line is entered only after all of it has been echoed correctly.
+3. A line is entered only after all of it has been echoed correctly, within the limits that README.md gives.
 4. No move is ever typed twice, skipped or typed out of order.
 5. When the echo goes wrong or stops, typing stops, and the line that I'm told was the last confirmed really was. Within the limits that README.md gives, it reached the simulator as a line of its own.
-6. A status message never passes for the echo, and never makes the tool lose its place.
+6. A status message never passes for the echo, and never makes the tool lose its place, within the limits that README.md gives.
 7. A pause falls between lines, and nothing is typed until I go on.
 8. Status messages never stop a job in which every key arrived, apart from the halts that README.md gives.
-9. Nothing is typed into a simulator that has no prompt or reply, unless I've said `--no-prompt`.
+9. Nothing is typed into a simulator that has no prompt or reply, unless I've said `--no-prompt`. README.md says what passes for a prompt.
 10. A line that isn't blank in my file never arrives blank.
-11. Where the terminal can't reprint, a line whose echo goes wrong within the settling time is never entered.
+11. Where the terminal can't reprint, a line whose echo goes wrong within the settling time is never entered. README.md says what passes for a message.
 
 ## Other rules
 - The keyboard is never handed over to the simulator, so that nobody can press Enter on half a line.
@@ -29,6 +24,8 @@
 - A comment is checked for unsafe characters even if it's about to be dropped.
 - Lines end with LF or CR LF, and a byte-order mark is ignored. Any other CR is refused, even at the end of the file.
 - An overlong line loses its trailing blanks along with its comments, so one of only blanks is entered empty.
+- An unfinished row isn't guessed to be the prompt if it opens with a single `[` or `<` that it doesn't close, or if it begins like `status` or a `--status` text and doesn't end in `>`. Such a prompt needs `--prompt`.
+- Even an empty file needs a prompt, `--reply` or `--no-prompt`.
 - The simulator gets `TERM=dumb`, and a terminal that's 80 columns wider than the longest line, so that it has no reason to redraw or wrap.
 - Each line is checked again just before it's typed. If the simulator has changed its settings so that the line is now unsafe, the job halts there.
 - A simulator that has its terminal collect lines, but turns the echo off, isn't typed into.
@@ -39,6 +36,6 @@
   - With a prompt, a row of one character ahead of a line's echo, or in place of a blank line's Enter, is a stray key and halts the job.
   - A prompt that comes with no line break since Enter, or after text ahead of that break, also waits 50 ms for a redraw. Further messages don't extend the 50 ms, and `--timeout` doesn't cut it short.
   - A message's own line break counts as seen wherever it comes in the job, even in the greeting or a pause.
-  - With no prompt and no reply, a row of one character after Enter and a message is taken for a stray key.
+  - Under `--no-prompt`, a row of one character after Enter and a message is taken for a stray key.
 - A simulator that exits after reading a line confirms it without another prompt, unless the last that it showed was a redraw of that line.
 - A status message doesn't extend a timeout. A pause has none. If the screen is stopped for a second or more, as by Ctrl-S, that time isn't counted.

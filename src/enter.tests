@@ -119,6 +119,13 @@ test "a redraw after the end of a prompt that was given in part confirms nothing
   }
 }
 
+test "a reply catches a lost Enter that a redraw of only the prompt would hide" {
+  responses = echo_then("M5", "\r\nok\r\nmill> ") + echo_then("G1 X10", "\r\n<Idle>\r\nmill> ")
+  with Simulator = ScriptedSimulator { unheard: prompt.bytes, responses } {
+    expect is_halted_at_enter(paste(["M5", "G1 X10", "Y20"], Signs { cue: :reply("ok".bytes) }), 1)
+  }
+}
+
 // Returns how long a job of one line takes, once the simulator has started, with no settling time.
 fn time_to_confirm(on_enter: Str, settings: TerminalModes = key_by_key()) -> Duration {
   sim.set_max_delay(0ms)
