@@ -1,5 +1,10 @@
 # Notes
 
+## Open questions
+- What's an error called that comes while line 1 is being typed? No line has been entered, so it's "error after line 0".
+- Does "an error never ends a pause" hold under `--on-error halt` too? It's taken to be about `pause`, so under `halt` an error halts a paused job at once.
+- Under `--no-prompt`, may an error straight after Enter show that Enter arrived? Where the terminal can't reprint, it's taken not to, like any marked message, since rule 5 would break. So even `continue` may halt there.
+
 ## Rules that must always hold
 1. What arrives means what my file says. Apart from tabs, a line is changed only if it's too long, and then loses only comments and blanks.
 2. If a line won't fit, or has a character that the terminal would act on, I'm told its number and nothing at all is typed.
@@ -12,6 +17,10 @@
 9. Nothing is typed into a simulator that has no prompt or reply, unless I've said `--no-prompt`. README.md says what passes for a prompt.
 10. A line that isn't blank in my file never arrives blank.
 11. Where the terminal can't reprint, a line whose echo goes wrong within the settling time is never entered. README.md says what passes for a message.
+12. If the simulator reported an error, I'm told a line number, and the job is never called done. README.md says what an error is.
+13. Under `--on-error halt`, no key is pressed once an error has been heard. Under `pause`, no new line starts until I go on.
+14. Going on after an error never types a line twice, skips one, or confirms one by another line's reply, within the limits that README.md gives.
+15. A line with an error between its Enter and its prompt or reply is never confirmed, and an error never stands in for a prompt.
 
 ## Other rules
 - The keyboard is never handed over to the simulator, so that nobody can press Enter on half a line.
@@ -39,3 +48,12 @@
   - Under `--no-prompt`, a row of one character after Enter and a message is taken for a stray key.
 - A simulator that exits after reading a line confirms it without another prompt, unless the last that it showed was a redraw of that line.
 - A status message doesn't extend a timeout. A pause has none. If the screen is stopped for a second or more, as by Ctrl-S, that time isn't counted.
+- With `--error`:
+  - An unfinished row that is an error, or may become one, holds up the next key until it ends, the simulator is silent for a second, or `--timeout` runs out. The error's text is what has come by then.
+  - A prompt that begins with an `--error` text is an error. A reply that's the start of one counts only once its row shows that it isn't.
+  - Under `--reply` or `--no-prompt`, an error may follow whatever prompt was showing after `--startup`, though that isn't waited for.
+  - A row that just repeats the last line entered, as `cat` does, is an echo.
+  - Under `halt`, the end of input is a key too, so after an error the simulator is stopped without it.
+  - Under `pause`, a Q counts even before the pause is shown. An error in a pause shows that pause again, unless the report wouldn't list it. Outside a pause, even one that wouldn't be listed pauses the job.
+  - A simulator that exits after an error at the last line, or fails after the last line, has still "finished with errors".
+  - The errors come after the `--no-prompt` warning, and before the rest of the report.
