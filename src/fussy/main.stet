@@ -7,14 +7,15 @@ import ./mill { Count, Mill, Quirks }
 
 // Stands in for a terminal-only machining simulator that drops what it can't keep up with.
 data Options {
-  buffer: Count = 16,        // how many keys it can take at once
-  max_line: Count = 80,      // it ignores any more keys on a line
+  buffer: Count = 16,  // how many keys it can take at once
+  max_line: Count = 80,  // it ignores any more keys on a line
   status_every: Count = 50,  // write a status after this many keys, and each idle second
-  drop_key: Count?,          // lose the Nth key
-  garble_key: Count?,        // misread the Nth key
-  freeze_at_key: Count?,     // ignore the Nth key and all after it
+  drop_key: Count?,  // lose the Nth key
+  garble_key: Count?,  // misread the Nth key
+  freeze_at_key: Count?,  // ignore the Nth key and all after it
+  reject: Text?,  // answer a line that contains this with error:20, and don't carry it out
   move_time: Duration = 0s,  // how long each line takes
-  log: cli.File?,            // add each line that's carried out to this file
+  log: cli.File?,  // add each line that's carried out to this file
 }
 
 Options is cli.Cli
@@ -43,6 +44,7 @@ fn serve(options: Options) {
     drop_key: options.drop_key,
     garble_key: options.garble_key,
     freeze_at_key: options.freeze_at_key,
+    reject: options.reject,
   })
 
   io.write_stdout("Fussy Mill (Ctrl-D leaves)\r\n{mill.prompt}")

@@ -10,6 +10,7 @@ pub data Quirks {
   drop_key: Count? = none,
   garble_key: Count? = none,
   freeze_at_key: Count? = none,
+  reject: Text? = none,
 }
 
 pub const prompt = "mill> "
@@ -52,6 +53,10 @@ fn Mill.press(edit self, key: u8, edit response: Response) {
   match key {
     0x04 => response.is_finished = true
     0x7f => if @line.pop() is not none { response.output.extend("\u{8} \u{8}") }
+    '\r' | '\n' if @quirks.reject is some(text) and @line.contains(text) => {
+      @line.clear()
+      response.output.extend("\r\nerror:20\r\n{prompt}")
+    }
     '\r' | '\n' => {
       @line_count += 1
       response.output.extend("\r\nok {@line_count}\r\n{prompt}")

@@ -18,3 +18,10 @@ test "each quirk damages the input" {
   expect ran(Quirks { garble_key: 3 }, "X10\r") == ["X11"]
   expect ran(Quirks { freeze_at_key: 5 }, "X10\rY2\r") == ["X10"]
 }
+
+test "a rejected line gets an error in place of its ok, and isn't carried out" {
+  var mill = Mill.new(Quirks { reject: "G12" })
+  response = mill.receive("N1 G12 X1\rG1\r")
+  expect response.output.utf8_lossy() == "N1 G12 X1\r\nerror:20\r\nmill> G1\r\nok 1\r\nmill> "
+  expect response.lines.map(line => line.utf8_lossy()) == ["G1"]
+}
