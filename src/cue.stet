@@ -32,8 +32,7 @@ pub type CueWatch {
 pub spec fn CueWatch.accounts_for(self, output: [u8], signs: Signs) -> Bool {
   opaque
   @row == transcript.last_row_after(@start, output)
-    and ((@sighting == :unseen and @prompt_end is none)
-      or transcript.shows_cue(@start, output, signs))
+    and (@sighting == :unseen or transcript.shows_cue(@start, output, signs))
 }
 
 // Whether a redraw on the current row has been noticed.
@@ -132,7 +131,7 @@ fn CueWatch.read_doubtful_row(edit self, signs: Signs, is_finished: Bool) {
   @is_redrawing = echo.echo_size(rest, @line, signs) > 0
     or signs.is_lone_key(rest, is_finished)
     or (has_prompt and not @line.is_empty() and rest.starts_with(@line))
-  if has_prompt { @sighting = :in_doubt }
+  if shows_cue(signs, @row, is_finished) { @sighting = :in_doubt }
 }
 
 // Whether a finished row is a status message, or a prompt that one has cut off. A reply such as
@@ -151,6 +150,11 @@ fn is_redraw(signs: Signs, row: [u8], line: [u8]) -> Bool {
 }
 
 fn shows_cue(signs: Signs, row: [u8], is_finished: Bool) -> Bool {
+  if signs.is_error(row) { return false }
+
+  // Nothing more is due after a whole prompt, so it counts even if an error would begin like it.
+  is_whole_prompt = signs.cue is :prompt(given) and row == (signs.whole_prompt else given)
+  if not is_finished and not is_whole_prompt and signs.may_begin_error(row) { return false }
   match signs.cue {
     :prompt(_) if signs.after_prompt(row) is not none => true
     :prompt(prompt) => not is_finished and not signs.is_status(row) and row.ends_with(prompt)

@@ -145,3 +145,9 @@ test "a line is followed through any redraws, whatever the prompt" (keys: List<(
 
   expect is_echoed(typed, output, Signs { cue: :prompt(prompt.bytes) })
 }
+
+test "an error in the echo is a message, even if it begins like the reply" {
+  signs = Signs { error_openers: ["alarm", "ok but"], cue: :reply("ok".bytes) }
+  expect is_echoed("G1 A10", each("G1 ALARM:1\nA10", "G1 \nok but hot\nA10"), signs)
+  expect not is_echoed("G1 A10", "G1 ALARM:1\n10", signs)
+}

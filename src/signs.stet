@@ -1,21 +1,30 @@
-// Recognizes what a simulator says by itself: status messages, prompts and replies.
+// Recognizes what a simulator says by itself: status messages, errors, prompts and replies.
 
 // How the simulator shows that it's ready for another line.
 pub type Cue = prompt(List<u8>) | reply(List<u8>) | nothing
 
 pub data Signs {
   status_openers: List<Text> = [],
+  error_openers: List<Text> = [],
   cue: Cue = :nothing,
   whole_prompt: List<u8>? = none,  // as it was first shown, since --prompt may give just a part
 }
 
-// What README.md calls a marked message: […], <…>, "status" in any case, or a --status text.
+// What README.md calls a marked message: […], <…>, "status" in any case, a --status text, or an
+// error.
 pub spec fn Signs.is_marked(self, text: [u8]) -> Bool {
   is_doubled = text.get(1) is some('[' | '<')
   (text.first() == '[' and text.has(']') and not is_doubled)
     or (text.first() == '<' and text.has('>') and not is_doubled)
     or (text.size >= 6 and text[..6].equals_no_case_ascii("status"))
-    or any opener in @status_openers { text.starts_with(opener) }
+    or (any opener in @status_openers { text.starts_with(opener) })
+    or @begins_with_error(text)
+}
+
+pub spec fn Signs.begins_with_error(self, text: [u8]) -> Bool {
+  any opener in @error_openers {
+    text.size >= opener.size and text[..opener.size].equals_no_case_ascii(opener)
+  }
 }
 
 // Whether this text is the prompt, apart from any numbers.
@@ -40,13 +49,27 @@ spec fn without_numbers(text: [u8]) -> [u8] {
   text.filter(byte => byte is not '0'..='9' | '.' | '-')
 }
 
-// Whether this text, which runs to the end of its row, is a status message.
+// Whether this text, which runs to the end of its row, is a status message. An error counts as one.
 pub fn Signs.is_status(self, text: [u8]) -> Bool {
   claim result == @is_marked(text)
 
   is_bracketed(text)
     or text.first_items(6).equals_no_case_ascii("status")
     or @status_openers.any(opener => text.starts_with(opener))
+    or @is_error(text)
+}
+
+pub fn Signs.is_error(self, text: [u8]) -> Bool {
+  claim result == @begins_with_error(text)
+
+  @error_openers.any(opener => text.first_items(opener.size).equals_no_case_ascii(opener))
+}
+
+// Whether the end of an unfinished row is an error, or could turn out to be one.
+pub fn Signs.may_begin_error(self, text: [u8]) -> Bool {
+  if text.is_empty() { return false }
+  @is_error(text)
+    or @error_openers.any(opener => opener.bytes.first_items(text.size).equals_no_case_ascii(text))
 }
 
 // Whether an unfinished row could turn out to be a status message.
@@ -56,6 +79,7 @@ pub fn Signs.may_begin_status(self, row: [u8]) -> Bool {
     or @is_status(row)
     or "status".bytes.starts_with(row.lower_ascii())
     or @status_openers.any(opener => opener.bytes.starts_with(row))
+    or @may_begin_error(row)
 }
 
 // Lines have brackets too, so one that's doubled or never closed doesn't begin a message.
@@ -143,7 +167,9 @@ pub fn Signs.find_whole_prompt(self, greeting: [u8]) -> List<u8>? {
   none
 }
 
-pub fn Signs.is_reply(self, row: [u8]) -> Bool { @cue is :reply(reply) and row.starts_with(reply) }
+pub fn Signs.is_reply(self, row: [u8]) -> Bool {
+  @cue is :reply(reply) and row.starts_with(reply) and not @is_error(row)
+}
 
 // Whether an unfinished row has a prompt, and nothing after it.
 pub fn Signs.is_bare_prompt(self, row: [u8]) -> Bool {

@@ -64,3 +64,37 @@ test "a reply begins its row" {
   expect sees(:reply("ok".bytes), "\nok T:20\n")
   expect not sees(:reply("ok".bytes), "\n[coolant ok]\n")
 }
+
+test "an error is a marked message, in any case" {
+  signs = Signs { error_openers: ["error", "ALARM:"] }
+  expect signs.is_status(each("error:20", "Error", "alarm:1"))
+  expect not signs.is_status(each("", "err", "no error", "ALARMED"))
+  expect signs.may_begin_status(each("E", "alarm"))
+}
+
+// Whether the cue is ever seen, as this text comes a byte at a time.
+fn sees_in_parts(signs: Signs, text: Str) -> Bool {
+  var watch = CueWatch.new("G1 X10", may_be_redrawn: each(false, true))
+  for byte in text.bytes {
+    watch.hear([byte], signs)
+    if watch.has_seen_cue() { return true }
+  }
+
+  false
+}
+
+test "an error that begins like the reply or the prompt is neither" {
+  signs = Signs {
+    error_openers: ["mill error"],
+    cue: each(:reply("mill".bytes), prompt("mill")),
+    whole_prompt: "mill> ".bytes,
+  }
+
+  answer = "\n{each("", "<Idle>\n")}mill ERROR 20\n"
+  expect not sees_in_parts(signs, answer)
+  expect sees_in_parts(signs, "{answer}mill> ")
+}
+
+test "a whole prompt counts, even if an error would begin like it" {
+  expect sees_in_parts(Signs { error_openers: ["*** "], cue: prompt("*") }, "\n*")
+}

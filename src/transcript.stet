@@ -49,7 +49,11 @@ pub spec fn has_only(row: [u8], text: [u8], signs: Signs) -> Bool {
 
 // In the middle of a line, a lone key has been added to it, and a reply means that it was split.
 pub spec fn may_be_message(row: [u8], signs: Signs) -> Bool {
-  not is_lone_key(row, signs) and not (signs.cue is :reply(reply) and row.starts_with(reply))
+  not is_lone_key(row, signs) and not is_reply(row, signs)
+}
+
+pub spec fn is_reply(row: [u8], signs: Signs) -> Bool {
+  signs.cue is :reply(reply) and row.starts_with(reply) and not signs.begins_with_error(row)
 }
 
 pub spec fn is_lone_key(row: [u8], signs: Signs) -> Bool {
@@ -96,6 +100,7 @@ pub spec fn begins_with_prompt(row: [u8], signs: Signs) -> Bool {
 }
 
 pub spec fn is_cue(row: [u8], signs: Signs) -> Bool {
+  if signs.begins_with_error(row) { return false }
   match signs.cue {
     :prompt(prompt) =>
       begins_with_prompt(row, signs) or (row.ends_with(prompt) and not signs.is_marked(row))
