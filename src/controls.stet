@@ -32,12 +32,19 @@ pub spec fn has_quit() -> Bool { Machinist.next_key returned some('q' | 'Q') }
 
 // Returns whether to type this line, waiting for as long as the job is paused. `hear` is
 // given what the simulator writes in that time.
-pub fn Controls.allow_line(edit self, number: Int, edit watcher: Watcher, hear: fn([u8])) -> Bool {
+pub fn Controls.allow_line(
+  edit self,
+  number: Int,
+  timeout: Duration,
+  edit watcher: Watcher,
+  hear: fn([u8]),
+) -> Bool {
   claim @is_paused == is_left_paused(old @is_paused)
 
   // Only this call's keys count, so one N can't allow two lines.
   claim if succeeds { result == (may_go(old @is_paused) and not has_quit()) }
 
+  watcher.hear_out_error(timeout, hear)
   var decision = @decide()
   if decision is none {
     watcher.end_row()

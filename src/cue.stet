@@ -15,6 +15,8 @@ pub type CueWatch {
   pub readonly may_be_redrawn: Bool,
   row: List<u8>,
   is_first_row: Bool = true,
+  row_count: Int = 0,
+  rows_before_sighting: Int = 0,
   prompt_end: Size? = none,  // in the current row
   has_heard_status: Bool = false,
   sighting: Sighting = :unseen,
@@ -59,6 +61,10 @@ pub fn CueWatch.new(line: [u8], may_be_redrawn: Bool = false, row: [u8] = []) ->
 
 pub fn CueWatch.has_seen_cue(self) -> Bool { @sighting != :unseen and not @is_redrawing }
 
+pub fn CueWatch.rows_before_cue(self) -> Int? {
+  if @has_seen_cue() { @rows_before_sighting } else { none }
+}
+
 pub fn CueWatch.is_in_doubt(self) -> Bool { @sighting == :in_doubt }
 
 // Whether the simulator is showing a line that it still holds.
@@ -90,6 +96,8 @@ fn CueWatch.finish_row(edit self, signs: Signs) {
     @redraw_count += 1
   }
 
+  @row_count += 1
+  if @sighting == :unseen { @rows_before_sighting = @row_count }
   is_message = has_status(signs, @row)
 
   // No reply comes before Enter's line break, so any text there may be a message.

@@ -19,15 +19,27 @@ pub data Plan {
 }
 
 pub type Ending =
-  | done
+  | done  // Every line was sent, though there may have been errors.
   | quit
   | refused(List<BadLine>)  // Nothing was typed.
   | no_prompt_found         // Nor was anything here, though every line had passed its check.
   | unfit(BadLine)          // The settings changed, and the next line doesn't suit the new ones.
   | halted(Halt)
 
-// Lines 1 to `confirmed` were echoed, entered and read.
-pub data Outcome { confirmed: Size, ending: Ending }
+// `confirmed` is the last line that was confirmed, and `rejected` has those that were sent but had
+// an error. All the lines before one of those were echoed, entered and read.
+pub data Outcome { confirmed: Size, ending: Ending, rejected: List<Size> = [] }
+
+// How many lines were sent without a halt.
+pub fn Outcome.sent(self) -> Size { max(@confirmed, @rejected.last() else 0) }
+
+// Whether this line was confirmed and no later one was, where 0 stands for none.
+spec fn is_last_confirmed(number: Int) -> Bool {
+  calls = Typist.send.calls
+  0 <= number <= calls.size
+    and (number == 0 or calls[number - 1].result is some(:confirmed))
+    and every later in number..calls.size { calls[later].result is not some(:confirmed) }
+}
 
 pub fn run(lines: [List<u8>], plan: Plan, edit watcher: Watcher) -> Outcome {
   // Nothing is typed until the whole program has passed its check.
@@ -95,9 +107,11 @@ pub fn run(lines: [List<u8>], plan: Plan, edit watcher: Watcher) -> Outcome {
     controls.may_go(plan.starts_paused) and not controls.has_quit()
   }
 
-  // The count is of the lines that were confirmed, and "done" means all of them.
-  claim result.confirmed == Typist.send.calls.size - if Typist.send failed _ { 1 } else { 0 }
-  claim if result.ending is :done { result.confirmed == lines.size }
+  // The counts are of the lines that were sent and rejected, and "done" means that all were sent.
+  claim result.sent() == Typist.send.calls.size - if Typist.send failed _ { 1 } else { 0 }
+  claim result.rejected.size == Typist.send.calls.count(call => call.result is some(:rejected))
+  claim is_last_confirmed(result.confirmed)
+  claim if result.ending is :done { result.sent() == lines.size }
   claim if result.ending is :refused(_) | :no_prompt_found { Typist.send never called }
 
   // A halt is passed on as it is, so it still says whether Enter was pressed.
@@ -114,7 +128,7 @@ pub fn run(lines: [List<u8>], plan: Plan, edit watcher: Watcher) -> Outcome {
       and not found.is_empty()
   }
 
-  claim if result.ending is :unfit(bad) { bad.number == result.confirmed + 1 }
+  claim if result.ending is :unfit(bad) { bad.number == result.sent() + 1 }
 
   // A prompt is missed only if one had to be guessed, and bad lines are refused first.
   claim if result.ending is :no_prompt_found {
@@ -133,38 +147,50 @@ pub fn run(lines: [List<u8>], plan: Plan, edit watcher: Watcher) -> Outcome {
     return Outcome { confirmed: 0, ending: :no_prompt_found }
   }
 
-  type_lines(lines, plan, typist, edit watcher)
+  var outcome = Outcome { confirmed: 0, ending: :done }
+  outcome.ending = type_lines(lines, plan, typist, edit outcome, edit watcher) catch halt {
+    :halted(halt)
+  }
+
+  // The outcome has to be reported even if this fails.
+  watcher.hear_out_error(plan.pace.timeout, _ => {}) catch _ {}
+  outcome
 }
 
+// Notes each line's fate in `outcome`.
 fn type_lines(
   lines: [List<u8>],
   plan: Plan,
   take typist: Typist,
+  edit outcome: Outcome,
   edit watcher: Watcher,
-) -> Outcome {
+) -> Ending {
   var pause_control = Controls.new(plan.starts_paused)
   for index, line in lines {
     invariant pause_control.is_paused == controls.is_left_paused(plan.starts_paused)
     invariant not controls.has_quit()
 
-    is_allowed = pause_control.allow_line(index + 1, edit watcher, text => {
+    is_allowed = pause_control.allow_line(index + 1, plan.pace.timeout, edit watcher, text => {
       typist.overhear(text)
     }) catch trouble {
-      return halted(index, before_enter(trouble))
+      fail before_enter(trouble)
     }
 
-    if not is_allowed { return Outcome { confirmed: index, ending: :quit } }
+    if not is_allowed { return :quit }
 
     // The simulator may have changed its settings since the program was checked.
-    modes = Simulator.modes() else return halted(index, before_enter(:terminal_failed))
+    modes = Simulator.modes() else fail before_enter(:terminal_failed)
     text = program.prepare(line, modes, plan.dialect) catch problem {
-      return Outcome { confirmed: index, ending: :unfit(BadLine { number: index + 1, problem }) }
+      return :unfit(BadLine { number: index + 1, problem })
     }
 
-    typist.send(text, modes, edit watcher) catch halt { return halted(index, halt) }
+    match typist.send(text, modes, edit watcher) {
+      :confirmed => outcome.confirmed = index + 1
+      :rejected => outcome.rejected.push(index + 1)
+    }
   }
 
-  Outcome { confirmed: lines.size, ending: :done }
+  :done
 }
 
 // Returns a typist who has heard the simulator's greeting.
@@ -177,6 +203,7 @@ fn await_start(plan: Plan, edit watcher: Watcher) -> Typist {
     :nothing => Signs { ..plan.signs, cue: plan.signs.guess_cue(greeting) }
   }
 
+  watcher.errors.look_for(signs, greeting)
   var typist = Typist.new(plan.pace, signs)
   typist.overhear(greeting)
   typist
@@ -218,8 +245,11 @@ pub fn see_off(timeout: Duration, edit watcher: Watcher) {
   }
 
   modes = Simulator.modes() else fail Trouble.terminal_failed
-  if tty.key_for(modes, :eof) is some(key) and not Simulator.press_end_of_input(key) {
-    fail Trouble.terminal_failed
+  if tty.key_for(modes, :eof) is some(key) {
+    if not Simulator.press_end_of_input(key) { fail Trouble.terminal_failed }
+
+    // It may be echoed, as ^D, and an error may follow that.
+    watcher.errors.expect_text(tty.key_name(key))
   }
 
   _ = watcher.wait_until(timeout, (_, _) => false) catch :simulator_ended { true }

@@ -26,6 +26,9 @@ pub type Fault =
 pub data Halt { cause: Cause, was_entered: Bool }
 pub type Cause = fault(Fault) | trouble(Trouble)
 
+// What became of a line that didn't halt. It's rejected if there was an error at it.
+pub type Fate = confirmed | rejected
+
 pub type Typist { pub readonly pace: Pace, pub readonly signs: Signs, echo: Echo }
 
 pub fn Typist.new(pace: Pace, take signs: Signs) -> Typist {
@@ -51,7 +54,7 @@ spec fn has_kept_up(modes: TerminalModes) -> Bool {
 
 // Returns once the line has been echoed, entered and read. `modes` are those that it was checked
 // against.
-pub fn Typist.send(edit self, line: [u8], modes: TerminalModes, edit watcher: Watcher) {
+pub fn Typist.send(edit self, line: [u8], modes: TerminalModes, edit watcher: Watcher) -> Fate {
   // Each piece is the next one in the line, so nothing is repeated or skipped.
   claim before Simulator.type_text(piece) {
     line.starts_with(Simulator.type_text.calls.flat_map(call => call.args.text) + piece)
@@ -125,7 +128,7 @@ pub fn Typist.send(edit self, line: [u8], modes: TerminalModes, edit watcher: Wa
   }
 
   // `enter_line` says what has been seen by then, and that's judged by the same signs throughout.
-  claim if succeeds { last Typist.enter_line returned _ }
+  claim if succeeds { last Typist.enter_line returned fate and fate == result }
   claim @signs == old @signs
 
   // "Not entered" can be trusted.
@@ -158,6 +161,7 @@ fn Typist.type_line(edit self, line: [u8], modes: TerminalModes, edit watcher: W
   if not tty.can_echo(modes) { fail Fault.echo_is_off }
   read_back = tty.read_back(modes)
   @echo.start_line(echo_source(modes))
+  watcher.errors.start_line(is_echoed_by_terminal: modes.has(:echo))
   var typed: Size = 0
   while typed < line.size {
     invariant Simulator.type_text.calls.flat_map(call => call.args.text) == line[..typed]
@@ -171,8 +175,14 @@ fn Typist.type_line(edit self, line: [u8], modes: TerminalModes, edit watcher: W
     end = piece_end(line, typed, @pace.piece_size)
     if not Simulator.type_text(line[typed..end]) { fail Trouble.terminal_failed }
     @echo.expect_text(line[typed..end])
+    watcher.errors.expect_text(line[typed..end])
     typed = end
     if not @await_echo(edit watcher) { fail @echo_fault() }
+
+    // Elsewhere, the wait for the echo has already let any error end its row.
+    if read_back is not none {
+      watcher.hear_out_error(@pace.timeout, text => @overhear(text))
+    }
   }
 
   if typed > 0 and not @check_whole_line(line, read_back, edit watcher) { fail @echo_fault() }
@@ -222,7 +232,9 @@ fn Typist.check_whole_line(
 
   // This also shows whether the simulator has thrown away input that the terminal had echoed.
   if not Simulator.press_reprint(reprint.key) { fail Trouble.terminal_failed }
-  watcher.wait_for_hidden(@pace.timeout, concat([reprint.heading, line]))
+  has_come = watcher.wait_for_hidden(@pace.timeout, concat([reprint.heading, line]))
+  watcher.hear_out_error(@pace.timeout, _ => {})
+  has_come
 }
 
 // An echo that looks whole may yet get a doubled key, or turn out to end in half a message.
@@ -276,7 +288,13 @@ fn Typist.is_ahead_of_simulator(self) -> Bool {
   @echo.source == :terminal and Simulator.has_unread_input()
 }
 
-fn Typist.enter_line(edit self, line: [u8], key: u8, modes: TerminalModes, edit watcher: Watcher) {
+fn Typist.enter_line(
+  edit self,
+  line: [u8],
+  key: u8,
+  modes: TerminalModes,
+  edit watcher: Watcher,
+) -> Fate {
   proved require @echo.typed == line and @echo.source == echo_source(modes)
 
   // Only what the simulator writes after Enter can confirm the line.
@@ -288,9 +306,11 @@ fn Typist.enter_line(edit self, line: [u8], key: u8, modes: TerminalModes, edit 
   claim if succeeds and @signs.cue is :nothing { @echo.shows_enter(@signs) }
 
   // If there's a prompt or reply, it came, or else the simulator echoed Enter and then exited.
+  // An error can stand in for the reply or that echo, but then the line isn't confirmed.
   claim if succeeds and @signs.cue is not :nothing {
     shows_cue((old @echo).cut_off(@signs), heard(), @signs)
       or (Simulator.listen returned :ended and @echo.shows_enter(@signs))
+      or (result == :rejected and (@signs.cue is :reply(_) or Simulator.listen returned :ended))
   }
 
   // A simulator that does its own echoing isn't left showing the line as one that it still holds.
@@ -303,22 +323,25 @@ fn Typist.enter_line(edit self, line: [u8], key: u8, modes: TerminalModes, edit 
 
   if not Simulator.press_enter(key) { fail Trouble.terminal_failed }
   @echo.expect_enter()
+  watcher.errors.expect_enter()
   may_be_redrawn = echo_source(modes) == :simulator
   var watch = CueWatch.new(line, may_be_redrawn, @echo.cut_off(@signs))
   has_cue = @signs.cue is not :nothing
-  is_confirmed = @await_taken(edit watch, edit watcher) catch :simulator_ended {
+  is_taken = @await_taken(edit watch, edit watcher) catch :simulator_ended {
     // The watch has noticed any redraw that the simulator left as it exited.
     prove watch.shows_redraw()
       or modes.has(:echo)
       or not is_redraw_of(last_row(heard()), line, @signs)
-    if watch.is_in_doubt() and @is_taken(watch, is_quiet: true) { return }
+    if watch.is_in_doubt() and @is_taken(watch, is_quiet: true) {
+      return judge(watch, edit watcher)
+    }
+
     if watch.shows_redraw() { fail Trouble.simulator_ended }
 
     // A simulator may leave at the end of the program, without another prompt.
-    if @echo.has_echoed_enter(@signs, is_quiet: true) and not Simulator.has_unread_input() {
-      return
-    }
-
+    fate = judge(watch, edit watcher)
+    has_arrived = @echo.has_echoed_enter(@signs, is_quiet: true) or (has_cue and fate == :rejected)
+    if has_arrived and not Simulator.has_unread_input() { return fate }
     fail Trouble.simulator_ended
   }
 
@@ -326,8 +349,12 @@ fn Typist.enter_line(edit self, line: [u8], key: u8, modes: TerminalModes, edit 
   prove watch.shows_redraw()
     or modes.has(:echo)
     or not is_redraw_of(last_row(heard()), line, @signs)
-  if not is_confirmed {
+  fate = judge(watch, edit watcher)
+  if not is_taken {
     if Simulator.has_unread_input() { fail Fault.not_read }
+
+    // Some simulators write an error in place of their reply.
+    if fate == :rejected and @signs.cue is :reply(_) and @echo.has_ended() { return fate }
     fail if has_cue and @echo.has_ended() { Fault.no_cue } else { Fault.no_enter_echo }
   }
 
@@ -337,6 +364,13 @@ fn Typist.enter_line(edit self, line: [u8], key: u8, modes: TerminalModes, edit 
     now = Simulator.modes() else fail Trouble.terminal_failed
     if not now.has(:icanon) { fail Fault.settings_changed }
   }
+
+  fate
+}
+
+// Call this once the wait for the prompt or reply is over.
+fn judge(watch: CueWatch, edit watcher: Watcher) -> Fate {
+  if watcher.errors.end_answer(watch.rows_before_cue()) { :rejected } else { :confirmed }
 }
 
 // Whether the echo and the watch have both followed all that has been heard since Enter.

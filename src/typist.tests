@@ -8,7 +8,8 @@ with Stdout = FakeStdout.new()
 fn send(line: [u8], cue: Cue = :nothing, piece_size: PieceSize = 4, settle: Duration = 5ms) {
   var typist = Typist.new(Pace { piece_size, timeout: 1s, settle }, Signs { cue })
   var watcher = Watcher.new()
-  typist.send(line, Simulator.modes() else panic("the fake has modes"), edit watcher)
+  fate = typist.send(line, Simulator.modes() else panic("the fake has modes"), edit watcher)
+  expect fate == :confirmed
 }
 
 test "a line is typed in pieces, and the replies are shown" with Simulator = FakeSimulator {} {

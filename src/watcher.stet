@@ -1,5 +1,6 @@
-// Listens to the simulator, and shows the machinist all that it says.
+// Listens to the simulator, shows the machinist all that it says, and notes its errors.
 import io
+import ./errors { ErrorLog }
 import ./output
 import ./simulator { Simulator }
 
@@ -16,7 +17,16 @@ const quiet_time = 5ms
 // that's only slow mustn't stop the clock, or endless status messages would put off every timeout.
 const shortest_stop = 1s
 
-pub type Watcher { cleaner: output.Cleaner, screen: Screen, time_stopped: Duration = 0s }
+// After this much silence in the middle of an error, the rest of its row isn't waited for.
+const longest_gap_in_error = 1s
+
+pub type Watcher {
+  pub errors: ErrorLog = ErrorLog.new(),
+  cleaner: output.Cleaner,
+  screen: Screen,
+  time_stopped: Duration = 0s,
+}
+
 type Screen { printer: output.Printer, is_in_row: Bool = false }
 
 pub fn Watcher.new() -> Watcher {
@@ -36,9 +46,25 @@ pub spec fn heard() -> [u8] {
 // The second argument of `is_done` says whether the simulator has gone quiet.
 pub fn Watcher.wait_until(edit self, timeout: Duration, is_done: fn([u8], Bool) -> Bool) -> Bool {
   listen_until(edit @cleaner, edit @time_stopped, timeout, (text, is_quiet) => {
-    @screen.show(text)
+    pass_on(text, edit @errors, edit @screen)
     is_done(text, is_quiet)
   })
+}
+
+// If an error may be under way, waits for the rest of it, and gives `hear` what comes.
+pub fn Watcher.hear_out_error(edit self, timeout: Duration, hear: fn([u8])) {
+  if not @errors.may_be_in_error() { return }
+  var last_heard = Clock.monotonic()
+  _ = listen_until(edit @cleaner, edit @time_stopped, timeout, (text, _) => {
+    pass_on(text, edit @errors, edit @screen)
+    hear(text)
+    if not text.is_empty() { last_heard = Clock.monotonic() }
+    not @errors.may_be_in_error() or Clock.monotonic() - last_heard >= longest_gap_in_error
+  }) catch :simulator_ended {
+    true
+  }
+
+  if @errors.may_be_in_error() { @errors.cut_off() }
 }
 
 // Waits for exactly this text, and shows everything but that. Returns false if it doesn't come.
@@ -59,16 +85,16 @@ pub fn Watcher.wait_for_hidden(edit self, timeout: Duration, awaited: [u8]) -> B
     }
 
     ruled_out = max(held.size - awaited.size, 0)
-    @screen.show(held[..ruled_out])
+    pass_on(held[..ruled_out], edit @errors, edit @screen)
     held.remove_range(0, ruled_out)
     false
   }) catch trouble {
-    @screen.show(held)
+    pass_on(held, edit @errors, edit @screen)
     fail trouble
   }
 
   prove so_far == heard()
-  @screen.show(held)
+  pass_on(held, edit @errors, edit @screen)
   has_come
 }
 
@@ -120,6 +146,11 @@ fn listen_until(
 
     if time_left <= 0s { return false }
   }
+}
+
+fn pass_on(text: [u8], edit log: ErrorLog, edit screen: Screen) {
+  log.hear(text)  // An error counts even if it can't be shown.
+  screen.show(text)
 }
 
 fn Screen.show(edit self, text: [u8]) {

@@ -1,0 +1,130 @@
+// Whole jobs in which the simulator reports errors.
+import exec { TerminalModes }
+import sim
+import system { FakeStdout }
+import ./controls { Machinist }
+import ./fakes { FakeMachinist, FakeSimulator, ScriptedSimulator, gap }
+import ./job { Outcome, Plan }
+import ./program { Dialect }
+import ./simulator { Simulator }
+import ./typist { Halt, Pace }
+import ./watcher { Watcher }
+
+with Stdout = FakeStdout.new(), Machinist = FakeMachinist {}
+
+const by_prompt: Cue = :prompt("mill> ".bytes)
+const by_reply: Cue = :reply("ok".bytes)
+const accepts = "\r\nok\r\nmill> "
+const rejects = "\r\nerror:20\r\nmill> "
+
+data Run { outcome: Outcome, errors: List<Text>, time: Duration }
+
+fn paste(file: Str, cue: Cue = by_prompt) -> Run {
+  sim.set_max_delay(0ms)
+  plan = Plan {
+    dialect: Dialect {},
+    signs: Signs { cue, error_openers: ["error", "alarm"] },
+    pace: Pace { piece_size: 1, timeout: 3s, settle: 5ms },
+    startup: 10ms,
+    goes_without_cue: cue is :nothing,
+  }
+
+  var watcher = Watcher.new()
+  start = Clock.monotonic()
+  outcome = job.run(program.split_lines(file), plan, edit watcher)
+  errors = watcher.errors.finish().map(error => error.describe())
+  Run { outcome, errors, time: Clock.monotonic() - start }
+}
+
+// A simulator for lines that are each just G, with these answers to their Enters.
+fn answering(answers: [Text], greeting: Str = "mill> ", exits: Bool = false) -> ScriptedSimulator {
+  var responses = List<Text>()
+  for answer in answers { responses.extend(["G", answer]) }
+  ScriptedSimulator { unheard: greeting.bytes, responses, exits }
+}
+
+test "only the first error at a line, and the first after it, are listed" {
+  (cue, shown) = each((by_prompt, "mill> "), (by_reply, "ok\r\n"))
+  with Simulator = answering(["\r\nerror:1\r\nerror:2\r\n{shown}ALARM:3\r\nALARM:4\r\n"]) {
+    run = paste("G", cue)
+    expect run.errors == ["error at line 1: error:1", "error after line 1: ALARM:3"]
+    expect run.outcome == Outcome { confirmed: 0, rejected: [1], ending: :done }
+  }
+}
+
+test "an error's text is shown as replies are" {
+  with Simulator = answering(["\r\n\u{1b}[31mEr\u{1b}[1mror:\u{8}é\u{1b}[0m\r\nmill> "]) {
+    expect paste("G").errors == ["error at line 1: Error:\u{fffd}é"]
+  }
+}
+
+test "nothing in the greeting is an error" {
+  with Simulator = answering([accepts], "error: no tool table\r\nmill> ALARM:1\r\nmill> ") {
+    expect paste("G").errors == []
+  }
+}
+
+test "an error may follow a prompt that isn't waited for" {
+  with Simulator = answering(["{accepts}ALARM:1\r\n"]) {
+    run = paste("G", each(by_reply, :nothing))
+    expect run.errors == ["error after line 1: ALARM:1"] and run.outcome.confirmed == 1
+  }
+}
+
+test "an error never stands in for a prompt" {
+  with Simulator = answering(["\r\nALARM:1{each("", "\r\n", "\r\nmill> G")}"]) {
+    run = paste("G\nG")
+    expect run.errors == ["error at line 1: ALARM:1"]
+    expect run.outcome.ending == :halted(Halt { cause: :fault(:no_cue), was_entered: true })
+    expect Simulator.keystrokes == "G\r".bytes
+  }
+}
+
+test "a redrawn prompt doesn't put an error after the line" {
+  with Simulator = answering(["\r\n<Idle>\r\nmill> ALARM:1\r\nG{accepts}"]) {
+    run = paste("G")
+    expect run.errors == ["error at line 1: ALARM:1"] and run.outcome.confirmed == 0
+  }
+}
+
+test "an error stands in for a reply only once the time is up" {
+  (rest, time) = each(("", 3s), ("\r\n", 3s), ("\r\n{gap(2000)}ok\r\n", 2s))
+  with Simulator = answering(["\r\nerror:20{rest}", "\r\nok\r\n"], greeting: "") {
+    run = paste("G\nG", by_reply)
+    expect run.errors == ["error at line 1: error:20"] and time <= run.time < time + 100ms
+    expect run.outcome == Outcome { confirmed: 2, rejected: [1], ending: :done }
+  }
+}
+
+test "a line with an error isn't confirmed by the simulator's exit" {
+  with Simulator = answering([accepts, "\r\nerror:20{each("", "\r\n")}"], exits: true) {
+    run = paste("G\nG", each(by_prompt, by_reply))
+    expect run.errors == ["error at line 2: error:20"]
+    expect run.outcome == Outcome { confirmed: 1, rejected: [2], ending: :done }
+  }
+}
+
+test "with no prompt, an alarm doesn't pass for a lost Enter" {
+  with Simulator = answering(["\r\nALARM:1\r\n"], greeting: "") {
+    run = paste("G\nG", :nothing)
+    expect run.errors == ["error after line 1: ALARM:1"]
+    expect run.outcome.ending == :halted(Halt { cause: :fault(:no_enter_echo), was_entered: true })
+  }
+}
+
+test "an error that has begun is heard out, and the next line's echo isn't part of it" {
+  with Simulator = answering(["{accepts}AL{gap(900)}ARM{gap(900)}:1", accepts]) {
+    run = paste(each("G", "G\nG"))
+    expect run.errors == ["error after line 1: ALARM:1"] and run.outcome.ending == :done
+  }
+}
+
+test "a line's reprint isn't an error"
+    with Simulator = FakeSimulator {
+      settings: TerminalModes {},
+      status: each("", "<Idle|error:0>\r\n", "feed rate\r\n"),
+      most_per_read: each(1, 100),
+    } {
+  run = paste("ERROR_LIMIT=5\nG1 X1 (error check)", by_reply)
+  expect run.errors == [] and run.outcome == Outcome { confirmed: 2, ending: :done }
+}
