@@ -45,6 +45,7 @@ pub fn Controls.allow_line(
   claim if succeeds { result == (may_go(old @is_paused) and not has_quit()) }
 
   watcher.hear_out_error(timeout, hear)
+  watcher.halt_on_error()
   var decision = @decide()
   if decision is none {
     watcher.end_row()

@@ -3,6 +3,8 @@ import ./output
 import ./signs { Cue, Signs }
 import ./spotter { Spotter }
 
+pub type OnError = halt | continue
+
 // An error is at a line if it comes between that line's Enter and its prompt or reply.
 pub type Place = at(Size) | after(Size)
 
@@ -18,6 +20,7 @@ pub fn Error.describe(self) -> Text {
 pub type ErrorLog {
   spotter: Spotter? = none,  // none without --error
   cue: Cue = :nothing,
+  pub readonly on_error: OnError = :halt,
   pub readonly lines_entered: Size = 0,
   answer: Answer? = none,                 // while one is awaited
   pub readonly listed: List<Error> = [],  // the first in each place
@@ -30,8 +33,9 @@ type Unplaced { rows_before: Int, text: List<u8> }
 // This one finds no errors.
 pub fn ErrorLog.new() -> ErrorLog { ErrorLog {} }
 
-pub fn ErrorLog.look_for(edit self, signs: Signs, greeting: [u8]) {
+pub fn ErrorLog.look_for(edit self, signs: Signs, on_error: OnError, greeting: [u8]) {
   @cue = signs.cue
+  @on_error = on_error
   if signs.error_openers.is_empty() { return }
 
   // An error may follow a prompt that isn't waited for.
@@ -77,6 +81,20 @@ pub fn ErrorLog.cut_off(edit self) {
 }
 
 pub fn ErrorLog.may_be_in_error(self) -> Bool { @spotter?.may_be_in_error() else false }
+
+// An error counts from its first word, though it isn't listed until its text and place are known.
+fn ErrorLog.has_error(self) -> Bool {
+  not @listed.is_empty()
+    or (@answer is some(answer) and not answer.errors.is_empty())
+    or (@spotter is some(spotter) and spotter.is_in_error())
+}
+
+pub fn ErrorLog.forbids_keys(self) -> Bool { @on_error == :halt and @has_error() }
+
+// Even under `halt`, a line that has been entered is waited for, unless that's for a reply.
+pub fn ErrorLog.ends_wait(self) -> Bool {
+  @forbids_keys() and (@answer is none or @cue is :reply(_))
+}
 
 // Ends the wait for a line's prompt or reply, and returns whether there was an error at the line.
 // `rows_before_cue` counts from Enter, and is none if the cue didn't come.

@@ -19,13 +19,14 @@ const rejects = "\r\nerror:20\r\nmill> "
 
 data Run { outcome: Outcome, errors: List<Text>, time: Duration }
 
-fn paste(file: Str, cue: Cue = by_prompt) -> Run {
+fn paste(file: Str, cue: Cue = by_prompt, on_error: OnError = :continue) -> Run {
   sim.set_max_delay(0ms)
   plan = Plan {
     dialect: Dialect {},
     signs: Signs { cue, error_openers: ["error", "alarm"] },
     pace: Pace { piece_size: 1, timeout: 3s, settle: 5ms },
     startup: 10ms,
+    on_error,
     goes_without_cue: cue is :nothing,
   }
 
@@ -127,4 +128,48 @@ test "a line's reprint isn't an error"
     } {
   run = paste("ERROR_LIMIT=5\nG1 X1 (error check)", by_reply)
   expect run.errors == [] and run.outcome == Outcome { confirmed: 2, ending: :done }
+}
+
+fn halted_by_error(confirmed: Size, was_entered: Bool = false) -> Outcome {
+  Outcome { confirmed, ending: :halted(Halt { cause: :trouble(:error_reported), was_entered }) }
+}
+
+test "under halt, no key follows an error, wherever it comes" {
+  var responses: List<Text> = ["G", "1", accepts, accepts, "M", "5", accepts]
+  at = each(0..7)
+  responses[at] += "ALARM{each(":1", ":1\r\n", "{gap(300)}:1\r\n")}"
+  with Simulator = ScriptedSimulator { unheard: "mill> ".bytes, responses } {
+    run = paste("G1\n\nM5", each(by_prompt, by_reply, :nothing), :halt)
+    expect Simulator.keystrokes == "G1\r\rM5\r".bytes[..=at] and run.time < 2s
+    entered = Simulator.press_enter.calls.size
+    expect run.errors == ["error after line {entered}: ALARM:1"]
+    expect run.outcome == halted_by_error(entered)
+  }
+}
+
+test "nor does the reprint key, or Enter after a reprint" {
+  with Simulator = FakeSimulator { settings: TerminalModes {}, status: "ALARM:1\r\n" } {
+    Simulator.status_every = each(2, 3)
+    expect paste("M5", by_reply, :halt).outcome == halted_by_error(0)
+    expect Simulator.press_reprint.calls.size == Simulator.status_every - 2
+    expect Simulator.keystrokes == "M5".bytes
+  }
+}
+
+test "halt waits for a prompt, but not for a reply" {
+  with Simulator = answering(["\r\nerror{gap(20)}:20\r\n"]) {
+    cue = each(by_prompt, by_reply)
+    run = paste("G\nG", cue, :halt)
+    expect run.errors == ["error at line 1: error:20"]
+    if cue == by_reply {
+      expect run.time < 100ms and run.outcome == halted_by_error(0, was_entered: true)
+    } else {
+      expect run.outcome.ending == :halted(Halt { cause: :fault(:no_cue), was_entered: true })
+    }
+  }
+}
+
+test "an error halts a paused job" with Simulator = answering(["{accepts}{gap(50)}ALARM:1\r\n"]) {
+  Machinist.keys = ". "
+  expect paste("G\nG", on_error: :halt).outcome == halted_by_error(1)
 }

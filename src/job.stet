@@ -2,6 +2,7 @@
 import ./comments
 import ./controls { Controls }
 import ./cue { CueWatch }
+import ./errors { OnError }
 import ./program { BadLine, Dialect }
 import ./signs { Signs }
 import ./simulator { Simulator }
@@ -15,6 +16,7 @@ pub data Plan {
   pace: Pace,
   startup: Duration,
   starts_paused: Bool = false,
+  on_error: OnError = :halt,
   goes_without_cue: Bool = false,  // The machinist accepts that a lost line may go unseen.
 }
 
@@ -154,6 +156,10 @@ pub fn run(lines: [List<u8>], plan: Plan, edit watcher: Watcher) -> Outcome {
 
   // The outcome has to be reported even if this fails.
   watcher.hear_out_error(plan.pace.timeout, _ => {}) catch _ {}
+  if outcome.ending is :done | :quit and watcher.errors.forbids_keys() {
+    outcome.ending = :halted(before_enter(:error_reported))
+  }
+
   outcome
 }
 
@@ -203,7 +209,7 @@ fn await_start(plan: Plan, edit watcher: Watcher) -> Typist {
     :nothing => Signs { ..plan.signs, cue: plan.signs.guess_cue(greeting) }
   }
 
-  watcher.errors.look_for(signs, greeting)
+  watcher.errors.look_for(signs, plan.on_error, greeting)
   var typist = Typist.new(plan.pace, signs)
   typist.overhear(greeting)
   typist
@@ -246,13 +252,14 @@ pub fn see_off(timeout: Duration, edit watcher: Watcher) {
 
   modes = Simulator.modes() else fail Trouble.terminal_failed
   if tty.key_for(modes, :eof) is some(key) {
+    watcher.halt_on_error()
     if not Simulator.press_end_of_input(key) { fail Trouble.terminal_failed }
 
     // It may be echoed, as ^D, and an error may follow that.
     watcher.errors.expect_text(tty.key_name(key))
   }
 
-  _ = watcher.wait_until(timeout, (_, _) => false) catch :simulator_ended { true }
+  watcher.wait_for_exit(timeout)
 }
 
 fn halted(confirmed: Size, take halt: Halt) -> Outcome {

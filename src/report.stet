@@ -127,6 +127,7 @@ table trouble_text(trouble: Trouble) -> Str {
   :interrupted     => "interrupted"
   :terminal_failed => "the simulator's terminal stopped working"
   :screen_failed   => "the simulator's replies can't be shown"
+  :error_reported  => "the simulator reported an error"
 }
 
 fn describe_failure(end: exec.StopResult?) -> Text? {

@@ -137,6 +137,7 @@ pub fn Typist.send(edit self, line: [u8], modes: TerminalModes, edit watcher: Wa
   enter = @type_line(line, modes, edit watcher) catch e {
     fail Halt {
       cause: match e {
+        _ if watcher.errors.forbids_keys() => :trouble(:error_reported)
         Fault(fault) => :fault(fault)
         Trouble(trouble) => :trouble(trouble)
       },
@@ -173,6 +174,7 @@ fn Typist.type_line(edit self, line: [u8], modes: TerminalModes, edit watcher: W
       or is_right_echo(@echo.heard, @echo.typed, @echo.first_lead, @signs)
 
     end = piece_end(line, typed, @pace.piece_size)
+    watcher.halt_on_error()
     if not Simulator.type_text(line[typed..end]) { fail Trouble.terminal_failed }
     @echo.expect_text(line[typed..end])
     watcher.errors.expect_text(line[typed..end])
@@ -186,6 +188,7 @@ fn Typist.type_line(edit self, line: [u8], modes: TerminalModes, edit watcher: W
   }
 
   if typed > 0 and not @check_whole_line(line, read_back, edit watcher) { fail @echo_fault() }
+  watcher.halt_on_error()
   if Simulator.modes() != modes { fail Fault.settings_changed }
   enter
 }
@@ -229,6 +232,8 @@ fn Typist.check_whole_line(
   }
 
   some(reprint) = read_back else return @await_settled(edit watcher)
+
+  watcher.halt_on_error()
 
   // This also shows whether the simulator has thrown away input that the terminal had echoed.
   if not Simulator.press_reprint(reprint.key) { fail Trouble.terminal_failed }
@@ -342,6 +347,7 @@ fn Typist.enter_line(
     fate = judge(watch, edit watcher)
     has_arrived = @echo.has_echoed_enter(@signs, is_quiet: true) or (has_cue and fate == :rejected)
     if has_arrived and not Simulator.has_unread_input() { return fate }
+    if not has_cue { watcher.halt_on_error() }
     fail Trouble.simulator_ended
   }
 
@@ -351,6 +357,7 @@ fn Typist.enter_line(
     or not is_redraw_of(last_row(heard()), line, @signs)
   fate = judge(watch, edit watcher)
   if not is_taken {
+    if not has_cue { watcher.halt_on_error() }
     if Simulator.has_unread_input() { fail Fault.not_read }
 
     // Some simulators write an error in place of their reply.

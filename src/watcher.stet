@@ -4,7 +4,7 @@ import ./errors { ErrorLog }
 import ./output
 import ./simulator { Simulator }
 
-pub type Trouble = simulator_ended | interrupted | terminal_failed | screen_failed
+pub type Trouble = simulator_ended | interrupted | terminal_failed | screen_failed | error_reported
 
 // Nothing wakes this program when the simulator reads its input, so it has to keep looking.
 const shortest_wait = 1ms
@@ -47,8 +47,25 @@ pub spec fn heard() -> [u8] {
 pub fn Watcher.wait_until(edit self, timeout: Duration, is_done: fn([u8], Bool) -> Bool) -> Bool {
   listen_until(edit @cleaner, edit @time_stopped, timeout, (text, is_quiet) => {
     pass_on(text, edit @errors, edit @screen)
-    is_done(text, is_quiet)
+    if is_done(text, is_quiet) { return true }
+    if @errors.ends_wait() { fail Trouble.error_reported }
+    false
   })
+}
+
+// Returns once the simulator has exited or the time has run out.
+pub fn Watcher.wait_for_exit(edit self, timeout: Duration) {
+  _ = listen_until(edit @cleaner, edit @time_stopped, timeout, (text, _) => {
+    pass_on(text, edit @errors, edit @screen)
+    false
+  }) catch :simulator_ended {
+    true
+  }
+}
+
+// Call this before each key.
+pub fn Watcher.halt_on_error(self) {
+  if @errors.forbids_keys() { fail Trouble.error_reported }
 }
 
 // If an error may be under way, waits for the rest of it, and gives `hear` what comes.
