@@ -3,6 +3,7 @@ import io
 import sockets
 import ./comments
 import ./controls { Machinist }
+import ./errors { OnError }
 import ./job
 import ./keyboard { Keyboard }
 import ./program
@@ -36,6 +37,8 @@ data Options {
   reply: Marker?,  // wait for a row that begins with this after each line
   no_prompt: Bool,  // type with no prompt or reply, though a lost line may go unseen
   status: List<Marker>,  // a status message may begin with this
+  error: List<Marker>,  // an error begins with this, in any case
+  on_error: OnError?,  // what to do after an error (default: halt)
   piece: typist.PieceSize = 4,  // how many bytes to type before waiting for their echo
   timeout: Timeout = 10s,  // how long to wait for an echo, or for a line to be taken
   // how long to listen before Enter, if the terminal can't reprint the line
@@ -48,10 +51,15 @@ data Options {
 }
   where prompt is none or reply is none, "give --prompt or --reply, and not both",
     not no_prompt or (prompt is none and reply is none),
-    "--no-prompt can't go with --prompt or --reply"
+    "--no-prompt can't go with --prompt or --reply",
+    on_error is none or not error.is_empty(), "--on-error needs --error"
 
 Options is cli.Cli {
-  comments as "--comments", file as "FILE", simulator as "SIMULATOR", arguments as "ARGUMENT"
+  comments as "--comments",
+  on_error as "--on-error",
+  file as "FILE",
+  simulator as "SIMULATOR",
+  arguments as "ARGUMENT"
 }
 
 fn Options.plan(self) -> job.Plan {
@@ -63,10 +71,15 @@ fn Options.plan(self) -> job.Plan {
 
   job.Plan {
     dialect: program.Dialect { max_line: @max_line, comments: @comments },
-    signs: Signs { status_openers: @status.map(opener => copy opener[..]), cue },
+    signs: Signs {
+      status_openers: @status.map(opener => copy opener[..]),
+      error_openers: @error.map(opener => copy opener[..]),
+      cue,
+    },
     pace: typist.Pace { piece_size: @piece, timeout: @timeout, settle: @settle },
     startup: @startup,
     starts_paused: @paused,
+    on_error: @on_error else :halt,
     goes_without_cue: @no_prompt,
   }
 }
@@ -82,6 +95,7 @@ fn paste(options: Options, keyboard: Keyboard) -> Report {
       and plan.starts_paused == options.paused
       and plan.goes_without_cue == options.no_prompt
       and plan.pace.settle == options.settle
+      and plan.on_error == (options.on_error else :halt)
       and not job.run called
   }
 
@@ -94,8 +108,12 @@ fn paste(options: Options, keyboard: Keyboard) -> Report {
 
   // Once the job has run, nothing keeps its outcome from being reported.
   claim after job.run(_, _, _) returned _ { report.describe called }
-  claim before report.describe(outcome, _, had_no_cue) {
+  claim before report.describe(outcome, _, _, had_no_cue, _) {
     last job.run returned actual and actual == outcome and had_no_cue == options.no_prompt
+  }
+
+  claim before report.describe(_, _, _, _, reported) {
+    last errors.ErrorLog.finish returned found and found == reported
   }
 
   claim if last report.describe returned description { succeeds and result == description }
@@ -125,7 +143,8 @@ fn paste(options: Options, keyboard: Keyboard) -> Report {
 
   simulator_end = terminal.shut_down()
   watcher.end_row() catch _ {}
-  report.describe(outcome, simulator_end, had_no_cue: options.no_prompt)
+  found = watcher.errors.finish()
+  report.describe(outcome, lines.size, simulator_end, had_no_cue: options.no_prompt, errors: found)
 }
 
 fn main() -> u8 {

@@ -14,6 +14,9 @@ test "options that make no sense are refused" with scenarios {
     "--settle=-1ms",
     "--prompt a --reply b",
     "--status=",
+    "--error=",
+    "--on-error halt",
+    "--on-error continue",
     "--no-prompt --prompt a",
     "--no-prompt --reply ok",
   )

@@ -1,5 +1,6 @@
 // Tells the machinist how the job ended.
 import exec
+import ./errors as error_log { Error }
 import ./job { Outcome }
 import ./program { BadLine }
 import ./typist { Cause, Fault, Halt }
@@ -11,6 +12,7 @@ pub table Exit     | code: u8 {
   cannot_start     | 2
   halted           | 3
   simulator_failed | 4
+  had_errors       | 5
 }
 
 pub data Report { exit: Exit, lines: List<Text> }
@@ -20,12 +22,19 @@ const no_cue_warning = "warning: with no prompt or reply, a lost line may have g
 // `simulator_end` is how the simulator exited, if it did so by itself.
 pub fn describe(
   outcome: Outcome,
+  line_count: Size,
   simulator_end: exec.StopResult?,
   had_no_cue: Bool = false,
+  errors: [Error] = [],
 ) -> Report {
-  claim (result.exit is :done | :simulator_failed) == (outcome.ending is :done)
+  claim (result.exit is :done | :simulator_failed)
+    == (outcome.ending is :done and errors.is_empty())
   claim (result.exit == :refused) == (outcome.ending is :refused(_))
   claim (result.exit == :cannot_start) == (outcome.ending is :no_prompt_found)
+  claim (result.exit == :had_errors)
+    == (not errors.is_empty() and outcome.ending is not :refused(_) | :no_prompt_found)
+
+  claim every error in errors { result.lines.has(error.describe()) }
 
   // The numbers that the machinist reads are the job's own.
   claim if outcome.ending is :refused(bad_lines) {
@@ -34,7 +43,8 @@ pub fn describe(
     }
   }
 
-  claim if outcome.ending is :quit | :unfit(_) | :halted(_) {
+  claim if outcome.ending is :quit | :unfit(_) | :halted(_)
+      and not is_halted_after_end(outcome, line_count) {
     result.lines.last()
       == if outcome.confirmed == 0 {
         "no line was confirmed"
@@ -44,17 +54,20 @@ pub fn describe(
   }
 
   claim if outcome.ending is :halted(halt) and halt.was_entered {
-    result.lines.has("line {outcome.confirmed + 1} was entered, and may have run")
+    result.lines.has("line {outcome.sent() + 1} was entered, and may have run")
+      or (halt.cause == by_error and errors.any(error => error.place == :at(outcome.sent() + 1)))
   }
 
   claim if outcome.ending is :halted(halt) and not halt.was_entered {
-    result.lines.has("line {outcome.confirmed + 1} was not entered")
+    result.lines.has("line {outcome.sent() + 1} was not entered")
+      or (halt.cause == by_error and outcome.sent() >= line_count)
   }
 
   claim if had_no_cue and outcome.confirmed > 0 { result.lines.has(no_cue_warning) }
 
   failure = describe_failure(simulator_end)
   var report = match outcome.ending {
+    :done if not errors.is_empty() => finished_with_errors(outcome)
     :done => Report {
       exit: if failure is none { :done } else { :simulator_failed },
       lines: ["done: {outcome.confirmed.with_noun("line", "lines")} confirmed"],
@@ -80,7 +93,11 @@ pub fn describe(
         last_confirmed(outcome.confirmed),
       ],
     }
-    :halted(halt) => Report { exit: :halted, lines: describe_halt(halt, outcome.confirmed) }
+    :halted(_) if is_halted_after_end(outcome, line_count) => finished_with_errors(outcome)
+    :halted(halt) => Report {
+      exit: :halted,
+      lines: describe_halt(halt, outcome, line_count, errors),
+    }
   }
 
   // It may have been in the middle of a long last move.
@@ -89,22 +106,52 @@ pub fn describe(
   }
 
   if failure is some(line) { report.lines.insert(0, line) }
+  report.lines = errors.map(error => error.describe()) + report.lines
+  if not errors.is_empty() and report.exit is :done | :halted | :simulator_failed {
+    report.exit = :had_errors
+  }
+
   if had_no_cue and outcome.confirmed > 0 { report.lines.insert(0, no_cue_warning) }
   report
+}
+
+const by_error: Cause = :trouble(:error_reported)
+
+// Whether all that an error has prevented is the end of input, after the last line was confirmed.
+fn is_halted_after_end(outcome: Outcome, line_count: Size) -> Bool {
+  outcome.ending is :halted(halt)
+    and halt.cause == by_error
+    and not halt.was_entered
+    and outcome.confirmed == line_count
+}
+
+fn finished_with_errors(outcome: Outcome) -> Report {
+  count = (outcome.sent() - outcome.rejected.size).with_commas()
+  total = outcome.sent().with_noun("line", "lines")
+  Report { exit: :halted, lines: ["finished with errors: {count} of {total} confirmed"] }
 }
 
 fn describe_bad_line(bad_line: BadLine) -> Text {
   "line {bad_line.number}: {bad_line.problem.describe()}"
 }
 
-fn describe_halt(halt: Halt, confirmed: Size) -> List<Text> {
+fn describe_halt(halt: Halt, outcome: Outcome, line_count: Size, errors: [Error]) -> List<Text> {
   cause = match halt.cause {
     :fault(fault) => fault_text(fault)
     :trouble(trouble) => trouble_text(trouble)
   }
 
-  fate = if halt.was_entered { "was entered, and may have run" } else { "was not entered" }
-  ["halted: {cause}", "line {confirmed + 1} {fate}", last_confirmed(confirmed)]
+  var lines: List<Text> = ["halted: {cause}"], next = outcome.sent() + 1
+  if halt.was_entered {
+    is_rejected = halt.cause == by_error and errors.any(error => error.place == :at(next))
+    if not is_rejected { lines.push("line {next} was entered, and may have run") }
+    next += 1
+  }
+
+  names_next = if halt.cause == by_error { next <= line_count } else { not halt.was_entered }
+  if names_next { lines.push("line {next} was not entered") }
+  lines.push(last_confirmed(outcome.confirmed))
+  lines
 }
 
 fn last_confirmed(confirmed: Size) -> Text {

@@ -92,6 +92,18 @@ def test_a_limit_that_it_was_not_told_of():
     expect_halt(paste(MOVES[:1] + ["X1 " * 30], FUSSY, *READY, "--timeout", "3s"), 1)
 
 
+def test_rejected_lines_amid_messages():
+    lines = ["G21", "G12 X1", "ERROR_LIMIT=5", "G12 X3", "G1 X1 (error check)"]
+    for every in ["1", "2", "7", "50"]:
+        simulator = FUSSY + ["--reject", "G12", "--status-every", every]
+        expect(
+            paste(lines, simulator, *READY, "--error", "error", "--on-error", "continue"), 5,
+            "error at line 2: error:20", "error at line 4: error:20",
+            "finished with errors: 3 of 5 lines confirmed",
+        )
+        assert ran() == lines[::2]
+
+
 def test_a_long_program():
     lines = [f"N{n} G1 X{n % 997}.125 Y-{n % 89}.5 (pass {n // 100})" for n in range(3000)]
     expect_done(paste(lines, FUSSY, *READY), lines)
