@@ -3,7 +3,7 @@ import ./output
 import ./signs { Cue, Signs }
 import ./spotter { Spotter }
 
-pub type OnError = halt | continue
+pub type OnError = halt | continue | pause
 
 // An error is at a line if it comes between that line's Enter and its prompt or reply.
 pub type Place = at(Size) | after(Size)
@@ -24,6 +24,7 @@ pub type ErrorLog {
   pub readonly lines_entered: Size = 0,
   answer: Answer? = none,                 // while one is awaited
   pub readonly listed: List<Error> = [],  // the first in each place
+  unshown: List<Error> = [],              // the same, of those since the last pause
 }
 
 // A prompt may turn out to be a redraw, so these errors aren't placed until the wait is over.
@@ -96,6 +97,16 @@ pub fn ErrorLog.ends_wait(self) -> Bool {
   @forbids_keys() and (@answer is none or @cue is :reply(_))
 }
 
+// Whether there's an error to pause for after the last line that was entered, shown or not.
+pub fn ErrorLog.has_pausing_error_after_line(self) -> Bool {
+  @on_error == :pause
+    and (@listed.last()?.place == :after(@lines_entered)
+      or (@spotter is some(spotter) and spotter.is_in_error()))
+}
+
+// Returns the errors that the job has yet to pause for.
+pub fn ErrorLog.take_unshown(edit self) -> List<Error> { replace(edit @unshown, []) }
+
 // Ends the wait for a line's prompt or reply, and returns whether there was an error at the line.
 // `rows_before_cue` counts from Enter, and is none if the cue didn't come.
 pub fn ErrorLog.end_answer(edit self, rows_before_cue: Int?) -> Bool {
@@ -134,5 +145,6 @@ fn ErrorLog.list(edit self, place: Place, row: [u8]) {
   // The line break brings out half a character, which the printer would hold back.
   var printer = output.Printer.new()
   error = Error { place, text: printer.printable(concat([row, "\n"])).trim_suffix("\n") }
+  if @on_error == :pause and @unshown.last()?.place != place { @unshown.push(error) }
   if @listed.last()?.place != place { @listed.push(error) }
 }

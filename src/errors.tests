@@ -173,3 +173,77 @@ test "an error halts a paused job" with Simulator = answering(["{accepts}{gap(50
   Machinist.keys = ". "
   expect paste("G\nG", on_error: :halt).outcome == halted_by_error(1)
 }
+
+fn told() -> List<Text> { Machinist.messages.map(message => copy message.cut(':').0) }
+
+test "a Space or N that's pressed before an error's pause doesn't count"
+    with Simulator = answering([rejects, accepts]) {
+  Machinist.keys = "{each(".", " .n")}{each("", " ", "  ", "n", " n n ")}.....q"
+  expect paste("G\nG", on_error: :pause).outcome
+    == Outcome { confirmed: 0, rejected: [1], ending: :quit }
+  expect told().last_items(2) == ["error at line 1", "paused before line 2"]
+}
+
+test "a Q does" with Simulator = answering([rejects, accepts]) {
+  Machinist.keys = ". q"
+  expect paste("G\nG", on_error: :pause).outcome.ending == :quit and told() == ["error at line 1"]
+}
+
+test "a line that's under way is finished, and there's no pause after the last" {
+  responses: List<Text> = ["G", "{accepts}ALARM:1\r\n", "GALARM:2\r\n", accepts, "G", rejects]
+  with Simulator = ScriptedSimulator { unheard: "mill> ".bytes, responses } {
+    Machinist.keys = ".. .. ."
+    run = paste("G\nG\nG", on_error: :pause)
+    expect run.outcome == Outcome { confirmed: 2, rejected: [3], ending: :done }
+    expect run.errors == ["error after line 1: ALARM:1", "error at line 3: error:20"]
+    expect told() == [
+      "error after line 1",
+      "paused before line 2",
+      "error after line 1",
+      "paused before line 3",
+    ]
+  }
+}
+
+test "errors neither end a pause nor keep the machinist from ending it"
+    with Simulator = answering(["{accepts}{"{gap(2)}ALARM:1\r\n".repeat(200)}", accepts]) {
+  Machinist.keys = ". {".".repeat(100)}nq"
+  expect paste("G\nG\nG", on_error: :pause).outcome == Outcome { confirmed: 2, ending: :quit }
+  expect told()[..3] == ["paused before line 2", "error after line 1", "paused before line 2"]
+}
+
+data Turn { is_bad: Bool, has_ok: Bool, has_status: Bool, delay_ms: u8, has_alarm: Bool }
+type Turns = List<Turn> where it.size <= 4
+
+fn Turn.answer(self, has_prompt: Bool) -> Text {
+  var text = if @has_status { "\r\n<Idle|error:0>\r\n" } else { "\r\n" }
+  if @is_bad { text += "error:20\r\n" }
+  text += gap(@delay_ms)
+  if @is_answered() { text += "ok\r\n" }
+  if has_prompt { text += "mill> " }
+  if @has_alarm { text += "ALARM:1\r\n" }
+  text
+}
+
+fn Turn.is_answered(self) -> Bool { @has_ok or @has_alarm or not @is_bad }
+
+test "going on, each line is typed once, and each error gets its own line" (
+  turns: Turns,
+  has_prompt: Bool,
+  pauses: Bool,
+) {
+  var expected = Outcome { confirmed: 0, ending: :done }, errors = List<Text>()
+  for index, turn in turns {
+    if turn.is_bad { expected.rejected.push(index + 1) } else { expected.confirmed = index + 1 }
+    if turn.is_bad { errors.push("error at line {index + 1}: error:20") }
+    if turn.has_alarm { errors.push("error after line {index + 1}: ALARM:1") }
+    Machinist.keys += if pauses and (turn.is_bad or turn.has_alarm) { ".. " } else { "." }
+  }
+
+  (cue, greeting) = if has_prompt { (by_prompt, "mill> ") } else { (by_reply, "") }
+  with Simulator = answering(turns.map(turn => turn.answer(has_prompt)), greeting) {
+    run = paste("G\n".repeat(turns.size), cue, if pauses { :pause } else { :continue })
+    expect run.outcome == expected and run.errors == errors
+    expect Simulator.keystrokes == "G\r".repeat(turns.size).bytes
+  }
+}

@@ -122,6 +122,13 @@ fn paste(options: Options, keyboard: Keyboard) -> Report {
     return Report { exit: :cannot_start, lines: ["--paused needs a terminal to read keys from"] }
   }
 
+  if options.on_error == :pause and not keyboard.has_keys() {
+    return Report {
+      exit: :cannot_start,
+      lines: ["--on-error pause needs a terminal to read keys from"],
+    }
+  }
+
   lines = program.split_lines(io.read(options.file.path()))
   longest_line = lines.map(line => line.size).max() else 0
   var terminal = Pty.start(options.simulator.setting(), options.arguments, longest_line)

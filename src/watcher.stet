@@ -45,9 +45,18 @@ pub spec fn heard() -> [u8] {
 // the time runs out first. Output doesn't extend the time, since status messages may never stop.
 // The second argument of `is_done` says whether the simulator has gone quiet.
 pub fn Watcher.wait_until(edit self, timeout: Duration, is_done: fn([u8], Bool) -> Bool) -> Bool {
+  @watch_errors_until(timeout, (text, is_quiet, _) => is_done(text, is_quiet))
+}
+
+// The same, for a wait that depends on the errors so far.
+pub fn Watcher.watch_errors_until(
+  edit self,
+  timeout: Duration,
+  is_done: fn([u8], Bool, ErrorLog) -> Bool,
+) -> Bool {
   listen_until(edit @cleaner, edit @time_stopped, timeout, (text, is_quiet) => {
     pass_on(text, edit @errors, edit @screen)
-    if is_done(text, is_quiet) { return true }
+    if is_done(text, is_quiet, @errors) { return true }
     if @errors.ends_wait() { fail Trouble.error_reported }
     false
   })

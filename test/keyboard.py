@@ -18,14 +18,25 @@ for line in sys.stdin:
     say("> ")
 """)
 
+# It rejects G12, once the file ./pressed exists.
+REJECTING = python("""
+say("> ")
+for line in sys.stdin:
+    say("checking " + line)
+    while "G12" in line and not os.path.exists("pressed"): time.sleep(0.01)
+    time.sleep(0.3)
+    if "G12" in line: say("error:20\\n> ")
+    else: run(line); say("ok\\n> ")
+""")
+
 
 class Session:
-    def __init__(self, *options):
+    def __init__(self, *options, lines=MOVES, simulator=SIMULATOR):
         self.master, self.slave = os.openpty()
         self.modes = termios.tcgetattr(self.slave)
         self.unread = ""
         self.tool = subprocess.Popen(
-            command(MOVES, SIMULATOR, "--prompt", "> ", *options),
+            command(lines, simulator, "--prompt", "> ", *options),
             stdin=self.slave, stdout=self.slave, stderr=self.slave, start_new_session=True,
             preexec_fn=lambda: fcntl.ioctl(0, termios.TIOCSCTTY, 0),
         )
@@ -96,7 +107,32 @@ def test_control_c():
         assert ran() == []
 
 
+def test_a_pause_for_each_error():
+    lines = ["G21", "G12 X1", "G1 X2", "G12 X3", "M30"]
+    with Session("--error", "error", "--on-error", "pause", lines=lines, simulator=REJECTING) as session:
+        session.see("checking G12 X1")
+        session.press(" ")
+        open("pressed", "w").close()
+        session.see("error at line 2: error:20")
+        session.see("paused before line 3")
+        time.sleep(0.5)
+        assert ran() == ["G21"]
+        session.press("n")
+        session.see("paused before line 4")
+        session.press(" ")
+        session.see("paused before line 5")
+        session.press("q")
+        for text in ["at line 2: error:20", "at line 4: error:20", ": quit", "last confirmed line: 3"]:
+            session.see(text)
+        session.expect_exit(5)
+        assert ran() == ["G21", "G1 X2"]
+
+
 def test_no_keyboard():
+    expect(
+        paste(MOVES, SIMULATOR, "--error", "error", "--on-error", "pause"), 2,
+        "--on-error pause needs a terminal to read keys from",
+    )
     expect(paste(MOVES, SIMULATOR, "--paused"), 2, "--paused needs a terminal to read keys from")
 
 
