@@ -171,10 +171,17 @@ fn type_lines(
   edit outcome: Outcome,
   edit watcher: Watcher,
 ) -> Ending {
+  proved require outcome.confirmed == 0 and outcome.rejected.is_empty()
+
   var pause_control = Controls.new(plan.starts_paused)
   for index, line in lines {
     invariant pause_control.is_paused == controls.is_left_paused(plan.starts_paused)
     invariant not controls.has_quit()
+    invariant Typist.send.calls.size == index and not Typist.send failed _
+    invariant Controls.allow_line.calls.size == index
+    invariant outcome.sent() == index and is_last_confirmed(outcome.confirmed)
+    invariant outcome.rejected.size
+      == Typist.send.calls.count(call => call.result is some(:rejected))
 
     is_allowed = pause_control.allow_line(index + 1, plan.pace.timeout, edit watcher, text => {
       typist.overhear(text)

@@ -2,6 +2,7 @@
 import exec { TerminalModes }
 import ./cue { CueWatch }
 import ./echo { Echo, Source }
+import ./errors { ErrorLog }
 import ./signs { Signs }
 import ./simulator { Simulator }
 import ./transcript { is_redraw_of, is_right_echo, last_row, shows_cue, shows_prompt_first }
@@ -50,6 +51,12 @@ spec fn has_kept_up(modes: TerminalModes) -> Bool {
   modes.has(:icanon)
     or not modes.has(:echo)
     or after Simulator.type_text(_) returned _ { Simulator.has_unread_input returned false }
+}
+
+// Whether the errors have been found to allow a key, since the simulator was last listened to.
+spec fn has_heeded_errors() -> Bool {
+  last ErrorLog.forbids_keys returned false
+    and after Simulator.listen(_) returned _ { ErrorLog.forbids_keys returned false }
 }
 
 // Returns once the line has been echoed, entered and read. `modes` are those that it was checked
@@ -107,6 +114,11 @@ pub fn Typist.send(edit self, line: [u8], modes: TerminalModes, edit watcher: Wa
   claim before Simulator.type_text(_) { has_kept_up(modes) }
   claim before Simulator.press_enter(_) { has_kept_up(modes) }
 
+  // Under `halt`, no key follows an error.
+  claim before Simulator.type_text(_) { has_heeded_errors() }
+  claim before Simulator.press_reprint(_) { has_heeded_errors() }
+  claim before Simulator.press_enter(_) { has_heeded_errors() }
+
   // The key for Enter ends a line, under settings that have just been found unchanged.
   claim before Simulator.press_enter(key) {
     tty.is_enter(modes, key) and last Simulator.modes returned some(now) and now == modes
@@ -127,8 +139,8 @@ pub fn Typist.send(edit self, line: [u8], modes: TerminalModes, edit watcher: Wa
     Simulator.press_enter returned true and last Simulator.has_unread_input returned false
   }
 
-  // `enter_line` says what has been seen by then, and that's judged by the same signs throughout.
-  claim if succeeds { last Typist.enter_line returned fate and fate == result }
+  // `await_answer` says what has been seen by then, and that's judged by the same signs throughout.
+  claim if succeeds { last Typist.await_answer returned fate and fate == result }
   claim @signs == old @signs
 
   // "Not entered" can be trusted.
@@ -166,9 +178,11 @@ fn Typist.type_line(edit self, line: [u8], modes: TerminalModes, edit watcher: W
   var typed: Size = 0
   while typed < line.size {
     invariant Simulator.type_text.calls.flat_map(call => call.args.text) == line[..typed]
-    invariant @echo.typed == line[..typed] and @echo.heard == heard()
+    invariant @echo.typed == line[..typed]
+    invariant read_back is not none or @echo.heard == heard()
     invariant @echo.first_lead == (old @echo).unfinished_row()
     invariant has_kept_up(modes)
+    invariant not Typist.await_echo returned false
     invariant read_back is not none or @echo.accounts_for(@echo.heard, @signs)
     invariant read_back is not none
       or is_right_echo(@echo.heard, @echo.typed, @echo.first_lead, @signs)
@@ -190,6 +204,11 @@ fn Typist.type_line(edit self, line: [u8], modes: TerminalModes, edit watcher: W
   if typed > 0 and not @check_whole_line(line, read_back, edit watcher) { fail @echo_fault() }
   watcher.halt_on_error()
   if Simulator.modes() != modes { fail Fault.settings_changed }
+  prove Simulator.type_text.calls.flat_map(call => call.args.text) == line
+  prove line.is_empty() or last Typist.check_whole_line returned true
+  prove not Typist.await_echo returned false
+  prove last ErrorLog.forbids_keys returned false
+  prove has_heeded_errors()
   enter
 }
 
@@ -231,6 +250,16 @@ fn Typist.check_whole_line(
     heard().contains(reprint.heading.bytes + line)
   }
 
+  // Otherwise the line settles, and its echo is still right.
+  claim if succeeds and result { Typist.await_echo never returned false }
+  claim if succeeds and result and read_back is none {
+    last Typist.await_settled returned true and @echo.heard == old @echo.heard + heard()
+  }
+
+  claim if succeeds and result and read_back is none and (old @echo).is_following(@signs) {
+    is_right_echo(@echo.heard, @echo.typed, @echo.first_lead, @signs)
+  }
+
   some(reprint) = read_back else return @await_settled(edit watcher)
 
   watcher.halt_on_error()
@@ -249,6 +278,8 @@ fn Typist.await_settled(edit self, edit watcher: Watcher) -> Bool {
   claim if succeeds and result and (old @echo).is_following(@signs) {
     is_right_echo(@echo.heard, @echo.typed, @echo.first_lead, @signs)
   }
+
+  claim if succeeds and result { Typist.await_echo never returned false }
 
   // The wait runs out, whatever is heard in it.
   claim if succeeds {
@@ -275,17 +306,10 @@ fn Typist.await_echo(edit self, edit watcher: Watcher) -> Bool {
     Simulator.has_unread_input returned false
   }
 
-  spec start = @echo.heard
-  spec var so_far: [u8] = []
-  is_right = watcher.wait_until(@pace.timeout, (text, _) => {
-    spec so_far += text
+  watcher.wait_until(@pace.timeout, (text, _) => {
     @echo.hear(text, @signs)
     @echo.has_echoed(@signs) and not @is_ahead_of_simulator()
   })
-
-  prove so_far == heard()
-  prove @echo.heard == start + so_far
-  is_right
 }
 
 // A terminal echoes a key at once, whether or not the simulator is ready for it.
@@ -304,6 +328,14 @@ fn Typist.enter_line(
 
   // Only what the simulator writes after Enter can confirm the line.
   claim before Simulator.listen(_) { Simulator.press_enter returned true }
+
+  if not Simulator.press_enter(key) { fail Trouble.terminal_failed }
+  @await_answer(line, modes, edit watcher)
+}
+
+fn Typist.await_answer(edit self, line: [u8], modes: TerminalModes, edit watcher: Watcher) -> Fate {
+  proved require @echo.typed == line and @echo.source == echo_source(modes)
+  claim if succeeds { last Simulator.has_unread_input returned false }
   claim if succeeds {
     @echo.heard == heard() and @echo.typed == line and @echo.source == echo_source(modes)
   }
@@ -326,7 +358,6 @@ fn Typist.enter_line(
     shows_prompt_first(heard(), @signs) or Simulator.listen returned :ended or has_awaited_redraw()
   }
 
-  if not Simulator.press_enter(key) { fail Trouble.terminal_failed }
   @echo.expect_enter()
   watcher.errors.expect_enter()
   may_be_redrawn = echo_source(modes) == :simulator
