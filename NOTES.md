@@ -1,9 +1,9 @@
 # Notes
 
 ## Open questions
-- What's an error called that comes while line 1 is being typed? No line has been entered, so it's "error after line 0".
-- Does "an error never ends a pause" hold under `--on-error halt` too? It's taken to be about `pause`, so under `halt` an error halts a paused job at once.
-- Under `--no-prompt`, may an error straight after Enter show that Enter arrived? Where the terminal can't reprint, it's taken not to, like any marked message, since rule 5 would break. So even `continue` may halt there.
+- Should `--squeeze` take out a blank that may mean something, as in `X1 0`, `CALL PART 2` or `M117 Tool: 5`? The ticket makes no exception, but rule 1 would break, so such a line is refused. README.md lists the doubts.
+- Should a line whose comment is in doubt, such as `G1 X=SIN(30) Y2`, be squeezed with that left in? Comments are lost "as now", so it's still refused, unless `--comments` settles the doubt.
+- Does the simulator read exponents? G-code has none, so `X1 E5` is squeezed to `X1E5` like any other two words.
 
 ## Rules that must always hold
 1. What arrives means what my file says. Apart from tabs, a line is changed only if it's too long, and then loses only comments and blanks.
@@ -21,6 +21,8 @@
 13. Under `--on-error halt`, no key is pressed once an error has been heard. Under `pause`, no new line starts until I go on.
 14. Going on after an error never types a line twice, skips one, or confirms one by another line's reply, within the limits that README.md gives.
 15. A line with an error between its Enter and its prompt or reply is never confirmed, and an error never stands in for a prompt.
+16. A job that's accepted without `--squeeze` is typed exactly the same with it.
+17. No line that's typed is over the limit.
 
 ## Other rules
 - The keyboard is never handed over to the simulator, so that nobody can press Enter on half a line.
@@ -33,6 +35,10 @@
 - A comment is checked for unsafe characters even if it's about to be dropped.
 - Lines end with LF or CR LF, and a byte-order mark is ignored. Any other CR is refused, even at the end of the file.
 - An overlong line loses its trailing blanks along with its comments, so one of only blanks is entered empty.
+- With `--squeeze`:
+  - Trailing blanks go with the comments, so a line that has no others has nothing to squeeze.
+  - A line that wouldn't fit even when squeezed is refused for that, whether or not a blank is in doubt.
+  - If the terminal's limit comes into force during the job, later lines are squeezed to fit it, where the job would otherwise halt.
 - An unfinished row isn't guessed to be the prompt if it opens with a single `[` or `<` that it doesn't close, or if it begins like `status` or a `--status` text and doesn't end in `>`. Such a prompt needs `--prompt`.
 - Even an empty file needs a prompt, `--reply` or `--no-prompt`.
 - The simulator gets `TERM=dumb`, and a terminal that's 80 columns wider than the longest line, so that it has no reason to redraw or wrap.
@@ -53,6 +59,7 @@
   - A prompt that begins with an `--error` text is an error. A reply that's the start of one counts only once its row shows that it isn't.
   - Under `--reply` or `--no-prompt`, an error may follow whatever prompt was showing after `--startup`, though that isn't waited for.
   - A row that just repeats the last line entered, as `cat` does, is an echo.
+  - Under `halt`, an error halts a paused job at once.
   - Under `halt`, the end of input is a key too, so after an error the simulator is stopped without it.
   - Under `pause`, a Q counts even before the pause is shown. An error in a pause shows that pause again, unless the report wouldn't list it. Outside a pause, even one that wouldn't be listed pauses the job.
   - A simulator that exits after an error at the last line, or fails after the last line, has still "finished with errors".
