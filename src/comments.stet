@@ -255,7 +255,7 @@ fn has_alarm_variable(line: [u8]) -> Bool {
   })
 }
 
-fn is_instruction(comment: [u8]) -> Bool {
+pub fn is_instruction(comment: [u8]) -> Bool {
   claim if is_remark(comment) { not result }
 
   (first, rest) = comment.trim_start().first_items(32).cut(',')

@@ -1,12 +1,17 @@
 // Works out what to type for each line of a machining program, or why it can't be typed.
 import exec { TerminalModes }
+import ./blanks
 import ./comments
 import ./tty
 
 pub type LineLength = Int where it >= 1, "has to be at least 1"
 
 // What the machinist has said about the simulator.
-pub data Dialect { max_line: LineLength? = none, comments: comments.Style = :both }
+pub data Dialect {
+  max_line: LineLength? = none,
+  comments: comments.Style = :both,
+  may_squeeze: Bool = false,  // It takes words with no blanks between them.
+}
 
 pub type Problem =
   | unsafe_byte(index: Int, byte: u8, hazard: tty.Hazard)
@@ -14,6 +19,8 @@ pub type Problem =
   | too_long(size: Int, limit: Int)
   | too_long_without_comments(size: Int, limit: Int)
   | too_long_with_doubtful_comment(size: Int, limit: Int)
+  | too_long_when_squeezed(size: Int, limit: Int)
+  | too_long_with_doubtful_blank(size: Int, limit: Int)
 
 pub data BadLine { number: Int, problem: Problem }
 
@@ -201,6 +208,17 @@ pub fn prepare(line: [u8], modes: TerminalModes, dialect: Dialect) -> List<u8> {
   code = comments.remove(text, dialect.comments)
     else fail Problem.too_long_with_doubtful_comment(text.size, limit)
   if code.size <= limit { return code }
+
+  if dialect.may_squeeze {
+    squeezed = blanks.remove(code)
+    if squeezed.size <= limit {
+      if blanks.may_matter(code) { fail Problem.too_long_with_doubtful_blank(text.size, limit) }
+      return squeezed
+    }
+
+    if squeezed.size < code.size { fail Problem.too_long_when_squeezed(squeezed.size, limit) }
+  }
+
   if code.size == text.size { fail Problem.too_long(text.size, limit) }
   fail Problem.too_long_without_comments(code.size, limit)
 }
@@ -236,5 +254,9 @@ pub fn Problem.describe(self) -> Text {
       "it's {size} bytes long even without its comment, and the limit is {limit}"
     :too_long_with_doubtful_comment(size, limit) =>
       "it's {size} bytes long, the limit is {limit}, and cutting it might change its meaning"
+    :too_long_when_squeezed(size, limit) =>
+      "it's {size} bytes long even when squeezed, and the limit is {limit}"
+    :too_long_with_doubtful_blank(size, limit) =>
+      "it's {size} bytes long, the limit is {limit}, and squeezing it might change its meaning"
   }
 }

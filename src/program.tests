@@ -112,3 +112,74 @@ test "an ordinary line is accepted at just the limit that its code needs" (
 
   expect typed("{line} ; all done", code.size - 1) fails :too_long_without_comments(_, _)
 }
+
+const long_move = "N10 G1 X-120.125 Y-35.500 Z-1.250"
+const short_move = "N10G1X-120.125Y-35.500Z-1.250"
+
+fn with_squeeze(line: Str, max_line: LineLength?, style: comments.Style = :both) -> Text {
+  dialect = Dialect { max_line, comments: style, may_squeeze: true }
+  prepare(line, TerminalModes {}, dialect).utf8_lossy()
+}
+
+test "a line is squeezed only if losing its comments isn't enough, and then wholly" {
+  line = "{long_move}{each("", " (rough pass)", " ; finish pass")}"
+  expect with_squeeze(line, 33) == long_move
+  expect with_squeeze(line, each(29, 32)) == short_move
+}
+
+test "tabs and leading blanks are squeezed out too, whether or not tabs are kept" {
+  line = "  {long_move.replace(" ", "\t")}"
+  modes = each(TerminalModes {}, key_by_key())
+  expect prepare(line, modes, Dialect { max_line: 30, may_squeeze: true }) == short_move.bytes
+}
+
+test "a line is squeezed to fit the terminal's own limit" {
+  max_line: LineLength? = each(none, 9000)
+  expect with_squeeze("G1{" ".repeat(5000)}X1", max_line) == "G1X1"
+  expect with_squeeze("X1 ".repeat(2044), max_line).size == 4088
+  expect with_squeeze("X1 ".repeat(2045), max_line) fails :too_long_when_squeezed(4090, 4088)
+}
+
+test "a refusal gives the squeezed length, unless there was nothing to squeeze" {
+  expect with_squeeze("{long_move}{each("", " (a)")}", 28) fails :too_long_when_squeezed(29, 28)
+  expect with_squeeze(short_move, 28) fails :too_long(29, 28)
+  expect with_squeeze("{short_move} (a b)", 28) fails :too_long_without_comments(29, 28)
+  expect with_squeeze(" (a b)", 1) fails :too_long_without_comments(2, 1)
+}
+
+test "a line isn't squeezed if that might change its meaning" {
+  expect with_squeeze("G1 X1 0", 5) fails :too_long_with_doubtful_blank(7, 5)
+  expect with_squeeze("G1 X1 0", 4) fails :too_long_when_squeezed(5, 4)
+  expect with_squeeze("G1 X1 0 (a)", 7) == "G1 X1 0"
+  expect with_squeeze("M0 (MSG, stop)", 13) fails :too_long_with_doubtful_comment(14, 13)
+  expect with_squeeze(
+    "M0 (MSG, stop)",
+    13,
+    each(:semicolon, :neither),
+  ) fails :too_long_with_doubtful_blank(14, 13)
+  expect with_squeeze(
+    `T="D6 R1" M6`,
+    11,
+    each(comments.Style.all),
+  ) fails :too_long_with_doubtful_comment(12, 11)
+}
+
+test "a line with a doubtful comment is squeezed once the style settles the doubt" {
+  expect with_squeeze("G1 X=SIN(30) Y2", 14) fails :too_long_with_doubtful_comment(15, 14)
+  expect with_squeeze("G1 X=SIN(30) Y2", 14, :semicolon) == "G1X=SIN(30)Y2"
+}
+
+test "an ordinary line is squeezed into just the limit that its words need" (
+  words: List<(Blank, Word, Remark)>,
+) {
+  packed = "N1" + words.map(((_, word, _)) => word.text.replace(" ", "")).join("")
+  rest = words.map(((blank, word, remark)) => "{blank.text}{word.text}{remark.text}").join("")
+  line = " N1{rest} ; all done"
+  if packed.size <= 4088 {
+    expect with_squeeze(line, packed.size) == packed
+  } else {
+    expect with_squeeze(line, packed.size) fails :too_long_when_squeezed(_, 4088)
+  }
+
+  expect with_squeeze(line, packed.size - 1) fails :too_long_when_squeezed(_, _)
+}

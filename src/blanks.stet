@@ -1,0 +1,61 @@
+// Takes the blanks out of a line, and says when that might change what the line means.
+import ./comments
+
+// A macro's own words and operators, which need no blank before a value, as in IF[#1GT5]GOTO9.
+const macro_words: List<Text> = [
+  "goto", "do", "end", "eq", "ne", "gt", "ge", "lt", "le", "and", "or", "xor", "mod",
+]
+
+pub fn remove(line: [u8]) -> List<u8> { line.filter(byte => byte is not ' ' | '\t') }
+
+// Whether a blank in this line may mean something. The line has already lost its comments.
+pub fn may_matter(line: [u8]) -> Bool {
+  var word_end: Size = 0
+  for at, byte in line {
+    if byte is ' ' | '\t' { continue }
+    if begins_message(line[at..]) { return true }
+    if word_end < at and would_join(line[..word_end], byte) { return true }
+    word_end = at + 1
+  }
+
+  false
+}
+
+// Whether text for a person follows with no quotes, or an instruction such as (MSG, …) that the
+// dialect doesn't count as a comment.
+fn begins_message(text: [u8]) -> Bool {
+  match text {
+    ['(' | ';', ..] => comments.is_instruction(text[1..])
+    ['M' | 'm', '1', '1', '7' | '8', ..] => text.get(4) is not some('0'..='9')
+    else => false
+  }
+}
+
+// Whether `next` could be read as more of the number or the name that this code ends with.
+fn would_join(code: [u8], next: u8) -> Bool {
+  last = code.last() else return false
+  match (kind_of(last), kind_of(next)) {
+    (:mark, _) | (_, :mark) => false
+    (:numeral, :numeral) | (:letter, :letter) => true
+    else => ends_with_name(code)
+  }
+}
+
+// G-code's own words have one letter each, so more are a name, such as DEPTH or PART2.
+fn ends_with_name(code: [u8]) -> Bool {
+  stem = without_trailing(code, :numeral)
+  letters = stem[without_trailing(stem, :letter).size..].lower_ascii()
+  letters.size >= 2 and not macro_words.any(word => word.bytes == letters)
+}
+
+fn without_trailing(code: [u8], kind: Kind) -> [u8] {
+  code[..(code.find_last_where(byte => kind_of(byte) != kind) else -1) + 1]
+}
+
+type Kind = numeral | letter | mark
+
+table kind_of(byte: u8) -> Kind {
+  '0'..='9' or '.'                             => :numeral
+  'A'..='Z' or 'a'..='z' or '_' or 0x80..=0xff => :letter
+  else                                         => :mark
+}
