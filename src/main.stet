@@ -33,6 +33,7 @@ type Marker = Text where not it.is_empty(), "can't be empty"
 data Options {
   max_line: program.LineLength?,  // the longest line that the simulator takes, in bytes
   comments: comments.Style = :both,  // what marks a comment
+  squeeze: Bool,  // take the blanks out of a line that's too long even without its comments
   prompt: Marker?,  // wait for this before each line, in place of the one that's found
   reply: Marker?,  // wait for a row that begins with this after each line
   no_prompt: Bool,  // type with no prompt or reply, though a lost line may go unseen
@@ -70,7 +71,7 @@ fn Options.plan(self) -> job.Plan {
   }
 
   job.Plan {
-    dialect: program.Dialect { max_line: @max_line, comments: @comments },
+    dialect: program.Dialect { max_line: @max_line, comments: @comments, may_squeeze: @squeeze },
     signs: Signs {
       status_openers: @status.map(opener => copy opener[..]),
       error_openers: @error.map(opener => copy opener[..]),
@@ -92,6 +93,7 @@ fn paste(options: Options, keyboard: Keyboard) -> Report {
       and split == lines
       and plan.dialect.max_line == options.max_line
       and plan.dialect.comments == options.comments
+      and plan.dialect.may_squeeze == options.squeeze
       and plan.starts_paused == options.paused
       and plan.goes_without_cue == options.no_prompt
       and plan.pace.settle == options.settle
