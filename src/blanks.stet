@@ -6,12 +6,47 @@ const macro_words: List<Text> = [
   "goto", "do", "end", "eq", "ne", "gt", "ge", "lt", "le", "and", "or", "xor", "mod",
 ]
 
-pub fn remove(line: [u8]) -> List<u8> { line.filter(byte => byte is not ' ' | '\t') }
+pub spec fn packed(line: [u8]) -> [u8] {
+  last = line.last() else return []
+  before = packed(line[..line.size - 1])
+  if last is ' ' | '\t' { before } else { before + [last] }
+}
+
+// Whether only blanks keep two numbers apart, as in X1 0, or two letters.
+pub spec fn has_needed_gap(line: [u8]) -> Bool {
+  any right in 0..line.size {
+    any left in 0..right - 1 { is_needed_gap(line, left, right) }
+  }
+}
+
+spec fn is_needed_gap(line: [u8], left: Int, right: Int) -> Bool {
+  0 <= left < right - 1
+    and right < line.size
+    and (line[left], line[right]) is ('0'..='9' | '.', '0'..='9' | '.')
+      | ('A'..='Z' | 'a'..='z', 'A'..='Z' | 'a'..='z')
+    and every at in left + 1..right { line[at] is ' ' | '\t' }
+}
+
+pub fn remove(line: [u8]) -> List<u8> {
+  claim result == packed(line)
+  claim comments.is_blank(result) == comments.is_blank(line)
+  claim every byte in result { line.has(byte) }
+
+  line.filter(byte => byte is not ' ' | '\t')
+}
 
 // Whether a blank in this line may mean something. The line has already lost its comments.
 pub fn may_matter(line: [u8]) -> Bool {
+  claim if has_needed_gap(line) { result }
+
   var word_end: Size = 0
   for at, byte in line {
+    invariant word_end <= at and (word_end == 0 or line[word_end - 1] is not ' ' | '\t')
+    invariant every between in word_end..at { line[between] is ' ' | '\t' }
+    invariant every right in 0..at {
+      every left in 0..right - 1 { not is_needed_gap(line, left, right) }
+    }
+
     if byte is ' ' | '\t' { continue }
     if begins_message(line[at..]) { return true }
     if word_end < at and would_join(line[..word_end], byte) { return true }

@@ -138,6 +138,26 @@ proof fn tabs_are_trimmed_alike(typed: [u8], line: [u8]) {
   }
 }
 
+proof fn only_code_is_left(line: [u8], style: comments.Style) {
+  claim blanks.packed(comments.uncommented(line, style)) == comments.code_of(line, style)
+  claim comments.open_comment(comments.code_of(line, style), style) is none
+  claim comments.code_of(comments.code_of(line, style), style) == comments.code_of(line, style)
+
+  if line.size > 0 { only_code_is_left(line[..line.size - 1], style) }
+}
+
+proof fn trailing_blanks_go_anyway(line: [u8]) {
+  claim blanks.packed(comments.without_trailing_blanks(line)) == blanks.packed(line)
+
+  if line.size > 0 { trailing_blanks_go_anyway(line[..line.size - 1]) }
+}
+
+// Whether the line is too long even without its comments.
+spec fn needs_squeezing(line: [u8], modes: TerminalModes, dialect: Dialect) -> Bool {
+  not fits(line.size, modes, dialect)
+    and not fits(comments.shortened(line, dialect.comments).size, modes, dialect)
+}
+
 // Returns what to type for this line, not counting Enter.
 pub fn prepare(line: [u8], modes: TerminalModes, dialect: Dialect) -> List<u8> {
   claim if succeeds {
@@ -165,9 +185,11 @@ pub fn prepare(line: [u8], modes: TerminalModes, dialect: Dialect) -> List<u8> {
     succeeds
   }
 
-  // One that doesn't fit loses just its comments and trailing blanks, and keeps every other blank.
-  // If that's all it had, it keeps an empty comment.
-  claim if succeeds and not fits(line.size, modes, dialect) {
+  // One that doesn't fit loses its comments and trailing blanks, and keeps every other blank if it
+  // then fits. If that's all it had, it keeps an empty comment.
+  claim if succeeds
+      and not fits(line.size, modes, dialect)
+      and not needs_squeezing(line, modes, dialect) {
     is_same_but_for_tabs(result, comments.shortened(line, dialect.comments))
   }
 
@@ -181,6 +203,45 @@ pub fn prepare(line: [u8], modes: TerminalModes, dialect: Dialect) -> List<u8> {
         and not comments.is_ordinary(line, dialect.comments))
   }
 
+  // A line that's too long even so is squeezed, but only on request, and then to just its code.
+  claim if succeeds and needs_squeezing(line, modes, dialect) {
+    dialect.may_squeeze and result == comments.code_of(line, dialect.comments)
+  }
+
+  // That never makes one number out of two, or runs two letters together.
+  claim if succeeds and needs_squeezing(line, modes, dialect) {
+    not blanks.has_needed_gap(comments.shortened(line, dialect.comments))
+  }
+
+  // If squeezing is enough, only a doubt can have the line refused.
+  claim if dialect.may_squeeze
+      and not comments.code_of(line, dialect.comments).is_empty()
+      and fits(comments.code_of(line, dialect.comments).size, modes, dialect)
+      and tty.is_harmless(modes, ' ')
+      and line.all(byte => tty.is_harmless(modes, byte))
+      and not has_wide_control(line) {
+    succeeds
+      or fails :too_long_with_doubtful_comment(_, _)
+      or fails :too_long_with_doubtful_blank(_, _)
+  }
+
+  claim if fails :too_long_when_squeezed(size, _) {
+    size == comments.code_of(line, dialect.comments).size
+  }
+
+  // What becomes of any other line doesn't depend on whether it may be squeezed.
+  claim if not needs_squeezing(line, modes, dialect) {
+    whole = with_safe_tabs(line, modes)
+    wanted = if fits(line.size, modes, dialect) {
+      some(whole)
+    } else {
+      comments.remove(whole, dialect.comments)
+    }
+
+    is_safe = whole.all(byte => tty.is_harmless(modes, byte)) and not has_wide_control(line)
+    if is_safe and wanted is not none { succeeds and result == wanted } else { fails }
+  }
+
   // A character that's named in a refusal is at that place in the line, and is unsafe.
   claim if fails :unsafe_byte(index, byte, _) {
     0 <= index < line.size
@@ -188,7 +249,7 @@ pub fn prepare(line: [u8], modes: TerminalModes, dialect: Dialect) -> List<u8> {
       and not tty.is_harmless(modes, byte)
   }
 
-  text = if tty.keeps_tabs(modes) { copy line } else { with_spaces_for_tabs(line) }
+  text = with_safe_tabs(line, modes)
 
   proof tabs_mean_nothing(text, line, dialect.comments)
   proof tabs_are_trimmed_alike(
@@ -210,6 +271,9 @@ pub fn prepare(line: [u8], modes: TerminalModes, dialect: Dialect) -> List<u8> {
   if code.size <= limit { return code }
 
   if dialect.may_squeeze {
+    proof only_code_is_left(text, dialect.comments)
+    proof trailing_blanks_go_anyway(comments.uncommented(text, dialect.comments))
+
     squeezed = blanks.remove(code)
     if squeezed.size <= limit {
       if blanks.may_matter(code) { fail Problem.too_long_with_doubtful_blank(text.size, limit) }
@@ -223,6 +287,19 @@ pub fn prepare(line: [u8], modes: TerminalModes, dialect: Dialect) -> List<u8> {
   fail Problem.too_long_without_comments(code.size, limit)
 }
 
+// This is here only for its claim. As a lemma, it would have to show that `prepare` never runs out
+// of memory.
+pub fn squeezing_changes_no_accepted_line(
+  line: [u8],
+  modes: TerminalModes,
+  dialect: Dialect,
+) -> Bool {
+  claim succeeds and result
+
+  plain = prepare(line, modes, Dialect { ..dialect, may_squeeze: false }) catch _ { return true }
+  prepare(line, modes, Dialect { ..dialect, may_squeeze: true }) == plain
+}
+
 fn find_wide_control(line: [u8]) -> Size? {
   claim (result is not none) == has_wide_control(line)
 
@@ -233,7 +310,8 @@ fn find_wide_control(line: [u8]) -> Size? {
   none
 }
 
-fn with_spaces_for_tabs(line: [u8]) -> List<u8> {
+fn with_safe_tabs(line: [u8], modes: TerminalModes) -> List<u8> {
+  if tty.keeps_tabs(modes) { return line }
   line.map(byte => if byte == '\t' { ' ' } else { byte })
 }
 
