@@ -43,6 +43,8 @@ pub fn may_matter(line: [u8]) -> Bool {
   for at, byte in line {
     invariant word_end <= at and (word_end == 0 or line[word_end - 1] is not ' ' | '\t')
     invariant every between in word_end..at { line[between] is ' ' | '\t' }
+
+    // No gap that has been passed is needed.
     invariant every right in 0..at {
       every left in 0..right - 1 { not is_needed_gap(line, left, right) }
     }
