@@ -62,3 +62,64 @@ README.md or NOTES.md allows each of these. All were seen, and end with "done" a
 - A simulator that ran `G1` without waiting for the rest of its line gave "line 1 was not entered" and exit 3.
 - Under `--reply` and `--on-error continue`, an alarm after a lost Enter had two lines run as one. The second was confirmed, and the exit was 5.
 - Under `--no-prompt`, a line was thrown away, and two ran as one, each with just the usual warning.
+
+## 2027-01-07, at 3e461dc
+The code hasn't changed since the last review, so its bugs are still open, and the numbers here go on from them. Tried the built program on real terminals:
+- 1,800 random jobs under `--error` and `--on-error continue`, into simulators with their own echo, or the terminal's by line or by key. They had whole messages, rejected lines, and alarms at random times. All were right.
+- Closed and full streams, `nohup`, SIGSTOP, odd option values, pipelines, floods of messages, an editor that redraws at each key, and readline in two locales.
+- Prompts of many shapes and ones that change, messages that contain the prompt, and simulators that have a small buffer, ask a question, or leave early. These found all but the last bug.
+
+### Bugs, worst first
+The simulator leaves the echo to its terminal, and there are no options, unless it says otherwise.
+
+**6. A line that the simulator reads in two parts is confirmed, though there's a prompt.** The file is `G21`, `N10 G1 X-120.125 Y-35.500 Z-12.25`, `G0 Z5`, `M30`. The simulator is:
+
+    char b[32];
+    while (printf("mill> "), fflush(stdout), fgets(b, sizeof b, stdin)) { run(b); puts("ok"); }
+
+- Right: a halt at line 2, which got two answers (rules 1 and 5). README.md advises `--max-line`, but says that "a long line that the simulator takes in two parts" goes unseen only under `--no-prompt`.
+- Seen: `N10 G1 X-120.125 Y-35.500 Z-12.` ran, and then `25`, with "done: 4 lines confirmed" and exit 0. It's the same with `--reply ok`.
+- If each line takes 100 ms and `25` is answered with `error:1`, then `--error error` gives "error at line 3: error:1" and "last confirmed line: 2". Line 2 was the broken one, and line 3 was sound and ran.
+
+**7. The middle of a message passes for a short prompt, so moves are lost.** The file is `G1 X1` to `G1 X4`. The simulator is:
+
+    import os, termios, time
+    os.write(1, b"> ")
+    while line := os.read(0, 4096):
+        open("ran", "ab").write(line)
+        os.write(1, b"[MSG: X0 -> ")
+        time.sleep(0.1)
+        termios.tcflush(0, termios.TCIFLUSH)  # drops what was typed during the move
+        os.write(1, b"X1]\nok\n> ")
+
+- Right: all four run, or the job halts (rules 4 to 6). The whole prompt was guessed, and the message is marked, ends its row and doesn't begin like the prompt. No prompt is redrawn, as it is in bug 1.
+- Seen: only `G1 X1` and `G1 X3` ran, with "done: 4 lines confirmed" and exit 0. With `to` in place of `->`, all four run.
+- It's the same if the whole message comes before the move at a byte every 2 ms, as on a serial line. At that speed, even `[MSG: moving]` passes for the prompt `: `.
+- A question passes too. With `G21`, `T2 M6`, `G43 H2`, `G1 Z-1`, the simulator answers M6 with `Change the tool and press Enter> `. It took `G43 H2` as the answer, so the plunge ran without the tool's offset, with "done" and exit 0.
+
+**8. A line that the simulator never read is confirmed when it exits.** Give `--reply ok` and `G1 X1`, `M2`, `G0 Z5`. The simulator answers each line with `ok\n`, and reads nothing after M2. It takes 200 ms to tidy up, restores its terminal with `tcsetattr(0, TCSAFLUSH, …)`, and exits with 0.
+- Right: a halt, with "last confirmed line: 2" (rule 5), which is what happens without the `tcsetattr`. NOTES.md waives the reply only for a simulator that exits "after reading a line".
+- Seen: `G0 Z5` never ran and had no reply, with "done: 3 lines confirmed" and exit 0. With a fourth line, the job halts with "last confirmed line: 3".
+- It's the same with a prompt in place of `--reply`, and behind `script` with no `tcsetattr` at all.
+
+**9. If `--prompt` gives part of the prompt, an alarm straight after the prompt can be missed at any speed.** Give `--prompt "> " --error alarm` and `G20`, `G1 X2`, `G1 X3`. The prompt is `mm> `, and becomes `inch> ` after G20. Line 2 is answered with `ok\ninch> ALARM:1\ninch> `, in one write.
+- Right: "error after line 2: ALARM:1", line 3 not entered, and exit 5 (rules 12 and 13), which is what happens with G21. README.md says that the prompt's start or end will do.
+- Seen: line 3 ran after the alarm, with "done: 3 lines confirmed" and exit 0.
+- It's also missed with `--prompt mill`, if the prompt is always `mill [1]> `, or changes from `mill idle> ` to `mill run> `.
+
+**10. A prompt isn't recognized, and a faultless job halts.** The file is `G1 X1` to `G1 X4`. Each of these ends with "the simulator's prompt or reply didn't come" and exit 3, and nothing wrong runs. All four lines should run.
+- The prompt counts lines as `N%3d> `, and goes from 9 to 10. Or it shows a position as `X%+.3f> `, and goes from `+0.000` to `-1.000`. README.md says that numbers in it may change.
+- The prompt is `[mill]$ ` with `--prompt "$ "`, or `<mill> ` with `--prompt "> "`. README.md says that its end will do.
+- The prompt is `mill> `, and each answer is `ok\n<Idle|X1>mill> `. Or it's `ok\n\e7\e[1;60H[X1 Y0]\e8mill> `, which draws a readout in the screen's corner. README.md says that messages may have any form where the terminal echoes (rule 8).
+
+**11. `--squeeze` refuses a line for a comment that it doesn't have.** Give `--squeeze --max-line 30`, the stand-in, and `IF [#101 GT 5000] THEN #3000 = 1`.
+- Right: `IF[#101GT5000]THEN#3000=1` runs, as the ticket says. The line has no comment, and none of README.md's doubts about blanks. With `#2000` it's squeezed.
+- Seen: "line 1: it's 32 bytes long, the limit is 30, and cutting it might change its meaning", and exit 1. `G1 X#30001 Y-35.500 Z-1.250 F600` is refused in the same way.
+
+### Known gaps, for the owner to decide
+All were seen.
+- Under `--reply ok`, a simulator that answers each block of `G1 X1;G1 X2` puts the tool a line ahead. The rejected line 2 was "last confirmed", and its error was "at line 3".
+- Stopping a relay, such as a telnet client, ends the input of the simulator beyond it. One that runs an unfinished last line ran `G1 Z-1.`, after "line 2 was not entered".
+- Bytes above 0x7f are editing keys to readline under `LC_ALL=C`. The `£` in `G1 X1 (£5)` had `#G1 X1 (` entered, and the job halted with "line 1 was not entered".
+- A helper that the simulator left running to save its work was killed, with "done", exit 0, and a warning in the runtime's words ("Exec: a child started with group: :tree exited").
+- F2 quits the job, since a terminal sends it as `ESC O Q`.
