@@ -110,3 +110,22 @@ test "a remark after a semicolon isn't taken for a block" {
     each(" #1 drill", " DOWN 2 MM", " END OF PASS 1", "(rough)", "/// pass 2", " T1 is a tap")
   expect without("G1 X1;{remark}") == "G1 X1"
 }
+
+test "a second block stays, even if the rest of it isn't plain words" {
+  block = each(
+    "G0 Z#<safe>",
+    "G2 X5 Y5 CR=5",
+    "M98 <PART>",
+    "N 20 GOTO 5",
+    "goto 100",
+    "if [#1 gt 5] goto 9",
+  )
+
+  expect without("G1 X1 Y2;{block}") is none
+  expect without("G1 X1 Y2;{block}", :semicolon) == "G1 X1 Y2"
+}
+
+test "a remark may still have G-code's words in it" {
+  remark = each("T2 is the 6 mm drill", "if it chatters, slow down", "go to G54", "Move 2")
+  expect without("G1 X1 Y2 ; {remark}") == "G1 X1 Y2"
+}
