@@ -129,3 +129,39 @@ test "a remark may still have G-code's words in it" {
   remark = each("T2 is the 6 mm drill", "if it chatters, slow down", "go to G54", "Move 2")
   expect without("G1 X1 Y2 ; {remark}") == "G1 X1 Y2"
 }
+
+table Opening | text: Str {
+  g_word      | "G0"
+  m_word      | "M9"
+  numbered    | "N2"
+  goto_line   | "GOTO1"
+  goto_named  | "GOTO#"
+  goto_sum    | "GOTO["
+  if_number   | "IF1"
+  if_named    | "IF#"
+  if_test     | "IF["
+  while_true  | "WHILE1"
+  while_named | "WHILE#"
+  while_test  | "WHILE["
+}
+
+data Spelling { is_lower: Bool, has_space: Bool, has_tab: Bool }
+
+test "nothing that begins like a block is cut, however it's spelled and whatever the rest is" (
+  gaps: List<Gap>,
+  follows_remark: Bool,
+  opening: Opening,
+  spellings: [Spelling; 6],
+  rest: Text,
+) {
+  var line = "G1 X1;"
+  line += if follows_remark { "T#<tool>;" } else { gaps.map(gap => gap.text).join("") }
+  for at, byte in opening.text.bytes {
+    spelling = spellings[at]
+    if spelling.has_space { line += " " }
+    if spelling.has_tab { line += "\t" }
+    line.push_char(Char(if spelling.is_lower { byte.lower_ascii() } else { byte }))
+  }
+
+  expect without(line + rest) is none
+}
