@@ -1,9 +1,7 @@
 # Notes
 
 ## Open questions
-- Should `--squeeze` take out a blank that may mean something, as in `X1 0`, `CALL PART 2` or `M117 Tool: 5`? The ticket makes no exception, but rule 1 would break, so such a line is refused. README.md lists the doubts.
-- Should a line whose comment is in doubt, such as `G1 X=SIN(30) Y2`, be squeezed with that left in? Comments are lost "as now", so it's still refused, unless `--comments` settles the doubt.
-- Does the simulator read exponents? G-code has none, so `X1 E5` is squeezed to `X1E5` like any other two words.
+None.
 
 ## Rules that must always hold
 1. What arrives means what my file says. Apart from tabs, a line is changed only if it's too long, and then loses only comments and blanks.
@@ -29,13 +27,14 @@
 - A special key is refused even while the terminal's flag for it is off, since a simulator that edits its own lines may still obey it.
 - A byte that the terminal would change is refused: any above 0x7f under `istrip`, and under `iuclc` any capital of Latin-1, which begins many a character of UTF-8.
 - U+0080 to U+009F are refused only in UTF-8. A byte from 0x80 to 0x9f by itself is typed, since it's punctuation in Windows' encodings.
-- Unless `--comments semicolon` is given, what follows a `;` is in doubt if its first block is G-code words, an assignment to a `#` variable, or GOTO, IF, WHILE, DO or END with a value.
+- Unless `--comments semicolon` is given, what follows a `;` is in doubt if its first block is G-code words, an assignment to a `#` variable, or GOTO, IF, WHILE, DO or END with a value. README.md's rule for how a block begins also holds after an empty block, a `/` or a `(…)`, and at each later `;`.
 - Enter is CR, or else LF. If neither would just end the line, the job halts before the line is typed.
 - The reprint and end-of-input keys aren't pressed if they're CR or LF, would be changed, or are another special key too.
 - A comment is checked for unsafe characters even if it's about to be dropped.
 - Lines end with LF or CR LF, and a byte-order mark is ignored. Any other CR is refused, even at the end of the file.
 - An overlong line loses its trailing blanks along with its comments, so one of only blanks is entered empty.
 - With `--squeeze`:
+  - A line whose comment is in doubt, such as `G1 X=SIN(30) Y2`, isn't squeezed with that left in, unless `--comments` settles the doubt.
   - Trailing blanks go with the comments, so a line that has no others has nothing to squeeze.
   - A line that wouldn't fit even when squeezed is refused for that, whether or not a blank is in doubt.
   - If the terminal's limit comes into force during the job, later lines are squeezed to fit it, where the job would otherwise halt.

@@ -104,7 +104,11 @@ spec fn is_ordinary_at(line: [u8], at: Int, style: Style) -> Bool {
     (none, ' ' | '0'..='9' | '.') => true
     (none, 'A'..='Z' | 'a'..='z' | '-') => rest.first() is some('0'..='9' | '.' | '-')
     (none, '(') => style.has_parentheses and is_remark(rest)
-    (none, ';') => style.has_semicolon and is_remark(rest) and not begins_like_keyword(rest)
+    (none, ';') => style.has_semicolon
+      and is_remark(rest)
+      and not begins_like_keyword(rest)
+      and not may_be_statement(rest)
+    (some(';'), ';') => not has_value(rest)
     (none, _) | (some('('), '(') => false
     (some('('), ')') => rest.is_empty()
     else => true
@@ -127,6 +131,18 @@ spec fn begins_like_keyword(comment: [u8]) -> Bool {
     | ['W', 'H', ..]
     | ['D', 'O', ..]
     | ['E', 'N', ..]
+}
+
+// Whether a comment begins like GOTO, IF or WHILE in any case, and has a value for it.
+spec fn may_be_statement(comment: [u8]) -> Bool {
+  has_value(comment)
+    and (comment.strip_prefix(" ") else comment) is ['G' | 'g', 'O' | 'o', ..]
+      | ['I' | 'i', 'F' | 'f', ..]
+      | ['W' | 'w', 'H' | 'h', ..]
+}
+
+spec fn has_value(text: [u8]) -> Bool {
+  any byte in text { byte is '0'..='9' | '#' | '[' }
 }
 
 pub proof fn everyday_lines_are_ordinary() {
@@ -209,6 +225,7 @@ fn is_doubtful(line: [u8], style: Style) -> Bool {
   for at, byte in line {
     invariant (place == :in_code) == (open_comment(line[..at], style) is none)
     invariant (place == :in_parentheses) == (open_comment(line[..at], style) == '(')
+    invariant (place == :after_semicolon) == (open_comment(line[..at], style) == ';')
     invariant every earlier in 0..at - 1 { not is_warning(line, earlier, style) }
     invariant if is_warning(line, at - 1, style) {
       place == :in_code
@@ -229,6 +246,7 @@ fn is_doubtful(line: [u8], style: Style) -> Bool {
       (:in_code, :in_code) => byte is '"' | '\'' or (byte == ')' and style.has_parentheses)
       (:in_code, :in_parentheses) => is_instruction(rest) or not ends_with_whole_word(code)
       (:in_code, :after_semicolon) => is_instruction(rest) or (style == :both and is_block(rest))
+      (:after_semicolon, _) => byte == ';' and style == :both and begins_block(rest)
       (:in_parentheses, :in_parentheses) => byte == '('
       (:in_parentheses, :in_code) => not starts_new_word(rest)
       else => false
@@ -282,11 +300,40 @@ fn starts_new_word(rest: [u8]) -> Bool {
 
 // Whether this reads as G-code. On some controls a semicolon ends a block, and another may follow.
 fn is_block(text: [u8]) -> Bool {
-  claim if is_remark(text) and not begins_like_keyword(text) { not result }
+  claim if is_remark(text) and not begins_like_keyword(text) and not may_be_statement(text) {
+    not result
+  }
 
-  (first_block, _) = from_first_word(text).cut(';')
+  blocks = from_first_word(text)
+  (first_block, _) = blocks.cut(';')
   (words, _) = first_block.cut('(')
-  is_words(words) or is_statement(without_line_number(words))
+  begins_block(blocks) or is_words(words) or is_statement(without_line_number(words))
+}
+
+// Whether the first word is enough to show a block, in any case and with any blanks.
+fn begins_block(text: [u8]) -> Bool {
+  claim if result { has_value(text) }
+  claim if result and text.size >= 2 and text[0].is_letter() and text[1].is_letter() {
+    may_be_statement(text)
+  }
+
+  var start = List<u8>()
+  for at, byte in text {
+    invariant has_value(text) or not has_value(start)
+    invariant if text.size >= 2 and text[0].is_letter() and text[1].is_letter() {
+      (at < 1 or start.get(0) == text[0].lower_ascii())
+        and (at < 2 or start.get(1) == text[1].lower_ascii())
+        and start.size <= at
+    }
+
+    if start.size == "while[".size { break }
+    if byte is not ' ' | '\t' { start.push(byte.lower_ascii()) }
+  }
+
+  start is ['g' | 'm' | 'n', '0'..='9', ..]
+    | ['g', 'o', 't', 'o', '0'..='9' | '#' | '[', ..]
+    | ['i', 'f', '0'..='9' | '#' | '[', ..]
+    | ['w', 'h', 'i', 'l', 'e', '0'..='9' | '#' | '[']
 }
 
 // Passes over blanks, empty blocks, marks for block delete, and comments.
