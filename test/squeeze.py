@@ -89,6 +89,19 @@ def test_a_blank_that_may_mean_something():
     assert ran() == []
 
 
+def test_a_signed_number_is_not_joined_to_the_one_before():
+    for line in ["move -10 -20", "G1 X1 -2"]:
+        limit = len(line) - 1
+        expect(
+            squeeze([line], limit=limit), 1,
+            f"line 1: it's {len(line)} bytes long, the limit is {limit}, and squeezing it might"
+            " change its meaning", REFUSED,
+        )
+        assert ran() == []
+    line = "G1 X[#1 + 2.5] Y[#2 -10.25]"
+    expect_one_line(squeeze([line], limit=len(line) - 1), "G1X[#1+2.5]Y[#2-10.25]")
+
+
 def test_a_second_block_is_not_cut_off_as_a_comment():
     blocks = ["G0 Z#<safe>", "G2 X5 Y5 CR=5", "M98 <PART>", "N 20 GOTO 5", "goto 100",
               "if [#1 gt 5] goto 9"]
