@@ -12,7 +12,7 @@ pub spec fn packed(line: [u8]) -> [u8] {
   if last is ' ' | '\t' { before } else { before + [last] }
 }
 
-// Whether only blanks keep two numbers apart, as in X1 0, or two letters.
+// Whether only blanks keep two numbers apart, as in X1 0 or X1 -2, or two letters.
 pub spec fn has_needed_gap(line: [u8]) -> Bool {
   any right in 0..line.size {
     any left in 0..right - 1 { is_needed_gap(line, left, right) }
@@ -22,9 +22,21 @@ pub spec fn has_needed_gap(line: [u8]) -> Bool {
 spec fn is_needed_gap(line: [u8], left: Int, right: Int) -> Bool {
   0 <= left < right - 1
     and right < line.size
-    and (line[left], line[right]) is ('0'..='9' | '.', '0'..='9' | '.')
-      | ('A'..='Z' | 'a'..='z', 'A'..='Z' | 'a'..='z')
-    and every at in left + 1..right { line[at] is ' ' | '\t' }
+    and (every at in left + 1..right { line[at] is ' ' | '\t' })
+    and match (line[left], line[right]) {
+      ('0'..='9' | '.', '0'..='9' | '.') | ('A'..='Z' | 'a'..='z', 'A'..='Z' | 'a'..='z') => true
+
+      // In square brackets, the sign is an operator.
+      ('0'..='9' | '.', '+' | '-') =>
+        line.get(right + 1) is some('0'..='9' | '.') and open_brackets(line[..right]) == 0
+      else => false
+    }
+}
+
+spec fn open_brackets(text: [u8]) -> Int {
+  last = text.last() else return 0
+  before = open_brackets(text[..text.size - 1])
+  if last == '[' { before + 1 } else if last == ']' and before > 0 { before - 1 } else { before }
 }
 
 pub fn remove(line: [u8]) -> List<u8> {
