@@ -51,8 +51,10 @@ pub fn remove(line: [u8]) -> List<u8> {
 pub fn may_matter(line: [u8]) -> Bool {
   claim if has_needed_gap(line) { result }
 
-  var word_end: Size = 0
+  brackets_end = line.find_last(']') else 0
+  var word_end: Size = 0, depth: Size = 0
   for at, byte in line {
+    invariant depth == open_brackets(line[..at])
     invariant word_end <= at and (word_end == 0 or line[word_end - 1] is not ' ' | '\t')
     invariant every between in word_end..at { line[between] is ' ' | '\t' }
 
@@ -64,6 +66,12 @@ pub fn may_matter(line: [u8]) -> Bool {
     if byte is ' ' | '\t' { continue }
     if begins_message(line[at..]) { return true }
     if word_end < at and would_join(line[..word_end], byte) { return true }
+    is_in_brackets = depth > 0 and at < brackets_end
+    if word_end < at and not is_in_brackets and would_join_signed(line[..word_end], line[at..]) {
+      return true
+    }
+
+    if byte == '[' { depth += 1 } else if byte == ']' and depth > 0 { depth -= 1 }
     word_end = at + 1
   }
 
@@ -88,6 +96,11 @@ fn would_join(code: [u8], next: u8) -> Bool {
     (:numeral, :numeral) | (:letter, :letter) => true
     else => ends_with_name(code)
   }
+}
+
+// Whether this code ends with a number, and the rest of the line begins with a signed one.
+fn would_join_signed(code: [u8], rest: [u8]) -> Bool {
+  code.last() is some('0'..='9' | '.') and rest is ['+' | '-', '0'..='9' | '.', ..]
 }
 
 // G-code's own words have one letter each, so more are a name, such as DEPTH or PART2.
