@@ -37,6 +37,19 @@ def test_an_echo_that_goes_wrong_while_it_settles():
         assert ran() == []
 
 
+def test_a_redraw_that_stalls_just_short_of_a_doubled_key():
+    doubled = (
+        r'line += "00"; say("0"); time.sleep(0.01); say("0"); time.sleep(0.02); '
+        r'say("\r\n[MSG:hot]\r\nmill> G1 X10"); time.sleep(0.5); say("0")'
+    )
+    options = ("--prompt", "mill> ", "--settle", "200ms", "--timeout", "3s")
+    expect(
+        paste(["G1 X10"], echoes_for_itself(doubled), *options), 3,
+        "halted: the echo went wrong or stopped", "line 1 was not entered", "no line was confirmed",
+    )
+    assert ran() == []
+
+
 def test_a_line_settles_amid_endless_messages_for_longer_than_the_timeout():
     simulator = echoes_for_itself(
         start='chatter("<Idle>\\r\\n", 0.02)',
