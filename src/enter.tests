@@ -559,3 +559,44 @@ test "a line whose echo goes wrong within the settling time is never entered" (
     expect outcome.ending == :halted(Halt { cause: :fault(:bad_echo), was_entered: false })
   }
 }
+
+// Where the echo of a line's last key is, when another is added to it.
+type LastRow = first_row | after_message | in_redraw
+
+test "a key that was added in time is never excused, wherever a redraw then stalls" (
+  line: Line,
+  last_row: LastRow,
+  added: Stray,
+  lateness: Delay,
+  messages: [Message; 2],
+  stalls_at: u8,
+  given: Given?,
+) {
+  if line == :blank or added == :dropped { return }
+  sim.set_max_delay(0ms)
+  shown = if given is none { "" } else { prompt }
+  before = line.text[..line.text.size - 1]
+  start = match last_row {
+    :first_row => ""
+    :after_message => "<Idle>\r\n"
+    :in_redraw => "\r\n<Idle>\r\n{shown}{before}"
+  }
+
+  // With no prompt, a row that repeats the line is a message. README.md gives that limit.
+  if given is none and last_row == :in_redraw { return }
+
+  held = line.text + added.text
+  end = messages.map(message => Message { ..message, redraws: false }.text("")).join("")
+  redraw = held.first_bytes(held.size - Int(stalls_at) % 3)
+  var echoes = line.text.char_list().map(key => "{key}")
+  echoes[before.size] = start
+    + echoes[before.size]
+    + gap(lateness.ms)
+    + added.text
+    + "{end}{shown}{redraw}{gap(500)}{held[redraw.size..]}"
+  with Simulator = ScriptedSimulator { unheard: shown.bytes, responses: echoes } {
+    signs = given?.signs() else Signs { cue: :reply("ok".bytes) }
+    outcome = paste([copy line.text], signs, settle: 60ms)
+    expect outcome.ending == :halted(Halt { cause: :fault(:bad_echo), was_entered: false })
+  }
+}
