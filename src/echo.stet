@@ -22,6 +22,7 @@ pub type Source = simulator | terminal | terminal_with_read_back
 
 pub type Echo {
   pub readonly source: Source = :simulator,
+  line_size: Size = 0,
   pub readonly typed: List<u8> = [],
   counted: Size = 0,  // how much of that has been echoed, before the current row
   row: List<u8> = [],
@@ -87,8 +88,9 @@ pub spec fn Echo.shows_enter(self, signs: Signs) -> Bool {
 
 pub fn Echo.new() -> Echo { Echo {} }
 
-pub fn Echo.start_line(edit self, source: Source) {
-  self = Echo { source, lead: @lead + @row, forms: @forms, first_lead: proof_only(@lead + @row) }
+pub fn Echo.start_line(edit self, source: Source, line_size: Size) {
+  lead = @lead + @row
+  self = Echo { source, line_size, lead, forms: @forms, first_lead: proof_only(lead) }
 }
 
 pub fn Echo.expect_text(edit self, text: [u8]) { @typed.extend(text) }
@@ -179,6 +181,7 @@ fn Echo.finish_row(edit self, signs: Signs) {
   prove size == 0 or has_only(row, @typed[..@counted + size][@counted..], signs)
   @forms.note(@classify(lead, row, size, signs))
   if size == 0 and @is_stray_at_prompt(lead, row, signs) { @is_spoiled = true }
+  if @is_overrun(lead, row, signs) { @is_spoiled = true }
 
   // A simulator may redraw its prompt and the line after a message. Once the line has been entered,
   // the prompt is for the next one.
@@ -241,6 +244,24 @@ fn Echo.is_stray_at_prompt(self, lead: [u8], row: [u8], signs: Signs) -> Bool {
     else return (lead.is_empty() or signs.is_bare_prompt(lead)) and signs.is_lone_key(row)
 
   signs.is_lone_key(rest) and echo_size(rest, @typed, signs) == 0
+}
+
+// Whether a row has the end of the line, and then keys that weren't typed. No redraw can put that
+// right, since one that stalls just short of them would look like the line.
+fn Echo.is_overrun(self, lead: [u8], row: [u8], signs: Signs) -> Bool {
+  if @source != :simulator or @line_break is not none or @typed.size != @line_size { return false }
+  redrawn = after_prompt(lead, row, signs)
+  text = redrawn else row
+  awaited = if redrawn is none { @typed[@counted..] } else { @typed[..] }
+  added = text.strip_prefix(awaited) else return false
+  if awaited.is_empty() or added.is_empty() { return false }
+
+  // A message may follow the line, or begin like its end, as [MSG] does after the X of X[.
+  size = echo_size(text, awaited, signs)
+  if signs.is_status(text[size..]) and not signs.is_status(awaited[size..]) { return false }
+
+  // With no prompt, a longer text may be an unmarked message that has the row to itself.
+  redrawn is not none or signs.is_lone_key(added)
 }
 
 // `rest` is what the row had besides the echo.

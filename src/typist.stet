@@ -173,7 +173,7 @@ fn Typist.type_line(edit self, line: [u8], modes: TerminalModes, edit watcher: W
   enter = tty.enter_key(modes) else fail Fault.no_way_to_enter
   if not tty.can_echo(modes) { fail Fault.echo_is_off }
   read_back = tty.read_back(modes)
-  @echo.start_line(echo_source(modes))
+  @echo.start_line(echo_source(modes), line.size)
   watcher.errors.start_line(is_echoed_by_terminal: modes.has(:echo))
   var typed: Size = 0
   while typed < line.size {
