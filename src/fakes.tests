@@ -175,6 +175,85 @@ fn ScriptedSimulator.next_output(edit self) -> List<u8>? {
   if @unheard.is_empty() { none } else { replace(edit @unheard, []) }
 }
 
+// What does the echoing for a BusySimulator.
+pub type Echoer = itself | terminal_by_key | terminal_by_line
+
+// In a BusySimulator's answer, this is when the move ends.
+pub const move_ends = "\u{2}"
+
+// A simulator that writes one of `answers` for each line, and loses any that's entered in a move.
+pub shared type BusySimulator {
+  pub echoer: Echoer,
+  pub unheard: List<u8> = [],
+  pub answers: List<Text> = [],
+  pub unwritten: List<(MonotonicTime, u8)> = [],
+  pub line: List<u8> = [],
+  pub entered: List<Text> = [],
+}
+
+pub BusySimulator is Simulator {
+  fn modes(self) -> TerminalModes? {
+    var modes = TerminalModes {}
+    modes.set([:icanon], @echoer == :terminal_by_line)
+    modes.set([:echo], @echoer != :itself)
+    modes
+  }
+
+  fn type_text(edit self, text: [u8]) -> Bool {
+    @line.extend(text)
+    @echo(text)
+    true
+  }
+
+  fn press_reprint(edit self, _key: u8) -> Bool {
+    @echo(concat(["^R\r\n", @line]))
+    true
+  }
+
+  fn press_enter(edit self, _key: u8) -> Bool {
+    @echo("\r\n")
+    line = replace(edit @line, [])
+    if @unwritten.any(((_, byte)) => byte == move_ends[0]) { return true }
+    @write(copy (@answers.get(@entered.size) else ""))
+    @entered.push(line.utf8_lossy())
+    true
+  }
+
+  fn press_end_of_input(edit self, _key: u8) -> Bool { true }
+  fn has_unread_input(self) -> Bool { false }
+
+  fn listen(edit self, wait: Duration) -> Simulator.listen {
+    for _ in 0..wait.ms() {
+      @catch_up()
+      if not @unheard.is_empty() { break }
+      Sim.delay(1)
+    }
+
+    @catch_up()
+    if @unheard.is_empty() { :quiet } else { :output(replace(edit @unheard, [])) }
+  }
+}
+
+// A terminal echoes at once, even in the middle of what the simulator is writing.
+fn BusySimulator.echo(edit self, text: [u8]) {
+  @catch_up()
+  if @echoer == :itself { @write(text) } else { @unheard.extend(text) }
+}
+
+fn BusySimulator.write(edit self, text: [u8]) {
+  var due = max(Clock.monotonic(), @unwritten.last()?.0 else Clock.monotonic())
+  for byte in text {
+    if byte == tick { due += 1ms } else { @unwritten.push((due, byte)) }
+  }
+}
+
+fn BusySimulator.catch_up(edit self) {
+  while @unwritten.first() is some((due, byte)) and due <= Clock.monotonic() {
+    if byte != move_ends[0] { @unheard.push(byte) }
+    @unwritten.remove(0)
+  }
+}
+
 // Each look at the keyboard takes one character of `keys`, where a dot means that there's no key.
 pub shared type FakeMachinist {
   pub keys: Text = "",

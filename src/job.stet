@@ -66,6 +66,11 @@ pub fn run(lines: [List<u8>], plan: Plan, edit watcher: Watcher) -> Outcome {
     sender.signs.cue is not :nothing or plan.goes_without_cue
   }
 
+  // A prompt that the machinist didn't give is known to be a guess.
+  claim before Typist.send(sender, _, _, _) {
+    sender.signs.cue == plan.signs.cue or sender.signs.is_prompt_guessed
+  }
+
   // No prompt is guessed for a simulator that's said to have none.
   claim before Typist.send(sender, _, _, _) {
     not plan.goes_without_cue or sender.signs.cue == plan.signs.cue

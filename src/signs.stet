@@ -8,6 +8,7 @@ pub data Signs {
   error_openers: List<Text> = [],
   cue: Cue = :nothing,
   whole_prompt: List<u8>? = none,  // as it was first shown, since --prompt may give just a part
+  is_prompt_guessed: Bool = false,
 }
 
 // What README.md calls a marked message: […], <…>, "status" in any case, a --status text, or an
@@ -19,6 +20,18 @@ pub spec fn Signs.is_marked(self, text: [u8]) -> Bool {
     or (text.size >= 6 and text[..6].equals_no_case_ascii("status"))
     or (any opener in @status_openers { text.starts_with(opener) })
     or @begins_with_error(text)
+}
+
+// Whether a marked message begins somewhere in this text, and no bracket has closed it.
+pub spec fn Signs.leaves_message_open(self, text: [u8]) -> Bool {
+  any at in 0..text.size { @is_open(text[at..]) }
+}
+
+spec fn Signs.is_open(self, text: [u8]) -> Bool {
+  (text.first() == '[' and not text.has(']'))
+    or (text.first() == '<' and not text.has('>'))
+    or (text.size >= 6 and text[..6].equals_no_case_ascii("status"))
+    or any opener in @status_openers { text.starts_with(opener) }
 }
 
 pub spec fn Signs.begins_with_error(self, text: [u8]) -> Bool {

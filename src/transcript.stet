@@ -99,11 +99,18 @@ pub spec fn begins_with_prompt(row: [u8], signs: Signs) -> Bool {
   any at in 0..=row.size { signs.is_prompt(row[..at]) }
 }
 
+// Only a prompt that was given may follow other text, and never as part of a marked message.
+pub spec fn ends_with_prompt(row: [u8], prompt: [u8], signs: Signs) -> Bool {
+  row.ends_with(prompt)
+    and not signs.is_prompt_guessed
+    and not signs.is_marked(row)
+    and not signs.leaves_message_open(row[..row.size - prompt.size])
+}
+
 pub spec fn is_cue(row: [u8], signs: Signs) -> Bool {
   if signs.begins_with_error(row) { return false }
   match signs.cue {
-    :prompt(prompt) =>
-      begins_with_prompt(row, signs) or (row.ends_with(prompt) and not signs.is_marked(row))
+    :prompt(prompt) => begins_with_prompt(row, signs) or ends_with_prompt(row, prompt, signs)
     :reply(reply) => row.starts_with(reply)
     :nothing => false
   }

@@ -1,0 +1,100 @@
+// Whole jobs in which the simulator's other output looks like its echo or its answer.
+import sim
+import system { FakeStdout }
+import ./controls { Machinist }
+import ./fakes { BusySimulator, Echoer, FakeMachinist, gap, move_ends }
+import ./job { Outcome, Plan }
+import ./program { Dialect }
+import ./signs { Cue, Signs }
+import ./simulator { Simulator }
+import ./typist { Pace }
+import ./watcher { Watcher }
+
+with Stdout = FakeStdout.new(), Machinist = FakeMachinist {}
+
+const moves: List<Text> = ["G1 X1", "G1 X2", "G1 X3"]
+
+fn paste(cue: Cue, lines: [Text] = moves) -> Outcome {
+  sim.set_max_delay(0ms)
+  plan = Plan {
+    dialect: Dialect {},
+    signs: Signs { cue, status_openers: ["POS"] },
+    pace: Pace { piece_size: 4, timeout: 3s, settle: 5ms },
+    startup: 10ms,
+  }
+
+  var watcher = Watcher.new()
+  job.run(lines.map(line => copy line.bytes), plan, edit watcher)
+}
+
+const all_confirmed = Outcome { confirmed: 3, ending: :done }
+
+fn answering(echoer: Echoer, greeting: Str, answer: Str) -> BusySimulator {
+  BusySimulator { echoer, unheard: greeting.bytes, answers: List.filled(moves.size, copy answer) }
+}
+
+table Marker | start: Str | end: Str {
+  bracketed  | "[MSG: "   | "]"
+  angled     | "<Run|"    | ">"
+  worded     | "STATUS: " | ""
+  given      | "POS "     | ""
+  tagged     | "[INFO] "  | ""
+}
+
+fn Marker.around(self, text: Str) -> Text { "{@start}{text}{@end}" }
+
+// Returns the text with a stall somewhere after its first byte.
+fn stalled(text: Str, place: u8) -> Text {
+  at = 1 + Int(place) % text.size
+  "{text[..at]}{gap(20)}{text[at..]}"
+}
+
+table Prompt | text: Str {
+  angle      | "> "
+  bare_angle | ">"
+  colon      | ": "
+  named      | "mill> "
+}
+
+test "no part of a marked message passes for the prompt, wherever it stalls" (
+  echoer: Echoer,
+  prompt: Prompt,
+  is_given: Bool,
+  marker: Marker,
+  follows_text: Bool,
+  place: u8,
+) {
+  // After other text, a message ends at its closing bracket. README.md gives that limit.
+  start = if follows_text and (not is_given or marker is not :tagged | :angled) {
+    "busy "
+  } else {
+    ""
+  }
+
+  message = stalled(marker.around("X0 -{prompt.text}X1"), place)
+  answer = "{start}{message}\r\n{gap(80)}{move_ends}ok\r\n{prompt.text}"
+  with Simulator = answering(echoer, prompt.text, answer) {
+    expect paste(if is_given { :prompt(prompt.text.bytes) } else { :nothing }) == all_confirmed
+    expect Simulator.entered == moves
+  }
+}
+
+test "a guessed prompt counts only at the start of a row" (echoer: Echoer, prompt: Prompt) {
+  with Simulator = answering(echoer, prompt.text, "{each("Press Enter", " ")}{prompt.text}") {
+    outcome = paste(:nothing)
+    expect outcome.confirmed == 0 and outcome.ending is :halted(halt) and halt.was_entered
+    expect Simulator.line.is_empty() and Simulator.entered == moves[..1]
+  }
+}
+
+test "a message that's marked by --status may begin like the prompt or reply" (
+  echoer: Echoer,
+  has_prompt: Bool,
+  place: u8,
+) {
+  answer = "{stalled("POS 1", place)}\r\n{gap(80)}{move_ends}P> "
+  with Simulator = answering(echoer, "P> ", if has_prompt { answer } else { "{answer}\r\n" }) {
+    expect paste(if has_prompt { :prompt("P".bytes) } else { :reply("P".bytes) }) == all_confirmed
+    expect Simulator.entered == moves
+  }
+}
