@@ -162,11 +162,13 @@ fn shows_cue(signs: Signs, row: [u8], is_finished: Bool) -> Bool {
 
   // Nothing more is due after a whole prompt, so it counts even if an error would begin like it.
   is_whole_prompt = signs.cue is :prompt(given) and row == (signs.whole_prompt else given)
-  if not is_finished and not is_whole_prompt and signs.may_begin_error(row) { return false }
+  may_grow = not is_finished and not is_whole_prompt
+  if may_grow and signs.may_begin_error(row) { return false }
   match signs.cue {
-    :prompt(_) if signs.after_prompt(row) is not none => true
-    :prompt(prompt) => not is_finished and not signs.is_status(row) and row.ends_with(prompt)
-    :reply(_) => signs.is_reply(row)
+    :prompt(given) if signs.is_lookalike(row, signs.whole_prompt else given, may_grow) => false
+    :prompt(_) =>
+      signs.after_prompt(row) is not none or (not is_finished and signs.is_bare_prompt(row))
+    :reply(reply) => signs.is_reply(row) and not signs.is_lookalike(row, reply, may_grow)
     :nothing => false
   }
 }

@@ -218,7 +218,7 @@ fn await_start(plan: Plan, edit watcher: Watcher) -> Typist {
     :prompt(_) => Signs { ..plan.signs, whole_prompt: plan.signs.find_whole_prompt(greeting) }
     :reply(_) => plan.signs
     :nothing if plan.goes_without_cue => plan.signs
-    :nothing => Signs { ..plan.signs, cue: plan.signs.guess_cue(greeting) }
+    :nothing => Signs { ..plan.signs, cue: plan.signs.guess_cue(greeting), is_prompt_guessed: true }
   }
 
   watcher.errors.look_for(signs, plan.on_error, greeting)

@@ -184,11 +184,42 @@ pub fn Signs.is_reply(self, row: [u8]) -> Bool {
   @cue is :reply(reply) and row.starts_with(reply) and not @is_error(row)
 }
 
+// Whether a --status text marks this row as a message, however much it begins like `sign`.
+pub fn Signs.is_lookalike(self, row: [u8], sign: [u8], may_grow: Bool) -> Bool {
+  @status_openers.any(opener => {
+    not sign.starts_with(opener)
+      and (row.starts_with(opener) or (may_grow and opener.bytes.starts_with(row)))
+  })
+}
+
 // Whether an unfinished row has a prompt, and nothing after it.
 pub fn Signs.is_bare_prompt(self, row: [u8]) -> Bool {
   :prompt(prompt) = @cue else return false
   if @after_prompt(row) is some(rest) { return rest.is_empty() }
-  not @is_status(row) and row.ends_with(prompt)
+
+  // The machinist may have given just the prompt's end. A guess is all of it.
+  before = row.strip_suffix(prompt) else return false
+  not @is_prompt_guessed and not @is_status(row) and not @has_open_message(before)
+}
+
+// Whether this text ends inside a marked message, which may have followed other text.
+pub fn Signs.has_open_message(self, text: [u8]) -> Bool {
+  claim result == @leaves_message_open(text)
+
+  for at in 0..text.size {
+    if @opens_message(text[at..]) { return true }
+  }
+
+  false
+}
+
+fn Signs.opens_message(self, text: [u8]) -> Bool {
+  claim result == @is_open(text)
+
+  (text.first() == '[' and not text.has(']'))
+    or (text.first() == '<' and not text.has('>'))
+    or text.first_items(6).equals_no_case_ascii("status")
+    or @status_openers.any(opener => text.starts_with(opener))
 }
 
 // Whether this is the echo of one key, alone or before a status message. A control key may be
