@@ -4,6 +4,8 @@ from harness import *
 
 FOUR = ["G1 X1", "G1 X2", "G1 X3", "G1 X4"]
 GUESS = ("--startup", "2s")
+PROMPT = ("--prompt", "mill> ")
+REPLY = ("--reply", "ok", "--startup", "2s")
 NO_CUE = "halted: the simulator's prompt or reply didn't come (see --timeout and --prompt)"
 
 
@@ -17,6 +19,24 @@ say({prompt!r})
 while line := os.read(0, 4096).decode().rstrip("\n"):
     run(line)
     {on_line}
+""")
+
+
+def echoes_for_itself(on_line):
+    """It drops as many keys as `on_line` puts in `drops`."""
+    return python(rf"""
+tty.setraw(0)
+say("mill> ")
+line, drops = "", 0
+while (key := os.read(0, 1).decode()) != "\x04":
+    if drops:
+        drops -= 1
+    elif key == "\r":
+        run(line); say("\r\n")
+        {on_line}
+        line = ""
+    else:
+        line += key; say(key)
 """)
 
 
@@ -37,6 +57,28 @@ def test_a_question_is_not_a_guessed_prompt():
     result = paste(["G21", "T2 M6", "G43 H2", "G1 Z-1"], simulator, *GUESS, "--timeout", "2s")
     expect(result, 3, NO_CUE, "line 2 was entered, and may have run", "last confirmed line: 1")
     assert result.stdout.endswith(question + "\n")  # The terminal would have echoed any key.
+
+
+def test_the_end_of_a_message_is_not_the_echo():
+    lines = ["G21", "G91 X5", "M30"]
+
+    def dropping(count):
+        return echoes_for_itself(rf"""if line != "G21": say("ok\r\nmill> ")
+        else: say("ok\r\nmill> STATUS: mode "); time.sleep(0.02); say("G91\r\n"); drops = {count}""")
+
+    expect(
+        paste(lines, dropping(3), *PROMPT, "--timeout", "3s"), 3,
+        "halted: the echo went wrong or stopped", "line 2 was not entered", "last confirmed line: 1",
+    )
+    assert ran() == ["G21"]
+    expect_done(paste(lines, dropping(0), *PROMPT), lines)
+
+
+def test_the_end_of_a_message_is_not_the_reply():
+    simulator = mill(r"""move(0.1)
+    if line == "G1 X1": say("ok\nSTATUS: coolant "); time.sleep(0.02)
+    say("ok\n")""", prompt="")
+    expect_done(paste(FOUR, simulator, *REPLY), FOUR)
 
 
 run_all(globals())
