@@ -2,12 +2,12 @@
 import sim
 import system { FakeStdout }
 import ./controls { Machinist }
-import ./fakes { BusySimulator, Echoer, FakeMachinist, gap, move_ends }
+import ./fakes { BusySimulator, Echoer, FakeMachinist, ScriptedSimulator, gap, move_ends }
 import ./job { Outcome, Plan }
 import ./program { Dialect }
 import ./signs { Cue, Signs }
 import ./simulator { Simulator }
-import ./typist { Pace }
+import ./typist { Halt, Pace }
 import ./watcher { Watcher }
 
 with Stdout = FakeStdout.new(), Machinist = FakeMachinist {}
@@ -96,5 +96,73 @@ test "a message that's marked by --status may begin like the prompt or reply" (
   with Simulator = answering(echoer, "P> ", if has_prompt { answer } else { "{answer}\r\n" }) {
     expect paste(if has_prompt { :prompt("P".bytes) } else { :reply("P".bytes) }) == all_confirmed
     expect Simulator.entered == moves
+  }
+}
+
+// What a job is confirmed by, and what the simulator shows.
+table Setup     | prompt: Str | sign: Str {
+  guessed       | "mill> "    | "mill> "
+  prompted      | "mill> "    | "mill> "
+  replying      | ""          | "ok"
+  despite_shown | "mill> "    | "ok"
+}
+
+fn Setup.cue(self) -> Cue {
+  match self {
+    :guessed => :nothing
+    :prompted => :prompt(@prompt.bytes)
+    :replying | :despite_shown => :reply("ok".bytes)
+  }
+}
+
+fn Setup.answer(self) -> Text { "{gap(80)}{move_ends}ok\r\n{@prompt}" }
+
+test "the end of a message that's under way between lines never passes for the next one's answer" (
+  echoer: Echoer,
+  setup: Setup,
+  marker: Marker,
+  place: u8,
+) {
+  message = stalled(marker.around("coolant {setup.sign}"), place)
+  with Simulator = answering(echoer, setup.prompt, "{setup.answer()}{message}\r\n") {
+    expect paste(setup.cue()) == all_confirmed and Simulator.entered == moves
+  }
+}
+
+test "nor does one that begins as the terminal is echoing a line, or its Enter" (
+  setup: Setup,
+  marker: Marker,
+  place: u8,
+  write: u8,
+) {
+  // Each line has two pieces, a reprint and Enter.
+  at = Int(write) % 8
+
+  // At Enter itself, a message ends at its closing bracket. README.md gives that limit.
+  if at % 4 == 3 and marker == :tagged { return }
+  message = "{marker.start}coolant {gap(1 + Int(place) % 50)}{setup.sign}{marker.end}\r\n"
+  with Simulator = answering(:terminal_by_line, setup.prompt, setup.answer()) {
+    Simulator.remark = (at, message)
+    expect paste(setup.cue()) == all_confirmed and Simulator.entered == moves
+  }
+}
+
+test "nor does it stand in for keys that were dropped" (
+  setup: Setup,
+  marker: Marker,
+  place: u8,
+  dropped: u8,
+) {
+  line = "G91 X5"
+  count = 1 + Int(dropped) % 4
+  message = stalled(marker.around("mode {line[..count]}"), place)
+  responses = ["M", "\r\nok\r\n{setup.prompt}{message}\r\n"].map(text => copy text)
+    + List.filled(count, "")
+    + line[count..].char_list().map(key => "{key}")
+  with Simulator = ScriptedSimulator { unheard: setup.prompt.bytes, responses } {
+    expect paste(setup.cue(), ["M", line]) == Outcome {
+      confirmed: 1,
+      ending: :halted(Halt { cause: :fault(:bad_echo), was_entered: false }),
+    }
   }
 }

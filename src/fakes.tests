@@ -186,6 +186,8 @@ pub shared type BusySimulator {
   pub echoer: Echoer,
   pub unheard: List<u8> = [],
   pub answers: List<Text> = [],
+  pub remark: (Int, Text)? = none,  // begun just ahead of this piece, reprint or Enter, from 0
+  pub write_count: Int = 0,
   pub unwritten: List<(MonotonicTime, u8)> = [],
   pub line: List<u8> = [],
   pub entered: List<Text> = [],
@@ -236,6 +238,8 @@ pub BusySimulator is Simulator {
 
 // A terminal echoes at once, even in the middle of what the simulator is writing.
 fn BusySimulator.echo(edit self, text: [u8]) {
+  if @remark is some((at, remark)) and at == @write_count { @write(copy remark) }
+  @write_count += 1
   @catch_up()
   if @echoer == :itself { @write(text) } else { @unheard.extend(text) }
 }
