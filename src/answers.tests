@@ -12,7 +12,8 @@ import ./watcher { Watcher }
 
 with Stdout = FakeStdout.new(), Machinist = FakeMachinist {}
 
-const moves: List<Text> = ["G1 X1", "G1 X2", "G1 X3"]
+// Two of these begin with letters that STATUS has too.
+const moves: List<Text> = ["S1200", "T2 M6", "G1 X3"]
 
 fn paste(cue: Cue, lines: [Text] = moves) -> Outcome {
   sim.set_max_delay(0ms)
@@ -165,4 +166,26 @@ test "nor does it stand in for keys that were dropped" (
       ending: :halted(Halt { cause: :fault(:bad_echo), was_entered: false }),
     }
   }
+}
+
+// Returns how long the job takes, if this follows each answer.
+fn time_with(echoer: Echoer, setup: Setup, after_answer: Str) -> Duration {
+  with Simulator = answering(echoer, setup.prompt, "ok\r\n{setup.prompt}{after_answer}") {
+    start = Clock.monotonic()
+    expect paste(setup.cue()) == all_confirmed
+    Clock.monotonic() - start
+  }
+}
+
+test "a message may keep stalling for less than a second" (echoer: Echoer, setup: Setup) {
+  message = "STATUS: {gap(900)}coolant {gap(900)}{setup.sign}\r\n"
+  expect 3600ms < time_with(echoer, setup, message) < 3700ms
+}
+
+test "a readout that never ends its row holds up just one line" (echoer: Echoer, setup: Setup) {
+  expect 1s < time_with(echoer, setup, each("STATUS: idle ", "[12] ")) < 1100ms
+}
+
+test "one that's closed holds up none where the line is read back" (setup: Setup) {
+  expect time_with(:terminal_by_line, setup, "<Idle>") < 100ms
 }

@@ -45,7 +45,7 @@ pub fn Controls.allow_line(
   // Only this call's keys count, so one N can't allow two lines.
   claim if succeeds { result == (may_go(old @is_paused) and not has_quit()) }
 
-  watcher.hear_out_error(timeout, hear)
+  watcher.hear_out_message(timeout, hear)
   loop {
     invariant @is_paused == is_left_paused(old @is_paused) and not has_quit()
 
@@ -66,7 +66,7 @@ pub fn Controls.allow_line(
     was_warned = watcher.errors.has_pausing_error_after_line()
     decision = @await_decision(was_warned, edit watcher, hear)
     if decision == :quit { return false }
-    watcher.hear_out_error(timeout, hear)
+    watcher.hear_out_message(timeout, hear)
     if decision == :go and watcher.errors.has_pausing_error_after_line() == was_warned {
       _ = watcher.errors.take_unshown()
       return true

@@ -2,7 +2,7 @@
 //
 // A simulator that does its own echoing may follow a status message by redrawing its prompt and a
 // line that it still holds. So a prompt there is in doubt, until the rest has had time to come.
-import ./echo
+import ./echo { Source }
 import ./signs { Signs }
 import ./transcript
 
@@ -15,6 +15,8 @@ pub type CueWatch {
   pub readonly may_be_redrawn: Bool,
   row: List<u8>,
   is_first_row: Bool = true,
+  // Whether the terminal's echo of Enter may be yet to come, or have fallen inside a message.
+  awaits_terminal: Bool,
   row_count: Int = 0,
   rows_before_sighting: Int = 0,
   prompt_end: Size? = none,  // in the current row
@@ -54,9 +56,16 @@ pub spec fn CueWatch.is_wary(self, output: [u8], signs: Signs) -> Bool {
     and (@sighting != :certain or transcript.shows_prompt_first(output, signs))
 }
 
-// `line` is the one that has just been entered, if any, and `row` is what that cut off.
-pub fn CueWatch.new(line: [u8], may_be_redrawn: Bool = false, row: [u8] = []) -> CueWatch {
-  CueWatch { line, may_be_redrawn, row, start: proof_only(row) }
+// `line` is the one that has just been entered, if any, `source` is what echoes its Enter, and
+// `row` is what that cut off.
+pub fn CueWatch.new(line: [u8], source: Source? = none, row: [u8] = []) -> CueWatch {
+  CueWatch {
+    line,
+    may_be_redrawn: source == :simulator,
+    awaits_terminal: source is some(:terminal | :terminal_with_read_back),
+    row,
+    start: proof_only(row),
+  }
 }
 
 pub fn CueWatch.has_seen_cue(self) -> Bool { @sighting != :unseen and not @is_redrawing }
@@ -103,6 +112,7 @@ fn CueWatch.finish_row(edit self, signs: Signs) {
   // No reply comes before Enter's line break, so any text there may be a message.
   if is_message or (@is_first_row and not @row.is_empty()) { @has_heard_status = true }
   @was_left_redrawn = is_message and @shows_redraw()
+  @awaits_terminal = @awaits_terminal and signs.has_open_message(@row)
   @row.clear()
   @is_first_row = false
   @prompt_end = none
@@ -122,7 +132,10 @@ fn CueWatch.read_row(edit self, signs: Signs, is_finished: Bool) {
     @is_redrawing = @may_be_redrawn
   } else {
     @is_redrawing = false
-    if shows_cue(signs, @row, is_finished) { @sighting = :certain }
+
+    // If Enter's echo broke into a message, this is the rest of it. If not, it's just that echo.
+    may_be_rest = @awaits_terminal and not @is_first_row
+    if not may_be_rest and shows_cue(signs, @row, is_finished) { @sighting = :certain }
   }
 }
 

@@ -38,10 +38,7 @@ pub fn ErrorLog.look_for(edit self, signs: Signs, on_error: OnError, greeting: [
   @cue = signs.cue
   @on_error = on_error
   if signs.error_openers.is_empty() { return }
-
-  // An error may follow a prompt that isn't waited for.
-  prompt = if signs.cue is :prompt(_) { copy signs.cue } else { signs.guess_cue(greeting) }
-  @spotter = Spotter.new(Signs { ..signs, cue: prompt })
+  @spotter = Spotter.new(signs.with_shown_prompt(greeting))
   @hear(greeting)
 }
 

@@ -222,6 +222,7 @@ fn await_start(plan: Plan, edit watcher: Watcher) -> Typist {
   }
 
   watcher.errors.look_for(signs, plan.on_error, greeting)
+  watcher.talk.begin(signs, greeting)
   var typist = Typist.new(plan.pace, signs)
   typist.overhear(greeting)
   typist

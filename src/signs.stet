@@ -257,6 +257,11 @@ pub fn Signs.guess_cue(self, greeting: [u8]) -> Cue {
   :nothing
 }
 
+// An error or a message may follow a prompt that isn't waited for, so this guesses one if need be.
+pub fn Signs.with_shown_prompt(self, greeting: [u8]) -> Signs {
+  if @cue is :prompt(_) { self } else { Signs { ..self, cue: @guess_cue(greeting) } }
+}
+
 // Whether an unfinished row begins like a status message, and isn't closed as a prompt would be.
 fn Signs.is_half_a_message(self, row: [u8]) -> Bool {
   match row {

@@ -74,7 +74,7 @@ test "an error is a marked message, in any case" {
 
 // Whether the cue is ever seen, as this text comes a byte at a time.
 fn sees_in_parts(signs: Signs, text: Str) -> Bool {
-  var watch = CueWatch.new("G1 X10", may_be_redrawn: each(false, true))
+  var watch = CueWatch.new("G1 X10", each(:terminal, :simulator))
   for byte in text.bytes {
     watch.hear([byte], signs)
     if watch.has_seen_cue() { return true }

@@ -175,6 +175,7 @@ fn Typist.type_line(edit self, line: [u8], modes: TerminalModes, edit watcher: W
   read_back = tty.read_back(modes)
   @echo.start_line(echo_source(modes), line.size)
   watcher.errors.start_line(is_echoed_by_terminal: modes.has(:echo))
+  watcher.talk.start_line(echo_source(modes))
   var typed: Size = 0
   while typed < line.size {
     invariant Simulator.type_text.calls.flat_map(call => call.args.text) == line[..typed]
@@ -192,6 +193,7 @@ fn Typist.type_line(edit self, line: [u8], modes: TerminalModes, edit watcher: W
     if not Simulator.type_text(line[typed..end]) { fail Trouble.terminal_failed }
     @echo.expect_text(line[typed..end])
     watcher.errors.expect_text(line[typed..end])
+    watcher.talk.expect_text(line[typed..end])
     typed = end
     if not @await_echo(edit watcher) { fail @echo_fault() }
 
@@ -262,12 +264,14 @@ fn Typist.check_whole_line(
 
   some(reprint) = read_back else return @await_settled(edit watcher)
 
+  // A message is heard out first, so that the read-back is still true at Enter.
+  watcher.hear_out_message(@pace.timeout, _ => {})
   watcher.halt_on_error()
 
   // This also shows whether the simulator has thrown away input that the terminal had echoed.
   if not Simulator.press_reprint(reprint.key) { fail Trouble.terminal_failed }
   has_come = watcher.wait_for_hidden(@pace.timeout, concat([reprint.heading, line]))
-  watcher.hear_out_error(@pace.timeout, _ => {})
+  watcher.hear_out_message(@pace.timeout, _ => {})
   has_come
 }
 
@@ -360,8 +364,8 @@ fn Typist.await_answer(edit self, line: [u8], modes: TerminalModes, edit watcher
 
   @echo.expect_enter()
   watcher.errors.expect_enter()
-  may_be_redrawn = echo_source(modes) == :simulator
-  var watch = CueWatch.new(line, may_be_redrawn, @echo.cut_off(@signs))
+  watcher.talk.expect_enter()
+  var watch = CueWatch.new(line, echo_source(modes), @echo.cut_off(@signs))
   has_cue = @signs.cue is not :nothing
   is_taken = @await_taken(edit watch, edit watcher) catch :simulator_ended {
     // The watch has noticed any redraw that the simulator left as it exited.

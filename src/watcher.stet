@@ -3,6 +3,7 @@ import io
 import ./errors { ErrorLog }
 import ./output
 import ./simulator { Simulator }
+import ./talk { Talk }
 
 pub type Trouble = simulator_ended | interrupted | terminal_failed | screen_failed | error_reported
 
@@ -17,11 +18,12 @@ const quiet_time = 5ms
 // that's only slow mustn't stop the clock, or endless status messages would put off every timeout.
 const shortest_stop = 1s
 
-// After this much silence in the middle of an error, the rest of its row isn't waited for.
-const longest_gap_in_error = 1s
+// After this much silence in the middle of a message, the rest of its row isn't waited for.
+const longest_stall = 1s
 
 pub type Watcher {
   pub errors: ErrorLog = ErrorLog.new(),
+  pub talk: Talk = Talk.new(),
   cleaner: output.Cleaner,
   screen: Screen,
   time_stopped: Duration = 0s,
@@ -55,7 +57,7 @@ pub fn Watcher.watch_errors_until(
   is_done: fn([u8], Bool, ErrorLog) -> Bool,
 ) -> Bool {
   listen_until(edit @cleaner, edit @time_stopped, timeout, (text, is_quiet) => {
-    pass_on(text, edit @errors, edit @screen)
+    pass_on(text, edit @errors, edit @talk, edit @screen)
     if is_done(text, is_quiet, @errors) { return true }
     if @errors.ends_wait() { fail Trouble.error_reported }
     false
@@ -65,7 +67,7 @@ pub fn Watcher.watch_errors_until(
 // Returns once the simulator has exited or the time has run out.
 pub fn Watcher.wait_for_exit(edit self, timeout: Duration) {
   _ = listen_until(edit @cleaner, edit @time_stopped, timeout, (text, _) => {
-    pass_on(text, edit @errors, edit @screen)
+    pass_on(text, edit @errors, edit @talk, edit @screen)
     false
   }) catch :simulator_ended {
     true
@@ -79,13 +81,28 @@ pub fn Watcher.halt_on_error(self) {
 
 // If an error may be under way, waits for the rest of it, and gives `hear` what comes.
 pub fn Watcher.hear_out_error(edit self, timeout: Duration, hear: fn([u8])) {
-  if not @errors.may_be_in_error() { return }
+  @hear_out(timeout, hear, (errors, _) => errors.may_be_in_error())
+}
+
+// The same, for any marked message.
+pub fn Watcher.hear_out_message(edit self, timeout: Duration, hear: fn([u8])) {
+  @hear_out(timeout, hear, (errors, talk) => errors.may_be_in_error() or talk.is_in_message())
+  if @talk.is_in_message() { @talk.abandon_message() }
+}
+
+fn Watcher.hear_out(
+  edit self,
+  timeout: Duration,
+  hear: fn([u8]),
+  is_under_way: fn(ErrorLog, Talk) -> Bool,
+) {
+  if not is_under_way(@errors, @talk) { return }
   var last_heard = Clock.monotonic()
   _ = listen_until(edit @cleaner, edit @time_stopped, timeout, (text, _) => {
-    pass_on(text, edit @errors, edit @screen)
+    pass_on(text, edit @errors, edit @talk, edit @screen)
     hear(text)
     if not text.is_empty() { last_heard = Clock.monotonic() }
-    not @errors.may_be_in_error() or Clock.monotonic() - last_heard >= longest_gap_in_error
+    not is_under_way(@errors, @talk) or Clock.monotonic() - last_heard >= longest_stall
   }) catch :simulator_ended {
     true
   }
@@ -111,16 +128,16 @@ pub fn Watcher.wait_for_hidden(edit self, timeout: Duration, awaited: [u8]) -> B
     }
 
     ruled_out = max(held.size - awaited.size, 0)
-    pass_on(held[..ruled_out], edit @errors, edit @screen)
+    pass_on(held[..ruled_out], edit @errors, edit @talk, edit @screen)
     held.remove_range(0, ruled_out)
     false
   }) catch trouble {
-    pass_on(held, edit @errors, edit @screen)
+    pass_on(held, edit @errors, edit @talk, edit @screen)
     fail trouble
   }
 
   prove so_far == heard()
-  pass_on(held, edit @errors, edit @screen)
+  pass_on(held, edit @errors, edit @talk, edit @screen)
   has_come
 }
 
@@ -174,8 +191,9 @@ fn listen_until(
   }
 }
 
-fn pass_on(text: [u8], edit log: ErrorLog, edit screen: Screen) {
+fn pass_on(text: [u8], edit log: ErrorLog, edit talk: Talk, edit screen: Screen) {
   log.hear(text)  // An error counts even if it can't be shown.
+  talk.hear(text)
   screen.show(text)
 }
 
