@@ -6,6 +6,7 @@ FOUR = ["G1 X1", "G1 X2", "G1 X3", "G1 X4"]
 GUESS = ("--startup", "2s")
 PROMPT = ("--prompt", "mill> ")
 REPLY = ("--reply", "ok", "--startup", "2s")
+BOTH = (*PROMPT, "--reply", "ok")
 NO_CUE = "halted: the simulator's prompt or reply didn't come (see --timeout and --prompt)"
 
 
@@ -79,6 +80,23 @@ def test_the_end_of_a_message_is_not_the_reply():
     if line == "G1 X1": say("ok\nSTATUS: coolant "); time.sleep(0.02)
     say("ok\n")""", prompt="")
     expect_done(paste(FOUR, simulator, *REPLY), FOUR)
+
+
+def test_a_prompt_that_is_redrawn_during_a_move():
+    busy = r'say("[MSG: busy]\nmill> "); move(0.2); '
+    expect_done(paste(FOUR, mill(busy + r'say("ok\nmill> ")'), *BOTH), FOUR)
+    rejects = mill(busy + r'say("error:20\nmill> " if "X1" in line else "ok\nmill> ")')
+    expect(
+        paste(FOUR, rejects, *BOTH, "--error", "error"), 5,
+        "error at line 1: error:20", "halted: the simulator reported an error",
+        "line 2 was not entered", "no line was confirmed",
+    )
+    assert ran() == FOUR[:1]
+
+
+def test_a_prompt_that_comes_well_after_the_reply():
+    simulator = echoes_for_itself(r'say("ok\r\n"); time.sleep(0.02); say("mill> ")')
+    expect_done(paste(FOUR, simulator, *BOTH), FOUR)
 
 
 run_all(globals())
