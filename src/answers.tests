@@ -106,6 +106,7 @@ table Setup     | prompt: Str | sign: Str {
   prompted      | "mill> "    | "mill> "
   replying      | ""          | "ok"
   despite_shown | "mill> "    | "ok"
+  both          | "mill> "    | "ok"
 }
 
 fn Setup.cue(self) -> Cue {
@@ -113,6 +114,7 @@ fn Setup.cue(self) -> Cue {
     :guessed => :nothing
     :prompted => :prompt(@prompt.bytes)
     :replying | :despite_shown => :reply("ok".bytes)
+    :both => :both(@prompt.bytes, "ok".bytes)
   }
 }
 
@@ -188,4 +190,47 @@ test "a readout that never ends its row holds up just one line" (echoer: Echoer,
 
 test "one that's closed holds up none where the line is read back" (setup: Setup) {
   expect time_with(:terminal_by_line, setup, "<Idle>") < 100ms
+}
+
+// What a busy simulator may write, with a redrawn prompt after it.
+table Aside | text: Str {
+  nothing   | ""
+  marked    | "[MSG: ok]\r\n"
+  unmarked  | "Spindle at speed\r\n"
+  own_row   | "\r\n<Run>\r\n"
+}
+
+type Redraws = List<(Aside, u8)> where it.size <= 3
+
+fn text_of(redraws: Redraws) -> Text {
+  redraws.map(((aside, ms)) => "{aside.text}\r\nmill> {gap(ms)}").join("")
+}
+
+test "with a prompt and a reply, a line waits for both, whatever is redrawn" (
+  echoer: Echoer,
+  redraws: Redraws,
+  has_own_row: Bool,
+  after_reply: Aside,
+  ms_to_prompt: u8,
+) {
+  reply = if has_own_row { "\r\nok" } else { "ok" }
+  end = if after_reply == :nothing and ms_to_prompt > 127 { " " } else { "\r\n{after_reply.text}" }
+  answer = "{text_of(redraws)}{reply}{end}{gap(ms_to_prompt)}{move_ends}mill> "
+  with Simulator = answering(echoer, "Mill\r\nmill> ", answer) {
+    expect paste(Setup.both.cue()) == all_confirmed and Simulator.entered == moves
+  }
+}
+
+test "and without the reply, no redraw confirms it" (echoer: Echoer, redraws: Redraws) {
+  with Simulator = answering(echoer, "mill> ", text_of(redraws)) {
+    expect paste(Setup.both.cue()) == Outcome { confirmed: 0, ending: :halted(no_cue) }
+  }
+}
+
+const no_cue = Halt { cause: :fault(:no_cue), was_entered: true }
+
+test "nor does a redraw of a line that begins like the reply" {
+  with Simulator = answering(:itself, "mill> ", "<Idle>\r\nmill> okay\r\n<Idle>\r\nmill> ") {
+    expect paste(Setup.both.cue(), ["okay"]) == Outcome { confirmed: 0, ending: :halted(no_cue) }
+  }
 }

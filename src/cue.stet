@@ -178,8 +178,9 @@ fn shows_cue(signs: Signs, row: [u8], is_finished: Bool) -> Bool {
   may_grow = not is_finished and not is_whole_prompt
   if may_grow and signs.may_begin_error(row) { return false }
   match signs.cue {
-    :prompt(given) if signs.is_lookalike(row, signs.whole_prompt else given, may_grow) => false
-    :prompt(_) =>
+    :prompt(given) | :both(given, _)
+      if signs.is_lookalike(row, signs.whole_prompt else given, may_grow) => false
+    :prompt(_) | :both(_, _) =>
       signs.after_prompt(row) is not none or (not is_finished and signs.is_bare_prompt(row))
     :reply(reply) => signs.is_reply(row) and not signs.is_lookalike(row, reply, may_grow)
     :nothing => false

@@ -139,10 +139,10 @@ pub fn Echo.cut_off(self, signs: Signs) -> [u8] {
 
   if @source != :simulator or not @typed.is_empty() { return [] }
   match signs.cue {
-    :prompt(_) if signs.after_prompt(@lead) is some(rest) => {
+    :prompt(_) | :both(_, _) if signs.after_prompt(@lead) is some(rest) => {
       if signs.may_begin_status(rest) { rest } else { [] }
     }
-    :prompt(_) if not signs.is_bare_prompt(@lead) => @lead
+    :prompt(_) | :both(_, _) if not signs.is_bare_prompt(@lead) => @lead
     :nothing if signs.may_begin_status(@lead) => @lead
     else => []
   }
@@ -239,7 +239,7 @@ fn Echo.classify(self, lead: [u8], row: [u8], size: Size, signs: Signs) -> Row {
 // The end of a late reply or message could look the same, so it takes a prompt to tell.
 fn Echo.is_stray_at_prompt(self, lead: [u8], row: [u8], signs: Signs) -> Bool {
   is_at_start = @counted == 0 and @line_break == if @typed.is_empty() { :unseen } else { none }
-  if not is_at_start or @source != :simulator or signs.cue is not :prompt(_) { return false }
+  if not is_at_start or @source != :simulator or signs.prompt() is none { return false }
   rest = after_prompt(lead, row, signs)
     else return (lead.is_empty() or signs.is_bare_prompt(lead)) and signs.is_lone_key(row)
 

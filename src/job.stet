@@ -215,7 +215,10 @@ fn type_lines(
 fn await_start(plan: Plan, edit watcher: Watcher) -> Typist {
   greeting = await_greeting(plan, edit watcher)
   signs = match plan.signs.cue {
-    :prompt(_) => Signs { ..plan.signs, whole_prompt: plan.signs.find_whole_prompt(greeting) }
+    :prompt(_) | :both(_, _) => Signs {
+      ..plan.signs,
+      whole_prompt: plan.signs.find_whole_prompt(greeting),
+    }
     :reply(_) => plan.signs
     :nothing if plan.goes_without_cue => plan.signs
     :nothing => Signs { ..plan.signs, cue: plan.signs.guess_cue(greeting), is_prompt_guessed: true }
@@ -230,11 +233,12 @@ fn await_start(plan: Plan, edit watcher: Watcher) -> Typist {
 
 fn await_greeting(plan: Plan, edit watcher: Watcher) -> List<u8> {
   var greeting = List<u8>()
-  if plan.signs.cue is :prompt(_) {
+  if plan.signs.prompt() is some(prompt) {
+    signs = Signs { ..plan.signs, cue: :prompt(prompt) }  // No reply is due yet.
     var watch = CueWatch.new([])
     has_prompt = watcher.wait_until(max(plan.startup, plan.pace.timeout), (text, _) => {
       greeting.extend(text)
-      watch.hear(text, plan.signs)
+      watch.hear(text, signs)
       watch.has_seen_cue()
     }) catch trouble {
       fail before_enter(trouble)

@@ -35,13 +35,14 @@ data Options {
   comments: comments.Style = :both,  // what marks a comment
   squeeze: Bool,  // take the blanks out of a line that's too long even without its comments
   prompt: Marker?,  // wait for this before each line, in place of the one that's found
-  reply: Marker?,  // wait for a row that begins with this after each line
-  no_prompt: Bool,  // type with no prompt or reply, though a lost line may go unseen
-  status: List<Marker>,  // a status message may begin with this
-  error: List<Marker>,  // an error begins with this, in any case
-  on_error: OnError?,  // what to do after an error (default: halt)
+  // wait for a row that begins with this after each line, and then for any --prompt
+  reply: Marker?,
+  no_prompt: Bool,              // type with no prompt or reply, though a lost line may go unseen
+  status: List<Marker>,         // a status message may begin with this
+  error: List<Marker>,          // an error begins with this, in any case
+  on_error: OnError?,           // what to do after an error (default: halt)
   piece: typist.PieceSize = 4,  // how many bytes to type before waiting for their echo
-  timeout: Timeout = 10s,  // how long to wait for an echo, or for a line to be taken
+  timeout: Timeout = 10s,       // how long to wait for an echo, or for a line to be taken
   // how long to listen before Enter, if the terminal can't reprint the line
   settle: Duration = 5ms,
   startup: Timeout = 1s,  // how long the simulator takes to start
@@ -50,8 +51,7 @@ data Options {
   simulator: cli.Setting,
   arguments: List<Text>,  // for the simulator. Put -- before it if any begins with a dash
 }
-  where prompt is none or reply is none, "give --prompt or --reply, and not both",
-    not no_prompt or (prompt is none and reply is none),
+  where not no_prompt or (prompt is none and reply is none),
     "--no-prompt can't go with --prompt or --reply",
     on_error is none or not error.is_empty(), "--on-error needs --error"
 
@@ -65,7 +65,8 @@ Options is cli.Cli {
 
 fn Options.plan(self) -> job.Plan {
   cue: Cue = match (@prompt, @reply) {
-    (some(prompt), _) => :prompt(prompt.bytes)
+    (some(prompt), some(reply)) => :both(prompt.bytes, reply.bytes)
+    (some(prompt), none) => :prompt(prompt.bytes)
     (none, some(reply)) => :reply(reply.bytes)
     (none, none) => :nothing
   }
@@ -102,10 +103,8 @@ fn paste(options: Options, keyboard: Keyboard) -> Report {
   }
 
   claim before job.run(_, plan, _) {
-    (if options.prompt is some(given) { plan.signs.cue is :prompt(used) and used == given.bytes })
-      and (if options.reply is some(given) {
-        plan.signs.cue is :reply(used) and used == given.bytes
-      })
+    (if options.prompt is some(given) { plan.signs.prompt() == given.bytes })
+      and (if options.reply is some(given) { plan.signs.reply() == given.bytes })
   }
 
   // Once the job has run, nothing keeps its outcome from being reported.

@@ -12,7 +12,7 @@ test "options that make no sense are refused" with scenarios {
     "--max-line 0",
     "--timeout 0s",
     "--settle=-1ms",
-    "--prompt a --reply b",
+    "--no-prompt --prompt a --reply b",
     "--status=",
     "--error=",
     "--on-error halt",

@@ -1,7 +1,11 @@
 // Recognizes what a simulator says by itself: status messages, errors, prompts and replies.
 
 // How the simulator shows that it's ready for another line.
-pub type Cue = prompt(List<u8>) | reply(List<u8>) | nothing
+pub type Cue =
+  | prompt(List<u8>)
+  | reply(List<u8>)
+  | both(prompt: List<u8>, reply: List<u8>)  // The reply comes first.
+  | nothing
 
 pub data Signs {
   status_openers: List<Text> = [],
@@ -9,6 +13,14 @@ pub data Signs {
   cue: Cue = :nothing,
   whole_prompt: List<u8>? = none,  // as it was first shown, since --prompt may give just a part
   is_prompt_guessed: Bool = false,
+}
+
+pub fn Signs.prompt(self) -> [u8]? {
+  if @cue is :prompt(prompt) | :both(prompt, _) { prompt } else { none }
+}
+
+pub fn Signs.reply(self) -> [u8]? {
+  if @cue is :reply(reply) | :both(_, reply) { reply } else { none }
 }
 
 // What README.md calls a marked message: […], <…>, "status" in any case, a --status text, or an
@@ -42,7 +54,7 @@ pub spec fn Signs.begins_with_error(self, text: [u8]) -> Bool {
 
 // Whether this text is the prompt, apart from any numbers.
 pub spec fn Signs.is_prompt(self, text: [u8]) -> Bool {
-  @cue is :prompt(prompt) and (is_like(text, prompt) or is_like(text, @whole_prompt else prompt))
+  @prompt() is some(prompt) and (is_like(text, prompt) or is_like(text, @whole_prompt else prompt))
 }
 
 // Dots and dashes aren't a number by themselves, so only a text with digits may differ.
@@ -111,11 +123,11 @@ pub fn Signs.after_prompt(self, row: [u8]) -> [u8]? {
     row.ends_with(rest) and @is_prompt(row[..row.size - rest.size])
   }
 
-  claim if @cue is :prompt(given) and has_exact_prompt(row, @whole_prompt else given) {
+  claim if @prompt() is some(given) and has_exact_prompt(row, @whole_prompt else given) {
     result == row[(@whole_prompt else given).size..]
   }
 
-  :prompt(given) = @cue else return none
+  given = try @prompt()
   if @whole_prompt is some(whole) and strip_prompt(row, whole) is some(rest) { return rest }
   strip_prompt(row, given)
 }
@@ -181,7 +193,7 @@ pub fn Signs.find_whole_prompt(self, greeting: [u8]) -> List<u8>? {
 }
 
 pub fn Signs.is_reply(self, row: [u8]) -> Bool {
-  @cue is :reply(reply) and row.starts_with(reply) and not @is_error(row)
+  @reply() is some(reply) and row.starts_with(reply) and not @is_error(row)
 }
 
 // Whether a --status text marks this row as a message, however much it begins like `sign`.
@@ -194,7 +206,7 @@ pub fn Signs.is_lookalike(self, row: [u8], sign: [u8], may_grow: Bool) -> Bool {
 
 // Whether an unfinished row has a prompt, and nothing after it.
 pub fn Signs.is_bare_prompt(self, row: [u8]) -> Bool {
-  :prompt(prompt) = @cue else return false
+  prompt = @prompt() else return false
   if @after_prompt(row) is some(rest) { return rest.is_empty() }
 
   // The machinist may have given just the prompt's end. A guess is all of it.
@@ -259,7 +271,7 @@ pub fn Signs.guess_cue(self, greeting: [u8]) -> Cue {
 
 // An error or a message may follow a prompt that isn't waited for, so this guesses one if need be.
 pub fn Signs.with_shown_prompt(self, greeting: [u8]) -> Signs {
-  if @cue is :prompt(_) { self } else { Signs { ..self, cue: @guess_cue(greeting) } }
+  if @prompt() is not none { self } else { Signs { ..self, cue: @guess_cue(greeting) } }
 }
 
 // Whether an unfinished row begins like a status message, and isn't closed as a prompt would be.

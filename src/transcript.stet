@@ -53,7 +53,7 @@ pub spec fn may_be_message(row: [u8], signs: Signs) -> Bool {
 }
 
 pub spec fn is_reply(row: [u8], signs: Signs) -> Bool {
-  signs.cue is :reply(reply) and row.starts_with(reply) and not signs.begins_with_error(row)
+  signs.reply() is some(reply) and row.starts_with(reply) and not signs.begins_with_error(row)
 }
 
 pub spec fn is_lone_key(row: [u8], signs: Signs) -> Bool {
@@ -107,22 +107,55 @@ pub spec fn ends_with_prompt(row: [u8], prompt: [u8], signs: Signs) -> Bool {
     and not signs.leaves_message_open(row[..row.size - prompt.size])
 }
 
+pub spec fn is_prompt_row(row: [u8], signs: Signs) -> Bool {
+  prompt = signs.prompt() else return false
+  not signs.begins_with_error(row)
+    and (begins_with_prompt(row, signs) or ends_with_prompt(row, prompt, signs))
+}
+
+// Whether the reply begins this row, or comes straight after its prompt.
+pub spec fn has_reply(row: [u8], signs: Signs) -> Bool {
+  is_reply(row, signs)
+    or any at in 0..=row.size { signs.is_prompt(row[..at]) and is_reply(row[at..], signs) }
+}
+
+// Whether this row is enough by itself.
 pub spec fn is_cue(row: [u8], signs: Signs) -> Bool {
   if signs.begins_with_error(row) { return false }
   match signs.cue {
-    :prompt(prompt) => begins_with_prompt(row, signs) or ends_with_prompt(row, prompt, signs)
+    :prompt(_) => is_prompt_row(row, signs)
     :reply(reply) => row.starts_with(reply)
+    :both(prompt, _) => has_reply(row, signs) and row.ends_with(prompt)
     :nothing => false
   }
 }
 
-// Whether the prompt or reply was showing at some point in this output.
+// Whether the prompt or reply was showing at some point in this output. If both were given, the
+// prompt has to follow the reply.
 pub spec fn shows_cue(start: [u8], output: [u8], signs: Signs) -> Bool {
-  is_cue(last_row_after(start, output), signs)
+  row = last_row_after(start, output)
+  is_cue(row, signs)
+    or (shows_earlier_reply(start, output, signs) and is_prompt_row(row, signs))
     or (not output.is_empty() and shows_cue(start, output[..output.size - 1], signs))
 }
 
-// The same, but on a new row, and before any row that's a marked message.
+pub spec fn shows_reply(start: [u8], output: [u8], signs: Signs) -> Bool {
+  has_reply(last_row_after(start, output), signs)
+    or (not output.is_empty() and shows_reply(start, output[..output.size - 1], signs))
+}
+
+// The same, on a row that has ended.
+pub spec fn shows_earlier_reply(start: [u8], output: [u8], signs: Signs) -> Bool {
+  last = output.last() else return false
+  before = output[..output.size - 1]
+  if last == '\n' {
+    shows_reply(start, before, signs)
+  } else {
+    shows_earlier_reply(start, before, signs)
+  }
+}
+
+// Whether the prompt was showing on a new row, and before any row that's a marked message.
 pub spec fn shows_prompt_first(output: [u8], signs: Signs) -> Bool {
   rows = finished_rows(output)
   (not rows.is_empty() and has_no_message(rows, signs) and is_cue(last_row(output), signs))
@@ -138,7 +171,7 @@ pub spec fn has_no_message(rows: [[u8]], signs: Signs) -> Bool {
 // Whether this row has the whole prompt and then the line. That leaves out a prompt that ends in a
 // number, which could run on into the line.
 pub spec fn is_redraw_of(row: [u8], line: [u8], signs: Signs) -> Bool {
-  :prompt(given) = signs.cue else return false
+  given = signs.prompt() else return false
   prompt = signs.whole_prompt else given
   not line.is_empty() and has_exact_prompt(row, prompt) and row[prompt.size..].starts_with(line)
 }
