@@ -234,3 +234,17 @@ test "nor does a redraw of a line that begins like the reply" {
     expect paste(Setup.both.cue(), ["okay"]) == Outcome { confirmed: 0, ending: :halted(no_cue) }
   }
 }
+
+test "nor do redraws of a prompt that begins like the reply" (echoer: Echoer) {
+  with Simulator = answering(echoer, "ok> ", "<Idle>\r\nok> ".repeat(2)) {
+    expect paste(:both("ok> ".bytes, "ok".bytes))
+      == Outcome { confirmed: 0, ending: :halted(no_cue) }
+  }
+}
+
+test "with both, the first line waits for the prompt" (echoer: Echoer) {
+  with Simulator = answering(echoer, "ok\r\n", Setup.both.answer()) {
+    expect paste(Setup.both.cue()).ending == :halted(Halt { ..no_cue, was_entered: false })
+    expect Simulator.write_count == 0
+  }
+}

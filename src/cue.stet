@@ -10,6 +10,9 @@ pub const redraw_time = 50ms
 
 type Sighting = unseen | in_doubt | certain
 
+// How far the answer has come, where the prompt has to follow a reply.
+type Stage = before_reply | after_error | prompted_after_error | on_reply_row | after_reply
+
 pub type CueWatch {
   pub readonly line: List<u8>,
   pub readonly may_be_redrawn: Bool,
@@ -22,6 +25,7 @@ pub type CueWatch {
   prompt_end: Size? = none,  // in the current row
   has_heard_status: Bool = false,
   sighting: Sighting = :unseen,
+  stage: Stage = :before_reply,
   // Whether the current row looks like a redraw so far. It may yet turn out to be a message.
   is_redrawing: Bool = false,
   // Whether a message cut off the last redraw, and only messages have followed.
@@ -37,6 +41,12 @@ pub spec fn CueWatch.accounts_for(self, output: [u8], signs: Signs) -> Bool {
   opaque
   @row == transcript.last_row_after(@start, output)
     and (@sighting == :unseen or transcript.shows_cue(@start, output, signs))
+    and match @stage {
+      :before_reply | :after_error => true
+      :prompted_after_error => transcript.shows_prompt(@start, output, signs)
+      :on_reply_row => transcript.shows_reply(@start, output, signs)
+      :after_reply => transcript.shows_earlier_reply(@start, output, signs)
+    }
 }
 
 // Whether a redraw on the current row has been noticed.
@@ -70,8 +80,16 @@ pub fn CueWatch.new(line: [u8], source: Source? = none, row: [u8] = []) -> CueWa
 
 pub fn CueWatch.has_seen_cue(self) -> Bool { @sighting != :unseen and not @is_redrawing }
 
+// Counts up to the reply, if a prompt has to follow one.
 pub fn CueWatch.rows_before_cue(self) -> Int? {
-  if @has_seen_cue() { @rows_before_sighting } else { none }
+  if @has_seen_cue() or @has_seen_reply() { @rows_before_sighting } else { none }
+}
+
+fn CueWatch.has_seen_reply(self) -> Bool { @stage is :on_reply_row | :after_reply }
+
+// Whether an error has come in place of the reply, and the prompt has followed it.
+pub fn CueWatch.has_prompt_after_error(self) -> Bool {
+  @stage == :prompted_after_error and not @shows_redraw()
 }
 
 pub fn CueWatch.is_in_doubt(self) -> Bool { @sighting == :in_doubt }
@@ -106,7 +124,12 @@ fn CueWatch.finish_row(edit self, signs: Signs) {
   }
 
   @row_count += 1
-  if @sighting == :unseen { @rows_before_sighting = @row_count }
+  if @sighting == :unseen and not @has_seen_reply() { @rows_before_sighting = @row_count }
+  if @stage == :on_reply_row { @stage = :after_reply }
+  if @stage == :before_reply and signs.is_error(signs.after_prompt(@row) else @row) {
+    @stage = :after_error
+  }
+
   is_message = has_status(signs, @row)
 
   // No reply comes before Enter's line break, so any text there may be a message.
@@ -134,9 +157,31 @@ fn CueWatch.read_row(edit self, signs: Signs, is_finished: Bool) {
     @is_redrawing = false
 
     // If Enter's echo broke into a message, this is the rest of it. If not, it's just that echo.
-    may_be_rest = @awaits_terminal and not @is_first_row
-    if not may_be_rest and shows_cue(signs, @row, is_finished) { @sighting = :certain }
+    if @awaits_terminal and not @is_first_row { return }
+    has_cue = match signs.cue {
+      :prompt(_) => shows_prompt(signs, @row, is_finished)
+      :reply(_) => signs.after_reply(@row, is_finished) is not none
+      :both(prompt, _) => @read_for_both(prompt, signs, is_finished)
+      :nothing => false
+    }
+
+    if has_cue { @sighting = :certain }
   }
+}
+
+// Returns whether this row has the prompt that follows the reply.
+fn CueWatch.read_for_both(edit self, prompt: [u8], signs: Signs, is_finished: Bool) -> Bool {
+  if @stage == :after_reply { return shows_prompt(signs, @row, is_finished) }
+  if signs.after_reply(@row, is_finished) is some(rest) {
+    @stage = :on_reply_row
+    return not is_finished and rest.ends_with(prompt) and signs.is_bare_prompt(rest)
+  }
+
+  if @stage == :after_error and shows_prompt(signs, @row, is_finished) {
+    @stage = :prompted_after_error
+  }
+
+  false
 }
 
 fn CueWatch.read_doubtful_row(edit self, signs: Signs, is_finished: Bool) {
@@ -152,7 +197,7 @@ fn CueWatch.read_doubtful_row(edit self, signs: Signs, is_finished: Bool) {
   @is_redrawing = echo.echo_size(rest, @line, signs) > 0
     or signs.is_lone_key(rest, is_finished)
     or (has_prompt and not @line.is_empty() and rest.starts_with(@line))
-  if shows_cue(signs, @row, is_finished) { @sighting = :in_doubt }
+  if shows_prompt(signs, @row, is_finished) { @sighting = :in_doubt }
 }
 
 // Whether a finished row is a status message, or a prompt that one has cut off. A reply such as
@@ -170,19 +215,15 @@ fn is_redraw(signs: Signs, row: [u8], line: [u8]) -> Bool {
   overlap > 0 and rest[..overlap] == line[..overlap]
 }
 
-fn shows_cue(signs: Signs, row: [u8], is_finished: Bool) -> Bool {
-  if signs.is_error(row) { return false }
+fn shows_prompt(signs: Signs, row: [u8], is_finished: Bool) -> Bool {
+  claim if result { transcript.is_prompt_row(row, signs) }
+
+  given = signs.prompt() else return false
+  prompt = signs.whole_prompt else given
 
   // Nothing more is due after a whole prompt, so it counts even if an error would begin like it.
-  is_whole_prompt = signs.cue is :prompt(given) and row == (signs.whole_prompt else given)
-  may_grow = not is_finished and not is_whole_prompt
-  if may_grow and signs.may_begin_error(row) { return false }
-  match signs.cue {
-    :prompt(given) | :both(given, _)
-      if signs.is_lookalike(row, signs.whole_prompt else given, may_grow) => false
-    :prompt(_) | :both(_, _) =>
-      signs.after_prompt(row) is not none or (not is_finished and signs.is_bare_prompt(row))
-    :reply(reply) => signs.is_reply(row) and not signs.is_lookalike(row, reply, may_grow)
-    :nothing => false
-  }
+  may_grow = not is_finished and row != prompt
+  if signs.is_error(row) or (may_grow and signs.may_begin_error(row)) { return false }
+  if signs.is_lookalike(row, prompt, may_grow) { return false }
+  signs.after_prompt(row) is not none or (not is_finished and signs.is_bare_prompt(row))
 }

@@ -89,7 +89,7 @@ fn ErrorLog.has_error(self) -> Bool {
 
 pub fn ErrorLog.forbids_keys(self) -> Bool { @on_error == :halt and @has_error() }
 
-// Even under `halt`, a line that has been entered is waited for, unless that's for a reply.
+// Even under `halt`, a line that has been entered is waited for, unless that's for just a reply.
 pub fn ErrorLog.ends_wait(self) -> Bool {
   @forbids_keys() and (@answer is none or @cue is :reply(_))
 }

@@ -14,6 +14,7 @@ with Stdout = FakeStdout.new(), Machinist = FakeMachinist {}
 
 const by_prompt: Cue = :prompt("mill> ".bytes)
 const by_reply: Cue = :reply("ok".bytes)
+const by_both: Cue = :both("mill> ".bytes, "ok".bytes)
 const accepts = "\r\nok\r\nmill> "
 const rejects = "\r\nerror:20\r\nmill> "
 
@@ -167,6 +168,43 @@ test "halt waits for a prompt, but not for a reply" {
       expect run.outcome.ending == :halted(Halt { cause: :fault(:no_cue), was_entered: true })
     }
   }
+}
+
+test "with both, an error stands in for the reply as it would with no prompt" {
+  (rest, time) = each(("", 3s), ("{gap(2000)}ok\r\nmill> ", 2s))
+  answer = "\r\n{each("", "[busy]\r\nmill> ")}error:20\r\nmill> {rest}"
+  with Simulator = answering([answer, accepts]) {
+    run = paste("G\nG", by_both)
+    expect run.errors == ["error at line 1: error:20"] and time <= run.time < time + 100ms
+    expect run.outcome == Outcome { confirmed: 2, rejected: [1], ending: :done }
+  }
+}
+
+test "and halt doesn't wait for that reply" with Simulator = answering([rejects, accepts]) {
+  run = paste("G\nG", by_both, :halt)
+  expect run.errors == ["error at line 1: error:20"]
+  expect run.time < 100ms and run.outcome == halted_by_error(0, was_entered: true)
+}
+
+test "but the prompt still has to follow the error, or any reply" {
+  (answer, on_error) = each(
+    ("error:20\r\n", each(OnError.halt, :continue)),
+    ("[busy]\r\nmill> error:20\r\n", :continue),
+    ("error:20\r\nmill> G", :continue),
+    ("error:20\r\nmill> ok\r\n", :continue),
+  )
+
+  with Simulator = answering(["\r\n{answer}", accepts]) {
+    run = paste("G\nG", by_both, on_error)
+    expect run.errors == ["error at line 1: error:20"]
+    expect run.outcome.ending == :halted(Halt { cause: :fault(:no_cue), was_entered: true })
+  }
+}
+
+test "with both, an error that follows the reply is after the line"
+    with Simulator = answering(["\r\nok\r\nALARM:1\r\n{gap(50)}mill> "]) {
+  run = paste("G", by_both, each(:halt, :continue))
+  expect run.errors == ["error after line 1: ALARM:1"] and run.outcome.confirmed == 1
 }
 
 test "an error halts a paused job" with Simulator = answering(["{accepts}{gap(50)}ALARM:1\r\n"]) {

@@ -196,6 +196,18 @@ pub fn Signs.is_reply(self, row: [u8]) -> Bool {
   @reply() is some(reply) and row.starts_with(reply) and not @is_error(row)
 }
 
+// Returns what follows the reply, if that begins the row or comes straight after its prompt.
+pub fn Signs.after_reply(self, row: [u8], is_finished: Bool) -> [u8]? {
+  reply = try @reply()
+
+  // Either may begin like the other, and then the longer one counts.
+  has_own_prompt = row.starts_with(reply) and @after_prompt(reply) is not none
+  text = if has_own_prompt { row } else { @after_prompt(row) else row }
+  if not @is_reply(text) or @is_lookalike(text, reply, may_grow: not is_finished) { return none }
+  if not is_finished and @may_begin_error(text) { return none }
+  text[reply.size..]
+}
+
 // Whether a --status text marks this row as a message, however much it begins like `sign`.
 pub fn Signs.is_lookalike(self, row: [u8], sign: [u8], may_grow: Bool) -> Bool {
   @status_openers.any(opener => {

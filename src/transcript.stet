@@ -139,6 +139,11 @@ pub spec fn shows_cue(start: [u8], output: [u8], signs: Signs) -> Bool {
     or (not output.is_empty() and shows_cue(start, output[..output.size - 1], signs))
 }
 
+pub spec fn shows_prompt(start: [u8], output: [u8], signs: Signs) -> Bool {
+  is_prompt_row(last_row_after(start, output), signs)
+    or (not output.is_empty() and shows_prompt(start, output[..output.size - 1], signs))
+}
+
 pub spec fn shows_reply(start: [u8], output: [u8], signs: Signs) -> Bool {
   has_reply(last_row_after(start, output), signs)
     or (not output.is_empty() and shows_reply(start, output[..output.size - 1], signs))

@@ -5,7 +5,9 @@ import ./echo { Echo, Source }
 import ./errors { ErrorLog }
 import ./signs { Signs }
 import ./simulator { Simulator }
-import ./transcript { is_redraw_of, is_right_echo, last_row, shows_cue, shows_prompt_first }
+import ./transcript {
+  is_redraw_of, is_right_echo, last_row, shows_cue, shows_prompt, shows_prompt_first,
+}
 import ./tty
 import ./watcher { Trouble, Watcher, heard }
 
@@ -352,6 +354,7 @@ fn Typist.await_answer(edit self, line: [u8], modes: TerminalModes, edit watcher
     shows_cue((old @echo).cut_off(@signs), heard(), @signs)
       or (Simulator.listen returned :ended and @echo.shows_enter(@signs))
       or (result == :rejected and (@signs.cue is :reply(_) or Simulator.listen returned :ended))
+      or (result == :rejected and shows_prompt((old @echo).cut_off(@signs), heard(), @signs))
   }
 
   // A simulator that does its own echoing isn't left showing the line as one that it still holds.
@@ -392,11 +395,12 @@ fn Typist.await_answer(edit self, line: [u8], modes: TerminalModes, edit watcher
     or not is_redraw_of(last_row(heard()), line, @signs)
   fate = judge(watch, edit watcher)
   if not is_taken {
-    if not has_cue { watcher.halt_on_error() }
+    if not has_cue or watch.has_prompt_after_error() { watcher.halt_on_error() }
     if Simulator.has_unread_input() { fail Fault.not_read }
 
     // Some simulators write an error in place of their reply.
-    if fate == :rejected and @signs.cue is :reply(_) and @echo.has_ended() { return fate }
+    lacks_only_reply = @signs.cue is :reply(_) or watch.has_prompt_after_error()
+    if fate == :rejected and lacks_only_reply and @echo.has_ended() { return fate }
     fail if has_cue and @echo.has_ended() { Fault.no_cue } else { Fault.no_enter_echo }
   }
 
@@ -473,11 +477,17 @@ fn Typist.await_sign(
   claim if succeeds and result { @shows_taken(watch) }
   claim if succeeds and result and @signs.cue is not :nothing { watch.has_seen_cue() }
 
-  watcher.wait_until(timeout, (text, is_quiet) => {
+  var is_taken = false
+  _ = watcher.watch_errors_until(timeout, (text, is_quiet, errors) => {
     @echo.hear(text, @signs)
     watch.hear(text, @signs)
-    @is_taken(watch, is_quiet)
+    is_taken = @is_taken(watch, is_quiet)
+
+    // A job that's to halt for an error doesn't wait for the reply.
+    is_taken or (errors.forbids_keys() and watch.has_prompt_after_error())
   })
+
+  is_taken
 }
 
 // Further prompts don't extend this wait, since status messages may never stop.
