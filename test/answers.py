@@ -41,6 +41,53 @@ while (key := os.read(0, 1).decode()) != "\x04":
 """)
 
 
+PART = ["G21", "N10 G1 X-120.125 Y-35.500 Z-12.25", "G0 Z5", "M30"]
+
+
+def small_buffer(delay=0):
+    """It takes 31 bytes at a time. With no delay, it writes a line's answers together."""
+    return python(rf"""
+say("mill> ")
+while line := os.read(0, 4096).decode():
+    parts = [line[at:at + 31] for at in range(0, len(line), 31)]
+    for part in parts: run(part)
+    if {delay}:
+        for part in parts: time.sleep({delay}); say("ok\nmill> ")
+    else: say("ok\nmill> " * len(parts))
+""")
+
+
+def answered_twice(number):
+    return (
+        f"halted: line {number} was answered twice and may have run in parts (see --max-line)",
+        f"line {number} was entered, and may have run",
+    )
+
+
+def test_a_line_that_is_answered_twice():
+    for options in [GUESS, REPLY, BOTH]:
+        expect(
+            paste(PART, small_buffer(), *options), 3,
+            *answered_twice(2), "line 3 was not entered", "last confirmed line: 1",
+        )
+        assert ran() == ["G21", PART[1][:31], "25"]
+
+
+def test_the_last_line_may_be_answered_again_after_the_end_of_input():
+    for options in [PROMPT, BOTH]:
+        expect(
+            paste(PART[:2], small_buffer(0.2), *options), 3,
+            *answered_twice(2), "last confirmed line: 1",
+        )
+
+
+def test_a_message_and_a_prompt_are_not_a_second_answer():
+    for message in ["[MSG: idle]", "Spindle at speed"]:
+        for options in [GUESS, REPLY, BOTH]:
+            simulator = mill(rf'say("ok\nmill> {message}\nmill> ")')
+            expect_done(paste(PART, simulator, *options), PART)
+
+
 def test_the_middle_of_a_message_is_not_a_short_prompt():
     simulator = mill(r'say("[MSG: X0 -> "); move(0.1); say("X1]\nok\n> ")', "> ")
     for options in [GUESS, ("--prompt", "> ")]:
