@@ -248,3 +248,65 @@ test "with both, the first line waits for the prompt" (echoer: Echoer) {
     expect Simulator.write_count == 0
   }
 }
+
+// Whether line 2 is reported as entered and unconfirmed, and was the last to be entered.
+fn is_halted_at_line_2(outcome: Outcome, entered: [Text]) -> Bool {
+  outcome.confirmed == 1
+    and outcome.sent() == 1
+    and outcome.ending is :halted(Halt { was_entered: true, .. })
+    and entered == moves[..2]
+}
+
+test "a line that's answered twice before the next Enter is never confirmed" (
+  echoer: Echoer,
+  setup: Setup,
+  is_last: Bool,
+  ahead_of_prompt: Aside,
+  between: Aside,
+  write: u8?,
+) {
+  // Without a reply, an unmarked row here would be the answer itself.
+  if ahead_of_prompt == :unmarked and setup is :guessed | :prompted { return }
+  answer = "ok\r\n{ahead_of_prompt.text}{setup.prompt}"
+  again = if between == :nothing { copy answer } else { "{between.text}{setup.prompt}{answer}" }
+  with Simulator = answering(echoer, setup.prompt, answer) {
+    // It comes with the first, or just ahead of a piece or the reprint of line 3.
+    per_line = if echoer == :terminal_by_line { 4 } else { 3 }
+    if write is some(count) and not is_last {
+      Simulator.remark = (2 * per_line + Int(count) % (per_line - 1), again)
+    } else {
+      Simulator.answers[1] += again
+    }
+
+    outcome = paste(setup.cue(), moves[..if is_last { 2 } else { 3 }])
+    expect is_halted_at_line_2(outcome, Simulator.entered)
+  }
+}
+
+test "nor is one that's answered again in a pause" (echoer: Echoer, setup: Setup) {
+  answer = "ok\r\n{setup.prompt}"
+  Machinist.keys = ".. {".".repeat(500)}q"
+  with Simulator = answering(echoer, setup.prompt, answer) {
+    Simulator.answers[1] += "{gap(200)}{answer}"
+    expect is_halted_at_line_2(paste(setup.cue()), Simulator.entered)
+    expect Simulator.line.is_empty()
+  }
+}
+
+test "no other messages or prompts pass for a second answer" (
+  echoer: Echoer,
+  setup: Setup,
+  asides: [Aside; 4],
+) {
+  rest = asides.map(aside => "\r\n{aside.text}{setup.prompt}").join("")
+  with Simulator = answering(echoer, setup.prompt, "ok\r\n{setup.prompt}{rest}") {
+    expect paste(setup.cue()) == all_confirmed
+  }
+}
+
+test "nor does the echo of a line that's just like the answer" (echoer: Echoer, setup: Setup) {
+  lines: List<Text> = ["ok", "ok", "(ok)"]
+  with Simulator = answering(echoer, setup.prompt, "ok\r\n{setup.prompt}") {
+    expect paste(setup.cue(), lines) == all_confirmed
+  }
+}
