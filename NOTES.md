@@ -52,6 +52,11 @@ None.
   - A message's own line break counts as seen wherever it comes in the job, even in the greeting or a pause.
   - Under `--no-prompt`, a row of one character after Enter and a message is taken for a stray key.
 - A simulator that exits after reading a line confirms it without another prompt, unless the last that it showed was a redraw of that line.
+- A second answer:
+  - It halts a paused job at once. For the last line, or one before a Q, it counts until the simulator exits or is stopped.
+  - Without `--reply`, a line's answer is the last unmarked row ahead of its prompt. Other rows may repeat freely.
+  - Under `--reply` alone, it may follow whatever prompt was showing after `--startup`.
+  - If the simulator may have read keys of the next line, the report adds that it may have been answering those.
 - A status message doesn't extend a timeout. A pause has none. If the screen is stopped for a second or more, as by Ctrl-S, that time isn't counted.
 - With `--error`:
   - An unfinished row that is an error, or may become one, holds up the next key until it ends, the simulator is silent for a second, or `--timeout` runs out. The error's text is what has come by then.

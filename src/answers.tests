@@ -25,7 +25,8 @@ fn paste(cue: Cue, lines: [Text] = moves) -> Outcome {
   }
 
   var watcher = Watcher.new()
-  job.run(lines.map(line => copy line.bytes), plan, edit watcher)
+  outcome = job.run(lines.map(line => copy line.bytes), plan, edit watcher)
+  job.heed_second_answer(outcome, watcher.talk)
 }
 
 const all_confirmed = Outcome { confirmed: 3, ending: :done }
@@ -308,5 +309,14 @@ test "nor does the echo of a line that's just like the answer" (echoer: Echoer, 
   lines: List<Text> = ["ok", "ok", "(ok)"]
   with Simulator = answering(echoer, setup.prompt, "ok\r\n{setup.prompt}") {
     expect paste(setup.cue(), lines) == all_confirmed
+  }
+}
+
+test "nor does the next line, however often it's redrawn" (setup: Setup, has_reply: Bool) {
+  if setup is :replying | :despite_shown { return }
+  answer = "<Idle>\r\n{if has_reply or setup == :both { "ok\r\n" } else { "" }}mill> "
+  responses: List<Text> = ["M", "\r\n{answer}", "G{"<Idle>\r\nmill> G".repeat(4)}", "\r\n{answer}"]
+  with Simulator = ScriptedSimulator { unheard: "mill> ".bytes, responses } {
+    expect paste(setup.cue(), ["M", "G"]) == Outcome { confirmed: 2, ending: :done }
   }
 }

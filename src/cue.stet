@@ -209,7 +209,7 @@ fn has_status(signs: Signs, row: [u8]) -> Bool {
 
 // Whether this row has a prompt and then the line, or the start of it. That's how
 // a simulator redraws a line that hasn't been entered.
-fn is_redraw(signs: Signs, row: [u8], line: [u8]) -> Bool {
+pub fn is_redraw(signs: Signs, row: [u8], line: [u8]) -> Bool {
   rest = signs.after_prompt(row) else return false
   overlap = min(rest.size, line.size)
   overlap > 0 and rest[..overlap] == line[..overlap]

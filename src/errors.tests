@@ -33,7 +33,8 @@ fn paste(file: Str, cue: Cue = by_prompt, on_error: OnError = :continue) -> Run 
 
   var watcher = Watcher.new()
   start = Clock.monotonic()
-  outcome = job.run(program.split_lines(file), plan, edit watcher)
+  settled = job.run(program.split_lines(file), plan, edit watcher)
+  outcome = job.heed_second_answer(settled, watcher.talk)
   errors = watcher.errors.finish().map(error => error.describe())
   Run { outcome, errors, time: Clock.monotonic() - start }
 }
@@ -205,6 +206,19 @@ test "with both, an error that follows the reply is after the line"
     with Simulator = answering(["\r\nok\r\nALARM:1\r\n{gap(50)}mill> "]) {
   run = paste("G", by_both, each(:halt, :continue))
   expect run.errors == ["error after line 1: ALARM:1"] and run.outcome.confirmed == 1
+}
+
+test "a second answer goes back to the last line that had no error, and keeps the errors" {
+  twice = "\r\n{each("", "error:20\r\n")}ok\r\nmill> ok\r\nmill> "
+  with Simulator = answering([accepts, "\r\nerror:1\r\nok\r\nmill> ", twice, accepts]) {
+    run = paste("G\nG\nG\nG", each(by_prompt, by_reply, by_both))
+    expect run.errors[0] == "error at line 2: error:1" and Simulator.keystrokes == "G\rG\rG\r".bytes
+    expect run.outcome == Outcome {
+      confirmed: 1,
+      rejected: [2],
+      ending: :halted(Halt { cause: :trouble(:answered_twice), was_entered: true }),
+    }
+  }
 }
 
 test "an error halts a paused job" with Simulator = answering(["{accepts}{gap(50)}ALARM:1\r\n"]) {

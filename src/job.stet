@@ -6,6 +6,7 @@ import ./errors { OnError }
 import ./program { BadLine, Dialect }
 import ./signs { Signs }
 import ./simulator { Simulator }
+import ./talk { Talk }
 import ./tty
 import ./typist { Halt, Pace, Typist }
 import ./watcher { Trouble, Watcher }
@@ -30,10 +31,45 @@ pub type Ending =
 
 // `confirmed` is the last line that was confirmed, and `rejected` has those that were sent but had
 // an error. All the lines before one of those were echoed, entered and read.
-pub data Outcome { confirmed: Size, ending: Ending, rejected: List<Size> = [] }
+pub data Outcome {
+  confirmed: Size,
+  ending: Ending,
+  rejected: List<Size> = [],
+  may_be_answered_early: Bool = false,  // A second answer may have been to the next line's start.
+}
 
 // How many lines were sent without a halt.
 pub fn Outcome.sent(self) -> Size { max(@confirmed, @rejected.last() else 0) }
+
+fn Outcome.entered(self) -> Size {
+  if @ending is :halted(halt) and halt.was_entered { @sent() + 1 } else { @sent() }
+}
+
+// Returns the outcome to report, once nothing more will be heard. A second answer may come long
+// after its line was confirmed, even after the end of input.
+pub fn heed_second_answer(take outcome: Outcome, talk: Talk) -> Outcome {
+  claim talk.is_answered_twice() or result == outcome
+
+  // The job has halted at the last line entered, so the last confirmed is an earlier one.
+  claim if talk.is_answered_twice() {
+    result.ending is :halted(Halt { was_entered: true, .. })
+      and result.confirmed < outcome.entered()
+      and (result.confirmed == 0 or not outcome.rejected.has(result.confirmed))
+      and every later in result.confirmed + 1..outcome.entered() { outcome.rejected.has(later) }
+  }
+
+  if not talk.is_answered_twice() { return outcome }
+  number = outcome.entered()
+  rejected = Set.of(outcome.rejected)
+  var confirmed: Size = number - 1
+  while confirmed > 0 and rejected.has(confirmed) { confirmed -= 1 }
+  Outcome {
+    confirmed,
+    ending: :halted(Halt { cause: :trouble(:answered_twice), was_entered: true }),
+    rejected: outcome.rejected.filter(earlier => earlier < number),
+    may_be_answered_early: talk.may_have_read_keys(),
+  }
+}
 
 // Whether this line was confirmed and no later one was, where 0 stands for none.
 spec fn is_last_confirmed(number: Int) -> Bool {
@@ -163,6 +199,10 @@ pub fn run(lines: [List<u8>], plan: Plan, edit watcher: Watcher) -> Outcome {
   watcher.hear_out_error(plan.pace.timeout, _ => {}) catch _ {}
   if outcome.ending is :done | :quit and watcher.errors.forbids_keys() {
     outcome.ending = :halted(before_enter(:error_reported))
+  }
+
+  if outcome.ending is :done | :quit and watcher.talk.is_answered_twice() {
+    outcome.ending = :halted(before_enter(:answered_twice))
   }
 
   outcome

@@ -110,7 +110,13 @@ fn paste(options: Options, keyboard: Keyboard) -> Report {
   // Once the job has run, nothing keeps its outcome from being reported.
   claim after job.run(_, _, _) returned _ { report.describe called }
   claim before report.describe(outcome, _, _, had_no_cue, _) {
-    last job.run returned actual and actual == outcome and had_no_cue == options.no_prompt
+    last job.heed_second_answer returned actual
+      and actual == outcome
+      and had_no_cue == options.no_prompt
+  }
+
+  claim before job.heed_second_answer(outcome, _) {
+    last job.run returned actual and actual == outcome
   }
 
   claim before report.describe(_, _, _, _, reported) {
@@ -146,7 +152,7 @@ fn paste(options: Options, keyboard: Keyboard) -> Report {
       job.see_off(options.timeout, edit watcher) catch _ {}
     }
 
-    settled
+    job.heed_second_answer(settled, watcher.talk)
   }
 
   simulator_end = terminal.shut_down()

@@ -136,20 +136,27 @@ fn describe_bad_line(bad_line: BadLine) -> Text {
 }
 
 fn describe_halt(halt: Halt, outcome: Outcome, line_count: Size, errors: [Error]) -> List<Text> {
-  cause = match halt.cause {
+  var next = outcome.sent() + 1
+  cause: Text = match halt.cause {
     :fault(fault) => fault_text(fault)
-    :trouble(trouble) => trouble_text(trouble)
+    :trouble(trouble) => trouble_text(trouble, next)
   }
 
-  var lines: List<Text> = ["halted: {cause}"], next = outcome.sent() + 1
+  var lines: List<Text> = ["halted: {cause}"]
   if halt.was_entered {
     is_rejected = halt.cause == by_error and errors.any(error => error.place == :at(next))
     if not is_rejected { lines.push("line {next} was entered, and may have run") }
     next += 1
   }
 
-  names_next = if halt.cause == by_error { next <= line_count } else { not halt.was_entered }
+  stops_short =
+    halt.cause == by_error or (halt.was_entered and halt.cause == :trouble(:answered_twice))
+  names_next = if stops_short { next <= line_count } else { not halt.was_entered }
   if names_next { lines.push("line {next} was not entered") }
+  if outcome.may_be_answered_early {
+    lines.push("the second answer may instead have been to the first keys of line {next}")
+  }
+
   lines.push(last_confirmed(outcome.confirmed))
   lines
 }
@@ -169,12 +176,15 @@ table fault_text(fault: Fault) -> Str {
   :no_enter_echo    => "the echo went wrong or stopped at the end of the line"
 }
 
-table trouble_text(trouble: Trouble) -> Str {
-  :simulator_ended => "the simulator has exited"
-  :interrupted     => "interrupted"
-  :terminal_failed => "the simulator's terminal stopped working"
-  :screen_failed   => "the simulator's replies can't be shown"
-  :error_reported  => "the simulator reported an error"
+fn trouble_text(trouble: Trouble, number: Int) -> Text {
+  match trouble {
+    :simulator_ended => "the simulator has exited"
+    :interrupted => "interrupted"
+    :terminal_failed => "the simulator's terminal stopped working"
+    :screen_failed => "the simulator's replies can't be shown"
+    :error_reported => "the simulator reported an error"
+    :answered_twice => "line {number} was answered twice and may have run in parts (see --max-line)"
+  }
 }
 
 fn describe_failure(end: exec.StopResult?) -> Text? {

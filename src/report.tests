@@ -99,3 +99,15 @@ test "a later halt counts the lines that were rejected" {
   expect report.exit == :had_errors
   expect report.lines[2..] == ["line 3 was not entered", "last confirmed line: 1"]
 }
+
+test "a second answer amid the next line's keys may have been to those" {
+  halt = Halt { cause: :trouble(:answered_twice), was_entered: true }
+  outcome = Outcome { confirmed: 1, ending: :halted(halt), may_be_answered_early: true }
+  expect describe(outcome, 4, none).lines == [
+    "halted: line 2 was answered twice and may have run in parts (see --max-line)",
+    "line 2 was entered, and may have run",
+    "line 3 was not entered",
+    "the second answer may instead have been to the first keys of line 3",
+    "last confirmed line: 1",
+  ]
+}

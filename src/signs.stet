@@ -281,9 +281,12 @@ pub fn Signs.guess_cue(self, greeting: [u8]) -> Cue {
   :nothing
 }
 
-// An error or a message may follow a prompt that isn't waited for, so this guesses one if need be.
+// An error, a message or a reply may follow a prompt that isn't waited for, so this guesses one if
+// need be.
 pub fn Signs.with_shown_prompt(self, greeting: [u8]) -> Signs {
-  if @prompt() is not none { self } else { Signs { ..self, cue: @guess_cue(greeting) } }
+  if @prompt() is not none { return self }
+  :prompt(shown) = @guess_cue(greeting) else return self
+  Signs { ..self, cue: if @reply() is some(reply) { :both(shown, reply) } else { :prompt(shown) } }
 }
 
 // Whether an unfinished row begins like a status message, and isn't closed as a prompt would be.

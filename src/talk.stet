@@ -3,17 +3,20 @@
 // A terminal's echo lands wherever the simulator has got to, and its line breaks would put the end
 // of a message at the start of a row. So that echo is left out here.
 import ./echo { Source }
+import ./repeats { RepeatWatch }
 import ./signs { Signs }
 
 pub type Talk {
   signs: Signs = Signs {},  // with the prompt that's shown, even if it isn't waited for
   has_cue: Bool = false,
   source: Source = :simulator,
+  typed: List<u8> = [],           // since the last Enter
   unechoed: List<List<u8>> = [],  // pieces that the terminal has yet to echo
   row: List<u8> = [],
   // Rows that were left unfinished, less their numbers. Each may be a prompt or a readout, which
   // would otherwise hold up every line.
   abandoned: Set<List<u8>> = Set(),
+  repeats: RepeatWatch = RepeatWatch.idle(),
 }
 
 pub fn Talk.new() -> Talk { Talk {} }
@@ -29,13 +32,19 @@ pub fn Talk.start_line(edit self, source: Source) {
 }
 
 pub fn Talk.expect_text(edit self, piece: [u8]) {
+  @typed.extend(piece)
   if @source != :simulator { @unechoed.push(piece) }
 }
 
 pub fn Talk.expect_enter(edit self) {
+  line = replace(edit @typed, [])
+  if @has_cue {
+    @repeats = RepeatWatch.new(if @source == :simulator { line } else { [] })
+  }
+
   @row.clear()
   @unechoed.clear()
-  @expect_text("\n")
+  if @source != :simulator { @unechoed.push(['\n']) }
 }
 
 pub fn Talk.hear(edit self, text: [u8]) {
@@ -45,9 +54,26 @@ pub fn Talk.hear(edit self, text: [u8]) {
       @row.truncate(@row.size - piece.size)
       @unechoed.remove(0)
     } else if byte == '\n' {
+      _ = @row.pop()
+      @read_row(is_finished: true)
       @row.clear()
     }
   }
+
+  if not text.is_empty() { @read_row(is_finished: false) }
+}
+
+fn Talk.read_row(edit self, is_finished: Bool) {
+  keys: [u8] = if @source == :simulator { @typed } else { [] }
+  @repeats.read_row(@row, is_finished, keys, @signs)
+}
+
+// Whether the last line that was entered has been answered twice.
+pub fn Talk.is_answered_twice(self) -> Bool { @repeats.is_answered_twice() }
+
+// Whether the simulator may have read part of a line that hasn't been entered.
+pub fn Talk.may_have_read_keys(self) -> Bool {
+  not @typed.is_empty() and @source != :terminal_with_read_back
 }
 
 // Whether a marked message may be under way, whose end could pass for an echo or an answer.

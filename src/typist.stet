@@ -5,6 +5,7 @@ import ./echo { Echo, Source }
 import ./errors { ErrorLog }
 import ./signs { Signs }
 import ./simulator { Simulator }
+import ./talk { Talk }
 import ./transcript {
   is_redraw_of, is_right_echo, last_row, shows_cue, shows_prompt, shows_prompt_first,
 }
@@ -121,6 +122,12 @@ pub fn Typist.send(edit self, line: [u8], modes: TerminalModes, edit watcher: Wa
   claim before Simulator.press_reprint(_) { has_heeded_errors() }
   claim before Simulator.press_enter(_) { has_heeded_errors() }
 
+  // Enter never follows a second answer to the line before, however late that was heard.
+  claim before Simulator.press_enter(_) {
+    last Talk.is_answered_twice returned false
+      and after Simulator.listen(_) returned _ { Talk.is_answered_twice returned false }
+  }
+
   // The key for Enter ends a line, under settings that have just been found unchanged.
   claim before Simulator.press_enter(key) {
     tty.is_enter(modes, key) and last Simulator.modes returned some(now) and now == modes
@@ -191,6 +198,7 @@ fn Typist.type_line(edit self, line: [u8], modes: TerminalModes, edit watcher: W
       or is_right_echo(@echo.heard, @echo.typed, @echo.first_lead, @signs)
 
     end = piece_end(line, typed, @pace.piece_size)
+    watcher.halt_on_second_answer()
     watcher.halt_on_error()
     if not Simulator.type_text(line[typed..end]) { fail Trouble.terminal_failed }
     @echo.expect_text(line[typed..end])
@@ -206,6 +214,7 @@ fn Typist.type_line(edit self, line: [u8], modes: TerminalModes, edit watcher: W
   }
 
   if typed > 0 and not @check_whole_line(line, read_back, edit watcher) { fail @echo_fault() }
+  watcher.halt_on_second_answer()
   watcher.halt_on_error()
   if Simulator.modes() != modes { fail Fault.settings_changed }
   prove Simulator.type_text.calls.flat_map(call => call.args.text) == line

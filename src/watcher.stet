@@ -5,7 +5,13 @@ import ./output
 import ./simulator { Simulator }
 import ./talk { Talk }
 
-pub type Trouble = simulator_ended | interrupted | terminal_failed | screen_failed | error_reported
+pub type Trouble =
+  | simulator_ended
+  | interrupted
+  | terminal_failed
+  | screen_failed
+  | error_reported
+  | answered_twice  // This is about the last line that was entered.
 
 // Nothing wakes this program when the simulator reads its input, so it has to keep looking.
 const shortest_wait = 1ms
@@ -60,6 +66,7 @@ pub fn Watcher.watch_errors_until(
     pass_on(text, edit @errors, edit @talk, edit @screen)
     if is_done(text, is_quiet, @errors) { return true }
     if @errors.ends_wait() { fail Trouble.error_reported }
+    if @talk.is_answered_twice() { fail Trouble.answered_twice }
     false
   })
 }
@@ -77,6 +84,11 @@ pub fn Watcher.wait_for_exit(edit self, timeout: Duration) {
 // Call this before each key.
 pub fn Watcher.halt_on_error(self) {
   if @errors.forbids_keys() { fail Trouble.error_reported }
+}
+
+// Call this before each piece and Enter.
+pub fn Watcher.halt_on_second_answer(self) {
+  if @talk.is_answered_twice() { fail Trouble.answered_twice }
 }
 
 // If an error may be under way, waits for the rest of it, and gives `hear` what comes.

@@ -1,0 +1,81 @@
+// Notices a second answer to the last line that was entered, which shows that it ran in parts.
+//
+// That's a second reply or, if there's none to look for, the same unmarked row and prompt again.
+import ./cue
+import ./signs { Signs }
+
+type Stage =
+  | silent
+  | after_message        // A prompt here may be only a redraw.
+  | after_row(List<u8>)  // This is the answer, if the prompt is next.
+  | answered(List<u8>)
+  | repeated(List<u8>)  // Only the prompt is missing.
+  | answered_twice
+  | unwatched  // No line was entered, or its answer had no row to repeat.
+
+pub type RepeatWatch {
+  stage: Stage,
+  held: List<u8>,  // the line, if the simulator could redraw it
+}
+
+pub fn RepeatWatch.idle() -> RepeatWatch { RepeatWatch { stage: :unwatched, held: [] } }
+
+pub fn RepeatWatch.new(held: [u8]) -> RepeatWatch { RepeatWatch { stage: :silent, held } }
+
+pub fn RepeatWatch.is_answered_twice(self) -> Bool { @stage == :answered_twice }
+
+// Takes a row whenever it has grown, and once more as it ends. `keys` are those of the next line
+// that it may have the echo of.
+pub fn RepeatWatch.read_row(edit self, row: [u8], is_finished: Bool, keys: [u8], signs: Signs) {
+  if @stage is :answered_twice | :unwatched { return }
+  if @stage is not :answered(_) | :repeated(_) and cue.is_redraw(signs, row, @held) {
+    if is_finished { @stage = :after_message }
+  } else if signs.reply() is some(reply) {
+    text = from_sign(signs.after_prompt(row) else row, reply, keys) else return
+    if signs.after_reply(text, is_finished) is not none { @count_reply(reply, is_finished) }
+  } else {
+    rest = signs.after_prompt(row)
+    if rest is not none or (not is_finished and signs.is_bare_prompt(row)) {
+      @count_prompt(is_finished)
+    }
+
+    if is_finished { @count_text(rest else row, keys, signs) }
+  }
+}
+
+// The first reply counts only as its row ends, so that it isn't counted again as that grows.
+fn RepeatWatch.count_reply(edit self, reply: [u8], is_finished: Bool) {
+  if @stage is :answered(_) {
+    @stage = :answered_twice
+  } else if is_finished {
+    @stage = :answered(reply)
+  }
+}
+
+// The first prompt does too, since it may yet turn out to be a redraw of the line.
+fn RepeatWatch.count_prompt(edit self, is_finished: Bool) {
+  @stage = match @stage {
+    :repeated(_) => :answered_twice
+    :after_row(row) if is_finished => :answered(row)
+    :silent if is_finished => :unwatched
+    else => return
+  }
+}
+
+fn RepeatWatch.count_text(edit self, text: [u8], keys: [u8], signs: Signs) {
+  if text.trim().is_empty() { return }
+  @stage = match @stage {
+    :answered(row) if from_sign(text, row, keys) == row => :repeated(row)
+    _ if not keys.is_empty() => return  // The first answer is over, and this may be the next echo.
+    :silent if signs.is_status(text) => :after_message
+    :silent | :after_message | :after_row(_) if not signs.is_status(text) => :after_row(text)
+    else => return
+  }
+}
+
+// Returns the text from `sign` on, if only an echo comes before that and it's no echo itself.
+fn from_sign(text: [u8], sign: [u8], keys: [u8]) -> [u8]? {
+  at = try text.find_bytes(sign)
+  if not keys.contains(text[..at]) or keys.contains(text[..at + sign.size]) { return none }
+  text[at..]
+}
