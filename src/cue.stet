@@ -66,6 +66,16 @@ pub spec fn CueWatch.is_wary(self, output: [u8], signs: Signs) -> Bool {
     and (@sighting != :certain or transcript.shows_prompt_first(output, signs))
 }
 
+pub proof fn CueWatch.notices_redraw(self, signs: Signs) {
+  claim if @accounts_for(@heard, signs)
+      and @is_alert(signs)
+      and @may_be_redrawn
+      and (@start.is_empty() or @line.is_empty())
+      and (@has_seen_cue() or not @shows_redraw()) {
+    not transcript.is_redraw_of(transcript.last_row(@heard), @line, signs)
+  }
+}
+
 // `line` is the one that has just been entered, if any, `source` is what echoes its Enter, and
 // `row` is what that cut off.
 pub fn CueWatch.new(line: [u8], source: Source? = none, row: [u8] = []) -> CueWatch {
@@ -118,6 +128,7 @@ fn CueWatch.finish_row(edit self, signs: Signs) {
   claim if (old self).is_wary(@heard, signs) { @is_wary(@heard + ['\n'], signs) }
 
   @read_row(signs, is_finished: true)
+  proof transcript.ends_row(@start, @heard, signs)
   if @is_redrawing {
     @sighting = :unseen
     @redraw_count += 1
@@ -171,6 +182,11 @@ fn CueWatch.read_row(edit self, signs: Signs, is_finished: Bool) {
 
 // Returns whether this row has the prompt that follows the reply.
 fn CueWatch.read_for_both(edit self, prompt: [u8], signs: Signs, is_finished: Bool) -> Bool {
+  proved require signs.prompt() == prompt and signs.cue is :both(_, _)
+  claim if (old self).accounts_for(@heard, signs) {
+    @accounts_for(@heard, signs) and (not result or transcript.shows_cue(@start, @heard, signs))
+  }
+
   if @stage == :after_reply { return shows_prompt(signs, @row, is_finished) }
   if signs.after_reply(@row, is_finished) is some(rest) {
     @stage = :on_reply_row

@@ -1,4 +1,5 @@
 // Recognizes what a simulator says by itself: status messages, errors, prompts and replies.
+import ./transcript
 
 // How the simulator shows that it's ready for another line.
 pub type Cue =
@@ -198,7 +199,14 @@ pub fn Signs.is_reply(self, row: [u8]) -> Bool {
 
 // Returns what follows the reply, if that begins the row or comes straight after its prompt.
 pub fn Signs.after_reply(self, row: [u8], is_finished: Bool) -> [u8]? {
+  claim if result is some(rest) {
+    row.ends_with(rest) and not @begins_with_error(row) and transcript.has_reply(row, self)
+  }
+
+  claim if result is not none and @cue is :reply(reply) { row.starts_with(reply) }
+
   reply = try @reply()
+  if @is_error(row) { return none }
 
   // Either may begin like the other, and then the longer one counts.
   has_own_prompt = row.starts_with(reply) and @after_prompt(reply) is not none

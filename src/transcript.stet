@@ -200,6 +200,23 @@ pub proof fn adds_redraw(rows: [[u8]], row: [u8], at: Int, text: [u8], lead: [u8
   }
 }
 
+pub proof fn ends_row(start: [u8], output: [u8], signs: Signs) {
+  spec ended = output + ['\n']
+  claim if shows_reply(start, output, signs) or shows_earlier_reply(start, output, signs) {
+    shows_earlier_reply(start, ended, signs)
+  }
+
+  earlier_reply_was_shown(start, output, signs)
+}
+
+proof fn earlier_reply_was_shown(start: [u8], output: [u8], signs: Signs) {
+  claim if shows_earlier_reply(start, output, signs) { shows_reply(start, output, signs) }
+
+  if output.size > 0 {
+    earlier_reply_was_shown(start, output[..output.size - 1], signs)
+  }
+}
+
 // Worked examples, which show that the definition refuses what it should.
 pub proof fn a_wrong_echo_is_not_right() {
   claim is_right_echo("X1<0>\n0", "X10", "", Signs {})

@@ -213,6 +213,11 @@ fn Typist.type_line(edit self, line: [u8], modes: TerminalModes, edit watcher: W
     }
   }
 
+  // A message is heard out before the read-back, so that this is still true at Enter.
+  if read_back is not none {
+    watcher.hear_out_message(@pace.timeout, _ => {})
+  }
+
   if typed > 0 and not @check_whole_line(line, read_back, edit watcher) { fail @echo_fault() }
   watcher.halt_on_second_answer()
   watcher.halt_on_error()
@@ -275,8 +280,6 @@ fn Typist.check_whole_line(
 
   some(reprint) = read_back else return @await_settled(edit watcher)
 
-  // A message is heard out first, so that the read-back is still true at Enter.
-  watcher.hear_out_message(@pace.timeout, _ => {})
   watcher.halt_on_error()
 
   // This also shows whether the simulator has thrown away input that the terminal had echoed.
@@ -305,6 +308,8 @@ fn Typist.await_settled(edit self, edit watcher: Watcher) -> Bool {
     @echo.hear(text, @signs)
     false
   })
+
+  prove @echo.heard == old @echo.heard + heard()
 
   // A message may still have to end its row.
   @echo.has_echoed(@signs) or @await_echo(edit watcher)
@@ -381,6 +386,7 @@ fn Typist.await_answer(edit self, line: [u8], modes: TerminalModes, edit watcher
   has_cue = @signs.cue is not :nothing
   is_taken = @await_taken(edit watch, edit watcher) catch :simulator_ended {
     // The watch has noticed any redraw that the simulator left as it exited.
+    proof watch.notices_redraw(@signs)
     prove watch.shows_redraw()
       or modes.has(:echo)
       or not is_redraw_of(last_row(heard()), line, @signs)
@@ -399,6 +405,7 @@ fn Typist.await_answer(edit self, line: [u8], modes: TerminalModes, edit watcher
   }
 
   // The watch has noticed any redraw that's showing now.
+  proof watch.notices_redraw(@signs)
   prove watch.shows_redraw()
     or modes.has(:echo)
     or not is_redraw_of(last_row(heard()), line, @signs)
@@ -408,7 +415,12 @@ fn Typist.await_answer(edit self, line: [u8], modes: TerminalModes, edit watcher
     if Simulator.has_unread_input() { fail Fault.not_read }
 
     // Some simulators write an error in place of their reply.
-    lacks_only_reply = @signs.cue is :reply(_) or watch.has_prompt_after_error()
+    lacks_only_reply = match @signs.cue {
+      :reply(_) => true
+      :both(_, _) => watch.has_prompt_after_error()
+      :prompt(_) | :nothing => false
+    }
+
     if fate == :rejected and lacks_only_reply and @echo.has_ended() { return fate }
     fail if has_cue and @echo.has_ended() { Fault.no_cue } else { Fault.no_enter_echo }
   }
