@@ -7,7 +7,7 @@ None.
 1. What arrives means what my file says. Apart from tabs, a line is changed only if it's too long, and then loses only comments and blanks.
 2. If a line won't fit, or has a character that the terminal would act on, I'm told its number and nothing at all is typed.
 3. A line is entered only after all of it has been echoed correctly, within the limits that README.md gives.
-4. No move is ever typed twice, skipped or typed out of order.
+4. No move is ever typed twice, skipped or typed out of order. README.md says when the simulator may still lose one unseen.
 5. When the echo goes wrong or stops, typing stops, and the line that I'm told was the last confirmed really was. Within the limits that README.md gives, it reached the simulator as a line of its own.
 6. A status message never passes for the echo, and never makes the tool lose its place, within the limits that README.md gives.
 7. A pause falls between lines, and nothing is typed until I go on.
@@ -15,12 +15,15 @@ None.
 9. Nothing is typed into a simulator that has no prompt or reply, unless I've said `--no-prompt`. README.md says what passes for a prompt.
 10. A line that isn't blank in my file never arrives blank.
 11. Where the terminal can't reprint, a line whose echo goes wrong within the settling time is never entered. README.md says what passes for a message.
-12. If the simulator reported an error, I'm told a line number, and the job is never called done. README.md says what an error is.
+12. If the simulator reported an error, I'm told a line number, and the job is never called done. README.md says what an error is, and when one may be missed.
 13. Under `--on-error halt`, no key is pressed once an error has been heard. Under `pause`, no new line starts until I go on.
 14. Going on after an error never types a line twice, skips one, or confirms one by another line's reply, within the limits that README.md gives.
 15. A line with an error between its Enter and its prompt or reply is never confirmed, and an error never stands in for a prompt.
 16. A job that's accepted without `--squeeze` is typed exactly the same with it.
 17. No line that's typed is over the limit.
+18. No part of a marked message passes for the echo, the prompt or the reply, within the limits that README.md gives.
+19. With both `--prompt` and `--reply`, a redrawn prompt never confirms a line.
+20. A line that's answered twice before the next Enter is never confirmed.
 
 ## Other rules
 - The keyboard is never handed over to the simulator, so that nobody can press Enter on half a line.
@@ -48,10 +51,12 @@ None.
 - If the replies can't be shown, as after `| head`, the job halts.
 - Where the simulator does the echoing:
   - With a prompt, a row of one character ahead of a line's echo, or in place of a blank line's Enter, is a stray key and halts the job.
-  - A prompt that comes with no line break since Enter, or after text ahead of that break, also waits 50 ms for a redraw. Further messages don't extend the 50 ms, and `--timeout` doesn't cut it short.
+  - Without `--reply`, a prompt that comes with no line break since Enter, or after text ahead of that break, also waits 50 ms for a redraw. Further messages don't extend the 50 ms, and `--timeout` doesn't cut it short.
   - A message's own line break counts as seen wherever it comes in the job, even in the greeting or a pause.
   - Under `--no-prompt`, a row of one character after Enter and a message is taken for a stray key.
-- A simulator that exits after reading a line confirms it without another prompt, unless the last that it showed was a redraw of that line.
+- With both `--prompt` and `--reply`, the prompt may end the reply's own row, as in `ok mill> `.
+- A simulator that exits after reading a line confirms it without another prompt or reply, unless the last that it showed was a redraw of that line.
+- An unfinished marked message, such as a readout after the prompt, holds up only the first line at which it's seen. It's known again whatever its numbers are. Under `--no-prompt`, a terminal that can reprint waits for no message.
 - A second answer:
   - It halts a paused job at once. For the last line, or one before a Q, it counts until the simulator exits or is stopped.
   - Without `--reply`, a line's answer is the last unmarked row ahead of its prompt. Other rows may repeat freely.

@@ -1,4 +1,5 @@
 # Reviews
+These say what was seen at the time. Bugs 2, 3, 6 and 7 have since been fixed, and giving both `--prompt` and `--reply` avoids 1 and 5. README.md gives what's left as limits.
 
 ## 2027-01-06, at db9f292
 Tried the built program on real terminals:
