@@ -319,7 +319,6 @@ fn begins_block(text: [u8]) -> Bool {
 
   var start = List<u8>()
   for at, byte in text {
-    invariant has_value(text) or not has_value(start)
     invariant if text.size >= 2 and text[0].is_letter() and text[1].is_letter() {
       (at < 1 or start.get(0) == text[0].lower_ascii())
         and (at < 2 or start.get(1) == text[1].lower_ascii())

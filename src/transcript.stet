@@ -205,16 +205,6 @@ pub proof fn ends_row(start: [u8], output: [u8], signs: Signs) {
   claim if shows_reply(start, output, signs) or shows_earlier_reply(start, output, signs) {
     shows_earlier_reply(start, ended, signs)
   }
-
-  earlier_reply_was_shown(start, output, signs)
-}
-
-proof fn earlier_reply_was_shown(start: [u8], output: [u8], signs: Signs) {
-  claim if shows_earlier_reply(start, output, signs) { shows_reply(start, output, signs) }
-
-  if output.size > 0 {
-    earlier_reply_was_shown(start, output[..output.size - 1], signs)
-  }
 }
 
 // Worked examples, which show that the definition refuses what it should.
