@@ -320,3 +320,11 @@ test "nor does the next line, however often it's redrawn" (setup: Setup, has_rep
     expect paste(setup.cue(), ["M", "G"]) == Outcome { confirmed: 2, ending: :done }
   }
 }
+
+test "nor does a stray key that's redrawn in place of a blank line" {
+  responses: List<Text> = ["7{"\r\n<Idle>\r\nmill> 7".repeat(4)}"]
+  with Simulator = ScriptedSimulator { unheard: "mill> ".bytes, responses } {
+    expect paste(Setup.prompted.cue(), [""]).ending
+      == :halted(Halt { cause: :fault(:no_enter_echo), was_entered: true })
+  }
+}

@@ -15,12 +15,12 @@ type Stage =
 
 pub type RepeatWatch {
   stage: Stage,
-  held: List<u8>,  // the line, if the simulator could redraw it
+  held: List<u8>?,  // the line, if the simulator could redraw it
 }
 
-pub fn RepeatWatch.idle() -> RepeatWatch { RepeatWatch { stage: :unwatched, held: [] } }
+pub fn RepeatWatch.idle() -> RepeatWatch { RepeatWatch { stage: :unwatched, held: none } }
 
-pub fn RepeatWatch.new(held: [u8]) -> RepeatWatch { RepeatWatch { stage: :silent, held } }
+pub fn RepeatWatch.new(take held: List<u8>?) -> RepeatWatch { RepeatWatch { stage: :silent, held } }
 
 pub fn RepeatWatch.is_answered_twice(self) -> Bool { @stage == :answered_twice }
 
@@ -28,7 +28,7 @@ pub fn RepeatWatch.is_answered_twice(self) -> Bool { @stage == :answered_twice }
 // that it may have the echo of.
 pub fn RepeatWatch.read_row(edit self, row: [u8], is_finished: Bool, keys: [u8], signs: Signs) {
   if @stage is :answered_twice | :unwatched { return }
-  if @stage is not :answered(_) | :repeated(_) and cue.is_redraw(signs, row, @held) {
+  if @stage is not :answered(_) | :repeated(_) and @is_redraw(row, signs) {
     if is_finished { @stage = :after_message }
   } else if signs.reply() is some(reply) {
     text = from_sign(signs.after_prompt(row) else row, reply, keys) else return
@@ -41,6 +41,13 @@ pub fn RepeatWatch.read_row(edit self, row: [u8], is_finished: Bool, keys: [u8],
 
     if is_finished { @count_text(rest else row, keys, signs) }
   }
+}
+
+// A blank line whose Enter was garbled is redrawn as that stray key.
+fn RepeatWatch.is_redraw(self, row: [u8], signs: Signs) -> Bool {
+  line = @held else return false
+  if not line.is_empty() { return cue.is_redraw(signs, row, line) }
+  signs.after_prompt(row) is some(rest) and signs.is_lone_key(rest)
 }
 
 // The first reply counts only as its row ends, so that it isn't counted again as that grows.

@@ -39,7 +39,7 @@ pub fn Talk.expect_text(edit self, piece: [u8]) {
 pub fn Talk.expect_enter(edit self) {
   line = replace(edit @typed, [])
   if @has_cue {
-    @repeats = RepeatWatch.new(if @source == :simulator { line } else { [] })
+    @repeats = RepeatWatch.new(if @source == :simulator { line } else { none })
   }
 
   @row.clear()
