@@ -4,26 +4,19 @@
 None.
 
 ## Rules that must always hold
-1. What arrives means what my file says. Apart from tabs, a line is changed only if it's too long, and then loses only comments and blanks.
-2. If a line won't fit, or has a character that the terminal would act on, I'm told its number and nothing at all is typed.
-3. A line is entered only after all of it has been echoed correctly, within the limits that README.md gives.
-4. No move is ever typed twice, skipped or typed out of order. README.md says when the simulator may still lose one unseen.
-5. When the echo goes wrong or stops, typing stops, and the line that I'm told was the last confirmed really was. Within the limits that README.md gives, it reached the simulator as a line of its own.
-6. A status message never passes for the echo, and never makes the tool lose its place, within the limits that README.md gives.
-7. A pause falls between lines, and nothing is typed until I go on.
-8. Status messages never stop a job in which every key arrived, apart from the halts that README.md gives.
-9. Nothing is typed into a simulator that has no prompt or reply, unless I've said `--no-prompt`. README.md says what passes for a prompt.
-10. A line that isn't blank in my file never arrives blank.
-11. Where the terminal can't reprint, a line whose echo goes wrong within the settling time is never entered. README.md says what passes for a message.
-12. If the simulator reported an error, I'm told a line number, and the job is never called done. README.md says what an error is, and when one may be missed.
-13. Under `--on-error halt`, no key is pressed once an error has been heard. Under `pause`, no new line starts until I go on.
-14. Going on after an error never types a line twice, skips one, or confirms one by another line's reply, within the limits that README.md gives.
-15. A line with an error between its Enter and its prompt or reply is never confirmed, and an error never stands in for a prompt.
-16. A job that's accepted without `--squeeze` is typed exactly the same with it.
-17. No line that's typed is over the limit.
-18. No part of a marked message passes for the echo, the prompt or the reply, within the limits that README.md gives.
-19. With both `--prompt` and `--reply`, a redrawn prompt never confirms a line.
-20. A line that's answered twice before the next Enter is never confirmed.
+README.md says what counts as a prompt, a message and an error. "Within the limits" means within those that it lists.
+
+1. What arrives means what my file says. Apart from tabs, a line is changed only if it's too long. It then loses only its comments, and its blanks if that isn't enough and I gave `--squeeze`. A line that isn't blank in my file never arrives blank.
+2. No line that's typed is over the limit. If a line won't fit, or has a character that the terminal would act on, I'm told its number and nothing at all is typed.
+3. Nothing is typed into a simulator that has no prompt or reply, unless I've said `--no-prompt`.
+4. Within the limits, a line is entered only after all of it has been echoed correctly. Where the terminal can't reprint, its echo also has to stay right for the settling time.
+5. No move is ever typed twice, skipped or typed out of order, even when the job goes on after an error. The limits say when the simulator may still lose one unseen.
+6. When the echo goes wrong or stops, typing stops, and the line that I'm told was the last confirmed really was.
+7. Within the limits, a line is confirmed only if it reached the simulator as a line of its own, and never by another line's reply. It's never confirmed if an error came between its Enter and its prompt or reply, or if it's answered twice before the next Enter.
+8. Within the limits, no status message passes for the echo or makes the tool lose its place, and no part of a marked message passes for the prompt or the reply. An error never stands in for a prompt. With both `--prompt` and `--reply`, a redrawn prompt never confirms a line.
+9. Status messages never stop a job in which every key arrived, apart from the halts that README.md gives.
+10. If the simulator reported an error, I'm told a line number, and the job is never called done. Under `--on-error halt`, no key is pressed once an error has been heard. The limits say when one may be missed.
+11. A pause falls between lines, whether I asked for it or an error did under `--on-error pause`, and nothing is typed until I go on.
 
 ## Other rules
 - The keyboard is never handed over to the simulator, so that nobody can press Enter on half a line.
