@@ -2,46 +2,15 @@
 """Pastes into simulators whose other output looks like an answer."""
 from harness import *
 
-FOUR = ["G1 X1", "G1 X2", "G1 X3", "G1 X4"]
 GUESS = ("--startup", "2s")
-PROMPT = ("--prompt", "mill> ")
-REPLY = ("--reply", "ok", "--startup", "2s")
-BOTH = (*PROMPT, "--reply", "ok")
-NO_CUE = "halted: the simulator's prompt or reply didn't come (see --timeout and --prompt)"
-
-
-def mill(on_line, prompt="mill> "):
-    """It leaves the echo to its terminal. `move` throws away what was typed in that time."""
-    return python(rf"""
-def move(seconds):
-    time.sleep(seconds)
-    termios.tcflush(0, termios.TCIFLUSH)
-say({prompt!r})
-while line := os.read(0, 4096).decode().rstrip("\n"):
-    run(line)
-    {on_line}
-""")
-
-
-def echoes_for_itself(on_line):
-    """It drops as many keys as `on_line` puts in `drops`."""
-    return python(rf"""
-tty.setraw(0)
-say("mill> ")
-line, drops = "", 0
-while (key := os.read(0, 1).decode()) != "\x04":
-    if drops:
-        drops -= 1
-    elif key == "\r":
-        run(line); say("\r\n")
-        {on_line}
-        line = ""
-    else:
-        line += key; say(key)
-""")
-
+BOTH = (*MILL_PROMPT, "--reply", "ok")
 
 PART = ["G21", "N10 G1 X-120.125 Y-35.500 Z-12.25", "G0 Z5", "M30"]
+
+
+def answering(answer, prompt="mill> "):
+    """It carries out each line, and then runs this Python."""
+    return echoed_by_terminal(prompt, "run(line)\n" + answer)
 
 
 def small_buffer(delay=0):
@@ -74,7 +43,7 @@ def test_a_line_that_is_answered_twice():
 
 
 def test_the_last_line_may_be_answered_again_after_the_end_of_input():
-    for options in [PROMPT, BOTH]:
+    for options in [MILL_PROMPT, BOTH]:
         expect(
             paste(PART[:2], small_buffer(0.2), *options), 3,
             *answered_twice(2), "last confirmed line: 1",
@@ -84,24 +53,24 @@ def test_the_last_line_may_be_answered_again_after_the_end_of_input():
 def test_a_message_and_a_prompt_are_not_a_second_answer():
     for message in ["[MSG: idle]", "Spindle at speed"]:
         for options in [GUESS, REPLY, BOTH]:
-            simulator = mill(rf'say("ok\nmill> {message}\nmill> ")')
+            simulator = answering(rf'say("ok\nmill> {message}\nmill> ")')
             expect_done(paste(PART, simulator, *options), PART)
 
 
 def test_the_middle_of_a_message_is_not_a_short_prompt():
-    simulator = mill(r'say("[MSG: X0 -> "); move(0.1); say("X1]\nok\n> ")', "> ")
+    simulator = answering(r'say("[MSG: X0 -> "); move(0.1); say("X1]\nok\n> ")', "> ")
     for options in [GUESS, ("--prompt", "> ")]:
         expect_done(paste(FOUR, simulator, *options), FOUR)
 
 
 def test_a_guessed_prompt_may_look_like_a_message():
     for prompt in ["[mill]$ ", "<mill> ", "status> "]:
-        expect_done(paste(FOUR, mill(rf'say("ok\n{prompt}")', prompt), *GUESS), FOUR)
+        expect_done(paste(FOUR, answering(rf'say("ok\n{prompt}")', prompt), *GUESS), FOUR)
 
 
 def test_a_question_is_not_a_guessed_prompt():
     question = "Change the tool and press Enter> "
-    simulator = mill(rf'say({question!r} if "M6" in line else "ok\n> ")', "> ")
+    simulator = answering(rf'say({question!r} if "M6" in line else "ok\n> ")', "> ")
     result = paste(["G21", "T2 M6", "G43 H2", "G1 Z-1"], simulator, *GUESS, "--timeout", "2s")
     expect(result, 3, NO_CUE, "line 2 was entered, and may have run", "last confirmed line: 1")
     assert result.stdout.endswith(question + "\n")  # The terminal would have echoed any key.
@@ -111,28 +80,39 @@ def test_the_end_of_a_message_is_not_the_echo():
     lines = ["G21", "G91 X5", "M30"]
 
     def dropping(count):
-        return echoes_for_itself(rf"""if line != "G21": say("ok\r\nmill> ")
-        else: say("ok\r\nmill> STATUS: mode "); time.sleep(0.02); say("G91\r\n"); drops = {count}""")
+        return echoes_for_itself(
+            start="drops = 0",
+            on_key="if drops: drops -= 1; continue",
+            on_line=rf"""
+                run(line)
+                if line != "G21": say("ok\r\nmill> ")
+                else:
+                    say("ok\r\nmill> STATUS: mode "); time.sleep(0.02); say("G91\r\n")
+                    drops = {count}
+            """,
+        )
 
     expect(
-        paste(lines, dropping(3), *PROMPT, "--timeout", "3s"), 3,
-        "halted: the echo went wrong or stopped", "line 2 was not entered", "last confirmed line: 1",
+        paste(lines, dropping(3), *MILL_PROMPT, "--timeout", "3s"), 3,
+        BAD_ECHO, "line 2 was not entered", "last confirmed line: 1",
     )
     assert ran() == ["G21"]
-    expect_done(paste(lines, dropping(0), *PROMPT), lines)
+    expect_done(paste(lines, dropping(0), *MILL_PROMPT), lines)
 
 
 def test_the_end_of_a_message_is_not_the_reply():
-    simulator = mill(r"""move(0.1)
-    if line == "G1 X1": say("ok\nSTATUS: coolant "); time.sleep(0.02)
-    say("ok\n")""", prompt="")
+    simulator = echoed_by_terminal("", r"""
+        run(line); move(0.1)
+        if line == "G1 X1": say("ok\nSTATUS: coolant "); time.sleep(0.02)
+        say("ok\n")
+    """)
     expect_done(paste(FOUR, simulator, *REPLY), FOUR)
 
 
 def test_a_prompt_that_is_redrawn_during_a_move():
     busy = r'say("[MSG: busy]\nmill> "); move(0.2); '
-    expect_done(paste(FOUR, mill(busy + r'say("ok\nmill> ")'), *BOTH), FOUR)
-    rejects = mill(busy + r'say("error:20\nmill> " if "X1" in line else "ok\nmill> ")')
+    expect_done(paste(FOUR, answering(busy + r'say("ok\nmill> ")'), *BOTH), FOUR)
+    rejects = answering(busy + r'say("error:20\nmill> " if "X1" in line else "ok\nmill> ")')
     expect(
         paste(FOUR, rejects, *BOTH, "--error", "error"), 5,
         "error at line 1: error:20", "halted: the simulator reported an error",
@@ -142,7 +122,7 @@ def test_a_prompt_that_is_redrawn_during_a_move():
 
 
 def test_a_prompt_that_comes_well_after_the_reply():
-    simulator = echoes_for_itself(r'say("ok\r\n"); time.sleep(0.02); say("mill> ")')
+    simulator = echoes_for_itself(on_line=r'run(line); say("ok\r\n"); time.sleep(0.02); say(prompt)')
     expect_done(paste(FOUR, simulator, *BOTH), FOUR)
 
 

@@ -2,16 +2,13 @@
 """Pastes into the stand-in simulator."""
 from harness import *
 
-FUSSY = [os.path.join(os.environ["BIN"], "fussy"), "--log", "ran"]
-READY = ("--prompt", "mill> ")
-
 # Counting keys from 1, this is the last digit of the X in line 3.
 DIGIT = str(len(f"{MOVES[0]}\r{MOVES[1]}\rN3 G1 X33"))
 
 
 def test_status_messages_after_every_few_keys():
     for every in ["1", "2", "7"]:
-        expect_done(paste(MOVES, FUSSY + ["--status-every", every], *READY), MOVES)
+        expect_done(paste(MOVES, FUSSY + ["--status-every", every], *MILL_PROMPT), MOVES)
 
 
 def test_prompt_is_found():
@@ -25,12 +22,12 @@ def test_a_prompt_that_is_given_in_part():
 
 def test_overlong_lines():
     note = " (" + "slowly " * 12 + ")"
-    options = (*READY, "--max-line", "80")
+    options = (*MILL_PROMPT, "--max-line", "80")
     expect_done(paste(["G0 X0", "G1 X1" + note], FUSSY, *options), ["G0 X0", "G1 X1"])
     expect(
         paste(["G0 X0", "X1 " * 30 + note], FUSSY, *options), 1,
         "line 2: it's 89 bytes long even without its comment, and the limit is 80",
-        "refused: nothing was typed",
+        REFUSED,
     )
     assert ran() == []
 
@@ -40,16 +37,16 @@ def test_a_line_that_is_all_comment_never_arrives_blank():
         "G91 G1 X10", "(keep clear of the clamp on the left)", "  ; keep clear of the clamp (left)",
         "(keep clear) ; of the clamp", "(short)", "Y20 (keep clear of the clamp)",
     ]
-    result = paste(lines, FUSSY, *READY, "--max-line", "20")
+    result = paste(lines, FUSSY, *MILL_PROMPT, "--max-line", "20")
     expect_done(result, ["G91 G1 X10", "()", ";", "()", "(short)", "Y20"])
 
 
 def test_an_empty_comment_has_to_fit_too():
-    options = (*READY, "--max-line", "1")
+    options = (*MILL_PROMPT, "--max-line", "1")
     expect(
         paste(["(note)"], FUSSY, *options), 1,
         "line 1: it's 2 bytes long even without its comment, and the limit is 1",
-        "refused: nothing was typed",
+        REFUSED,
     )
     assert ran() == []
     expect(paste(["; note"], FUSSY, *options), 0, "done: 1 line confirmed")
@@ -58,7 +55,7 @@ def test_an_empty_comment_has_to_fit_too():
 
 def expect_halt(result, confirmed):
     expect(
-        result, 3, "halted: the echo went wrong or stopped",
+        result, 3, BAD_ECHO,
         f"line {confirmed + 1} was not entered", f"last confirmed line: {confirmed}",
     )
     assert ran() == MOVES[:confirmed]
@@ -67,7 +64,7 @@ def expect_halt(result, confirmed):
 def test_faults():
     for fault in ["--drop-key", "--garble-key", "--freeze-at-key"]:
         simulator = FUSSY + [fault, DIGIT, "--status-every", "3"]
-        expect_halt(paste(MOVES, simulator, *READY, "--timeout", "3s"), 2)
+        expect_halt(paste(MOVES, simulator, *MILL_PROMPT, "--timeout", "3s"), 2)
 
 
 WITH_BLANK = ["G21", "", "G1 X10"]
@@ -75,13 +72,13 @@ WITH_BLANK = ["G21", "", "G1 X10"]
 
 def test_a_blank_line_amid_messages():
     for every in ["5", "1"]:
-        expect_done(paste(WITH_BLANK, FUSSY + ["--status-every", every], *READY), WITH_BLANK)
+        expect_done(paste(WITH_BLANK, FUSSY + ["--status-every", every], *MILL_PROMPT), WITH_BLANK)
 
 
 def test_a_garbled_enter_on_a_blank_line():
     simulator = FUSSY + ["--garble-key", "5", "--status-every", "5"]
     expect(
-        paste(WITH_BLANK, simulator, *READY, "--timeout", "3s"), 3,
+        paste(WITH_BLANK, simulator, *MILL_PROMPT, "--timeout", "3s"), 3,
         "halted: the echo went wrong or stopped at the end of the line",
         "line 2 was entered, and may have run", "last confirmed line: 1",
     )
@@ -89,7 +86,7 @@ def test_a_garbled_enter_on_a_blank_line():
 
 
 def test_a_limit_that_it_was_not_told_of():
-    expect_halt(paste(MOVES[:1] + ["X1 " * 30], FUSSY, *READY, "--timeout", "3s"), 1)
+    expect_halt(paste(MOVES[:1] + ["X1 " * 30], FUSSY, *MILL_PROMPT, "--timeout", "3s"), 1)
 
 
 def test_rejected_lines_amid_messages():
@@ -97,7 +94,7 @@ def test_rejected_lines_amid_messages():
     for every in ["1", "2", "7", "50"]:
         simulator = FUSSY + ["--reject", "G12", "--status-every", every]
         expect(
-            paste(lines, simulator, *READY, "--error", "error", "--on-error", "continue"), 5,
+            paste(lines, simulator, *MILL_PROMPT, "--error", "error", "--on-error", "continue"), 5,
             "error at line 2: error:20", "error at line 4: error:20",
             "finished with errors: 3 of 5 lines confirmed",
         )
@@ -106,7 +103,7 @@ def test_rejected_lines_amid_messages():
 
 def test_a_long_program():
     lines = [f"N{n} G1 X{n % 997}.125 Y-{n % 89}.5 (pass {n // 100})" for n in range(3000)]
-    expect_done(paste(lines, FUSSY, *READY), lines)
+    expect_done(paste(lines, FUSSY, *MILL_PROMPT), lines)
 
 
 run_all(globals())

@@ -1,31 +1,22 @@
 """Helpers for the scripts that run the built program on real terminals."""
 import os
 import subprocess
-import sys
+
+from simulators import *
 
 PROGRAM = os.environ["PROGRAM"]
 
 MOVES = [f"N{n} G1 X{n * 11}.00 Y-{n}.5 F100" for n in range(1, 41)]
+FOUR = ["G1 X1", "G1 X2", "G1 X3", "G1 X4"]
+
+MILL_PROMPT = ("--prompt", "mill> ")
+SHORT_PROMPT = ("--prompt", "> ")
+REPLY = ("--reply", "ok", "--startup", "2s")
 
 WARNING = "warning: with no prompt or reply, a lost line may have gone unseen"
-
-# Each simulator logs the lines that it carries out to ./ran.
-PRELUDE = """
-import os, select, signal, sys, termios, threading, time, tty
-log = open("ran", "a", buffering=1)
-def say(text): os.write(1, text.encode())
-def run(line): print(line.rstrip("\\n"), file=log)
-def chatter(text, interval):
-    def loop():
-        while True:
-            time.sleep(interval)
-            say(text)
-    threading.Thread(target=loop, daemon=True).start()
-"""
-
-
-def python(source):
-    return [sys.executable, "-c", PRELUDE + source]
+BAD_ECHO = "halted: the echo went wrong or stopped"
+NO_CUE = "halted: the simulator's prompt or reply didn't come (see --timeout and --prompt)"
+REFUSED = "refused: nothing was typed"
 
 
 def command(lines, simulator, *options):
@@ -45,6 +36,11 @@ def paste(lines, simulator, *options):
 def ran():
     with open("ran") as file:
         return file.read().splitlines()
+
+
+def keys():
+    with open("keys", "rb") as file:
+        return file.read().decode()
 
 
 def expect(result, code, *messages):

@@ -36,7 +36,7 @@ class Session:
         self.modes = termios.tcgetattr(self.slave)
         self.unread = ""
         self.tool = subprocess.Popen(
-            command(lines, simulator, "--prompt", "> ", *options),
+            command(lines, simulator, *SHORT_PROMPT, *options),
             stdin=self.slave, stdout=self.slave, stderr=self.slave, start_new_session=True,
             preexec_fn=lambda: fcntl.ioctl(0, termios.TIOCSCTTY, 0),
         )

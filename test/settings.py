@@ -7,15 +7,9 @@ import termios
 
 from harness import *
 
-READY = ("--prompt", "> ")
-
 
 def under(settings):
-    return python(f"""
-os.system({"stty " + settings!r})
-say("> ")
-for line in sys.stdin: run(line); say("> ")
-""")
+    return echoed_by_terminal("> ", "run(line); say(prompt)", start=f"os.system({'stty ' + settings!r})")
 
 
 def arrives(settings, byte):
@@ -37,7 +31,7 @@ def test_just_the_printable_bytes_that_would_not_arrive_are_refused():
         file.write(b"".join(bytes([byte, ord("\n")]) for byte in printable))
     for settings in ["iuclc", "istrip", "erase '#' kill @ eof % eol '!' werase '~' lnext '&'"]:
         result = subprocess.run(
-            [PROGRAM, *READY, "bytes.nc", "--", *under(settings)],
+            [PROGRAM, *SHORT_PROMPT, "bytes.nc", "--", *under(settings)],
             stdin=subprocess.DEVNULL, capture_output=True, text=True, timeout=100,
         )
         refused = [printable[int(n) - 1] for n in re.findall(r"line (\d+):", result.stderr)]
@@ -48,7 +42,7 @@ def test_just_the_printable_bytes_that_would_not_arrive_are_refused():
 def test_an_enter_that_would_erase_or_reprint_the_line():
     for settings in ["kill ^J -echoke", "rprnt ^J"]:
         expect(
-            paste(MOVES, under(settings), *READY), 3,
+            paste(MOVES, under(settings), *SHORT_PROMPT), 3,
             "halted: the terminal's settings leave no key that ends a line",
             "line 1 was not entered", "no line was confirmed",
         )
@@ -57,12 +51,12 @@ def test_an_enter_that_would_erase_or_reprint_the_line():
 
 def test_a_reprint_key_that_would_enter_or_erase_the_line():
     for settings in ["rprnt ^M", "rprnt ^W"]:
-        expect_done(paste(MOVES, under(settings), *READY), MOVES)
+        expect_done(paste(MOVES, under(settings), *SHORT_PROMPT), MOVES)
 
 
 def test_an_end_of_input_that_would_enter_a_blank_line():
     expect(
-        paste(MOVES, under("eof ^M"), *READY, "--timeout", "3s"), 0,
+        paste(MOVES, under("eof ^M"), *SHORT_PROMPT, "--timeout", "3s"), 0,
         "the simulator didn't exit, so it was stopped (see --timeout)", "done: 40 lines confirmed",
     )
     assert ran() == MOVES
@@ -82,7 +76,7 @@ while (key := os.read(0, 1).decode()) != "\\x04":
 
 
 def test_an_enter_that_is_echoed_as_a_caret_and_a_letter():
-    expect_done(paste(MOVES, key_by_key("raw"), *READY, "--timeout", "3s"), MOVES)
+    expect_done(paste(MOVES, key_by_key("raw"), *SHORT_PROMPT, "--timeout", "3s"), MOVES)
 
 
 def test_every_way_that_a_terminal_passes_and_echoes_enter():
@@ -90,7 +84,7 @@ def test_every_way_that_a_terminal_passes_and_echoes_enter():
     flags = ["icrnl", "inlcr", "igncr", "echoctl", "opost"]
     for settings in itertools.product(*([flag, f"-{flag}"] for flag in flags)):
         print(*settings, flush=True)
-        expect_done(paste(lines, key_by_key(" ".join(settings)), *READY), lines)
+        expect_done(paste(lines, key_by_key(" ".join(settings)), *SHORT_PROMPT), lines)
 
 
 run_all(globals())

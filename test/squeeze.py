@@ -2,13 +2,7 @@
 """Pastes lines that fit only without their comments or blanks."""
 from harness import *
 
-FUSSY = [os.path.join(os.environ["BIN"], "fussy"), "--log", "ran"]
-ECHOED_BY_TERMINAL = python("""
-say("mill> ")
-for line in sys.stdin: run(line); say("mill> ")
-""")
-READY = ("--prompt", "mill> ")
-REFUSED = "refused: nothing was typed"
+ECHOED_BY_TERMINAL = echoed_by_terminal(on_line="run(line); say(prompt)")
 
 LONG = "N10 G1 X-120.125 Y-35.500 Z-1.250"
 SHORT = "N10G1X-120.125Y-35.500Z-1.250"
@@ -16,7 +10,7 @@ PART = ["G21 G90", LONG, "M30"]
 
 
 def squeeze(lines, simulator=FUSSY, *options, limit=30):
-    return paste(lines, simulator, *READY, "--squeeze", "--max-line", str(limit), *options)
+    return paste(lines, simulator, *MILL_PROMPT, "--squeeze", "--max-line", str(limit), *options)
 
 
 def expect_one_line(result, line):
@@ -27,7 +21,7 @@ def expect_one_line(result, line):
 def test_a_line_is_squeezed_only_on_request():
     expect_done(squeeze(PART), ["G21 G90", SHORT, "M30"])
     expect(
-        paste(PART, FUSSY, *READY, "--max-line", "30"), 1,
+        paste(PART, FUSSY, *MILL_PROMPT, "--max-line", "30"), 1,
         "line 2: it's 33 bytes long, and the limit is 30", REFUSED,
     )
 
@@ -67,7 +61,7 @@ while key := os.read(0, 1): run(repr(key))
 
 def test_the_limit_of_the_terminal():
     line = "G1" + " " * 5000 + "X1"
-    expect_one_line(paste([line], ECHOED_BY_TERMINAL, *READY, "--squeeze"), "G1X1")
+    expect_one_line(paste([line], ECHOED_BY_TERMINAL, *MILL_PROMPT, "--squeeze"), "G1X1")
 
 
 def test_an_error_at_a_squeezed_line():
@@ -106,7 +100,7 @@ def test_a_second_block_is_not_cut_off_as_a_comment():
     blocks = ["G0 Z#<safe>", "G2 X5 Y5 CR=5", "M98 <PART>", "N 20 GOTO 5", "goto 100",
               "if [#1 gt 5] goto 9"]
     lines = [f"G1 X1 Y2;{block}" for block in blocks]
-    options = (*READY, "--max-line", "12")
+    options = (*MILL_PROMPT, "--max-line", "12")
     expect(
         paste(lines, FUSSY, *options), 1,
         *(f"line {number}: it's {len(line)} bytes long, the limit is 12, and cutting it might"

@@ -6,18 +6,11 @@ import time
 
 from harness import *
 
-READY = ("--prompt", "> ")
-
-PROMPTS = """
-say("> ")
-for line in sys.stdin:
-    run(line)
-    say("ok\\n> ")
-"""
+PLAIN = echoed_by_terminal("> ")
 
 
 def test_replies_are_shown():
-    result = paste(["G0 X0", "M30"], python(PROMPTS), *READY)
+    result = paste(["G0 X0", "M30"], PLAIN, *SHORT_PROMPT)
     expect_done(result, ["G0 X0", "M30"])
     assert result.stdout == "> G0 X0\nok\n> M30\nok\n> \n", result.stdout
 
@@ -32,47 +25,30 @@ NO_PROMPT_FOUND = (
     "if it's silent, --no-prompt accepts the risk that a lost line goes unseen",
 )
 
-FOUR_MOVES = ["G1 X1", "G1 X2", "G1 X3", "G1 X4"]
-
 
 def test_a_busy_simulator_with_no_prompt_needs_its_reply():
-    simulator = python("""
-while line := sys.stdin.readline():
-    run(line)
-    time.sleep(0.1)
-    termios.tcflush(0, termios.TCIFLUSH)
-    say("ok\\n")
-""")
-    result = paste(FOUR_MOVES, simulator)
+    simulator = echoed_by_terminal("", r'run(line); move(0.1); say("ok\n")')
+    result = paste(FOUR, simulator)
     expect(result, 2, *NO_PROMPT_FOUND)
     assert ran() == [] and result.stdout == ""  # The terminal would have echoed any key.
-    expect_done(paste(FOUR_MOVES, simulator, "--reply", "ok"), FOUR_MOVES)
+    expect_done(paste(FOUR, simulator, "--reply", "ok"), FOUR)
 
 
 def test_a_silent_simulator_needs_consent_but_bad_lines_are_refused_first():
-    expect(paste(FOUR_MOVES, ["cat"]), 2, *NO_PROMPT_FOUND)
-    expect(paste(FOUR_MOVES, ["cat"], "--no-prompt"), 0, WARNING, "done: 4 lines confirmed")
-    assert paste(FOUR_MOVES, ["cat"], "--no-prompt", "--reply", "ok").returncode == 2
+    expect(paste(FOUR, ["cat"]), 2, *NO_PROMPT_FOUND)
+    expect(paste(FOUR, ["cat"], "--no-prompt"), 0, WARNING, "done: 4 lines confirmed")
+    assert paste(FOUR, ["cat"], "--no-prompt", "--reply", "ok").returncode == 2
     expect(
         paste(["G1 X1", "G1 X2\x03", "G1 X3", "G1 X4"], ["cat"]), 1,
-        "line 2: ^C in column 6 would interrupt the simulator", "refused: nothing was typed",
+        "line 2: ^C in column 6 would interrupt the simulator", REFUSED,
     )
 
 
 def test_half_a_message_at_the_end_of_startup():
-    simulator = python("""
-tty.setraw(0)
-say("<Idle|")
-select.select([0], [], [])
-time.sleep(0.2)
-say("X0>\\r\\n")
-line = ""
-while (key := os.read(0, 1).decode()) != "\\x04":
-    if key == "\\r":
-        run(line); line = ""; say("\\r\\n")
-    else:
-        line += key; say(key)
-""")
+    simulator = echoes_for_itself(
+        "", "run(line)",
+        start=r'say("<Idle|"); select.select([0], [], []); time.sleep(0.2); say("X0>\r\n")',
+    )
     lines = ["G1 X10", "Y20"]
     expect_done(paste(lines, simulator, "--startup", "3s", "--no-prompt"), lines, WARNING)
 
@@ -87,14 +63,14 @@ except EOFError: pass
 
 def test_readline():
     long_line = "G1" + " X1" * 200
-    result = paste(["G0\tX0", long_line] + MOVES, READLINE, "--prompt", "mill> ")
+    result = paste(["G0\tX0", long_line] + MOVES, READLINE, *MILL_PROMPT)
     expect_done(result, ["G0 X0", long_line] + MOVES)
 
 
 def test_readline_echoes_only_whole_characters():
     simulator = ["env", "LC_ALL=C.UTF-8", *READLINE]
     lines = ["T1(Ø6 mill)", "G1 X5 (45°)"]
-    expect_done(paste(lines, simulator, "--prompt", "mill> ", "--timeout", "3s"), lines)
+    expect_done(paste(lines, simulator, *MILL_PROMPT, "--timeout", "3s"), lines)
 
 
 def test_prompt_is_found_and_awaited():
@@ -113,15 +89,9 @@ for count in range(1, 99):
 
 def test_a_number_is_not_a_prompt_of_dots_or_dashes():
     for prompt in [".", "- "]:
-        simulator = python(f"""
-say({prompt!r})
-while line := sys.stdin.readline():
-    run(line)
-    say("10 mm to go\\n")
-    time.sleep(0.1)
-    termios.tcflush(0, termios.TCIFLUSH)
-    say({prompt!r})
-""")
+        simulator = echoed_by_terminal(
+            prompt, r'run(line); say("10 mm to go\n"); move(0.1); say(prompt)',
+        )
         expect_done(paste(MOVES[:4], simulator, f"--prompt={prompt}"), MOVES[:4])
 
 
@@ -144,23 +114,15 @@ if os.fork() == 0:
 time.sleep(0.5); say("> "); run(input())
 """)
     expect(
-        paste(["G0 X0", "X1" * 2000], simulator, *READY, "--piece", "1", "--timeout", "3s"), 3,
-        "halted: the echo went wrong or stopped", "line 2 was not entered", "last confirmed line: 1",
+        paste(["G0 X0", "X1" * 2000], simulator, *SHORT_PROMPT, "--piece", "1", "--timeout", "3s"), 3,
+        BAD_ECHO, "line 2 was not entered", "last confirmed line: 1",
     )
     assert ran() == ["G0 X0"]
 
 
 def test_a_simulators_own_conventions():
     # It has no prompt, does its own echoing, and its messages begin like a move.
-    simulator = python("""
-tty.setraw(0)
-line = ""
-while (key := os.read(0, 1).decode()) != "\\x04":
-    if key == "\\r":
-        run(line); line = ""; say("\\r\\nok\\r\\n")
-    else:
-        line += key; say(key + "X-AXIS 10\\r\\n")
-""")
+    simulator = echoes_for_itself("", on_key=r'echo += "X-AXIS 10\r\n"')
     options = ("--startup", "3s", "--status", "X-AXIS", "--comments", "semicolon", "--max-line", "32")
     lines = MOVES + ["X=SIN(30) ; half of the way across"]
     result = paste(lines, simulator, "--no-prompt", *options)
@@ -168,23 +130,23 @@ while (key := os.read(0, 1).decode()) != "\\x04":
 
 
 def test_the_simulators_own_keys_are_refused():
-    simulator = python('os.system("stty erase \\\\# kill @ eof %")' + PROMPTS)
+    simulator = echoed_by_terminal("> ", start="""os.system("stty erase '#' kill @ eof %")""")
     expect(
-        paste(["%", "G0 X0", "G1 X#1", "G1 \x03"], simulator, *READY), 1,
+        paste(["%", "G0 X0", "G1 X#1", "G1 \x03"], simulator, *SHORT_PROMPT), 1,
         "line 1: % in column 1 would end the simulator's input",
         "line 3: # in column 5 would erase what was typed before it",
         "line 4: ^C in column 4 would interrupt the simulator",
-        "refused: nothing was typed",
+        REFUSED,
     )
     assert ran() == []
 
 
 def test_longest_line_that_the_terminal_holds():
     line = "X1" * 2044
-    expect_done(paste([line, line + " (note)"], python(PROMPTS), *READY), [line, line])
+    expect_done(paste([line, line + " (note)"], PLAIN, *SHORT_PROMPT), [line, line])
     expect(
-        paste(["G0", line + "1"], python(PROMPTS), *READY), 1,
-        "line 2: it's 4089 bytes long, and the limit is 4088", "refused: nothing was typed",
+        paste(["G0", line + "1"], PLAIN, *SHORT_PROMPT), 1,
+        "line 2: it's 4089 bytes long, and the limit is 4088", REFUSED,
     )
 
 
@@ -211,7 +173,7 @@ while (keys := os.read(0, 999).decode()[-16:]) != "\\x04":
             line += key
     time.sleep(0.02)
 """)
-    expect_done(paste(MOVES[:5], simulator, *READY), MOVES[:5])
+    expect_done(paste(MOVES[:5], simulator, *SHORT_PROMPT), MOVES[:5])
 
 
 def test_input_thrown_away_by_a_slow_start():
@@ -225,25 +187,14 @@ def test_input_thrown_away_by_a_slow_start():
 
 def test_half_a_line_never_runs():
     # It stops echoing in the second line, and would run what it has if its input ended.
-    simulator = python("""
-tty.setraw(0)
-signal.signal(signal.SIGHUP, signal.SIG_IGN)
-signal.signal(signal.SIGTERM, signal.SIG_IGN)
-say("> ")
-line = ""
-try:
-    while key := os.read(0, 1).decode():
-        if key == "\\r":
-            run(line); line = ""; say("\\r\\n> ")
-        else:
-            line += key
-            if line.startswith("N2 G1"): open("stuck", "w").close()
-            else: say(key)
-finally:
-    run(line)
-""")
+    simulator = echoes_for_itself(
+        "> ", "run(line); say(prompt)",
+        start="for ignored in [signal.SIGHUP, signal.SIGTERM]: signal.signal(ignored, signal.SIG_IGN)",
+        on_key='if (line + key).startswith("N2 G1"): open("stuck", "w").close(); echo = ""',
+        at_end="run(line)",
+    )
     tool = subprocess.Popen(
-        command(MOVES, simulator, *READY, "--timeout", "60s"),
+        command(MOVES, simulator, *SHORT_PROMPT, "--timeout", "60s"),
         stdin=subprocess.DEVNULL, stdout=subprocess.DEVNULL, stderr=subprocess.PIPE, text=True,
     )
     while not os.path.exists("stuck"):
@@ -259,8 +210,9 @@ finally:
 
 
 def test_the_terminal_is_dumb_and_wider_than_the_longest_line():
-    simulator = python('run(f"{os.environ[\'TERM\']} {os.get_terminal_size(0).columns}")' + PROMPTS)
-    assert paste(["G0", "X1" * 100], simulator, *READY).returncode == 0
+    logs_terminal = """run(f"{os.environ['TERM']} {os.get_terminal_size(0).columns}")"""
+    simulator = echoed_by_terminal("> ", start=logs_terminal)
+    assert paste(["G0", "X1" * 100], simulator, *SHORT_PROMPT).returncode == 0
     assert ran()[0] == "dumb 280"
 
 
@@ -268,7 +220,7 @@ def test_replies_that_cannot_be_shown():
     reader, writer = os.pipe()
     os.close(reader)
     result = subprocess.run(
-        command(MOVES, python(PROMPTS), *READY),
+        command(MOVES, PLAIN, *SHORT_PROMPT),
         stdin=subprocess.DEVNULL, stdout=writer, stderr=subprocess.PIPE, text=True, timeout=100,
     )
     os.close(writer)
@@ -286,7 +238,7 @@ say("> ")
 for line in sys.stdin: run(line); say("<Run|X1.000 Y2.000>\\n" * 5000 + "> ")
 """)
     tool = subprocess.Popen(
-        command(MOVES[:3], simulator, *READY, "--timeout", "3s"),
+        command(MOVES[:3], simulator, *SHORT_PROMPT, "--timeout", "3s"),
         stdin=subprocess.DEVNULL, stdout=subprocess.PIPE, stderr=subprocess.PIPE, text=True,
     )
     time.sleep(5)  # Nobody reads the replies, as after Ctrl-S or in a pager.
@@ -298,11 +250,11 @@ def test_simulator_that_fails():
     expect(paste(MOVES, ["./missing"]), 2, "can't start ./missing: no such file or folder")
     for _ in range(50):  # It may or may not have gone by the time that its terminal is opened.
         expect(
-            paste(MOVES, ["false"], *READY), 3, "the simulator exited with code 1",
+            paste(MOVES, ["false"], *SHORT_PROMPT), 3, "the simulator exited with code 1",
             "halted: the simulator has exited", "line 1 was not entered", "no line was confirmed",
         )
     expect(
-        paste(MOVES, python(PROMPTS + "sys.exit(7)"), *READY), 4,
+        paste(MOVES, echoed_by_terminal("> ", at_end="sys.exit(7)"), *SHORT_PROMPT), 4,
         "the simulator exited with code 7", "done: 40 lines confirmed",
     )
 
