@@ -50,6 +50,41 @@ def test_the_last_line_may_be_answered_again_after_the_end_of_input():
         )
 
 
+def test_a_second_answer_amid_the_next_lines_keys():
+    simulator = echoes_for_itself(
+        on_key=r'if keys.tell() == len("G1 X1\rG1 X2\rG1"): echo += "\r\nok\r\nmill> "',
+    )
+    expect(
+        paste(FOUR, simulator, *BOTH, "--piece", "1"), 3,
+        *answered_twice(2), "line 3 was not entered",
+        "the second answer may instead have been to the first keys of line 3",
+        "last confirmed line: 1",
+    )
+    assert ran() == FOUR[:2]
+
+
+def test_a_reply_in_the_middle_of_the_first_line():
+    simulator = echoes_for_itself("", on_key=r'if key == "Z": echo += "\r\nok\r\n"')
+    expect(
+        paste(["G1 Z-5"], simulator, "--reply", "ok"), 3,
+        "halted: the simulator replied early, so part of the line may have run",
+        "line 1 was not entered", "no line was confirmed",
+    )
+    assert ran() == []
+
+
+def test_a_readout_whose_numbers_change_holds_up_just_one_line():
+    simulator = echoed_by_terminal(start="count, last_answer = 0, time.monotonic()", on_line=r"""
+        count += 1
+        run(line)
+        if count > 1 and time.monotonic() - last_answer >= 1: run("that was held up")
+        last_answer = time.monotonic()
+        say(f"ok\nmill> STATUS: X{-9.5 * count} ")
+    """)
+    expect(paste(FOUR, simulator, *MILL_PROMPT), 0, "done: 4 lines confirmed")
+    assert ran() == [*FOUR[:2], "that was held up", *FOUR[2:]], ran()
+
+
 def test_a_message_and_a_prompt_are_not_a_second_answer():
     for message in ["[MSG: idle]", "Spindle at speed"]:
         for options in [GUESS, REPLY, BOTH]:

@@ -62,6 +62,32 @@ def test_an_end_of_input_that_would_enter_a_blank_line():
     assert ran() == MOVES
 
 
+def test_a_terminal_that_collects_lines_without_echoing_them():
+    expect(
+        paste(FOUR, echoed_by_terminal(start='os.system("stty -echo")'), *MILL_PROMPT), 3,
+        "halted: the simulator has turned the echo off, so nothing can be checked",
+        "line 1 was not entered", "no line was confirmed",
+    )
+    assert ran() == []
+
+
+def test_the_terminals_limit_comes_into_force_during_the_job():
+    lines = ["G21", "G1" + " " * 5000 + "X1"]
+    simulator = echoes_for_itself(on_line=r"""
+        run(line)
+        os.system("stty sane")
+        say("ok\nmill> ")
+        for line in sys.stdin: run(line); say("ok\nmill> ")
+        break
+    """)
+    expect(
+        paste(lines, simulator, *MILL_PROMPT), 3, "halted: the terminal's settings have changed",
+        "line 2: it's 5004 bytes long, and the limit is 4088", "last confirmed line: 1",
+    )
+    assert ran() == ["G21"]
+    expect_done(paste(lines, simulator, *MILL_PROMPT, "--squeeze"), ["G21", "G1X1"])
+
+
 def key_by_key(settings):
     return python(f"""
 os.system({"stty -icanon " + settings!r})

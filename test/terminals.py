@@ -246,6 +246,37 @@ for line in sys.stdin: run(line); say("<Run|X1.000 Y2.000>\\n" * 5000 + "> ")
     expect_done(subprocess.CompletedProcess([], tool.returncode, replies, errors), MOVES[:3])
 
 
+def test_an_empty_file_is_done():
+    expect_done(paste([], echoed_by_terminal(), *MILL_PROMPT), [])
+
+
+# README.md gives this limit.
+def test_an_echo_that_lands_inside_a_color_code_halts_a_good_job():
+    # However slow the machine is, it waits until the tool has shown the end of the first piece.
+    simulator = python(r"""
+say("mill> \x1b[3"); time.sleep(0.3)
+while "1 X" not in open("screen").read(): time.sleep(0.01)
+say("3m<Idle>\x1b[0m\n")
+for line in sys.stdin: run(line); say("ok\nmill> ")
+""")
+    with open("screen", "w") as screen:
+        result = subprocess.run(
+            command(FOUR, simulator, *MILL_PROMPT, "--timeout", "3s"),
+            stdin=subprocess.DEVNULL, stdout=screen, stderr=subprocess.PIPE, text=True, timeout=100,
+        )
+    result.stdout = open("screen").read()
+    expect(result, 3, BAD_ECHO, "line 1 was not entered", "no line was confirmed")
+    assert ran() == []
+
+
+def test_a_simulator_that_is_killed_at_the_end_of_input():
+    simulator = echoed_by_terminal(at_end="os.kill(os.getpid(), signal.SIGKILL)")
+    expect(
+        paste(FOUR, simulator, *MILL_PROMPT), 4,
+        "the simulator was killed by signal 9", "done: 4 lines confirmed",
+    )
+
+
 def test_simulator_that_fails():
     expect(paste(MOVES, ["./missing"]), 2, "can't start ./missing: no such file or folder")
     for _ in range(50):  # It may or may not have gone by the time that its terminal is opened.
