@@ -26,7 +26,7 @@ fn paste(cue: Cue, lines: [Text] = moves) -> Outcome {
 
   var watcher = Watcher.new()
   outcome = job.run(lines.map(line => copy line.bytes), plan, edit watcher)
-  job.heed_second_answer(outcome, watcher.talk)
+  job.heed_second_answer(outcome, watcher.repeats())
 }
 
 const all_confirmed = Outcome { confirmed: 3, ending: :done }

@@ -50,7 +50,7 @@ pub fn Controls.allow_line(
     invariant @is_paused == is_left_paused(old @is_paused) and not has_quit()
 
     watcher.halt_on_error()
-    unshown = watcher.errors.take_unshown()
+    unshown = watcher.errors().take_unshown()
     for error in unshown {
       watcher.end_row()
       Machinist.tell(error.describe())
@@ -63,12 +63,12 @@ pub fn Controls.allow_line(
 
     // Only the first error after a line renews the pause, or an alarm that keeps repeating would
     // take every Space.
-    was_warned = watcher.errors.has_pausing_error_after_line()
+    was_warned = watcher.errors().has_pausing_error_after_line()
     decision = @await_decision(was_warned, edit watcher, hear)
     if decision == :quit { return false }
     watcher.hear_out_message(timeout, hear)
-    if decision == :go and watcher.errors.has_pausing_error_after_line() == was_warned {
-      _ = watcher.errors.take_unshown()
+    if decision == :go and watcher.errors().has_pausing_error_after_line() == was_warned {
+      _ = watcher.errors().take_unshown()
       return true
     }
   }

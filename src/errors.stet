@@ -1,4 +1,5 @@
 // Keeps the simulator's errors, each with the line that it belongs to.
+import ./echo { Source }
 import ./output
 import ./signs { Cue, Signs }
 import ./spotter { Spotter }
@@ -42,8 +43,8 @@ pub fn ErrorLog.look_for(edit self, signs: Signs, on_error: OnError, greeting: [
   @hear(greeting)
 }
 
-pub fn ErrorLog.start_line(edit self, is_echoed_by_terminal: Bool) {
-  if edit @spotter is some(spotter) { spotter.start_line(is_echoed_by_terminal) }
+pub fn ErrorLog.start_line(edit self, source: Source) {
+  if edit @spotter is some(spotter) { spotter.start_line(source) }
 }
 
 pub fn ErrorLog.expect_text(edit self, text: [u8]) {

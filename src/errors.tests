@@ -34,8 +34,8 @@ fn paste(file: Str, cue: Cue = by_prompt, on_error: OnError = :continue) -> Run 
   var watcher = Watcher.new()
   start = Clock.monotonic()
   settled = job.run(program.split_lines(file), plan, edit watcher)
-  outcome = job.heed_second_answer(settled, watcher.talk)
-  errors = watcher.errors.finish().map(error => error.describe())
+  outcome = job.heed_second_answer(settled, watcher.repeats())
+  errors = watcher.errors().finish().map(error => error.describe())
   Run { outcome, errors, time: Clock.monotonic() - start }
 }
 

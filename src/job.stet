@@ -4,9 +4,9 @@ import ./controls { Controls }
 import ./cue { CueWatch }
 import ./errors { OnError }
 import ./program { BadLine, Dialect }
+import ./repeats { RepeatWatch }
 import ./signs { Signs }
 import ./simulator { Simulator }
-import ./talk { Talk }
 import ./tty
 import ./typist { Halt, Pace, Typist }
 import ./watcher { Trouble, Watcher }
@@ -47,18 +47,18 @@ fn Outcome.entered(self) -> Size {
 
 // Returns the outcome to report, once nothing more will be heard. A second answer may come long
 // after its line was confirmed, even after the end of input.
-pub fn heed_second_answer(take outcome: Outcome, talk: Talk) -> Outcome {
-  claim talk.is_answered_twice() or result == outcome
+pub fn heed_second_answer(take outcome: Outcome, repeats: RepeatWatch) -> Outcome {
+  claim repeats.is_answered_twice() or result == outcome
 
   // The job has halted at the last line entered, so the last confirmed is an earlier one.
-  claim if talk.is_answered_twice() {
+  claim if repeats.is_answered_twice() {
     result.ending is :halted(Halt { was_entered: true, .. })
       and result.confirmed < outcome.entered()
       and (result.confirmed == 0 or not outcome.rejected.has(result.confirmed))
       and every later in result.confirmed + 1..outcome.entered() { outcome.rejected.has(later) }
   }
 
-  if not talk.is_answered_twice() { return outcome }
+  if not repeats.is_answered_twice() { return outcome }
   number = outcome.entered()
   rejected = Set.of(outcome.rejected)
   var confirmed: Size = number - 1
@@ -67,7 +67,7 @@ pub fn heed_second_answer(take outcome: Outcome, talk: Talk) -> Outcome {
     confirmed,
     ending: :halted(Halt { cause: :trouble(:answered_twice), was_entered: true }),
     rejected: outcome.rejected.filter(earlier => earlier < number),
-    may_be_answered_early: talk.may_have_read_keys(),
+    may_be_answered_early: repeats.may_have_read_keys(),
   }
 }
 
@@ -197,11 +197,11 @@ pub fn run(lines: [List<u8>], plan: Plan, edit watcher: Watcher) -> Outcome {
 
   // The outcome has to be reported even if this fails.
   watcher.hear_out_error(plan.pace.timeout, _ => {}) catch _ {}
-  if outcome.ending is :done | :quit and watcher.errors.forbids_keys() {
+  if outcome.ending is :done | :quit and watcher.errors().forbids_keys() {
     outcome.ending = :halted(before_enter(:error_reported))
   }
 
-  if outcome.ending is :done | :quit and watcher.talk.is_answered_twice() {
+  if outcome.ending is :done | :quit and watcher.repeats().is_answered_twice() {
     outcome.ending = :halted(before_enter(:answered_twice))
   }
 
@@ -264,8 +264,7 @@ fn await_start(plan: Plan, edit watcher: Watcher) -> Typist {
     :nothing => Signs { ..plan.signs, cue: plan.signs.guess_cue(greeting), is_prompt_guessed: true }
   }
 
-  watcher.errors.look_for(signs, plan.on_error, greeting)
-  watcher.talk.begin(signs, greeting)
+  watcher.begin(signs, plan.on_error, greeting)
   var typist = Typist.new(plan.pace, signs)
   typist.overhear(greeting)
   typist
@@ -313,7 +312,7 @@ pub fn see_off(timeout: Duration, edit watcher: Watcher) {
     if not Simulator.press_end_of_input(key) { fail Trouble.terminal_failed }
 
     // It may be echoed, as ^D, and an error may follow that.
-    watcher.errors.expect_text(tty.key_name(key))
+    watcher.errors().expect_text(tty.key_name(key))
   }
 
   watcher.wait_for_exit(timeout)

@@ -152,12 +152,12 @@ fn paste(options: Options, keyboard: Keyboard) -> Report {
       job.see_off(options.timeout, edit watcher) catch _ {}
     }
 
-    job.heed_second_answer(settled, watcher.talk)
+    job.heed_second_answer(settled, watcher.repeats())
   }
 
   simulator_end = terminal.shut_down()
   watcher.end_row() catch _ {}
-  found = watcher.errors.finish()
+  found = watcher.errors().finish()
   report.describe(outcome, lines.size, simulator_end, had_no_cue: options.no_prompt, errors: found)
 }
 

@@ -120,6 +120,8 @@ fn is_bracketed(text: [u8]) -> Bool {
 
 // Returns what follows the prompt, if the row begins with it.
 pub fn Signs.after_prompt(self, row: [u8]) -> [u8]? {
+  from row
+
   claim if result is some(rest) {
     row.ends_with(rest) and @is_prompt(row[..row.size - rest.size])
   }
@@ -135,6 +137,8 @@ pub fn Signs.after_prompt(self, row: [u8]) -> [u8]? {
 
 // Numbers in a prompt may change, as a line count or a position does.
 fn strip_prompt(row: [u8], prompt: [u8]) -> [u8]? {
+  from row
+
   claim if result is some(rest) {
     row.ends_with(rest) and is_like(row[..row.size - rest.size], prompt)
   }

@@ -2,7 +2,7 @@
 //
 // An error begins its row, or comes straight after the prompt or the echo so far. The machinist's
 // own line may have the same words in it, so this has to know what has been typed.
-import ./echo
+import ./echo { Source }
 import ./signs { Signs }
 
 // The terminal's echo is lost track of in unmarked messages, but it's only ever a few pieces
@@ -28,7 +28,7 @@ type Row {
 
 // The numbers are positions in the keys.
 type Typing {
-  is_echoed_by_terminal: Bool = false,
+  source: Source = :simulator,
   keys: List<u8> = [],
   piece_ends: List<Size> = [],
   last_piece: List<u8> = [],
@@ -43,11 +43,11 @@ type Match { start: Int, echo_end: Int, end: Int }
 
 pub fn Spotter.new(take signs: Signs) -> Spotter { Spotter { signs } }
 
-pub fn Spotter.start_line(edit self, is_echoed_by_terminal: Bool) {
+pub fn Spotter.start_line(edit self, source: Source) {
   if not @has_begun { @row.ruled_out = @row.text.size }
   @has_begun = true
   @row.typing_start = @row.text.size
-  @typing = Typing { is_echoed_by_terminal }
+  @typing = Typing { source }
 }
 
 pub fn Spotter.expect_text(edit self, piece: [u8]) {
@@ -133,7 +133,7 @@ fn Spotter.starts(self, matches: [Match]) -> List<Size> {
 
 // A simulator may garble its echo in the middle of a word, and that's still its echo.
 fn Spotter.is_in_echo(self, at: Size, found: Match) -> Bool {
-  end = if @typing.is_echoed_by_terminal { found.echo_end } else { found.end }
+  end = if @typing.source != :simulator { found.echo_end } else { found.end }
   found.start <= at < found.echo_end and @signs.is_error(@row.text[at..end])
 }
 
@@ -145,7 +145,7 @@ fn Spotter.repeats_line(self, text: [u8], is_finished: Bool) -> Bool {
 // The rest of the row, less a piece that the terminal has echoed into the first word of an error.
 fn Spotter.text_at(self, at: Size, matches: [Match]) -> List<u8> {
   text = @row.text[at..]
-  if not @typing.is_echoed_by_terminal or @signs.may_begin_error(text) { return text }
+  if @typing.source == :simulator or @signs.may_begin_error(text) { return text }
   if matches.any(found => at < found.echo_end) { return text }
   for size in 1..text.size {
     if not @signs.may_begin_error(text[..size]) { break }
@@ -206,7 +206,7 @@ fn shared_size(first: [u8], second: [u8]) -> Size {
 // Where the last of this row's whole pieces ends in so many keys, or else 0. A simulator may still
 // be in the middle of the latest one.
 fn Typing.last_piece_end(self, key_count: Int) -> Size {
-  is_latest_whole = @is_echoed_by_terminal or @is_entered
+  is_latest_whole = @source != :simulator or @is_entered
   limit = if is_latest_whole { key_count } else { min(key_count, @keys.size - 1) }
   @piece_ends.last_where(end => @echoed < end <= limit) else 0
 }
@@ -224,7 +224,7 @@ fn Spotter.count_echo(edit self) {
   }
 
   typing.resumes_at = [0, typing.echoed]
-  if typing.is_echoed_by_terminal {
+  if typing.source != :simulator {
     recent = typing.piece_ends.last_items(most_pieces_behind)
     typing.resumes_at.extend(recent.filter(end => end > typing.echoed))
   }

@@ -5,7 +5,10 @@ fn play(script: Str, by_terminal: Bool, most_per_read: Size) -> (Spotter, List<T
   var spotter = Spotter.new(mill), found = List<Text>(), is_in_line = false
   for index, part in script.split('`').list() {
     if index % 2 == 1 {
-      if not is_in_line { spotter.start_line(by_terminal) }
+      if not is_in_line {
+        spotter.start_line(if by_terminal { :terminal } else { :simulator })
+      }
+
       is_in_line = not part.is_empty()
       if is_in_line { spotter.expect_text(part) } else { spotter.expect_enter() }
       continue

@@ -3,9 +3,9 @@ import exec { TerminalModes }
 import ./cue { CueWatch }
 import ./echo { Echo, Source }
 import ./errors { ErrorLog }
+import ./repeats { RepeatWatch }
 import ./signs { Signs }
 import ./simulator { Simulator }
-import ./talk { Talk }
 import ./transcript {
   is_redraw_of, is_right_echo, last_row, shows_cue, shows_prompt, shows_prompt_first,
 }
@@ -124,8 +124,8 @@ pub fn Typist.send(edit self, line: [u8], modes: TerminalModes, edit watcher: Wa
 
   // Enter never follows a second answer to the line before, however late that was heard.
   claim before Simulator.press_enter(_) {
-    last Talk.is_answered_twice returned false
-      and after Simulator.listen(_) returned _ { Talk.is_answered_twice returned false }
+    last RepeatWatch.is_answered_twice returned false
+      and after Simulator.listen(_) returned _ { RepeatWatch.is_answered_twice returned false }
   }
 
   // The key for Enter ends a line, under settings that have just been found unchanged.
@@ -158,7 +158,7 @@ pub fn Typist.send(edit self, line: [u8], modes: TerminalModes, edit watcher: Wa
   enter = @type_line(line, modes, edit watcher) catch e {
     fail Halt {
       cause: match e {
-        _ if watcher.errors.forbids_keys() => :trouble(:error_reported)
+        _ if watcher.errors().forbids_keys() => :trouble(:error_reported)
         Fault(fault) => :fault(fault)
         Trouble(trouble) => :trouble(trouble)
       },
@@ -183,8 +183,7 @@ fn Typist.type_line(edit self, line: [u8], modes: TerminalModes, edit watcher: W
   if not tty.can_echo(modes) { fail Fault.echo_is_off }
   read_back = tty.read_back(modes)
   @echo.start_line(echo_source(modes), line.size)
-  watcher.errors.start_line(is_echoed_by_terminal: modes.has(:echo))
-  watcher.talk.start_line(echo_source(modes))
+  watcher.start_line(echo_source(modes))
   var typed: Size = 0
   while typed < line.size {
     invariant Simulator.type_text.calls.flat_map(call => call.args.text) == line[..typed]
@@ -202,8 +201,7 @@ fn Typist.type_line(edit self, line: [u8], modes: TerminalModes, edit watcher: W
     watcher.halt_on_error()
     if not Simulator.type_text(line[typed..end]) { fail Trouble.terminal_failed }
     @echo.expect_text(line[typed..end])
-    watcher.errors.expect_text(line[typed..end])
-    watcher.talk.expect_text(line[typed..end])
+    watcher.expect_text(line[typed..end])
     typed = end
     if not @await_echo(edit watcher) { fail @echo_fault() }
 
@@ -380,8 +378,7 @@ fn Typist.await_answer(edit self, line: [u8], modes: TerminalModes, edit watcher
   }
 
   @echo.expect_enter()
-  watcher.errors.expect_enter()
-  watcher.talk.expect_enter()
+  watcher.expect_enter()
   var watch = CueWatch.new(line, echo_source(modes), @echo.cut_off(@signs))
   has_cue = @signs.cue is not :nothing
   is_taken = @await_taken(edit watch, edit watcher) catch :simulator_ended {
@@ -437,7 +434,7 @@ fn Typist.await_answer(edit self, line: [u8], modes: TerminalModes, edit watcher
 
 // Call this once the wait for the prompt or reply is over.
 fn judge(watch: CueWatch, edit watcher: Watcher) -> Fate {
-  if watcher.errors.end_answer(watch.rows_before_cue()) { :rejected } else { :confirmed }
+  if watcher.errors().end_answer(watch.rows_before_cue()) { :rejected } else { :confirmed }
 }
 
 // Whether the echo and the watch have both followed all that has been heard since Enter.

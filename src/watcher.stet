@@ -1,9 +1,29 @@
-// Listens to the simulator, shows the machinist all that it says, and notes its errors.
+// Listens to the simulator, shows the machinist all that it says, and notes its errors, its
+// unfinished messages and any second answer.
+//
+// Five followers read the same output, and each answers its own question. The typist has two, since
+// they judge the line that's being sent:
+//
+//   Echo          Has all that was typed been echoed, and then Enter?
+//   CueWatch      Has the prompt or reply come since Enter?
+//
+// The watcher has the others, which have to hear everything, even in a pause or after the last
+// line:
+//
+//   ErrorLog      Which errors have there been, and at which lines? Its Spotter finds them.
+//   MessageWatch  Is a marked message under way?
+//   RepeatWatch   Has the last line that was entered been answered twice?
+//
+// The last two read an OwnRow, which leaves out the terminal's echo.
 import io
-import ./errors { ErrorLog }
+import ./echo { Source }
+import ./errors { ErrorLog, OnError }
+import ./messages { MessageWatch }
 import ./output
+import ./own_row { OwnRow }
+import ./repeats { RepeatWatch }
+import ./signs { Signs }
 import ./simulator { Simulator }
-import ./talk { Talk }
 
 pub type Trouble =
   | simulator_ended
@@ -27,18 +47,54 @@ const shortest_stop = 1s
 // After this much silence in the middle of a message, the rest of its row isn't waited for.
 const longest_stall = 1s
 
-pub type Watcher {
-  pub errors: ErrorLog = ErrorLog.new(),
-  pub talk: Talk = Talk.new(),
-  cleaner: output.Cleaner,
-  screen: Screen,
-  time_stopped: Duration = 0s,
+pub type Watcher { audience: Audience, cleaner: output.Cleaner, time_stopped: Duration = 0s }
+
+// All that the simulator's output is passed on to.
+type Audience {
+  errors: ErrorLog = ErrorLog.new(),
+  own_row: OwnRow = OwnRow.new(),
+  messages: MessageWatch = MessageWatch.new(Signs {}, has_cue: false),
+  repeats: RepeatWatch = RepeatWatch.new(Signs {}, has_cue: false),
+  screen: Screen = Screen {},
 }
 
-type Screen { printer: output.Printer, is_in_row: Bool = false }
+type Screen { printer: output.Printer = output.Printer.new(), is_in_row: Bool = false }
 
 pub fn Watcher.new() -> Watcher {
-  Watcher { cleaner: output.Cleaner.new(), screen: Screen { printer: output.Printer.new() } }
+  Watcher { audience: Audience {}, cleaner: output.Cleaner.new() }
+}
+
+pub fn Watcher.errors(self) -> edit ErrorLog { @audience.errors }
+
+pub fn Watcher.repeats(self) -> read RepeatWatch { @audience.repeats }
+
+// Tells the followers what to look for, now that the simulator's greeting has settled that.
+pub fn Watcher.begin(edit self, signs: Signs, on_error: OnError, greeting: [u8]) {
+  edit audience = @audience
+  audience.errors.look_for(signs, on_error, greeting)
+  shown = signs.with_shown_prompt(greeting)
+  has_cue = signs.cue is not :nothing
+  audience.messages = MessageWatch.new(shown, has_cue)
+  audience.repeats = RepeatWatch.new(shown, has_cue)
+}
+
+// These three tell the followers what's being typed, so that they can know its echo.
+pub fn Watcher.start_line(edit self, source: Source) {
+  @audience.errors.start_line(source)
+  @audience.own_row.start_line(source)
+  @audience.repeats.start_line(source)
+}
+
+pub fn Watcher.expect_text(edit self, piece: [u8]) {
+  @audience.errors.expect_text(piece)
+  @audience.own_row.expect_text(piece)
+  @audience.repeats.expect_text(piece)
+}
+
+pub fn Watcher.expect_enter(edit self) {
+  @audience.errors.expect_enter()
+  @audience.own_row.expect_enter()
+  @audience.repeats.expect_enter()
 }
 
 // The clock for timeouts. It stands still while the screen is stopped, since nobody is listening.
@@ -63,10 +119,10 @@ pub fn Watcher.watch_errors_until(
   is_done: fn([u8], Bool, ErrorLog) -> Bool,
 ) -> Bool {
   listen_until(edit @cleaner, edit @time_stopped, timeout, (text, is_quiet) => {
-    pass_on(text, edit @errors, edit @talk, edit @screen)
-    if is_done(text, is_quiet, @errors) { return true }
-    if @errors.ends_wait() { fail Trouble.error_reported }
-    if @talk.is_answered_twice() { fail Trouble.answered_twice }
+    @audience.hear(text)
+    if is_done(text, is_quiet, @audience.errors) { return true }
+    if @audience.errors.ends_wait() { fail Trouble.error_reported }
+    if @audience.repeats.is_answered_twice() { fail Trouble.answered_twice }
     false
   })
 }
@@ -74,7 +130,7 @@ pub fn Watcher.watch_errors_until(
 // Returns once the simulator has exited or the time has run out.
 pub fn Watcher.wait_for_exit(edit self, timeout: Duration) {
   _ = listen_until(edit @cleaner, edit @time_stopped, timeout, (text, _) => {
-    pass_on(text, edit @errors, edit @talk, edit @screen)
+    @audience.hear(text)
     false
   }) catch :simulator_ended {
     true
@@ -83,43 +139,47 @@ pub fn Watcher.wait_for_exit(edit self, timeout: Duration) {
 
 // Call this before each key.
 pub fn Watcher.halt_on_error(self) {
-  if @errors.forbids_keys() { fail Trouble.error_reported }
+  if @errors().forbids_keys() { fail Trouble.error_reported }
 }
 
 // Call this before each piece and Enter.
 pub fn Watcher.halt_on_second_answer(self) {
-  if @talk.is_answered_twice() { fail Trouble.answered_twice }
+  if @repeats().is_answered_twice() { fail Trouble.answered_twice }
 }
 
 // If an error may be under way, waits for the rest of it, and gives `hear` what comes.
 pub fn Watcher.hear_out_error(edit self, timeout: Duration, hear: fn([u8])) {
-  @hear_out(timeout, hear, (errors, _) => errors.may_be_in_error())
+  @hear_out(timeout, hear, audience => audience.errors.may_be_in_error())
 }
 
 // The same, for any marked message.
 pub fn Watcher.hear_out_message(edit self, timeout: Duration, hear: fn([u8])) {
-  @hear_out(timeout, hear, (errors, talk) => errors.may_be_in_error() or talk.is_in_message())
-  if @talk.is_in_message() { @talk.abandon_message() }
+  @hear_out(
+    timeout,
+    hear,
+    audience => audience.errors.may_be_in_error() or audience.is_in_message(),
+  )
+  if @audience.is_in_message() { @audience.messages.abandon(@audience.own_row) }
 }
 
 fn Watcher.hear_out(
   edit self,
   timeout: Duration,
   hear: fn([u8]),
-  is_under_way: fn(ErrorLog, Talk) -> Bool,
+  is_under_way: fn(Audience) -> Bool,
 ) {
-  if not is_under_way(@errors, @talk) { return }
+  if not is_under_way(@audience) { return }
   var last_heard = Clock.monotonic()
   _ = listen_until(edit @cleaner, edit @time_stopped, timeout, (text, _) => {
-    pass_on(text, edit @errors, edit @talk, edit @screen)
+    @audience.hear(text)
     hear(text)
     if not text.is_empty() { last_heard = Clock.monotonic() }
-    not is_under_way(@errors, @talk) or Clock.monotonic() - last_heard >= longest_stall
+    not is_under_way(@audience) or Clock.monotonic() - last_heard >= longest_stall
   }) catch :simulator_ended {
     true
   }
 
-  if @errors.may_be_in_error() { @errors.cut_off() }
+  if @errors().may_be_in_error() { @errors().cut_off() }
 }
 
 // Waits for exactly this text, and shows everything but that. Returns false if it doesn't come.
@@ -140,22 +200,22 @@ pub fn Watcher.wait_for_hidden(edit self, timeout: Duration, awaited: [u8]) -> B
     }
 
     ruled_out = max(held.size - awaited.size, 0)
-    pass_on(held[..ruled_out], edit @errors, edit @talk, edit @screen)
+    @audience.hear(held[..ruled_out])
     held.remove_range(0, ruled_out)
     false
   }) catch trouble {
-    pass_on(held, edit @errors, edit @talk, edit @screen)
+    @audience.hear(held)
     fail trouble
   }
 
   prove so_far == heard()
-  pass_on(held, edit @errors, edit @talk, edit @screen)
+  @audience.hear(held)
   has_come
 }
 
 // Moves to a new row, so that a message of the tool's own can follow.
 pub fn Watcher.end_row(edit self) {
-  if @screen.is_in_row { @screen.show("\n") }
+  if @audience.screen.is_in_row { @audience.screen.show("\n") }
 }
 
 fn listen_until(
@@ -203,11 +263,13 @@ fn listen_until(
   }
 }
 
-fn pass_on(text: [u8], edit log: ErrorLog, edit talk: Talk, edit screen: Screen) {
-  log.hear(text)  // An error counts even if it can't be shown.
-  talk.hear(text)
-  screen.show(text)
+fn Audience.hear(edit self, text: [u8]) {
+  @errors.hear(text)  // An error counts even if it can't be shown.
+  @own_row.hear(text, (row, is_finished) => @repeats.read_row(row, is_finished))
+  @screen.show(text)
 }
+
+fn Audience.is_in_message(self) -> Bool { @messages.is_in_message(@own_row) }
 
 fn Screen.show(edit self, text: [u8]) {
   last = text.last() else return
