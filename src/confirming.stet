@@ -1,6 +1,9 @@
 // Waits for the simulator to take a line that has been entered, and says what became of it.
 part of typist
 
+// How the wait for a line's answer ended.
+type WaitEnd = taken | unanswered | simulator_left
+
 fn Typist.await_answer(edit self, line: [u8], modes: TerminalModes, edit watcher: Watcher) -> Fate {
   proved require @echo.typed == line and @echo.source == echo_source(modes)
   claim if succeeds { last Simulator.has_unread_input returned false }
@@ -30,55 +33,91 @@ fn Typist.await_answer(edit self, line: [u8], modes: TerminalModes, edit watcher
   @echo.expect_enter()
   watcher.expect_enter()
   var watch = CueWatch.new(line, echo_source(modes), @echo.cut_off(@signs))
-  has_cue = @signs.cue is not :nothing
-  is_taken = @await_taken(edit watch, edit watcher) catch :simulator_ended {
-    // The watch has noticed any redraw that the simulator left as it exited.
-    proof watch.notices_redraw(@signs)
-    prove watch.shows_redraw()
-      or modes.has(:echo)
-      or not is_redraw_of(last_row(heard()), line, @signs)
-    if watch.is_in_doubt() and @is_taken(watch, is_quiet: true) {
-      return judge(watch, edit watcher)
-    }
-
-    if watch.shows_redraw() { fail Trouble.simulator_ended }
-
-    // A simulator may leave at the end of the program, without another prompt.
-    fate = judge(watch, edit watcher)
-    has_arrived = @echo.has_echoed_enter(@signs, is_quiet: true) or (has_cue and fate == :rejected)
-    if has_arrived and not Simulator.has_unread_input() { return fate }
-    if not has_cue { watcher.halt_on_error() }
-    fail Trouble.simulator_ended
+  end: WaitEnd = (if @await_taken(edit watch, edit watcher) {
+    :taken
+  } else {
+    :unanswered
+  }) catch :simulator_ended {
+    :simulator_left
   }
 
-  // The watch has noticed any redraw that's showing now.
+  // The watch has noticed any redraw that's showing now, or that the simulator left as it exited.
   proof watch.notices_redraw(@signs)
   prove watch.shows_redraw()
     or modes.has(:echo)
     or not is_redraw_of(last_row(heard()), line, @signs)
-  fate = judge(watch, edit watcher)
-  if not is_taken {
-    if not has_cue or watch.has_prompt_after_error() { watcher.halt_on_error() }
-    if Simulator.has_unread_input() { fail Fault.not_read }
 
-    // Some simulators write an error in place of their reply.
-    lacks_only_reply = match @signs.cue {
-      :reply(_) => true
-      :both(_, _) => watch.has_prompt_after_error()
-      :prompt(_) | :nothing => false
+  match end {
+    :taken => {
+      fate = judge(watch, edit watcher)
+      if @signs.cue is :nothing { halt_on_slow_start(modes) }
+      fate
     }
-
-    if fate == :rejected and lacks_only_reply and @echo.has_ended() { return fate }
-    fail if has_cue and @echo.has_ended() { Fault.no_cue } else { Fault.no_enter_echo }
+    :unanswered => @judge_unanswered(watch, edit watcher)
+    :simulator_left => @judge_exit(watch, edit watcher)
   }
+}
 
-  // A simulator that's slow to start may throw its input away as it sets up the terminal, which
-  // looks just as if it had read it.
-  if not has_cue and modes.has(:icanon) {
-    now = Simulator.modes() else fail Trouble.terminal_failed
-    if not now.has(:icanon) { fail Fault.settings_changed }
+// A simulator that's slow to start may throw its input away as it sets up the terminal. With no
+// prompt or reply, that looks just as if it had read it.
+fn halt_on_slow_start(modes: TerminalModes) {
+  if not modes.has(:icanon) { return }
+  now = Simulator.modes() else fail Trouble.terminal_failed
+  if not now.has(:icanon) { fail Fault.settings_changed }
+}
+
+// A simulator may leave at the end of the program, without another prompt or reply.
+fn Typist.judge_exit(self, watch: CueWatch, edit watcher: Watcher) -> Fate {
+  if watch.is_in_doubt() and @is_taken(watch, is_quiet: true) { return judge(watch, edit watcher) }
+  if watch.shows_redraw() { fail Trouble.simulator_ended }
+
+  has_cue = @signs.cue is not :nothing
+  fate = judge(watch, edit watcher)
+  has_arrived = @echo.has_echoed_enter(@signs, is_quiet: true) or (has_cue and fate == :rejected)
+  if has_arrived and not Simulator.has_unread_input() { return fate }
+  if not has_cue { watcher.halt_on_error() }
+  fail Trouble.simulator_ended
+}
+
+fn Typist.judge_unanswered(self, watch: CueWatch, edit watcher: Watcher) -> Fate {
+  if @lacks_only_reply(watch) { return @let_error_stand_in(watch, edit watcher) }
+  _ = judge(watch, edit watcher)
+  if @signs.cue is :nothing { watcher.halt_on_error() }
+  fail @answer_fault()
+}
+
+// Why a wait for the answer has failed.
+fn Typist.answer_fault(self) -> Fault {
+  if Simulator.has_unread_input() { return :not_read }
+  if @signs.cue is not :nothing and @echo.has_ended() { :no_cue } else { :no_enter_echo }
+}
+
+// Some simulators write an error in place of their reply. So an error may stand in for the reply,
+// but never for a prompt, which still has to follow it.
+fn Typist.lacks_only_reply(self, watch: CueWatch) -> Bool {
+  match @signs.cue {
+    :reply(_) => true
+    :both(_, _) => watch.has_prompt_after_error()
+    :prompt(_) | :nothing => false
   }
+}
 
+// Others write the reply after the error, and that mustn't pass for the next line's. So it's waited
+// for until the time runs out, unless the job is to halt for the error anyway.
+fn Typist.gives_up_on_reply(self, watch: CueWatch, errors: ErrorLog) -> Bool {
+  errors.forbids_keys() and @lacks_only_reply(watch)
+}
+
+// Rejects a line whose reply didn't come, if it has an error and nothing else is wrong with it.
+fn Typist.let_error_stand_in(self, watch: CueWatch, edit watcher: Watcher) -> Fate {
+  // Unless a prompt has followed the error, its row may not have ended. The job then halts before
+  // the line is judged, since that would cut the error's text short.
+  if @signs.cue is :reply(_) { watcher.halt_on_error() }
+  fate = judge(watch, edit watcher)
+  if @signs.cue is :both(_, _) { watcher.halt_on_error() }
+
+  fault = @answer_fault()
+  if fate != :rejected or fault != :no_cue { fail fault }
   fate
 }
 
@@ -150,9 +189,7 @@ fn Typist.await_sign(
     @echo.hear(text, @signs)
     watch.hear(text, @signs)
     is_taken = @is_taken(watch, is_quiet)
-
-    // A job that's to halt for an error doesn't wait for the reply.
-    is_taken or (errors.forbids_keys() and watch.has_prompt_after_error())
+    is_taken or @gives_up_on_reply(watch, errors)
   })
 
   is_taken

@@ -97,7 +97,7 @@ pub fn CueWatch.rows_before_cue(self) -> Int? {
 
 fn CueWatch.has_seen_reply(self) -> Bool { @stage is :on_reply_row | :after_reply }
 
-// Whether an error has come in place of the reply, and the prompt has followed it.
+// Whether an error and then the prompt have come, where a reply was due ahead of the prompt.
 pub fn CueWatch.has_prompt_after_error(self) -> Bool {
   @stage == :prompted_after_error and not @shows_redraw()
 }

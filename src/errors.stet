@@ -1,7 +1,7 @@
 // Keeps the simulator's errors, each with the line that it belongs to.
 import ./echo { Source }
 import ./output
-import ./signs { Cue, Signs }
+import ./signs { Signs }
 import ./spotter { Spotter }
 
 pub type OnError = halt | continue | pause
@@ -20,7 +20,7 @@ pub fn Error.describe(self) -> Text {
 
 pub type ErrorLog {
   spotter: Spotter? = none,  // none without --error
-  cue: Cue = :nothing,
+  has_cue: Bool = false,
   pub readonly on_error: OnError = :halt,
   pub readonly lines_entered: Size = 0,
   answer: Answer? = none,                 // while one is awaited
@@ -36,7 +36,7 @@ type Unplaced { rows_before: Int, text: List<u8> }
 pub fn ErrorLog.new() -> ErrorLog { ErrorLog {} }
 
 pub fn ErrorLog.look_for(edit self, signs: Signs, on_error: OnError, greeting: [u8]) {
-  @cue = signs.cue
+  @has_cue = signs.cue is not :nothing
   @on_error = on_error
   if signs.error_openers.is_empty() { return }
   @spotter = Spotter.new(signs.with_shown_prompt(greeting))
@@ -90,10 +90,8 @@ fn ErrorLog.has_error(self) -> Bool {
 
 pub fn ErrorLog.forbids_keys(self) -> Bool { @on_error == :halt and @has_error() }
 
-// Even under `halt`, a line that has been entered is waited for, unless that's for just a reply.
-pub fn ErrorLog.ends_wait(self) -> Bool {
-  @forbids_keys() and (@answer is none or @cue is :reply(_))
-}
+// Even under `halt`, the typist decides how long to wait for a line that has been entered.
+pub fn ErrorLog.ends_wait(self) -> Bool { @forbids_keys() and @answer is none }
 
 // Whether there's an error to pause for after the last line that was entered, shown or not.
 pub fn ErrorLog.has_pausing_error_after_line(self) -> Bool {
@@ -108,12 +106,12 @@ pub fn ErrorLog.take_unshown(edit self) -> List<Error> { replace(edit @unshown, 
 // Ends the wait for a line's prompt or reply, and returns whether there was an error at the line.
 // `rows_before_cue` counts from Enter, and is none if the cue didn't come.
 pub fn ErrorLog.end_answer(edit self, rows_before_cue: Int?) -> Bool {
-  if rows_before_cue is none and @cue is not :nothing { @cut_off() }
+  if rows_before_cue is none and @has_cue { @cut_off() }
   if edit @spotter is some(spotter) { spotter.end_line() }
   answer = @answer.take() else return false
   var is_rejected = false
   for error in answer.errors {
-    if @cue is :nothing or (rows_before_cue is some(rows) and error.rows_before >= rows) {
+    if not @has_cue or (rows_before_cue is some(rows) and error.rows_before >= rows) {
       @list(:after(@lines_entered), error.text)
     } else {
       @list(:at(@lines_entered), error.text)

@@ -6,6 +6,7 @@ import ./controls { Machinist }
 import ./fakes { FakeMachinist, FakeSimulator, ScriptedSimulator, gap }
 import ./job { Outcome, Plan }
 import ./program { Dialect }
+import ./signs { Cue }
 import ./simulator { Simulator }
 import ./typist { Halt, Pace }
 import ./watcher { Watcher }

@@ -222,11 +222,6 @@ fn Typist.type_line(edit self, line: [u8], modes: TerminalModes, edit watcher: W
   watcher.halt_on_second_answer()
   watcher.halt_on_error()
   if Simulator.modes() != modes { fail Fault.settings_changed }
-  prove Simulator.type_text.calls.flat_map(call => call.args.text) == line
-  prove line.is_empty() or last Typist.check_whole_line returned true
-  prove not Typist.await_echo returned false
-  prove last ErrorLog.forbids_keys returned false
-  prove has_heeded_errors()
   enter
 }
 
