@@ -25,8 +25,7 @@ fn paste(cue: Cue, lines: [Text] = moves) -> Outcome {
   }
 
   var watcher = Watcher.new()
-  outcome = job.run(lines.map(line => copy line.bytes), plan, edit watcher)
-  job.heed_second_answer(outcome, watcher.repeats())
+  job.run(lines.map(line => copy line.bytes), plan, edit watcher)
 }
 
 const all_confirmed = Outcome { confirmed: 3, ending: :done }
@@ -254,7 +253,7 @@ test "with both, the first line waits for the prompt" (echoer: Echoer) {
 fn is_halted_at_line_2(outcome: Outcome, entered: [Text]) -> Bool {
   outcome.confirmed == 1
     and outcome.sent() == 1
-    and outcome.ending is :halted(Halt { was_entered: true, .. })
+    and outcome.ending is :answered_twice(_)
     and entered == moves[..2]
 }
 
@@ -291,6 +290,17 @@ test "nor is one that's answered again in a pause" (echoer: Echoer, setup: Setup
     Simulator.answers[1] += "{gap(200)}{answer}"
     expect is_halted_at_line_2(paste(setup.cue()), Simulator.entered)
     expect Simulator.line.is_empty()
+  }
+}
+
+test "a last line that's answered again at the end of input isn't confirmed" (
+  echoer: Echoer,
+  setup: Setup,
+) {
+  answer = "ok\r\n{setup.prompt}"
+  with Simulator = answering(echoer, setup.prompt, answer) {
+    Simulator.parting = answer
+    expect is_halted_at_line_2(paste(setup.cue(), moves[..2]), Simulator.entered)
   }
 }
 

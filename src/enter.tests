@@ -52,7 +52,8 @@ fn is_done(outcome: Outcome, lines: [Text]) -> Bool {
 
 // Whether the job halted with the line after `confirmed` reported as entered.
 fn is_halted_at_enter(outcome: Outcome, confirmed: Size) -> Bool {
-  outcome.confirmed == confirmed and outcome.ending is :halted(Halt { was_entered: true, .. })
+  outcome.confirmed == confirmed
+    and outcome.ending is :halted(Halt { was_entered: true, .. }) | :answered_twice(_)
 }
 
 test "a stray key is noticed whether it's echoed, redrawn or both" {

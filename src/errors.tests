@@ -34,8 +34,7 @@ fn paste(file: Str, cue: Cue = by_prompt, on_error: OnError = :continue) -> Run 
 
   var watcher = Watcher.new()
   start = Clock.monotonic()
-  settled = job.run(program.split_lines(file), plan, edit watcher)
-  outcome = job.heed_second_answer(settled, watcher.repeats())
+  outcome = job.run(program.split_lines(file), plan, edit watcher)
   errors = watcher.errors().finish().map(error => error.describe())
   Run { outcome, errors, time: Clock.monotonic() - start }
 }
@@ -217,7 +216,7 @@ test "a second answer goes back to the last line that had no error, and keeps th
     expect run.outcome == Outcome {
       confirmed: 1,
       rejected: [2],
-      ending: :halted(Halt { cause: :trouble(:answered_twice), was_entered: true }),
+      ending: :answered_twice(job.SecondAnswer { may_be_to_later_keys: false }),
     }
   }
 }

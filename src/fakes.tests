@@ -187,6 +187,8 @@ pub shared type BusySimulator {
   pub unheard: List<u8> = [],
   pub answers: List<Text> = [],
   pub remark: (Int, Text)? = none,  // begun just ahead of this piece, reprint or Enter, from 0
+  pub parting: Text = "",           // all that it writes at the end of input, as it exits
+  pub has_ended: Bool = false,
   pub write_count: Int = 0,
   pub unwritten: List<(MonotonicTime, u8)> = [],
   pub line: List<u8> = [],
@@ -221,10 +223,17 @@ pub BusySimulator is Simulator {
     true
   }
 
-  fn press_end_of_input(edit self, _key: u8) -> Bool { true }
+  fn press_end_of_input(edit self, _key: u8) -> Bool {
+    @unwritten.clear()
+    @unheard.extend(@parting)
+    @has_ended = true
+    true
+  }
+
   fn has_unread_input(self) -> Bool { false }
 
   fn listen(edit self, wait: Duration) -> Simulator.listen {
+    if @has_ended and @unheard.is_empty() { return :ended }
     for _ in 0..wait.ms() {
       @catch_up()
       if not @unheard.is_empty() { break }

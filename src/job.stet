@@ -28,15 +28,14 @@ pub type Ending =
   | no_prompt_found         // Nor was anything here, though every line had passed its check.
   | unfit(BadLine)          // The settings changed, and the next line doesn't suit the new ones.
   | halted(Halt)
+  | answered_twice(SecondAnswer)  // The next line was entered, and may have run in parts.
+
+// The simulator may instead have been answering the first keys of the line after that one.
+pub data SecondAnswer { may_be_to_later_keys: Bool }
 
 // `confirmed` is the last line that was confirmed, and `rejected` has those that were sent but had
 // an error. All the lines before one of those were echoed, entered and read.
-pub data Outcome {
-  confirmed: Size,
-  ending: Ending,
-  rejected: List<Size> = [],
-  may_be_answered_early: Bool = false,  // A second answer may have been to the next line's start.
-}
+pub data Outcome { confirmed: Size, ending: Ending, rejected: List<Size> = [] }
 
 // How many lines were sent without a halt.
 pub fn Outcome.sent(self) -> Size { max(@confirmed, @rejected.last() else 0) }
@@ -45,29 +44,61 @@ fn Outcome.entered(self) -> Size {
   if @ending is :halted(halt) and halt.was_entered { @sent() + 1 } else { @sent() }
 }
 
-// Returns the outcome to report, once nothing more will be heard. A second answer may come long
-// after its line was confirmed, even after the end of input.
-pub fn heed_second_answer(take outcome: Outcome, repeats: RepeatWatch) -> Outcome {
-  claim repeats.is_answered_twice() or result == outcome
-
-  // The job has halted at the last line entered, so the last confirmed is an earlier one.
-  claim if repeats.is_answered_twice() {
-    result.ending is :halted(Halt { was_entered: true, .. })
-      and result.confirmed < outcome.entered()
-      and (result.confirmed == 0 or not outcome.rejected.has(result.confirmed))
-      and every later in result.confirmed + 1..outcome.entered() { outcome.rejected.has(later) }
+// Types the program, sees the simulator off, and returns the outcome to report.
+pub fn run(lines: [List<u8>], plan: Plan, edit watcher: Watcher) -> Outcome {
+  claim never uses Typist.send except [type_program]
+  claim never uses Simulator.press_end_of_input except [see_off]
+  claim before type_program(given_lines, given_plan, _) {
+    given_lines == lines and given_plan == plan and not type_program called
   }
 
+  // The end of input would deliver half a line, so it never follows a halt.
+  claim before see_off(_, _) {
+    last type_program returned typed
+      and typed.ending is :done | :quit
+      and last RepeatWatch.is_answered_twice returned false
+  }
+
+  // Only a second answer changes the outcome, and it always does, however late it was heard.
+  claim if watcher.repeats().is_answered_twice() {
+    last take_back_last_line returned taken_back and result == taken_back
+  } else {
+    last type_program returned typed and result == typed
+  }
+
+  claim before take_back_last_line(outcome, _) {
+    last type_program returned typed and outcome == typed
+  }
+
+  outcome = type_program(lines, plan, edit watcher)
+
+  // The outcome has to be reported even if the last replies can't be shown.
+  if outcome.ending is :done | :quit and not watcher.repeats().is_answered_twice() {
+    see_off(plan.pace.timeout, edit watcher) catch _ {}
+  }
+
+  // A second answer may come long after its line was confirmed, even after the end of input.
+  repeats = watcher.repeats()
   if not repeats.is_answered_twice() { return outcome }
+  take_back_last_line(outcome, SecondAnswer { may_be_to_later_keys: repeats.may_have_read_keys() })
+}
+
+// Returns the outcome of a job whose last line to be entered was answered twice.
+fn take_back_last_line(outcome: Outcome, answer: SecondAnswer) -> Outcome {
+  // The job has ended at that line, so the last confirmed is an earlier one.
+  claim result.ending is :answered_twice(_)
+    and result.confirmed < outcome.entered()
+    and (result.confirmed == 0 or not outcome.rejected.has(result.confirmed))
+    and every later in result.confirmed + 1..outcome.entered() { outcome.rejected.has(later) }
+
   number = outcome.entered()
   rejected = Set.of(outcome.rejected)
   var confirmed: Size = number - 1
   while confirmed > 0 and rejected.has(confirmed) { confirmed -= 1 }
   Outcome {
     confirmed,
-    ending: :halted(Halt { cause: :trouble(:answered_twice), was_entered: true }),
+    ending: :answered_twice(answer),
     rejected: outcome.rejected.filter(earlier => earlier < number),
-    may_be_answered_early: repeats.may_have_read_keys(),
   }
 }
 
@@ -79,7 +110,8 @@ spec fn is_last_confirmed(number: Int) -> Bool {
     and every later in number..calls.size { calls[later].result is not some(:confirmed) }
 }
 
-pub fn run(lines: [List<u8>], plan: Plan, edit watcher: Watcher) -> Outcome {
+// Returns how far the typing got.
+fn type_program(lines: [List<u8>], plan: Plan, edit watcher: Watcher) -> Outcome {
   // Nothing is typed until the whole program has passed its check.
   claim before Typist.send(_, _, _, _) {
     last program.find_bad_lines(checked, _, _) returned bad and checked == lines and bad.is_empty()
@@ -201,10 +233,6 @@ pub fn run(lines: [List<u8>], plan: Plan, edit watcher: Watcher) -> Outcome {
     outcome.ending = :halted(before_enter(:error_reported))
   }
 
-  if outcome.ending is :done | :quit and watcher.repeats().is_answered_twice() {
-    outcome.ending = :halted(before_enter(:answered_twice))
-  }
-
   outcome
 }
 
@@ -299,7 +327,7 @@ fn await_greeting(plan: Plan, edit watcher: Watcher) -> List<u8> {
 
 // Ends the simulator's input, and shows what it says until it exits or the time runs out. Call this
 // only between lines, since the end of input would deliver half a line.
-pub fn see_off(timeout: Duration, edit watcher: Watcher) {
+fn see_off(timeout: Duration, edit watcher: Watcher) {
   claim before Simulator.press_end_of_input(key) {
     last Simulator.modes returned some(modes)
       and tty.means_only(modes, key, :eof)

@@ -19,12 +19,7 @@ claim never uses Simulator.type_text except [typist.Typist.send]
 claim never uses Simulator.press_enter except [typist.Typist.send]
 claim never uses Simulator.press_reprint except [typist.Typist.send]
 claim never uses typist.Typist.send except [job.run]
-claim never uses Simulator.press_end_of_input except [job.see_off]
-
-// The end of input would deliver half a line, so it never follows a halt.
-claim before job.see_off(_, _) {
-  last job.run returned outcome and outcome.ending is :done | :quit
-}
+claim never uses Simulator.press_end_of_input except [job.run]
 
 type Timeout = Duration where it > 0s, "has to be more than 0"
 type Marker = Text where not it.is_empty(), "can't be empty"
@@ -110,13 +105,7 @@ fn paste(options: Options, keyboard: Keyboard) -> Report {
   // Once the job has run, nothing keeps its outcome from being reported.
   claim after job.run(_, _, _) returned _ { report.describe called }
   claim before report.describe(outcome, _, _, had_no_cue, _) {
-    last job.heed_second_answer returned actual
-      and actual == outcome
-      and had_no_cue == options.no_prompt
-  }
-
-  claim before job.heed_second_answer(outcome, _) {
-    last job.run returned actual and actual == outcome
+    last job.run returned actual and actual == outcome and had_no_cue == options.no_prompt
   }
 
   claim before report.describe(_, _, _, _, reported) {
@@ -145,14 +134,7 @@ fn paste(options: Options, keyboard: Keyboard) -> Report {
       Machinist.tell("Space pauses, Q quits after the line, Ctrl-C halts at once")
     }
 
-    settled = job.run(lines, options.plan(), edit watcher)
-
-    // The outcome has to be reported even if the last replies can't be shown.
-    if settled.ending is :done | :quit {
-      job.see_off(options.timeout, edit watcher) catch _ {}
-    }
-
-    job.heed_second_answer(settled, watcher.repeats())
+    job.run(lines, options.plan(), edit watcher)
   }
 
   simulator_end = terminal.shut_down()

@@ -1,7 +1,7 @@
 // Tells the machinist how the job ended.
 import exec
 import ./errors as error_log { Error }
-import ./job { Outcome }
+import ./job { Outcome, SecondAnswer }
 import ./program { BadLine }
 import ./typist { Cause, Fault, Halt }
 import ./watcher { Trouble }
@@ -43,7 +43,7 @@ pub fn describe(
     }
   }
 
-  claim if outcome.ending is :quit | :unfit(_) | :halted(_)
+  claim if outcome.ending is :quit | :unfit(_) | :halted(_) | :answered_twice(_)
       and not is_halted_after_end(outcome, line_count) {
     result.lines.last()
       == if outcome.confirmed == 0 {
@@ -61,6 +61,10 @@ pub fn describe(
   claim if outcome.ending is :halted(halt) and not halt.was_entered {
     result.lines.has("line {outcome.sent() + 1} was not entered")
       or (halt.cause == by_error and outcome.sent() >= line_count)
+  }
+
+  claim if outcome.ending is :answered_twice(_) {
+    result.lines.has("line {outcome.sent() + 1} was entered, and may have run")
   }
 
   claim if had_no_cue and outcome.confirmed > 0 { result.lines.has(no_cue_warning) }
@@ -97,6 +101,10 @@ pub fn describe(
     :halted(halt) => Report {
       exit: :halted,
       lines: describe_halt(halt, outcome, line_count, errors),
+    }
+    :answered_twice(answer) => Report {
+      exit: :halted,
+      lines: describe_second_answer(answer, outcome, line_count),
     }
   }
 
@@ -136,30 +144,46 @@ fn describe_bad_line(bad_line: BadLine) -> Text {
 }
 
 fn describe_halt(halt: Halt, outcome: Outcome, line_count: Size, errors: [Error]) -> List<Text> {
-  var next = outcome.sent() + 1
-  cause: Text = match halt.cause {
+  cause = match halt.cause {
     :fault(fault) => fault_text(fault)
-    :trouble(trouble) => trouble_text(trouble, next)
+    :trouble(trouble) => trouble_text(trouble)
   }
 
+  number = outcome.sent() + 1
   var lines: List<Text> = ["halted: {cause}"]
-  if halt.was_entered {
-    is_rejected = halt.cause == by_error and errors.any(error => error.place == :at(next))
-    if not is_rejected { lines.push("line {next} was entered, and may have run") }
-    next += 1
-  }
-
-  stops_short =
-    halt.cause == by_error or (halt.was_entered and halt.cause == :trouble(:answered_twice))
-  names_next = if stops_short { next <= line_count } else { not halt.was_entered }
-  if names_next { lines.push("line {next} was not entered") }
-  if outcome.may_be_answered_early {
-    lines.push("the second answer may instead have been to the first keys of line {next}")
+  if halt.cause != by_error {
+    lines.push(if halt.was_entered { may_have_run(number) } else { not_entered(number) })
+  } else {
+    // An error at the line has already said what became of it.
+    is_rejected = errors.any(error => error.place == :at(number))
+    if halt.was_entered and not is_rejected { lines.push(may_have_run(number)) }
+    first_unentered = if halt.was_entered { number + 1 } else { number }
+    if first_unentered <= line_count { lines.push(not_entered(first_unentered)) }
   }
 
   lines.push(last_confirmed(outcome.confirmed))
   lines
 }
+
+fn describe_second_answer(answer: SecondAnswer, outcome: Outcome, line_count: Size) -> List<Text> {
+  number = outcome.sent() + 1
+  var lines: List<Text> = [
+    "halted: line {number} was answered twice and may have run in parts (see --max-line)",
+    may_have_run(number),
+  ]
+
+  if number < line_count { lines.push(not_entered(number + 1)) }
+  if answer.may_be_to_later_keys {
+    lines.push("the second answer may instead have been to the first keys of line {number + 1}")
+  }
+
+  lines.push(last_confirmed(outcome.confirmed))
+  lines
+}
+
+fn may_have_run(number: Int) -> Text { "line {number} was entered, and may have run" }
+
+fn not_entered(number: Int) -> Text { "line {number} was not entered" }
 
 fn last_confirmed(confirmed: Size) -> Text {
   if confirmed == 0 { "no line was confirmed" } else { "last confirmed line: {confirmed}" }
@@ -176,15 +200,14 @@ table fault_text(fault: Fault) -> Str {
   :no_enter_echo    => "the echo went wrong or stopped at the end of the line"
 }
 
-fn trouble_text(trouble: Trouble, number: Int) -> Text {
-  match trouble {
-    :simulator_ended => "the simulator has exited"
-    :interrupted => "interrupted"
-    :terminal_failed => "the simulator's terminal stopped working"
-    :screen_failed => "the simulator's replies can't be shown"
-    :error_reported => "the simulator reported an error"
-    :answered_twice => "line {number} was answered twice and may have run in parts (see --max-line)"
-  }
+// A job that a second answer has stopped gets an ending of its own, which says more than this.
+table trouble_text(trouble: Trouble) -> Str {
+  :simulator_ended => "the simulator has exited"
+  :interrupted     => "interrupted"
+  :terminal_failed => "the simulator's terminal stopped working"
+  :screen_failed   => "the simulator's replies can't be shown"
+  :error_reported  => "the simulator reported an error"
+  :answered_twice  => "a line was answered twice"
 }
 
 fn describe_failure(end: exec.StopResult?) -> Text? {

@@ -101,8 +101,8 @@ test "a later halt counts the lines that were rejected" {
 }
 
 test "a second answer amid the next line's keys may have been to those" {
-  halt = Halt { cause: :trouble(:answered_twice), was_entered: true }
-  outcome = Outcome { confirmed: 1, ending: :halted(halt), may_be_answered_early: true }
+  answer = SecondAnswer { may_be_to_later_keys: true }
+  outcome = Outcome { confirmed: 1, ending: :answered_twice(answer) }
   expect describe(outcome, 4, none).lines == [
     "halted: line 2 was answered twice and may have run in parts (see --max-line)",
     "line 2 was entered, and may have run",
