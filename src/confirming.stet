@@ -33,13 +33,7 @@ fn Typist.await_answer(edit self, line: [u8], modes: TerminalModes, edit watcher
   @echo.expect_enter()
   watcher.expect_enter()
   var watch = CueWatch.new(line, echo_source(modes), @echo.cut_off(@signs))
-  end: WaitEnd = (if @await_taken(edit watch, edit watcher) {
-    :taken
-  } else {
-    :unanswered
-  }) catch :simulator_ended {
-    :simulator_left
-  }
+  end = @await_end(edit watch, edit watcher)
 
   // The watch has noticed any redraw that's showing now, or that the simulator left as it exited.
   proof watch.notices_redraw(@signs)
@@ -56,6 +50,16 @@ fn Typist.await_answer(edit self, line: [u8], modes: TerminalModes, edit watcher
     :unanswered => @judge_unanswered(watch, edit watcher)
     :simulator_left => @judge_exit(watch, edit watcher)
   }
+}
+
+fn Typist.await_end(edit self, edit watch: CueWatch, edit watcher: Watcher) -> WaitEnd {
+  proved require @is_in_step(watch)
+
+  is_taken = @await_taken(edit watch, edit watcher) catch :simulator_ended {
+    return :simulator_left
+  }
+
+  if is_taken { :taken } else { :unanswered }
 }
 
 // A simulator that's slow to start may throw its input away as it sets up the terminal. With no
