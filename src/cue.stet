@@ -23,7 +23,7 @@ pub type CueWatch {
   row_count: Int = 0,
   rows_before_sighting: Int = 0,
   prompt_end: Size? = none,  // in the current row
-  has_heard_status: Bool = false,
+  has_heard_message: Bool = false,
   sighting: Sighting = :unseen,
   stage: Stage = :before_reply,
   // Whether the current row looks like a redraw so far. It may yet turn out to be a message.
@@ -62,7 +62,7 @@ pub spec fn CueWatch.is_wary(self, output: [u8], signs: Signs) -> Bool {
   if not @may_be_redrawn or signs.cue is not :prompt(_) or not @start.is_empty() { return true }
   @row == transcript.last_row(output)
     and @is_first_row == rows.is_empty()
-    and (@has_heard_status or transcript.has_no_message(rows, signs))
+    and (@has_heard_message or transcript.has_no_message(rows, signs))
     and (@sighting != :certain or transcript.shows_prompt_first(output, signs))
 }
 
@@ -141,10 +141,10 @@ fn CueWatch.finish_row(edit self, signs: Signs) {
     @stage = :after_error
   }
 
-  is_message = has_status(signs, @row)
+  is_message = has_marked_message(signs, @row)
 
   // No reply comes before Enter's line break, so any text there may be a message.
-  if is_message or (@is_first_row and not @row.is_empty()) { @has_heard_status = true }
+  if is_message or (@is_first_row and not @row.is_empty()) { @has_heard_message = true }
   @was_left_redrawn = is_message and @shows_redraw()
   @awaits_terminal = @awaits_terminal and signs.has_open_message(@row)
   @row.clear()
@@ -159,8 +159,8 @@ fn CueWatch.read_row(edit self, signs: Signs, is_finished: Bool) {
   claim @is_alert(signs)
 
   // A prompt with no line break before it follows a message that came just before Enter.
-  follows_status = @has_heard_status or @is_first_row or @is_in_doubt()
-  if @may_be_redrawn and signs.cue is :prompt(_) and follows_status and @sighting != :certain {
+  follows_message = @has_heard_message or @is_first_row or @is_in_doubt()
+  if @may_be_redrawn and signs.cue is :prompt(_) and follows_message and @sighting != :certain {
     @read_doubtful_row(signs, is_finished)
   } else if is_redraw(signs, @row, @line) {
     @is_redrawing = @may_be_redrawn
@@ -170,7 +170,7 @@ fn CueWatch.read_row(edit self, signs: Signs, is_finished: Bool) {
     // If Enter's echo broke into a message, this is the rest of it. If not, it's just that echo.
     if @awaits_terminal and not @is_first_row { return }
     has_cue = match signs.cue {
-      :prompt(_) => shows_prompt(signs, @row, is_finished)
+      :prompt(_) => is_prompt_row(signs, @row, is_finished)
       :reply(_) => signs.after_reply(@row, is_finished) is not none
       :both(prompt, _) => @read_for_both(prompt, signs, is_finished)
       :nothing => false
@@ -187,13 +187,13 @@ fn CueWatch.read_for_both(edit self, prompt: [u8], signs: Signs, is_finished: Bo
     @accounts_for(@heard, signs) and (not result or transcript.shows_cue(@start, @heard, signs))
   }
 
-  if @stage == :after_reply { return shows_prompt(signs, @row, is_finished) }
+  if @stage == :after_reply { return is_prompt_row(signs, @row, is_finished) }
   if signs.after_reply(@row, is_finished) is some(rest) {
     @stage = :on_reply_row
     return not is_finished and rest.ends_with(prompt) and signs.is_bare_prompt(rest)
   }
 
-  if @stage == :after_error and shows_prompt(signs, @row, is_finished) {
+  if @stage == :after_error and is_prompt_row(signs, @row, is_finished) {
     @stage = :prompted_after_error
   }
 
@@ -213,14 +213,14 @@ fn CueWatch.read_doubtful_row(edit self, signs: Signs, is_finished: Bool) {
   @is_redrawing = echo.echo_size(rest, @line, signs) > 0
     or signs.is_lone_key(rest, is_finished)
     or (has_prompt and not @line.is_empty() and rest.starts_with(@line))
-  if shows_prompt(signs, @row, is_finished) { @sighting = :in_doubt }
+  if is_prompt_row(signs, @row, is_finished) { @sighting = :in_doubt }
 }
 
-// Whether a finished row is a status message, or a prompt that one has cut off. A reply such as
+// Whether a finished row is a marked message, or a prompt that one has cut off. A reply such as
 // "ok [12]" is neither.
-fn has_status(signs: Signs, row: [u8]) -> Bool {
-  rest = signs.after_prompt(row) else return signs.is_status(row)
-  signs.find_status(rest) < rest.size
+fn has_marked_message(signs: Signs, row: [u8]) -> Bool {
+  rest = signs.after_prompt(row) else return signs.is_marked_message(row)
+  signs.find_marked_message(rest) < rest.size
 }
 
 // Whether this row has a prompt and then the line, or the start of it. That's how
@@ -231,7 +231,7 @@ pub fn is_redraw(signs: Signs, row: [u8], line: [u8]) -> Bool {
   overlap > 0 and rest[..overlap] == line[..overlap]
 }
 
-fn shows_prompt(signs: Signs, row: [u8], is_finished: Bool) -> Bool {
+fn is_prompt_row(signs: Signs, row: [u8], is_finished: Bool) -> Bool {
   claim if result { transcript.is_prompt_row(row, signs) }
 
   given = signs.prompt() else return false

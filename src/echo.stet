@@ -13,8 +13,8 @@ import ./transcript { finished_rows, has_only, is_prompt_after, is_right_echo, l
 // What has been seen of Enter. It's echoed as a line break, but a message may begin with one too.
 type Break =
   | unseen
-  | seen_last      // Nothing has followed the break yet.
-  | before_status  // A message followed it, and may be what it belongs to.
+  | seen_last       // Nothing has followed the break yet.
+  | before_message  // A message followed it, and may be what it belongs to.
   | is_enter
 
 // What does the echoing.
@@ -73,7 +73,7 @@ pub spec fn Echo.accounts_for_enter(self, output: [u8], signs: Signs) -> Bool {
   has_its_row and match line_break {
     :unseen => true
     :seen_last => is_over and rows.last() is some(row) and @typed.ends_with(row)
-    :before_status => is_over and transcript.has_bare_break(rows, @typed)
+    :before_message => is_over and transcript.has_bare_break(rows, @typed)
     :is_enter => is_over and transcript.has_answered_break(rows, @typed, signs)
   }
 }
@@ -129,7 +129,8 @@ pub fn Echo.has_echoed(self, signs: Signs) -> Bool {
     is_right_echo(@heard, @typed, @first_lead, signs)
   }
 
-  not @is_spoiled and (@row == @typed[@counted..] or after_prompt(@lead, @row, signs) == @typed)
+  not @is_spoiled
+    and (@row == @typed[@counted..] or after_prompt_with_lead(@lead, @row, signs) == @typed)
 }
 
 // A blank line is entered at once, perhaps in the middle of a message or a redrawn prompt. Returns
@@ -140,10 +141,10 @@ pub fn Echo.cut_off(self, signs: Signs) -> [u8] {
   if @source != :simulator or not @typed.is_empty() { return [] }
   match signs.cue {
     :prompt(_) | :both(_, _) if signs.after_prompt(@lead) is some(rest) => {
-      if signs.may_begin_status(rest) { rest } else { [] }
+      if signs.may_be_marked_message(rest) { rest } else { [] }
     }
     :prompt(_) | :both(_, _) if not signs.is_bare_prompt(@lead) => @lead
-    :nothing if signs.may_begin_status(@lead) => @lead
+    :nothing if signs.may_be_marked_message(@lead) => @lead
     else => []
   }
 }
@@ -158,9 +159,9 @@ pub fn Echo.has_echoed_enter(self, signs: Signs, is_quiet: Bool) -> Bool {
   may_be_own_break = @source == :simulator and signs.cue is :nothing and @forms.has_own_break
   match @line_break else :unseen {
     :unseen => false
-    :seen_last if may_be_own_break => is_quiet and not signs.may_begin_status(@row)
+    :seen_last if may_be_own_break => is_quiet and not signs.may_be_marked_message(@row)
     :seen_last => is_quiet or @forms.has_joined
-    :before_status => @forms.has_joined and not may_be_own_break
+    :before_message => @forms.has_joined and not may_be_own_break
     :is_enter => true
   }
 }
@@ -186,7 +187,7 @@ fn Echo.finish_row(edit self, signs: Signs) {
   // A simulator may redraw its prompt and the line after a message. Once the line has been entered,
   // the prompt is for the next one.
   is_over = @line_break is not none and @has_ended()
-  if size == 0 and not is_over and after_prompt(lead, row, signs) is some(redrawn) {
+  if size == 0 and not is_over and after_prompt_with_lead(lead, row, signs) is some(redrawn) {
     @counted = echo_size(redrawn, @typed, signs)
     proof transcript.adds_redraw(
       rows,
@@ -199,7 +200,7 @@ fn Echo.finish_row(edit self, signs: Signs) {
   } else {
     if size == 0 and @is_in_line() {
       if @line_break is none and signs.is_reply(row) { @was_answered_early = true }
-      is_stray = is_stray_key(row, signs) and after_prompt(lead, row, signs) != @typed
+      is_stray = is_lone_byte(row, signs) and after_prompt_with_lead(lead, row, signs) != @typed
       if is_stray or @was_answered_early { @is_spoiled = true }
     }
 
@@ -213,7 +214,7 @@ fn Echo.finish_row(edit self, signs: Signs) {
     is_stray = if @source == :simulator {
       signs.is_lone_key(rest)
     } else {
-      is_stray_key(rest, signs)
+      is_lone_byte(rest, signs)
     }
 
     @line_break = before.after_row(rest, is_stray, signs)
@@ -232,7 +233,7 @@ fn Echo.classify(self, lead: [u8], row: [u8], size: Size, signs: Signs) -> Row {
   if size > 0 or (row.is_empty() and lead.is_empty()) { return :bare }
 
   // No reply is due in the middle of a line, so a message there needn't be marked.
-  if @is_in_line() or signs.is_status(concat([lead, row])) { :message } else { :other }
+  if @is_in_line() or signs.is_marked_message(concat([lead, row])) { :message } else { :other }
 }
 
 // Whether a stray key was echoed ahead of the line, or where a blank line's Enter should have been.
@@ -240,7 +241,7 @@ fn Echo.classify(self, lead: [u8], row: [u8], size: Size, signs: Signs) -> Row {
 fn Echo.is_stray_at_prompt(self, lead: [u8], row: [u8], signs: Signs) -> Bool {
   is_at_start = @counted == 0 and @line_break == if @typed.is_empty() { :unseen } else { none }
   if not is_at_start or @source != :simulator or signs.prompt() is none { return false }
-  rest = after_prompt(lead, row, signs)
+  rest = after_prompt_with_lead(lead, row, signs)
     else return (lead.is_empty() or signs.is_bare_prompt(lead)) and signs.is_lone_key(row)
 
   signs.is_lone_key(rest) and echo_size(rest, @typed, signs) == 0
@@ -250,7 +251,7 @@ fn Echo.is_stray_at_prompt(self, lead: [u8], row: [u8], signs: Signs) -> Bool {
 // right, since one that stalls just short of them would look like the line.
 fn Echo.is_overrun(self, lead: [u8], row: [u8], signs: Signs) -> Bool {
   if @source != :simulator or @line_break is not none or @typed.size != @line_size { return false }
-  redrawn = after_prompt(lead, row, signs)
+  redrawn = after_prompt_with_lead(lead, row, signs)
   text = redrawn else row
   awaited = if redrawn is none { @typed[@counted..] } else { @typed[..] }
   added = text.strip_prefix(awaited) else return false
@@ -258,7 +259,9 @@ fn Echo.is_overrun(self, lead: [u8], row: [u8], signs: Signs) -> Bool {
 
   // A message may follow the line, or begin like its end, as [MSG] does after the X of X[.
   size = echo_size(text, awaited, signs)
-  if signs.is_status(text[size..]) and not signs.is_status(awaited[size..]) { return false }
+  if signs.is_marked_message(text[size..]) and not signs.is_marked_message(awaited[size..]) {
+    return false
+  }
 
   // With no prompt, a longer text may be an unmarked message that has the row to itself.
   redrawn is not none or signs.is_lone_key(added)
@@ -268,16 +271,16 @@ fn Echo.is_overrun(self, lead: [u8], row: [u8], signs: Signs) -> Bool {
 fn Break.after_row(self, rest: [u8], is_stray: Bool, signs: Signs) -> Break {
   match self {
     :unseen => if rest.is_empty() { :seen_last } else { :unseen }
-    :seen_last | :before_status if signs.is_status(rest) => :before_status
-    :before_status if rest.is_empty() => :seen_last
-    :before_status if is_stray => :unseen
+    :seen_last | :before_message if signs.is_marked_message(rest) => :before_message
+    :before_message if rest.is_empty() => :seen_last
+    :before_message if is_stray => :unseen
     else => :is_enter
   }
 }
 
 // Returns what follows the prompt in this row. The prompt may have begun in the row's lead, but
 // nothing in the lead counts as the echo.
-fn after_prompt(lead: [u8], row: [u8], signs: Signs) -> [u8]? {
+fn after_prompt_with_lead(lead: [u8], row: [u8], signs: Signs) -> [u8]? {
   claim if result is some(rest) {
     row.ends_with(rest)
       and (signs.is_prompt(row[..row.size - rest.size])
@@ -289,28 +292,37 @@ fn after_prompt(lead: [u8], row: [u8], signs: Signs) -> [u8]? {
   if size <= row.size { row[row.size - size..] } else { none }
 }
 
-// One character between two messages is the echo of a key that wasn't typed.
-fn is_stray_key(row: [u8], signs: Signs) -> Bool {
-  claim result == transcript.is_lone_key(row, signs)
+// One byte between two messages is the echo of a key that wasn't typed. `Signs.is_lone_key` also
+// knows keys whose echo is longer.
+fn is_lone_byte(row: [u8], signs: Signs) -> Bool {
+  claim result == transcript.is_lone_byte(row, signs)
 
-  signs.find_status(row) == 1
+  signs.find_marked_message(row) == 1
 }
 
 // Returns how many bytes at the start of a finished row are the start of `awaited`. They have to be
-// the whole row, or be followed by a status message. Any other row is a message in itself.
+// the whole row, or be followed by a marked message. Any other row is a message in itself.
 pub fn echo_size(row: [u8], awaited: [u8], signs: Signs) -> Size {
   claim result <= min(row.size, awaited.size) and row[..result] == awaited[..result]
-  claim result == 0 or result == row.size or signs.is_status(row[result..])
+  claim result == 0 or result == row.size or signs.is_marked_message(row[result..])
 
-  var matched: Size = 0
-  while matched < min(row.size, awaited.size) and row[matched] == awaited[matched] { matched += 1 }
+  matched = shared_size(row, awaited)
   if matched == row.size { return matched }
 
   // The message may begin like what's awaited, so it can start before the first difference.
   for size in reverse 1..=matched {
     // In "[status]", the message begins at the bracket, and not at the word.
-    if signs.is_status(row[size..]) and not signs.is_status(row[size - 1..]) { return size }
+    if signs.is_marked_message(row[size..]) and not signs.is_marked_message(row[size - 1..]) {
+      return size
+    }
   }
 
   0
+}
+
+// How many bytes these two begin with alike.
+pub fn shared_size(first: [u8], second: [u8]) -> Size {
+  var size: Size = 0
+  while size < min(first.size, second.size) and first[size] == second[size] { size += 1 }
+  size
 }

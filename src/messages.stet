@@ -1,6 +1,6 @@
 // Tells whether a marked message is under way, so that its end can't pass for an echo or an answer.
 import ./own_row { OwnRow }
-import ./signs { Signs }
+import ./signs { Signs, strip_numbers }
 
 pub type MessageWatch {
   signs: Signs,  // with the prompt that's shown, even if it isn't waited for
@@ -21,11 +21,9 @@ pub fn MessageWatch.is_in_message(self, row: OwnRow) -> Bool {
   text = @signs.after_prompt(row.text) else row.text
   if @signs.is_error(text) { return false }  // The error log knows how long to wait for one.
   is_closed = is_read_back and text.last() is some(']' | '>')
-  (@signs.has_open_message(text) or (@signs.may_begin_status(text) and not is_closed))
-    and not @abandoned.has(without_numbers(row.text))
+  (@signs.has_open_message(text) or (@signs.may_be_marked_message(text) and not is_closed))
+    and not @abandoned.has(strip_numbers(row.text))
 }
 
 // Stops waiting for the end of this message, or of any other that stops at the same place.
-pub fn MessageWatch.abandon(edit self, row: OwnRow) { @abandoned.add(without_numbers(row.text)) }
-
-fn without_numbers(row: [u8]) -> List<u8> { row.filter(byte => byte is not '0'..='9' | '.' | '-') }
+pub fn MessageWatch.abandon(edit self, row: OwnRow) { @abandoned.add(strip_numbers(row.text)) }

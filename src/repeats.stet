@@ -100,8 +100,9 @@ fn RepeatWatch.count_text(edit self, text: [u8]) {
   @stage = match @stage {
     :answered(row) if from_sign(text, row, keys) == row => :repeated(row)
     _ if not keys.is_empty() => return  // The first answer is over, and this may be the next echo.
-    :silent if @signs.is_status(text) => :after_message
-    :silent | :after_message | :after_row(_) if not @signs.is_status(text) => :after_row(text)
+    :silent if @signs.is_marked_message(text) => :after_message
+    :silent | :after_message | :after_row(_) if not @signs.is_marked_message(text) =>
+      :after_row(text)
     else => return
   }
 }

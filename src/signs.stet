@@ -75,8 +75,8 @@ spec fn without_numbers(text: [u8]) -> [u8] {
   text.filter(byte => byte is not '0'..='9' | '.' | '-')
 }
 
-// Whether this text, which runs to the end of its row, is a status message. An error counts as one.
-pub fn Signs.is_status(self, text: [u8]) -> Bool {
+// Whether this text, which runs to the end of its row, is a marked message. An error counts as one.
+pub fn Signs.is_marked_message(self, text: [u8]) -> Bool {
   claim result == @is_marked(text)
 
   is_bracketed(text)
@@ -98,11 +98,11 @@ pub fn Signs.may_begin_error(self, text: [u8]) -> Bool {
     or @error_openers.any(opener => opener.bytes.first_items(text.size).equals_no_case_ascii(text))
 }
 
-// Whether an unfinished row could turn out to be a status message.
-pub fn Signs.may_begin_status(self, row: [u8]) -> Bool {
+// Whether an unfinished row could turn out to be a marked message.
+pub fn Signs.may_be_marked_message(self, row: [u8]) -> Bool {
   first = row.first() else return false
   first is '[' | '<'
-    or @is_status(row)
+    or @is_marked_message(row)
     or "status".bytes.starts_with(row.lower_ascii())
     or @status_openers.any(opener => opener.bytes.starts_with(row))
     or @may_begin_error(row)
@@ -170,6 +170,9 @@ fn strip_prompt(row: [u8], prompt: [u8]) -> [u8]? {
 
 const number = ascii_set("0123456789.-")
 
+// Returns the text without any of the characters that numbers are written with.
+pub fn strip_numbers(text: [u8]) -> List<u8> { text.filter(byte => not number.has(byte)) }
+
 fn has_number_at(text: [u8], at: Int) -> Bool {
   text[at..text.skip(at, number)].any(byte => byte.is_digit())
 }
@@ -188,7 +191,7 @@ pub fn Signs.find_whole_prompt(self, greeting: [u8]) -> List<u8>? {
   rows = greeting.split('\n').list()
   for row in reverse rows {
     if @after_prompt(row) is some(rest) {
-      return copy row[..row.size - rest.size + @find_status(rest)]
+      return copy row[..row.size - rest.size + @find_marked_message(rest)]
     }
 
     if @is_bare_prompt(row) { return copy row }
@@ -235,7 +238,7 @@ pub fn Signs.is_bare_prompt(self, row: [u8]) -> Bool {
 
   // The machinist may have given just the prompt's end. A guess is all of it.
   before = row.strip_suffix(prompt) else return false
-  not @is_prompt_guessed and not @is_status(row) and not @has_open_message(before)
+  not @is_prompt_guessed and not @is_marked_message(row) and not @has_open_message(before)
 }
 
 // Whether this text ends inside a marked message, which may have followed other text.
@@ -258,7 +261,7 @@ fn Signs.opens_message(self, text: [u8]) -> Bool {
     or @status_openers.any(opener => text.starts_with(opener))
 }
 
-// Whether this is the echo of one key, alone or before a status message. A control key may be
+// Whether this is the echo of one key, alone or before a marked message. A control key may be
 // echoed as two characters, such as ^L.
 pub fn Signs.is_lone_key(self, text: [u8], is_finished: Bool = true) -> Bool {
   claim if text.size == 1 and not @is_marked(text) { result }
@@ -270,12 +273,17 @@ pub fn Signs.is_lone_key(self, text: [u8], is_finished: Bool = true) -> Bool {
   }
 
   rest = text[size..]
-  is_before_status = if is_finished { @is_status(rest) } else { @may_begin_status(rest) }
-  not @is_status(text) and (rest.is_empty() or is_before_status)
+  is_before_message = if is_finished {
+    @is_marked_message(rest)
+  } else {
+    @may_be_marked_message(rest)
+  }
+
+  not @is_marked_message(text) and (rest.is_empty() or is_before_message)
 }
 
 // Guesses the prompt from all that a simulator wrote as it started. That's its last row if it left
-// the row unfinished, or else the start of one that a status message has finished for it.
+// the row unfinished, or else the start of one that a marked message has finished for it.
 pub fn Signs.guess_cue(self, greeting: [u8]) -> Cue {
   rows = greeting.split('\n').list()
   for index, row in reverse rows {
@@ -285,7 +293,7 @@ pub fn Signs.guess_cue(self, greeting: [u8]) -> Cue {
       return :prompt(row)
     }
 
-    head = row[..@find_status(row)]
+    head = row[..@find_marked_message(row)]
     if head.trim().ends_with(">") { return :prompt(head) }
     if not head.is_empty() { break }
   }
@@ -301,23 +309,23 @@ pub fn Signs.with_shown_prompt(self, greeting: [u8]) -> Signs {
   Signs { ..self, cue: if @reply() is some(reply) { :both(shown, reply) } else { :prompt(shown) } }
 }
 
-// Whether an unfinished row begins like a status message, and isn't closed as a prompt would be.
+// Whether an unfinished row begins like a marked message, and isn't closed as a prompt would be.
 fn Signs.is_half_a_message(self, row: [u8]) -> Bool {
   match row {
-    ['[' | '<', '[' | '<', ..] => @is_status(row)
+    ['[' | '<', '[' | '<', ..] => @is_marked_message(row)
     ['[', ..] => not row.has(']')
     ['<', ..] => not row.has('>')
-    else => @may_begin_status(row) and not row.trim().ends_with(">")
+    else => @may_be_marked_message(row) and not row.trim().ends_with(">")
   }
 }
 
-// Returns where a status message begins in this row, or the row's size if it has none.
-pub fn Signs.find_status(self, row: [u8]) -> Int {
+// Returns where a marked message begins in this row, or the row's size if it has none.
+pub fn Signs.find_marked_message(self, row: [u8]) -> Int {
   claim 0 <= result <= row.size and (result == row.size or @is_marked(row[result..]))
   claim every at in 0..result { not @is_marked(row[at..]) }
 
   for at in 0..row.size {
-    if @is_status(row[at..]) { return at }
+    if @is_marked_message(row[at..]) { return at }
   }
 
   row.size

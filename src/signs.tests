@@ -10,8 +10,8 @@ fn sees(cue: Cue, text: Str) -> Bool {
 
 test "a status message is known by how it begins" {
   signs = Signs { status_openers: ["POS:"] }
-  expect signs.is_status(each("[MSG:hot]", "<Idle>", "STATUS: on", "Status 3", "POS: 1 2"))
-  expect not signs.is_status(each("", "ok", "10% done", "pos: 1 2"))
+  expect signs.is_marked_message(each("[MSG:hot]", "<Idle>", "STATUS: on", "Status 3", "POS: 1 2"))
+  expect not signs.is_marked_message(each("", "ok", "10% done", "pos: 1 2"))
 }
 
 test "the prompt is guessed from the greeting" {
@@ -67,9 +67,9 @@ test "a reply begins its row" {
 
 test "an error is a marked message, in any case" {
   signs = Signs { error_openers: ["error", "ALARM:"] }
-  expect signs.is_status(each("error:20", "Error", "alarm:1"))
-  expect not signs.is_status(each("", "err", "no error", "ALARMED"))
-  expect signs.may_begin_status(each("E", "alarm"))
+  expect signs.is_marked_message(each("error:20", "Error", "alarm:1"))
+  expect not signs.is_marked_message(each("", "err", "no error", "ALARMED"))
+  expect signs.may_be_marked_message(each("E", "alarm"))
 }
 
 // Whether the cue is ever seen, as this text comes a byte at a time.

@@ -173,7 +173,7 @@ fn Spotter.matches(self, is_finished: Bool) -> List<Match> {
 
 fn Spotter.match_at(self, start: Size, first_key: Size, is_finished: Bool) -> Match {
   text = @row.text[start..]
-  size = shared_size(text, @typing.keys[first_key..])
+  size = echo.shared_size(text, @typing.keys[first_key..])
   redrawn = max(@typing.echoed - first_key, 0)
   follows_prompt = 0 < start == @row.prompt_end
 
@@ -186,7 +186,12 @@ fn Spotter.match_at(self, start: Size, first_key: Size, is_finished: Bool) -> Ma
   least = if follows_prompt or may_grow { 0 } else { redrawn }
   for end in reverse max(echo_size + 1, least)..=size {
     rest = text[end..]
-    is_message = if is_finished { @signs.is_status(rest) } else { @signs.may_begin_status(rest) }
+    is_message = if is_finished {
+      @signs.is_marked_message(rest)
+    } else {
+      @signs.may_be_marked_message(rest)
+    }
+
     if rest.is_empty() or is_message {
       return Match { start, echo_end: start + end, end: start + size }
     }
@@ -195,12 +200,6 @@ fn Spotter.match_at(self, start: Size, first_key: Size, is_finished: Bool) -> Ma
   // A message that begins like the line, or quotes it, isn't a redraw.
   is_lookalike = redrawn > 0 and echo_size == 0
   Match { start, echo_end: start + echo_size, end: if is_lookalike { start } else { start + size } }
-}
-
-fn shared_size(first: [u8], second: [u8]) -> Size {
-  var size: Size = 0
-  while size < min(first.size, second.size) and first[size] == second[size] { size += 1 }
-  size
 }
 
 // Where the last of this row's whole pieces ends in so many keys, or else 0. A simulator may still

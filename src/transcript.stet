@@ -47,16 +47,16 @@ pub spec fn has_only(row: [u8], text: [u8], signs: Signs) -> Bool {
   row.starts_with(text) and (row.size == text.size or signs.is_marked(row[text.size..]))
 }
 
-// In the middle of a line, a lone key has been added to it, and a reply means that it was split.
+// In the middle of a line, a lone byte has been added to it, and a reply means that it was split.
 pub spec fn may_be_message(row: [u8], signs: Signs) -> Bool {
-  not is_lone_key(row, signs) and not is_reply(row, signs)
+  not is_lone_byte(row, signs) and not is_reply(row, signs)
 }
 
 pub spec fn is_reply(row: [u8], signs: Signs) -> Bool {
   signs.reply() is some(reply) and row.starts_with(reply) and not signs.begins_with_error(row)
 }
 
-pub spec fn is_lone_key(row: [u8], signs: Signs) -> Bool {
+pub spec fn is_lone_byte(row: [u8], signs: Signs) -> Bool {
   not row.is_empty() and not signs.is_marked(row) and has_only(row, row[..1], signs)
 }
 
