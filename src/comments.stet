@@ -299,6 +299,8 @@ fn starts_new_word(rest: [u8]) -> Bool {
 }
 
 // Whether this reads as G-code. On some controls a semicolon ends a block, and another may follow.
+// Some first words settle that, whatever the rest is. Any other block has to look like code, since
+// remarks such as "T1 is a tap", "#1 drill" and "do 2 passes" begin in the same ways.
 fn is_block(text: [u8]) -> Bool {
   claim if is_remark(text) and not begins_like_keyword(text) and not may_be_statement(text) {
     not result
@@ -306,11 +308,12 @@ fn is_block(text: [u8]) -> Bool {
 
   blocks = from_first_word(text)
   (first_block, _) = blocks.cut(';')
-  (words, _) = first_block.cut('(')
-  begins_block(blocks) or is_words(words) or is_statement(without_line_number(words))
+  (code, _) = first_block.cut('(')
+  begins_block(blocks) or is_words(code) or is_assignment(code) or is_loop_mark(code)
 }
 
-// Whether the first word is enough to show a block, in any case and with any blanks.
+// Whether this begins with a G, M or N word, or with GOTO, IF or WHILE and a value, in any case and
+// with any blanks.
 fn begins_block(text: [u8]) -> Bool {
   claim if result { has_value(text) }
   claim if result and text.size >= 2 and text[0].is_letter() and text[1].is_letter() {
@@ -350,7 +353,8 @@ fn from_first_word(text: [u8]) -> [u8] {
   }
 }
 
-// Whether this is letters with values. A value in brackets may have names in it, such as SIN.
+// Whether this is letters with values, such as X10 Y5. A value in brackets may have names in it,
+// such as SIN.
 fn is_words(text: [u8]) -> Bool {
   claim if text.size >= 2 and text[0].is_letter() and text[1].is_letter() { not result }
 
@@ -360,20 +364,15 @@ fn is_words(text: [u8]) -> Bool {
     and not has_name(text.cut('[').0)
 }
 
-fn without_line_number(block: [u8]) -> [u8] {
-  if block is ['N', '0'..='9', ..] { block[block.skip(1, digits_and_blanks)..] } else { block }
-}
+// Whether this sets a macro's variable, as #100=5 does.
+fn is_assignment(text: [u8]) -> Bool { text.first() == '#' and text.has('=') }
 
-const digits_and_blanks = ascii_set("0123456789 \t")
-const keywords: List<Text> = ["GOTO", "IF", "WHILE", "DO", "END"]
+// Whether this starts or ends a macro's loop, as DO1 and END1 do. Only capitals count.
+fn is_loop_mark(text: [u8]) -> Bool {
+  claim if result { begins_like_keyword(text) }
 
-// Whether this is a macro's assignment, jump or loop.
-fn is_statement(text: [u8]) -> Bool {
-  claim if result { text.first() == '#' or begins_like_keyword(text) }
-
-  (text.first() == '#' and text.has('=')) or keywords.any(keyword => {
-    text.strip_prefix(keyword)?.trim_start() is some(['0'..='9' | '#' | '[', ..])
-  })
+  value = text.strip_prefix("DO") else text.strip_prefix("END")
+  value?.trim_start() is some(['0'..='9' | '#' | '[', ..])
 }
 
 // G-code's own words have one letter each, so two in a row are a name, or English.

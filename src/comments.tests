@@ -111,6 +111,18 @@ test "a remark after a semicolon isn't taken for a block" {
   expect without("G1 X1;{remark}") == "G1 X1"
 }
 
+test "a block that a remark could begin like stays only if it looks like code" {
+  (block, remark) = each(
+    ("T1 M6", "T1 is a tap"),
+    ("#1 = 2", "#1 drill"),
+    ("DO 2", "do 2 passes"),
+    ("END 1", "end 1 mm short"),
+  )
+
+  expect without("G1 X1; {block}") is none
+  expect without("G1 X1; {remark}") == "G1 X1"
+}
+
 test "a second block stays, even if the rest of it isn't plain words" {
   block = each(
     "G0 Z#<safe>",
