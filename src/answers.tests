@@ -3,12 +3,11 @@ import sim
 import system { FakeStdout }
 import ./controls { Machinist }
 import ./fakes { BusySimulator, Echoer, FakeMachinist, ScriptedSimulator, gap, move_ends }
-import ./job { Outcome, Plan }
-import ./program { Dialect }
+import ./job { Outcome }
+import ./pasting { as_file, run_job }
 import ./signs { Cue, Signs }
 import ./simulator { Simulator }
-import ./typist { Halt, Pace }
-import ./watcher { Watcher }
+import ./typist { Halt }
 
 with Stdout = FakeStdout.new(), Machinist = FakeMachinist {}
 
@@ -17,15 +16,7 @@ const moves: List<Text> = ["S1200", "T2 M6", "G1 X3"]
 
 fn paste(cue: Cue, lines: [Text] = moves) -> Outcome {
   sim.set_max_delay(0ms)
-  plan = Plan {
-    dialect: Dialect {},
-    signs: Signs { cue, status_openers: ["POS"] },
-    pace: Pace { piece_size: 4, timeout: 3s, settle: 5ms },
-    startup: 10ms,
-  }
-
-  var watcher = Watcher.new()
-  job.run(lines.map(line => copy line.bytes), plan, edit watcher)
+  run_job(as_file(lines), Signs { cue, status_openers: ["POS"] }).outcome
 }
 
 const all_confirmed = Outcome { confirmed: 3, ending: :done }

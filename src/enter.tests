@@ -4,12 +4,11 @@ import sim
 import system { FakeStdout }
 import ./controls { Machinist }
 import ./fakes { FakeMachinist, ScriptedSimulator, gap, key_by_key }
-import ./job { Outcome, Plan }
-import ./program { Dialect }
+import ./job { Outcome }
+import ./pasting { as_file, run_job }
 import ./signs { Signs }
 import ./simulator { Simulator }
-import ./typist { Halt, Pace }
-import ./watcher { Watcher }
+import ./typist { Halt }
 
 with Stdout = FakeStdout.new(), Machinist = FakeMachinist {}
 
@@ -21,16 +20,14 @@ fn paste(
   goes_without_cue: Bool = false,
   settle: Duration = 5ms,
 ) -> Outcome {
-  plan = Plan {
-    dialect: Dialect {},
+  run_job(
+    as_file(lines),
     signs,
-    pace: Pace { piece_size: 4, timeout: 1s, settle },
+    timeout: 1s,
+    settle: settle,
     startup: 100ms,
-    goes_without_cue,
-  }
-
-  var watcher = Watcher.new()
-  job.run(lines.map(line => copy line.bytes), plan, edit watcher)
+    goes_without_cue: goes_without_cue,
+  ).outcome
 }
 
 fn paste_without_cue(lines: [Text], signs: Signs = Signs {}) -> Outcome {

@@ -4,12 +4,11 @@ import sim
 import system { FakeStdout }
 import ./controls { Machinist }
 import ./fakes { FakeMachinist, FakeSimulator, ScriptedSimulator, gap }
-import ./job { Outcome, Plan }
-import ./program { Dialect }
+import ./job { Outcome }
+import ./pasting { Run, run_job }
 import ./signs { Cue }
 import ./simulator { Simulator }
-import ./typist { Halt, Pace }
-import ./watcher { Watcher }
+import ./typist { Halt }
 
 with Stdout = FakeStdout.new(), Machinist = FakeMachinist {}
 
@@ -19,24 +18,10 @@ const by_both: Cue = :both("mill> ".bytes, "ok".bytes)
 const accepts = "\r\nok\r\nmill> "
 const rejects = "\r\nerror:20\r\nmill> "
 
-data Run { outcome: Outcome, errors: List<Text>, time: Duration }
-
 fn paste(file: Str, cue: Cue = by_prompt, on_error: OnError = :continue) -> Run {
   sim.set_max_delay(0ms)
-  plan = Plan {
-    dialect: Dialect {},
-    signs: Signs { cue, error_openers: ["error", "alarm"] },
-    pace: Pace { piece_size: 1, timeout: 3s, settle: 5ms },
-    startup: 10ms,
-    on_error,
-    goes_without_cue: cue is :nothing,
-  }
-
-  var watcher = Watcher.new()
-  start = Clock.monotonic()
-  outcome = job.run(program.split_lines(file), plan, edit watcher)
-  errors = watcher.errors().finish().map(error => error.describe())
-  Run { outcome, errors, time: Clock.monotonic() - start }
+  signs = Signs { cue, error_openers: ["error", "alarm"] }
+  run_job(file, signs, piece_size: 1, on_error: on_error, goes_without_cue: cue is :nothing)
 }
 
 // A simulator for lines that are each just G, with these answers to their Enters.

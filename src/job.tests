@@ -2,6 +2,7 @@ import exec { TerminalModes }
 import system { FakeStdout }
 import ./controls { Machinist }
 import ./fakes { FakeMachinist, FakeSimulator, Slip, SlowScreen, key_by_key }
+import ./pasting { as_file, run_job }
 import ./signs { Cue }
 
 with Stdout = FakeStdout.new(), Machinist = FakeMachinist {}
@@ -13,17 +14,16 @@ fn run_file(
   starts_paused: Bool = false,
   needs_cue: Bool = false,
 ) -> Outcome {
-  plan = Plan {
+  run_job(
+    file,
+    Signs { cue },
     dialect: Dialect { max_line: 12 },
-    signs: Signs { cue },
-    pace: Pace { piece_size, timeout: 1s, settle: 5ms },
+    piece_size: piece_size,
+    timeout: 1s,
     startup: 250ms,
-    starts_paused,
+    starts_paused: starts_paused,
     goes_without_cue: cue is :nothing and not needs_cue,
-  }
-
-  var watcher = Watcher.new()
-  run(program.split_lines(file), plan, edit watcher)
+  ).outcome
 }
 
 test "every line is typed, and an overlong one loses its comment"
@@ -146,7 +146,7 @@ fn fake_for(bench: Bench, slip: (Int, Slip)?) -> FakeSimulator {
   }
 }
 
-fn file_of(lines: Lines) -> Text { lines.map(line => "{line.text}\n").join("") }
+fn file_of(lines: Lines) -> Text { as_file(lines.map(line => copy line.text)) }
 
 test "messages never make it lose its place" (lines: Lines, bench: Bench, piece_size: Small) {
   with Simulator = fake_for(bench, none) {

@@ -1,10 +1,6 @@
-fn lines_of(file: Str) -> List<Text> { split_lines(file).map(line => line.utf8_lossy()) }
+import ./fakes { key_by_key }
 
-fn key_by_key() -> TerminalModes {
-  var modes = TerminalModes {}
-  modes.set([:icanon, :echo], false)
-  modes
-}
+fn lines_of(file: Str) -> List<Text> { split_lines(file).map(line => line.utf8_lossy()) }
 
 fn typed(line: Str, max_line: LineLength? = none, modes: TerminalModes = TerminalModes {}) -> Text {
   prepare(line, modes, Dialect { max_line }).utf8_lossy()
