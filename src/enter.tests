@@ -5,30 +5,14 @@ import system { FakeStdout }
 import ./controls { Machinist }
 import ./fakes { FakeMachinist, ScriptedSimulator, gap, key_by_key }
 import ./job { Outcome }
-import ./pasting { as_file, run_job }
 import ./signs { Signs }
 import ./simulator { Simulator }
+import ./turns as made_up {
+  Given, Message, Stray, Turn, Turns, lines_of, paste, prompt, text_of, without_redraw,
+}
 import ./typist { Halt }
 
 with Stdout = FakeStdout.new(), Machinist = FakeMachinist {}
-
-const prompt = "mill> "
-
-fn paste(
-  lines: [Text],
-  signs: Signs = Signs {},
-  goes_without_cue: Bool = false,
-  settle: Duration = 5ms,
-) -> Outcome {
-  run_job(
-    as_file(lines),
-    signs,
-    timeout: 1s,
-    settle: settle,
-    startup: 100ms,
-    goes_without_cue: goes_without_cue,
-  ).outcome
-}
 
 fn paste_without_cue(lines: [Text], signs: Signs = Signs {}) -> Outcome {
   paste(lines, signs, goes_without_cue: true)
@@ -282,125 +266,6 @@ test "a redraw that comes all at once confirms nothing, even after an unmarked m
   }
 }
 
-table Line | text: Str {
-  blank    | ""
-  feed     | "G1 X10"
-  spindle  | "S1200"
-  formula  | "#<a>=[1]"
-  emptied  | ";"
-}
-
-table Marker | text: Str {
-  angled     | "<Idle>"
-  bracketed  | "[G1 X10]"
-  worded     | "STATUS: 1200"
-}
-
-// How an Enter that's lost is echoed.
-table Stray | text: Str {
-  dropped   | ""
-  digit     | "7"
-  form_feed | "\u{c}"
-  caret     | "^L"
-  accented  | "é"
-  space     | " "
-  angle     | "<"
-  letter    | "G"
-}
-
-table Delay | ms: Size {
-  instant   | 0
-  brief     | 2
-  middling  | 20
-  longest   | 50
-}
-
-data Message { marker: Marker, has_own_break: Bool, redraws: Bool, delay: Delay, delayed_at: u8 }
-
-// `held` is what the simulator has of the line so far.
-fn Message.text(self, held: Str) -> Text {
-  start = if @has_own_break { "\r\n" } else { "" }
-  redraw = if @redraws { "{prompt}{held}" } else { "" }
-  body = "{@marker.text}\r\n{redraw}"
-
-  // The delay may come anywhere after the message has begun.
-  first = body.first_bytes(1 + Int(@delayed_at) % body.size)
-  "{start}{first}{gap(@delay.ms)}{body[first.size..]}"
-}
-
-fn text_of(message: Message?, held: Str) -> Text { message?.text(held) else "" }
-
-fn without_redraw(message: Message?) -> Message? { Message { ..try message, redraws: false } }
-
-// One line of a job, and the messages that come while it's sent.
-data Turn {
-  line: Line,
-  after_first_key: Message?,
-  while_settling: Message?,
-  before_enter: Message?,  // as Enter is on its way
-  after_enter: Message?,
-  is_answered: Bool,  // with "ok"
-  after_answer: Message?,
-}
-
-type Turns = List<Turn> where it.size <= 3
-
-// In a line of one key, it would be held up behind the first message, perhaps until after Enter.
-fn Turn.after_last_key(self) -> Message? {
-  if @line.text.size > 1 { @while_settling } else { none }
-}
-
-// Returns what the simulator writes for each of the line's own keys.
-fn Turn.echoes(self) -> List<Text> {
-  var echoes = @line.text.char_list().map(key => "{key}")
-  if edit echoes.get(0) is some(first) { first += text_of(@after_first_key, @line.text[..1]) }
-  if @after_last_key() is some(message) {
-    echoes[@line.text.size - 1] += gap(2) + message.text(@line.text)
-  }
-
-  echoes
-}
-
-fn Turn.taken(self, next_prompt: Str) -> List<Text> {
-  // The simulator is busy, so it has no prompt to redraw.
-  busy = without_redraw(@after_enter)
-  answer = if @is_answered { "ok\r\n" } else { "" }
-  @echoes() + [
-    text_of(@before_enter, @line.text)
-      + "\r\n{text_of(busy, "")}{answer}{next_prompt}"
-      + text_of(@after_answer, ""),
-  ]
-}
-
-fn Turn.ms_to_answer(self) -> Int {
-  (@before_enter?.delay.ms else 0) + (@after_enter?.delay.ms else 0)
-}
-
-fn Turn.lost(self, stray: Stray) -> List<Text> {
-  held = @line.text + stray.text
-  @echoes() + [
-    text_of(@before_enter, @line.text)
-      + stray.text
-      + text_of(@after_enter, held)
-      + text_of(@after_answer, held),
-  ]
-}
-
-fn lines_of(turns: [Turn]) -> List<Text> { turns.map(turn => copy turn.line.text) }
-
-// What the machinist gave for --prompt.
-table Given | text: Str {
-  nothing   | ""
-  whole     | "mill> "
-  no_blank  | "mill>"
-  start     | "mill"
-  end       | "> "
-}
-
-fn Given.signs(self) -> Signs {
-  Signs { cue: if self == :nothing { :nothing } else { :prompt(@text.bytes) } }
-}
-
 test "with a prompt, messages never stop a job in which every key arrived" (
   turns: Turns,
   given: Given,
@@ -521,80 +386,5 @@ test "with no prompt, a line whose Enter was lost is never confirmed" (
   with Simulator = ScriptedSimulator { unheard: greet(greeting), responses } {
     expect is_halted_at_enter(paste_without_cue(sent + ["Y20"]), clear.size)
     expect Simulator.keystrokes == keys_of(sent)
-  }
-}
-
-// How an echo that looked whole turns out to be wrong.
-type Spoiler = added_key | key_before_message | key_after_message | key_in_redraw | was_a_message
-
-fn Spoiler.text(self, line: Str) -> Text {
-  match self {
-    :added_key => "0"
-    :key_before_message => "0<Idle>\r\n"
-    :key_after_message => "\r\n<Idle>\r\n0\r\n<Idle>\r\n"
-    :key_in_redraw => "\r\n<Idle>\r\n{prompt}{line}0"
-    :was_a_message => " errors\r\n"
-  }
-}
-
-test "a line whose echo goes wrong within the settling time is never entered" (
-  turns: Turns,
-  line: Line,
-  spoiler: Spoiler,
-  settle_ms: u8,
-  lateness: u8,
-  given: Given,
-) {
-  if line == :blank { return }
-  sim.set_max_delay(0ms)
-  earlier = turns.flat_map(turn => turn.taken(prompt))
-  var echoes = line.text.char_list().map(key => "{key}")
-  echoes[line.text.size - 1] += gap(Int(lateness) % (Int(settle_ms) + 1)) + spoiler.text(line.text)
-  with Simulator = ScriptedSimulator { unheard: prompt.bytes, responses: earlier + echoes } {
-    settle = Duration.from_ms(settle_ms)
-    outcome = paste(lines_of(turns) + [copy line.text], given.signs(), settle: settle)
-    expect outcome.confirmed == turns.size and Simulator.press_enter.calls.size == turns.size
-    expect outcome.ending == :halted(Halt { cause: :fault(:bad_echo), was_entered: false })
-  }
-}
-
-// Where the echo of a line's last key is, when another is added to it.
-type LastRow = first_row | after_message | in_redraw
-
-test "a key that was added in time is never excused, wherever a redraw then stalls" (
-  line: Line,
-  last_row: LastRow,
-  added: Stray,
-  lateness: Delay,
-  messages: [Message; 2],
-  stalls_at: u8,
-  given: Given?,
-) {
-  if line == :blank or added == :dropped { return }
-  sim.set_max_delay(0ms)
-  shown = if given is none { "" } else { prompt }
-  before = line.text[..line.text.size - 1]
-  start = match last_row {
-    :first_row => ""
-    :after_message => "<Idle>\r\n"
-    :in_redraw => "\r\n<Idle>\r\n{shown}{before}"
-  }
-
-  // With no prompt, a row that repeats the line is a message. README.md gives that limit.
-  if given is none and last_row == :in_redraw { return }
-
-  held = line.text + added.text
-  end = messages.map(message => Message { ..message, redraws: false }.text("")).join("")
-  redraw = held.first_bytes(held.size - Int(stalls_at) % 3)
-  var echoes = line.text.char_list().map(key => "{key}")
-  echoes[before.size] = start
-    + echoes[before.size]
-    + gap(lateness.ms)
-    + added.text
-    + "{end}{shown}{redraw}{gap(500)}{held[redraw.size..]}"
-  with Simulator = ScriptedSimulator { unheard: shown.bytes, responses: echoes } {
-    signs = given?.signs() else Signs { cue: :reply("ok".bytes) }
-    outcome = paste([copy line.text], signs, settle: 60ms)
-    expect outcome.ending == :halted(Halt { cause: :fault(:bad_echo), was_entered: false })
   }
 }

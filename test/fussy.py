@@ -20,39 +20,6 @@ def test_a_prompt_that_is_given_in_part():
         expect_done(paste(MOVES, FUSSY, "--prompt", part, "--timeout", "3s"), MOVES)
 
 
-def test_overlong_lines():
-    note = " (" + "slowly " * 12 + ")"
-    options = (*MILL_PROMPT, "--max-line", "80")
-    expect_done(paste(["G0 X0", "G1 X1" + note], FUSSY, *options), ["G0 X0", "G1 X1"])
-    expect(
-        paste(["G0 X0", "X1 " * 30 + note], FUSSY, *options), 1,
-        "line 2: it's 89 bytes long even without its comment, and the limit is 80",
-        REFUSED,
-    )
-    assert ran() == []
-
-
-def test_a_line_that_is_all_comment_never_arrives_blank():
-    lines = [
-        "G91 G1 X10", "(keep clear of the clamp on the left)", "  ; keep clear of the clamp (left)",
-        "(keep clear) ; of the clamp", "(short)", "Y20 (keep clear of the clamp)",
-    ]
-    result = paste(lines, FUSSY, *MILL_PROMPT, "--max-line", "20")
-    expect_done(result, ["G91 G1 X10", "()", ";", "()", "(short)", "Y20"])
-
-
-def test_an_empty_comment_has_to_fit_too():
-    options = (*MILL_PROMPT, "--max-line", "1")
-    expect(
-        paste(["(note)"], FUSSY, *options), 1,
-        "line 1: it's 2 bytes long even without its comment, and the limit is 1",
-        REFUSED,
-    )
-    assert ran() == []
-    expect(paste(["; note"], FUSSY, *options), 0, "done: 1 line confirmed")
-    assert ran() == [";"]
-
-
 def expect_halt(result, confirmed):
     expect(
         result, 3, BAD_ECHO,

@@ -1,5 +1,5 @@
 #!/usr/bin/env python3
-"""Pastes lines that fit only without their comments or blanks."""
+"""Pastes lines that fit only without their blanks."""
 from harness import *
 
 ECHOED_BY_TERMINAL = echoed_by_terminal(on_line="run(line); say(prompt)")
@@ -94,23 +94,6 @@ def test_a_signed_number_is_not_joined_to_the_one_before():
         assert ran() == []
     line = "G1 X[#1 + 2.5] Y[#2 -10.25]"
     expect_one_line(squeeze([line], limit=len(line) - 1), "G1X[#1+2.5]Y[#2-10.25]")
-
-
-def test_a_second_block_is_not_cut_off_as_a_comment():
-    blocks = ["G0 Z#<safe>", "G2 X5 Y5 CR=5", "M98 <PART>", "N 20 GOTO 5", "goto 100",
-              "if [#1 gt 5] goto 9"]
-    lines = [f"G1 X1 Y2;{block}" for block in blocks]
-    options = (*MILL_PROMPT, "--max-line", "12")
-    expect(
-        paste(lines, FUSSY, *options), 1,
-        *(f"line {number}: it's {len(line)} bytes long, the limit is 12, and cutting it might"
-          " change its meaning" for number, line in enumerate(lines, 1)),
-        REFUSED,
-    )
-    assert ran() == []
-    expect_done(paste(lines, FUSSY, *options, "--comments", "semicolon"), ["G1 X1 Y2"] * 6)
-    remarks = ["G1 X1 Y2 ; T2 is the 6 mm drill", "G1 X1 Y2; if it chatters, slow down"]
-    expect_done(paste(remarks, FUSSY, *options), ["G1 X1 Y2"] * 2)
 
 
 def test_a_huge_line_is_checked_in_good_time():
