@@ -123,7 +123,7 @@ test "the end of a message that's under way between lines never passes for the n
   }
 }
 
-test "nor does one that begins as the terminal is echoing a line, or its Enter" (
+test "a message that begins amid the terminal's echo never passes for the line's answer" (
   setup: Setup,
   marker: Marker,
   place: u8,
@@ -141,7 +141,7 @@ test "nor does one that begins as the terminal is echoing a line, or its Enter" 
   }
 }
 
-test "nor does it stand in for keys that were dropped" (
+test "the end of a message never stands in for keys that were dropped" (
   setup: Setup,
   marker: Marker,
   place: u8,
@@ -179,7 +179,7 @@ test "a readout that never ends its row holds up just one line" (echoer: Echoer,
   expect 1s < time_with(echoer, setup, each("STATUS: idle ", "[12] ")) < 1100ms
 }
 
-test "one that's closed holds up none where the line is read back" (setup: Setup) {
+test "a readout that's closed holds up no line that can be read back" (setup: Setup) {
   expect time_with(:terminal_by_line, setup, "<Idle>") < 100ms
 }
 
@@ -212,7 +212,10 @@ test "with a prompt and a reply, a line waits for both, whatever is redrawn" (
   }
 }
 
-test "and without the reply, no redraw confirms it" (echoer: Echoer, redraws: Redraws) {
+test "with a prompt and a reply, no redraw confirms a line whose reply doesn't come" (
+  echoer: Echoer,
+  redraws: Redraws,
+) {
   with Simulator = answering(echoer, "mill> ", text_of(redraws)) {
     expect paste(Setup.both.cue()) == Outcome { confirmed: 0, ending: :halted(no_cue) }
   }
@@ -220,20 +223,20 @@ test "and without the reply, no redraw confirms it" (echoer: Echoer, redraws: Re
 
 const no_cue = Halt { cause: :fault(:no_cue), was_entered: true }
 
-test "nor does a redraw of a line that begins like the reply" {
+test "a redraw of a line that begins like the reply doesn't confirm it" {
   with Simulator = answering(:itself, "mill> ", "<Idle>\r\nmill> okay\r\n<Idle>\r\nmill> ") {
     expect paste(Setup.both.cue(), ["okay"]) == Outcome { confirmed: 0, ending: :halted(no_cue) }
   }
 }
 
-test "nor do redraws of a prompt that begins like the reply" (echoer: Echoer) {
+test "redraws of a prompt that begins like the reply don't confirm a line" (echoer: Echoer) {
   with Simulator = answering(echoer, "ok> ", "<Idle>\r\nok> ".repeat(2)) {
     expect paste(:both("ok> ".bytes, "ok".bytes))
       == Outcome { confirmed: 0, ending: :halted(no_cue) }
   }
 }
 
-test "with both, the first line waits for the prompt" (echoer: Echoer) {
+test "with a prompt and a reply, the first line waits for the prompt" (echoer: Echoer) {
   with Simulator = answering(echoer, "ok\r\n", Setup.both.answer()) {
     expect paste(Setup.both.cue()).ending == :halted(Halt { ..no_cue, was_entered: false })
     expect Simulator.write_count == 0
@@ -274,7 +277,7 @@ test "a line that's answered twice before the next Enter is never confirmed" (
   }
 }
 
-test "nor is one that's answered again in a pause" (echoer: Echoer, setup: Setup) {
+test "a line that's answered again in a pause is never confirmed" (echoer: Echoer, setup: Setup) {
   answer = "ok\r\n{setup.prompt}"
   Machinist.keys = ".. {".".repeat(500)}q"
   with Simulator = answering(echoer, setup.prompt, answer) {
@@ -295,7 +298,7 @@ test "a last line that's answered again at the end of input isn't confirmed" (
   }
 }
 
-test "no other messages or prompts pass for a second answer" (
+test "messages and redrawn prompts don't pass for a second answer" (
   echoer: Echoer,
   setup: Setup,
   asides: [Aside; 4],
@@ -306,14 +309,20 @@ test "no other messages or prompts pass for a second answer" (
   }
 }
 
-test "nor does the echo of a line that's just like the answer" (echoer: Echoer, setup: Setup) {
+test "the echo of a line that's just like the answer isn't a second answer" (
+  echoer: Echoer,
+  setup: Setup,
+) {
   lines: List<Text> = ["ok", "ok", "(ok)"]
   with Simulator = answering(echoer, setup.prompt, "ok\r\n{setup.prompt}") {
     expect paste(setup.cue(), lines) == all_confirmed
   }
 }
 
-test "nor does the next line, however often it's redrawn" (setup: Setup, has_reply: Bool) {
+test "the next line isn't a second answer, however often it's redrawn" (
+  setup: Setup,
+  has_reply: Bool,
+) {
   if setup is :replying | :despite_shown { return }
   answer = "<Idle>\r\n{if has_reply or setup == :both { "ok\r\n" } else { "" }}mill> "
   responses: List<Text> = ["M", "\r\n{answer}", "G{"<Idle>\r\nmill> G".repeat(4)}", "\r\n{answer}"]
@@ -322,7 +331,7 @@ test "nor does the next line, however often it's redrawn" (setup: Setup, has_rep
   }
 }
 
-test "nor does a stray key that's redrawn in place of a blank line" {
+test "a stray key that's redrawn in place of a blank line isn't a second answer" {
   responses: List<Text> = ["7{"\r\n<Idle>\r\nmill> 7".repeat(4)}"]
   with Simulator = ScriptedSimulator { unheard: "mill> ".bytes, responses } {
     expect paste(Setup.prompted.cue(), [""]).ending

@@ -25,16 +25,16 @@ test "a blank between two numbers may matter" {
   expect may_matter("G1 X{each("1", "1.")}{each(" ", "\t", " \t ")}{each("0", ".5")} Y2")
 }
 
-test "so may one that ends a name, or keeps letters from making one" {
+test "a blank may matter if it ends a name, or keeps letters from making one" {
   line = each("GOTOF START", "PART 2", "PART2 P3", "X=DEPTH Y2", "X=R_1 Y2", "G28 X Y", "T1 à é")
   expect may_matter(line)
 }
 
-test "so may any in a line with a message" {
+test "any blank may matter in a line with a message" {
   expect may_matter(each("M117 Tool: 5", "N5 m118 X1 Y2", "M0 (MSG, T1 = 5)", "M0 ; debug, #1 #2"))
 }
 
-test "so may one between a number and a signed number, outside square brackets" {
+test "a blank between a number and a signed number may matter, outside square brackets" {
   expect may_matter(each("move -10 -20", "G1 X1 -2", "X1. \t+.5", "X[#1] Y1 -2", "X[1 -2", "]1 -2"))
   expect not may_matter(each("G1 X[#1 + 2.5] Y[#2 -10.25]", "X[[1] * 2 -3]", "#1 = #2 - 5"))
 }

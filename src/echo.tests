@@ -22,7 +22,7 @@ test "an echo has to be exact" {
   expect not is_echoed("G1 X10", each("", "G1 X1", "G1 X0", "G1 X19", "G1 X100", "G1 X110"))
 }
 
-test "messages may come anywhere in it" {
+test "messages may come anywhere in an echo" {
   output = each(
     "ok\nG1 X10",
     "G1 X1[MSG:hot]\n0",
@@ -48,7 +48,7 @@ test "a message can't hide a wrong or an extra character" {
 
 const at_prompt = Signs { cue: :prompt("> ".bytes) }
 
-test "nor a key that's added at the prompt" {
+test "a message can't hide a key that's added at the prompt" {
   expect not is_echoed("G1 X10", "/[MSG]\nG1 X10", at_prompt)
 }
 

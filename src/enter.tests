@@ -126,7 +126,7 @@ test "only a message between Enter and the prompt slows a line" {
   expect time_to_confirm("\r\n<Idle>\r\nmill> ", echoed_by_terminal()) < 5ms
 }
 
-test "that takes 50 ms, whatever else the simulator says" {
+test "the wait for a redraw takes 50 ms, whatever else the simulator says" {
   rest = each(
     "",
     "{gap(5)}\r\n<Idle>\r\nmill> ".repeat(300),
@@ -138,7 +138,7 @@ test "that takes 50 ms, whatever else the simulator says" {
   expect 50ms <= time_to_confirm("\r\n<Idle>\r\nmill> {rest}") < 60ms
 }
 
-test "a prompt that comes just in time isn't lost to that wait" {
+test "a prompt that comes just in time isn't lost to the wait for a redraw" {
   expect time_to_confirm("\r\n<Idle>\r\n{gap(990)}mill> ") > 1s
 }
 
@@ -153,14 +153,14 @@ test "with no prompt, a message's own line break isn't taken for a lost Enter" {
   }
 }
 
-test "a line break alone is still Enter" {
+test "with no prompt, a line break alone is Enter, even if messages begin with one" {
   responses = both_forms + ["\r\n"] + echo_then("Y20", "\r\n")
   with Simulator = ScriptedSimulator { responses } {
     expect is_done(paste_without_cue(["G1 X10", "Y20"]), ["G1 X10", "Y20"])
   }
 }
 
-test "so is one before a message, if no message has begun with one" {
+test "with no prompt, a line break before a message is Enter, if no message has begun with one" {
   answer = "\r\n<Idle>\r\n"
   var responses = echo_then("G1 X10", answer) + echo_then("Y20", answer)
   responses[0] += "<Idle>\r\n"
@@ -224,7 +224,7 @@ test "the end of a redrawn prompt that was given in part isn't a blank line's st
   }
 }
 
-test "nor does it hide a message, and so the stray key that's redrawn after that" {
+test "the end of a prompt that was given in part doesn't hide a message and a stray key" {
   (given, rest) = each(("mill>", " "), ("mill", "> "))
   responses = echo_then("M5", "\r\nmill> <Idle>\r\n{given}{gap(20)}{rest}")
     + echo_then("", "[hot]\r\nmill> <")

@@ -134,7 +134,7 @@ test "under halt, no key follows an error, wherever it comes" {
   }
 }
 
-test "nor does the reprint key, or Enter after a reprint" {
+test "under halt, neither the reprint key nor the Enter after it follows an error" {
   with Simulator = FakeSimulator { settings: TerminalModes {}, status: "ALARM:1\r\n" } {
     Simulator.status_every = each(2, 3)
     expect paste("M5", by_reply, :halt).outcome == halted_by_error(0)
@@ -156,7 +156,7 @@ test "halt waits for a prompt, but not for a reply" {
   }
 }
 
-test "with both, an error stands in for the reply as it would with no prompt" {
+test "with a prompt and a reply, an error stands in for the reply once the time is up" {
   (rest, time) = each(("", 3s), ("{gap(2000)}ok\r\nmill> ", 2s))
   answer = "\r\n{each("", "[busy]\r\nmill> ")}error:20\r\nmill> {rest}"
   with Simulator = answering([answer, accepts]) {
@@ -166,13 +166,14 @@ test "with both, an error stands in for the reply as it would with no prompt" {
   }
 }
 
-test "and halt doesn't wait for that reply" with Simulator = answering([rejects, accepts]) {
+test "with a prompt and a reply, halt doesn't wait for the reply after an error"
+    with Simulator = answering([rejects, accepts]) {
   run = paste("G\nG", by_both, :halt)
   expect run.errors == ["error at line 1: error:20"]
   expect run.time < 100ms and run.outcome == halted_by_error(0, was_entered: true)
 }
 
-test "but the prompt still has to follow the error, or any reply" {
+test "with a prompt and a reply, the prompt has to follow an error, or any reply after it" {
   (answer, on_error) = each(
     ("error:20\r\n", each(OnError.halt, :continue)),
     ("[busy]\r\nmill> error:20\r\n", :continue),
@@ -187,7 +188,7 @@ test "but the prompt still has to follow the error, or any reply" {
   }
 }
 
-test "with both, an error that follows the reply is after the line"
+test "with a prompt and a reply, an error that follows the reply is after the line"
     with Simulator = answering(["\r\nok\r\nALARM:1\r\n{gap(50)}mill> "]) {
   run = paste("G", by_both, each(:halt, :continue))
   expect run.errors == ["error after line 1: ALARM:1"] and run.outcome.confirmed == 1
@@ -221,12 +222,13 @@ test "a Space or N that's pressed before an error's pause doesn't count"
   expect told().last_items(2) == ["error at line 1", "paused before line 2"]
 }
 
-test "a Q does" with Simulator = answering([rejects, accepts]) {
+test "a Q that's pressed before an error's pause still quits"
+    with Simulator = answering([rejects, accepts]) {
   Machinist.keys = ". q"
   expect paste("G\nG", on_error: :pause).outcome.ending == :quit and told() == ["error at line 1"]
 }
 
-test "a line that's under way is finished, and there's no pause after the last" {
+test "under pause, a line that's under way is finished, and no pause follows the last" {
   responses: List<Text> = ["G", "{accepts}ALARM:1\r\n", "GALARM:2\r\n", accepts, "G", rejects]
   with Simulator = ScriptedSimulator { unheard: "mill> ".bytes, responses } {
     Machinist.keys = ".. .. ."
@@ -264,7 +266,7 @@ fn Turn.answer(self, has_prompt: Bool) -> Text {
 
 fn Turn.is_answered(self) -> Bool { @has_ok or @has_alarm or not @is_bad }
 
-test "going on, each line is typed once, and each error gets its own line" (
+test "going on after errors, each line is typed once, and each error gets its own line" (
   turns: Turns,
   has_prompt: Bool,
   pauses: Bool,

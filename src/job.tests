@@ -148,7 +148,7 @@ fn fake_for(bench: Bench, slip: (Int, Slip)?) -> FakeSimulator {
 
 fn file_of(lines: Lines) -> Text { as_file(lines.map(line => copy line.text)) }
 
-test "messages never make it lose its place" (lines: Lines, bench: Bench, piece_size: Small) {
+test "messages never make a job lose its place" (lines: Lines, bench: Bench, piece_size: Small) {
   with Simulator = fake_for(bench, none) {
     expect run_file(file_of(lines), piece_size: piece_size, needs_cue: bench.has_prompt)
       == Outcome { confirmed: lines.size, ending: :done }
@@ -156,7 +156,11 @@ test "messages never make it lose its place" (lines: Lines, bench: Bench, piece_
   }
 }
 
-test "nor does a screen that's stopped, whenever that is" (lines: Lines, bench: Bench, at: u8) {
+test "a screen that's stopped never makes a job lose its place, whenever that is" (
+  lines: Lines,
+  bench: Bench,
+  at: u8,
+) {
   delays = List.filled(Int(at) % 30, 0) + [60_000]
   with Simulator = fake_for(bench, none), Stdout = SlowScreen { delays } {
     expect run_file(file_of(lines), needs_cue: bench.has_prompt)

@@ -36,7 +36,7 @@ test "no digit of a sequence is seen, and none beside one is lost" (parts: List<
   expect cleaned(parts.map(part => part.written).join("")) == parts.map(part => part.seen).join("")
 }
 
-test "it doesn't matter where the output is split" (output: List<u8>, cut: u8) {
+test "output is cleaned alike wherever it's split" (output: List<u8>, cut: u8) {
   at = Int(cut) % (output.size + 1)
   var whole = Cleaner.new(), split = Cleaner.new()
   first = split.clean(output[..at])

@@ -24,7 +24,7 @@ test "a line that fits is typed as it is" {
 
 test "an overlong line loses its comment" { expect typed("G1 X10 (edge)", each(6, 12)) == "G1 X10" }
 
-test "one with no code keeps an empty comment of the kind that it began with" {
+test "an overlong line with no code keeps an empty comment of the kind that it began with" {
   expect typed(each("(note)", " \t(a) (b) ", "(a) ; b", "() "), 2) == "()"
   expect typed(each("; note", "\t ; (a)", "; "), 1) == ";"
   expect typed(each("(note)", "(a) ; b"), 1) fails :too_long_without_comments(2, 1)
@@ -32,7 +32,7 @@ test "one with no code keeps an empty comment of the kind that it began with" {
   expect typed(" \t  ", 2) == ""
 }
 
-test "a line that still won't fit is refused" {
+test "a line that won't fit without its comment is refused" {
   expect typed("G1 X10 (edge)", 5) fails :too_long_without_comments(6, 5)
   expect typed("G1 X10", 5) fails :too_long(6, 5)
   expect typed("M0 (MSG, stop)", 5) fails :too_long_with_doubtful_comment(14, 5)
@@ -48,7 +48,7 @@ test "a control character is refused, even in a comment that would go" {
   expect typed("G1 X1 ; a\rG1 X2", 5) fails :unsafe_byte(9, '\r', :is_stray)
 }
 
-test "a control character beyond ASCII is refused too" {
+test "a control character beyond ASCII is refused" {
   lines = split_lines("G1 X1 ; a\u{85}G0 Z-50\n(Ø6 at 45°)\n(\u{9b}2J)\n")
   found = find_bad_lines(lines, TerminalModes {}, Dialect {})
   expect found.map(bad => "{bad.number}: {bad.problem.describe()}") == [

@@ -100,7 +100,7 @@ test "a later halt counts the lines that were rejected" {
   expect report.lines[2..] == ["line 3 was not entered", "last confirmed line: 1"]
 }
 
-test "a second answer amid the next line's keys may have been to those" {
+test "a second answer amid the next line's keys may have been to those keys" {
   answer = SecondAnswer { may_be_to_later_keys: true }
   outcome = Outcome { confirmed: 1, ending: :answered_twice(answer) }
   expect describe(outcome, 4, none).lines == [

@@ -15,7 +15,7 @@ test "the prompt is guessed from the greeting" {
   expect signs.guess_cue(each("", "Mill [v1.0]\n", "Commands:\n<Idle>\n")) == :nothing
 }
 
-test "a message that's cut off at any point changes nothing about the guess" {
+test "a message that's cut off at any point doesn't change the guess at the prompt" {
   signs = Signs { status_openers: ["POS:"] }
   greeting = each("", "Mill 1.0\n", "<Idle>\n", "mill> \n", "mill> [hot]\n")
   message = each("<Idle|X[0]>", "[MSG: a>b]", "Status: on", "POS: 1 2")

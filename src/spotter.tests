@@ -47,7 +47,7 @@ test "an error begins a row, or follows the prompt or the echo so far" {
   expect either_way("{before}Alarm: 1{each("", "\n")}") == ["Alarm: 1"]
 }
 
-test "the same word anywhere else isn't one" {
+test "an error's word in the middle of a message or a reply isn't an error" {
   script = each(
     "`G1`G1``\n<Idle|error:0>\nno error\n error\n",
     "`X10 `X10 \n0 errors\n",
@@ -59,14 +59,14 @@ test "the same word anywhere else isn't one" {
   expect either_way(script) == []
 }
 
-test "nor is anything that began before the first key" {
+test "nothing that began before the first key is an error" {
   expect either_way("error: 1\nmill> {each("error: 2`G1`", "err`G1`or: 2")}\nG1") == []
   expect either_way("error: 1`G1`G1alarm\n") == ["alarm"]
 }
 
 const own_line = "mill> `ERRO`ERRO`R_LI`R_LI`MIT`MIT"
 
-test "nor is the line's echo or redraw" {
+test "the line's echo or redraw isn't an error" {
   rest = each(
     "",
     "<Idle|error:0>\n",
@@ -82,7 +82,7 @@ test "nor is the line's echo or redraw" {
   expect either_way("`1 (e`1 (<Idle|error:0>\ne`rror`rror` x)` x)``\n") == []
 }
 
-test "nor is an echo that goes wrong, or that an unmarked message follows" {
+test "an echo that goes wrong, or that an unmarked message follows, isn't an error" {
   expect errors_in("mill> `ERRO`ERRO`R_LI`RLI{each("", "<Idle>\n")}", by_terminal: false) == []
   expect errors_in("`ERROR_LIMIT`ERROR_LIMIT10% done\n", by_terminal: true) == []
   expect errors_in("`(`(hot\n`e`feed\n`r`er`r`r`o`o`r`rhot\n", by_terminal: true) == []

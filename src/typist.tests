@@ -126,7 +126,7 @@ test "a last digit that's doubled just after its echo keeps the line from being 
   expect send("G1 X10") fails Halt { cause: :fault(:bad_echo), was_entered: false }
 }
 
-test "so does one whose second echo is 3 ms late" {
+test "a doubled last digit whose second echo is 3 ms late keeps the line from being entered" {
   sim.set_max_delay(0ms)  // Waking late would hide an Enter that's too soon.
   responses: List<Text> = ["G", "1", " ", "X", "1", "0{gap(3)}0", "\r\nok\r\n"]
   with Simulator = ScriptedSimulator { responses } {
@@ -150,11 +150,11 @@ test "a line takes its settling time and one more look, even if the timeout is s
   expect time_to_send("", settle) == settle + 1ms
 }
 
-test "messages don't extend that time" {
+test "messages don't extend the settling time" {
   expect 510ms <= time_to_send("{gap(20)}<Idle>\r\n".repeat(25), 510ms) <= 511ms
 }
 
-test "one that's unfinished when it ends has the timeout to end its row" {
+test "a message that's unfinished after the settling time has the timeout to end its row" {
   expect time_to_send("{gap(400)}<Id{gap(1050)}le>\r\n", 500ms) >= 1450ms
   expect time_to_send("{gap(400)}<Id{gap(1150)}le>\r\n", 500ms) fails Halt {
     cause: :fault(:bad_echo),
@@ -162,7 +162,7 @@ test "one that's unfinished when it ends has the timeout to end its row" {
   }
 }
 
-test "a blank line doesn't wait, and nor does one that can be read back"
+test "neither a blank line nor one that can be read back waits to settle"
     with Simulator = FakeSimulator {} {
   start = Clock.monotonic()
   send("", settle: 1m)

@@ -3,7 +3,7 @@
 from harness import *
 
 
-def test_overlong_lines():
+def test_an_overlong_line_loses_its_comment_or_is_refused():
     note = " (" + "slowly " * 12 + ")"
     options = (*MILL_PROMPT, "--max-line", "80")
     expect_done(paste(["G0 X0", "G1 X1" + note], FUSSY, *options), ["G0 X0", "G1 X1"])

@@ -34,7 +34,7 @@ def expect_both_errors(result):
     assert ran() == ["G21", "G1 X2", "M30"]
 
 
-def test_halt():
+def test_an_error_halts_the_job_only_if_it_is_looked_for():
     expect(
         paste(PART, rejecting(), *ERROR, "--startup", "3s"), 5,
         "error at line 2: error:20", HALTED, "line 3 was not entered", "last confirmed line: 1",
@@ -43,7 +43,7 @@ def test_halt():
     expect(paste(PART, rejecting(), *MILL_PROMPT), 0, "done: 5 lines confirmed")
 
 
-def test_continue():
+def test_continue_reports_every_error():
     for text in ["error", "ERROR"]:
         expect_both_errors(paste(PART, rejecting(), *MILL_PROMPT, "--error", text, *GO_ON))
         assert keys() == "\r".join(PART) + "\r\x04"

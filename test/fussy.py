@@ -28,7 +28,7 @@ def expect_halt(result, confirmed):
     assert ran() == MOVES[:confirmed]
 
 
-def test_faults():
+def test_a_dropped_garbled_or_frozen_key_halts_the_job():
     for fault in ["--drop-key", "--garble-key", "--freeze-at-key"]:
         simulator = FUSSY + [fault, DIGIT, "--status-every", "3"]
         expect_halt(paste(MOVES, simulator, *MILL_PROMPT, "--timeout", "3s"), 2)
@@ -52,7 +52,7 @@ def test_a_garbled_enter_on_a_blank_line():
     assert ran() == ["G21"]
 
 
-def test_a_limit_that_it_was_not_told_of():
+def test_a_limit_that_was_not_given_halts_the_job():
     expect_halt(paste(MOVES[:1] + ["X1 " * 30], FUSSY, *MILL_PROMPT, "--timeout", "3s"), 1)
 
 

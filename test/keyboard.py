@@ -78,7 +78,7 @@ def test_pause_step_and_go_on():
         assert ran() == MOVES
 
 
-def test_quit():
+def test_q_quits_after_the_lines_that_were_stepped():
     with Session("--paused") as session:
         session.see("paused before line 1")
         session.press("nnq")
@@ -98,7 +98,7 @@ def test_other_keys_reach_nobody_and_control_z_is_off():
         assert ran() == MOVES[:1]
 
 
-def test_control_c():
+def test_control_c_halts_a_paused_job():
     with Session("--paused") as session:
         session.see("paused before line 1")
         session.press("\x03")
@@ -128,7 +128,7 @@ def test_a_pause_for_each_error():
         assert ran() == ["G21", "G1 X2"]
 
 
-def test_no_keyboard():
+def test_pausing_needs_a_keyboard():
     expect(
         paste(MOVES, SIMULATOR, "--error", "error", "--on-error", "pause"), 2,
         "--on-error pause needs a terminal to read keys from",

@@ -41,7 +41,7 @@ def test_tabs_and_leading_blanks():
         expect_one_line(squeeze(["  " + LONG.replace(" ", "\t")], simulator), SHORT)
 
 
-def test_a_formula():
+def test_a_formula_is_squeezed():
     expect_one_line(squeeze(["G1 X[#1 + 2.5] Y[#2 - 10.25] F600"]), "G1X[#1+2.5]Y[#2-10.25]F600")
 
 

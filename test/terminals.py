@@ -15,7 +15,7 @@ def test_replies_are_shown():
     assert result.stdout == "> G0 X0\nok\n> M30\nok\n> \n", result.stdout
 
 
-def test_silent_simulator():
+def test_a_silent_simulator_is_typed_into_with_a_warning():
     expect_done(paste(MOVES, ["sh", "-c", "cat > ran"], "--no-prompt"), MOVES, WARNING)
 
 
@@ -61,7 +61,7 @@ except EOFError: pass
 """)
 
 
-def test_readline():
+def test_readline_takes_tabs_and_long_lines():
     long_line = "G1" + " X1" * 200
     result = paste(["G0\tX0", long_line] + MOVES, READLINE, *MILL_PROMPT)
     expect_done(result, ["G0 X0", long_line] + MOVES)

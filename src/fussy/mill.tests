@@ -3,7 +3,7 @@ fn ran(quirks: Quirks, keys: Str) -> List<Text> {
   mill.receive(keys).lines.map(line => line.utf8_lossy())
 }
 
-test "it echoes, answers and prompts" {
+test "the stand-in echoes, answers and prompts" {
   var mill = Mill.new(Quirks { status_every: 2 })
   expect mill.receive("M5\r").output.utf8_lossy()
     == "M5\r\n[MSG: N0 X10.500 Y0.000 F100]\r\nmill> M5\r\nok 1\r\nmill> "
