@@ -23,18 +23,16 @@ README.md says what counts as a prompt, a message and an error. "Within the limi
 - A special key is refused even while the terminal's flag for it is off, since a simulator that edits its own lines may still obey it.
 - A byte that the terminal would change is refused: any above 0x7f under `istrip`, and under `iuclc` any capital of Latin-1, which begins many a character of UTF-8.
 - U+0080 to U+009F are refused only in UTF-8. A byte from 0x80 to 0x9f by itself is typed, since it's punctuation in Windows' encodings.
-- Unless `--comments semicolon` is given, what follows a `;` is in doubt if its first block is G-code words, an assignment to a `#` variable, or GOTO, IF, WHILE, DO or END with a value. README.md's rule for how a block begins also holds after an empty block, a `/` or a `(…)`, and at each later `;`.
 - Enter is CR, or else LF. If neither would just end the line, the job halts before the line is typed.
 - The reprint and end-of-input keys aren't pressed if they're CR or LF, would be changed, or are another special key too.
 - A comment is checked for unsafe characters even if it's about to be dropped.
-- Lines end with LF or CR LF, and a byte-order mark is ignored. Any other CR is refused, even at the end of the file.
-- An overlong line loses its trailing blanks along with its comments, so one of only blanks is entered empty.
+- A CR with no LF after it is refused, even at the end of the file.
+- An overlong line of only blanks is entered empty.
 - With `--squeeze`:
-  - A line whose comment is in doubt, such as `G1 X=SIN(30) Y2`, isn't squeezed with that left in, unless `--comments` settles the doubt.
-  - Trailing blanks go with the comments, so a line that has no others has nothing to squeeze.
+  - A line whose only blanks are trailing ones has nothing to squeeze.
   - A line that wouldn't fit even when squeezed is refused for that, whether or not a blank is in doubt.
   - If the terminal's limit comes into force during the job, later lines are squeezed to fit it, where the job would otherwise halt.
-- An unfinished row isn't guessed to be the prompt if it opens with a single `[` or `<` that it doesn't close, or if it begins like `status` or a `--status` text and doesn't end in `>`. Such a prompt needs `--prompt`.
+- An unfinished row is half of a marked message, and so isn't guessed to be the prompt, if it opens with a single `[` or `<` that it doesn't close, or if it begins like `status` or a `--status` text and doesn't end in `>`. Such a prompt needs `--prompt`.
 - Even an empty file needs a prompt, `--reply` or `--no-prompt`.
 - The simulator gets `TERM=dumb`, and a terminal that's 80 columns wider than the longest line, so that it has no reason to redraw or wrap.
 - Each line is checked again just before it's typed. If the simulator has changed its settings so that the line is now unsafe, the job halts there.
@@ -50,18 +48,17 @@ README.md says what counts as a prompt, a message and an error. "Within the limi
 - With both `--prompt` and `--reply`, the prompt may end the reply's own row, as in `ok mill> `.
 - A simulator that exits after reading a line confirms it without another prompt or reply, unless the last that it showed was a redraw of that line.
 - An unfinished marked message, such as a readout after the prompt, holds up only the first line at which it's seen. It's known again whatever its numbers are. Under `--no-prompt`, a terminal that can reprint waits for no message.
+- Where no prompt is waited for, an error or a second reply may still follow whatever prompt was showing after `--startup`.
+- A second answer, or an error under `--on-error halt`, halts a paused job at once.
 - A second answer:
-  - It halts a paused job at once. For the last line, or one before a Q, it counts until the simulator exits or is stopped.
-  - Without `--reply`, a line's answer is the last unmarked row ahead of its prompt. Other rows may repeat freely.
-  - Under `--reply` alone, it may follow whatever prompt was showing after `--startup`.
+  - For the last line, or one before a Q, it counts until the simulator exits or is stopped.
+  - Without `--reply`, a line's answer is the last unmarked row ahead of its prompt.
   - If the simulator may have read keys of the next line, the report adds that it may have been answering those.
 - A status message doesn't extend a timeout. A pause has none. If the screen is stopped for a second or more, as by Ctrl-S, that time isn't counted.
 - With `--error`:
   - An unfinished row that is an error, or may become one, holds up the next key until it ends, the simulator is silent for a second, or `--timeout` runs out. The error's text is what has come by then.
   - A prompt that begins with an `--error` text is an error. A reply that's the start of one counts only once its row shows that it isn't.
-  - Under `--reply` or `--no-prompt`, an error may follow whatever prompt was showing after `--startup`, though that isn't waited for.
   - A row that just repeats the last line entered, as `cat` does, is an echo.
-  - Under `halt`, an error halts a paused job at once.
   - Under `halt`, the end of input is a key too, so after an error the simulator is stopped without it.
   - Under `pause`, a Q counts even before the pause is shown. An error in a pause shows that pause again, unless the report wouldn't list it. Outside a pause, even one that wouldn't be listed pauses the job.
   - A simulator that exits after an error at the last line, or fails after the last line, has still "finished with errors".
